@@ -1,0 +1,112 @@
+// Finds the circle of a given radius that's tangent to both sides of a corner.
+//
+// Write S and C for the sine and cosine of half the corner's turn, and k for a side's curvature
+// toward the circle. A circle of radius r has its center on each side's offset curve, whose radius
+// is u = 1 - k r times the side's own. Intersecting the two curves gives the circle that's nearest
+// to the corner, which exists while u₁ u₂ >= S². It touches a side at the distance d for which
+//
+//     tan(k d / 2) / k = r S / (C u + sqrt(u₁ u₂ - S²))
+//
+// A line is the limit as k goes to 0, where this becomes the familiar d = r tan(turn / 2). So one
+// formula covers every pair of lines and arcs, and it never needs a far-off center.
+
+import ./edges { Edge }
+
+// Directions that are closer than this many radians differ only by rounding.
+pub const angle_tolerance = 1e-9
+
+// One of a corner's two edges, in the order that the outline runs.
+pub type Side = before | after
+
+// The shape of a corner, apart from where it is and how long its edges are.
+pub type Wedge {
+  // This is 1 if the outline turns from the x axis toward the y axis here, and otherwise -1.
+  direction: F64,
+  half_sine: F64,
+  half_cosine: F64,
+  // The sides' curvatures, which are positive if they bend toward the inside of the wedge.
+  bend_before: F64,
+  bend_after: F64,
+}
+
+// Returns none if the edges run smoothly into each other, so that there's nothing to cut.
+pub fn Wedge.between(before: Edge, after: Edge) -> Wedge? {
+  (arriving, leaving) = (before.direction_at(before.length()), after.direction_at(0.0))
+  half_sine = (leaving - arriving).length() / 2.0
+  half_cosine = (leaving + arriving).length() / 2.0
+  if 2.0 * half_sine < angle_tolerance { return none }
+
+  // At a cusp the outline turns right around, and only the curvatures say which way it opens.
+  is_cusp = 2.0 * half_cosine < angle_tolerance
+  lean = if is_cusp { -(before.curvature() + after.curvature()) } else { arriving.cross(leaving) }
+  direction = if lean < 0.0 { -1.0 } else { 1.0 }
+  Wedge {
+    direction,
+    half_sine,
+    half_cosine: if is_cusp { 0.0 } else { half_cosine },
+    bend_before: direction * before.curvature(),
+    bend_after: direction * after.curvature(),
+  }
+}
+
+// Returns the largest radius that a tangent circle can have, however long the edges are. It's
+// infinite unless the sides close in on each other again.
+pub fn Wedge.max_radius(self) -> F64 {
+  (first, second) = (@bend_before, @bend_after)
+  (sum, product) = (first + second, first * second)
+
+  // These sides lie on top of each other, so there's no room between them.
+  if @half_cosine == 0.0 and sum.abs() <= angle_tolerance * first.abs() { return 0.0 }
+  if first <= 0.0 and second <= 0.0 { return F64.infinity() }
+
+  // This is the first positive root of u₁ u₂ = S². Each branch avoids a cancellation.
+  root = if product >= 0.0 {
+    ((first - second).powi(2) + 4.0 * product * @half_sine.powi(2)).sqrt()
+  } else {
+    (sum.powi(2) - 4.0 * product * @half_cosine.powi(2)).sqrt()
+  }
+
+  if sum >= 0.0 {
+    2.0 * @half_cosine.powi(2) / (sum + root)
+  } else {
+    (sum - root) / (2.0 * product)
+  }
+}
+
+// Returns the side that does the most to close the wedge, and so to limit its radius.
+pub fn Wedge.tighter_side(self) -> Side {
+  if @bend_after > @bend_before { :after } else { :before }
+}
+
+// Returns how far along a side the circle touches it. The radius has to be positive, and at most
+// `max_radius`.
+pub fn Wedge.setback(self, side: Side, radius: F64) -> F64 {
+  bend = if side is :before { @bend_before } else { @bend_after }
+  run = @half_cosine * (1.0 - bend * radius) + @clearance(radius)
+  rise = bend * radius * @half_sine
+
+  // The side is straight to within rounding, and its curvature may be too small to divide by.
+  if rise.abs() <= 1e-8 * run { return radius * (2.0 * @half_sine / run) }
+  2.0 * rise.atan2(run) / bend
+}
+
+// Returns the angle that a rounding sweeps, which is all the turning of the part that it replaces.
+pub fn Wedge.sweep(self, setback_before: F64, setback_after: F64) -> F64 {
+  turn = 2.0 * @half_sine.atan2(@half_cosine)
+  @direction * (turn + @bend_before * setback_before + @bend_after * setback_after)
+}
+
+// Returns sqrt(u₁ u₂ - S²).
+fn Wedge.clearance(self, radius: F64) -> F64 {
+  (first, second) = (@bend_before * radius, @bend_after * radius)
+
+  // The two forms are equal. One keeps its precision at a blunt corner, and one at a sharp corner.
+  square = if @half_sine < @half_cosine {
+    (1.0 - first) * (1.0 - second) - @half_sine.powi(2)
+  } else {
+    @half_cosine.powi(2) - (@bend_before + @bend_after) * radius + first * second
+  }
+
+  // At `max_radius` the square is 0, and rounding may leave it just below.
+  max(square, 0.0).sqrt()
+}
