@@ -1,0 +1,25 @@
+import math { pi }
+import ./outlines { Cut, Vertex }
+
+// Returns the request at the right-hand corner of a half disc of radius 10.
+fn on_half_disc(cut: Cut) -> Request {
+  vertices = [Vertex { x: -10.0, y: 0.0 }, Vertex { x: 10.0, y: 0.0, sweep: pi, cut }]
+  Request.at(Outline.closed(vertices), 1)
+}
+
+test "a rounding is limited by the circles that exist, and a bevel isn't" {
+  expect on_half_disc(:round(3.0)).ceiling() == 3.0
+  expect on_half_disc(:round(8.0)).ceiling().is_near(5.0, 1e-12)
+  expect on_half_disc(:bevel(8.0)).ceiling() == 8.0
+}
+
+test "a bevel uses its size along each edge, and is straight" {
+  request = on_half_disc(:bevel(8.0))
+  expect request.usage(each(Side.all), 3.0) == 3.0 and request.sweep(3.0, 3.0) == 0.0
+}
+
+test "a vertex in the middle of a straight run uses nothing" {
+  run = Outline.open(List.filled_by(3, i => Vertex { x: F64(i), y: 0.0 }))
+  request = Request.at(run.with_every_corner(each(Cut.round(2.0), Cut.bevel(2.0))), 1)
+  expect request.ceiling() == 2.0 and request.usage(each(Side.all), 2.0) == 0.0
+}
