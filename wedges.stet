@@ -18,6 +18,10 @@ pub const angle_tolerance = 1e-9
 // One of a corner's two edges, in the order that the outline runs.
 pub type Side = before | after
 
+pub fn Side.opposite(self) -> Side {
+  if self is :before { :after } else { :before }
+}
+
 // The shape of a corner, apart from where it is and how long its edges are.
 pub type Wedge {
   // This is 1 if the outline turns from the x axis toward the y axis here, and otherwise -1.

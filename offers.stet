@@ -1,0 +1,116 @@
+// Finds the most that one corner can have, given what's at the far end of each of its edges.
+
+import ./requests { Request }
+import ./wedges { Side }
+
+pub type Reason =
+  // The edge has no room for more, beside whatever the corner at its other end received.
+  | too_short
+  // The edge curves back toward the corner's other edge, or lies on it, so no larger circle
+  // touches both.
+  | too_narrow
+
+// Names the edge that kept a corner from getting all that it asked for.
+pub data Limit { edge: Int, reason: Reason }
+
+pub data Report {
+  vertex: Int,
+  // These are radii for a rounding, and sizes for a bevel.
+  asked: F64,
+  received: F64,
+  // How much was cut from the edge that arrives at the corner, and from the one that leaves it.
+  used_before: F64,
+  used_after: F64,
+  // This is none exactly when the corner received all that it asked for.
+  limit: Limit?,
+}
+
+// What the corner at an edge's far end has a right to.
+pub type Rival =
+  // It has a lower priority, so it has to make do with what's left.
+  | yields
+  // It has the same priority and hasn't been served, so it's owed the same fraction of its request.
+  | waits(Request)
+  | took(F64)
+  | took_all
+
+// One of a corner's edges, as that corner sees it.
+pub data Room { edge: Int, length: F64, rival: Rival }
+
+pub data Site { vertex: Int, request: Request, before: Room, after: Room }
+
+// Returns the corner's report if it were served now.
+pub fn Site.offer(self) -> Report {
+  ceiling = @request.ceiling()
+  var blame = @crowded_edge(ceiling) else return @report(ceiling, @narrow_edge())
+
+  // Positive floats are in the same order as their bits, so this bisection ends on two adjacent
+  // floats within 64 steps, however far too large the request was.
+  var fitting: u64 = 0, too_large = ceiling.bits()
+  while too_large - fitting > 1 {
+    middle = fitting + (too_large - fitting) / 2
+    if @crowded_edge(F64.from_bits(middle)) is some(edge) {
+      too_large = middle
+      blame = edge
+    } else {
+      fitting = middle
+    }
+  }
+
+  @report(F64.from_bits(fitting), Limit { edge: blame, reason: :too_short })
+}
+
+// Returns an edge that has no room for the corner at this size, if there is one.
+fn Site.crowded_edge(self, size: F64) -> Int? {
+  if size == 0.0 or @request.shape is :untouched { return none }
+  if not @before.holds(@request, :before, size) { return @before.edge }
+  if not @after.holds(@request, :after, size) { return @after.edge }
+  none
+}
+
+fn Site.narrow_edge(self) -> Limit? {
+  :round(wedge) = @request.shape else return none
+  if not (wedge.max_radius() < @request.asked) { return none }
+  room = if wedge.tighter_side() is :before { @before } else { @after }
+  Limit { edge: room.edge, reason: :too_narrow }
+}
+
+fn Site.report(self, received: F64, limit: Limit?) -> Report {
+  Report {
+    vertex: @vertex,
+    asked: @request.asked,
+    received,
+    used_before: @request.usage(:before, received),
+    used_after: @request.usage(:after, received),
+    limit,
+  }
+}
+
+fn Room.holds(self, request: Request, side: Side, size: F64) -> Bool {
+  reserved = match @rival {
+    :yields => 0.0
+    :waits(peer) => peer.usage(side.opposite(), matching_size(peer, request, size))
+    :took(used) => used
+    :took_all => return false
+  }
+
+  fit_together(request.usage(side, size), reserved, @length)
+}
+
+// Returns the size that gives `peer` the same fraction of its request as `size` is of `request`'s.
+fn matching_size(peer: Request, request: Request, size: F64) -> F64 {
+  // Neither quotient can overflow, and equal requests get exactly equal sizes.
+  matched = if peer.asked <= request.asked {
+    size * (peer.asked / request.asked)
+  } else {
+    peer.asked * (size / request.asked)
+  }
+
+  min(matched, peer.ceiling())
+}
+
+// Says whether two amounts add up to no more than a length. Their sum could round down to the
+// length, but if it's close, then subtracting the larger of them is exact.
+pub fn fit_together(first: F64, second: F64, length: F64) -> Bool {
+  first <= length - second and second <= length - first
+}
