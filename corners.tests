@@ -1,0 +1,119 @@
+import math { pi }
+
+fn polygon(points: [(F64, F64)]) -> Outline {
+  Outline.closed(points.map(((x, y)) => Vertex { x, y }))
+}
+
+fn rectangle(width: F64, height: F64) -> Outline {
+  polygon([(0.0, 0.0), (width, 0.0), (width, height), (0.0, height)])
+}
+
+// Writes each vertex as "x,y", and then its edge's sweep in degrees if that's an arc.
+fn sketch(outline: Outline) -> Text {
+  outline.vertices
+    .map(vertex => {
+      point = "{rounded(vertex.x)},{rounded(vertex.y)}"
+      if vertex.sweep == 0.0 { point } else { "{point}({rounded(vertex.sweep.to_degrees())})" }
+    })
+    .join(" ")
+}
+
+// Adding 0 turns -0 into 0.
+fn rounded(number: F64) -> F64 { number.round_to(3) + 0.0 }
+
+fn received(softened: Softened) -> List<F64> {
+  softened.reports.map(report => rounded(report.received))
+}
+
+test "a rectangle gets four quarter circles" {
+  softened = soften(rectangle(10.0, 6.0).with_every_corner(:round(2.0)))
+  expect sketch(softened.outline) == "0,2(90) 2,0 8,0(90) 10,2 10,4(90) 8,6 2,6(90) 0,4"
+  expect softened.reports.map(report => report.vertex) == [0, 1, 2, 3]
+  expect softened.reports.all(report => report.received == 2.0 and report.limit is none)
+}
+
+test "a square becomes a circle, which is a reduction only if the radius was too large" {
+  asked = each(5.0, 5.001, 1e60)
+  softened = soften(rectangle(10.0, 10.0).with_every_corner(:round(asked)))
+  expect sketch(softened.outline) == "0,5(90) 5,0(90) 10,5(90) 5,10(90)"
+  expect softened.reports.all(report => report.received == 5.0)
+  expect softened.reports.all(report => (report.limit is none) == (asked == 5.0))
+}
+
+test "a long rectangle becomes a pill, and its short edges are named" {
+  softened = soften(rectangle(20.0, 4.0).with_every_corner(:round(9.0)))
+  expect sketch(softened.outline) == "0,2(90) 2,0 18,0(90) 20,2(90) 18,4 2,4(90)"
+  expect softened.reports.map(report => report.limit?.edge else -1) == [3, 1, 1, 3]
+}
+
+test "a higher priority takes whole edges, and leaves its neighbors sharp" {
+  var square = rectangle(10.0, 10.0).with_every_corner(:round(3.0))
+  square.vertices[1] = Vertex { x: 10.0, y: 0.0, cut: :round(15.0), priority: 1 }
+  softened = soften(square)
+  expect softened.reports.map(report => report.received) == [0.0, 10.0, 0.0, 3.0]
+  expect sketch(softened.outline) == "0,0(90) 10,10 3,10(90) 0,7"
+}
+
+test "a bevel and a rounding share an edge in proportion" {
+  var box = rectangle(10.0, 50.0)
+  box.vertices[0].cut = :bevel(8.0)
+  box.vertices[1].cut = :round(12.0)
+  expect sketch(soften(box).outline) == "0,4 4,0(90) 10,6 10,50 0,50"
+}
+
+test "an open outline keeps its ends, and has no reports for them" {
+  step = Outline.open(polygon([(0.0, 0.0), (2.0, 0.0), (2.0, 10.0), (9.0, 10.0)]).vertices)
+  softened = soften(step.with_every_corner(:round(4.0)))
+  expect sketch(softened.outline) == "0,0(90) 2,2 2,6(-90) 6,10 9,10"
+  expect softened.reports.map(report => report.vertex) == [1, 2]
+  expect softened.reports.map(report => report.limit?.edge else -1) == [0, -1]
+}
+
+test "a half disc is rounded up to the largest circle that it holds" {
+  half_disc = Outline.closed([Vertex { x: -10.0, y: 0.0 }, Vertex { x: 10.0, y: 0.0, sweep: pi }])
+  small = soften(half_disc.with_every_corner(:round(3.2)))
+  expect sketch(small.outline) == "-8.824,4.706(118.072) -6,0 6,0(118.072) 8.824,4.706(123.855)"
+
+  large = soften(half_disc.with_every_corner(:round(50.0)))
+  expect received(large) == [5.0, 5.0]
+  expect large.outline.edges().map(edge => rounded(edge.length())).filter(it => it > 0.0)
+    == [15.708, 15.708]
+}
+
+test "a spike with no width can't be rounded, but can be beveled" {
+  spike = Outline.open(polygon([(0.0, 0.0), (10.0, 0.0), (4.0, 0.0)]).vertices)
+  softened = soften(spike.with_every_corner(:round(1.0)))
+  expect softened.outline == spike and softened.reports[0].received == 0.0
+  expect softened.reports[0].limit == Limit { edge: 0, reason: :too_narrow }
+  expect sketch(soften(spike.with_every_corner(:bevel(1.0))).outline) == "0,0 9,0 4,0"
+}
+
+test "an outline that asks for nothing comes back exactly as it was" {
+  var shape = rectangle(0.1, 0.7)
+  shape.vertices[1].sweep = 0.3
+  shape.is_closed = each(true, false)
+  softened = soften(shape.with_every_corner(each(Cut.sharp, Cut.round(0.0), Cut.bevel(-0.0))))
+  expect softened.outline == shape and softened.reports.all(report => report.limit is none)
+}
+
+test "softening a rounded outline again changes nothing" {
+  once =
+    soften(polygon([(0.0, 0.0), (7.0, 1.0), (3.0, 9.0)]).with_every_corner(:round(1.0))).outline
+  expect soften(once.with_every_corner(each(Cut.round(5.0), Cut.bevel(5.0)))).outline == once
+}
+
+test "an outline with no corners has no reports" {
+  vertices = rectangle(1.0, 1.0).vertices[..each(0, 1, 2)]
+  outline = Outline { vertices, is_closed: vertices.size < 2 and each(true, false) }
+  expect soften(outline) == Softened { outline, reports: [] }
+}
+
+test "a bevel can cut away everything but one point" {
+  tip = Vertex { x: 10.0, y: 0.0, sweep: 1.0, cut: :bevel(99.0) }
+  lens = Outline.closed([Vertex { x: 0.0, y: 0.0, sweep: 1.0 }, tip])
+  expect sketch(soften(lens).outline) == "0,0"
+}
+
+test "a bad outline is refused" {
+  expect soften(rectangle(0.0, 1.0)) fails Problem { vertex: 0, fault: :repeated_point }
+}
