@@ -109,8 +109,9 @@ test "an outline with no corners has no reports" {
 }
 
 test "a bevel can cut away everything but one point" {
-  tip = Vertex { x: 10.0, y: 0.0, sweep: 1.0, cut: :bevel(99.0) }
-  lens = Outline.closed([Vertex { x: 0.0, y: 0.0, sweep: 1.0 }, tip])
+  tip = Vertex { x: 10.0, y: 0.0, sweep: 1.0, cut: :bevel(99.0), priority: 1 }
+  tail = Vertex { x: 0.0, y: 0.0, sweep: 1.0, cut: each(Cut.sharp, Cut.round(1.0)) }
+  lens = Outline.closed([tail, tip])
   expect sketch(soften(lens).outline) == "0,0"
 }
 

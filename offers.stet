@@ -70,7 +70,7 @@ fn Site.crowded_edge(self, size: F64) -> Int? {
 
 fn Site.narrow_edge(self) -> Limit? {
   :round(wedge) = @request.shape else return none
-  if not (wedge.max_radius() < @request.asked) { return none }
+  if not (wedge.max_radius < @request.asked) { return none }
   room = if wedge.tighter_side() is :before { @before } else { @after }
   Limit { edge: room.edge, reason: :too_narrow }
 }

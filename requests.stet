@@ -23,7 +23,7 @@ fn shape_at(outline: Outline, index: Int) -> Shape {
 
 // Returns the most that the corner could receive if its edges were long enough.
 pub fn Request.ceiling(self) -> F64 {
-  if @shape is :round(wedge) and wedge.max_radius() < @asked { wedge.max_radius() } else { @asked }
+  if @shape is :round(wedge) and wedge.max_radius < @asked { wedge.max_radius } else { @asked }
 }
 
 // Returns how much of an edge the corner uses at a size that's no more than its ceiling.

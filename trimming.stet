@@ -23,11 +23,13 @@ pub fn trimmed(outline: Outline, requests: [Request], reports: [Report]) -> Outl
     add(edit vertices, vertex(rest.end, requests[end].sweep(corner.used_before, corner.used_after)))
   }
 
-  if outline.is_closed {
-    // Starting with vertex 0's cut keeps the vertices in step with the original's.
-    if vertices.size > 1 and vertices.pop() is some(last) and not coincide(last, vertices[0]) {
-      vertices.insert(0, last)
-    }
+  if vertices.size == 1 {
+    // Everything was cut away, so there's no edge left to have a sweep.
+    vertices[0].sweep = 0.0
+  } else if outline.is_closed {
+    // The last vertex starts vertex 0's cut, which comes first to keep the original's order.
+    last = vertices.remove(vertices.size - 1)
+    if not coincide(last, vertices[0]) { vertices.insert(0, last) }
   }
 
   Outline { vertices, is_closed: outline.is_closed }

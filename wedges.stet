@@ -31,50 +31,45 @@ pub type Wedge {
   // The sides' curvatures, which are positive if they bend toward the inside of the wedge.
   bend_before: F64,
   bend_after: F64,
+  // The largest radius that a tangent circle can have, however long the edges are. It's infinite
+  // unless the sides close in on each other again.
+  pub readonly max_radius: F64,
 }
 
 // Returns none if the edges run smoothly into each other, so that there's nothing to cut.
 pub fn Wedge.between(before: Edge, after: Edge) -> Wedge? {
   (arriving, leaving) = (before.direction_at(before.length()), after.direction_at(0.0))
   half_sine = (leaving - arriving).length() / 2.0
-  half_cosine = (leaving + arriving).length() / 2.0
   if 2.0 * half_sine < angle_tolerance { return none }
 
   // At a cusp the outline turns right around, and only the curvatures say which way it opens.
-  is_cusp = 2.0 * half_cosine < angle_tolerance
+  opening = (leaving + arriving).length()
+  is_cusp = opening < angle_tolerance
+  half_cosine = if is_cusp { 0.0 } else { opening / 2.0 }
   lean = if is_cusp { -(before.curvature() + after.curvature()) } else { arriving.cross(leaving) }
   direction = if lean < 0.0 { -1.0 } else { 1.0 }
-  Wedge {
-    direction,
-    half_sine,
-    half_cosine: if is_cusp { 0.0 } else { half_cosine },
-    bend_before: direction * before.curvature(),
-    bend_after: direction * after.curvature(),
-  }
+
+  (bend_before, bend_after) = (direction * before.curvature(), direction * after.curvature())
+  max_radius = largest_radius(half_sine, half_cosine, bend_before, bend_after)
+  Wedge { direction, half_sine, half_cosine, bend_before, bend_after, max_radius }
 }
 
-// Returns the largest radius that a tangent circle can have, however long the edges are. It's
-// infinite unless the sides close in on each other again.
-pub fn Wedge.max_radius(self) -> F64 {
-  (first, second) = (@bend_before, @bend_after)
+// Returns the first positive root of u₁ u₂ = S², for sides that have these two bends.
+fn largest_radius(half_sine: F64, half_cosine: F64, first: F64, second: F64) -> F64 {
   (sum, product) = (first + second, first * second)
 
   // These sides lie on top of each other, so there's no room between them.
-  if @half_cosine == 0.0 and sum.abs() <= angle_tolerance * first.abs() { return 0.0 }
+  if half_cosine == 0.0 and sum.abs() <= angle_tolerance * first.abs() { return 0.0 }
   if first <= 0.0 and second <= 0.0 { return F64.infinity() }
 
-  // This is the first positive root of u₁ u₂ = S². Each branch avoids a cancellation.
+  // Each branch from here on avoids a cancellation.
   root = if product >= 0.0 {
-    ((first - second).powi(2) + 4.0 * product * @half_sine.powi(2)).sqrt()
+    ((first - second).powi(2) + 4.0 * product * half_sine.powi(2)).sqrt()
   } else {
-    (sum.powi(2) - 4.0 * product * @half_cosine.powi(2)).sqrt()
+    (sum.powi(2) - 4.0 * product * half_cosine.powi(2)).sqrt()
   }
 
-  if sum >= 0.0 {
-    2.0 * @half_cosine.powi(2) / (sum + root)
-  } else {
-    (sum - root) / (2.0 * product)
-  }
+  if sum >= 0.0 { 2.0 * half_cosine.powi(2) / (sum + root) } else { (sum - root) / (2.0 * product) }
 }
 
 // Returns the side that does the most to close the wedge, and so to limit its radius.
@@ -102,6 +97,8 @@ pub fn Wedge.sweep(self, setback_before: F64, setback_after: F64) -> F64 {
 
 // Returns sqrt(u₁ u₂ - S²).
 fn Wedge.clearance(self, radius: F64) -> F64 {
+  // The root would magnify the rounding in `max_radius`, where the circle should be a half circle.
+  if radius == @max_radius { return 0.0 }
   (first, second) = (@bend_before * radius, @bend_after * radius)
 
   // The two forms are equal. One keeps its precision at a blunt corner, and one at a sharp corner.
@@ -111,6 +108,6 @@ fn Wedge.clearance(self, radius: F64) -> F64 {
     @half_cosine.powi(2) - (@bend_before + @bend_after) * radius + first * second
   }
 
-  // At `max_radius` the square is 0, and rounding may leave it just below.
+  // Just short of `max_radius`, rounding may leave the square below 0.
   max(square, 0.0).sqrt()
 }

@@ -29,12 +29,12 @@ test "between two lines, the setback is the radius times the tangent of half the
   setback = wedge.setback(each(Side.all), 2.0)
   expect setback.is_near(2.0 * (turn / 2.0).tan().abs(), 1e-12)
   expect wedge.sweep(setback, setback).is_near(turn, 1e-12)
-  expect wedge.max_radius() == F64.infinity()
+  expect wedge.max_radius == F64.infinity()
 }
 
 test "a half disc holds a circle of half its radius, and the arc is what limits it" {
   wedge = wedge_of(0.0, pi / 2.0, 1.0)
-  expect wedge.max_radius().is_near(0.5, 1e-12) and wedge.tighter_side() == :after
+  expect wedge.max_radius.is_near(0.5, 1e-12) and wedge.tighter_side() == :after
   expect wedge_of(1.0, pi / 2.0, 0.0).tighter_side() == :before
 
   // With a radius of 1/4, the center is 3/4 from the disc's center and 1/4 above the diameter.
@@ -54,7 +54,7 @@ test "a cusp is rounded on the side where it opens, whichever way rounding tippe
 
 test "no circle fits where an edge goes back along the one before" {
   curvature = each(0.0, 1.0, -3.0)
-  expect wedge_of(curvature, pi, -curvature).max_radius() == 0.0
+  expect wedge_of(curvature, pi, -curvature).max_radius == 0.0
 }
 
 test "edges that meet smoothly make no wedge" {
@@ -63,7 +63,7 @@ test "edges that meet smoothly make no wedge" {
 
 test "the circle is tangent to both sides, for every mix of lines and arcs" {
   curvatures = [0.0, 1e-13, 0.3, -0.3, 1.0, -1.0, 4.0, -4.0]
-  for turn in [1e-7, 0.01, 1.0, pi / 2.0, 3.0, pi - 1e-7, pi, -0.5, -2.5] {
+  for turn in [1e-7, 8e-4, 0.01, 1.0, pi / 2.0, 3.0, pi - 1e-7, pi, -0.5, -2.5] {
     for first in curvatures {
       for second in curvatures { expect_tangent_circles(first, turn, second) }
     }
@@ -74,7 +74,7 @@ fn expect_tangent_circles(first: F64, turn: F64, second: F64) {
   (before, after) = (arriving(first).reversed(), leaving(turn, second))
   wedge = wedge_of(first, turn, second)
   for fraction in [1e-9, 0.1, 0.9, 1.0] {
-    radius = min(wedge.max_radius(), 5.0) * fraction
+    radius = min(wedge.max_radius, 5.0) * fraction
     if radius == 0.0 { continue }
     (back, forward) = (wedge.setback(:before, radius), wedge.setback(:after, radius))
     expect back > 0.0 and forward > 0.0
@@ -87,6 +87,6 @@ fn expect_tangent_circles(first: F64, turn: F64, second: F64) {
     // The rounding takes the short way around, and the largest one is a half circle.
     sweep = wedge.sweep(back, forward) * wedge.direction
     expect 0.0 < sweep <= pi + 1e-6
-    if radius == wedge.max_radius() and turn > 1e-7 { expect sweep.is_near(pi, 1e-5) }
+    if radius == wedge.max_radius { expect sweep.is_near(pi, 1e-7) }
   }
 }

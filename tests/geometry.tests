@@ -1,0 +1,144 @@
+// Checks the new outline against the reports, with textbook geometry that works from each arc's
+// center and shares no code with the package.
+
+import corners { Outline, Point, Report, Vertex, soften }
+import math { pi }
+import random
+import ./samples { Kind, sample }
+
+const tolerance = 1e-6
+
+data Piece { start: Point, end: Point, sweep: F64 }
+
+fn pieces(outline: Outline) -> List<Piece> {
+  count = outline.vertices.size
+  List.filled_by(if outline.is_closed and count > 1 { count } else { count - 1 }, index => {
+    (start, end) = (outline.vertices[index], outline.vertices[(index + 1) % count])
+    Piece { start: start.point(), end: end.point(), sweep: start.sweep }
+  })
+}
+
+fn turned(v: Point, angle: F64) -> Point {
+  Point { x: v.x * angle.cos() - v.y * angle.sin(), y: v.x * angle.sin() + v.y * angle.cos() }
+}
+
+fn Piece.center(self) -> Point {
+  half = (@end - @start) / 2.0
+  @start + half + turned(half, pi / 2.0) / (@sweep / 2.0).tan()
+}
+
+fn Piece.radius(self) -> F64 { (@start - @center()).length() }
+
+fn Piece.length(self) -> F64 {
+  if @sweep == 0.0 { (@end - @start).length() } else { @radius() * @sweep.abs() }
+}
+
+fn Piece.point(self, distance: F64) -> Point {
+  part = distance / @length()
+  if @sweep == 0.0 { return @start + (@end - @start) * part }
+  @center() + turned(@start - @center(), @sweep * part)
+}
+
+fn Piece.heading(self, distance: F64) -> Point {
+  if @sweep == 0.0 { return (@end - @start) / @length() }
+  turned(@point(distance) - @center(), pi / 2.0) * (@sweep.sign() / @radius())
+}
+
+fn is_near(a: Point, b: Point) -> Bool { (a - b).length() <= tolerance }
+
+// Takes the next piece, which has to run between two points. A piece may be too small to see, and
+// then it needn't be there.
+fn take_piece(edit rest: List<Piece>, start: Point, end: Point) -> Piece? {
+  if is_near(start, end) { return none }
+  while is_near(rest[0].start, rest[0].end) { _ = rest.remove(0) }
+  expect is_near(rest[0].start, start) and is_near(rest[0].end, end)
+  rest.remove(0)
+}
+
+// The part of an original edge that the reports say is left.
+data Kept { edge: Piece, from: F64, to: F64 }
+
+// A leftover of up to a billionth of an edge is closed up, which moves the end of a cut that far.
+fn Kept.gap(self) -> F64 {
+  if @to - @from <= 1e-9 * @edge.length() { @to - @from } else { 0.0 }
+}
+
+fn expect_cut(edit rest: List<Piece>, vertex: Vertex, report: Report, before: Kept, after: Kept) {
+  (arriving, leaving) = (before.edge.heading(before.to), after.edge.heading(after.from))
+  if report.used_before == 0.0 and report.used_after == 0.0 {
+    expect report.received == 0.0 or is_near(arriving, leaving)
+    return
+  }
+
+  if vertex.cut is :bevel(_) {
+    expect report.used_before == report.received and report.used_after == report.received
+  }
+
+  cut = take_piece(edit rest, before.edge.point(before.to), after.edge.point(after.from))
+    else return
+  if vertex.cut is :bevel(_) {
+    expect cut.sweep == 0.0
+    return
+  }
+
+  slack = tolerance + (before.gap() + after.gap()) / (cut.end - cut.start).length()
+  expect cut.radius().is_near(report.received, slack * report.received)
+  expect (cut.heading(0.0) - arriving).length() <= slack
+  expect (cut.heading(cut.length()) - leaving).length() <= slack
+
+  // The circle nearest the corner sweeps at most half a turn, and the largest sweeps just that.
+  expect cut.sweep.abs() <= pi + tolerance
+  if report.limit?.reason == :too_narrow { expect cut.sweep.abs().is_near(pi, tolerance) }
+}
+
+fn expect_outline_matches_reports(outline: Outline) {
+  softened = soften(outline)
+  count = outline.vertices.size
+  var kept = pieces(outline).map(edge => Kept { edge, from: 0.0, to: edge.length() })
+  for report in softened.reports {
+    kept[(report.vertex + count - 1) % count].to -= report.used_before
+    kept[report.vertex].from = report.used_after
+  }
+
+  var rest = pieces(softened.outline)
+  for index, part in kept {
+    if softened.reports.first_where(report => report.vertex == index) is some(report) {
+      expect_cut(
+        edit rest,
+        outline.vertices[index],
+        report,
+        kept[(index + count - 1) % count],
+        part,
+      )
+    }
+
+    Kept { edge, from, to } = part
+    expect from <= to + 1e-9
+    if take_piece(edit rest, edge.point(from), edge.point(to)) is some(piece) {
+      expect is_near(piece.point(piece.length() / 2.0), edge.point((from + to) / 2.0))
+    }
+  }
+
+  expect rest.all(piece => is_near(piece.start, piece.end))
+  expect softened.outline.is_closed == outline.is_closed
+  expect soften(softened.outline).outline == softened.outline
+  if not outline.is_closed {
+    expect softened.outline.vertices[0].point() == outline.vertices[0].point()
+    expect softened.outline.vertices.last()?.point() == outline.vertices[count - 1].point()
+  }
+}
+
+test "the new outline is the old one, with the cuts that were reported" (seed: u64) {
+  var rng = random.new(seed)
+  for kind in Kind.all {
+    for _ in 0..10 { expect_outline_matches_reports(sample(edit rng, kind)) }
+  }
+}
+
+test "the tiny roundings of a nearly flat triangle meet across a closed-up leftover" {
+  expect_outline_matches_reports(Outline.closed([
+    Vertex { x: 0.6666509914613505, y: 2.503730601723225, cut: :round(48.6), priority: 1 },
+    Vertex { x: 4.745663725552901, y: 7.018454010893703, cut: :round(43.9) },
+    Vertex { x: 3.99475748393371, y: 6.187361961841425, cut: :round(14.2) },
+  ]))
+}
