@@ -108,6 +108,7 @@ fn Wedge.clearance(self, radius: F64) -> F64 {
     @half_cosine.powi(2) - (@bend_before + @bend_after) * radius + first * second
   }
 
-  // Just short of `max_radius`, rounding may leave the square below 0.
-  max(square, 0.0).sqrt()
+  // Just short of `max_radius`, rounding may leave the square below 0. At a cusp a tiny radius may
+  // make it underflow, and a clearance of 0 would then put the circle infinitely far away.
+  max(square, F64.smallest_normal()).sqrt()
 }

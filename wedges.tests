@@ -52,6 +52,10 @@ test "a cusp is rounded on the side where it opens, whichever way rounding tippe
   expect wedge.sweep(before, after).is_near(direction * (pi - (0.8).asin()), 1e-9)
 }
 
+test "the smallest radius there is uses next to nothing of a cusp" {
+  expect 0.0 <= wedge_of(0.0, pi, 0.3).setback(each(Side.all), 5e-324) < 1e-100
+}
+
 test "no circle fits where an edge goes back along the one before" {
   curvature = each(0.0, 1.0, -3.0)
   expect wedge_of(curvature, pi, -curvature).max_radius == 0.0

@@ -1,0 +1,192 @@
+// Checks that the edges are shared as the rules say, from the reports alone.
+
+import corners { Cut, Outline, Problem, Report, Vertex, soften }
+import random
+import ./samples { Kind, sample }
+
+// Runs a check on a few random outlines of each kind.
+fn for_samples(seed: u64, kinds: [Kind], check: fn(Outline) fails Problem) fails Problem {
+  var rng = random.new(seed)
+  for kind in kinds {
+    for _ in 0..10 { check(sample(edit rng, kind)) }
+  }
+}
+
+fn fraction(report: Report) -> F64 {
+  if report.asked == 0.0 { 1.0 } else { report.received / report.asked }
+}
+
+test "a corner only shrinks for a full edge, whose other corner had as good a right" (seed: u64) {
+  for_samples(seed, Kind.all, expect_reductions_are_fair)
+}
+
+test "a nearly smooth corner that's almost as round as its arc is served as well as floats allow" {
+  expect_reductions_are_fair(Outline.open([
+    Vertex { x: 9.930575012681684, y: 8.822789798466747, sweep: 2.638974683746831 },
+    Vertex {
+      x: 7.866803309739873,
+      y: 7.660067027884941,
+      sweep: -3.1500095497613376,
+      cut: :round(24.0),
+    },
+    Vertex {
+      x: 3.5113741748368668,
+      y: 6.513071788396918,
+      sweep: 3.135468822811559,
+      cut: :round(3.6),
+    },
+    Vertex { x: 6.441628486048822, y: 8.647338550337174 },
+  ]))
+}
+
+fn expect_reductions_are_fair(outline: Outline) {
+  reports = soften(outline).reports
+  for report in reports {
+    limit = report.limit else continue
+    if limit.reason is :too_narrow { continue }
+
+    // No float may be the radius that fills the edge. Then the corner has to have lost next to
+    // nothing, and its neighbor is welcome to the rest.
+    if is_steep(outline, report) {
+      expect alone(outline, report.vertex, report.asked).received <= report.received * (1.0 + 1e-6)
+      continue
+    }
+
+    is_after = limit.edge == report.vertex
+    far_end = if is_after { (limit.edge + 1) % outline.vertices.size } else { limit.edge }
+    var used = if is_after { report.used_after } else { report.used_before }
+    if reports.first_where(other => other.vertex == far_end) is some(rival) {
+      rival_used = if is_after { rival.used_before } else { rival.used_after }
+      used += rival_used
+      (own, theirs) = (outline.vertices[report.vertex].priority, outline.vertices[far_end].priority)
+      expect rival_used == 0.0
+        or theirs > own
+        or theirs == own and fraction(rival) <= fraction(report) * (1.0 + 1e-6)
+    }
+
+    length = outline.edge(limit.edge).length()
+    expect length * (1.0 - 1e-6) <= used <= length
+  }
+}
+
+// Says whether the last digits of a rounding's radius decide visibly how much edge it uses.
+fn is_steep(outline: Outline, report: Report) -> Bool {
+  if outline.vertices[report.vertex].cut is not :round(_) { return false }
+  smaller = alone(outline, report.vertex, report.received * (1.0 - 1e-15))
+  used = report.used_before + report.used_after
+  smaller.used_before + smaller.used_after < used * (1.0 - 1e-8)
+}
+
+// Returns the report that a rounding gets if no other corner asks for anything.
+fn alone(outline: Outline, vertex: Int, radius: F64) -> Report {
+  var only = outline.with_every_corner(:sharp)
+  only.vertices[vertex].cut = :round(radius)
+  soften(only).reports.first_where(report => report.vertex == vertex) else panic("it's a corner")
+}
+
+test "a corner gets exactly what it would if no lower priority had asked for anything" (seed: u64) {
+  for_samples(seed, Kind.all, outline => {
+    reports = soften(outline).reports
+    for lowest in 1..=2 {
+      var fewer = copy outline
+      for edit vertex in fewer.vertices {
+        if vertex.priority < lowest { vertex.cut = :sharp }
+      }
+
+      for index, report in soften(fewer).reports {
+        if outline.vertices[report.vertex].priority >= lowest { expect report == reports[index] }
+      }
+    }
+  })
+}
+
+// Returns the same shape, traveled the other way and drawn at another scale.
+fn redrawn(outline: Outline, scale: F64) -> Outline {
+  count = outline.vertices.size
+  vertices = List.filled_by(count, index => {
+    vertex = outline.vertices[count - 1 - index]
+    cut: Cut = match vertex.cut {
+      :sharp => :sharp
+      :round(radius) => :round(radius * scale)
+      :bevel(size) => :bevel(size * scale)
+    }
+
+    sweep = -outline.vertices[(2 * count - 2 - index) % count].sweep
+    Vertex { x: vertex.x * scale, y: vertex.y * scale, sweep, cut, priority: vertex.priority }
+  })
+
+  Outline { vertices, is_closed: outline.is_closed }
+}
+
+test "neither the direction of travel nor the scale favors any corner" (seed: u64) {
+  for_samples(seed, Kind.all, outline => {
+    reports = soften(outline).reports.reversed()
+
+    // What such a corner leaves for its neighbors depends on how its radius happens to round.
+    if reports.any(report => report.limit?.reason == :too_short and is_steep(outline, report)) {
+      return
+    }
+
+    for scale in [1.0, 1e-50, 1e50] {
+      for index, report in soften(redrawn(outline, scale)).reports {
+        expect fraction(report).is_near(fraction(reports[index]), 1e-6)
+      }
+    }
+  })
+}
+
+test "a polygon's corners get what a slow model gives them" (seed: u64) {
+  for_samples(seed, [:polygon], outline => {
+    expected = model_fractions(outline)
+    for report in soften(outline).reports {
+      // A polygon of two vertices has no inside to round.
+      if outline.vertices.size > 2 {
+        expect fraction(report).is_near(expected[report.vertex], 1e-7)
+      }
+    }
+  })
+}
+
+// Returns how much of each of its edges a polygon's corner would use if it got all it asked for.
+fn model_demand(outline: Outline, index: Int) -> F64 {
+  (vertices, count) = (outline.vertices, outline.vertices.size)
+  back = vertices[(index + count - 1) % count].point() - vertices[index].point()
+  forward = vertices[(index + 1) % count].point() - vertices[index].point()
+  match vertices[index].cut {
+    :sharp => 0.0
+    :bevel(size) => size
+    :round(radius) => radius / (back.cross(forward).abs().atan2(back.dot(forward)) / 2.0).tan()
+  }
+}
+
+// The corners of each priority in turn grow at the same rate. When an edge fills, its corners stop.
+fn model_fractions(outline: Outline) -> List<F64> {
+  (vertices, count) = (outline.vertices, outline.vertices.size)
+  demands = List.filled_by(count, index => model_demand(outline, index))
+  var fractions = demands.map(demand => if demand == 0.0 { 1.0 } else { 0.0 })
+  for priority in [2, 1, 0] {
+    var growing = List.filled_by(count, i => vertices[i].priority == priority and demands[i] > 0.0)
+    while growing.has(true) {
+      var level = 1.0, stopping = List.filled_by(count, index => index)
+      for edge in 0..if outline.is_closed { count } else { count - 1 } {
+        ends = [edge, (edge + 1) % count]
+        var room = (vertices[ends[0]].point() - vertices[ends[1]].point()).length(), rate = 0.0
+        for end in ends {
+          if growing[end] { rate += demands[end] } else { room -= demands[end] * fractions[end] }
+        }
+
+        if rate > 0.0 and room / rate < level {
+          level = room / rate
+          stopping = [ends[0], ends[1]]
+        }
+      }
+
+      for index in stopping {
+        if growing[index] { fractions[index] = level }
+        growing[index] = false
+      }
+    }
+  }
+
+  fractions
+}
