@@ -3,6 +3,7 @@
 
 pub module
 
+import ./drawing
 import ./edges
 import ./offers
 import ./outlines
@@ -42,3 +43,6 @@ pub fn soften(outline: Outline) -> Softened fails Problem {
     reports: reports.filter(report => outline.is_corner(report.vertex)),
   }
 }
+
+// Returns the `d` attribute of an SVG <path> that draws the outline.
+pub fn svg_path(outline: Outline) -> Text { drawing.svg_path(outline) }
