@@ -12,6 +12,7 @@ import ./sharing
 import ./trimming
 
 pub type Point = edges.Point
+pub type Distance = edges.Distance
 pub type Edge = edges.Edge
 pub type Cut = outlines.Cut
 pub type Vertex = outlines.Vertex

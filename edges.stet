@@ -4,6 +4,9 @@ import vectors { Vec2 }
 
 pub type Point = Vec2<F64>
 
+// It may be infinite, but it's never NaN.
+pub type Distance = F64 where it >= 0.0
+
 // `sweep` is the angle in radians that the edge turns through. It's 0 for a line, and positive for
 // an arc that turns from the x axis toward the y axis. The ends have to be different points.
 pub data Edge { start: Point, end: Point, sweep: F64 }

@@ -1,5 +1,6 @@
 // Finds the most that one corner can have, given what's at the far end of each of its edges.
 
+import ./edges { Distance }
 import ./requests { Request }
 import ./wedges { Side }
 
@@ -19,8 +20,8 @@ pub data Report {
   asked: F64,
   received: F64,
   // How much was cut from the edge that arrives at the corner, and from the one that leaves it.
-  used_before: F64,
-  used_after: F64,
+  used_before: Distance,
+  used_after: Distance,
   // This is none exactly when the corner received all that it asked for.
   limit: Limit?,
 }
@@ -31,7 +32,7 @@ pub type Rival =
   | yields
   // It has the same priority and hasn't been served, so it's owed the same fraction of its request.
   | waits(Request)
-  | took(F64)
+  | took(Distance)
   | took_all
 
 // One of a corner's edges, as that corner sees it.
@@ -41,6 +42,18 @@ pub data Site { vertex: Int, request: Request, before: Room, after: Room }
 
 // Returns the corner's report if it were served now.
 pub fn Site.offer(self) -> Report {
+  claim answers(result, @request, @vertex, @before.edge, @after.edge)
+  claim result.used_before == 0.0 or @before.holds(@request, :before, result.received)
+  claim result.used_after == 0.0 or @after.holds(@request, :after, result.received)
+
+  // An edge is only called too short if it has no room for the very next size up.
+  claim if result.limit is some(limit) and limit.reason is :too_short {
+    limit.edge == @before.edge and not @before.holds(@request, :before, next_up(result.received))
+      or limit.edge == @after.edge and not @after.holds(@request, :after, next_up(result.received))
+  }
+
+  claim terminates
+
   ceiling = @request.ceiling()
   var blame = @crowded_edge(ceiling) else return @report(ceiling, @narrow_edge())
 
@@ -48,6 +61,10 @@ pub fn Site.offer(self) -> Report {
   // floats within 64 steps, however far too large the request was.
   var fitting: u64 = 0, too_large = ceiling.bits()
   while too_large - fitting > 1 {
+    invariant fitting < too_large <= ceiling.bits()
+    invariant @crowded_edge(F64.from_bits(fitting)) is none
+    invariant @crowded_edge(F64.from_bits(too_large)) == blame
+
     middle = fitting + (too_large - fitting) / 2
     if @crowded_edge(F64.from_bits(middle)) is some(edge) {
       too_large = middle
@@ -109,8 +126,34 @@ fn matching_size(peer: Request, request: Request, size: F64) -> F64 {
   min(matched, peer.ceiling())
 }
 
-// Says whether two amounts add up to no more than a length. Their sum could round down to the
-// length, but if it's close, then subtracting the larger of them is exact.
+// Says whether two amounts add up to no more than a length.
 pub fn fit_together(first: F64, second: F64, length: F64) -> Bool {
-  first <= length - second and second <= length - first
+  // The sum could round down to the length, but then subtracting the larger amount is exact.
+  first + second <= length and first <= length - second and second <= length - first
 }
+
+// The claims are written in terms of these definitions.
+
+// The rules that each report keeps, whatever its neighbors ask for.
+pub spec fn answers(
+  report: Report,
+  request: Request,
+  vertex: Int,
+  before: Int,
+  after: Int,
+) -> Bool {
+  Report { asked, received, limit, .. } = report
+  report.vertex == vertex
+    and asked == request.asked
+    and 0.0 <= received <= asked
+    and report.used_before == request.usage(:before, received)
+    and report.used_after == request.usage(:after, received)
+    and (limit is none) == (received == asked)
+    and (if limit is some(named) { named.edge == before or named.edge == after })
+    and if limit?.reason == :too_narrow {
+      request.shape is :round(wedge) and received == wedge.max_radius
+    }
+}
+
+// The float that comes after one that isn't negative.
+pub spec fn next_up(size: F64) -> F64 { F64.from_bits(size.bits() +% 1) }

@@ -1,12 +1,13 @@
 // What one corner asks for, and how much edge it uses at each size up to that.
 
+import ./edges { Distance }
 import ./outlines { Outline, previous }
 import ./wedges { Side, Wedge }
 
 // A vertex is untouched if it asks for nothing, or if its edges already meet smoothly.
 pub type Shape = untouched | bevel | round(Wedge)
 
-pub data Request { asked: F64, priority: Int, shape: Shape }
+pub data Request { asked: Distance, priority: Int, shape: Shape }
 
 pub fn Request.at(outline: Outline, index: Int) -> Request {
   vertex = outline.vertices[index]
@@ -27,7 +28,7 @@ pub fn Request.ceiling(self) -> F64 {
 }
 
 // Returns how much of an edge the corner uses at a size that's no more than its ceiling.
-pub fn Request.usage(self, side: Side, size: F64) -> F64 {
+pub fn Request.usage(self, side: Side, size: F64) -> Distance {
   if size == 0.0 { return 0.0 }
   match @shape {
     :untouched => 0.0

@@ -10,7 +10,7 @@
 // A line is the limit as k goes to 0, where this becomes the familiar d = r tan(turn / 2). So one
 // formula covers every pair of lines and arcs, and it never needs a far-off center.
 
-import ./edges { Edge }
+import ./edges { Distance, Edge }
 
 // Directions that are closer than this many radians differ only by rounding.
 pub const angle_tolerance = 1e-9
@@ -33,7 +33,7 @@ pub type Wedge {
   bend_after: F64,
   // The largest radius that a tangent circle can have, however long the edges are. It's infinite
   // unless the sides close in on each other again.
-  pub readonly max_radius: F64,
+  pub readonly max_radius: Distance,
 }
 
 // Returns none if the edges run smoothly into each other, so that there's nothing to cut.
