@@ -34,7 +34,7 @@ pub fn soften(outline: Outline) -> Softened fails Problem {
   // An open outline is shared out as a ring too, since its two ends ask nothing of the gap.
   count = outline.vertices.size
   requests = List.filled_by(count, vertex => Request.at(outline, vertex))
-  lengths = List.filled_by(count, edge => {
+  lengths = List<Distance>.filled_by(count, edge => {
     if edge < outline.edge_count() { outline.edge(edge).length() } else { 0.0 }
   })
 

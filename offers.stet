@@ -42,16 +42,7 @@ pub data Site { vertex: Int, request: Request, before: Room, after: Room }
 
 // Returns the corner's report if it were served now.
 pub fn Site.offer(self) -> Report {
-  claim answers(result, @request, @vertex, @before.edge, @after.edge)
-  claim result.used_before == 0.0 or @before.holds(@request, :before, result.received)
-  claim result.used_after == 0.0 or @after.holds(@request, :after, result.received)
-
-  // An edge is only called too short if it has no room for the very next size up.
-  claim if result.limit is some(limit) and limit.reason is :too_short {
-    limit.edge == @before.edge and not @before.holds(@request, :before, next_up(result.received))
-      or limit.edge == @after.edge and not @after.holds(@request, :after, next_up(result.received))
-  }
-
+  claim is_best_offer(result, self)
   claim terminates
 
   ceiling = @request.ceiling()
@@ -115,7 +106,7 @@ fn Room.holds(self, request: Request, side: Side, size: F64) -> Bool {
 }
 
 // Returns the size that gives `peer` the same fraction of its request as `size` is of `request`'s.
-fn matching_size(peer: Request, request: Request, size: F64) -> F64 {
+pub fn matching_size(peer: Request, request: Request, size: F64) -> F64 {
   // Neither quotient can overflow, and equal requests get exactly equal sizes.
   matched = if peer.asked <= request.asked {
     size * (peer.asked / request.asked)
@@ -126,13 +117,31 @@ fn matching_size(peer: Request, request: Request, size: F64) -> F64 {
   min(matched, peer.ceiling())
 }
 
-// Says whether two amounts add up to no more than a length.
+// Says whether two amounts, neither of them negative, add up to no more than a length.
 pub fn fit_together(first: F64, second: F64, length: F64) -> Bool {
-  // The sum could round down to the length, but then subtracting the larger amount is exact.
-  first + second <= length and first <= length - second and second <= length - first
+  if not (first >= 0.0 and second >= 0.0 and first + second <= length) { return false }
+
+  // The sum may have rounded down to the length, but then subtracting the larger amount is exact.
+  first <= length - second and second <= length - first
 }
 
 // The claims are written in terms of these definitions.
+
+// The report fits on both edges, and only calls one too short if it has no room for the very next
+// size up.
+pub spec fn is_best_offer(report: Report, site: Site) -> Bool {
+  answers(report, site.request, site.vertex, site.before.edge, site.after.edge)
+    and (site.before.edge == site.after.edge
+      or suits(report, site.request, :before, site.before)
+        and suits(report, site.request, :after, site.after))
+}
+
+pub spec fn suits(report: Report, request: Request, side: Side, room: Room) -> Bool {
+  (request.usage(side, report.received) == 0.0 or room.holds(request, side, report.received))
+    and if report.limit == Limit { edge: room.edge, reason: :too_short } {
+      not room.holds(request, side, next_up(report.received))
+    }
+}
 
 // The rules that each report keeps, whatever its neighbors ask for.
 pub spec fn answers(
@@ -146,8 +155,8 @@ pub spec fn answers(
   report.vertex == vertex
     and asked == request.asked
     and 0.0 <= received <= asked
-    and report.used_before == request.usage(:before, received)
-    and report.used_after == request.usage(:after, received)
+    and identical(report.used_before, request.usage(:before, received))
+    and identical(report.used_after, request.usage(:after, received))
     and (limit is none) == (received == asked)
     and (if limit is some(named) { named.edge == before or named.edge == after })
     and if limit?.reason == :too_narrow {

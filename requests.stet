@@ -28,7 +28,7 @@ pub fn Request.ceiling(self) -> F64 {
 }
 
 // Returns how much of an edge the corner uses at a size that's no more than its ceiling.
-pub fn Request.usage(self, side: Side, size: F64) -> Distance {
+pub fn Request.usage(self, side: Side, size: F64) -> F64 {
   if size == 0.0 { return 0.0 }
   match @shape {
     :untouched => 0.0

@@ -5,7 +5,13 @@
 // neighbors. The result is max-min fair: no corner could get a larger fraction without taking from
 // a neighbor that has a higher priority, or the same priority and no larger a fraction.
 
-import ./offers { Limit, Report, Rival, Room, Site }
+part proofs/sharing
+
+import ./edges { Distance }
+import ./offers {
+  Limit, Report, Rival, Room, Site, answers, is_best_offer, suits, fit_together, matching_size,
+  next_up,
+}
 import ./outlines { next, previous }
 import ./requests { Request }
 import ./wedges { Side }
@@ -18,13 +24,56 @@ pub const sliver = 1e-9
 data Turn { priority: Int, fraction: u64, vertex: Int }
 
 // Edge i runs from corner i to the next. Returns a report for each corner, in the same order.
-pub fn share(requests: [Request], lengths: [F64]) -> List<Report> {
+pub fn share(requests: [Request], lengths: [Distance]) -> List<Report> {
+  require lengths.size == requests.size
+
+  claim result.size == requests.size
+  claim every vertex, report in result {
+    answers(report, requests[vertex], vertex, previous(vertex, requests.size), vertex)
+  }
+
+  claim every edge, length in lengths {
+    end = next(edge, requests.size)
+    end == edge
+      or is_shared(
+        edge,
+        length,
+        End { request: requests[edge], report: result[edge] },
+        End { request: requests[end], report: result[end] },
+      )
+  }
+
+  claim terminates
+
   var served = List<Report?>.filled(requests.size, none), queue = Heap<Turn>()
   for vertex, request in requests {
+    invariant is_heap(queue.items(), goes_first)
+    invariant every turn in queue.items() {
+      0 <= turn.vertex < vertex and turn.priority == requests[turn.vertex].priority
+    }
+
+    invariant every other in 0..requests.size {
+      queue.items().count(turn => turn.vertex == other) == if other < vertex { 1 } else { 0 }
+    }
+
     queue.push(Turn { priority: request.priority, fraction: 0, vertex }, goes_first)
   }
 
   while queue.pop(goes_first) is some(turn) {
+    invariant served.size == requests.size
+    invariant is_heap(queue.items(), goes_first)
+    invariant every queued in queue.items() {
+      0 <= queued.vertex < requests.size and queued.priority == requests[queued.vertex].priority
+    }
+
+    invariant every vertex, report in served {
+      queue.items().count(queued => queued.vertex == vertex) == if report is none { 1 } else { 0 }
+    }
+
+    invariant is_in_order(requests, served)
+    invariant is_sound(requests, lengths, served)
+    decreases queue.items().sum(queued => (1 << 64) - queued.fraction)
+
     offer = site(requests, lengths, served, turn.vertex).offer()
 
     // Serving an equal only ever improves its neighbors' offers, so a turn may come too early but
@@ -33,11 +82,14 @@ pub fn share(requests: [Request], lengths: [F64]) -> List<Report> {
     if fraction > turn.fraction {
       queue.push(Turn { ..turn, fraction }, goes_first)
     } else {
+      proof serving_keeps_the_rules(requests, lengths, served, turn.vertex, offer)
       served[turn.vertex] = offer
     }
   }
 
-  served.map(report => report else panic("a corner left the queue without being served"))
+  reports = served.map(report => report else panic("a corner left the queue without being served"))
+  prove every vertex, report in reports { identical(served[vertex], some(report)) }
+  reports
 }
 
 fn goes_first(a: Turn, b: Turn) -> Bool {
@@ -49,37 +101,72 @@ fn fraction_of(offer: Report) -> u64 {
   fraction.ordered_bits()
 }
 
-fn site(requests: [Request], lengths: [F64], served: [Report?], vertex: Int) -> Site {
+fn site(requests: [Request], lengths: [Distance], served: [Report?], vertex: Int) -> Site {
+  (before, after) = (previous(vertex, requests.size), next(vertex, requests.size))
+  request = requests[vertex]
   Site {
     vertex,
-    request: requests[vertex],
-    before: room(requests, lengths, served, vertex, :before),
-    after: room(requests, lengths, served, vertex, :after),
+    request,
+    before: room(before, lengths[before], :before, request, requests[before], served[before]),
+    after: room(vertex, lengths[vertex], :after, request, requests[after], served[after]),
   }
 }
 
-fn room(requests: [Request], lengths: [F64], served: [Report?], vertex: Int, side: Side) -> Room {
-  neighbor = if side is :before {
-    previous(vertex, requests.size)
-  } else {
-    next(vertex, requests.size)
-  }
-
-  edge = if side is :before { neighbor } else { vertex }
-  (length, own_priority, other) = (lengths[edge], requests[vertex].priority, requests[neighbor])
-
-  rival: Rival = if served[neighbor] is some(report) {
-    used = if side is :before { report.used_after } else { report.used_before }
+// Describes the edge on one side of a corner. `other` is the request at the edge's far end.
+fn room(edge: Int, length: F64, side: Side, own: Request, other: Request, served: Report?) -> Room {
+  rival: Rival = if served is some(report) {
+    taken = if side is :before { report.used_after } else { report.used_before }
 
     // All that such a neighbor leaves is rounding error, which would make a speck of a corner.
     is_used_up =
-      report.limit == Limit { edge, reason: :too_short } or length - used <= sliver * length
-    if other.priority > own_priority and is_used_up { :took_all } else { :took(used) }
-  } else if other.priority == own_priority {
+      report.limit == Limit { edge, reason: :too_short } or length - taken <= sliver * length
+    if other.priority > own.priority and is_used_up { :took_all } else { :took(taken) }
+  } else if other.priority == own.priority {
     :waits(other)
   } else {
     :yields
   }
 
   Room { edge, length, rival }
+}
+
+// The claims are written in terms of these definitions.
+
+// One end of an edge. Its corner has no report until it's served.
+pub spec data End { request: Request, report: Report? }
+
+// The rules for one edge.
+pub spec fn is_shared(edge: Int, length: F64, start: End, end: End) -> Bool {
+  used(start, :after) + used(end, :before) <= length
+    and is_justified(edge, length, :after, start, end)
+    and is_justified(edge, length, :before, end, start)
+}
+
+// If a corner says that this edge was too short, then the next size up really wouldn't fit beside
+// what the other corner has a right to.
+pub spec fn is_justified(edge: Int, length: F64, side: Side, own: End, other: End) -> Bool {
+  report = own.report else return true
+  if not blames(own, edge) { return true }
+
+  size = next_up(report.received)
+  (more, taken) = (own.request.usage(side, size), used(other, side.opposite()))
+  if other.request.priority < own.request.priority {
+    taken == 0.0 and not fit_together(more, 0.0, length)
+  } else if other.request.priority == own.request.priority {
+    owed = other.request.usage(side.opposite(), matching_size(other.request, own.request, size))
+    not fit_together(more, owed, length)
+      or other.report is not none and not fit_together(more, taken, length)
+  } else {
+    is_used_up = blames(other, edge) or length - taken <= sliver * length
+    other.report is not none and (is_used_up or not fit_together(more, taken, length))
+  }
+}
+
+pub spec fn blames(end: End, edge: Int) -> Bool {
+  end.report is some(report) and report.limit == Limit { edge, reason: :too_short }
+}
+
+pub spec fn used(end: End, side: Side) -> F64 {
+  report = end.report else return 0.0
+  if side is :before { report.used_before } else { report.used_after }
 }

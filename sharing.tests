@@ -1,9 +1,9 @@
 // Shares the edges among bevels, which are each given as a size and a priority.
-fn share_bevels(bevels: [(F64, Int)], lengths: [F64]) -> List<Report> {
+fn share_bevels(bevels: [(F64, Int)], lengths: [Distance]) -> List<Report> {
   share(bevels.map(((asked, priority)) => Request { asked, priority, shape: :bevel }), lengths)
 }
 
-fn received(bevels: [(F64, Int)], lengths: [F64]) -> List<F64> {
+fn received(bevels: [(F64, Int)], lengths: [Distance]) -> List<F64> {
   share_bevels(bevels, lengths).map(report => report.received.round_to(12))
 }
 
@@ -31,7 +31,7 @@ test "what a corner can't use goes to its neighbor" {
 
 test "freed room passes along a chain, wherever in the ring the chain starts" {
   shift = each(0..6)
-  lengths = [2.0, 4.0, 7.0, 9.0, 11.0, 99.0]
+  lengths: List<Distance> = [2.0, 4.0, 7.0, 9.0, 11.0, 99.0]
   sizes = received(List.filled(6, (50.0, 0)), lengths[shift..] + lengths[..shift])
   expected = [1.0, 1.0, 3.0, 4.0, 5.0, 6.0]
   expect sizes == expected[shift..] + expected[..shift]
