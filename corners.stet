@@ -8,7 +8,7 @@ import ./edges
 import ./offers
 import ./outlines
 import ./requests { Request }
-import ./sharing
+import ./sharing { End }
 import ./trimming
 
 pub type Point = edges.Point
@@ -29,6 +29,56 @@ pub data Softened { outline: Outline, reports: List<Report> }
 
 // Makes the cut that each corner asks for, or as much of it as there's room for.
 pub fn soften(outline: Outline) -> Softened fails Problem {
+  claim succeeds == outlines.is_valid(outline)
+  claim terminates
+
+  // There's exactly one report for each corner, in order.
+  claim if succeeds {
+    size = outline.vertices.size
+    result.reports.size == if size < 2 { 0 } else if outline.is_closed { size } else { size - 2 }
+  }
+
+  claim if succeeds {
+    every index, report in result.reports {
+      report.vertex == index + first_corner(outline) and is_honest(outline, report)
+    }
+  }
+
+  // Neighbors never use more than the edge between them.
+  claim if succeeds {
+    every edge in 0..outline.edge_count() {
+      (start, end) = reports_beside(outline, result.reports, edge)
+      (start?.used_after else 0.0) + (end?.used_before else 0.0) <= outline.edge(edge).length()
+    }
+  }
+
+  // If an edge is too short for a corner, then a neighbor with a lower priority has none of it.
+  claim if succeeds {
+    every edge in 0..outline.edge_count() {
+      if reports_beside(outline, result.reports, edge) is (some(start), some(end)) {
+        short = Limit { edge, reason: :too_short }
+        (first, second) =
+          (outline.vertices[start.vertex].priority, outline.vertices[end.vertex].priority)
+        (if first > second and start.limit == short { end.used_before == 0.0 })
+          and (if second > first and end.limit == short { start.used_after == 0.0 })
+      }
+    }
+  }
+
+  // An edge between two corners is only blamed if it's really full.
+  claim if succeeds {
+    every edge in 0..outline.edge_count() {
+      if reports_beside(outline, result.reports, edge) is (some(start), some(end)) {
+        sharing.is_shared(
+          edge,
+          outline.edge(edge).length(),
+          End { request: Request.at(outline, start.vertex), report: start },
+          End { request: Request.at(outline, end.vertex), report: end },
+        )
+      }
+    }
+  }
+
   outlines.check(outline)
 
   // An open outline is shared out as a ring too, since its two ends ask nothing of the gap.
@@ -39,11 +89,36 @@ pub fn soften(outline: Outline) -> Softened fails Problem {
   })
 
   reports = sharing.share(requests, lengths)
+  (from, to) = (first_corner(outline), outline.edge_count())
   Softened {
     outline: trimming.trimmed(outline, requests, reports),
-    reports: reports.filter(report => outline.is_corner(report.vertex)),
+    reports: if from < to { copy reports[from..to] } else { [] },
   }
 }
 
 // Returns the `d` attribute of an SVG <path> that draws the outline.
 pub fn svg_path(outline: Outline) -> Text { drawing.svg_path(outline) }
+
+fn first_corner(outline: Outline) -> Int {
+  if outline.is_closed { 0 } else { 1 }
+}
+
+// A corner gets no more than it asked for, and names one of its own edges exactly if it got less.
+spec fn is_honest(outline: Outline, report: Report) -> Bool {
+  Report { vertex, asked, received, limit, .. } = report
+  0 <= vertex < outline.vertices.size
+    and asked == outline.vertices[vertex].cut.size()
+    and 0.0 <= received <= asked
+    and match limit {
+      none => received == asked
+      some(named) => received < asked
+        and (named.edge == vertex
+          or named.edge == (if vertex == 0 { outline.vertices.size } else { vertex }) - 1)
+    }
+}
+
+// The reports at an edge's start and end. An end of an open outline has none.
+spec fn reports_beside(outline: Outline, reports: [Report], edge: Int) -> (Report?, Report?) {
+  end = if edge + 1 == outline.vertices.size { 0 } else { edge + 1 }
+  (reports.get(edge - first_corner(outline)), reports.get(end - first_corner(outline)))
+}

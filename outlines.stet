@@ -89,6 +89,8 @@ pub fn Outline.edges(self) -> List<Edge> { List.filled_by(@edge_count(), index =
 
 // Fails at the first vertex that can't be worked with. Each test is written so that a NaN fails it.
 pub fn check(outline: Outline) fails Problem {
+  claim succeeds == is_valid(outline)
+
   for index, vertex in outline.vertices {
     if fault_of(outline, index, vertex) is some(fault) { fail Problem { vertex: index, fault } }
   }
@@ -103,6 +105,18 @@ fn fault_of(outline: Outline, index: Size, vertex: Vertex) -> Fault? {
 
   // Dropping one of the two would mean guessing whose request and priority to keep.
   if outline.edge(index).chord() < min_edge { :repeated_point } else { none }
+}
+
+pub spec fn is_valid(outline: Outline) -> Bool {
+  every index, vertex in outline.vertices {
+    -1e60 <= vertex.x <= 1e60
+      and -1e60 <= vertex.y <= 1e60
+      and 0.0 <= vertex.cut.size() <= 1e60
+      and (vertex.cut.size() == 0.0 or outline.is_corner(index))
+      and if index < outline.edge_count() {
+        -tau < vertex.sweep < tau and not (outline.edge(index).chord() < 1e-60)
+      }
+  }
 }
 
 // These step around a ring of `count` vertices or edges.
