@@ -16,3 +16,19 @@
 5. Each corner has exactly one report, and if it got less, the report names the edge responsible.
 6. The new outline is what the reports say: each rounding has the reported radius and is tangent to
    both sides, and the rest of the outline stays where it was.
+
+## Other rules
+- A vertex whose edges meet smoothly, to within 1e-9 radians, is left alone. It uses no edge, and
+  its report says that it received all that it asked for.
+- A corner within 1e-9 radians of a full reversal is a cusp, and is rounded on the side where it opens.
+- If both of a corner's edges are full, its report names one of them.
+- If a corner is too narrow, the edge named is the one that curves inward more, or on a tie the one
+  that arrives.
+- A request that overshoots only by rounding is still reported as reduced.
+- A leftover of at most a billionth of an edge is dropped from the new outline, which may move the
+  end of a cut that far. A lower priority isn't given such a leftover.
+- If no float is the exact radius that fills a corner's share, its equal neighbor gets the difference.
+- A closed result starts where vertex 0's cut starts. Every vertex of a result is sharp, with priority 0.
+- An outline of fewer than two vertices has no edges or corners, and is accepted. A bevel that cuts
+  everything away leaves one vertex.
+- The sweep of an open outline's last vertex is ignored, since it has no edge.
