@@ -27,6 +27,8 @@
 - A request that overshoots only by rounding is still reported as reduced.
 - A leftover of at most a billionth of an edge is dropped from the new outline, which may move the
   end of a cut that far. A lower priority isn't given such a leftover.
+- Vertices of the new outline that would be less than 1e-60 apart are merged. An open outline keeps
+  both of its ends even so, unless they're the same point and nothing is left between them.
 - If no float is the exact radius that fills a corner's share, its equal neighbor gets the difference.
 - A closed result starts where vertex 0's cut starts. Every vertex of a result is sharp, with priority 0.
 - An outline of fewer than two vertices has no edges or corners, and is accepted. A bevel that cuts

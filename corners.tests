@@ -69,6 +69,19 @@ test "an open outline keeps its ends, and has no reports for them" {
   expect softened.reports.map(report => report.limit?.edge else -1) == [0, -1]
 }
 
+test "an open outline's ends stay put, even if a cut stops less than 1e-60 from them" {
+  bend = Outline.open(polygon([(2e-60, 0.0), (0.0, 0.0), (0.0, 2e-60)]).vertices)
+  softened = soften(bend.with_every_corner(:bevel(1.5e-60)))
+  expect softened.outline.vertices == [bend.vertices[0], bend.vertices[2]]
+}
+
+test "an open outline that's cut away keeps both of its ends, unless they're the same point" {
+  gap = each(0.0, 1e-70)
+  spike = Outline.open(polygon([(0.0, 0.0), (1.0, 0.0), (0.0, gap)]).vertices)
+  left = soften(spike.with_every_corner(:bevel(5.0))).outline.vertices
+  expect left.map(vertex => vertex.y) == if gap == 0.0 { [0.0] } else { [0.0, gap] }
+}
+
 test "a half disc is rounded up to the largest circle that it holds" {
   half_disc = Outline.closed([Vertex { x: -10.0, y: 0.0 }, Vertex { x: 10.0, y: 0.0, sweep: pi }])
   small = soften(half_disc.with_every_corner(:round(3.2)))
@@ -113,6 +126,16 @@ test "a bevel can cut away everything but one point" {
   tail = Vertex { x: 0.0, y: 0.0, sweep: 1.0, cut: each(Cut.sharp, Cut.round(1.0)) }
   lens = Outline.closed([tail, tip])
   expect sketch(soften(lens).outline) == "0,0"
+}
+
+test "dropping an edge that's shorter than 1e-60 doesn't leave another" {
+  softened = soften(Outline.closed([
+    Vertex { x: 2e-60, y: 0.0, cut: :bevel(2e-60), priority: 1 },
+    Vertex { x: 0.0, y: 4e-60, sweep: -pi / 2.0, cut: :round(2e-60), priority: 1 },
+    Vertex { x: 2e-60, y: 2e-60, sweep: 1.5 * pi, cut: :bevel(1e-60) },
+  ]))
+
+  expect softened.outline.edges().all(edge => edge.chord() >= 1e-60)
 }
 
 test "a bad outline is refused" {

@@ -23,15 +23,14 @@ pub fn trimmed(outline: Outline, requests: [Request], reports: [Report]) -> Outl
     add(edit vertices, vertex(rest.end, requests[end].sweep(corner.used_before, corner.used_after)))
   }
 
-  if vertices.size == 1 {
-    // Everything was cut away, so there's no edge left to have a sweep.
-    vertices[0].sweep = 0.0
-  } else if outline.is_closed {
-    // The last vertex starts vertex 0's cut, which comes first to keep the original's order.
-    last = vertices.remove(vertices.size - 1)
-    if not coincide(last, vertices[0]) { vertices.insert(0, last) }
+  if outline.is_closed {
+    close(edit vertices)
+  } else {
+    end_at(edit vertices, outline.vertices[outline.vertices.size - 1].point())
   }
 
+  // If everything was cut away, there's no edge left to have a sweep.
+  if vertices.size == 1 { vertices[0].sweep = 0.0 }
   Outline { vertices, is_closed: outline.is_closed }
 }
 
@@ -50,12 +49,39 @@ fn remainder(edge: Edge, from_start: F64, from_end: F64) -> Edge {
   Edge { start: meeting, end: meeting, sweep: 0.0 }
 }
 
-// Adds a vertex, and drops the one before if the edge between them would be empty.
+// Adds a vertex. If the edge to it would be empty, the one before stays put and takes its sweep.
 fn add(edit vertices: List<Vertex>, added: Vertex) {
-  if vertices.last() is some(last) and coincide(last, added) { _ = vertices.pop() }
-  vertices.push(added)
+  if vertices.last() is some(last) and coincide(last.point(), added.point()) {
+    vertices[vertices.size - 1].sweep = added.sweep
+  } else {
+    vertices.push(added)
+  }
 }
 
-fn coincide(a: Vertex, b: Vertex) -> Bool { (a.point() - b.point()).length() < min_edge }
+// The last vertex starts vertex 0's cut, which comes first to keep the original's order.
+fn close(edit vertices: List<Vertex>) {
+  (first, last) = (vertices[0].point(), vertices[vertices.size - 1].point())
+  if coincide(last, first) {
+    drop_repeats_of(edit vertices, first)
+  } else {
+    moved = vertices.remove(vertices.size - 1)
+    vertices.insert(0, moved)
+  }
+}
+
+// Makes an open outline finish exactly at a point, without moving its start.
+fn end_at(edit vertices: List<Vertex>, end: Point) {
+  drop_repeats_of(edit vertices, end)
+  if vertices.size > 1 or vertices[0].point() != end { vertices.push(vertex(end, 0.0)) }
+}
+
+// Drops the last vertices for as long as they coincide with a point, but never the first.
+fn drop_repeats_of(edit vertices: List<Vertex>, point: Point) {
+  while vertices.size > 1 and coincide(vertices[vertices.size - 1].point(), point) {
+    _ = vertices.pop()
+  }
+}
+
+fn coincide(from: Point, to: Point) -> Bool { (to - from).length() < min_edge }
 
 fn vertex(point: Point, sweep: F64) -> Vertex { Vertex { x: point.x, y: point.y, sweep } }

@@ -1,9 +1,10 @@
 // Mixes the largest and smallest numbers that are allowed, where only the exact rules can be
 // tested.
 
-import corners { Cut, Outline, Vertex, soften }
+import corners { Cut, Outline, Report, Vertex, soften }
 import math { pi, tau }
 import random { Rng }
+import ./samples { Kind, sample, scaled }
 
 const magnitudes = [0.0, 5e-324, 1e-160, 1e-60, 3e-17, 1e-9, 1.0, 1.000000001, 2.0, 1e17, 1e60]
 const sweeps = [0.0, 0.0, 5e-324, 1e-170, 1e-17, 1e-9, 1.0, pi, tau - 1e-9, tau - 1e-15]
@@ -25,26 +26,68 @@ fn extreme_vertex(edit rng: Rng) -> Vertex {
   }
 }
 
+fn extreme_outline(edit rng: Rng, is_closed: Bool) -> Outline {
+  count = 2 + rng.below(4)
+  var outline = Outline {
+    vertices: List.filled_by(count, _ => extreme_vertex(edit rng)),
+    is_closed,
+  }
+
+  for index in 0..count {
+    if not outline.is_corner(index) { outline.vertices[index].cut = :sharp }
+  }
+
+  outline
+}
+
 test "the rules hold, and every number is finite, at the limits of the input" (seed: u64) {
   var rng = random.new(seed)
-  for _ in 0..30 {
-    count = 2 + rng.below(4)
-    outline = Outline.closed(List.filled_by(count, _ => extreme_vertex(edit rng)))
-    softened = soften(outline) catch problem {
-      expect problem.fault == :repeated_point
-      continue
-    }
-
-    expect softened.reports.size == count
-    for index, report in softened.reports {
-      expect 0.0 <= report.received <= outline.vertices[index].cut.size()
-      expect (report.limit is none) == (report.received == report.asked)
-      expect report.used_before >= 0.0 and report.used_after >= 0.0
-      used = report.used_after + softened.reports[(index + 1) % count].used_before
-      expect used <= outline.edge(index).length()
-    }
-
-    expect softened.outline.vertices.all(vertex => vertex.point().is_finite())
-    expect softened.outline.vertices.all(vertex => vertex.sweep.abs() < tau)
+  for is_closed in [true, false] {
+    for _ in 0..30 { expect_exact_rules(extreme_outline(edit rng, is_closed)) }
   }
+}
+
+test "the rules hold for a shape that's hardly larger than the shortest edge" (seed: u64) {
+  var rng = random.new(seed)
+  for kind in Kind.all {
+    for _ in 0..10 { expect_exact_rules(scaled(sample(edit rng, kind), 5e-61)) }
+  }
+}
+
+fn expect_exact_rules(outline: Outline) {
+  softened = soften(outline) catch problem {
+    expect problem.fault == :repeated_point
+    return
+  }
+
+  expect_reports_fit(outline, softened.reports)
+
+  made = softened.outline
+  expect made.is_closed == outline.is_closed
+  expect made.vertices.all(vertex => vertex.point().is_finite() and vertex.sweep.abs() < tau)
+  if not outline.is_closed {
+    expect made.vertices.first()?.point() == outline.vertices.first()?.point()
+    expect made.vertices.last()?.point() == outline.vertices.last()?.point()
+  }
+
+  // An open outline keeps both of its ends, however close together they are.
+  if outline.is_closed or made.vertices.size > 2 {
+    expect made.edges().all(edge => edge.chord() >= 1e-60)
+  }
+}
+
+fn expect_reports_fit(outline: Outline, reports: [Report]) {
+  count = outline.vertices.size
+  expect reports.size == if outline.is_closed { count } else { count - 2 }
+
+  var used = List.filled(count, 0.0)
+  for report in reports {
+    expect 0.0 <= report.received <= outline.vertices[report.vertex].cut.size()
+    expect (report.limit is none) == (report.received == report.asked)
+    expect report.used_before >= 0.0 and report.used_after >= 0.0
+    used[(report.vertex + count - 1) % count] += report.used_before
+    used[report.vertex] += report.used_after
+  }
+
+  for index, edge in outline.edges() { expect used[index] <= edge.length() }
 }

@@ -1,8 +1,8 @@
 // Checks that the edges are shared as the rules say, from the reports alone.
 
-import corners { Cut, Outline, Problem, Report, Vertex, soften }
+import corners { Outline, Problem, Report, Vertex, soften }
 import random
-import ./samples { Kind, sample }
+import ./samples { Kind, sample, scaled }
 
 // Runs a check on a few random outlines of each kind.
 fn for_samples(seed: u64, kinds: [Kind], check: fn(Outline) fails Problem) fails Problem {
@@ -100,19 +100,12 @@ test "a corner gets exactly what it would if no lower priority had asked for any
   })
 }
 
-// Returns the same shape, traveled the other way and drawn at another scale.
-fn redrawn(outline: Outline, scale: F64) -> Outline {
+// Returns the same shape, traveled the other way.
+fn backward(outline: Outline) -> Outline {
   count = outline.vertices.size
   vertices = List.filled_by(count, index => {
-    vertex = outline.vertices[count - 1 - index]
-    cut: Cut = match vertex.cut {
-      :sharp => :sharp
-      :round(radius) => :round(radius * scale)
-      :bevel(size) => :bevel(size * scale)
-    }
-
     sweep = -outline.vertices[(2 * count - 2 - index) % count].sweep
-    Vertex { x: vertex.x * scale, y: vertex.y * scale, sweep, cut, priority: vertex.priority }
+    Vertex { ..outline.vertices[count - 1 - index], sweep }
   })
 
   Outline { vertices, is_closed: outline.is_closed }
@@ -128,7 +121,7 @@ test "neither the direction of travel nor the scale favors any corner" (seed: u6
     }
 
     for scale in [1.0, 1e-50, 1e50] {
-      for index, report in soften(redrawn(outline, scale)).reports {
+      for index, report in soften(scaled(backward(outline), scale)).reports {
         expect fraction(report).is_near(fraction(reports[index]), 1e-6)
       }
     }

@@ -44,3 +44,18 @@ fn random_cut(edit rng: Rng, kind: Kind) -> Cut {
     else => :round(size)
   }
 }
+
+// Returns the same shape and the same requests, drawn at another scale.
+pub fn scaled(outline: Outline, scale: F64) -> Outline {
+  vertices = outline.vertices.map(vertex => {
+    cut: Cut = match vertex.cut {
+      :sharp => :sharp
+      :round(radius) => :round(radius * scale)
+      :bevel(size) => :bevel(size * scale)
+    }
+
+    Vertex { ..vertex, x: vertex.x * scale, y: vertex.y * scale, cut }
+  })
+
+  Outline { vertices, is_closed: outline.is_closed }
+}
