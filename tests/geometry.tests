@@ -4,7 +4,7 @@
 import corners { Outline, Point, Report, Vertex, soften }
 import math { pi }
 import random
-import ./samples { Kind, sample }
+import ./samples { Kind, moved, sample, scaled }
 
 const tolerance = 1e-6
 
@@ -141,4 +141,38 @@ test "the tiny roundings of a nearly flat triangle meet across a closed-up lefto
     Vertex { x: 4.745663725552901, y: 7.018454010893703, cut: :round(43.9) },
     Vertex { x: 3.99475748393371, y: 6.187361961841425, cut: :round(14.2) },
   ]))
+}
+
+test "a small shape far from the origin is cut as it would be at the origin" (seed: u64) {
+  var rng = random.new(seed)
+  for kind in Kind.all {
+    for distance in [1e2, 1e4, 1e6, 1e8] {
+      // The shape is about 0.01 across. Moving it out rounds it, and moving it back is exact.
+      offset = Point { x: distance, y: distance * (rng.float() - 1.5) }
+      far = moved(scaled(sample(edit rng, kind), 0.001), offset)
+      near = moved(far, -offset)
+      expect_outline_matches_reports(scaled(near, 1024.0))
+
+      (there, here) = (soften(far), soften(near))
+      expect there.reports == here.reports
+      expect_same_pieces(moved(there.outline, -offset), here.outline, distance * F64.epsilon())
+    }
+  }
+}
+
+// The two outlines differ only in that the first was rounded to floats that are `spacing` apart.
+fn expect_same_pieces(rounded: Outline, precise: Outline, spacing: F64) {
+  var rest = pieces(rounded)
+  for piece in pieces(precise) {
+    if rest.first() is some(next)
+        and next.sweep == piece.sweep
+        and (next.start - piece.start).length() <= 2.0 * spacing
+        and (next.end - piece.end).length() <= 2.0 * spacing {
+      _ = rest.remove(0)
+    } else {
+      expect (piece.end - piece.start).length() <= 2.0 * spacing
+    }
+  }
+
+  expect rest.all(piece => (piece.end - piece.start).length() <= 2.0 * spacing)
 }

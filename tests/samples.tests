@@ -1,6 +1,6 @@
 // Random outlines for the other tests in this folder.
 
-import corners { Cut, Outline, Vertex }
+import corners { Cut, Outline, Point, Vertex }
 import math { pi }
 import random { Rng }
 
@@ -56,6 +56,14 @@ pub fn scaled(outline: Outline, scale: F64) -> Outline {
 
     Vertex { ..vertex, x: vertex.x * scale, y: vertex.y * scale, cut }
   })
+
+  Outline { vertices, is_closed: outline.is_closed }
+}
+
+// Returns the same shape somewhere else, as nearly as floats allow.
+pub fn moved(outline: Outline, by: Point) -> Outline {
+  vertices =
+    outline.vertices.map(vertex => { Vertex { ..vertex, x: vertex.x + by.x, y: vertex.y + by.y } })
 
   Outline { vertices, is_closed: outline.is_closed }
 }
