@@ -20,6 +20,8 @@
 ## Other rules
 - A vertex whose edges meet smoothly, to within 1e-9 radians, is left alone. It uses no edge, and
   its report says that it received all that it asked for.
+- A joint that misses by more, as those in a file with six decimals do, is a corner. If it asks for a
+  larger radius than the arc beside it has, its rounding may take that arc's place and be reduced.
 - A corner within 1e-9 radians of a full reversal is a cusp, and is rounded on the side where it opens.
 - If both of a corner's edges are full, its report names one of them.
 - If a corner is too narrow, the edge named is the one that curves inward more, or on a tie the one
@@ -29,7 +31,9 @@
   end of a cut that far. A lower priority isn't given such a leftover.
 - Vertices of the new outline that would be less than 1e-60 apart are merged. An open outline keeps
   both of its ends even so, unless they're the same point and nothing is left between them.
-- If no float is the exact radius that fills a corner's share, its equal neighbor gets the difference.
+- If no float is the exact radius that fills a corner's share, its equal neighbor gets the difference,
+  and a lower priority gets none of it. A nearly smooth joint needs so little edge that the difference
+  may be all that it asked for.
 - A closed result starts where vertex 0's cut starts. Every vertex of a result is sharp, with priority 0.
 - An outline of fewer than two vertices has no edges or corners, and is accepted. A bevel that cuts
   everything away leaves one vertex.

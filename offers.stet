@@ -68,6 +68,16 @@ pub fn Site.offer(self) -> Report {
   @report(F64.from_bits(fitting), Limit { edge: blame, reason: :too_short })
 }
 
+// Says whether the corner could have had the next size up, if only a waiting rival's share hadn't
+// grown with it. The edge then isn't full until that rival has been served.
+pub fn Site.is_held_back_by_rival(self, offer: Report) -> Bool {
+  some(Limit { edge, reason: :too_short }) = offer.limit else return false
+  (side, room) = if edge == @before.edge { (Side.before, @before) } else { (Side.after, @after) }
+  :waits(peer) = room.rival else return false
+  share = peer.usage(side.opposite(), matching_size(peer, @request, offer.received))
+  fit_together(@request.usage(side, offer.received.nextafter(F64.infinity())), share, room.length)
+}
+
 // Returns an edge that has no room for the corner at this size, if there is one.
 fn Site.crowded_edge(self, size: F64) -> Int? {
   if size == 0.0 or @request.shape is :untouched { return none }

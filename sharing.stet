@@ -74,11 +74,12 @@ pub fn share(requests: [Request], lengths: [Distance]) -> List<Report> {
     invariant is_sound(requests, lengths, served)
     decreases queue.items().sum(queued => (1 << 64) - queued.fraction)
 
-    offer = site(requests, lengths, served, turn.vertex).offer()
+    corner = site(requests, lengths, served, turn.vertex)
+    offer = corner.offer()
 
     // Serving an equal only ever improves its neighbors' offers, so a turn may come too early but
     // never too late. An offer changes at most once for each neighbor.
-    fraction = fraction_of(offer)
+    fraction = fraction_of(corner, offer)
     if fraction > turn.fraction {
       queue.push(Turn { ..turn, fraction }, goes_first)
     } else {
@@ -96,8 +97,12 @@ fn goes_first(a: Turn, b: Turn) -> Bool {
   if a.priority != b.priority { a.priority > b.priority } else { a.fraction < b.fraction }
 }
 
-fn fraction_of(offer: Report) -> u64 {
-  fraction = if offer.limit is none { 1.0 } else { offer.received / offer.asked }
+fn fraction_of(corner: Site, offer: Report) -> u64 {
+  var fraction = if offer.limit is none { 1.0 } else { offer.received / offer.asked }
+
+  // Two equals that fill an edge tie, to within rounding. But the last digit of one's radius may
+  // move its cut a long way, and that one has to go first, or what it can't use would go to nobody.
+  if corner.is_held_back_by_rival(offer) { fraction *= 1.0 + 8.0 * F64.epsilon() }
   fraction.ordered_bits()
 }
 

@@ -39,6 +39,18 @@ test "a nearly smooth corner that's almost as round as its arc is served as well
   ]))
 }
 
+test "what such a corner can't use goes to its equal, whichever of them rounding puts first" {
+  outline = Outline.open([
+    Vertex { x: 4.430366, y: 5.821899, sweep: 3.5839608341210645 },
+    Vertex { x: 1.7887, y: 2.949352, sweep: 2.149290359297286, cut: :round(9.233419128957287) },
+    Vertex { x: 3.28606, y: 3.872087, sweep: 2.5083438098492126, cut: :round(2.0) },
+    Vertex { x: -0.386863, y: 4.851127 },
+  ])
+
+  expect soften(outline).reports.map(report => report.limit?.edge else -1) == [-1, 1]
+  expect soften(backward(outline)).reports.map(report => report.limit?.edge else -1) == [1, -1]
+}
+
 fn expect_reductions_are_fair(outline: Outline) {
   reports = soften(outline).reports
   for report in reports {
@@ -59,9 +71,15 @@ fn expect_reductions_are_fair(outline: Outline) {
       rival_used = if is_after { rival.used_before } else { rival.used_after }
       used += rival_used
       (own, theirs) = (outline.vertices[report.vertex].priority, outline.vertices[far_end].priority)
-      expect rival_used == 0.0
-        or theirs > own
-        or theirs == own and fraction(rival) <= fraction(report) * (1.0 + 1e-6)
+      share = fraction(report) * (1.0 + 1e-6) + windfall(outline, reports, rival)
+      expect rival_used == 0.0 or theirs > own or theirs == own and fraction(rival) <= share
+
+      // A lower priority gets none of an edge that's too short for a higher one, even if that one
+      // has no radius that fills it.
+      if theirs > own and rival.limit == limit and is_steep(outline, rival) {
+        expect report.received == 0.0
+        continue
+      }
     }
 
     length = outline.edge(limit.edge).length()
@@ -71,10 +89,28 @@ fn expect_reductions_are_fair(outline: Outline) {
 
 // Says whether the last digits of a rounding's radius decide visibly how much edge it uses.
 fn is_steep(outline: Outline, report: Report) -> Bool {
-  if outline.vertices[report.vertex].cut is not :round(_) { return false }
-  smaller = alone(outline, report.vertex, report.received * (1.0 - 1e-15))
+  last_digits(outline, report) > 1e-8 * (report.used_before + report.used_after)
+}
+
+// Returns how much of the edge that a corner uses depends on the last digits of its size.
+fn last_digits(outline: Outline, report: Report) -> F64 {
   used = report.used_before + report.used_after
-  smaller.used_before + smaller.used_after < used * (1.0 - 1e-8)
+  if outline.vertices[report.vertex].cut is not :round(_) { return 1e-15 * used }
+  smaller = alone(outline, report.vertex, report.received * (1.0 - 1e-15))
+  max(used - smaller.used_before - smaller.used_after, 1e-15 * used)
+}
+
+// Returns the fraction of its request that a corner may owe to its neighbors' last digits. That's
+// next to nothing, except at a nearly smooth joint, which needs only a speck of edge.
+fn windfall(outline: Outline, reports: [Report], report: Report) -> F64 {
+  used = min(report.used_before, report.used_after)
+  if used == 0.0 { return 0.0 }
+  count = outline.vertices.size
+  neighbors = reports.filter(other => {
+    (other.vertex + 1) % count == report.vertex or (report.vertex + 1) % count == other.vertex
+  })
+
+  fraction(report) * neighbors.sum(other => last_digits(outline, other)) / used
 }
 
 // Returns the report that a rounding gets if no other corner asks for anything.
@@ -122,7 +158,8 @@ test "neither the direction of travel nor the scale favors any corner" (seed: u6
 
     for scale in [1.0, 1e-50, 1e50] {
       for index, report in soften(scaled(backward(outline), scale)).reports {
-        expect fraction(report).is_near(fraction(reports[index]), 1e-6)
+        slack = 1e-6 + windfall(outline, reports, reports[index])
+        expect fraction(report).is_near(fraction(reports[index]), slack)
       }
     }
   })

@@ -63,6 +63,13 @@ fn Kept.gap(self) -> F64 {
   if @to - @from <= 1e-9 * @edge.length() { @to - @from } else { 0.0 }
 }
 
+// Sides that are within 1e-9 radians of a cusp are taken to be one, which misjudges how far apart
+// they are by that angle for each unit of distance.
+fn cusp_error(before: Piece, after: Piece, distance: F64) -> F64 {
+  opening = (before.heading(before.length()) + after.heading(0.0)).length()
+  if opening < 1e-9 { opening * distance } else { 0.0 }
+}
+
 fn expect_cut(edit rest: List<Piece>, vertex: Vertex, report: Report, before: Kept, after: Kept) {
   (arriving, leaving) = (before.edge.heading(before.to), after.edge.heading(after.from))
   if report.used_before == 0.0 and report.used_after == 0.0 {
@@ -81,7 +88,8 @@ fn expect_cut(edit rest: List<Piece>, vertex: Vertex, report: Report, before: Ke
     return
   }
 
-  slack = tolerance + (before.gap() + after.gap()) / (cut.end - cut.start).length()
+  shift = before.gap() + after.gap() + cusp_error(before.edge, after.edge, report.used_after)
+  slack = tolerance + shift / (cut.end - cut.start).length()
   expect cut.radius().is_near(report.received, slack * report.received)
   expect (cut.heading(0.0) - arriving).length() <= slack
   expect (cut.heading(cut.length()) - leaving).length() <= slack
@@ -141,6 +149,45 @@ test "the tiny roundings of a nearly flat triangle meet across a closed-up lefto
     Vertex { x: 4.745663725552901, y: 7.018454010893703, cut: :round(43.9) },
     Vertex { x: 3.99475748393371, y: 6.187361961841425, cut: :round(14.2) },
   ]))
+}
+
+test "a tiny rounding fits between two arcs that are almost a cusp, and almost one circle" {
+  expect_outline_matches_reports(Outline.open([
+    Vertex { x: 0.0, y: 0.0, sweep: 1.5 * pi },
+    Vertex { x: 4.0959930419921875, y: 4.096000671386719, sweep: -0.5 * pi, cut: :round(6e-7) },
+    Vertex { x: 8.192001342773438, y: 0.0 },
+  ]))
+}
+
+fn kink(before: Piece, after: Piece) -> F64 {
+  (before.heading(before.length()) - after.heading(0.0)).length()
+}
+
+// Such a joint's rounding is usually smaller than `tolerance`, so the tests above can't see it.
+test "a joint that only just misses being smooth is smooth once it's rounded" (seed: u64) {
+  var rng = random.new(seed)
+  for _ in 0..10 {
+    vertices = sample(edit rng, :from_a_file).vertices
+    for index in 2..vertices.size {
+      var joint = Outline.open(vertices[index - 2..=index].map(it => Vertex { ..it, cut: :sharp }))
+      joint.vertices[1].cut = :round(0.5 + rng.float() * 4.0)
+      if 1e-8 < kink(pieces(joint)[0], pieces(joint)[1]) < 1e-4 { expect_smoothed(joint) }
+    }
+  }
+}
+
+fn expect_smoothed(joint: Outline) {
+  softened = soften(joint)
+  (report, made) = (softened.reports[0], pieces(softened.outline))
+  is_first_edge_gone = report.used_before >= pieces(joint)[0].length() * (1.0 - 1e-9)
+  cut = made[if is_first_edge_gone { 0 } else { 1 }]
+
+  // The coordinates are good to about 1e-14, which says less about a shorter piece's direction.
+  expect cut.radius().is_near(report.received, 1e-8 + 1e-13 / cut.length())
+  for index in 1..made.size {
+    (before, after) = (made[index - 1], made[index])
+    expect kink(before, after) <= 5e-9 + 1e-14 / min(before.length(), after.length())
+  }
 }
 
 test "a small shape far from the origin is cut as it would be at the origin" (seed: u64) {

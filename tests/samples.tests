@@ -4,20 +4,21 @@ import corners { Cut, Outline, Point, Vertex }
 import math { pi }
 import random { Rng }
 
-pub type Kind = polygon | curved | on_a_grid
+pub type Kind = polygon | curved | on_a_grid | from_a_file
 
 // The outlines may cross themselves. Those on a grid are full of ties, cusps, smooth joints and
-// edges that double back.
+// edges that double back. Those from a file have joints that only just miss being smooth.
 pub fn sample(edit rng: Rng, kind: Kind) -> Outline {
   (count, is_closed) = (2 + rng.below(7), rng.below(3) > 0)
-  var outline = Outline { vertices: [], is_closed }
-  while outline.vertices.size < count {
-    vertex = random_vertex(edit rng, kind)
-    if not outline.vertices.any(other => other.point() == vertex.point()) {
-      outline.vertices.push(vertex)
-    }
+  vertices = if kind is :from_a_file {
+    drafted(edit rng, count)
+  } else {
+    scattered(edit rng, kind, count)
   }
 
+  // A closed outline that repeats its first point would be refused.
+  is_back = vertices[0].point() == vertices[count - 1].point()
+  var outline = Outline { vertices, is_closed: is_closed and not is_back }
   for index in 0..count {
     if outline.is_corner(index) { outline.vertices[index].cut = random_cut(edit rng, kind) }
   }
@@ -25,8 +26,47 @@ pub fn sample(edit rng: Rng, kind: Kind) -> Outline {
   outline
 }
 
+fn scattered(edit rng: Rng, kind: Kind, count: Int) -> List<Vertex> {
+  var vertices = List<Vertex>()
+  while vertices.size < count {
+    vertex = random_vertex(edit rng, kind)
+    if not vertices.any(other => other.point() == vertex.point()) { vertices.push(vertex) }
+  }
+
+  vertices
+}
+
+// Draws lines and arcs that mostly run smoothly into each other, or turn right around, and keeps
+// six decimals of each coordinate and bulge, as a DXF file might. With only a few radii, two arcs
+// are often parts of one circle.
+fn drafted(edit rng: Rng, count: Int) -> List<Vertex> {
+  var vertices = List<Vertex>(), at = Point { x: 5.0, y: 5.0 }, heading = rng.float() * 2.0 * pi
+  for _ in 0..count {
+    radius = F64(1 + rng.below(3))
+    sweep = F64(rng.below(3) - 1) * (0.2 + rng.float() * 3.5)
+    chord = if sweep == 0.0 { radius } else { 2.0 * radius * (sweep / 2.0).sin().abs() }
+    vertices.push(Vertex {
+      x: at.x.round_to(6),
+      y: at.y.round_to(6),
+      sweep: 4.0 * (sweep / 4.0).tan().round_to(6).atan(),
+      priority: random_priority(edit rng),
+    })
+
+    at += Point { x: (heading + sweep / 2.0).cos(), y: (heading + sweep / 2.0).sin() } * chord
+    heading += sweep + match rng.below(8) {
+      0 => pi
+      1 => rng.float() * 2.0 * pi
+      else => 0.0
+    }
+  }
+
+  vertices
+}
+
+fn random_priority(edit rng: Rng) -> Int { rng.below(4) / 3 + rng.below(4) / 3 }
+
 fn random_vertex(edit rng: Rng, kind: Kind) -> Vertex {
-  priority = rng.below(4) / 3 + rng.below(4) / 3
+  priority = random_priority(edit rng)
   if kind is :on_a_grid {
     sweep = if rng.below(2) == 0 { 0.0 } else { F64(rng.below(7) - 3) * pi / 2.0 }
     return Vertex { x: F64(rng.below(3) * 4), y: F64(rng.below(3) * 4), sweep, priority }
@@ -37,7 +77,8 @@ fn random_vertex(edit rng: Rng, kind: Kind) -> Vertex {
 }
 
 fn random_cut(edit rng: Rng, kind: Kind) -> Cut {
-  size = if kind is :on_a_grid { F64(1 << rng.below(4)) } else { (rng.float() * 6.0 - 2.0).exp() }
+  is_whole = kind is :on_a_grid or kind is :from_a_file and rng.below(2) == 0
+  size = if is_whole { F64(1 << rng.below(4)) } else { (rng.float() * 6.0 - 2.0).exp() }
   match rng.below(6) {
     0 => :sharp
     1 => :bevel(size)
