@@ -2,6 +2,7 @@
 
 import corners { Outline, Problem, Report, Vertex, soften }
 import random
+import ./model { grown_fractions }
 import ./samples { Kind, sample, scaled }
 
 // Runs a check on a few random outlines of each kind.
@@ -173,6 +174,17 @@ test "a polygon's corners get what a slow model gives them" (seed: u64) {
       if outline.vertices.size > 2 {
         expect fraction(report).is_near(expected[report.vertex], 1e-7)
       }
+    }
+  })
+}
+
+test "corners between lines and arcs get what a slow model gives them" (seed: u64) {
+  for_samples(seed, [:curved], outline => {
+    // Two lines that lie on each other make a cusp, which the model doesn't handle.
+    if outline.vertices.size == 2 and outline.vertices.all(it => it.sweep == 0.0) { return }
+    (reports, expected) = (soften(outline).reports, grown_fractions(outline))
+    for report in reports {
+      expect fraction(report).is_near(expected[report.vertex], 1e-6)
     }
   })
 }

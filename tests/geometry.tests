@@ -1,48 +1,12 @@
-// Checks the new outline against the reports, with textbook geometry that works from each arc's
-// center and shares no code with the package.
+// Checks the new outline against the reports, with geometry that shares no code with the package.
 
 import corners { Outline, Point, Report, Vertex, soften }
 import math { pi }
 import random
 import ./samples { Kind, moved, sample, scaled }
+import ./textbook { Piece, pieces }
 
 const tolerance = 1e-6
-
-data Piece { start: Point, end: Point, sweep: F64 }
-
-fn pieces(outline: Outline) -> List<Piece> {
-  count = outline.vertices.size
-  List.filled_by(if outline.is_closed and count > 1 { count } else { count - 1 }, index => {
-    (start, end) = (outline.vertices[index], outline.vertices[(index + 1) % count])
-    Piece { start: start.point(), end: end.point(), sweep: start.sweep }
-  })
-}
-
-fn turned(v: Point, angle: F64) -> Point {
-  Point { x: v.x * angle.cos() - v.y * angle.sin(), y: v.x * angle.sin() + v.y * angle.cos() }
-}
-
-fn Piece.center(self) -> Point {
-  half = (@end - @start) / 2.0
-  @start + half + turned(half, pi / 2.0) / (@sweep / 2.0).tan()
-}
-
-fn Piece.radius(self) -> F64 { (@start - @center()).length() }
-
-fn Piece.length(self) -> F64 {
-  if @sweep == 0.0 { (@end - @start).length() } else { @radius() * @sweep.abs() }
-}
-
-fn Piece.point(self, distance: F64) -> Point {
-  part = distance / @length()
-  if @sweep == 0.0 { return @start + (@end - @start) * part }
-  @center() + turned(@start - @center(), @sweep * part)
-}
-
-fn Piece.heading(self, distance: F64) -> Point {
-  if @sweep == 0.0 { return (@end - @start) / @length() }
-  turned(@point(distance) - @center(), pi / 2.0) * (@sweep.sign() / @radius())
-}
 
 fn is_near(a: Point, b: Point) -> Bool { (a - b).length() <= tolerance }
 

@@ -1,0 +1,41 @@
+// Textbook geometry for the other tests in this folder. It works from each arc's center, and shares
+// no code with the package.
+
+import corners { Outline, Point }
+import math { pi }
+
+pub data Piece { start: Point, end: Point, sweep: F64 }
+
+pub fn pieces(outline: Outline) -> List<Piece> {
+  count = outline.vertices.size
+  List.filled_by(if outline.is_closed and count > 1 { count } else { count - 1 }, index => {
+    (start, end) = (outline.vertices[index], outline.vertices[(index + 1) % count])
+    Piece { start: start.point(), end: end.point(), sweep: start.sweep }
+  })
+}
+
+pub fn turned(v: Point, angle: F64) -> Point {
+  Point { x: v.x * angle.cos() - v.y * angle.sin(), y: v.x * angle.sin() + v.y * angle.cos() }
+}
+
+pub fn Piece.center(self) -> Point {
+  half = (@end - @start) / 2.0
+  @start + half + turned(half, pi / 2.0) / (@sweep / 2.0).tan()
+}
+
+pub fn Piece.radius(self) -> F64 { (@start - @center()).length() }
+
+pub fn Piece.length(self) -> F64 {
+  if @sweep == 0.0 { (@end - @start).length() } else { @radius() * @sweep.abs() }
+}
+
+pub fn Piece.point(self, distance: F64) -> Point {
+  part = distance / @length()
+  if @sweep == 0.0 { return @start + (@end - @start) * part }
+  @center() + turned(@start - @center(), @sweep * part)
+}
+
+pub fn Piece.heading(self, distance: F64) -> Point {
+  if @sweep == 0.0 { return (@end - @start) / @length() }
+  turned(@point(distance) - @center(), pi / 2.0) * (@sweep.sign() / @radius())
+}
