@@ -3,12 +3,15 @@
 
 pub module
 
+must only panic explicitly
+
 import ./drawing
 import ./edges
 import ./offers
 import ./outlines
 import ./requests { Request }
 import ./sharing { End }
+import ./trigonometry
 import ./trimming
 
 pub type Point = edges.Point
@@ -31,6 +34,9 @@ pub data Softened { outline: Outline, reports: List<Report> }
 pub fn soften(outline: Outline) -> Softened fails Problem {
   claim succeeds == outlines.is_valid(outline)
   claim terminates
+
+  // The exception is a check on std's sin and cos. Prove notes that it isn't needed, but it is.
+  claim never panics except [trigonometry.std_is_wrong]
 
   // There's exactly one report for each corner, in order.
   claim if succeeds {

@@ -1,6 +1,11 @@
 // The geometry of one edge, which is a straight line or an arc of a circle.
 
+part proofs/edges
+
+import math { tau }
 import vectors { Vec2 }
+import ./bounds
+import ./trigonometry { cosine, sinc, sine }
 
 pub type Point = Vec2<F64>
 
@@ -12,13 +17,25 @@ pub type Distance = F64 where it >= 0.0
 pub data Edge { start: Point, end: Point, sweep: F64 }
 
 // Returns the distance along the edge, from one end to the other.
-pub fn Edge.length(self) -> F64 { @chord() / sinc(@sweep / 2.0) }
+pub fn Edge.length(self) -> F64 {
+  claim if is_workable(self) { 0.0 < result <= 1e79 } by {
+    length_is_finite(self, sinc(@sweep / 2.0))
+  }
+
+  @chord() / sinc(@sweep / 2.0)
+}
 
 // Returns the straight distance between the ends.
 pub fn Edge.chord(self) -> F64 { (@end - @start).length() }
 
 // Returns one over the radius, with the sign of the sweep. It's 0 for a line.
-pub fn Edge.curvature(self) -> F64 { 2.0 * (@sweep / 2.0).sin() / @chord() }
+pub fn Edge.curvature(self) -> F64 {
+  claim if is_workable(self) { result.abs() <= 3e60 } by {
+    curvature_is_finite(self, sine(@sweep / 2.0))
+  }
+
+  2.0 * sine(@sweep / 2.0) / @chord()
+}
 
 // Returns the radius of an arc, or none for a line.
 pub fn Edge.radius(self) -> F64? {
@@ -42,6 +59,12 @@ pub fn Edge.point_at(self, distance: F64) -> Point {
 
 // Returns the direction of travel, as a unit vector, at `distance` along the edge from its start.
 pub fn Edge.direction_at(self, distance: F64) -> Point {
+  claim if is_workable(self) and (distance == 0.0 or distance == @length()) {
+    is_bounded(result)
+  } by {
+    end_is_half_a_sweep_round(@sweep, distance, @length())
+  }
+
   @chord_turned_by(@sweep * (distance / @length() - 0.5))
 }
 
@@ -49,11 +72,29 @@ pub fn Edge.direction_at(self, distance: F64) -> Point {
 pub fn Edge.reversed(self) -> Edge { Edge { start: @end, end: @start, sweep: -@sweep } }
 
 fn Edge.chord_turned_by(self, angle: F64) -> Point {
+  claim if is_workable(self) and angle.abs() <= tau { is_bounded(result) } by {
+    turned_chord_is_finite(self, sine(angle), cosine(angle))
+  }
+
   along = (@end - @start) / @chord()
-  (sine, cosine) = (angle.sin(), angle.cos())
-  Point { x: along.x * cosine - along.y * sine, y: along.x * sine + along.y * cosine }
+  (sin, cos) = (sine(angle), cosine(angle))
+  Point { x: along.x * cos - along.y * sin, y: along.x * sin + along.y * cos }
 }
 
-fn sinc(angle: F64) -> F64 {
-  if angle == 0.0 { 1.0 } else { angle.sin() / angle }
+// The claims are written in terms of these definitions.
+
+// The edge is one that `soften` accepts.
+pub spec fn is_workable(edge: Edge) -> Bool {
+  Edge { start, end, sweep } = edge
+  start.x.abs() <= 1e60
+    and start.y.abs() <= 1e60
+    and end.x.abs() <= 1e60
+    and end.y.abs() <= 1e60
+    and sweep.abs() < tau
+    and not (edge.chord() < 1e-60)
+}
+
+// A direction is really a unit vector, but the proofs only need to know that its square is finite.
+pub spec fn is_bounded(direction: Point) -> Bool {
+  direction.x.abs() <= 1e121 and direction.y.abs() <= 1e121
 }

@@ -94,6 +94,8 @@ fn Site.narrow_edge(self) -> Limit? {
 }
 
 fn Site.report(self, received: F64, limit: Limit?) -> Report {
+  proved require @crowded_edge(received) is none
+
   Report {
     vertex: @vertex,
     asked: @request.asked,

@@ -121,9 +121,13 @@ pub spec fn is_valid(outline: Outline) -> Bool {
 
 // These step around a ring of `count` vertices or edges.
 pub fn next(index: Int, count: Int) -> Int {
+  require 0 <= index < count
+
   if index + 1 == count { 0 } else { index + 1 }
 }
 
 pub fn previous(index: Int, count: Int) -> Int {
+  require 0 <= index < count
+
   if index == 0 { count - 1 } else { index - 1 }
 }

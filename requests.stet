@@ -1,7 +1,7 @@
 // What one corner asks for, and how much edge it uses at each size up to that.
 
 import ./edges { Distance }
-import ./outlines { Outline, previous }
+import ./outlines { Outline, is_valid, previous }
 import ./wedges { Side, Wedge }
 
 // A vertex is untouched if it asks for nothing, or if its edges already meet smoothly.
@@ -10,11 +10,17 @@ pub type Shape = untouched | bevel | round(Wedge)
 pub data Request { asked: Distance, priority: Int, shape: Shape }
 
 pub fn Request.at(outline: Outline, index: Int) -> Request {
+  require 0 <= index < outline.vertices.size
+  proved require is_valid(outline)
+
   vertex = outline.vertices[index]
   Request { asked: vertex.cut.size(), priority: vertex.priority, shape: shape_at(outline, index) }
 }
 
 fn shape_at(outline: Outline, index: Int) -> Shape {
+  require 0 <= index < outline.vertices.size
+  proved require is_valid(outline)
+
   cut = outline.vertices[index].cut
   if cut.size() == 0.0 { return :untouched }
   before = outline.edge(previous(index, outline.vertices.size))

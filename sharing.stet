@@ -88,7 +88,7 @@ pub fn share(requests: [Request], lengths: [Distance]) -> List<Report> {
     }
   }
 
-  reports = served.map(report => report else panic("a corner left the queue without being served"))
+  reports = served.map(report => report else never)
   prove every vertex, report in reports { identical(served[vertex], some(report)) }
   reports
 }
@@ -107,6 +107,8 @@ fn fraction_of(corner: Site, offer: Report) -> u64 {
 }
 
 fn site(requests: [Request], lengths: [Distance], served: [Report?], vertex: Int) -> Site {
+  require 0 <= vertex < requests.size, lengths.size == requests.size, served.size == requests.size
+
   (before, after) = (previous(vertex, requests.size), next(vertex, requests.size))
   request = requests[vertex]
   Site {

@@ -8,6 +8,8 @@ import ./sharing { sliver }
 
 // There's a request and a report for every vertex, including the ends of an open outline.
 pub fn trimmed(outline: Outline, requests: [Request], reports: [Report]) -> Outline {
+  require requests.size == outline.vertices.size, reports.size == outline.vertices.size
+
   if outline.edge_count() == 0 {
     return Outline { ..outline, vertices: outline.vertices.map(only => vertex(only.point(), 0.0)) }
   }
@@ -60,6 +62,8 @@ fn add(edit vertices: List<Vertex>, added: Vertex) {
 
 // The last vertex starts vertex 0's cut, which comes first to keep the original's order.
 fn close(edit vertices: List<Vertex>) {
+  require vertices.size > 0
+
   (first, last) = (vertices[0].point(), vertices[vertices.size - 1].point())
   if coincide(last, first) {
     drop_repeats_of(edit vertices, first)
@@ -71,6 +75,8 @@ fn close(edit vertices: List<Vertex>) {
 
 // Makes an open outline finish exactly at a point, without moving its start.
 fn end_at(edit vertices: List<Vertex>, end: Point) {
+  require vertices.size > 0
+
   drop_repeats_of(edit vertices, end)
   if vertices.size > 1 or vertices[0].point() != end { vertices.push(vertex(end, 0.0)) }
 }

@@ -10,7 +10,10 @@
 // A line is the limit as k goes to 0, where this becomes the familiar d = r tan(turn / 2). So one
 // formula covers every pair of lines and arcs, and it never needs a far-off center.
 
-import ./edges { Distance, Edge }
+part proofs/wedges
+
+import ./bounds
+import ./edges { Distance, Edge, Point, is_bounded, is_workable }
 
 // Directions that are closer than this many radians differ only by rounding.
 pub const angle_tolerance = 1e-9
@@ -38,7 +41,10 @@ pub type Wedge {
 
 // Returns none if the edges run smoothly into each other, so that there's nothing to cut.
 pub fn Wedge.between(before: Edge, after: Edge) -> Wedge? {
+  proved require is_workable(before), is_workable(after)
+
   (arriving, leaving) = (before.direction_at(before.length()), after.direction_at(0.0))
+  proof turn_is_finite(arriving, leaving)
   half_sine = (leaving - arriving).length() / 2.0
   if 2.0 * half_sine < angle_tolerance { return none }
 
@@ -50,12 +56,24 @@ pub fn Wedge.between(before: Edge, after: Edge) -> Wedge? {
   direction = if lean < 0.0 { -1.0 } else { 1.0 }
 
   (bend_before, bend_after) = (direction * before.curvature(), direction * after.curvature())
+  proof halves_and_bends_are_finite(
+    (leaving - arriving).length(),
+    opening,
+    direction,
+    before.curvature(),
+    after.curvature(),
+  )
   max_radius = largest_radius(half_sine, half_cosine, bend_before, bend_after)
   Wedge { direction, half_sine, half_cosine, bend_before, bend_after, max_radius }
 }
 
 // Returns the first positive root of u₁ u₂ = S², for sides that have these two bends.
 fn largest_radius(half_sine: F64, half_cosine: F64, first: F64, second: F64) -> F64 {
+  proved require are_in_range(half_sine, half_cosine, first, second)
+
+  claim result >= 0.0
+
+  proof terms_are_finite(half_sine, half_cosine, first, second)
   (sum, product) = (first + second, first * second)
 
   // These sides lie on top of each other, so there's no room between them.
@@ -64,12 +82,16 @@ fn largest_radius(half_sine: F64, half_cosine: F64, first: F64, second: F64) -> 
 
   // Each branch from here on avoids a cancellation.
   root = if product >= 0.0 {
-    ((first - second).powi(2) + 4.0 * product * half_sine.powi(2)).sqrt()
+    (squared(first - second) + 4.0 * product * squared(half_sine)).sqrt()
   } else {
-    (sum.powi(2) - 4.0 * product * half_cosine.powi(2)).sqrt()
+    (squared(sum) - 4.0 * product * squared(half_cosine)).sqrt()
   }
 
-  if sum >= 0.0 { 2.0 * half_cosine.powi(2) / (sum + root) } else { (sum - root) / (2.0 * product) }
+  if sum >= 0.0 {
+    2.0 * squared(half_cosine) / (sum + root)
+  } else {
+    (sum - root) / (2.0 * product)
+  }
 }
 
 // Returns the side that does the most to close the wedge, and so to limit its radius.
@@ -103,12 +125,15 @@ fn Wedge.clearance(self, radius: F64) -> F64 {
 
   // The two forms are equal. One keeps its precision at a blunt corner, and one at a sharp corner.
   square = if @half_sine < @half_cosine {
-    (1.0 - first) * (1.0 - second) - @half_sine.powi(2)
+    (1.0 - first) * (1.0 - second) - squared(@half_sine)
   } else {
-    @half_cosine.powi(2) - (@bend_before + @bend_after) * radius + first * second
+    squared(@half_cosine) - (@bend_before + @bend_after) * radius + first * second
   }
 
   // Just short of `max_radius`, rounding may leave the square below 0. At a cusp a tiny radius may
   // make it underflow, and a clearance of 0 would then put the circle infinitely far away.
   max(square, F64.smallest_normal()).sqrt()
 }
+
+// The prover can't follow `powi`.
+fn squared(number: F64) -> F64 { number * number }

@@ -1,5 +1,4 @@
 import math { pi }
-import ./edges { Point }
 
 // Returns an edge of length 1 that leaves the origin in a given direction.
 fn leaving(heading: F64, curvature: F64) -> Edge {
