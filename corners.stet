@@ -8,11 +8,12 @@ must only panic explicitly
 import ./drawing
 import ./edges
 import ./offers
-import ./outlines
+import ./outlines { previous }
 import ./requests { Request }
 import ./sharing { End }
 import ./trigonometry
 import ./trimming
+import ./wedges { Side, Wedge }
 
 pub type Point = edges.Point
 pub type Distance = edges.Distance
@@ -47,6 +48,27 @@ pub fn soften(outline: Outline) -> Softened fails Problem {
   claim if succeeds {
     every index, report in result.reports {
       report.vertex == index + first_corner(outline) and is_honest(outline, report)
+    }
+  }
+
+  // What a corner used follows from what it received, and is all of that for a bevel.
+  claim if succeeds {
+    every report in result.reports {
+      (cut, wedge) = (outline.vertices[report.vertex].cut, wedge_at(outline, report.vertex))
+      report.used_before == needed(cut, wedge, :before, report.received)
+        and report.used_after == needed(cut, wedge, :after, report.received)
+    }
+  }
+
+  // No rounding is larger than the largest circle that touches both sides, and only one that got
+  // that circle is too narrow. The edge that it names is an arc, unless the two double back.
+  claim if succeeds {
+    every report in result.reports {
+      match (outline.vertices[report.vertex].cut, wedge_at(outline, report.vertex)) {
+        (_, none) => report.limit is none
+        (:round(_), some(wedge)) => is_within_wedge(outline, report, wedge)
+        else => report.limit?.reason != :too_narrow
+      }
     }
   }
 
@@ -121,6 +143,28 @@ spec fn is_honest(outline: Outline, report: Report) -> Bool {
         and (named.edge == vertex
           or named.edge == (if vertex == 0 { outline.vertices.size } else { vertex }) - 1)
     }
+}
+
+// The shape of a corner, or none if its edges meet smoothly.
+fn wedge_at(outline: Outline, vertex: Int) -> Wedge? {
+  proved require outlines.is_valid(outline), outline.is_corner(vertex)
+
+  Wedge.between(outline.edge(previous(vertex, outline.vertices.size)), outline.edge(vertex))
+}
+
+// How much of one edge a cut of this size takes.
+spec fn needed(cut: Cut, wedge: Wedge?, side: Side, size: F64) -> F64 {
+  corner = wedge else return 0.0
+  if size > 0.0 and cut is :round(_) { corner.setback(side, size) } else { size }
+}
+
+spec fn is_within_wedge(outline: Outline, report: Report, wedge: Wedge) -> Bool {
+  match report.limit {
+    none => report.received <= wedge.max_radius
+    some(Limit { reason: :too_short, .. }) => report.received < wedge.max_radius
+    some(Limit { reason: :too_narrow, edge }) => report.received == wedge.max_radius
+      and (wedge.is_cusp() or outline.vertices.get(edge)?.sweep != 0.0)
+  }
 }
 
 // The reports at an edge's start and end. An end of an open outline has none.

@@ -30,6 +30,7 @@ pub fn Edge.chord(self) -> F64 { (@end - @start).length() }
 
 // Returns one over the radius, with the sign of the sweep. It's 0 for a line.
 pub fn Edge.curvature(self) -> F64 {
+  claim if is_workable(self) and @sweep == 0.0 { result == 0.0 }
   claim if is_workable(self) { result.abs() <= 3e60 } by {
     curvature_is_finite(self, sine(@sweep / 2.0))
   }

@@ -171,8 +171,15 @@ pub spec fn answers(
     and identical(report.used_after, request.usage(:after, received))
     and (limit is none) == (received == asked)
     and (if limit is some(named) { named.edge == before or named.edge == after })
-    and if limit?.reason == :too_narrow {
-      request.shape is :round(wedge) and received == wedge.max_radius
+    and match request.shape {
+      :untouched => limit is none
+      :bevel => limit?.reason != :too_narrow
+      :round(wedge) => match limit {
+        none => received <= wedge.max_radius
+        some(Limit { reason: :too_short, .. }) => received < wedge.max_radius
+        some(Limit { reason: :too_narrow, edge }) => received == wedge.max_radius
+          and edge == if wedge.tighter_side() is :before { before } else { after }
+      }
     }
 }
 

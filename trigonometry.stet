@@ -5,6 +5,7 @@ import math { pi, tau }
 
 pub fn sine(angle: F64) -> F64 {
   claim if angle.abs() <= tau { result.abs() <= 1.0 }
+  claim if angle == 0.0 { result == 0.0 }
 
   value = angle.sin()
   if angle.abs() <= tau and not (value.abs() <= 1.0) { std_is_wrong() }

@@ -43,6 +43,11 @@ pub type Wedge {
 pub fn Wedge.between(before: Edge, after: Edge) -> Wedge? {
   proved require is_workable(before), is_workable(after)
 
+  // A line never closes a wedge, except by lying on the other side.
+  claim if result is some(wedge) and wedge.max_radius.is_finite() and not wedge.is_cusp() {
+    (if wedge.tighter_side() is :before { before.sweep } else { after.sweep }) != 0.0
+  }
+
   (arriving, leaving) = (before.direction_at(before.length()), after.direction_at(0.0))
   proof turn_is_finite(arriving, leaving)
   half_sine = (leaving - arriving).length() / 2.0
@@ -72,6 +77,7 @@ fn largest_radius(half_sine: F64, half_cosine: F64, first: F64, second: F64) -> 
   proved require are_in_range(half_sine, half_cosine, first, second)
 
   claim result >= 0.0
+  claim if result.is_finite() { half_cosine == 0.0 or first > 0.0 or second > 0.0 }
 
   proof terms_are_finite(half_sine, half_cosine, first, second)
   (sum, product) = (first + second, first * second)
@@ -93,6 +99,9 @@ fn largest_radius(half_sine: F64, half_cosine: F64, first: F64, second: F64) -> 
     (sum - root) / (2.0 * product)
   }
 }
+
+// Says whether the outline turns right around here, to within `angle_tolerance`.
+pub spec fn Wedge.is_cusp(self) -> Bool { @half_cosine == 0.0 }
 
 // Returns the side that does the most to close the wedge, and so to limit its radius.
 pub fn Wedge.tighter_side(self) -> Side {
