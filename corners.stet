@@ -7,8 +7,8 @@ must only panic explicitly
 
 import ./drawing
 import ./edges
-import ./offers
-import ./outlines { previous }
+import ./offers { next_up }
+import ./outlines { next, previous }
 import ./requests { Request }
 import ./sharing { End }
 import ./trigonometry
@@ -93,6 +93,33 @@ pub fn soften(outline: Outline) -> Softened fails Problem {
     }
   }
 
+  // An edge whose far end uses none of it for want of asking, as an end of an open outline does, is
+  // only too short if the next size up needs more than all of it.
+  claim if succeeds {
+    every report in result.reports {
+      if report.limit is some(Limit { edge, reason: :too_short }) {
+        side = side_of(report, edge)
+        far_end = if side is :before { edge } else { next(edge, outline.vertices.size) }
+        (cut, wedge) = (outline.vertices[report.vertex].cut, wedge_at(outline, report.vertex))
+        if outline.vertices[far_end].cut.size() == 0.0 {
+          not (0.0
+            <= needed(cut, wedge, side, next_up(report.received))
+            <= outline.edge(edge).length())
+        }
+      }
+    }
+  }
+
+  // The claims on too-short edges take a need that's negative or NaN for one that doesn't fit.
+  tested claim if succeeds {
+    every report in result.reports {
+      if report.limit is some(Limit { edge, reason: :too_short }) {
+        (cut, wedge) = (outline.vertices[report.vertex].cut, wedge_at(outline, report.vertex))
+        needed(cut, wedge, side_of(report, edge), next_up(report.received)) >= 0.0
+      }
+    }
+  }
+
   // An edge between two corners is only blamed if it's really full.
   claim if succeeds {
     every edge in 0..outline.edge_count() {
@@ -165,6 +192,11 @@ spec fn is_within_wedge(outline: Outline, report: Report, wedge: Wedge) -> Bool 
     some(Limit { reason: :too_narrow, edge }) => report.received == wedge.max_radius
       and (wedge.is_cusp() or outline.vertices.get(edge)?.sweep != 0.0)
   }
+}
+
+// Which of a corner's two edges this is.
+spec fn side_of(report: Report, edge: Int) -> Side {
+  if edge == report.vertex { :after } else { :before }
 }
 
 // The reports at an edge's start and end. An end of an open outline has none.

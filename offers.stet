@@ -131,6 +131,13 @@ pub fn matching_size(peer: Request, request: Request, size: F64) -> F64 {
 
 // Says whether two amounts, neither of them negative, add up to no more than a length.
 pub fn fit_together(first: F64, second: F64, length: F64) -> Bool {
+  // It doesn't turn away amounts that leave room to spare, or one that has the length to itself.
+  claim if 1e-20 <= length <= 1e59 and 0.0 <= first <= length and 0.0 <= second <= length {
+    result or first + second > length * (1.0 - 1e-15)
+  }
+
+  claim if length.is_finite() and second == 0.0 { result == (0.0 <= first <= length) }
+
   if not (first >= 0.0 and second >= 0.0 and first + second <= length) { return false }
 
   // The sum may have rounded down to the length, but then subtracting the larger amount is exact.

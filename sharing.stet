@@ -125,8 +125,8 @@ fn room(edge: Int, length: F64, side: Side, own: Request, other: Request, served
     taken = if side is :before { report.used_after } else { report.used_before }
 
     // All that such a neighbor leaves is rounding error, which would make a speck of a corner.
-    is_used_up =
-      report.limit == Limit { edge, reason: :too_short } or length - taken <= sliver * length
+    is_used_up = report.limit == Limit { edge, reason: :too_short }
+      or taken > 0.0 and length - taken <= sliver * length
     if other.priority > own.priority and is_used_up { :took_all } else { :took(taken) }
   } else if other.priority == own.priority {
     :waits(other)
@@ -164,7 +164,7 @@ pub spec fn is_justified(edge: Int, length: F64, side: Side, own: End, other: En
     not fit_together(more, owed, length)
       or other.report is not none and not fit_together(more, taken, length)
   } else {
-    is_used_up = blames(other, edge) or length - taken <= sliver * length
+    is_used_up = blames(other, edge) or taken > 0.0 and length - taken <= sliver * length
     other.report is not none and (is_used_up or not fit_together(more, taken, length))
   }
 }
