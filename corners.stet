@@ -10,7 +10,7 @@ import ./edges
 import ./offers { next_up }
 import ./outlines { next, previous }
 import ./requests { Request }
-import ./sharing { End }
+import ./sharing { End, has_its_part }
 import ./trigonometry
 import ./trimming
 import ./wedges { Side, Wedge }
@@ -120,7 +120,8 @@ pub fn soften(outline: Outline) -> Softened fails Problem {
     }
   }
 
-  // An edge between two corners is only blamed if it's really full.
+  // An edge between two corners is only blamed if it's really full, and equals share it in
+  // proportion.
   claim if succeeds {
     every edge in 0..outline.edge_count() {
       if reports_beside(outline, result.reports, edge) is (some(start), some(end)) {
@@ -130,6 +131,23 @@ pub fn soften(outline: Outline) -> Softened fails Problem {
           End { request: Request.at(outline, start.vertex), report: start },
           End { request: Request.at(outline, end.vertex), report: end },
         )
+      }
+    }
+  }
+
+  // The harm that proportion prevents, said directly: an equal never squeezes a bevel below its
+  // part.
+  claim if succeeds {
+    every edge in 0..outline.edge_count() {
+      if reports_beside(outline, result.reports, edge) is (some(start), some(end)) {
+        (first, second) = (outline.vertices[start.vertex], outline.vertices[end.vertex])
+        if first.priority == second.priority
+            and first.cut is :bevel(_)
+            and second.cut is :bevel(_) {
+          length = outline.edge(edge).length()
+          has_its_part(edge, length, start, end.asked)
+            and has_its_part(edge, length, end, start.asked)
+        }
       }
     }
   }

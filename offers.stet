@@ -119,6 +119,13 @@ fn Room.holds(self, request: Request, side: Side, size: F64) -> Bool {
 
 // Returns the size that gives `peer` the same fraction of its request as `size` is of `request`'s.
 pub fn matching_size(peer: Request, request: Request, size: F64) -> F64 {
+  // It's the same fraction to within rounding, unless the peer has no circle that large.
+  claim if is_everyday(peer.asked) and is_everyday(request.asked) and 0.0 <= size <= request.asked {
+    (fraction, peers) = (size / request.asked, result / peer.asked)
+    slack = 1e-14 * fraction + 1e-40
+    peers - fraction <= slack and (fraction - peers <= slack or result == peer.ceiling())
+  }
+
   // Neither quotient can overflow, and equal requests get exactly equal sizes.
   matched = if peer.asked <= request.asked {
     size * (peer.asked / request.asked)
@@ -178,6 +185,7 @@ pub spec fn answers(
     and identical(report.used_after, request.usage(:after, received))
     and (limit is none) == (received == asked)
     and (if limit is some(named) { named.edge == before or named.edge == after })
+    and (if limit?.reason == :too_short { received < next_up(received) <= asked })
     and match request.shape {
       :untouched => limit is none
       :bevel => limit?.reason != :too_narrow
@@ -189,6 +197,9 @@ pub spec fn answers(
       }
     }
 }
+
+// The range in which the claims that follow rounding errors are proved.
+pub spec fn is_everyday(size: F64) -> Bool { 1e-9 <= size <= 1e9 }
 
 // The float that comes after one that isn't negative.
 pub spec fn next_up(size: F64) -> F64 { F64.from_bits(size.bits() +% 1) }

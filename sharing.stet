@@ -10,7 +10,7 @@ part proofs/sharing
 import ./edges { Distance }
 import ./offers {
   Limit, Report, Rival, Room, Site, answers, is_best_offer, suits, fit_together, matching_size,
-  next_up,
+  next_up, is_everyday,
 }
 import ./outlines { next, previous }
 import ./requests { Request }
@@ -41,6 +41,12 @@ pub fn share(requests: [Request], lengths: [Distance]) -> List<Report> {
         End { request: requests[edge], report: result[edge] },
         End { request: requests[end], report: result[end] },
       )
+  }
+
+  claim every edge, length in lengths {
+    end = next(edge, requests.size)
+    end == edge
+      or are_in_proportion(edge, length, requests[edge], result[edge], requests[end], result[end])
   }
 
   claim terminates
@@ -90,6 +96,14 @@ pub fn share(requests: [Request], lengths: [Distance]) -> List<Report> {
 
   reports = served.map(report => report else never)
   prove every vertex, report in reports { identical(served[vertex], some(report)) }
+  prove every edge, length in lengths {
+    end = next(edge, requests.size)
+    end == edge
+      or are_in_proportion(edge, length, requests[edge], reports[edge], requests[end], reports[end])
+  } by {
+    bevels_have_their_parts(requests, lengths, served, edge)
+  }
+
   reports
 }
 
@@ -161,11 +175,56 @@ pub spec fn is_justified(edge: Int, length: F64, side: Side, own: End, other: En
     taken == 0.0 and not fit_together(more, 0.0, length)
   } else if other.request.priority == own.request.priority {
     owed = other.request.usage(side.opposite(), matching_size(other.request, own.request, size))
+
+    // Either the two can't both grow to the next fraction, or the other has stopped at a fraction
+    // that left room for this one to have the same, and this one has taken all that's left.
     not fit_together(more, owed, length)
-      or other.report is not none and not fit_together(more, taken, length)
+      or other.report is not none
+        and leaves_room(length, side.opposite(), other, own.request)
+        and not fit_together(more, taken, length)
   } else {
     is_used_up = blames(other, edge) or taken > 0.0 and length - taken <= sliver * length
     other.report is not none and (is_used_up or not fit_together(more, taken, length))
+  }
+}
+
+// What a corner used of an edge fits beside what its peer would use at the same fraction.
+pub spec fn leaves_room(length: F64, side: Side, own: End, peer: Request) -> Bool {
+  report = own.report else return true
+  share = peer.usage(side.opposite(), matching_size(peer, own.request, report.received))
+  used(own, side) == 0.0 or fit_together(used(own, side), share, length)
+}
+
+spec fn are_in_proportion(
+  edge: Int,
+  length: F64,
+  start: Request,
+  first: Report,
+  end: Request,
+  second: Report,
+) -> Bool {
+  if are_equal_bevels(start, end) {
+    has_its_part(edge, length, first, second.asked)
+      and has_its_part(edge, length, second, first.asked)
+  }
+}
+
+// A bevel at a smooth joint is untouched.
+spec fn are_equal_bevels(first: Request, second: Request) -> Bool {
+  first.priority == second.priority
+    and first.shape is not :round(_)
+    and second.shape is not :round(_)
+}
+
+// If this edge cut a corner short, the corner has at least the part of it that's in proportion to
+// its request. It shares no arithmetic with the code.
+pub spec fn has_its_part(edge: Int, length: F64, report: Report, rival_asked: F64) -> Bool {
+  if report.limit == Limit { edge, reason: :too_short }
+      and is_everyday(length)
+      and is_everyday(report.asked)
+      and is_everyday(rival_asked) {
+    next_up(report.received)
+      >= length * (report.asked / (report.asked + rival_asked)) * (1.0 - 1e-12)
   }
 }
 

@@ -13,6 +13,15 @@ spec fn is_in_order(requests: [Request], served: [Report?]) -> Bool {
   }
 }
 
+// The edge keeps its rules, and has room set aside for an equal that's still waiting.
+spec fn is_kept(edge: Int, length: F64, start: End, end: End) -> Bool {
+  is_shared(edge, length, start, end)
+    and if start.request.priority == end.request.priority {
+      (end.report is not none or leaves_room(length, :after, start, end.request))
+        and (start.report is not none or leaves_room(length, :before, end, start.request))
+    }
+}
+
 spec fn is_sound(requests: [Request], lengths: [Distance], served: [Report?]) -> Bool {
   served.size == requests.size
     and lengths.size == requests.size
@@ -25,7 +34,7 @@ spec fn is_sound(requests: [Request], lengths: [Distance], served: [Report?]) ->
     and every edge, length in lengths {
       end = next(edge, requests.size)
       end == edge
-        or is_shared(
+        or is_kept(
           edge,
           length,
           End { request: requests[edge], report: served[edge] },
@@ -75,7 +84,7 @@ proof fn serving_keeps_an_edge(
   offer: Report,
   other: End,
 ) {
-  require is_shared_from(side, edge, length, End { request: own, report: none }, other)
+  require is_kept_from(side, edge, length, End { request: own, report: none }, other)
   require if other.report is none {
     other.request.priority <= own.priority
   } else {
@@ -88,7 +97,7 @@ proof fn serving_keeps_an_edge(
   )
   require suits(offer, own, side, room(edge, length, side, own, other.request, other.report))
 
-  claim is_shared_from(side, edge, length, End { request: own, report: offer }, other)
+  claim is_kept_from(side, edge, length, End { request: own, report: offer }, other)
 
   served = End { request: own, report: offer }
   (mine, theirs) = (used(served, side), used(other, side.opposite()))
@@ -102,12 +111,117 @@ proof fn serving_keeps_an_edge(
   prove is_justified(edge, length, side.opposite(), other, served) by { cases mine == 0.0 }
 }
 
-spec fn is_shared_from(side: Side, edge: Int, length: F64, own: End, other: End) -> Bool {
-  if side is :after {
-    is_shared(edge, length, own, other)
-  } else {
-    is_shared(edge, length, other, own)
+spec fn is_kept_from(side: Side, edge: Int, length: F64, own: End, other: End) -> Bool {
+  if side is :after { is_kept(edge, length, own, other) } else { is_kept(edge, length, other, own) }
+}
+
+proof fn bevels_have_their_parts(
+  requests: [Request],
+  lengths: [Distance],
+  served: [Report?],
+  edge: Int,
+) {
+  require is_sound(requests, lengths, served), 0 <= edge < lengths.size, requests.size <= 1 << 48
+
+  spec end = next(edge, requests.size)
+
+  claim if served[edge] is some(first) and served[end] is some(second) {
+    end == edge
+      or are_in_proportion(edge, lengths[edge], requests[edge], first, requests[end], second)
   }
+
+  if end != edge
+      and are_equal_bevels(requests[edge], requests[end])
+      and served[edge] is some(first)
+      and served[end] is some(second) {
+    bevel_has_its_part(edge, lengths[edge], :after, requests[edge], first, requests[end], second)
+    bevel_has_its_part(edge, lengths[edge], :before, requests[end], second, requests[edge], first)
+  }
+}
+
+proof fn bevel_has_its_part(
+  edge: Int,
+  length: F64,
+  side: Side,
+  own: Request,
+  report: Report,
+  peer: Request,
+  theirs: Report,
+) {
+  require are_equal_bevels(own, peer), report.asked == own.asked, theirs.asked == peer.asked
+  require if report.limit?.reason == :too_short {
+    own.shape is :bevel and 0.0 < next_up(report.received) <= own.asked
+  }
+
+  require 0.0 <= theirs.received <= peer.asked
+  require identical(
+    used(End { request: peer, report: theirs }, side.opposite()),
+    peer.usage(side.opposite(), theirs.received),
+  )
+  require is_justified(
+    edge,
+    length,
+    side,
+    End { request: own, report },
+    End { request: peer, report: theirs },
+  )
+
+  claim has_its_part(edge, length, report, theirs.asked)
+
+  if report.limit == Limit { edge, reason: :too_short }
+      and is_everyday(length)
+      and is_everyday(own.asked)
+      and is_everyday(peer.asked) {
+    more = next_up(report.received)
+    owed = peer.usage(side.opposite(), matching_size(peer, own, more))
+    taken = peer.usage(side.opposite(), theirs.received)
+    if not fit_together(more, owed, length) {
+      prove 0.0 <= owed <= peer.asked
+      prove owed / peer.asked - more / own.asked <= 1e-14 * (more / own.asked) + 1e-40
+      fills_its_part(own.asked, peer.asked, more, owed, length)
+    } else {
+      if taken != 0.0 {
+        share = matching_size(own, peer, taken)
+        prove taken == theirs.received
+        prove own.usage(side, share) == share or share.is_nan()
+        prove fit_together(taken, share, length)
+        outgrows_the_rival(own.asked, peer.asked, more, share, taken, length)
+      }
+
+      fills_its_part(own.asked, peer.asked, more, taken, length)
+    }
+  }
+}
+
+// A size that doesn't fit where the rival's fraction would have is a larger fraction.
+proof fn outgrows_the_rival(
+  asked: F64,
+  rival_asked: F64,
+  size: F64,
+  share: F64,
+  rival: F64,
+  length: F64,
+) {
+  require is_everyday(asked), is_everyday(rival_asked), is_everyday(length)
+  require 0.0 < size <= asked, 0.0 <= rival <= rival_asked
+  require fit_together(rival, share, length), not fit_together(size, rival, length)
+  require rival / rival_asked - share / asked <= 1e-14 * (rival / rival_asked) + 1e-40
+    or share == asked
+
+  claim rival / rival_asked - size / asked <= 1e-13 * (size / asked) + 1e-39
+
+  prove size > share
+}
+
+// If two amounts don't fit, and the second is no larger a fraction, the first is a full part.
+proof fn fills_its_part(asked: F64, rival_asked: F64, size: F64, rival: F64, length: F64) {
+  require is_everyday(asked), is_everyday(rival_asked), is_everyday(length)
+  require 0.0 < size <= asked, 0.0 <= rival <= rival_asked, not fit_together(size, rival, length)
+  require rival / rival_asked - size / asked <= 1e-13 * (size / asked) + 1e-39
+
+  claim size >= length * (asked / (asked + rival_asked)) * (1.0 - 1e-12)
+
+  prove size + rival >= length * (1.0 - 1e-15)
 }
 
 proof fn sum_commutes(a: F64, b: F64) { claim identical(a + b, b + a) }
