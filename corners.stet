@@ -152,6 +152,12 @@ pub fn soften(outline: Outline) -> Softened fails Problem {
     }
   }
 
+  // The new outline is closed exactly if the original is, and an open one keeps its ends.
+  claim if succeeds { trimming.keeps_its_ends(outline, result.outline) }
+
+  // It asks for no more cuts, and has no edge that's too short to work with.
+  claim if succeeds { trimming.is_tidy(result.outline) }
+
   outlines.check(outline)
 
   // An open outline is shared out as a ring too, since its two ends ask nothing of the gap.

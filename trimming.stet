@@ -2,13 +2,18 @@
 
 import ./edges { Edge, Point }
 import ./offers { Report }
-import ./outlines { Outline, Vertex, min_edge, next }
+import ./outlines { Outline, Vertex, is_valid, min_edge, next }
 import ./requests { Request }
 import ./sharing { sliver }
 
 // There's a request and a report for every vertex, including the ends of an open outline.
 pub fn trimmed(outline: Outline, requests: [Request], reports: [Report]) -> Outline {
   require requests.size == outline.vertices.size, reports.size == outline.vertices.size
+  proved require is_valid(outline)
+  proved require if not outline.is_closed and reports.size > 0 { reports[0].used_after == 0.0 }
+
+  claim keeps_its_ends(outline, result)
+  claim is_tidy(result)
 
   if outline.edge_count() == 0 {
     return Outline { ..outline, vertices: outline.vertices.map(only => vertex(only.point(), 0.0)) }
@@ -18,6 +23,11 @@ pub fn trimmed(outline: Outline, requests: [Request], reports: [Report]) -> Outl
   // cut.
   var vertices = List<Vertex>()
   for index in 0..outline.edge_count() {
+    invariant (vertices.size > 0) == (index > 0) and are_tidy(vertices)
+    invariant if index > 0 and not outline.is_closed {
+      vertices[0].point() == outline.vertices[0].point()
+    }
+
     end = next(index, outline.vertices.size)
     corner = reports[end]
     rest = remainder(outline.edge(index), reports[index].used_after, corner.used_before)
@@ -33,7 +43,10 @@ pub fn trimmed(outline: Outline, requests: [Request], reports: [Report]) -> Outl
 
   // If everything was cut away, there's no edge left to have a sweep.
   if vertices.size == 1 { vertices[0].sweep = 0.0 }
-  Outline { vertices, is_closed: outline.is_closed }
+  made = Outline { vertices, is_closed: outline.is_closed }
+  prove if outline.is_closed or made.vertices.size > 2 { are_tidy(made.vertices) }
+  proof has_no_short_edge(made)
+  made
 }
 
 // Returns what's left of an edge. If that's nothing, its two ends are the same point.
@@ -64,6 +77,13 @@ fn add(edit vertices: List<Vertex>, added: Vertex) {
 fn close(edit vertices: List<Vertex>) {
   require vertices.size > 0
 
+  claim vertices.size > 0
+  claim if are_tidy(old vertices) {
+    are_tidy(vertices)
+      and (vertices.size == 1
+        or not coincide(vertices[vertices.size - 1].point(), vertices[0].point()))
+  }
+
   (first, last) = (vertices[0].point(), vertices[vertices.size - 1].point())
   if coincide(last, first) {
     drop_repeats_of(edit vertices, first)
@@ -83,6 +103,10 @@ fn end_at(edit vertices: List<Vertex>, end: Point) {
 
 // Drops the last vertices for as long as they coincide with a point, but never the first.
 fn drop_repeats_of(edit vertices: List<Vertex>, point: Point) {
+  claim min((old vertices).size, 1) <= vertices.size <= (old vertices).size
+  claim identical(vertices, (old vertices)[..vertices.size])
+  claim vertices.size <= 1 or not coincide(vertices[vertices.size - 1].point(), point)
+
   while vertices.size > 1 and coincide(vertices[vertices.size - 1].point(), point) {
     _ = vertices.pop()
   }
@@ -91,3 +115,39 @@ fn drop_repeats_of(edit vertices: List<Vertex>, point: Point) {
 fn coincide(from: Point, to: Point) -> Bool { (to - from).length() < min_edge }
 
 fn vertex(point: Point, sweep: F64) -> Vertex { Vertex { x: point.x, y: point.y, sweep } }
+
+// The claims are written in terms of these definitions.
+
+pub spec fn keeps_its_ends(original: Outline, made: Outline) -> Bool {
+  made.is_closed == original.is_closed
+    and if not original.is_closed {
+      made.vertices.first()?.point() == original.vertices.first()?.point()
+        and made.vertices.last()?.point() == original.vertices.last()?.point()
+    }
+}
+
+// An open outline's two ends may be closer than 1e-60, if nothing is left between them.
+pub spec fn is_tidy(made: Outline) -> Bool {
+  (every it in made.vertices { it.cut is :sharp and it.priority == 0 })
+    and if made.is_closed or made.vertices.size > 2 {
+      every index in 0..made.edge_count() { not (made.edge(index).chord() < 1e-60) }
+    }
+}
+
+spec fn are_tidy(vertices: [Vertex]) -> Bool {
+  (every it in vertices { it.cut is :sharp and it.priority == 0 })
+    and every index in 1..vertices.size {
+      not coincide(vertices[index - 1].point(), vertices[index].point())
+    }
+}
+
+proof fn has_no_short_edge(made: Outline) {
+  spec size = made.vertices.size
+
+  claim if are_tidy(made.vertices)
+      and (not made.is_closed
+        or size < 2
+        or not coincide(made.vertices[size - 1].point(), made.vertices[0].point())) {
+    every index in 0..made.edge_count() { not (made.edge(index).chord() < 1e-60) }
+  }
+}
