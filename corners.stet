@@ -158,6 +158,21 @@ pub fn soften(outline: Outline) -> Softened fails Problem {
   // It asks for no more cuts, and has no edge that's too short to work with.
   claim if succeeds { trimming.is_tidy(result.outline) }
 
+  // Each of its vertices is on an original edge, just as far from an end as the report there says.
+  claim if succeeds and outline.edge_count() > 0 {
+    every made in result.outline.vertices {
+      any edge in 0..outline.edge_count() {
+        (start, end) = reports_beside(outline, result.reports, edge)
+        trimming.is_at_a_cut(
+          made.point(),
+          outline.edge(edge),
+          start?.used_after else 0.0,
+          end?.used_before else 0.0,
+        )
+      }
+    }
+  }
+
   outlines.check(outline)
 
   // An open outline is shared out as a ring too, since its two ends ask nothing of the gap.

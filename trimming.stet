@@ -1,5 +1,7 @@
 // Builds the new outline, once it's settled how much of each edge its corners use.
 
+part proofs/trimming
+
 import ./edges { Edge, Point }
 import ./offers { Report }
 import ./outlines { Outline, Vertex, is_valid, min_edge, next }
@@ -10,10 +12,14 @@ import ./sharing { sliver }
 pub fn trimmed(outline: Outline, requests: [Request], reports: [Report]) -> Outline {
   require requests.size == outline.vertices.size, reports.size == outline.vertices.size
   proved require is_valid(outline)
-  proved require if not outline.is_closed and reports.size > 0 { reports[0].used_after == 0.0 }
+  proved require if not outline.is_closed and reports.size > 0 {
+    reports[0].used_after == 0.0 and reports[reports.size - 1].used_before == 0.0
+  }
 
   claim keeps_its_ends(outline, result)
   claim is_tidy(result)
+  claim outline.edge_count() == 0
+    or every made in result.vertices { is_reported(outline, reports, made.point()) }
 
   if outline.edge_count() == 0 {
     return Outline { ..outline, vertices: outline.vertices.map(only => vertex(only.point(), 0.0)) }
@@ -28,11 +34,24 @@ pub fn trimmed(outline: Outline, requests: [Request], reports: [Report]) -> Outl
       vertices[0].point() == outline.vertices[0].point()
     }
 
+    invariant every made in vertices { is_reported(outline, reports, made.point()) }
+
     end = next(index, outline.vertices.size)
     corner = reports[end]
     rest = remainder(outline.edge(index), reports[index].used_after, corner.used_before)
+    prove is_reported(outline, reports, rest.start) and is_reported(outline, reports, rest.end)
     add(edit vertices, vertex(rest.start, rest.sweep))
     add(edit vertices, vertex(rest.end, requests[end].sweep(corner.used_before, corner.used_after)))
+  }
+
+  prove if not outline.is_closed {
+    last = outline.edge_count() - 1
+    is_at_a_cut(
+      outline.vertices[last + 1].point(),
+      outline.edge(last),
+      reports[last].used_after,
+      reports[last + 1].used_before,
+    ) and is_reported(outline, reports, outline.vertices[last + 1].point())
   }
 
   if outline.is_closed {
@@ -51,6 +70,9 @@ pub fn trimmed(outline: Outline, requests: [Request], reports: [Report]) -> Outl
 
 // Returns what's left of an edge. If that's nothing, its two ends are the same point.
 fn remainder(edge: Edge, from_start: F64, from_end: F64) -> Edge {
+  claim is_at_a_cut(result.start, edge, from_start, from_end)
+  claim is_at_a_cut(result.end, edge, from_start, from_end)
+
   length = edge.length()
   left = length - from_start - from_end
   start = if from_start == 0.0 { edge.start } else { edge.point_at(from_start) }
@@ -66,6 +88,10 @@ fn remainder(edge: Edge, from_start: F64, from_end: F64) -> Edge {
 
 // Adds a vertex. If the edge to it would be empty, the one before stays put and takes its sweep.
 fn add(edit vertices: List<Vertex>, added: Vertex) {
+  claim if are_tidy(old vertices) and added.cut is :sharp and added.priority == 0 {
+    are_tidy(vertices)
+  }
+
   if vertices.last() is some(last) and coincide(last.point(), added.point()) {
     vertices[vertices.size - 1].sweep = added.sweep
   } else {
@@ -78,6 +104,10 @@ fn close(edit vertices: List<Vertex>) {
   require vertices.size > 0
 
   claim vertices.size > 0
+  claim every kept in vertices {
+    any earlier in old vertices { identical(kept, earlier) }
+  }
+
   claim if are_tidy(old vertices) {
     are_tidy(vertices)
       and (vertices.size == 1
@@ -134,20 +164,8 @@ pub spec fn is_tidy(made: Outline) -> Bool {
     }
 }
 
-spec fn are_tidy(vertices: [Vertex]) -> Bool {
-  (every it in vertices { it.cut is :sharp and it.priority == 0 })
-    and every index in 1..vertices.size {
-      not coincide(vertices[index - 1].point(), vertices[index].point())
-    }
-}
-
-proof fn has_no_short_edge(made: Outline) {
-  spec size = made.vertices.size
-
-  claim if are_tidy(made.vertices)
-      and (not made.is_closed
-        or size < 2
-        or not coincide(made.vertices[size - 1].point(), made.vertices[0].point())) {
-    every index in 0..made.edge_count() { not (made.edge(index).chord() < 1e-60) }
-  }
+// The point is where one of the two cuts on this edge stops.
+pub spec fn is_at_a_cut(point: Point, edge: Edge, from_start: F64, from_end: F64) -> Bool {
+  identical(point, if from_start == 0.0 { edge.start } else { edge.point_at(from_start) })
+    or identical(point, if from_end == 0.0 { edge.end } else { edge.reversed().point_at(from_end) })
 }
