@@ -101,11 +101,17 @@ proof fn serving_keeps_an_edge(
 
   served = End { request: own, report: offer }
   (mine, theirs) = (used(served, side), used(other, side.opposite()))
-  prove mine + theirs <= length by {
-    cases mine == 0.0
-    cases other.report is none
+
+  // The sum fits whether this corner uses nothing, is the first on the edge or is the second.
+  if mine == 0.0 {
+    prove theirs <= length
+  } else if other.report is none {
+    prove mine <= length and theirs == 0.0
+  } else {
+    prove fit_together(mine, theirs, length)
   }
 
+  prove mine + theirs <= length
   prove theirs + mine <= length by { sum_commutes(mine, theirs) }
   prove is_justified(edge, length, side, served, other) by { cases other.report is none }
   prove is_justified(edge, length, side.opposite(), other, served) by { cases mine == 0.0 }
