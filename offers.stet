@@ -53,6 +53,8 @@ pub fn Site.offer(self) -> Report {
   var fitting: u64 = 0, too_large = ceiling.bits()
   while too_large - fitting > 1 {
     invariant fitting < too_large <= ceiling.bits()
+
+    // One bound always fits, and the other is always too large for the edge that's blamed.
     invariant @crowded_edge(F64.from_bits(fitting)) is none
     invariant @crowded_edge(F64.from_bits(too_large)) == blame
 

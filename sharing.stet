@@ -53,11 +53,6 @@ pub fn share(requests: [Request], lengths: [Distance]) -> List<Report> {
 
   var served = List<Report?>.filled(requests.size, none), queue = Heap<Turn>()
   for vertex, request in requests {
-    invariant is_heap(queue.items(), goes_first)
-    invariant every turn in queue.items() {
-      0 <= turn.vertex < vertex and turn.priority == requests[turn.vertex].priority
-    }
-
     invariant every other in 0..requests.size {
       queue.items().count(turn => turn.vertex == other) == if other < vertex { 1 } else { 0 }
     }
@@ -66,7 +61,6 @@ pub fn share(requests: [Request], lengths: [Distance]) -> List<Report> {
   }
 
   while queue.pop(goes_first) is some(turn) {
-    invariant served.size == requests.size
     invariant is_heap(queue.items(), goes_first)
     invariant every queued in queue.items() {
       0 <= queued.vertex < requests.size and queued.priority == requests[queued.vertex].priority
@@ -76,7 +70,10 @@ pub fn share(requests: [Request], lengths: [Distance]) -> List<Report> {
       queue.items().count(queued => queued.vertex == vertex) == if report is none { 1 } else { 0 }
     }
 
+    // Corners are served in order of priority.
     invariant is_in_order(requests, served)
+
+    // Every edge keeps its rules for the corners that have been served so far.
     invariant is_sound(requests, lengths, served)
     decreases queue.items().sum(queued => (1 << 64) - queued.fraction)
 
@@ -95,7 +92,6 @@ pub fn share(requests: [Request], lengths: [Distance]) -> List<Report> {
   }
 
   reports = served.map(report => report else never)
-  prove every vertex, report in reports { identical(served[vertex], some(report)) }
   prove every edge, length in lengths {
     end = next(edge, requests.size)
     end == edge

@@ -24,7 +24,6 @@ proof fn length_is_finite(edge: Edge, ratio: F64) {
 
   chord_is_finite(edge)
   bounds.quotient_within(edge.chord(), ratio, 1e61, 1e-17)
-  prove edge.chord() / ratio >= edge.chord() / 1.0
 }
 
 proof fn curvature_is_finite(edge: Edge, half_sine: F64) {

@@ -46,10 +46,8 @@ proof fn halves_and_bends_are_finite(
   )
 
   bounds.quotient_within(apart, 2.0, 1e122, 2.0)
-  bounds.quotient_within(opening, 2.0, 1e122, 2.0)
   bounds.product_within(direction, before, 1.0, 3e60)
   bounds.product_within(direction, after, 1.0, 3e60)
-  prove if opening >= 1e-9 { opening / 2.0 >= 1e-9 / 2.0 }
 }
 
 // No term overflows before it's multiplied by one that may be 0, and only a cusp's numerator is 0.
