@@ -93,18 +93,17 @@ pub fn soften(outline: Outline) -> Softened fails Problem {
     }
   }
 
-  // An edge whose far end uses none of it for want of asking, as an end of an open outline does, is
-  // only too short if the next size up needs more than all of it.
+  // If an edge's far end asks for nothing, as the ends of an open outline do, then it's only too
+  // short if the next size up needs more than all of it.
   claim if succeeds {
     every report in result.reports {
       if report.limit is some(Limit { edge, reason: :too_short }) {
         side = side_of(report, edge)
         far_end = if side is :before { edge } else { next(edge, outline.vertices.size) }
         (cut, wedge) = (outline.vertices[report.vertex].cut, wedge_at(outline, report.vertex))
+        more = needed(cut, wedge, side, next_up(report.received))
         if outline.vertices[far_end].cut.size() == 0.0 {
-          not (0.0
-            <= needed(cut, wedge, side, next_up(report.received))
-            <= outline.edge(edge).length())
+          not (0.0 <= more <= outline.edge(edge).length())
         }
       }
     }
@@ -120,8 +119,8 @@ pub fn soften(outline: Outline) -> Softened fails Problem {
     }
   }
 
-  // An edge between two corners is only blamed if it's really full, and equals share it in
-  // proportion.
+  // An edge between two corners is only blamed if the next size up wouldn't fit beside what the
+  // other has a right to. For an equal, that's the same fraction of its request.
   claim if succeeds {
     every edge in 0..outline.edge_count() {
       if reports_beside(outline, result.reports, edge) is (some(start), some(end)) {
@@ -135,8 +134,7 @@ pub fn soften(outline: Outline) -> Softened fails Problem {
     }
   }
 
-  // The harm that proportion prevents, said directly: an equal never squeezes a bevel below its
-  // part.
+  // A bevel of equal priority never squeezes another below its part of the edge.
   claim if succeeds {
     every edge in 0..outline.edge_count() {
       if reports_beside(outline, result.reports, edge) is (some(start), some(end)) {

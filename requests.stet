@@ -13,6 +13,9 @@ pub fn Request.at(outline: Outline, index: Int) -> Request {
   require 0 <= index < outline.vertices.size
   proved require is_valid(outline)
 
+  claim result.asked == outline.vertices[index].cut.size()
+  claim result.priority == outline.vertices[index].priority
+
   vertex = outline.vertices[index]
   Request { asked: vertex.cut.size(), priority: vertex.priority, shape: shape_at(outline, index) }
 }

@@ -179,7 +179,7 @@ pub spec fn is_justified(edge: Int, length: F64, side: Side, own: End, other: En
         and leaves_room(length, side.opposite(), other, own.request)
         and not fit_together(more, taken, length)
   } else {
-    is_used_up = blames(other, edge) or taken > 0.0 and length - taken <= sliver * length
+    is_used_up = blames(other, edge) or taken > 0.0 and length - taken <= 1e-9 * length
     other.report is not none and (is_used_up or not fit_together(more, taken, length))
   }
 }
