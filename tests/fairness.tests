@@ -52,6 +52,20 @@ test "what such a corner can't use goes to its equal, whichever of them rounding
   expect soften(backward(outline)).reports.map(report => report.limit?.edge else -1) == [1, -1]
 }
 
+test "between two arcs that bend away from it, a last digit of edge is worth a lot of radius" {
+  expect_reductions_are_fair(Outline.open([
+    Vertex { x: 13.382399, y: 2.858714, sweep: 0.40597623906072816 },
+    Vertex { x: 13.698179, y: 2.60802, sweep: 2.913632871253227, cut: :round(48.908221285809034) },
+    Vertex {
+      x: 14.790428,
+      y: 4.267914,
+      sweep: -1.9293829148645754,
+      cut: :bevel(3.014032648689398),
+    },
+    Vertex { x: 5.0, y: 5.0 },
+  ]))
+}
+
 fn expect_reductions_are_fair(outline: Outline) {
   reports = soften(outline).reports
   for report in reports {
@@ -104,14 +118,21 @@ fn last_digits(outline: Outline, report: Report) -> F64 {
 // Returns the fraction of its request that a corner may owe to its neighbors' last digits. That's
 // next to nothing, except at a nearly smooth joint, which needs only a speck of edge.
 fn windfall(outline: Outline, reports: [Report], report: Report) -> F64 {
-  used = min(report.used_before, report.used_after)
-  if used == 0.0 { return 0.0 }
+  if report.used_before == 0.0 or report.used_after == 0.0 { return 0.0 }
   count = outline.vertices.size
   neighbors = reports.filter(other => {
     (other.vertex + 1) % count == report.vertex or (report.vertex + 1) % count == other.vertex
   })
 
-  fraction(report) * neighbors.sum(other => last_digits(outline, other)) / used
+  spare = neighbors.sum(other => last_digits(outline, other))
+  fraction(report) * 0.01 * spare / last_percent(outline, report)
+}
+
+// Returns how much of an edge the last hundredth of a corner's size took, on its cheaper side.
+fn last_percent(outline: Outline, report: Report) -> F64 {
+  if outline.vertices[report.vertex].cut is not :round(_) { return 0.01 * report.received }
+  smaller = alone(outline, report.vertex, report.received * 0.99)
+  min(report.used_before - smaller.used_before, report.used_after - smaller.used_after)
 }
 
 // Returns the report that a rounding gets if no other corner asks for anything.
