@@ -15,7 +15,8 @@
 4. Corners of equal priority shrink by the same fraction, and no further than they have to.
 5. Each corner has exactly one report, and if it got less, the report names the edge responsible.
 6. The new outline is what the reports say: each rounding has the reported radius and is tangent to
-   both sides, and the rest of the outline stays where it was.
+   both sides, and the rest of the outline stays where it was. It's closed exactly if the original
+   is, and an open one keeps its ends.
 
 ## Other rules
 - A vertex whose edges meet smoothly, to within 1e-9 radians, is left alone. It uses no edge, and

@@ -71,23 +71,67 @@ A cut never reaches past its own two edges, and nothing checks whether it crosse
 the outline. A million corners that all compete take about 12 seconds and 240 MB.
 
 ## What's proved
-These hold for any input to `soften`, in the floats that you get, with no tolerance.
-- There's exactly one report for each corner, and no corner receives more than it asked for.
+These hold for any input to `soften`, in the floats that you get, with no tolerance unless one is
+given. "The next size up" is the next float.
+
+The call:
+- An outline is refused exactly when it has one of the problems above. No call runs forever.
+- It never panics, apart from the check on std's `sin` and `cos` that's described below.
+
+The reports:
+- There's exactly one for each corner, and no corner receives more than it asked for.
 - A report names an edge exactly when the corner got less, and it's one of that corner's two edges.
-- What two neighbors are reported to use adds up to no more than `length()` of the edge between them.
-- If an edge is too short for a corner, a neighbor there with a lower priority uses none of it, and
-  the corner couldn't have had the next size up even with that edge to itself.
-- An edge between equals is only called too short if the next size up wouldn't fit beside what the
-  neighbor used, or beside the share that was set aside for it. That share's size is only tested.
-- An outline is refused exactly when it has one of the problems above, and no call runs forever.
+- `used_before` and `used_after` follow from `received`. A bevel uses exactly that much, and a
+  rounding uses what the geometry gives for that radius. A smooth joint uses nothing and is never
+  reduced.
+- What two neighbors use adds up to no more than `length()` of the edge between them.
+
+Why a corner got less:
+- Only a rounding is `:too_narrow`, and then it got exactly the largest circle that the geometry
+  allows. The edge named is an arc, unless the outline doubles back there. No rounding is larger.
+- If the edge's far end asks for nothing, as the ends of an open outline do, or has a lower
+  priority, the edge is only `:too_short` if the next size up needs more than all of it. That lower
+  priority then uses none of it.
+- Beside a higher priority, it's only `:too_short` if the next size up doesn't fit in what's left,
+  or at most a billionth is left, or the edge was too short for that neighbor as well.
+- Equals shrink in proportion. The edge is only `:too_short` if the two couldn't both grow to the
+  next fraction of their requests, or if the neighbor stopped at a fraction that left room for this
+  corner to have the same, and the next size up doesn't fit beside it.
+- So if two bevels of equal priority ask for a and b, and their edge is too short for the first, its
+  next size up is at least a / (a + b) of the edge, to within one part in 1e12.
+
+The new outline:
+- It's closed exactly when the original is, and an open one keeps both of its ends.
+- Each vertex is sharp. If the original has edges, each vertex is on one of them, at the distance
+  from one end that the reports give.
+- No edge is under 1e-60 from end to end, unless an open outline has only its two ends left.
+
+### Where the proofs stop
+- They take the geometry's numbers as given: an edge's length and the points along it, whether a
+  joint is smooth, how much edge a radius uses, and the largest circle. It's proved that a length is
+  positive and finite, and that no largest radius or amount used is negative or NaN.
+- A size whose use of an edge came out negative or NaN would count as one that doesn't fit.
+- Rounding errors are only followed for everyday numbers. That "the same fraction" is right to
+  about one part in 1e14 is proved for requests from 1e-9 to 1e9, and the rule for two bevels needs
+  the edge in that range too. That two amounts "fit" whenever they leave one part in 1e15 to spare
+  is proved for edges from 1e-20 to 1e59.
+
+## What's checked at run time
+The prover can't see inside std's `sin` and `cos`, so their results are checked on every call. Up to
+a full turn they have to be from -1 to 1, and under half a turn sin(x) / x has to be from
+1e-17 to 1. No input can fail that unless std is wrong. It's the one call of `panic` that `stet add`
+tells you about, and the one loop that it mentions is proved to end.
 
 ## What's only tested
-- The geometry: how long an edge is, how much of it a radius uses, and the largest circle that fits.
-  The proofs take those numbers as given. That they're never negative or NaN is checked on every
-  call, and tests at the limits of the input have met no panic, but that isn't proved.
-- That the new outline matches the reports, with each rounding tangent to both sides. Random
-  outlines are checked against separately written geometry.
-- That equals get the same fraction, and that room one corner can't use passes to its neighbor.
-  Polygons are compared with a slow model, and outlines with arcs are checked against the rule.
+- The geometry, and that a size is never turned down for a negative or NaN use of an edge.
+- The rest of the new outline: that no vertex is missing or out of order, that each edge has the
+  right sweep, and that each rounding has its radius and is tangent to both sides.
+- That room one corner can't use passes to its equal, so that neither shrinks further than it has to.
 - That a corner gets exactly what it would if no lower priority had asked for anything.
-- The SVG path.
+- Which vertex and fault a `Problem` names, and the SVG path.
+
+Random outlines are checked against separately written geometry, and against slow models of the
+sharing for polygons and for arcs. The models leave out cusps and smooth or nearly smooth joints,
+which are checked against the rules. The geometry is also tested on small shapes up to 1e8 from the
+origin, and on joints from files with six decimals. At the limits of the input, open and closed
+outlines are tested for the exact rules and for finite results, but not for their geometry.
