@@ -101,6 +101,16 @@ test "a spike with no width can't be rounded, but can be beveled" {
   expect sketch(soften(spike.with_every_corner(:bevel(1.0))).outline) == "0,0 9,0 4,0"
 }
 
+test "a star's cusps are rounded, whichever way a file rounded its bulges" {
+  sweep = -4.0 * each(0.414213, 0.414214).atan()
+  tips = [(50.0, 0.0), (100.0, 50.0), (50.0, 100.0), (0.0, 50.0)]
+  star = Outline.closed(tips.map(((x, y)) => Vertex { x, y, sweep, cut: :round(2.0) }))
+  softened = soften(star)
+  expect received(softened) == [2.0, 2.0, 2.0, 2.0]
+  expect softened.reports.all(report => rounded(report.used_after) == 13.912)
+  expect rounded(softened.outline.vertices[0].sweep.to_degrees()) == 148.115
+}
+
 test "an outline that asks for nothing comes back exactly as it was" {
   var shape = rectangle(0.1, 0.7)
   shape.vertices[1].sweep = 0.3
