@@ -2,9 +2,9 @@
 
 import corners { Outline, Point, Report, Vertex, soften }
 import math { pi }
-import random
-import ./samples { Kind, moved, sample, scaled }
-import ./textbook { Piece, pieces }
+import random { Rng }
+import ./samples { Kind, moved, sample, saved, scaled }
+import ./textbook { Piece, pieces, turned }
 
 const tolerance = 1e-6
 
@@ -152,6 +152,38 @@ fn expect_smoothed(joint: Outline) {
     (before, after) = (made[index - 1], made[index])
     expect kink(before, after) <= 5e-9 + 1e-14 / min(before.length(), after.length())
   }
+}
+
+test "saving a corner with six decimals hardly changes the radius that it gets" (seed: u64) {
+  var rng = random.new(seed)
+  for _ in 0..20 {
+    drawn = drawn_corner(edit rng)
+    from_file = Outline.open(drawn.vertices.map(vertex => saved(vertex)))
+    expected = soften(drawn).reports[0].received
+    expect soften(from_file).reports[0].received.is_near(expected, 1e-3 * expected)
+    expect_outline_matches_reports(from_file)
+  }
+}
+
+// Draws one corner between two different lines or arcs. Half of these corners are cusps.
+fn drawn_corner(edit rng: Rng) -> Outline {
+  var bends = [0.0, 0.25, -0.25, 0.5, -0.5, 1.0, -1.0]
+  rng.shuffle(edit bends)
+  (tip, heading) = (Point { x: rng.float(), y: rng.float() }, rng.float() * 2.0 * pi)
+  opening = if rng.below(2) == 0 { 0.0 } else { 0.1 + rng.float() * 2.9 }
+  back = piece_from(tip, heading, bends[0], 1.0 + rng.float() * 4.0)
+  forward = piece_from(tip, heading + opening, bends[1], 1.0 + rng.float() * 4.0)
+  Outline.open([
+    Vertex { x: back.end.x, y: back.end.y, sweep: -back.sweep },
+    Vertex { x: tip.x, y: tip.y, sweep: forward.sweep, cut: :round(0.01 + rng.float() * 2.0) },
+    Vertex { x: forward.end.x, y: forward.end.y },
+  ])
+}
+
+fn piece_from(start: Point, heading: F64, curvature: F64, length: F64) -> Piece {
+  sweep = curvature * length
+  chord = if sweep == 0.0 { length } else { 2.0 * (sweep / 2.0).sin() / curvature }
+  Piece { start, end: start + turned(Point { x: chord, y: 0.0 }, heading + sweep / 2.0), sweep }
 }
 
 test "a small shape far from the origin is cut as it would be at the origin" (seed: u64) {

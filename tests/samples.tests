@@ -36,22 +36,15 @@ fn scattered(edit rng: Rng, kind: Kind, count: Int) -> List<Vertex> {
   vertices
 }
 
-// Draws lines and arcs that mostly run smoothly into each other, or turn right around, and keeps
-// six decimals of each coordinate and bulge, as a DXF file might. With only a few radii, two arcs
-// are often parts of one circle.
+// Draws lines and arcs that mostly run smoothly into each other, or turn right around, and saves
+// them. With only a few radii, two arcs are often parts of one circle.
 fn drafted(edit rng: Rng, count: Int) -> List<Vertex> {
   var vertices = List<Vertex>(), at = Point { x: 5.0, y: 5.0 }, heading = rng.float() * 2.0 * pi
   for _ in 0..count {
     radius = F64(1 + rng.below(3))
     sweep = F64(rng.below(3) - 1) * (0.2 + rng.float() * 3.5)
     chord = if sweep == 0.0 { radius } else { 2.0 * radius * (sweep / 2.0).sin().abs() }
-    vertices.push(Vertex {
-      x: at.x.round_to(6),
-      y: at.y.round_to(6),
-      sweep: 4.0 * (sweep / 4.0).tan().round_to(6).atan(),
-      priority: random_priority(edit rng),
-    })
-
+    vertices.push(saved(Vertex { x: at.x, y: at.y, sweep, priority: random_priority(edit rng) }))
     at += Point { x: (heading + sweep / 2.0).cos(), y: (heading + sweep / 2.0).sin() } * chord
     heading += sweep + match rng.below(8) {
       0 => pi
@@ -61,6 +54,12 @@ fn drafted(edit rng: Rng, count: Int) -> List<Vertex> {
   }
 
   vertices
+}
+
+// Keeps six decimals of each coordinate and of the bulge, as a DXF file might.
+pub fn saved(vertex: Vertex) -> Vertex {
+  bulge = (vertex.sweep / 4.0).tan().round_to(6)
+  Vertex { ..vertex, x: vertex.x.round_to(6), y: vertex.y.round_to(6), sweep: 4.0 * bulge.atan() }
 }
 
 fn random_priority(edit rng: Rng) -> Int { rng.below(4) / 3 + rng.below(4) / 3 }
