@@ -24,6 +24,8 @@
 - A joint that misses by more, as those in a file with six decimals do, is a corner. If it asks for a
   larger radius than the arc beside it has, its rounding may take that arc's place and be reduced.
 - A corner within 1e-9 radians of a full reversal is a cusp, and is rounded on the side where it opens.
+- If a corner's sides cross again within a hundredth of each edge, as a cusp from a file may, it's
+  rounded beyond the crossing. Even the smallest radius then uses that much of both edges.
 - If both of a corner's edges are full, its report names one of them.
 - If a corner is too narrow, the edge named is the one that curves inward more, or on a tie the one
   that arrives.

@@ -64,11 +64,11 @@ numbers are those of the outline that you passed in.
 | `used_before`, `used_after` | How much was cut from the edge that arrives, and from the one that leaves. |
 | `limit` | None if it got all that it asked for. Otherwise the `edge` responsible, and a `reason`. |
 
-The reason is `:too_short` if the edge has no more room. It's `:too_narrow` if no larger circle
-touches both sides, because the edge curves back toward the other one or lies on top of it.
+The reason is `:too_short` if the edge has no more room. It's `:too_narrow` if no larger circle fits
+between the two sides, because the edge curves back to meet the other one or lies on top of it.
 
 A cut never reaches past its own two edges, and nothing checks whether it crosses a distant part of
-the outline. A million corners that all compete take about 12 seconds and 240 MB.
+the outline. A million corners that all compete take about 12 seconds and 250 MB.
 
 ## What's proved
 These hold for any input to `soften`, in the floats that you get, with no tolerance unless one is

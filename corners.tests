@@ -111,6 +111,36 @@ test "a star's cusps are rounded, whichever way a file rounded its bulges" {
   expect rounded(softened.outline.vertices[0].sweep.to_degrees()) == 148.115
 }
 
+// A line of length 10 runs to the origin. A quarter circle of radius 10 turns back from there, and
+// crosses the line at a given distance.
+fn crossed_tip(crossing: F64) -> Outline {
+  angle = (crossing / 20.0).asin()
+  end = Point { x: (pi / 4.0 - angle).cos(), y: (pi / 4.0 - angle).sin() } * (200.0).sqrt()
+  Outline.open([
+    Vertex { x: 10.0, y: -10.0 },
+    Vertex { x: 10.0, y: 0.0 },
+    Vertex { x: 0.0, y: 0.0, sweep: pi / 2.0, cut: :round(1.0) },
+    Vertex { x: end.x, y: end.y },
+  ])
+}
+
+test "sides that cross within a hundredth of each edge are rounded beyond that, and others before" {
+  // The circle's center is 1 from the line and 11 from the arc's center, which is above x = 0.0495.
+  beyond = soften(crossed_tip(0.099)).reports[1]
+  expect beyond.received == 1.0 and rounded(beyond.used_before) == 6.374
+
+  inside = soften(crossed_tip(0.101)).reports[1]
+  expect inside.limit?.reason == :too_narrow and inside.used_before.is_near(0.0505, 1e-12)
+}
+
+test "a tip stays sharp if a higher priority leaves too little edge to get past its crossing" {
+  var outline = crossed_tip(0.05)
+  outline.vertices[1] = Vertex { x: 10.0, y: 0.0, cut: :bevel(9.96), priority: 1 }
+  softened = soften(outline)
+  expect softened.reports[1].limit == Limit { edge: 1, reason: :too_short }
+  expect sketch(softened.outline) == "10,-10 10,-9.96 0.04,0 0,0(90) 10.025,9.975"
+}
+
 test "an outline that asks for nothing comes back exactly as it was" {
   var shape = rectangle(0.1, 0.7)
   shape.vertices[1].sweep = 0.3

@@ -18,6 +18,10 @@ import ./edges { Distance, Edge, Point, is_bounded, is_workable }
 // Directions that are closer than this many radians differ only by rounding.
 pub const angle_tolerance = 1e-9
 
+// The sides of a cusp from a file may cross just past its tip. If they cross within this fraction
+// of each edge, the rounding goes beyond that, and not inside the speck of a loop that they make.
+const tip = 0.01
+
 // One of a corner's two edges, in the order that the outline runs.
 pub type Side = before | after
 
@@ -25,7 +29,7 @@ pub fn Side.opposite(self) -> Side {
   if self is :before { :after } else { :before }
 }
 
-// The shape of a corner, apart from where it is and how long its edges are.
+// The shape of the gap between a corner's two sides.
 pub type Wedge {
   // This is 1 if the outline turns from the x axis toward the y axis here, and otherwise -1.
   direction: F64,
@@ -34,6 +38,9 @@ pub type Wedge {
   // The sides' curvatures, which are positive if they bend toward the inside of the wedge.
   bend_before: F64,
   bend_after: F64,
+  // How far along each side the wedge begins, which is 0 unless they cross just past the corner.
+  start_before: F64 = 0.0,
+  start_after: F64 = 0.0,
   // The largest radius that a tangent circle can have, however long the edges are. It's infinite
   // unless the sides close in on each other again.
   pub readonly max_radius: Distance,
@@ -43,10 +50,7 @@ pub type Wedge {
 pub fn Wedge.between(before: Edge, after: Edge) -> Wedge? {
   proved require is_workable(before), is_workable(after)
 
-  // A line never closes a wedge, except by lying on the other side.
-  claim if result is some(wedge) and wedge.max_radius.is_finite() and not wedge.is_cusp() {
-    (if wedge.tighter_side() is :before { before.sweep } else { after.sweep }) != 0.0
-  }
+  claim if result is some(wedge) { is_closed_by_an_arc(wedge, before, after) }
 
   (arriving, leaving) = (before.direction_at(before.length()), after.direction_at(0.0))
   proof turn_is_finite(arriving, leaving)
@@ -60,16 +64,39 @@ pub fn Wedge.between(before: Edge, after: Edge) -> Wedge? {
   lean = if is_cusp { -(before.curvature() + after.curvature()) } else { arriving.cross(leaving) }
   direction = if lean < 0.0 { -1.0 } else { 1.0 }
 
+  proof halves_are_finite((leaving - arriving).length(), opening)
+  nearest = wedge_toward(direction, half_sine, half_cosine, before, after)
+  (start_before, start_after) = (nearest.crossing(:before), nearest.crossing(:after))
+  if not (start_before <= tip * before.length() and start_after <= tip * after.length()) {
+    return nearest
+  }
+
+  // Two circles cross twice at the same angle, so the wedge beyond is the same one inside out.
+  beyond = wedge_toward(-direction, half_sine, half_cosine, before, after)
+  Wedge { ..beyond, start_before, start_after }
+}
+
+fn wedge_toward(
+  direction: F64,
+  half_sine: F64,
+  half_cosine: F64,
+  before: Edge,
+  after: Edge,
+) -> Wedge {
+  proved require is_workable(before), is_workable(after), direction == 1.0 or direction == -1.0
+  proved require are_halves(half_sine, half_cosine)
+
+  claim is_closed_by_an_arc(result, before, after)
+
   (bend_before, bend_after) = (direction * before.curvature(), direction * after.curvature())
-  proof halves_and_bends_are_finite(
-    (leaving - arriving).length(),
-    opening,
-    direction,
-    before.curvature(),
-    after.curvature(),
-  )
+  proof bends_are_finite(direction, before.curvature(), after.curvature())
   max_radius = largest_radius(half_sine, half_cosine, bend_before, bend_after)
   Wedge { direction, half_sine, half_cosine, bend_before, bend_after, max_radius }
+}
+
+// Returns how far along a side the two meet again. The largest circle is halfway there.
+fn Wedge.crossing(self, side: Side) -> F64 {
+  if 0.0 < @max_radius < F64.infinity() { 2.0 * @reach(side, @max_radius) } else { F64.infinity() }
 }
 
 // Returns the first positive root of u₁ u₂ = S², for sides that have these two bends.
@@ -103,6 +130,13 @@ fn largest_radius(half_sine: F64, half_cosine: F64, first: F64, second: F64) -> 
 // Says whether the outline turns right around here, to within `angle_tolerance`.
 pub spec fn Wedge.is_cusp(self) -> Bool { @half_cosine == 0.0 }
 
+// A line never closes a wedge, except by lying on the other side.
+spec fn is_closed_by_an_arc(wedge: Wedge, before: Edge, after: Edge) -> Bool {
+  if wedge.max_radius.is_finite() and not wedge.is_cusp() {
+    (if wedge.tighter_side() is :before { before.sweep } else { after.sweep }) != 0.0
+  }
+}
+
 // Returns the side that does the most to close the wedge, and so to limit its radius.
 pub fn Wedge.tighter_side(self) -> Side {
   if @bend_after > @bend_before { :after } else { :before }
@@ -111,6 +145,11 @@ pub fn Wedge.tighter_side(self) -> Side {
 // Returns how far along a side the circle touches it. The radius has to be positive, and at most
 // `max_radius`.
 pub fn Wedge.setback(self, side: Side, radius: F64) -> F64 {
+  (if side is :before { @start_before } else { @start_after }) + @reach(side, radius)
+}
+
+// Returns the same distance, from where the wedge begins.
+fn Wedge.reach(self, side: Side, radius: F64) -> F64 {
   bend = if side is :before { @bend_before } else { @bend_after }
   run = @half_cosine * (1.0 - bend * radius) + @clearance(radius)
   rise = bend * radius * @half_sine
@@ -123,7 +162,8 @@ pub fn Wedge.setback(self, side: Side, radius: F64) -> F64 {
 // Returns the angle that a rounding sweeps, which is all the turning of the part that it replaces.
 pub fn Wedge.sweep(self, setback_before: F64, setback_after: F64) -> F64 {
   turn = 2.0 * @half_sine.atan2(@half_cosine)
-  @direction * (turn + @bend_before * setback_before + @bend_after * setback_after)
+  (before, after) = (setback_before - @start_before, setback_after - @start_after)
+  @direction * (turn + @bend_before * before + @bend_after * after)
 }
 
 // Returns sqrt(u₁ u₂ - S²).

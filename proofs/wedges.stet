@@ -28,24 +28,19 @@ proof fn turn_is_finite(arriving: Point, leaving: Point) {
   norm_is_finite(leaving.x + arriving.x, leaving.y + arriving.y)
 }
 
-proof fn halves_and_bends_are_finite(
-  apart: F64,
-  opening: F64,
-  direction: F64,
-  before: F64,
-  after: F64,
-) {
+proof fn halves_are_finite(apart: F64, opening: F64) {
   require 0.0 <= apart <= 1e122, 0.0 <= opening <= 1e122
-  require direction == 1.0 or direction == -1.0, before.abs() <= 3e60, after.abs() <= 3e60
 
-  claim are_in_range(
-    apart / 2.0,
-    if opening < angle_tolerance { 0.0 } else { opening / 2.0 },
-    direction * before,
-    direction * after,
-  )
+  claim are_halves(apart / 2.0, if opening < angle_tolerance { 0.0 } else { opening / 2.0 })
 
   bounds.quotient_within(apart, 2.0, 1e122, 2.0)
+}
+
+proof fn bends_are_finite(direction: F64, before: F64, after: F64) {
+  require direction == 1.0 or direction == -1.0, before.abs() <= 3e60, after.abs() <= 3e60
+
+  claim (direction * before).abs() <= 3e60 and (direction * after).abs() <= 3e60
+
   bounds.product_within(direction, before, 1.0, 3e60)
   bounds.product_within(direction, after, 1.0, 3e60)
 }
@@ -66,9 +61,10 @@ proof fn terms_are_finite(half_sine: F64, half_cosine: F64, first: F64, second: 
   bounds.product_within(2.0, half_cosine * half_cosine, 2.0, 1e245)
 }
 
+spec fn are_halves(half_sine: F64, half_cosine: F64) -> Bool {
+  0.0 <= half_sine <= 1e122 and (half_cosine == 0.0 or 1e-10 <= half_cosine <= 1e122)
+}
+
 spec fn are_in_range(half_sine: F64, half_cosine: F64, first: F64, second: F64) -> Bool {
-  0.0 <= half_sine <= 1e122
-    and (half_cosine == 0.0 or 1e-10 <= half_cosine <= 1e122)
-    and first.abs() <= 3e60
-    and second.abs() <= 3e60
+  are_halves(half_sine, half_cosine) and first.abs() <= 3e60 and second.abs() <= 3e60
 }

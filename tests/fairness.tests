@@ -66,6 +66,19 @@ test "between two arcs that bend away from it, a last digit of edge is worth a l
   ]))
 }
 
+test "a tip whose sides cross gets nothing from an edge that doesn't reach past the crossing" {
+  outline = Outline.open([
+    Vertex { x: 10.0, y: -10.0 },
+    Vertex { x: 10.0, y: 0.0, cut: :bevel(each(9.9, 9.99)), priority: each(0, 1) },
+    Vertex { x: 0.0, y: 0.0, sweep: 1.575, cut: :round(1.0) },
+    Vertex { x: 10.0, y: 10.0 },
+  ])
+
+  expect_reductions_are_fair(outline)
+  expected = grown_fractions(outline)
+  expect soften(outline).reports.all(it => fraction(it).is_near(expected[it.vertex], 1e-6))
+}
+
 fn expect_reductions_are_fair(outline: Outline) {
   reports = soften(outline).reports
   for report in reports {
@@ -98,8 +111,16 @@ fn expect_reductions_are_fair(outline: Outline) {
     }
 
     length = outline.edge(limit.edge).length()
-    expect length * (1.0 - 1e-6) <= used <= length
+    expect length * (1.0 - 1e-6) - least_usable(outline, report, is_after) <= used <= length
   }
+}
+
+// Returns how much edge a rounding that got nothing would need to get anything. That's next to
+// nothing, unless its sides cross just past the corner.
+fn least_usable(outline: Outline, report: Report, is_after: Bool) -> F64 {
+  if report.received > 0.0 or outline.vertices[report.vertex].cut is not :round(_) { return 0.0 }
+  smallest = alone(outline, report.vertex, 1e-100)
+  if is_after { smallest.used_after } else { smallest.used_before }
 }
 
 // Says whether the last digits of a rounding's radius decide visibly how much edge it uses.

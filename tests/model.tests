@@ -22,6 +22,8 @@ fn flank(piece: Piece, heading: Point, away: F64, turn: F64) -> Flank {
   }
 }
 
+fn Flank.other_side(self) -> Flank { Flank { ..self, inward: -@inward, bend: -@bend } }
+
 // Returns how far it is along the side to where a circle with this center touches it.
 fn Flank.distance_to(self, center: Point) -> F64 {
   (along, across) = (center.dot(@outward), center.dot(@inward))
@@ -62,12 +64,22 @@ fn usage(outline: Outline, edges: [Piece], vertex: Int, fraction: F64) -> (F64, 
   cut = outline.vertices[vertex].cut
   size = cut.size() * fraction
   if size == 0.0 or cut is :bevel(_) { return (size, size) }
-  (before, after) = flanks(edges[(vertex + edges.size - 1) % edges.size], edges[vertex])
+  (arriving, leaving) = (edges[(vertex + edges.size - 1) % edges.size], edges[vertex])
+  var (before, after) = flanks(arriving, leaving)
+
+  // If the sides cross just past the corner, the circle is beyond that, where they've swapped over.
+  is_crossed = centers(before, after, 0.0).get(1) is some(crossing)
+    and 0.0 < before.distance_to(crossing) <= arriving.length() / 100.0
+    and 0.0 < after.distance_to(crossing) <= leaving.length() / 100.0
+  if is_crossed { (before, after) = (before.other_side(), after.other_side()) }
   found = centers(before, after, size)
-  var center = try found.first()
+  var center = try found.get(if is_crossed { 1 } else { 0 })
 
   // The two centers meet at the largest circle, but the nearest float may leave them well apart.
-  if centers(before, after, size * (1.0 + 1e-12)).is_empty() { center = (center + found[1]) / 2.0 }
+  if centers(before, after, size * (1.0 + 1e-12)).is_empty() {
+    center = (found[0] + found[1]) / 2.0
+  }
+
   (before.distance_to(center), after.distance_to(center))
 }
 
