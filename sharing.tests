@@ -41,3 +41,10 @@ test "a lower priority isn't given the rounding error that a higher one leaves" 
   reports = share_bevels([(0.3, 1), (5.0, 0)], [0.1 + 0.2, 99.0])
   expect reports[1].received == 0.0 and reports[1].limit == Limit { edge: 0, reason: :too_short }
 }
+
+test "a request that's too small to divide still gets the room that its neighbor can't use" {
+  // The middle bevel is held to 1 by the edge after it, so the edge before it has 9 to spare.
+  reports = share_bevels([(1e-300, 0), (1e60, 0), (0.0, 0)], [10.0, 1.0, 99.0])
+  expect reports.map(report => report.received) == [1e-300, 1.0, 0.0]
+  expect reports.map(report => report.limit?.edge else -1) == [-1, 1, -1]
+}
