@@ -1,7 +1,7 @@
 // Mixes the largest and smallest numbers that are allowed, where only the exact rules can be
 // tested.
 
-import corners { Cut, Outline, Report, Vertex, soften }
+import corners { Cut, Limit, Outline, Report, Vertex, soften }
 import math { pi, tau }
 import random { Rng }
 import ./samples { Kind, sample, scaled }
@@ -51,6 +51,24 @@ test "the rules hold for a shape that's hardly larger than the shortest edge" (s
   var rng = random.new(seed)
   for kind in Kind.all {
     for _ in 0..10 { expect_exact_rules(scaled(sample(edit rng, kind), 5e-61)) }
+  }
+}
+
+test "an edge of a polygon is only too short if it's full, at the limits of the input" (seed: u64) {
+  var rng = random.new(seed)
+  for _ in 0..30 {
+    var polygon = extreme_outline(edit rng, true)
+    for edit vertex in polygon.vertices { vertex.sweep = 0.0 }
+    if polygon.edges().any(edge => edge.chord() < 1e-60) { continue }
+
+    reports = soften(polygon).reports
+    for report in reports {
+      some(Limit { edge, reason: :too_short }) = report.limit else continue
+      used = reports[edge].used_after + reports[(edge + 1) % reports.size].used_before
+
+      // A lower priority isn't given the last billionth.
+      expect used >= polygon.edge(edge).length() * (1.0 - 1.001e-9)
+    }
   }
 }
 
