@@ -108,12 +108,15 @@ fn goes_first(a: Turn, b: Turn) -> Bool {
 }
 
 fn fraction_of(corner: Site, offer: Report) -> u64 {
-  var fraction = if offer.limit is none { 1.0 } else { offer.received / offer.asked }
-
   // Two equals that fill an edge tie, to within rounding. But the last digit of one's radius may
   // move its cut a long way, and that one has to go first, or what it can't use would go to nobody.
-  if corner.is_held_back_by_rival(offer) { fraction *= 1.0 + 8.0 * F64.epsilon() }
-  fraction.ordered_bits()
+  // The other waits until just after its next size up, which is a long step for a tiny request.
+  if corner.is_held_back_by_rival(offer) {
+    next_fraction = offer.received.nextafter(F64.infinity()) / offer.asked
+    return (next_fraction * (1.0 + 8.0 * F64.epsilon())).ordered_bits()
+  }
+
+  (if offer.limit is none { 1.0 } else { offer.received / offer.asked }).ordered_bits()
 }
 
 fn site(requests: [Request], lengths: [Distance], served: [Report?], vertex: Int) -> Site {
