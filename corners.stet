@@ -199,7 +199,10 @@ fn first_corner(outline: Outline) -> Int {
 spec fn is_honest(outline: Outline, report: Report) -> Bool {
   Report { vertex, asked, received, limit, .. } = report
   0 <= vertex < outline.vertices.size
-    and asked == outline.vertices[vertex].cut.size()
+    and match outline.vertices[vertex].cut {
+      :sharp => asked == 0.0
+      :round(size) | :bevel(size) => asked == size
+    }
     and 0.0 <= received <= asked
     and match limit {
       none => received == asked
