@@ -38,6 +38,6 @@
   and a lower priority gets none of it. A nearly smooth joint needs so little edge that the difference
   may be all that it asked for.
 - A closed result starts where vertex 0's cut starts. Every vertex of a result is sharp, with priority 0.
-- An outline of fewer than two vertices has no edges or corners, and is accepted. A bevel that cuts
-  everything away leaves one vertex.
+- An outline of fewer than two vertices has no edges or corners, and is accepted unless it asks for
+  a cut. A bevel that cuts everything away leaves one vertex.
 - The sweep of an open outline's last vertex is ignored, since it has no edge.

@@ -50,8 +50,9 @@ edges, each with a `start`, an `end`, a `sweep`, `length()`, `center()`, `radius
 `point_at(distance)` and `direction_at(distance)`.
 
 `soften` fails with a `Problem` that names the vertex if a coordinate or a size is NaN or beyond
-1e60, a size is negative, an edge sweeps a full turn, the next vertex is less than 1e-60 away, or an
-end of an open outline asks for a cut. Those two limits keep the arithmetic inside an F64.
+1e60, a size is negative, an edge's sweep isn't less than a full turn, the next vertex is less than
+1e-60 away, or a lone vertex or an end of an open outline asks for a cut. Those two limits keep the
+arithmetic inside an F64.
 
 ## Reading a report
 There's one for each corner, in order. The ends of an open outline aren't corners. Vertex and edge

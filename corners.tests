@@ -93,6 +93,13 @@ test "a half disc is rounded up to the largest circle that it holds" {
     == [15.708, 15.708]
 }
 
+test "a lens that's too narrow names the arc that curves more" {
+  (first, second, tighter) = each((2.0, 1.0, 0), (1.0, 2.0, 1))
+  tip = Vertex { x: 10.0, y: 0.0, sweep: second, cut: :round(50.0) }
+  lens = Outline.closed([Vertex { x: 0.0, y: 0.0, sweep: first }, tip])
+  expect soften(lens).reports[1].limit == Limit { edge: tighter, reason: :too_narrow }
+}
+
 test "a spike with no width can't be rounded, but can be beveled" {
   spike = Outline.open(polygon([(0.0, 0.0), (10.0, 0.0), (4.0, 0.0)]).vertices)
   softened = soften(spike.with_every_corner(:round(1.0)))
@@ -159,6 +166,15 @@ test "an outline with no corners has no reports" {
   vertices = rectangle(1.0, 1.0).vertices[..each(0, 1, 2)]
   outline = Outline { vertices, is_closed: vertices.size < 2 and each(true, false) }
   expect soften(outline) == Softened { outline, reports: [] }
+}
+
+test "a lone vertex can't be cut" {
+  lone = Outline {
+    vertices: [Vertex { x: 0.0, y: 0.0, cut: :round(1.0) }],
+    is_closed: each(true, false),
+  }
+
+  expect soften(lone) fails Problem { vertex: 0, fault: :not_a_corner }
 }
 
 test "a bevel can cut away everything but one point" {
