@@ -1,6 +1,17 @@
 # Notes
 
 ## Open questions about the spec
+- **Should the caller say how smooth is smooth?** Here a joint that misses by more than 1e-9 radians
+  is a corner, and most joints in a file with six decimals do. If `with_every_corner` asks it for a
+  bevel, it gets a full one. If it asks for a larger radius than the arc beside it has, it may take
+  that whole arc, and a real corner at the other end then gets 1 of the 5 that would have fitted, or
+  nothing at a lower priority. The alternative is a tolerance that's passed to `soften`.
+- **Should a cut stop before it crosses another part of the outline?** Here it doesn't. A radius of 5
+  on the outside of an L that's 1 thick gives an outline that crosses itself, and is reported as
+  granted in full. The alternative is to reduce it, and name the edge that's in the way.
+- **May a cut run past a smooth joint?** Here it never leaves its own two edges, so a spare vertex on
+  a straight side, 1 from a right angle, holds the radius to 1. The alternative is to treat a smooth
+  run as one edge.
 - **What does a bevel's size measure?** Here it's the distance along each edge from the corner, and
   not the width of the new face.
 - **What shrinks in proportion?** The sizes do: two competing corners get the same fraction of what
@@ -21,8 +32,6 @@
 ## Other rules
 - A vertex whose edges meet smoothly, to within 1e-9 radians, is left alone. It uses no edge, and
   its report says that it received all that it asked for.
-- A joint that misses by more, as those in a file with six decimals do, is a corner. If it asks for a
-  larger radius than the arc beside it has, its rounding may take that arc's place and be reduced.
 - A corner within 1e-9 radians of a full reversal is a cusp, and is rounded on the side where it opens.
 - If a corner's sides cross again within a hundredth of each edge, as a cusp from a file may, it's
   rounded beyond the crossing. Even the smallest radius then uses that much of both edges.

@@ -68,6 +68,11 @@ numbers are those of the outline that you passed in.
 The reason is `:too_short` if the edge has no more room. It's `:too_narrow` if no larger circle fits
 between the two sides, because the edge curves back to meet the other one or lies on top of it.
 
+A joint that's meant to be smooth counts as a corner if it misses by more than 1e-9 radians, as most
+do in a file with six decimals, so leave those `:sharp`. A large radius there can take a whole arc
+from a real corner, or call an arc `:too_short` while much of it is free, because the next float up
+would need more than there is.
+
 A cut never reaches past its own two edges, and nothing checks whether it crosses a distant part of
 the outline. A million corners that all compete take about 12 seconds and 250 MB.
 
@@ -128,11 +133,14 @@ tells you about, and the one loop that it mentions is proved to end.
 - The rest of the new outline: that no vertex is missing or out of order, that each edge has the
   right sweep, and that each rounding has its radius and is tangent to both sides.
 - That room one corner can't use passes to its equal, so that neither shrinks further than it has to.
+  The proofs alone would let a corner stop at its share, and blame an edge that its equal left empty.
 - That a corner gets exactly what it would if no lower priority had asked for anything.
-- Which vertex and fault a `Problem` names, and the SVG path.
+- Which of two arcs is named as `:too_narrow`, which vertex and fault a `Problem` names, and the SVG
+  path.
 
 Random outlines are checked against separately written geometry, and against slow models of the
 sharing for polygons and for arcs. The models leave out cusps and smooth or nearly smooth joints,
 which are checked against the rules. The geometry is also tested on small shapes up to 1e8 from the
-origin, and on joints from files with six decimals. At the limits of the input, open and closed
-outlines are tested for the exact rules and for finite results, but not for their geometry.
+origin, and on joints and cusps from files with six decimals. At the limits of the input, open and
+closed outlines are tested for the exact rules and for finite results, and polygons for blaming only
+full edges, but none for their geometry.
