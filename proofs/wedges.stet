@@ -32,8 +32,6 @@ proof fn halves_are_finite(apart: F64, opening: F64) {
   require 0.0 <= apart <= 1e122, 0.0 <= opening <= 1e122
 
   claim are_halves(apart / 2.0, if opening < angle_tolerance { 0.0 } else { opening / 2.0 })
-
-  bounds.quotient_within(apart, 2.0, 1e122, 2.0)
 }
 
 proof fn bends_are_finite(direction: F64, before: F64, after: F64) {
@@ -41,6 +39,7 @@ proof fn bends_are_finite(direction: F64, before: F64, after: F64) {
 
   claim (direction * before).abs() <= 3e60 and (direction * after).abs() <= 3e60
 
+  // The two sides are bounded in the same way.
   bounds.product_within(direction, before, 1.0, 3e60)
   bounds.product_within(direction, after, 1.0, 3e60)
 }
