@@ -203,19 +203,54 @@ test "a small shape far from the origin is cut as it would be at the origin" (se
   }
 }
 
+test "a cut that's far smaller than the spacing of floats may still leave a speck" {
+  near = Outline.open([
+    Vertex { x: 0.0, y: 0.0040000006556510925, sweep: 1.5 * pi },
+    Vertex { x: 0.003999993205070496, y: 0.008000001311302185, cut: :round(0.002) },
+    Vertex {
+      x: 0.008000001311302185,
+      y: 0.008000001311302185,
+      sweep: -pi / 2.0,
+      cut: :round(0.002),
+      priority: 1,
+    },
+    Vertex { x: 0.0, y: 0.008000001311302185 },
+  ])
+
+  offset = Point { x: 1e8, y: -5e7 }
+  (there, here) = (soften(moved(near, offset)).outline, soften(near).outline)
+  expect there.vertices.size == here.vertices.size + 1
+  expect_same_pieces(moved(there, -offset), here, 1e8 * F64.epsilon())
+}
+
 // The two outlines differ only in that the first was rounded to floats that are `spacing` apart.
 fn expect_same_pieces(rounded: Outline, precise: Outline, spacing: F64) {
   var rest = pieces(rounded)
   for piece in pieces(precise) {
-    if rest.first() is some(next)
-        and next.sweep == piece.sweep
-        and (next.start - piece.start).length() <= 2.0 * spacing
-        and (next.end - piece.end).length() <= 2.0 * spacing {
+    // Either outline may have a speck that the other lacks.
+    while not is_speck(piece, spacing)
+        and rest.first() is some(extra)
+        and is_speck(extra, spacing)
+        and not is_same_piece(extra, piece, spacing) {
+      _ = rest.remove(0)
+    }
+
+    if rest.first() is some(next) and is_same_piece(next, piece, spacing) {
       _ = rest.remove(0)
     } else {
-      expect (piece.end - piece.start).length() <= 2.0 * spacing
+      expect is_speck(piece, spacing)
     }
   }
 
-  expect rest.all(piece => (piece.end - piece.start).length() <= 2.0 * spacing)
+  expect rest.all(piece => is_speck(piece, spacing))
+}
+
+fn is_same_piece(a: Piece, b: Piece, spacing: F64) -> Bool {
+  a.sweep == b.sweep
+    and (a.start - b.start).length() <= 2.0 * spacing
+    and (a.end - b.end).length() <= 2.0 * spacing
+}
+
+fn is_speck(piece: Piece, spacing: F64) -> Bool {
+  (piece.end - piece.start).length() <= 2.0 * spacing
 }
