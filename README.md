@@ -144,3 +144,8 @@ which are checked against the rules. The geometry is also tested on small shapes
 origin, and on joints and cusps from files with six decimals. At the limits of the input, open and
 closed outlines are tested for the exact rules and for finite results, and polygons for blaming only
 full edges, but none for their geometry.
+
+Two scripts run with `stet test --scripts`, and take under a minute each. test/install.sh adds the
+package to a new project and runs the example above. test/quick_proofs.sh checks that no claim needs
+the prover's longer search, which would make `stet add` slow or fail. Run them after any edit to the
+code, a claim or a proof, since `stet prove` alone can pass on proofs that a new user doesn't get.

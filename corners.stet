@@ -3,6 +3,8 @@
 
 pub module
 
+part proofs/corners
+
 must only panic explicitly
 
 import ./drawing
@@ -182,10 +184,28 @@ pub fn soften(outline: Outline) -> Softened fails Problem {
 
   reports = sharing.share(requests, lengths)
   (from, to) = (first_corner(outline), outline.edge_count())
-  Softened {
-    outline: trimming.trimmed(outline, requests, reports),
-    reports: if from < to { copy reports[from..to] } else { [] },
+  corners: List<Report> = if from < to { copy reports[from..to] } else { [] }
+
+  // Without these steps the prover goes through `share` again, and `stet add` is slow or fails.
+  prove if not outline.is_closed and count > 0 {
+    identical(reports[0].used_after, 0.0) and identical(reports[count - 1].used_before, 0.0)
   }
+
+  // Each edge's rules carry over from the ring to the reports that are returned.
+  prove every edge in 0..outline.edge_count() {
+    (first, second) = (requests[edge], requests[next(edge, count)])
+    is_settled(
+      edge,
+      outline.edge(edge).length(),
+      first,
+      second,
+      reports_beside(outline, corners, edge),
+    )
+  } by {
+    edge_is_settled(outline, requests, lengths, reports, corners, edge)
+  }
+
+  Softened { outline: trimming.trimmed(outline, requests, reports), reports: corners }
 }
 
 // Returns the `d` attribute of an SVG <path> that draws the outline.

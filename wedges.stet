@@ -120,9 +120,12 @@ fn largest_radius(half_sine: F64, half_cosine: F64, first: F64, second: F64) -> 
     (squared(sum) - 4.0 * product * squared(half_cosine)).sqrt()
   }
 
+  // Without this and the lemma below, the prover needs its longer search.
+  prove root >= 0.0
   if sum >= 0.0 {
     2.0 * squared(half_cosine) / (sum + root)
   } else {
+    proof opposite_bends_give_a_radius(first, second, root)
     (sum - root) / (2.0 * product)
   }
 }

@@ -60,6 +60,18 @@ proof fn terms_are_finite(half_sine: F64, half_cosine: F64, first: F64, second: 
   bounds.product_within(2.0, half_cosine * half_cosine, 2.0, 1e245)
 }
 
+proof fn opposite_bends_give_a_radius(first: F64, second: F64, root: F64) {
+  require first.abs() <= 3e60, second.abs() <= 3e60, first > 0.0 or second > 0.0
+  require first + second < 0.0, root >= 0.0, (4.0 * (first * second)).is_finite()
+
+  claim (first + second - root) / (2.0 * (first * second)) >= 0.0
+
+  // The product may underflow, but then it's -0, so the quotient is still positive.
+  prove first * second < 0.0 or identical(first * second, -0.0)
+  prove 2.0 * (first * second) < 0.0 or identical(2.0 * (first * second), -0.0)
+  prove first + second - root < 0.0
+}
+
 spec fn are_halves(half_sine: F64, half_cosine: F64) -> Bool {
   0.0 <= half_sine <= 1e122 and (half_cosine == 0.0 or 1e-10 <= half_cosine <= 1e122)
 }

@@ -1,0 +1,72 @@
+// Why the rules that `share` keeps for a ring hold for an outline's corners, one edge at a time.
+
+part of corners
+
+// What soften's claims need to know about an edge, given the requests and reports at its ends.
+spec fn is_settled(
+  edge: Int,
+  length: F64,
+  first: Request,
+  second: Request,
+  beside: (Report?, Report?),
+) -> Bool {
+  (start, end) =
+    (End { request: first, report: beside.0 }, End { request: second, report: beside.1 })
+  (start.report?.used_after else 0.0) + (end.report?.used_before else 0.0) <= length
+    and is_justified_alone(edge, length, :after, start, second)
+    and is_justified_alone(edge, length, :before, end, first)
+    and if start.report is not none and end.report is not none {
+      sharing.is_shared(edge, length, start, end)
+    }
+}
+
+// A corner that has the edge to itself only blames it if the next size up needs more than all of
+// it.
+spec fn is_justified_alone(edge: Int, length: F64, side: Side, own: End, other: Request) -> Bool {
+  report = own.report else return true
+  if other.asked == 0.0 and report.limit == Limit { edge, reason: :too_short } {
+    not (0.0 <= own.request.usage(side, next_up(report.received)) <= length)
+  }
+}
+
+spec fn is_idle_if_unasked(request: Request, report: Report) -> Bool {
+  if request.asked == 0.0 {
+    request.shape is :untouched
+      and report.limit is none
+      and identical(report.used_before, 0.0)
+      and identical(report.used_after, 0.0)
+  }
+}
+
+// `ring` has a report for every vertex, and `corners` leaves out the ends of an open outline.
+proof fn edge_is_settled(
+  outline: Outline,
+  requests: [Request],
+  lengths: [Distance],
+  ring: [Report],
+  corners: [Report],
+  edge: Int,
+) {
+  spec count = outline.vertices.size
+
+  require requests.size == count, lengths.size == count, ring.size == count
+  require 0 <= edge < outline.edge_count(), lengths[edge].is_finite()
+
+  spec far = next(edge, count)
+  spec start = End { request: requests[edge], report: ring[edge] }
+  spec end = End { request: requests[far], report: ring[far] }
+  spec beside = reports_beside(outline, corners, edge)
+
+  require sharing.is_shared(edge, lengths[edge], start, end)
+  require is_idle_if_unasked(requests[edge], ring[edge]),
+    is_idle_if_unasked(requests[far], ring[far])
+  require identical(beside.0, if outline.is_corner(edge) { start.report } else { none })
+  require identical(beside.1, if outline.is_corner(far) { end.report } else { none })
+  require outline.is_corner(edge) or requests[edge].asked == 0.0
+  require outline.is_corner(far) or requests[far].asked == 0.0
+
+  claim is_settled(edge, lengths[edge], requests[edge], requests[far], beside)
+
+  prove is_justified_alone(edge, lengths[edge], :after, start, requests[far])
+  prove is_justified_alone(edge, lengths[edge], :before, end, requests[edge])
+}
