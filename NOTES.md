@@ -6,18 +6,6 @@
   bevel, it gets a full one. If it asks for a larger radius than the arc beside it has, it may take
   that whole arc, and a real corner at the other end then gets 1 of the 5 that would have fitted, or
   nothing at a lower priority. The alternative is a tolerance that's passed to `soften`.
-- **Should a cut stop before it crosses another part of the outline?** Here it doesn't. A radius of 5
-  on the outside of an L that's 1 thick gives an outline that crosses itself, and is reported as
-  granted in full. The alternative is to reduce it, and name the edge that's in the way.
-- **May a cut run past a smooth joint?** Here it never leaves its own two edges, so a spare vertex on
-  a straight side, 1 from a right angle, holds the radius to 1. The alternative is to treat a smooth
-  run as one edge.
-- **What does a bevel's size measure?** Here it's the distance along each edge from the corner, and
-  not the width of the new face.
-- **What shrinks in proportion?** The sizes do: two competing corners get the same fraction of what
-  they asked for. On an arc, that isn't quite the same fraction of the edge that they wanted.
-- **How far does a lower priority give way?** All the way. It gets only what the higher one leaves,
-  which may be nothing.
 
 ## What must always hold
 1. Two neighboring corners never use more than the edge between them.
@@ -28,8 +16,17 @@
 6. The new outline is what the reports say: each rounding has the reported radius and is tangent to
    both sides, and the rest of the outline stays where it was. It's closed exactly if the original
    is, and an open one keeps its ends.
+7. README.md's way of adding the package passes in a new project, and calls nothing unproved.
 
 ## Other rules
+- A cut isn't reduced for crossing a distant part of the outline. A radius of 5 on the outside of an
+  L that's 1 thick gives an outline that crosses itself, and is reported as granted in full.
+- A cut stays on its own two edges, even at a smooth joint. A spare vertex on a straight side, 1 from
+  a right angle, holds the radius to 1.
+- A bevel's size is the distance along each edge from the corner, and not the width of the new face.
+- It's the sizes that shrink in proportion: two competing corners get the same fraction of what they
+  asked for. On an arc, that isn't quite the same fraction of the edge that they wanted.
+- A lower priority gives way completely. It gets only what the higher one leaves, which may be nothing.
 - A vertex whose edges meet smoothly, to within 1e-9 radians, is left alone. It uses no edge, and
   its report says that it received all that it asked for.
 - A corner within 1e-9 radians of a full reversal is a cusp, and is rounded on the side where it opens.
