@@ -1,6 +1,9 @@
 // Checks which joints count as smooth, and that those are left alone.
 
 import corners { Cut, Outline, Point, Report, Vertex, soften }
+import random { Rng }
+import ./samples { Kind, sample }
+import ./textbook { turn_at }
 
 // A step from a file with six decimals. Vertex 1 is meant to be smooth, and vertex 2 is a corner.
 fn step(joint_priority: Int = 0) -> Outline {
@@ -57,4 +60,42 @@ test "a smooth joint's priority makes no difference" {
 test "a file's smooth joints aren't beveled" {
   softened = soften(elbow().with_every_corner(:bevel(1.0)))
   expect softened.outline == elbow() and softened.reports.all(is_left_alone)
+}
+
+test "a joint is left alone exactly if it turns by no more than the tolerance" (seed: u64) {
+  var rng = random.new(seed)
+  for kind in Kind.all {
+    for _ in 0..10 {
+      outline = sample(edit rng, kind)
+      for report in soften(outline).reports {
+        if report.asked > 0.0 {
+          expect is_left_alone(report) == (turn_at(outline, report.vertex) <= 1e-4)
+        }
+      }
+    }
+  }
+}
+
+test "what a smooth joint asks for makes no difference to any other corner" (seed: u64) {
+  var rng = random.new(seed)
+  for kind in Kind.all {
+    for _ in 0..10 { expect_joints_are_harmless(edit rng, sample(edit rng, kind)) }
+  }
+}
+
+fn expect_joints_are_harmless(edit rng: Rng, outline: Outline) {
+  reports = soften(outline).reports
+  joints = reports.map(report => report.vertex).filter(it => turn_at(outline, it) <= 1e-4)
+  var changed = copy outline
+  for joint in joints {
+    size = rng.choice([1e-300, 0.5, 5.0, 1e60]) else never
+    changed.vertices[joint].cut =
+      rng.choice([Cut.sharp, Cut.round(size), Cut.bevel(size)]) else never
+    changed.vertices[joint].priority = rng.below(5) - 1
+  }
+
+  for index, report in soften(changed).reports {
+    expected = reports[index].received
+    expect joints.has(report.vertex) or report.received.is_near(expected, 1e-12 * expected)
+  }
 }

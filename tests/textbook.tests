@@ -39,3 +39,11 @@ pub fn Piece.heading(self, distance: F64) -> Point {
   if @sweep == 0.0 { return (@end - @start) / @length() }
   turned(@point(distance) - @center(), pi / 2.0) * (@sweep.sign() / @radius())
 }
+
+// Returns the angle that an outline's direction changes by at a corner, either way.
+pub fn turn_at(outline: Outline, vertex: Int) -> F64 {
+  edges = pieces(outline)
+  (before, after) = (edges[(vertex + edges.size - 1) % edges.size], edges[vertex])
+  (arriving, leaving) = (before.heading(before.length()), after.heading(0.0))
+  arriving.cross(leaving).abs().atan2(arriving.dot(leaving))
+}
