@@ -1,11 +1,10 @@
 # Notes
 
 ## Open questions about the spec
-- **Should the caller say how smooth is smooth?** Here a joint that misses by more than 1e-9 radians
-  is a corner, and most joints in a file with six decimals do. If `with_every_corner` asks it for a
-  bevel, it gets a full one. If it asks for a larger radius than the arc beside it has, it may take
-  that whole arc, and a real corner at the other end then gets 1 of the 5 that would have fitted, or
-  nothing at a lower priority. The alternative is a tolerance that's passed to `soften`.
+- **Is a turn of exactly 1e-9 smooth at a tolerance of 1e-9?** Here it is, as in (0, 0), (1, 0),
+  (2, 1e-9), since a joint may turn by "no more than" the tolerance. But before there was a tolerance
+  that joint was cut, and every answer at 1e-9 is meant to stay as it was. The two clash only when
+  the measured turn is that very float. The alternative is to cut it.
 
 ## What must always hold
 1. Two neighboring corners never use more than the edge between them.
@@ -17,6 +16,9 @@
    both sides, and the rest of the outline stays where it was. It's closed exactly if the original
    is, and an open one keeps its ends.
 7. README.md's way of adding the package passes in a new project, and calls nothing unproved.
+8. A joint within the tolerance is never cut. Whatever it asks for, at whatever priority, every other
+   corner receives the same, apart from the last digits of a float.
+9. All of these rules, and all that README.md promises, hold at every tolerance that's accepted.
 
 ## Other rules
 - A cut isn't reduced for crossing a distant part of the outline. A radius of 5 on the outside of an
@@ -27,8 +29,8 @@
 - It's the sizes that shrink in proportion: two competing corners get the same fraction of what they
   asked for. On an arc, that isn't quite the same fraction of the edge that they wanted.
 - A lower priority gives way completely. It gets only what the higher one leaves, which may be nothing.
-- A vertex whose edges meet smoothly, to within 1e-9 radians, is left alone. It uses no edge, and
-  its report says that it received all that it asked for.
+- A joint's turn is measured in floats, so one that's within rounding of the tolerance may fall on
+  either side.
 - A corner within 1e-9 radians of a full reversal is a cusp, and is rounded on the side where it opens.
 - If a corner's sides cross again within a hundredth of each edge, as a cusp from a file may, it's
   rounded beyond the crossing. Even the smallest radius then uses that much of both edges.

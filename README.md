@@ -54,6 +54,26 @@ edges, each with a `start`, an `end`, a `sweep`, `length()`, `center()`, `radius
 1e-60 away, or a lone vertex or an end of an open outline asks for a cut. Those two limits keep the
 arithmetic inside an F64.
 
+## Smooth joints
+A joint is smooth if its direction changes by no more than a tolerance, either way. It's never cut,
+whatever it asks for, so it takes no room from a real corner. Its report says that it received all
+that it asked for, and used no edge.
+
+The tolerance is 1e-4 radians, which suits a file with six decimals. Fewer decimals or very short
+edges need a larger one, since rounding a point then turns its edges further. To give your own, for
+the whole outline, import `Tolerance` and write:
+
+```stet
+softened = soften(outline, Tolerance(0.01))
+```
+
+`Tolerance(radians)` accepts from 1e-9 to 0.1, both included. For any other number, or NaN, it fails
+with a `BadTolerance`. The tolerance has no bearing on what counts as a cusp.
+
+A joint that only just misses the tolerance is a corner like any other. A large radius there can take
+a whole arc from a real corner, or call an arc `:too_short` while much of it is free, because the next
+float up would need more than there is.
+
 ## Reading a report
 There's one for each corner, in order. The ends of an open outline aren't corners. Vertex and edge
 numbers are those of the outline that you passed in.
@@ -68,21 +88,17 @@ numbers are those of the outline that you passed in.
 The reason is `:too_short` if the edge has no more room. It's `:too_narrow` if no larger circle fits
 between the two sides, because the edge curves back to meet the other one or lies on top of it.
 
-A joint that's meant to be smooth counts as a corner if it misses by more than 1e-9 radians, as most
-do in a file with six decimals, so leave those `:sharp`. A large radius there can take a whole arc
-from a real corner, or call an arc `:too_short` while much of it is free, because the next float up
-would need more than there is.
-
 A cut never reaches past its own two edges, and nothing checks whether it crosses a distant part of
 the outline. A million corners that all compete take about 12 seconds and 250 MB.
 
 ## What's proved
-These hold for any input to `soften`, in the floats that you get, with no tolerance unless one is
-given. "The next size up" is the next float.
+These hold for any outline and any tolerance, in the floats that you get, with no allowance for
+rounding unless one is given. "The next size up" is the next float.
 
 The call:
 - An outline is refused exactly when it has one of the problems above. No call runs forever.
-- It never panics, apart from the check on std's `sin` and `cos` that's described below.
+- A tolerance is accepted exactly when it's from 1e-9 to 0.1.
+- `soften` never panics, apart from the check on std's `sin` and `cos` that's described below.
 
 The reports:
 - There's exactly one for each corner, and no corner receives more than it asked for.

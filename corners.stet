@@ -13,6 +13,7 @@ import ./offers { next_up }
 import ./outlines { next, previous }
 import ./requests { Request }
 import ./sharing { End, has_its_part }
+import ./tolerances { default_tolerance }
 import ./trigonometry
 import ./trimming
 import ./wedges { Side, Wedge }
@@ -25,6 +26,8 @@ pub type Vertex = outlines.Vertex
 pub type Outline = outlines.Outline
 pub type Problem = outlines.Problem
 pub type Fault = outlines.Fault
+pub type Tolerance = tolerances.Tolerance
+pub type BadTolerance = tolerances.BadTolerance
 pub type Report = offers.Report
 pub type Limit = offers.Limit
 pub type Reason = offers.Reason
@@ -33,8 +36,11 @@ pub type Reason = offers.Reason
 // outline's.
 pub data Softened { outline: Outline, reports: List<Report> }
 
-// Makes the cut that each corner asks for, or as much of it as there's room for.
-pub fn soften(outline: Outline) -> Softened fails Problem {
+// Makes the cut that each corner asks for, or as much of it as there's room for. A joint that
+// turns by no more than the tolerance, which is 1e-4 radians by default, is smooth and is left
+// alone.
+pub fn soften(outline: Outline, tolerance: Tolerance = default_tolerance) -> Softened
+    fails Problem {
   claim succeeds == outlines.is_valid(outline)
   claim terminates
 
@@ -56,7 +62,8 @@ pub fn soften(outline: Outline) -> Softened fails Problem {
   // What a corner used follows from what it received, and is all of that for a bevel.
   claim if succeeds {
     every report in result.reports {
-      (cut, wedge) = (outline.vertices[report.vertex].cut, wedge_at(outline, report.vertex))
+      (cut, wedge) =
+        (outline.vertices[report.vertex].cut, wedge_at(outline, report.vertex, tolerance))
       report.used_before == needed(cut, wedge, :before, report.received)
         and report.used_after == needed(cut, wedge, :after, report.received)
     }
@@ -66,7 +73,7 @@ pub fn soften(outline: Outline) -> Softened fails Problem {
   // that circle is too narrow. The edge that it names is an arc, unless the two double back.
   claim if succeeds {
     every report in result.reports {
-      match (outline.vertices[report.vertex].cut, wedge_at(outline, report.vertex)) {
+      match (outline.vertices[report.vertex].cut, wedge_at(outline, report.vertex, tolerance)) {
         (_, none) => report.limit is none
         (:round(_), some(wedge)) => is_within_wedge(outline, report, wedge)
         else => report.limit?.reason != :too_narrow
@@ -102,7 +109,8 @@ pub fn soften(outline: Outline) -> Softened fails Problem {
       if report.limit is some(Limit { edge, reason: :too_short }) {
         side = side_of(report, edge)
         far_end = if side is :before { edge } else { next(edge, outline.vertices.size) }
-        (cut, wedge) = (outline.vertices[report.vertex].cut, wedge_at(outline, report.vertex))
+        (cut, wedge) =
+          (outline.vertices[report.vertex].cut, wedge_at(outline, report.vertex, tolerance))
         more = needed(cut, wedge, side, next_up(report.received))
         if outline.vertices[far_end].cut.size() == 0.0 {
           not (0.0 <= more <= outline.edge(edge).length())
@@ -115,7 +123,8 @@ pub fn soften(outline: Outline) -> Softened fails Problem {
   tested claim if succeeds {
     every report in result.reports {
       if report.limit is some(Limit { edge, reason: :too_short }) {
-        (cut, wedge) = (outline.vertices[report.vertex].cut, wedge_at(outline, report.vertex))
+        (cut, wedge) =
+          (outline.vertices[report.vertex].cut, wedge_at(outline, report.vertex, tolerance))
         needed(cut, wedge, side_of(report, edge), next_up(report.received)) >= 0.0
       }
     }
@@ -129,8 +138,8 @@ pub fn soften(outline: Outline) -> Softened fails Problem {
         sharing.is_shared(
           edge,
           outline.edge(edge).length(),
-          End { request: Request.at(outline, start.vertex), report: start },
-          End { request: Request.at(outline, end.vertex), report: end },
+          End { request: Request.at(outline, start.vertex, tolerance), report: start },
+          End { request: Request.at(outline, end.vertex, tolerance), report: end },
         )
       }
     }
@@ -177,7 +186,7 @@ pub fn soften(outline: Outline) -> Softened fails Problem {
 
   // An open outline is shared out as a ring too, since its two ends ask nothing of the gap.
   count = outline.vertices.size
-  requests = List.filled_by(count, vertex => Request.at(outline, vertex))
+  requests = List.filled_by(count, vertex => Request.at(outline, vertex, tolerance))
   lengths = List<Distance>.filled_by(count, edge => {
     if edge < outline.edge_count() { outline.edge(edge).length() } else { 0.0 }
   })
@@ -233,10 +242,14 @@ spec fn is_honest(outline: Outline, report: Report) -> Bool {
 }
 
 // The shape of a corner, or none if its edges meet smoothly.
-fn wedge_at(outline: Outline, vertex: Int) -> Wedge? {
+fn wedge_at(outline: Outline, vertex: Int, tolerance: Tolerance) -> Wedge? {
   proved require outlines.is_valid(outline), outline.is_corner(vertex)
 
-  Wedge.between(outline.edge(previous(vertex, outline.vertices.size)), outline.edge(vertex))
+  Wedge.between(
+    outline.edge(previous(vertex, outline.vertices.size)),
+    outline.edge(vertex),
+    tolerance,
+  )
 }
 
 // How much of one edge a cut of this size takes.

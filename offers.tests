@@ -1,5 +1,6 @@
 import math { pi }
 import ./outlines { Outline, Vertex }
+import ./tolerances { default_tolerance }
 
 fn bevel(asked: F64) -> Request { Request { asked, priority: 0, shape: :bevel } }
 
@@ -45,7 +46,7 @@ test "a corner that uses no edge is never reduced" {
 
 test "a radius that no circle can have is blamed on the arc" {
   right = Vertex { x: 10.0, y: 0.0, sweep: pi, cut: :round(8.0) }
-  request = Request.at(Outline.closed([Vertex { x: -10.0, y: 0.0 }, right]), 1)
+  request = Request.at(Outline.closed([Vertex { x: -10.0, y: 0.0 }, right]), 1, default_tolerance)
   report = offer_to(request, 20.0, 10.0 * pi, :yields)
   expect report.received.is_near(5.0, 1e-12)
   expect report.limit == Limit { edge: 1, reason: :too_narrow }

@@ -2,6 +2,7 @@
 
 import ./edges { Distance }
 import ./outlines { Outline, is_valid, previous }
+import ./tolerances { Tolerance }
 import ./wedges { Side, Wedge }
 
 // A vertex is untouched if it asks for nothing, or if its edges already meet smoothly.
@@ -9,7 +10,7 @@ pub type Shape = untouched | bevel | round(Wedge)
 
 pub data Request { asked: Distance, priority: Int, shape: Shape }
 
-pub fn Request.at(outline: Outline, index: Int) -> Request {
+pub fn Request.at(outline: Outline, index: Int, tolerance: Tolerance) -> Request {
   require 0 <= index < outline.vertices.size
   proved require is_valid(outline)
 
@@ -17,17 +18,21 @@ pub fn Request.at(outline: Outline, index: Int) -> Request {
   claim result.priority == outline.vertices[index].priority
 
   vertex = outline.vertices[index]
-  Request { asked: vertex.cut.size(), priority: vertex.priority, shape: shape_at(outline, index) }
+  Request {
+    asked: vertex.cut.size(),
+    priority: vertex.priority,
+    shape: shape_at(outline, index, tolerance),
+  }
 }
 
-fn shape_at(outline: Outline, index: Int) -> Shape {
+fn shape_at(outline: Outline, index: Int, tolerance: Tolerance) -> Shape {
   require 0 <= index < outline.vertices.size
   proved require is_valid(outline)
 
   cut = outline.vertices[index].cut
   if cut.size() == 0.0 { return :untouched }
   before = outline.edge(previous(index, outline.vertices.size))
-  wedge = Wedge.between(before, outline.edge(index)) else return :untouched
+  wedge = Wedge.between(before, outline.edge(index), tolerance) else return :untouched
   if cut is :bevel(_) { :bevel } else { :round(wedge) }
 }
 

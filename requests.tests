@@ -1,10 +1,11 @@
 import math { pi }
 import ./outlines { Cut, Vertex }
+import ./tolerances { default_tolerance }
 
 // Returns the request at the right-hand corner of a half disc of radius 10.
 fn on_half_disc(cut: Cut) -> Request {
   vertices = [Vertex { x: -10.0, y: 0.0 }, Vertex { x: 10.0, y: 0.0, sweep: pi, cut }]
-  Request.at(Outline.closed(vertices), 1)
+  Request.at(Outline.closed(vertices), 1, default_tolerance)
 }
 
 test "a rounding is limited by the circles that exist, and a bevel isn't" {
@@ -20,6 +21,7 @@ test "a bevel uses its size along each edge, and is straight" {
 
 test "a vertex in the middle of a straight run uses nothing" {
   run = Outline.open(List.filled_by(3, i => Vertex { x: F64(i), y: 0.0 }))
-  request = Request.at(run.with_every_corner(each(Cut.round(2.0), Cut.bevel(2.0))), 1)
+  request =
+    Request.at(run.with_every_corner(each(Cut.round(2.0), Cut.bevel(2.0))), 1, default_tolerance)
   expect request.ceiling() == 2.0 and request.usage(each(Side.all), 2.0) == 0.0
 }

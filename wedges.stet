@@ -14,8 +14,10 @@ part proofs/wedges
 
 import ./bounds
 import ./edges { Distance, Edge, Point, is_bounded, is_workable }
+import ./tolerances { Tolerance }
 
-// Directions that are closer than this many radians differ only by rounding.
+// Directions that are closer than this many radians differ only by rounding. This decides what's a
+// cusp, and the caller's Tolerance only decides what's smooth.
 pub const angle_tolerance = 1e-9
 
 // The sides of a cusp from a file may cross just past its tip. If they cross within this fraction
@@ -47,7 +49,7 @@ pub type Wedge {
 }
 
 // Returns none if the edges run smoothly into each other, so that there's nothing to cut.
-pub fn Wedge.between(before: Edge, after: Edge) -> Wedge? {
+pub fn Wedge.between(before: Edge, after: Edge, tolerance: Tolerance) -> Wedge? {
   proved require is_workable(before), is_workable(after)
 
   claim if result is some(wedge) { is_closed_by_an_arc(wedge, before, after) }
@@ -55,7 +57,7 @@ pub fn Wedge.between(before: Edge, after: Edge) -> Wedge? {
   (arriving, leaving) = (before.direction_at(before.length()), after.direction_at(0.0))
   proof turn_is_finite(arriving, leaving)
   half_sine = (leaving - arriving).length() / 2.0
-  if 2.0 * half_sine < angle_tolerance { return none }
+  if half_sine <= (tolerance.radians / 2.0).sin() { return none }
 
   // At a cusp the outline turns right around, and only the curvatures say which way it opens.
   opening = (leaving + arriving).length()

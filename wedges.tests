@@ -12,7 +12,7 @@ fn leaving(heading: F64, curvature: F64) -> Edge {
 fn arriving(curvature: F64) -> Edge { leaving(pi, -curvature).reversed() }
 
 fn wedge_of(curvature_before: F64, turn: F64, curvature_after: F64) -> Wedge {
-  Wedge.between(arriving(curvature_before), leaving(turn, curvature_after))
+  Wedge.between(arriving(curvature_before), leaving(turn, curvature_after), Tolerance(1e-9))
     else panic("it's smooth")
 }
 
@@ -61,7 +61,11 @@ test "no circle fits where an edge goes back along the one before" {
 }
 
 test "edges that meet smoothly make no wedge" {
-  expect Wedge.between(arriving(each(0.0, 2.0)), leaving(each(0.0, 1e-12), each(0.0, -1.0))) is none
+  expect Wedge.between(
+    arriving(each(0.0, 2.0)),
+    leaving(each(0.0, 1e-12), each(0.0, -1.0)),
+    Tolerance(1e-9),
+  ) is none
 }
 
 test "the circle is tangent to both sides, for every mix of lines and arcs" {

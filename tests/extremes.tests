@@ -1,10 +1,10 @@
 // Mixes the largest and smallest numbers that are allowed, where only the exact rules can be
 // tested.
 
-import corners { Cut, Limit, Outline, Report, Vertex, soften }
+import corners { Cut, Limit, Outline, Report, Tolerance, Vertex, soften }
 import math { pi, tau }
 import random { Rng }
-import ./samples { Kind, sample, scaled }
+import ./samples { Kind, finest, sample, scaled }
 
 const magnitudes = [0.0, 5e-324, 1e-160, 1e-60, 3e-17, 1e-9, 1.0, 1.000000001, 2.0, 1e17, 1e60]
 const sweeps = [0.0, 0.0, 5e-324, 1e-170, 1e-17, 1e-9, 1.0, pi, tau - 1e-9, tau - 1e-15]
@@ -43,14 +43,18 @@ fn extreme_outline(edit rng: Rng, is_closed: Bool) -> Outline {
 test "the rules hold, and every number is finite, at the limits of the input" (seed: u64) {
   var rng = random.new(seed)
   for is_closed in [true, false] {
-    for _ in 0..30 { expect_exact_rules(extreme_outline(edit rng, is_closed)) }
+    for _ in 0..30 {
+      expect_exact_rules(extreme_outline(edit rng, is_closed), finest)
+    }
   }
 }
 
 test "the rules hold for a shape that's hardly larger than the shortest edge" (seed: u64) {
   var rng = random.new(seed)
   for kind in Kind.all {
-    for _ in 0..10 { expect_exact_rules(scaled(sample(edit rng, kind), 5e-61)) }
+    for _ in 0..10 {
+      expect_exact_rules(scaled(sample(edit rng, kind), 5e-61), finest)
+    }
   }
 }
 
@@ -61,7 +65,7 @@ test "an edge of a polygon is only too short if it's full, at the limits of the 
     for edit vertex in polygon.vertices { vertex.sweep = 0.0 }
     if polygon.edges().any(edge => edge.chord() < 1e-60) { continue }
 
-    reports = soften(polygon).reports
+    reports = soften(polygon, finest).reports
     for report in reports {
       some(Limit { edge, reason: :too_short }) = report.limit else continue
       used = reports[edge].used_after + reports[(edge + 1) % reports.size].used_before
@@ -72,8 +76,8 @@ test "an edge of a polygon is only too short if it's full, at the limits of the 
   }
 }
 
-fn expect_exact_rules(outline: Outline) {
-  softened = soften(outline) catch problem {
+fn expect_exact_rules(outline: Outline, tolerance: Tolerance) {
+  softened = soften(outline, tolerance) catch problem {
     expect problem.fault == :repeated_point
     return
   }

@@ -1,15 +1,16 @@
 // Checks that the edges are shared as the rules say, from the reports alone.
 
-import corners { Outline, Problem, Report, Vertex, soften }
+import corners { Outline, Problem, Report, Tolerance, Vertex, soften }
 import random
 import ./model { grown_fractions }
-import ./samples { Kind, sample, scaled }
+import ./samples { Kind, finest, sample, scaled }
 
 // Runs a check on a few random outlines of each kind.
-fn for_samples(seed: u64, kinds: [Kind], check: fn(Outline) fails Problem) fails Problem {
+fn for_samples(seed: u64, kinds: [Kind], check: fn(Outline, Tolerance) fails Problem)
+    fails Problem {
   var rng = random.new(seed)
   for kind in kinds {
-    for _ in 0..10 { check(sample(edit rng, kind)) }
+    for _ in 0..10 { check(sample(edit rng, kind), finest) }
   }
 }
 
@@ -48,8 +49,9 @@ test "what such a corner can't use goes to its equal, whichever of them rounding
     Vertex { x: -0.386863, y: 4.851127 },
   ])
 
-  expect soften(outline).reports.map(report => report.limit?.edge else -1) == [-1, 1]
-  expect soften(backward(outline)).reports.map(report => report.limit?.edge else -1) == [1, -1]
+  expect soften(outline, finest).reports.map(report => report.limit?.edge else -1) == [-1, 1]
+  expect soften(backward(outline), finest).reports.map(report => report.limit?.edge else -1)
+    == [1, -1]
 }
 
 test "between two arcs that bend away from it, a last digit of edge is worth a lot of radius" {
@@ -79,16 +81,17 @@ test "a tip whose sides cross gets nothing from an edge that doesn't reach past 
   expect soften(outline).reports.all(it => fraction(it).is_near(expected[it.vertex], 1e-6))
 }
 
-fn expect_reductions_are_fair(outline: Outline) {
-  reports = soften(outline).reports
+fn expect_reductions_are_fair(outline: Outline, tolerance: Tolerance = finest) {
+  reports = soften(outline, tolerance).reports
   for report in reports {
     limit = report.limit else continue
     if limit.reason is :too_narrow { continue }
 
     // No float may be the radius that fills the edge. Then the corner has to have lost next to
     // nothing, and its neighbor is welcome to the rest.
-    if is_steep(outline, report) {
-      expect alone(outline, report.vertex, report.asked).received <= report.received * (1.0 + 1e-6)
+    if is_steep(outline, report, tolerance) {
+      expect alone(outline, report.vertex, report.asked, tolerance).received
+        <= report.received * (1.0 + 1e-6)
       continue
     }
 
@@ -99,80 +102,83 @@ fn expect_reductions_are_fair(outline: Outline) {
       rival_used = if is_after { rival.used_before } else { rival.used_after }
       used += rival_used
       (own, theirs) = (outline.vertices[report.vertex].priority, outline.vertices[far_end].priority)
-      share = fraction(report) * (1.0 + 1e-6) + windfall(outline, reports, rival)
+      share = fraction(report) * (1.0 + 1e-6) + windfall(outline, reports, rival, tolerance)
       expect rival_used == 0.0 or theirs > own or theirs == own and fraction(rival) <= share
 
       // A lower priority gets none of an edge that's too short for a higher one, even if that one
       // has no radius that fills it.
-      if theirs > own and rival.limit == limit and is_steep(outline, rival) {
+      if theirs > own and rival.limit == limit and is_steep(outline, rival, tolerance) {
         expect report.received == 0.0
         continue
       }
     }
 
     length = outline.edge(limit.edge).length()
-    expect length * (1.0 - 1e-6) - least_usable(outline, report, is_after) <= used <= length
+    expect length * (1.0 - 1e-6) - least_usable(outline, report, is_after, tolerance)
+      <= used
+      <= length
   }
 }
 
 // Returns how much edge a rounding that got nothing would need to get anything. That's next to
 // nothing, unless its sides cross just past the corner.
-fn least_usable(outline: Outline, report: Report, is_after: Bool) -> F64 {
+fn least_usable(outline: Outline, report: Report, is_after: Bool, tolerance: Tolerance) -> F64 {
   if report.received > 0.0 or outline.vertices[report.vertex].cut is not :round(_) { return 0.0 }
-  smallest = alone(outline, report.vertex, 1e-100)
+  smallest = alone(outline, report.vertex, 1e-100, tolerance)
   if is_after { smallest.used_after } else { smallest.used_before }
 }
 
 // Says whether the last digits of a rounding's radius decide visibly how much edge it uses.
-fn is_steep(outline: Outline, report: Report) -> Bool {
-  last_digits(outline, report) > 1e-8 * (report.used_before + report.used_after)
+fn is_steep(outline: Outline, report: Report, tolerance: Tolerance) -> Bool {
+  last_digits(outline, report, tolerance) > 1e-8 * (report.used_before + report.used_after)
 }
 
 // Returns how much of the edge that a corner uses depends on the last digits of its size.
-fn last_digits(outline: Outline, report: Report) -> F64 {
+fn last_digits(outline: Outline, report: Report, tolerance: Tolerance) -> F64 {
   used = report.used_before + report.used_after
   if outline.vertices[report.vertex].cut is not :round(_) { return 1e-15 * used }
-  smaller = alone(outline, report.vertex, report.received * (1.0 - 1e-15))
+  smaller = alone(outline, report.vertex, report.received * (1.0 - 1e-15), tolerance)
   max(used - smaller.used_before - smaller.used_after, 1e-15 * used)
 }
 
 // Returns the fraction of its request that a corner may owe to its neighbors' last digits. That's
 // next to nothing, except at a nearly smooth joint, which needs only a speck of edge.
-fn windfall(outline: Outline, reports: [Report], report: Report) -> F64 {
+fn windfall(outline: Outline, reports: [Report], report: Report, tolerance: Tolerance) -> F64 {
   if report.used_before == 0.0 or report.used_after == 0.0 { return 0.0 }
   count = outline.vertices.size
   neighbors = reports.filter(other => {
     (other.vertex + 1) % count == report.vertex or (report.vertex + 1) % count == other.vertex
   })
 
-  spare = neighbors.sum(other => last_digits(outline, other))
-  fraction(report) * 0.01 * spare / last_percent(outline, report)
+  spare = neighbors.sum(other => last_digits(outline, other, tolerance))
+  fraction(report) * 0.01 * spare / last_percent(outline, report, tolerance)
 }
 
 // Returns how much of an edge the last hundredth of a corner's size took, on its cheaper side.
-fn last_percent(outline: Outline, report: Report) -> F64 {
+fn last_percent(outline: Outline, report: Report, tolerance: Tolerance) -> F64 {
   if outline.vertices[report.vertex].cut is not :round(_) { return 0.01 * report.received }
-  smaller = alone(outline, report.vertex, report.received * 0.99)
+  smaller = alone(outline, report.vertex, report.received * 0.99, tolerance)
   min(report.used_before - smaller.used_before, report.used_after - smaller.used_after)
 }
 
 // Returns the report that a rounding gets if no other corner asks for anything.
-fn alone(outline: Outline, vertex: Int, radius: F64) -> Report {
+fn alone(outline: Outline, vertex: Int, radius: F64, tolerance: Tolerance) -> Report {
   var only = outline.with_every_corner(:sharp)
   only.vertices[vertex].cut = :round(radius)
-  soften(only).reports.first_where(report => report.vertex == vertex) else panic("it's a corner")
+  soften(only, tolerance).reports.first_where(report => report.vertex == vertex)
+    else panic("it's a corner")
 }
 
 test "a corner gets exactly what it would if no lower priority had asked for anything" (seed: u64) {
-  for_samples(seed, Kind.all, outline => {
-    reports = soften(outline).reports
+  for_samples(seed, Kind.all, (outline, tolerance) => {
+    reports = soften(outline, tolerance).reports
     for lowest in 1..=2 {
       var fewer = copy outline
       for edit vertex in fewer.vertices {
         if vertex.priority < lowest { vertex.cut = :sharp }
       }
 
-      for index, report in soften(fewer).reports {
+      for index, report in soften(fewer, tolerance).reports {
         if outline.vertices[report.vertex].priority >= lowest { expect report == reports[index] }
       }
     }
@@ -191,17 +197,19 @@ fn backward(outline: Outline) -> Outline {
 }
 
 test "neither the direction of travel nor the scale favors any corner" (seed: u64) {
-  for_samples(seed, Kind.all, outline => {
-    reports = soften(outline).reports.reversed()
+  for_samples(seed, Kind.all, (outline, tolerance) => {
+    reports = soften(outline, tolerance).reports.reversed()
 
     // What such a corner leaves for its neighbors depends on how its radius happens to round.
-    if reports.any(report => report.limit?.reason == :too_short and is_steep(outline, report)) {
+    if reports.any(
+      report => report.limit?.reason == :too_short and is_steep(outline, report, tolerance)
+    ) {
       return
     }
 
     for scale in [1.0, 1e-50, 1e50] {
-      for index, report in soften(scaled(backward(outline), scale)).reports {
-        slack = 1e-6 + windfall(outline, reports, reports[index])
+      for index, report in soften(scaled(backward(outline), scale), tolerance).reports {
+        slack = 1e-6 + windfall(outline, reports, reports[index], tolerance)
         expect fraction(report).is_near(fraction(reports[index]), slack)
       }
     }
@@ -209,9 +217,9 @@ test "neither the direction of travel nor the scale favors any corner" (seed: u6
 }
 
 test "a polygon's corners get what a slow model gives them" (seed: u64) {
-  for_samples(seed, [:polygon], outline => {
+  for_samples(seed, [:polygon], (outline, tolerance) => {
     expected = model_fractions(outline)
-    for report in soften(outline).reports {
+    for report in soften(outline, tolerance).reports {
       // A polygon of two vertices has no inside to round.
       if outline.vertices.size > 2 {
         expect fraction(report).is_near(expected[report.vertex], 1e-7)
@@ -221,10 +229,10 @@ test "a polygon's corners get what a slow model gives them" (seed: u64) {
 }
 
 test "corners between lines and arcs get what a slow model gives them" (seed: u64) {
-  for_samples(seed, [:curved], outline => {
+  for_samples(seed, [:curved], (outline, tolerance) => {
     // Two lines that lie on each other make a cusp, which the model doesn't handle.
     if outline.vertices.size == 2 and outline.vertices.all(it => it.sweep == 0.0) { return }
-    (reports, expected) = (soften(outline).reports, grown_fractions(outline))
+    (reports, expected) = (soften(outline, tolerance).reports, grown_fractions(outline))
     for report in reports {
       expect fraction(report).is_near(expected[report.vertex], 1e-6)
     }

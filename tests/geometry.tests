@@ -1,14 +1,14 @@
 // Checks the new outline against the reports, with geometry that shares no code with the package.
 
-import corners { Outline, Point, Report, Vertex, soften }
+import corners { Outline, Point, Report, Tolerance, Vertex, soften }
 import math { pi }
 import random { Rng }
-import ./samples { Kind, moved, sample, saved, scaled }
+import ./samples { Kind, finest, moved, sample, saved, scaled }
 import ./textbook { Piece, pieces, turned }
 
-const tolerance = 1e-6
+const precision = 1e-6
 
-fn is_near(a: Point, b: Point) -> Bool { (a - b).length() <= tolerance }
+fn is_near(a: Point, b: Point) -> Bool { (a - b).length() <= precision }
 
 // Takes the next piece, which has to run between two points. A piece may be too small to see, and
 // then it needn't be there.
@@ -53,18 +53,18 @@ fn expect_cut(edit rest: List<Piece>, vertex: Vertex, report: Report, before: Ke
   }
 
   shift = before.gap() + after.gap() + cusp_error(before.edge, after.edge, report.used_after)
-  slack = tolerance + shift / (cut.end - cut.start).length()
+  slack = precision + shift / (cut.end - cut.start).length()
   expect cut.radius().is_near(report.received, slack * report.received)
   expect (cut.heading(0.0) - arriving).length() <= slack
   expect (cut.heading(cut.length()) - leaving).length() <= slack
 
   // The circle nearest the corner sweeps at most half a turn, and the largest sweeps just that.
-  expect cut.sweep.abs() <= pi + tolerance
-  if report.limit?.reason == :too_narrow { expect cut.sweep.abs().is_near(pi, tolerance) }
+  expect cut.sweep.abs() <= pi + precision
+  if report.limit?.reason == :too_narrow { expect cut.sweep.abs().is_near(pi, precision) }
 }
 
-fn expect_outline_matches_reports(outline: Outline) {
-  softened = soften(outline)
+fn expect_outline_matches_reports(outline: Outline, tolerance: Tolerance = finest) {
+  softened = soften(outline, tolerance)
   count = outline.vertices.size
   var kept = pieces(outline).map(edge => Kept { edge, from: 0.0, to: edge.length() })
   for report in softened.reports {
@@ -103,7 +103,9 @@ fn expect_outline_matches_reports(outline: Outline) {
 test "the new outline is the old one, with the cuts that were reported" (seed: u64) {
   var rng = random.new(seed)
   for kind in Kind.all {
-    for _ in 0..10 { expect_outline_matches_reports(sample(edit rng, kind)) }
+    for _ in 0..10 {
+      expect_outline_matches_reports(sample(edit rng, kind), finest)
+    }
   }
 }
 
@@ -127,7 +129,7 @@ fn kink(before: Piece, after: Piece) -> F64 {
   (before.heading(before.length()) - after.heading(0.0)).length()
 }
 
-// Such a joint's rounding is usually smaller than `tolerance`, so the tests above can't see it.
+// Such a joint's rounding is usually smaller than `precision`, so the tests above can't see it.
 test "a joint that only just misses being smooth is smooth once it's rounded" (seed: u64) {
   var rng = random.new(seed)
   for _ in 0..10 {
@@ -141,7 +143,7 @@ test "a joint that only just misses being smooth is smooth once it's rounded" (s
 }
 
 fn expect_smoothed(joint: Outline) {
-  softened = soften(joint)
+  softened = soften(joint, finest)
   (report, made) = (softened.reports[0], pieces(softened.outline))
   is_first_edge_gone = report.used_before >= pieces(joint)[0].length() * (1.0 - 1e-9)
   cut = made[if is_first_edge_gone { 0 } else { 1 }]
@@ -159,9 +161,9 @@ test "saving a corner with six decimals hardly changes the radius that it gets" 
   for _ in 0..20 {
     drawn = drawn_corner(edit rng)
     from_file = Outline.open(drawn.vertices.map(vertex => saved(vertex)))
-    expected = soften(drawn).reports[0].received
-    expect soften(from_file).reports[0].received.is_near(expected, 1e-3 * expected)
-    expect_outline_matches_reports(from_file)
+    expected = soften(drawn, finest).reports[0].received
+    expect soften(from_file, finest).reports[0].received.is_near(expected, 1e-3 * expected)
+    expect_outline_matches_reports(from_file, finest)
   }
 }
 
@@ -194,9 +196,9 @@ test "a small shape far from the origin is cut as it would be at the origin" (se
       offset = Point { x: distance, y: distance * (rng.float() - 1.5) }
       far = moved(scaled(sample(edit rng, kind), 0.001), offset)
       near = moved(far, -offset)
-      expect_outline_matches_reports(scaled(near, 1024.0))
+      expect_outline_matches_reports(scaled(near, 1024.0), finest)
 
-      (there, here) = (soften(far), soften(near))
+      (there, here) = (soften(far, finest), soften(near, finest))
       expect there.reports == here.reports
       expect_same_pieces(moved(there.outline, -offset), here.outline, distance * F64.epsilon())
     }
@@ -218,7 +220,7 @@ test "a cut that's far smaller than the spacing of floats may still leave a spec
   ])
 
   offset = Point { x: 1e8, y: -5e7 }
-  (there, here) = (soften(moved(near, offset)).outline, soften(near).outline)
+  (there, here) = (soften(moved(near, offset), finest).outline, soften(near, finest).outline)
   expect there.vertices.size == here.vertices.size + 1
   expect_same_pieces(moved(there, -offset), here, 1e8 * F64.epsilon())
 }

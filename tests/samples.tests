@@ -1,8 +1,11 @@
 // Random outlines for the other tests in this folder.
 
-import corners { Cut, Outline, Point, Vertex }
+import corners { Cut, Outline, Point, Tolerance, Vertex }
 import math { pi }
 import random { Rng }
+
+// At this tolerance, a joint that only just misses being smooth is a corner.
+pub const finest = Tolerance(1e-9)
 
 pub type Kind = polygon | curved | on_a_grid | from_a_file
 
