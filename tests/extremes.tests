@@ -4,7 +4,7 @@
 import corners { Cut, Limit, Outline, Report, Tolerance, Vertex, soften }
 import math { pi, tau }
 import random { Rng }
-import ./samples { Kind, finest, sample, scaled }
+import ./samples { Kind, sample, scaled, some_tolerances }
 
 const magnitudes = [0.0, 5e-324, 1e-160, 1e-60, 3e-17, 1e-9, 1.0, 1.000000001, 2.0, 1e17, 1e60]
 const sweeps = [0.0, 0.0, 5e-324, 1e-170, 1e-17, 1e-9, 1.0, pi, tau - 1e-9, tau - 1e-15]
@@ -44,7 +44,8 @@ test "the rules hold, and every number is finite, at the limits of the input" (s
   var rng = random.new(seed)
   for is_closed in [true, false] {
     for _ in 0..30 {
-      expect_exact_rules(extreme_outline(edit rng, is_closed), finest)
+      outline = extreme_outline(edit rng, is_closed)
+      for tolerance in some_tolerances(edit rng) { expect_exact_rules(outline, tolerance) }
     }
   }
 }
@@ -53,7 +54,8 @@ test "the rules hold for a shape that's hardly larger than the shortest edge" (s
   var rng = random.new(seed)
   for kind in Kind.all {
     for _ in 0..10 {
-      expect_exact_rules(scaled(sample(edit rng, kind), 5e-61), finest)
+      outline = scaled(sample(edit rng, kind), 5e-61)
+      for tolerance in some_tolerances(edit rng) { expect_exact_rules(outline, tolerance) }
     }
   }
 }
@@ -64,15 +66,18 @@ test "an edge of a polygon is only too short if it's full, at the limits of the 
     var polygon = extreme_outline(edit rng, true)
     for edit vertex in polygon.vertices { vertex.sweep = 0.0 }
     if polygon.edges().any(edge => edge.chord() < 1e-60) { continue }
+    for tolerance in some_tolerances(edit rng) { expect_blamed_edges_are_full(polygon, tolerance) }
+  }
+}
 
-    reports = soften(polygon, finest).reports
-    for report in reports {
-      some(Limit { edge, reason: :too_short }) = report.limit else continue
-      used = reports[edge].used_after + reports[(edge + 1) % reports.size].used_before
+fn expect_blamed_edges_are_full(polygon: Outline, tolerance: Tolerance) {
+  reports = soften(polygon, tolerance).reports
+  for report in reports {
+    some(Limit { edge, reason: :too_short }) = report.limit else continue
+    used = reports[edge].used_after + reports[(edge + 1) % reports.size].used_before
 
-      // A lower priority isn't given the last billionth.
-      expect used >= polygon.edge(edge).length() * (1.0 - 1.001e-9)
-    }
+    // A lower priority isn't given the last billionth.
+    expect used >= polygon.edge(edge).length() * (1.0 - 1.001e-9)
   }
 }
 

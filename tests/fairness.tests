@@ -3,14 +3,18 @@
 import corners { Outline, Problem, Report, Tolerance, Vertex, soften }
 import random
 import ./model { grown_fractions }
-import ./samples { Kind, finest, sample, scaled }
+import ./samples { Kind, finest, sample, scaled, some_tolerances }
+import ./textbook { is_smooth }
 
-// Runs a check on a few random outlines of each kind.
+// Runs a check on a few random outlines of each kind, at more than one tolerance.
 fn for_samples(seed: u64, kinds: [Kind], check: fn(Outline, Tolerance) fails Problem)
     fails Problem {
   var rng = random.new(seed)
   for kind in kinds {
-    for _ in 0..10 { check(sample(edit rng, kind), finest) }
+    for _ in 0..10 {
+      outline = sample(edit rng, kind)
+      for tolerance in some_tolerances(edit rng) { check(outline, tolerance) }
+    }
   }
 }
 
@@ -77,8 +81,8 @@ test "a tip whose sides cross gets nothing from an edge that doesn't reach past 
   ])
 
   expect_reductions_are_fair(outline)
-  expected = grown_fractions(outline)
-  expect soften(outline).reports.all(it => fraction(it).is_near(expected[it.vertex], 1e-6))
+  expected = grown_fractions(outline, finest)
+  expect soften(outline, finest).reports.all(it => fraction(it).is_near(expected[it.vertex], 1e-6))
 }
 
 fn expect_reductions_are_fair(outline: Outline, tolerance: Tolerance = finest) {
@@ -218,7 +222,7 @@ test "neither the direction of travel nor the scale favors any corner" (seed: u6
 
 test "a polygon's corners get what a slow model gives them" (seed: u64) {
   for_samples(seed, [:polygon], (outline, tolerance) => {
-    expected = model_fractions(outline)
+    expected = model_fractions(outline, tolerance)
     for report in soften(outline, tolerance).reports {
       // A polygon of two vertices has no inside to round.
       if outline.vertices.size > 2 {
@@ -232,7 +236,7 @@ test "corners between lines and arcs get what a slow model gives them" (seed: u6
   for_samples(seed, [:curved], (outline, tolerance) => {
     // Two lines that lie on each other make a cusp, which the model doesn't handle.
     if outline.vertices.size == 2 and outline.vertices.all(it => it.sweep == 0.0) { return }
-    (reports, expected) = (soften(outline, tolerance).reports, grown_fractions(outline))
+    (reports, expected) = (soften(outline, tolerance).reports, grown_fractions(outline, tolerance))
     for report in reports {
       expect fraction(report).is_near(expected[report.vertex], 1e-6)
     }
@@ -240,7 +244,8 @@ test "corners between lines and arcs get what a slow model gives them" (seed: u6
 }
 
 // Returns how much of each of its edges a polygon's corner would use if it got all it asked for.
-fn model_demand(outline: Outline, index: Int) -> F64 {
+fn model_demand(outline: Outline, index: Int, tolerance: Tolerance) -> F64 {
+  if is_smooth(outline, index, tolerance) { return 0.0 }
   (vertices, count) = (outline.vertices, outline.vertices.size)
   back = vertices[(index + count - 1) % count].point() - vertices[index].point()
   forward = vertices[(index + 1) % count].point() - vertices[index].point()
@@ -252,9 +257,9 @@ fn model_demand(outline: Outline, index: Int) -> F64 {
 }
 
 // The corners of each priority in turn grow at the same rate. When an edge fills, its corners stop.
-fn model_fractions(outline: Outline) -> List<F64> {
+fn model_fractions(outline: Outline, tolerance: Tolerance) -> List<F64> {
   (vertices, count) = (outline.vertices, outline.vertices.size)
-  demands = List.filled_by(count, index => model_demand(outline, index))
+  demands = List.filled_by(count, index => model_demand(outline, index, tolerance))
   var fractions = demands.map(demand => if demand == 0.0 { 1.0 } else { 0.0 })
   for priority in [2, 1, 0] {
     var growing = List.filled_by(count, i => vertices[i].priority == priority and demands[i] > 0.0)

@@ -3,8 +3,8 @@
 import corners { Outline, Point, Report, Tolerance, Vertex, soften }
 import math { pi }
 import random { Rng }
-import ./samples { Kind, finest, moved, sample, saved, scaled }
-import ./textbook { Piece, pieces, turned }
+import ./samples { Kind, finest, moved, sample, saved, scaled, some_tolerances }
+import ./textbook { Piece, is_smooth, pieces, turned }
 
 const precision = 1e-6
 
@@ -34,10 +34,17 @@ fn cusp_error(before: Piece, after: Piece, distance: F64) -> F64 {
   if opening < 1e-9 { opening * distance } else { 0.0 }
 }
 
-fn expect_cut(edit rest: List<Piece>, vertex: Vertex, report: Report, before: Kept, after: Kept) {
+fn expect_cut(
+  edit rest: List<Piece>,
+  vertex: Vertex,
+  report: Report,
+  before: Kept,
+  after: Kept,
+  is_joint: Bool,
+) {
   (arriving, leaving) = (before.edge.heading(before.to), after.edge.heading(after.from))
   if report.used_before == 0.0 and report.used_after == 0.0 {
-    expect report.received == 0.0 or is_near(arriving, leaving)
+    expect report.received == 0.0 or is_joint
     return
   }
 
@@ -81,6 +88,7 @@ fn expect_outline_matches_reports(outline: Outline, tolerance: Tolerance = fines
         report,
         kept[(index + count - 1) % count],
         part,
+        is_smooth(outline, index, tolerance),
       )
     }
 
@@ -104,7 +112,10 @@ test "the new outline is the old one, with the cuts that were reported" (seed: u
   var rng = random.new(seed)
   for kind in Kind.all {
     for _ in 0..10 {
-      expect_outline_matches_reports(sample(edit rng, kind), finest)
+      outline = sample(edit rng, kind)
+      for tolerance in some_tolerances(edit rng) {
+        expect_outline_matches_reports(outline, tolerance)
+      }
     }
   }
 }
@@ -196,11 +207,13 @@ test "a small shape far from the origin is cut as it would be at the origin" (se
       offset = Point { x: distance, y: distance * (rng.float() - 1.5) }
       far = moved(scaled(sample(edit rng, kind), 0.001), offset)
       near = moved(far, -offset)
-      expect_outline_matches_reports(scaled(near, 1024.0), finest)
+      for tolerance in some_tolerances(edit rng) {
+        expect_outline_matches_reports(scaled(near, 1024.0), tolerance)
 
-      (there, here) = (soften(far, finest), soften(near, finest))
-      expect there.reports == here.reports
-      expect_same_pieces(moved(there.outline, -offset), here.outline, distance * F64.epsilon())
+        (there, here) = (soften(far, tolerance), soften(near, tolerance))
+        expect there.reports == here.reports
+        expect_same_pieces(moved(there.outline, -offset), here.outline, distance * F64.epsilon())
+      }
     }
   }
 }

@@ -1,9 +1,9 @@
 // A slow model of the sharing, for lines and arcs. It finds each circle by intersecting offset
-// curves, and grows all the corners together. It doesn't handle cusps or smooth joints.
+// curves, and grows all the corners together. It doesn't handle cusps.
 
-import corners { Outline, Point }
+import corners { Outline, Point, Tolerance }
 import math { pi, tau }
-import ./textbook { Piece, pieces, turned }
+import ./textbook { Piece, is_smooth, pieces, turned }
 
 // One side of a corner that's at the origin. `bend` is its curvature toward the inside.
 data Flank { outward: Point, inward: Point, bend: F64 }
@@ -108,8 +108,15 @@ fn raised(fractions: [F64], growing: [Int], level: F64) -> List<F64> {
 
 // Returns the fraction of its request that each vertex gets. The corners of each priority in turn
 // grow at the same rate, and each one stops just before it would be in trouble.
-pub fn grown_fractions(outline: Outline) -> List<F64> {
-  count = outline.vertices.size
+pub fn grown_fractions(asked: Outline, tolerance: Tolerance) -> List<F64> {
+  count = asked.vertices.size
+
+  // A smooth joint is granted all of its request, as if it had asked for nothing.
+  var outline = copy asked
+  for vertex in 0..count {
+    if is_smooth(asked, vertex, tolerance) { outline.vertices[vertex].cut = :sharp }
+  }
+
   var fractions = outline.vertices.map(vertex => if vertex.cut.size() == 0.0 { 1.0 } else { 0.0 })
   for priority in [2, 1, 0] {
     var growing = List.filled_by(count, vertex => vertex)

@@ -7,6 +7,15 @@ import random { Rng }
 // At this tolerance, a joint that only just misses being smooth is a corner.
 pub const finest = Tolerance(1e-9)
 
+const usual = Tolerance(1e-4)
+const coarsest = Tolerance(0.1)
+
+// Returns the finest tolerance, where the geometry is hardest, and one other.
+pub fn some_tolerances(edit rng: Rng) -> List<Tolerance> {
+  between = Tolerance((10.0).pow(-1.5 - 7.0 * rng.float())) catch _ { panic("it's in range") }
+  [finest, rng.choice([usual, coarsest, between]) else never]
+}
+
 pub type Kind = polygon | curved | on_a_grid | from_a_file
 
 // The outlines may cross themselves. Those on a grid are full of ties, cusps, smooth joints and

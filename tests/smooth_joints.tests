@@ -2,8 +2,8 @@
 
 import corners { BadTolerance, Cut, Outline, Point, Report, Tolerance, Vertex, soften }
 import random { Rng }
-import ./samples { Kind, sample }
-import ./textbook { turn_at }
+import ./samples { Kind, sample, some_tolerances }
+import ./textbook { is_smooth }
 
 // A step from a file with six decimals. Vertex 1 is meant to be smooth, and vertex 2 is a corner.
 fn step(joint_priority: Int = 0) -> Outline {
@@ -131,9 +131,9 @@ test "a joint is left alone exactly if it turns by no more than the tolerance" (
   for kind in Kind.all {
     for _ in 0..10 {
       outline = sample(edit rng, kind)
-      for report in soften(outline).reports {
-        if report.asked > 0.0 {
-          expect is_left_alone(report) == (turn_at(outline, report.vertex) <= 1e-4)
+      for tolerance in some_tolerances(edit rng) {
+        for report in soften(outline, tolerance).reports.filter(it => it.asked > 0.0) {
+          expect is_left_alone(report) == is_smooth(outline, report.vertex, tolerance)
         }
       }
     }
@@ -143,13 +143,18 @@ test "a joint is left alone exactly if it turns by no more than the tolerance" (
 test "what a smooth joint asks for makes no difference to any other corner" (seed: u64) {
   var rng = random.new(seed)
   for kind in Kind.all {
-    for _ in 0..10 { expect_joints_are_harmless(edit rng, sample(edit rng, kind)) }
+    for _ in 0..10 {
+      outline = sample(edit rng, kind)
+      for tolerance in some_tolerances(edit rng) {
+        expect_joints_are_harmless(edit rng, outline, tolerance)
+      }
+    }
   }
 }
 
-fn expect_joints_are_harmless(edit rng: Rng, outline: Outline) {
-  reports = soften(outline).reports
-  joints = reports.map(report => report.vertex).filter(it => turn_at(outline, it) <= 1e-4)
+fn expect_joints_are_harmless(edit rng: Rng, outline: Outline, tolerance: Tolerance) {
+  reports = soften(outline, tolerance).reports
+  joints = reports.map(report => report.vertex).filter(it => is_smooth(outline, it, tolerance))
   var changed = copy outline
   for joint in joints {
     size = rng.choice([1e-300, 0.5, 5.0, 1e60]) else never
@@ -158,7 +163,7 @@ fn expect_joints_are_harmless(edit rng: Rng, outline: Outline) {
     changed.vertices[joint].priority = rng.below(5) - 1
   }
 
-  for index, report in soften(changed).reports {
+  for index, report in soften(changed, tolerance).reports {
     expected = reports[index].received
     expect joints.has(report.vertex) or report.received.is_near(expected, 1e-12 * expected)
   }

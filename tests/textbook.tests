@@ -1,7 +1,7 @@
 // Textbook geometry for the other tests in this folder. It works from each arc's center, and shares
 // no code with the package.
 
-import corners { Outline, Point }
+import corners { Outline, Point, Tolerance }
 import math { pi }
 
 pub data Piece { start: Point, end: Point, sweep: F64 }
@@ -40,10 +40,11 @@ pub fn Piece.heading(self, distance: F64) -> Point {
   turned(@point(distance) - @center(), pi / 2.0) * (@sweep.sign() / @radius())
 }
 
-// Returns the angle that an outline's direction changes by at a corner, either way.
-pub fn turn_at(outline: Outline, vertex: Int) -> F64 {
+// Says whether a vertex is a joint whose direction changes by no more than the tolerance.
+pub fn is_smooth(outline: Outline, vertex: Int, tolerance: Tolerance) -> Bool {
+  if not outline.is_closed and (vertex == 0 or vertex == outline.vertices.size - 1) { return false }
   edges = pieces(outline)
   (before, after) = (edges[(vertex + edges.size - 1) % edges.size], edges[vertex])
   (arriving, leaving) = (before.heading(before.length()), after.heading(0.0))
-  arriving.cross(leaving).abs().atan2(arriving.dot(leaving))
+  arriving.cross(leaving).abs().atan2(arriving.dot(leaving)) <= tolerance.radians
 }
