@@ -1,10 +1,10 @@
 # Notes
 
 ## Open questions about the spec
-- **Is a turn of exactly 1e-9 smooth at a tolerance of 1e-9?** Here it is, as in (0, 0), (1, 0),
-  (2, 1e-9), since a joint may turn by "no more than" the tolerance. But before there was a tolerance
-  that joint was cut, and every answer at 1e-9 is meant to stay as it was. The two clash only when
-  the measured turn is that very float. The alternative is to cut it.
+- **Is a turn of exactly 1e-9 smooth at a tolerance of 1e-9?** Here it's cut, as in (0, 0), (1, 0),
+  (2, 1e-9), because it always was, and every answer at 1e-9 has to stay the same. That clashes with
+  "no more than the tolerance", though only when the measured turn is that very float. At any other
+  tolerance a tie is smooth. The alternative is to drop this exception from `Tolerance.covers`.
 
 ## What must always hold
 1. Two neighboring corners never use more than the edge between them.
@@ -19,6 +19,7 @@
 8. A joint within the tolerance is never cut. Whatever it asks for, at whatever priority, every other
    corner receives the same, apart from the last digits of a float.
 9. All of these rules, and all that README.md promises, hold at every tolerance that's accepted.
+10. A tolerance of 1e-9 gives exactly the answers of the versions that had no tolerance.
 
 ## Other rules
 - A cut isn't reduced for crossing a distant part of the outline. A radius of 5 on the outside of an
@@ -29,8 +30,6 @@
 - It's the sizes that shrink in proportion: two competing corners get the same fraction of what they
   asked for. On an arc, that isn't quite the same fraction of the edge that they wanted.
 - A lower priority gives way completely. It gets only what the higher one leaves, which may be nothing.
-- A joint's turn is measured in floats, so one that's within rounding of the tolerance may fall on
-  either side.
 - A corner within 1e-9 radians of a full reversal is a cusp, and is rounded on the side where it opens.
 - If a corner's sides cross again within a hundredth of each edge, as a cusp from a file may, it's
   rounded beyond the crossing. Even the smallest radius then uses that much of both edges.

@@ -68,7 +68,8 @@ softened = soften(outline, Tolerance(0.01))
 ```
 
 `Tolerance(radians)` accepts from 1e-9 to 0.1, both included. For any other number, or NaN, it fails
-with a `BadTolerance`. The tolerance has no bearing on what counts as a cusp.
+with a `BadTolerance`. The tolerance has no bearing on what counts as a cusp. A turn is measured in
+floats, so one that's within rounding of the tolerance may fall on either side.
 
 A joint that only just misses the tolerance is a corner like any other. A large radius there can take
 a whole arc from a real corner, or call an arc `:too_short` while much of it is free, because the next
@@ -145,6 +146,8 @@ a full turn they have to be from -1 to 1, and under half a turn sin(x) / x has t
 tells you about, and the one loop that it mentions is proved to end.
 
 ## What's only tested
+- That the smooth joints are exactly those within the tolerance, and that what one asks for makes no
+  difference to any other corner.
 - The geometry, and that a size is never turned down for a negative or NaN use of an edge.
 - The rest of the new outline: that no vertex is missing or out of order, that each edge has the
   right sweep, and that each rounding has its radius and is tangent to both sides.
@@ -154,12 +157,12 @@ tells you about, and the one loop that it mentions is proved to end.
 - Which of two arcs is named as `:too_narrow`, which vertex and fault a `Problem` names, and the SVG
   path.
 
-Random outlines are checked against separately written geometry, and against slow models of the
-sharing for polygons and for arcs. The models leave out cusps and smooth or nearly smooth joints,
-which are checked against the rules. The geometry is also tested on small shapes up to 1e8 from the
-origin, and on joints and cusps from files with six decimals. At the limits of the input, open and
-closed outlines are tested for the exact rules and for finite results, and polygons for blaming only
-full edges, but none for their geometry.
+Random outlines are checked at tolerances from 1e-9 to 0.1, against separately written geometry, and
+against slow models of the sharing for polygons and for arcs. The models leave out cusps and nearly
+smooth joints, which are checked against the rules. The geometry is also tested on small shapes up
+to 1e8 from the origin, and on joints and cusps from files with six decimals. At the limits of the
+input, open and closed outlines are tested for the exact rules and for finite results, and polygons
+for blaming only full edges, but none for their geometry.
 
 Two scripts run with `stet test --scripts`, and take under a minute each. test/install.sh adds the
 package to a new project and runs the example above. test/quick_proofs.sh checks that no claim needs

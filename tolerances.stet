@@ -22,3 +22,10 @@ pub fn Tolerance.new(radians: F64) -> Tolerance fails BadTolerance {
   if not (1e-9 <= radians <= 0.1) { fail BadTolerance { radians } }
   Tolerance { radians }
 }
+
+// Says whether a turn is within the tolerance, given the sine of half of it.
+internal fn Tolerance.covers(self, half_sine: F64) -> Bool {
+  // A tolerance of 1e-9 has to give the answers of versions that had none, and those cut a tie.
+  most = (@radians / 2.0).sin()
+  if @radians == 1e-9 { half_sine < most } else { half_sine <= most }
+}

@@ -57,7 +57,7 @@ pub fn Wedge.between(before: Edge, after: Edge, tolerance: Tolerance) -> Wedge? 
   (arriving, leaving) = (before.direction_at(before.length()), after.direction_at(0.0))
   proof turn_is_finite(arriving, leaving)
   half_sine = (leaving - arriving).length() / 2.0
-  if half_sine <= (tolerance.radians / 2.0).sin() { return none }
+  if tolerance.covers(half_sine) { return none }
 
   // At a cusp the outline turns right around, and only the curvatures say which way it opens.
   opening = (leaving + arriving).length()

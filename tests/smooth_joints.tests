@@ -97,11 +97,11 @@ test "the tolerance is an angle, right up to the largest" {
   expect is_left_alone(soften(outline, Tolerance(radians)).reports[0]) == is_smooth
 }
 
-test "a turn of exactly the tolerance is smooth" {
-  radians = each(1e-9, 1e-8)
+test "a turn of exactly the tolerance is smooth, except at 1e-9, where it has always been cut" {
+  (radians, is_smooth) = each((1e-9, false), (2e-9, true), (1e-8, true))
   joint = Vertex { x: 0.0, y: 0.0, cut: :bevel(0.5) }
   outline = Outline.open([Vertex { x: -1.0, y: 0.0 }, joint, Vertex { x: 1.0, y: radians }])
-  expect is_left_alone(soften(outline, Tolerance(radians)).reports[0])
+  expect is_left_alone(soften(outline, Tolerance(radians)).reports[0]) == is_smooth
 }
 
 test "the tolerance has no bearing on what's a cusp" {
