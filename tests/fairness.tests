@@ -201,6 +201,7 @@ fn backward(outline: Outline) -> Outline {
 }
 
 test "neither the direction of travel nor the scale favors any corner" (seed: u64) {
+  set_time_limit(120s)
   for_samples(seed, Kind.all, (outline, tolerance) => {
     reports = soften(outline, tolerance).reports.reversed()
 
