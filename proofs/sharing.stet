@@ -111,9 +111,14 @@ proof fn serving_keeps_an_edge(
     prove fit_together(mine, theirs, length)
   }
 
+  // The edge's rule adds the two in the outline's order, which may be either.
   prove mine + theirs <= length
   prove theirs + mine <= length by { sum_commutes(mine, theirs) }
+
+  // This corner's blame depends on whether the other has been served.
   prove is_justified(edge, length, side, served, other) by { cases other.report is none }
+
+  // The other's blame depends on whether this corner used any of the edge.
   prove is_justified(edge, length, side.opposite(), other, served) by { cases mine == 0.0 }
 }
 
