@@ -192,13 +192,26 @@ pub fn soften(outline: Outline, tolerance: Tolerance = default_tolerance) -> Sof
   })
 
   reports = sharing.share(requests, lengths)
-  (from, to) = (first_corner(outline), outline.edge_count())
-  corners: List<Report> = if from < to { copy reports[from..to] } else { [] }
 
-  // Without these steps the prover goes through `share` again, and `stet add` is slow or fails.
+  // These steps keep the proof short. Without them, `stet add` takes minutes or fails.
+  prove every vertex, report in reports { is_idle_if_unasked(requests[vertex], report) } by {
+    unasked_is_idle(requests[vertex], report, vertex, previous(vertex, count))
+  }
+
+  // An open outline's ends ask for nothing.
+  prove if not outline.is_closed and count > 0 {
+    requests[0].asked == 0.0 and requests[count - 1].asked == 0.0
+  }
+
+  // So they use none of its edges.
   prove if not outline.is_closed and count > 0 {
     identical(reports[0].used_after, 0.0) and identical(reports[count - 1].used_before, 0.0)
   }
+
+  // Trimming needs the most memory, so the reports are copied after it.
+  trimmed = trimming.trimmed(outline, requests, reports)
+  (from, to) = (first_corner(outline), outline.edge_count())
+  corners: List<Report> = if from < to { copy reports[from..to] } else { [] }
 
   // Each edge's rules carry over from the ring to the reports that are returned.
   prove every edge in 0..outline.edge_count() {
@@ -214,7 +227,7 @@ pub fn soften(outline: Outline, tolerance: Tolerance = default_tolerance) -> Sof
     edge_is_settled(outline, requests, lengths, reports, corners, edge)
   }
 
-  Softened { outline: trimming.trimmed(outline, requests, reports), reports: corners }
+  Softened { outline: trimmed, reports: corners }
 }
 
 // Returns the `d` attribute of an SVG <path> that draws the outline.

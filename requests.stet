@@ -16,6 +16,7 @@ pub fn Request.at(outline: Outline, index: Int, tolerance: Tolerance) -> Request
 
   claim result.asked == outline.vertices[index].cut.size()
   claim result.priority == outline.vertices[index].priority
+  claim if result.asked == 0.0 { result.shape is :untouched }
 
   vertex = outline.vertices[index]
   Request {

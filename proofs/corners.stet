@@ -38,6 +38,13 @@ spec fn is_idle_if_unasked(request: Request, report: Report) -> Bool {
   }
 }
 
+proof fn unasked_is_idle(request: Request, report: Report, vertex: Int, before: Int) {
+  require offers.answers(report, request, vertex, before, vertex)
+  require if request.asked == 0.0 { request.shape is :untouched }
+
+  claim is_idle_if_unasked(request, report)
+}
+
 // `ring` has a report for every vertex, and `corners` leaves out the ends of an open outline.
 proof fn edge_is_settled(
   outline: Outline,
