@@ -166,5 +166,5 @@ for blaming only full edges, but none for their geometry.
 
 Two scripts run with `stet test --scripts`, and take under a minute each. test/install.sh adds the
 package to a new project and runs the example above. test/quick_proofs.sh checks that no claim needs
-the prover's longer search, which would make `stet add` slow or fail. Run them after any edit to the
+a long search by the prover, which would make `stet add` slow or fail. Run them after any edit to the
 code, a claim or a proof, since `stet prove` alone can pass on proofs that a new user doesn't get.
