@@ -1,12 +1,12 @@
 # Notes
 
 ## Open questions about the spec
-- **Is a turn of exactly 1e-9 smooth at a tolerance of 1e-9?** Here it's cut, as in (0, 0), (1, 0),
-  (2, 1e-9), because it always was, and every answer at 1e-9 has to stay the same. That clashes with
-  "no more than the tolerance", though only when the measured turn is that very float. At any other
-  tolerance a tie is smooth. The alternative is to drop this exception from `Tolerance.covers`.
+None.
 
 ## What must always hold
+"The option" is `past_smooth_joints`. With it, read "side" for "edge" in every rule here about an
+edge's length or room. A side is a run of edges with only smooth joints between them.
+
 1. Two neighboring corners never use more than the edge between them.
 2. No corner gets more than it asked for.
 3. A corner never loses anything to one of lower priority.
@@ -14,18 +14,26 @@
 5. Each corner has exactly one report, and if it got less, the report names the edge responsible.
 6. The new outline is what the reports say: each rounding has the reported radius and is tangent to
    both sides, and the rest of the outline stays where it was. It's closed exactly if the original
-   is, and an open one keeps its ends.
+   is, and an open one keeps its ends. With the option, a rounding that ends at a joint may be off
+   tangent by up to the tolerance.
 7. README.md's way of adding the package passes in a new project, and calls nothing unproved.
-8. A joint within the tolerance is never cut. Whatever it asks for, at whatever priority, every other
-   corner receives the same, apart from the last digits of a float.
+8. A joint within the tolerance never gets a cut of its own, though with the option a corner's cut
+   may remove it. Whatever it asks for, at whatever priority, every other corner receives the same,
+   apart from the last digits of a float.
 9. All of these rules, and all that README.md promises, hold at every tolerance that's accepted.
-10. A tolerance of 1e-9 gives exactly the answers of the versions that had no tolerance.
+10. A tolerance of 1e-9 gives exactly the answers of the versions that had no tolerance. So at 1e-9
+    a turn of exactly 1e-9 is cut, though at any other tolerance a tie is smooth.
+11. With the option, a spare point anywhere along a line or an arc changes neither what any corner
+    receives nor the new shape, apart from rounding error.
+12. Without the option, every answer is what it was before there was one, and no slower. An outline
+    with no smooth joint gets the same answer either way.
+13. Time grows about in step with the number of edges, however many a cut passes.
 
 ## Other rules
 - A cut isn't reduced for crossing a distant part of the outline. A radius of 5 on the outside of an
   L that's 1 thick gives an outline that crosses itself, and is reported as granted in full.
-- A cut stays on its own two edges, even at a smooth joint. A spare vertex on a straight side, 1 from
-  a right angle, holds the radius to 1.
+- Without the option, a cut stays on its own two edges, even at a smooth joint. A spare vertex on a
+  straight side, 1 from a right angle, holds the radius to 1. With it, a cut stays on its two sides.
 - A bevel's size is the distance along each edge from the corner, and not the width of the new face.
 - It's the sizes that shrink in proportion: two competing corners get the same fraction of what they
   asked for. On an arc, that isn't quite the same fraction of the edge that they wanted.
@@ -44,7 +52,21 @@
 - If no float is the exact radius that fills a corner's share, its equal neighbor gets the difference,
   and a lower priority gets none of it. A nearly smooth joint needs so little edge that the difference
   may be all that it asked for.
-- A closed result starts where vertex 0's cut starts. Every vertex of a result is sharp, with priority 0.
+- A closed result starts where vertex 0's cut starts, or the cut that removed vertex 0. Every vertex
+  of a result is sharp, with priority 0.
 - An outline of fewer than two vertices has no edges or corners, and is accepted unless it asks for
   a cut. A bevel that cuts everything away leaves one vertex.
 - The sweep of an open outline's last vertex is ignored, since it has no edge.
+
+With the option:
+- Any vertex that isn't smooth ends a side, even one that asks for nothing. A closed outline with one
+  real corner has one side, which both ends of that cut share.
+- A rounding grows out of its corner, touching both sides. It's too narrow where they first stop
+  opening, or at an arc that bends inward at least as tightly as it does, whatever lies beyond.
+- If a joint leaves no tangent circle of some radius, the rounding keeps that radius and ends at the
+  joint. If it leaves more than one, the rounding is the one nearest the corner.
+- A side that's too short is named by the edge on which the cut stops, or at a joint by the one nearer
+  the corner. A corner that used none of it names its own edge.
+- A corner that's too narrow names the tight arc that it reached, or else chooses as above between the
+  two edges that its circle touches.
+- Joints inside a cut are gone, and all others stay.
