@@ -1,0 +1,88 @@
+// Divides an outline into its sides, and finds where a cut stops along one. The code calls a side a
+// run, since `Side` says which of a corner's two is meant.
+
+import ./edges { Distance }
+import ./outlines { Outline, is_valid, previous }
+import ./tolerances { Tolerance }
+import ./wedges { Side, Wedge }
+
+// What's within this fraction of a cut's length from a joint counts as being at the joint.
+const at_a_joint = 1e-9
+
+// `count` edges in a row, from the vertex `start`, with only smooth joints between them.
+pub data Run { start: Size, count: Size, length: Distance }
+
+// Returns the runs as a ring, in which each one ends where the next starts. An open outline's ring
+// is closed by a run with no edges. A closed outline with no real corner is one run from vertex 0.
+pub fn runs_of(outline: Outline, tolerance: Tolerance) -> List<Run> {
+  proved require is_valid(outline), outline.edge_count() > 0
+
+  var starts = List<Size>()
+  for vertex in 0..outline.vertices.size {
+    if not is_smooth(outline, vertex, tolerance) { starts.push(vertex) }
+  }
+
+  if starts.is_empty() { starts.push(0) }
+  last_end = starts[0] + outline.edge_count()
+  List.filled_by(starts.size, index => {
+    start = starts[index]
+    count = (starts.get(index + 1) else last_end) - start
+    Run { start, count, length: length_of(outline, start, count) }
+  })
+}
+
+pub fn is_smooth(outline: Outline, vertex: Int, tolerance: Tolerance) -> Bool {
+  proved require is_valid(outline)
+
+  if not outline.is_corner(vertex) { return false }
+  before = outline.edge(previous(vertex, outline.vertices.size))
+  Wedge.between(before, outline.edge(vertex), tolerance) is none
+}
+
+fn length_of(outline: Outline, start: Size, count: Size) -> Distance {
+  proved require is_valid(outline), outline.edge_count() > 0
+
+  var length: Distance = 0.0
+  for step in 0..count {
+    length += outline.edge((start + step) % outline.edge_count()).length()
+  }
+
+  length
+}
+
+// Returns the number of the edge that's `passed` edges from a corner. The run is on that corner's
+// `side`, so the edges of one that's before it are counted backward.
+pub fn Run.edge(self, outline: Outline, side: Side, passed: Size) -> Size {
+  require outline.edge_count() > 0
+
+  claim result < outline.edge_count()
+
+  step = if side is :before { @count - 1 - passed } else { passed }
+  (@start + step).floor_mod(outline.edge_count())
+}
+
+// Where a cut stops: after `passed` whole edges, and `distance` along the next. If that's at a
+// joint, the distance is all of the edge that's nearer the corner.
+pub data Stop { passed: Size, distance: F64, is_at_a_joint: Bool = false }
+
+// Finds where a cut stops, if it uses this much of the run that's on its corner's `side`.
+pub fn Run.stop(self, outline: Outline, side: Side, used: F64) -> Stop {
+  require outline.edge_count() > 0
+
+  var passed: Size = 0, distance = used
+  while passed + 1 < @count {
+    length = outline.edge(@edge(outline, side, passed)).length()
+    beyond = distance - length
+
+    // If an edge is so short that the cut is at both of its ends, the nearer end counts.
+    if beyond.abs() <= at_a_joint * used
+        and beyond <= outline.edge(@edge(outline, side, passed + 1)).length() / 2.0 {
+      return Stop { passed, distance: length, is_at_a_joint: true }
+    }
+
+    if beyond < 0.0 { break }
+    (passed, distance) = (passed + 1, beyond)
+  }
+
+  Stop { passed, distance }
+}
