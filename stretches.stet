@@ -1,0 +1,54 @@
+// Sees through the spare points on a side. A short edge's direction and curvature are mostly
+// rounding error, which at a cusp is enough to change the answer. So a rounding is fitted to whole
+// lines and arcs, however they were divided.
+
+import math { tau }
+import ./edges { Edge, is_workable }
+import ./outlines { Outline, is_valid, min_edge }
+import ./runs { Run }
+import ./wedges { Side }
+
+// Edges in a row that are parts of one line or one arc. `whole` runs the same way as the outline,
+// and `passed` edges lie between it and the corner.
+pub type Stretch { pub readonly whole: Edge, pub readonly passed: Size }
+  claim is_workable(@whole)
+
+// Returns the stretches of the run that's on a corner's `side`, starting from that corner.
+pub fn stretches_of(outline: Outline, run: Run, side: Side) -> List<Stretch> {
+  proved require is_valid(outline), outline.edge_count() > 0
+
+  claim result.size > 0
+
+  var stretches = List<Stretch>()
+  var latest = Stretch { whole: outline.edge(run.edge(outline, side, 0)), passed: 0 }
+  for passed in 1..run.count {
+    edge = outline.edge(run.edge(outline, side, passed))
+    longer = if side is :before { joined(edge, latest.whole) } else { joined(latest.whole, edge) }
+    if longer is some(whole) {
+      latest = Stretch { ..latest, whole }
+    } else {
+      stretches.push(latest)
+      latest = Stretch { whole: edge, passed }
+    }
+  }
+
+  stretches.push(latest)
+  stretches
+}
+
+// Returns the one edge that these two are the parts of, to within rounding, if there is one.
+fn joined(first: Edge, second: Edge) -> Edge? {
+  proved require is_workable(first), is_workable(second)
+
+  claim if result is some(whole) { is_workable(whole) }
+
+  whole = Edge { start: first.start, end: second.end, sweep: first.sweep + second.sweep }
+  if not (whole.sweep.abs() < tau) or whole.chord() < min_edge { return none }
+
+  // Each part has to have the same ends as that part of the whole, and bulge as much.
+  (part, length) = (first.length(), whole.length())
+  astray = (whole.point_at(part) - first.end).length()
+  bulge = (whole.sweep * (part / length) - first.sweep).abs() * length / 8.0
+  rounding = F64.epsilon() * (4.0 * first.end.length() + 64.0 * length)
+  if astray <= rounding and bulge <= rounding { whole } else { none }
+}
