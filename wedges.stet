@@ -9,9 +9,15 @@
 //
 // A line is the limit as k goes to 0, where this becomes the familiar d = r tan(turn / 2). So one
 // formula covers every pair of lines and arcs, and it never needs a far-off center.
+//
+// To go the other way, from where a circle touches to its radius, use its *nearness* to the corner.
+// That's the same from either side, and falls from infinity as the circle grows:
+//
+//     n = S k / tan(k d / 2) + C k        r = (2 C n - k₁ - k₂) / (n² - k₁ k₂)
 
 part proofs/wedges
 
+import math { tau }
 import ./bounds
 import ./edges { Distance, Edge, Point, is_bounded, is_workable }
 import ./tolerances { Tolerance }
@@ -34,15 +40,15 @@ pub fn Side.opposite(self) -> Side {
 // The shape of the gap between a corner's two sides.
 pub type Wedge {
   // This is 1 if the outline turns from the x axis toward the y axis here, and otherwise -1.
-  direction: F64,
-  half_sine: F64,
-  half_cosine: F64,
+  pub readonly direction: F64,
+  pub readonly half_sine: F64,
+  pub readonly half_cosine: F64,
   // The sides' curvatures, which are positive if they bend toward the inside of the wedge.
   bend_before: F64,
   bend_after: F64,
   // How far along each side the wedge begins, which is 0 unless they cross just past the corner.
-  start_before: F64 = 0.0,
-  start_after: F64 = 0.0,
+  pub readonly start_before: F64 = 0.0,
+  pub readonly start_after: F64 = 0.0,
   // The largest radius that a tangent circle can have, however long the edges are. It's infinite
   // unless the sides close in on each other again.
   pub readonly max_radius: Distance,
@@ -76,6 +82,23 @@ pub fn Wedge.between(before: Edge, after: Edge, tolerance: Tolerance) -> Wedge? 
   // Two circles cross twice at the same angle, so the wedge beyond is the same one inside out.
   beyond = wedge_toward(-direction, half_sine, half_cosine, before, after)
   Wedge { ..beyond, start_before, start_after }
+}
+
+// Returns the wedge that has these measurements, or none if they're NaN or out of range.
+pub fn Wedge.measuring(
+  direction: F64,
+  half_sine: F64,
+  half_cosine: F64,
+  bend_before: F64,
+  bend_after: F64,
+) -> Wedge? {
+  if not (0.0 < half_sine <= 2.0 and (half_cosine == 0.0 or 1e-10 <= half_cosine <= 2.0)) {
+    return none
+  }
+
+  if not (bend_before.abs() <= 3e60 and bend_after.abs() <= 3e60) { return none }
+  max_radius = largest_radius(half_sine, half_cosine, bend_before, bend_after)
+  Wedge { direction, half_sine, half_cosine, bend_before, bend_after, max_radius }
 }
 
 fn wedge_toward(
@@ -155,13 +178,50 @@ pub fn Wedge.setback(self, side: Side, radius: F64) -> F64 {
 
 // Returns the same distance, from where the wedge begins.
 fn Wedge.reach(self, side: Side, radius: F64) -> F64 {
-  bend = if side is :before { @bend_before } else { @bend_after }
+  bend = @bend(side)
   run = @half_cosine * (1.0 - bend * radius) + @clearance(radius)
   rise = bend * radius * @half_sine
 
   // The side is straight to within rounding, and its curvature may be too small to divide by.
   if rise.abs() <= 1e-8 * run { return radius * (2.0 * @half_sine / run) }
   2.0 * rise.atan2(run) / bend
+}
+
+fn Wedge.bend(self, side: Side) -> F64 {
+  if side is :before { @bend_before } else { @bend_after }
+}
+
+// Returns the nearness of the circle that touches a side at this distance from where the wedge
+// begins. A distance behind that gives a circle with a negative radius, between the sides'
+// extensions.
+pub fn Wedge.nearness(self, side: Side, distance: F64) -> F64 {
+  bend = @bend(side)
+  angle = bend * distance
+  if distance == F64.infinity() or angle.abs() >= tau { return -F64.infinity() }
+  cotangent = if angle.abs() <= 1e-8 { 2.0 / distance } else { bend / (angle / 2.0).tan() }
+  @half_sine * cotangent + @half_cosine * bend
+}
+
+// Says whether a growing circle ever gets as far from the corner as this nearness. One that only
+// just misses, because it's as large as it can be, counts as getting there.
+pub fn Wedge.grows_to(self, nearness: F64) -> Bool {
+  if not @max_radius.is_finite() { return nearness > (@bend_before * @bend_after).abs().sqrt() }
+  nearness >= @half_cosine / @max_radius * (1.0 - angle_tolerance)
+}
+
+// Returns the radius of the circle that has this nearness.
+pub fn Wedge.radius_at(self, nearness: F64) -> F64 {
+  (sum, product) = (@bend_before + @bend_after, @bend_before * @bend_after)
+  if nearness == 0.0 { return sum / product }
+  (2.0 * @half_cosine - sum / nearness) / (nearness - product / nearness)
+}
+
+// Returns where that circle touches a side. Near the largest circle, this is far more precise than
+// going by way of the radius.
+pub fn Wedge.reach_at(self, side: Side, nearness: F64) -> F64 {
+  (bend, way) = (@bend(side), (1.0).copysign(nearness))
+  (rise, run) = (bend * @half_sine, way * (nearness - @half_cosine * bend))
+  way * if rise.abs() <= 1e-8 * run { 2.0 * @half_sine / run } else { 2.0 * rise.atan2(run) / bend }
 }
 
 // Returns the angle that a rounding sweeps, which is all the turning of the part that it replaces.

@@ -97,3 +97,42 @@ fn expect_tangent_circles(first: F64, turn: F64, second: F64) {
     if radius == wedge.max_radius { expect sweep.is_near(pi, 1e-7) }
   }
 }
+
+test "where a circle touches one side says what its radius is, and where it touches the other" {
+  curvatures = [0.0, 1e-13, 0.3, -0.3, 4.0, -4.0]
+  for turn in [0.01, 1.0, 3.0, pi, -2.5] {
+    for first in curvatures {
+      for second in curvatures { expect_nearness_agrees(wedge_of(first, turn, second)) }
+    }
+  }
+}
+
+fn expect_nearness_agrees(wedge: Wedge) {
+  for fraction in [1e-9, 0.1, 0.9] {
+    radius = min(wedge.max_radius, 5.0) * fraction
+    if radius == 0.0 { continue }
+    for side in Side.all {
+      nearness = wedge.nearness(side, wedge.reach(side, radius))
+      across = wedge.reach(side.opposite(), radius)
+      expect wedge.grows_to(nearness) and wedge.radius_at(nearness).is_near(radius, 1e-9 * radius)
+      expect wedge.reach_at(side.opposite(), nearness).is_near(across, 1e-9 * across)
+    }
+  }
+}
+
+test "no circle touches past the top of a half disc, or past where two sides have flared right out" {
+  half_disc = wedge_of(0.0, pi / 2.0, 1.0)
+  expect half_disc.grows_to(half_disc.nearness(:after, pi / 2.0))
+  expect not half_disc.grows_to(half_disc.nearness(:after, each(1.6, 7.0, F64.infinity())))
+
+  flared = wedge_of(-1.0, pi / 2.0, -1.0)
+  expect flared.grows_to(flared.nearness(:after, 0.78))
+  expect not flared.grows_to(flared.nearness(:after, 0.79))
+}
+
+test "a touch behind the corner gives a negative radius, and one at the corner gives none" {
+  (square, distance) = (wedge_of(0.0, pi / 2.0, 0.0), each(-3.0, 0.0))
+  nearness = square.nearness(:before, distance)
+  expect square.radius_at(nearness).is_near(distance, 1e-12)
+  expect square.reach_at(:after, nearness).is_near(distance, 1e-12)
+}
