@@ -1,0 +1,169 @@
+// A circle that touches both sides of a corner, and how it grows until it comes to a joint.
+//
+// Its center is where the sides' offset curves cross. Those two curves make a wedge of their own,
+// and a circle of radius g in that wedge has the same center as this one grown by g. So Wedge does
+// all the geometry, from lengths and angles alone. It works in units of the present radius, which
+// keeps its numbers in range at any scale.
+//
+// At a joint that turns, the circle pivots until it's tangent to the next stretch. The offset curve
+// is then an arc about the joint. The circle grows as it pivots if the joint turns away from it, and
+// otherwise it shrinks, and backs along the other side.
+
+import ./edges { Point }
+import ./stretches { Stretch }
+import ./trigonometry { cosine, sine }
+import ./wedges { Side, Wedge, angle_tolerance }
+
+// An arc is as tight as a circle if their radii differ by no more than this fraction.
+const same_radius = 1e-9
+
+// Where the circle touches one side. Its angles are positive toward the circle.
+pub data Touch {
+  // Which stretch it's on, and how many edges lie between that and the corner.
+  stretch: Size,
+  passed: Size,
+  bend: F64,
+  // How far it is from the corner, and from the next joint, which is infinite if there's none.
+  distance: F64,
+  left: F64,
+  // How far the circle still has to pivot, at the joint where the stretch starts.
+  turn: F64 = 0.0,
+}
+
+pub data Circle {
+  radius: F64,
+  // This is 1 if the circle is on the side that the y axis is from the x axis, and otherwise -1.
+  direction: F64,
+  // The cosine and the sine of half the angle from one touch to the other.
+  half: Point,
+  before: Touch,
+  after: Touch,
+}
+
+// One side's offset curve, which runs for `room` before the touch leaves its stretch or its joint.
+// The touch moves by `rate` for each unit of it. The room is negative if the circle has to shrink.
+pub data Course { bend: F64, rate: F64, room: F64 }
+
+// Returns the circle of radius 0 where a wedge begins, given the stretches of its two sides.
+pub fn Circle.at_tip(wedge: Wedge, before: [Stretch], after: [Stretch]) -> Circle {
+  require before.size > 0, after.size > 0
+
+  Circle {
+    radius: 0.0,
+    direction: wedge.direction,
+    half: Point { x: wedge.half_cosine, y: wedge.half_sine },
+    before: entering(before, 0, wedge.direction, 0.0).advanced(wedge.start_before),
+    after: entering(after, 0, wedge.direction, 0.0).advanced(wedge.start_after),
+  }
+}
+
+fn entering(stretches: [Stretch], stretch: Size, direction: F64, distance: F64) -> Touch {
+  require stretch < stretches.size
+
+  Stretch { whole, passed } = stretches[stretch]
+
+  // The last stretch runs on forever, since it's the sharing that says when a side is too short.
+  left = if stretch + 1 < stretches.size { whole.length() } else { F64.infinity() }
+  Touch { stretch, passed, bend: direction * whole.curvature(), distance, left }
+}
+
+pub fn Circle.touch(self, side: Side) -> Touch {
+  if side is :before { @before } else { @after }
+}
+
+pub fn unit_of(radius: F64) -> F64 {
+  if radius == 0.0 { 1.0 } else { radius.abs() }
+}
+
+pub fn Circle.course(self, side: Side) -> Course {
+  (touch, unit) = (@touch(side), unit_of(@radius))
+  if touch.turn != 0.0 {
+    bend = (1.0).copysign(-@radius)
+    return Course { bend, rate: 0.0, room: touch.turn * bend }
+  }
+
+  rate = unit / (1.0 - touch.bend * @radius)
+  Course { bend: touch.bend * rate, rate, room: touch.left / rate }
+}
+
+// Returns the wedge that the offset curves make, or none if they're closing.
+pub fn Circle.wedge(self) -> Wedge? {
+  half_cosine = if @half.x.abs() < angle_tolerance / 2.0 { 0.0 } else { @half.x }
+  Wedge.measuring(@direction, @half.y, half_cosine, @course(:before).bend, @course(:after).bend)
+}
+
+// Returns the side whose touch is the next to leave its stretch or its joint, if either ever does.
+pub fn Circle.next_to_leave(self, wedge: Wedge) -> Side? {
+  (before, after) = (@course(:before).room, @course(:after).room)
+  if before < 0.0 { return :before }
+  if after < 0.0 { return :after }
+  (first, second) = (wedge.nearness(:before, before), wedge.nearness(:after, after))
+  if not wedge.grows_to(max(first, second)) { return none }
+  if second > first { :after } else { :before }
+}
+
+// Returns the circle whose touch on this side is at the end of its course.
+pub fn Circle.at_end(self, wedge: Wedge, side: Side) -> Circle {
+  room = @course(side).room
+  nearness = wedge.nearness(side, room)
+  (gain, across) = (wedge.radius_at(nearness), wedge.reach_at(side.opposite(), nearness))
+  if side is :before { @grown(gain, room, across) } else { @grown(gain, across, room) }
+}
+
+// Returns the largest circle of a wedge that has one.
+pub fn Circle.at_widest(self, wedge: Wedge) -> Circle {
+  gain = wedge.max_radius
+  if gain == 0.0 { return self }
+  @grown(gain, wedge.setback(:before, gain), wedge.setback(:after, gain))
+}
+
+// The three amounts are measured in the wedge.
+fn Circle.grown(self, gain: F64, before: F64, after: F64) -> Circle {
+  (first, second) = (@course(:before), @course(:after))
+  angle = (first.bend * before + second.bend * after) / 2.0
+  (sin, cos) = (sine(angle), cosine(angle))
+  Circle {
+    radius: @radius + unit_of(@radius) * gain,
+    direction: @direction,
+    half: Point { x: @half.x * cos - @half.y * sin, y: @half.x * sin + @half.y * cos },
+    before: @before.moved(first, before),
+    after: @after.moved(second, after),
+  }
+}
+
+fn Touch.moved(self, course: Course, amount: F64) -> Touch {
+  if @turn == 0.0 { return @advanced(course.rate * amount) }
+  Touch { ..self, turn: @turn - course.bend * amount }
+}
+
+fn Touch.advanced(self, distance: F64) -> Touch {
+  Touch { ..self, distance: @distance + distance, left: @left - distance }
+}
+
+// Returns the same circle, with its touch on this side handed on to the next stretch.
+pub fn Circle.past_joint(self, side: Side, stretches: [Stretch]) -> Circle {
+  Touch { stretch, distance, .. } = @touch(side)
+  if stretch + 1 >= stretches.size { return self }
+  (near, far) = (stretches[stretch].whole, stretches[stretch + 1].whole)
+  (first, second) = if side is :before { (far, near) } else { (near, far) }
+  (arriving, leaving) = (first.direction_at(first.length()), second.direction_at(0.0))
+  turn = @direction * arriving.cross(leaving).atan2(arriving.dot(leaving))
+  touch = Touch { ..entering(stretches, stretch + 1, @direction, distance), turn }
+  if side is :before { Circle { ..self, before: touch } } else { Circle { ..self, after: touch } }
+}
+
+// Says whether the sides have stopped opening here, or one bends inward at least as tightly as this
+// circle or as the largest that came before it.
+pub fn Circle.is_stuck(self, largest_radius: F64) -> Bool {
+  @half.x < angle_tolerance / 2.0 or [@before, @after].any(touch => {
+    touch.turn == 0.0 and max(touch.bend * @radius, touch.bend * largest_radius) >= 1.0 - same_radius
+  })
+}
+
+// Returns the side that curves inward more, or on a tie the one that arrives.
+pub fn Circle.tighter_side(self) -> Side {
+  if @after.bend > @before.bend { :after } else { :before }
+}
+
+// Returns the angle that the rounding sweeps.
+pub fn Circle.sweep(self) -> F64 { @direction * 2.0 * @half.y.atan2(@half.x) }

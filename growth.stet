@@ -1,0 +1,123 @@
+// Grows a circle out of a corner, past the joints on its two sides, and keeps enough of each stage
+// to find the circle of any radius quickly.
+//
+// A joint that turns toward the circle makes it shrink for a while, so some radii come up more than
+// once. Only the first counts, which is the circle that's nearest the corner.
+
+import ./circles { Circle, unit_of }
+import ./edges { Distance }
+import ./stretches { Stretch }
+import ./wedges { Side, Wedge }
+
+// One side of a corner.
+pub data Flank { stretches: [Stretch], length: F64 }
+
+pub type Growth {
+  // Each stage has the radii from the end of the one before, up to its own.
+  stages: List<Stage>,
+  // Its radius is infinite if nothing stopped it from reaching the one that was asked for.
+  largest: Circle,
+  // Where it turned out that there's no larger one. That's further on, if it had to shrink.
+  last: Circle,
+}
+
+// The circles that grow from one of radius `from` without passing a joint.
+data Stage { from: F64, up_to: F64, wedge: Wedge, before: Track, after: Track }
+
+// A touch is `start` from the corner, plus `rate` for each unit of its setback in the stage's
+// wedge.
+data Track { start: F64, rate: F64 }
+
+// `wedge` is the one between the first stretches of the two sides.
+pub fn Growth.new(wedge: Wedge, before: Flank, after: Flank, asked: F64) -> Growth {
+  require before.stretches.size > 0, after.stretches.size > 0
+
+  grow(Circle.at_tip(wedge, before.stretches, after.stretches), before, after, asked)
+}
+
+fn grow(start: Circle, before: Flank, after: Flank, asked: F64) -> Growth {
+  var stages = List<Stage>(), largest = start, circle = start
+
+  // Each pass leaves a stretch or a joint behind, so one of the `break`s always ends the loop.
+  for _ in 0..2 * (before.stretches.size + after.stretches.size) {
+    wedge = circle.wedge() else break
+    leaving = circle.next_to_leave(wedge)
+    reached = match leaving {
+      some(side) => circle.at_end(wedge, side)
+      none if wedge.max_radius.is_finite() => circle.at_widest(wedge)
+      none => Circle { ..circle, radius: F64.infinity() }
+    }
+
+    is_backing = leaving is some(side) and circle.course(side).room < 0.0
+    if reached.radius > largest.radius and not is_backing {
+      stages.push(stage(circle, wedge, reached.radius))
+      largest = reached
+    }
+
+    is_pivoting = leaving is some(side) and circle.touch(side).turn != 0.0
+    circle = reached
+    side = leaving else break
+    if not is_pivoting {
+      circle = circle.past_joint(side, (if side is :before { before } else { after }).stretches)
+    }
+
+    if circle.is_stuck(largest.radius) { break }
+    if largest.radius > asked {
+      largest.radius = F64.infinity()
+      break
+    }
+  }
+
+  Growth { stages, largest, last: circle }
+}
+
+fn stage(circle: Circle, wedge: Wedge, up_to: F64) -> Stage {
+  Stage {
+    from: circle.radius,
+    up_to,
+    wedge,
+    before: Track { start: circle.before.distance, rate: circle.course(:before).rate },
+    after: Track { start: circle.after.distance, rate: circle.course(:after).rate },
+  }
+}
+
+// Returns the radius at which the circle can grow no further, however long the last edges are. It
+// may be infinite if that's more than was asked for.
+pub fn Growth.max_radius(self) -> Distance {
+  if @largest.radius > 0.0 { @largest.radius } else { 0.0 }
+}
+
+// Returns how far along a side the circle touches it. The radius has to be no more than
+// `max_radius`, or than was asked for.
+pub fn Growth.setback(self, side: Side, radius: F64) -> F64 {
+  found = @stage_of(radius) else return @largest.touch(side).distance
+  Track { start, rate } = if side is :before { found.before } else { found.after }
+  start + rate * found.setback(side, radius)
+}
+
+// Returns the angle that the rounding of this radius sweeps.
+pub fn Growth.sweep(self, radius: F64) -> F64 {
+  found = @stage_of(radius) else return @largest.sweep()
+  found.wedge.sweep(found.setback(:before, radius), found.setback(:after, radius))
+}
+
+// Returns none for the largest circle, whose radius may say little about where it is.
+fn Growth.stage_of(self, radius: F64) -> read Stage? {
+  if radius >= @largest.radius { return none }
+  @stages.get(@stages.partition_point(it => it.up_to < radius))
+}
+
+fn Stage.setback(self, side: Side, radius: F64) -> F64 {
+  @wedge.setback(side, min((radius - @from) / unit_of(@from), @wedge.max_radius))
+}
+
+// Returns the side that does the most to limit the radius, and how many of its edges lie between
+// the corner and the stretch that does.
+pub fn Growth.tightest(self) -> (Side, Size) {
+  (touched, ahead) = (@largest.touch(@largest.tighter_side()), @last.touch(@last.tighter_side()))
+  if ahead.bend > max(touched.bend, 0.0) {
+    (@last.tighter_side(), ahead.passed)
+  } else {
+    (@largest.tighter_side(), touched.passed)
+  }
+}
