@@ -31,6 +31,7 @@ pub data Touch {
 }
 
 pub data Circle {
+  // It's negative for one that's been turned inside out.
   radius: F64,
   // This is 1 if the circle is on the side that the y axis is from the x axis, and otherwise -1.
   direction: F64,
@@ -122,8 +123,10 @@ fn Circle.grown(self, gain: F64, before: F64, after: F64) -> Circle {
   (first, second) = (@course(:before), @course(:after))
   angle = (first.bend * before + second.bend * after) / 2.0
   (sin, cos) = (sine(angle), cosine(angle))
+  radius = @radius + unit_of(@radius) * gain
   Circle {
-    radius: @radius + unit_of(@radius) * gain,
+    // The sides may cross right at a joint, where a circle with no size at all couldn't pivot.
+    radius: if radius == 0.0 { @radius * F64.epsilon() } else { radius },
     direction: @direction,
     half: Point { x: @half.x * cos - @half.y * sin, y: @half.x * sin + @half.y * cos },
     before: @before.moved(first, before),
@@ -150,6 +153,18 @@ pub fn Circle.past_joint(self, side: Side, stretches: [Stretch]) -> Circle {
   turn = @direction * arriving.cross(leaving).atan2(arriving.dot(leaving))
   touch = Touch { ..entering(stretches, stretch + 1, @direction, distance), turn }
   if side is :before { Circle { ..self, before: touch } } else { Circle { ..self, after: touch } }
+}
+
+// Returns the same circle, as if the corner turned the other way. If the sides are closing in, it
+// then grows from a negative radius, to 0 where they cross, and on into the wedge beyond.
+pub fn Circle.inside_out(self) -> Circle {
+  Circle {
+    radius: -@radius,
+    direction: -@direction,
+    half: Point { x: -@half.x, y: @half.y },
+    before: Touch { ..@before, bend: -@before.bend, turn: -@before.turn },
+    after: Touch { ..@after, bend: -@after.bend, turn: -@after.turn },
+  }
 }
 
 // Says whether the sides have stopped opening here, or one bends inward at least as tightly as this

@@ -7,7 +7,7 @@
 import ./circles { Circle, unit_of }
 import ./edges { Distance }
 import ./stretches { Stretch }
-import ./wedges { Side, Wedge }
+import ./wedges { Side, Wedge, tip }
 
 // One side of a corner.
 pub data Flank { stretches: [Stretch], length: F64 }
@@ -32,8 +32,24 @@ data Track { start: F64, rate: F64 }
 pub fn Growth.new(wedge: Wedge, before: Flank, after: Flank, asked: F64) -> Growth {
   require before.stretches.size > 0, after.stretches.size > 0
 
-  grow(Circle.at_tip(wedge, before.stretches, after.stretches), before, after, asked)
+  nearest = grow(Circle.at_tip(wedge, before.stretches, after.stretches), before, after, asked)
+  if not nearest.largest.radius.is_finite() or not is_near_tip(nearest.last, before, after) {
+    return nearest
+  }
+
+  // As with two edges, if the sides cross just past the corner, the rounding goes beyond that.
+  beyond = grow(nearest.last.inside_out(), before, after, asked)
+  is_crossed = beyond.max_radius() > 0.0
+    and before.is_near_tip(beyond.setback(:before, 0.0))
+    and after.is_near_tip(beyond.setback(:after, 0.0))
+  if is_crossed { beyond } else { nearest }
 }
+
+fn is_near_tip(circle: Circle, before: Flank, after: Flank) -> Bool {
+  before.is_near_tip(circle.before.distance) and after.is_near_tip(circle.after.distance)
+}
+
+fn Flank.is_near_tip(self, distance: F64) -> Bool { distance <= tip * @length }
 
 fn grow(start: Circle, before: Flank, after: Flank, asked: F64) -> Growth {
   var stages = List<Stage>(), largest = start, circle = start
@@ -62,7 +78,9 @@ fn grow(start: Circle, before: Flank, after: Flank, asked: F64) -> Growth {
     }
 
     if circle.is_stuck(largest.radius) { break }
-    if largest.radius > asked {
+
+    // Near the tip, the sides may yet cross, whatever was asked for.
+    if largest.radius > asked and not is_near_tip(circle, before, after) {
       largest.radius = F64.infinity()
       break
     }

@@ -82,3 +82,28 @@ test "a circle that has to jump a joint to grow is stopped by a tight arc that i
   expect sloped.max_radius().is_near(3.0, 1e-12) and sloped.tightest() == (:after, 2)
   expect touches(sloped, sloped.max_radius()) == (3.0, 3.0)
 }
+
+// One side is the x axis. The other dips below it, and then rises to cross it at this distance.
+fn crossed_at(crossing: F64, asked: F64) -> Growth {
+  dip = (crossing / 2.0, -0.02 * crossing, 0.0)
+  growth_in([(100.0, 0.0, 0.0), (0.0, 0.0, 0.0), dip, (crossing + 100.0, 4.0, 0.0)], asked)
+}
+
+test "sides that cross within a hundredth of each are rounded beyond that, past any joint" {
+  radius = each(1e-6, 1.0)
+  setback = radius / ((0.04).atan() / 2.0).tan()
+  beyond = crossed_at(0.99, radius)
+  expect beyond.setback(:before, radius).is_near(0.99 + setback, 1e-9)
+  expect beyond.setback(:after, radius).is_near((0.99).hypot(0.0396) + setback, 1e-9)
+  expect beyond.sweep(radius).is_near((0.04).atan() - pi, 1e-12)
+
+  inside = crossed_at(1.01, 1.0)
+  expect inside.max_radius() < 0.011 and inside.setback(:before, inside.max_radius()) < 0.51
+}
+
+test "sides may cross right at a joint" {
+  rest = [(0.25, -0.01, 0.0), (0.5, 0.0, 0.0), (100.5, each(3.0, 5.0), 0.0)]
+  growth = growth_in([(100.0, 0.0, 0.0), (0.0, 0.0, 0.0)] + rest)
+  setback = 1.0 / ((rest[2].1 / 100.0).atan() / 2.0).tan()
+  expect growth.setback(:before, 1.0).is_near(0.5 + setback, 1e-9)
+}

@@ -28,7 +28,7 @@ pub const angle_tolerance = 1e-9
 
 // The sides of a cusp from a file may cross just past its tip. If they cross within this fraction
 // of each edge, the rounding goes beyond that, and not inside the speck of a loop that they make.
-const tip = 0.01
+pub const tip = 0.01
 
 // One of a corner's two edges, in the order that the outline runs.
 pub type Side = before | after
