@@ -6,8 +6,8 @@
 // keeps its numbers in range at any scale.
 //
 // At a joint that turns, the circle pivots until it's tangent to the next stretch. The offset curve
-// is then an arc about the joint. The circle grows as it pivots if the joint turns away from it, and
-// otherwise it shrinks, and backs along the other side.
+// is then an arc about the joint. The circle grows as it pivots if the joint turns away from it,
+// and otherwise it shrinks, and backs along the other side.
 
 import ./edges { Point }
 import ./stretches { Stretch }
@@ -171,7 +171,8 @@ pub fn Circle.inside_out(self) -> Circle {
 // circle or as the largest that came before it.
 pub fn Circle.is_stuck(self, largest_radius: F64) -> Bool {
   @half.x < angle_tolerance / 2.0 or [@before, @after].any(touch => {
-    touch.turn == 0.0 and max(touch.bend * @radius, touch.bend * largest_radius) >= 1.0 - same_radius
+    touch.turn == 0.0
+      and max(touch.bend * @radius, touch.bend * largest_radius) >= 1.0 - same_radius
   })
 }
 

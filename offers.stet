@@ -89,9 +89,8 @@ fn Site.crowded_edge(self, size: F64) -> Int? {
 }
 
 fn Site.narrow_edge(self) -> Limit? {
-  :round(wedge) = @request.shape else return none
-  if not (wedge.max_radius < @request.asked) { return none }
-  room = if wedge.tighter_side() is :before { @before } else { @after }
+  (side, _) = try @request.narrowing()
+  room = if side is :before { @before } else { @after }
   Limit { edge: room.edge, reason: :too_narrow }
 }
 
@@ -197,6 +196,8 @@ pub spec fn answers(
         some(Limit { reason: :too_narrow, edge }) => received == wedge.max_radius
           and edge == if wedge.tighter_side() is :before { before } else { after }
       }
+      :grown(growth) => received <= growth.max_radius()
+        and if limit?.reason == :too_narrow { received == growth.max_radius() }
     }
 }
 

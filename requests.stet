@@ -1,12 +1,16 @@
 // What one corner asks for, and how much edge it uses at each size up to that.
 
 import ./edges { Distance }
+import ./growth { Flank, Growth }
 import ./outlines { Outline, is_valid, previous }
+import ./runs { Run }
+import ./stretches { stretches_of }
 import ./tolerances { Tolerance }
 import ./wedges { Side, Wedge }
 
-// A vertex is untouched if it asks for nothing, or if its edges already meet smoothly.
-pub type Shape = untouched | bevel | round(Wedge)
+// A vertex is untouched if it asks for nothing, or if its edges already meet smoothly. A rounding
+// is grown if it may come to a joint, and otherwise one wedge describes all of it.
+pub type Shape = untouched | bevel | round(Wedge) | grown(Frozen<Growth>)
 
 pub data Request { asked: Distance, priority: Int, shape: Shape }
 
@@ -37,9 +41,48 @@ fn shape_at(outline: Outline, index: Int, tolerance: Tolerance) -> Shape {
   if cut is :bevel(_) { :bevel } else { :round(wedge) }
 }
 
+// Returns the request of the vertex where one run ends and the next starts.
+pub fn Request.between(outline: Outline, before: Run, after: Run, tolerance: Tolerance) -> Request {
+  require after.start < outline.vertices.size
+  proved require is_valid(outline), outline.edge_count() > 0
+
+  request = Request.at(outline, after.start, tolerance)
+  if request.shape is not :round(_) or before.count == 1 and after.count == 1 { return request }
+  (first, second) = (stretches_of(outline, before, :before), stretches_of(outline, after, :after))
+
+  // A turn that's within rounding of the tolerance may be smooth when it's measured this way.
+  wedge = Wedge.between(first[0].whole, second[0].whole, tolerance)
+    else return Request { ..request, shape: :untouched }
+  growth = Growth(
+    wedge,
+    Flank { stretches: first, length: before.length },
+    Flank { stretches: second, length: after.length },
+    request.asked,
+  )
+
+  Request { ..request, shape: :grown(Frozen.of(growth)) }
+}
+
 // Returns the most that the corner could receive if its edges were long enough.
 pub fn Request.ceiling(self) -> F64 {
-  if @shape is :round(wedge) and wedge.max_radius < @asked { wedge.max_radius } else { @asked }
+  largest = match @shape {
+    :untouched | :bevel => return @asked
+    :round(wedge) => wedge.max_radius
+    :grown(growth) => growth.max_radius()
+  }
+
+  if largest < @asked { largest } else { @asked }
+}
+
+// Returns the side that keeps the ceiling below what was asked, if it is, and how many of that
+// side's edges are nearer the corner than the line or arc that's responsible.
+pub fn Request.narrowing(self) -> (Side, Size)? {
+  if not (@ceiling() < @asked) { return none }
+  match @shape {
+    :untouched | :bevel => none
+    :round(wedge) => (wedge.tighter_side(), 0)
+    :grown(growth) => growth.tightest()
+  }
 }
 
 // Returns how much of an edge the corner uses at a size that's no more than its ceiling.
@@ -49,10 +92,15 @@ pub fn Request.usage(self, side: Side, size: F64) -> F64 {
     :untouched => 0.0
     :bevel => size
     :round(wedge) => wedge.setback(side, size)
+    :grown(growth) => growth.setback(side, size)
   }
 }
 
-// Returns the angle swept by the edge that replaces the corner, given how much it cut off.
-pub fn Request.sweep(self, used_before: F64, used_after: F64) -> F64 {
-  if @shape is :round(wedge) { wedge.sweep(used_before, used_after) } else { 0.0 }
+// Returns the angle swept by the edge that replaces the corner, given its size and what it cut off.
+pub fn Request.sweep(self, size: F64, used_before: F64, used_after: F64) -> F64 {
+  match @shape {
+    :untouched | :bevel => 0.0
+    :round(wedge) => wedge.sweep(used_before, used_after)
+    :grown(growth) => growth.sweep(size)
+  }
 }

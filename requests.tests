@@ -1,5 +1,6 @@
 import math { pi }
 import ./outlines { Cut, Vertex }
+import ./runs { runs_of }
 import ./tolerances { default_tolerance }
 
 // Returns the request at the right-hand corner of a half disc of radius 10.
@@ -16,7 +17,7 @@ test "a rounding is limited by the circles that exist, and a bevel isn't" {
 
 test "a bevel uses its size along each edge, and is straight" {
   request = on_half_disc(:bevel(8.0))
-  expect request.usage(each(Side.all), 3.0) == 3.0 and request.sweep(3.0, 3.0) == 0.0
+  expect request.usage(each(Side.all), 3.0) == 3.0 and request.sweep(3.0, 3.0, 3.0) == 0.0
 }
 
 test "a vertex in the middle of a straight run uses nothing" {
@@ -24,4 +25,19 @@ test "a vertex in the middle of a straight run uses nothing" {
   request =
     Request.at(run.with_every_corner(each(Cut.round(2.0), Cut.bevel(2.0))), 1, default_tolerance)
   expect request.ceiling() == 2.0 and request.usage(each(Side.all), 2.0) == 0.0
+}
+
+test "between two runs, a rounding is limited by an arc that's past a joint" {
+  hook = Outline.open([
+    Vertex { x: 0.0, y: 30.0 },
+    Vertex { x: 0.0, y: 0.0, cut: :round(15.0) },
+    Vertex { x: 2.0, y: 0.0, sweep: pi },
+    Vertex { x: 2.0, y: 40.0 },
+  ])
+
+  runs = runs_of(hook, default_tolerance)
+  request = Request.between(hook, runs[0], runs[1], default_tolerance)
+  expect request.ceiling().is_near(11.0, 1e-12) and request.narrowing() == (Side.after, 1)
+  expect request.usage(:after, 5.0).round_to(6) == 6.027158
+  expect Request.at(hook, 1, default_tolerance).narrowing() is none
 }

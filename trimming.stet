@@ -41,7 +41,7 @@ pub fn trimmed(outline: Outline, requests: [Request], reports: [Report]) -> Outl
     rest = remainder(outline.edge(index), reports[index].used_after, corner.used_before)
     prove is_reported(outline, reports, rest.start) and is_reported(outline, reports, rest.end)
     add(edit vertices, vertex(rest.start, rest.sweep))
-    add(edit vertices, vertex(rest.end, requests[end].sweep(corner.used_before, corner.used_after)))
+    add(edit vertices, vertex(rest.end, sweep_of(requests[end], corner)))
   }
 
   prove if not outline.is_closed {
@@ -66,6 +66,10 @@ pub fn trimmed(outline: Outline, requests: [Request], reports: [Report]) -> Outl
   prove if outline.is_closed or made.vertices.size > 2 { are_tidy(made.vertices) }
   proof has_no_short_edge(made)
   made
+}
+
+fn sweep_of(request: Request, report: Report) -> F64 {
+  request.sweep(report.received, report.used_before, report.used_after)
 }
 
 // Returns what's left of an edge. If that's nothing, its two ends are the same point.
