@@ -13,6 +13,7 @@ import ./offers { next_up }
 import ./outlines { next, previous }
 import ./requests { Request }
 import ./sharing { End, has_its_part }
+import ./sides
 import ./tolerances { default_tolerance }
 import ./trigonometry
 import ./trimming
@@ -38,9 +39,13 @@ pub data Softened { outline: Outline, reports: List<Report> }
 
 // Makes the cut that each corner asks for, or as much of it as there's room for. A joint that
 // turns by no more than the tolerance, which is 1e-4 radians by default, is smooth and is left
-// alone.
-pub fn soften(outline: Outline, tolerance: Tolerance = default_tolerance) -> Softened
-    fails Problem {
+// alone. A cut stays on its own two edges, unless `past_smooth_joints` lets it use its two sides. A
+// side is a run of edges with only smooth joints between them.
+pub fn soften(
+  outline: Outline,
+  tolerance: Tolerance = default_tolerance,
+  past_smooth_joints: Bool = false,
+) -> Softened fails Problem {
   claim succeeds == outlines.is_valid(outline)
   claim terminates
 
@@ -55,12 +60,14 @@ pub fn soften(outline: Outline, tolerance: Tolerance = default_tolerance) -> Sof
 
   claim if succeeds {
     every index, report in result.reports {
-      report.vertex == index + first_corner(outline) and is_honest(outline, report)
+      report.vertex == index + first_corner(outline)
+        and is_honest(outline, report)
+        and (past_smooth_joints or names_its_own_edge(outline, report))
     }
   }
 
   // What a corner used follows from what it received, and is all of that for a bevel.
-  claim if succeeds {
+  claim if succeeds and not past_smooth_joints {
     every report in result.reports {
       (cut, wedge) =
         (outline.vertices[report.vertex].cut, wedge_at(outline, report.vertex, tolerance))
@@ -71,7 +78,7 @@ pub fn soften(outline: Outline, tolerance: Tolerance = default_tolerance) -> Sof
 
   // No rounding is larger than the largest circle that touches both sides, and only one that got
   // that circle is too narrow. The edge that it names is an arc, unless the two double back.
-  claim if succeeds {
+  claim if succeeds and not past_smooth_joints {
     every report in result.reports {
       match (outline.vertices[report.vertex].cut, wedge_at(outline, report.vertex, tolerance)) {
         (_, none) => report.limit is none
@@ -82,7 +89,7 @@ pub fn soften(outline: Outline, tolerance: Tolerance = default_tolerance) -> Sof
   }
 
   // Neighbors never use more than the edge between them.
-  claim if succeeds {
+  claim if succeeds and not past_smooth_joints {
     every edge in 0..outline.edge_count() {
       (start, end) = reports_beside(outline, result.reports, edge)
       (start?.used_after else 0.0) + (end?.used_before else 0.0) <= outline.edge(edge).length()
@@ -90,7 +97,7 @@ pub fn soften(outline: Outline, tolerance: Tolerance = default_tolerance) -> Sof
   }
 
   // If an edge is too short for a corner, then a neighbor with a lower priority has none of it.
-  claim if succeeds {
+  claim if succeeds and not past_smooth_joints {
     every edge in 0..outline.edge_count() {
       if reports_beside(outline, result.reports, edge) is (some(start), some(end)) {
         short = Limit { edge, reason: :too_short }
@@ -104,7 +111,7 @@ pub fn soften(outline: Outline, tolerance: Tolerance = default_tolerance) -> Sof
 
   // If an edge's far end asks for nothing, as the ends of an open outline do, then it's only too
   // short if the next size up needs more than all of it.
-  claim if succeeds {
+  claim if succeeds and not past_smooth_joints {
     every report in result.reports {
       if report.limit is some(Limit { edge, reason: :too_short }) {
         side = side_of(report, edge)
@@ -120,7 +127,7 @@ pub fn soften(outline: Outline, tolerance: Tolerance = default_tolerance) -> Sof
   }
 
   // The claims on too-short edges take a need that's negative or NaN for one that doesn't fit.
-  tested claim if succeeds {
+  tested claim if succeeds and not past_smooth_joints {
     every report in result.reports {
       if report.limit is some(Limit { edge, reason: :too_short }) {
         (cut, wedge) =
@@ -132,7 +139,7 @@ pub fn soften(outline: Outline, tolerance: Tolerance = default_tolerance) -> Sof
 
   // An edge between two corners is only blamed if the next size up wouldn't fit beside what the
   // other has a right to. For an equal, that's the same fraction of its request.
-  claim if succeeds {
+  claim if succeeds and not past_smooth_joints {
     every edge in 0..outline.edge_count() {
       if reports_beside(outline, result.reports, edge) is (some(start), some(end)) {
         sharing.is_shared(
@@ -146,7 +153,7 @@ pub fn soften(outline: Outline, tolerance: Tolerance = default_tolerance) -> Sof
   }
 
   // A bevel of equal priority never squeezes another below its part of the edge.
-  claim if succeeds {
+  claim if succeeds and not past_smooth_joints {
     every edge in 0..outline.edge_count() {
       if reports_beside(outline, result.reports, edge) is (some(start), some(end)) {
         (first, second) = (outline.vertices[start.vertex], outline.vertices[end.vertex])
@@ -168,7 +175,7 @@ pub fn soften(outline: Outline, tolerance: Tolerance = default_tolerance) -> Sof
   claim if succeeds { trimming.is_tidy(result.outline) }
 
   // Each of its vertices is on an original edge, just as far from an end as the report there says.
-  claim if succeeds and outline.edge_count() > 0 {
+  claim if succeeds and not past_smooth_joints and outline.edge_count() > 0 {
     every made in result.outline.vertices {
       any edge in 0..outline.edge_count() {
         (start, end) = reports_beside(outline, result.reports, edge)
@@ -183,6 +190,10 @@ pub fn soften(outline: Outline, tolerance: Tolerance = default_tolerance) -> Sof
   }
 
   outlines.check(outline)
+  if past_smooth_joints and outline.edge_count() > 0 {
+    (trimmed, reports) = sides.soften(outline, tolerance)
+    return Softened { outline: trimmed, reports: of_corners(outline, reports) }
+  }
 
   // An open outline is shared out as a ring too, since its two ends ask nothing of the gap.
   count = outline.vertices.size
@@ -210,8 +221,7 @@ pub fn soften(outline: Outline, tolerance: Tolerance = default_tolerance) -> Sof
 
   // Trimming needs the most memory, so the reports are copied after it.
   trimmed = trimming.trimmed(outline, requests, reports)
-  (from, to) = (first_corner(outline), outline.edge_count())
-  corners: List<Report> = if from < to { copy reports[from..to] } else { [] }
+  corners = of_corners(outline, reports)
 
   // Each edge's rules carry over from the ring to the reports that are returned.
   prove every edge in 0..outline.edge_count() {
@@ -237,7 +247,15 @@ fn first_corner(outline: Outline) -> Int {
   if outline.is_closed { 0 } else { 1 }
 }
 
-// A corner gets no more than it asked for, and names one of its own edges exactly if it got less.
+// Leaves out the reports for the ends of an open outline.
+fn of_corners(outline: Outline, reports: [Report]) -> List<Report> {
+  require reports.size == outline.vertices.size
+
+  (from, to) = (first_corner(outline), outline.edge_count())
+  if from < to { copy reports[from..to] } else { [] }
+}
+
+// A corner gets no more than it asked for, and names an edge exactly if it got less.
 spec fn is_honest(outline: Outline, report: Report) -> Bool {
   Report { vertex, asked, received, limit, .. } = report
   0 <= vertex < outline.vertices.size
@@ -248,10 +266,16 @@ spec fn is_honest(outline: Outline, report: Report) -> Bool {
     and 0.0 <= received <= asked
     and match limit {
       none => received == asked
-      some(named) => received < asked
-        and (named.edge == vertex
-          or named.edge == (if vertex == 0 { outline.vertices.size } else { vertex }) - 1)
+      some(_) => received < asked
     }
+}
+
+spec fn names_its_own_edge(outline: Outline, report: Report) -> Bool {
+  Report { vertex, limit, .. } = report
+  if limit is some(named) {
+    named.edge == vertex
+      or named.edge == (if vertex == 0 { outline.vertices.size } else { vertex }) - 1
+  }
 }
 
 // The shape of a corner, or none if its edges meet smoothly.

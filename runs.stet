@@ -52,7 +52,7 @@ fn length_of(outline: Outline, start: Size, count: Size) -> Distance {
 
 // Returns the number of the edge that's `passed` edges from a corner. The run is on that corner's
 // `side`, so the edges of one that's before it are counted backward.
-pub fn Run.edge(self, outline: Outline, side: Side, passed: Size) -> Size {
+pub fn Run.edge(self, outline: Outline, side: Side, passed: Int) -> Size {
   require outline.edge_count() > 0
 
   claim result < outline.edge_count()

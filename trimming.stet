@@ -6,7 +6,9 @@ import ./edges { Edge, Point }
 import ./offers { Report }
 import ./outlines { Outline, Vertex, is_valid, min_edge, next }
 import ./requests { Request }
+import ./runs { Run }
 import ./sharing { sliver }
+import ./wedges { Side }
 
 // There's a request and a report for every vertex, including the ends of an open outline.
 pub fn trimmed(outline: Outline, requests: [Request], reports: [Report]) -> Outline {
@@ -54,6 +56,90 @@ pub fn trimmed(outline: Outline, requests: [Request], reports: [Report]) -> Outl
     ) and is_reported(outline, reports, outline.vertices[last + 1].point())
   }
 
+  finished(outline, vertices)
+}
+
+// What's cut from the two ends of an edge, and the sweep of any cut that follows it.
+data Trim { edge: Size, from_start: F64, from_end: F64, sweep: F64 = 0.0 }
+
+// Does the same for cuts that may pass joints. There's a request and a report for each run's start.
+pub fn trimmed_runs(
+  outline: Outline,
+  runs: [Run],
+  requests: [Request],
+  reports: [Report],
+) -> Outline {
+  require runs.size > 0, requests.size == runs.size, reports.size == runs.size
+  proved require is_valid(outline), outline.edge_count() > 0
+
+  var trims = List<Trim>()
+  for index, run in runs {
+    if run.count == 0 { continue }
+    end = next(index, runs.size)
+    add_trims(edit trims, outline, run, reports[index].used_after, reports[end].used_before)
+    trims[trims.size - 1].sweep = sweep_of(requests[end], reports[end])
+  }
+
+  // The last run may carry on past vertex 0, which is where the result has to start.
+  trims.sort_by_int(trim => trim.edge)
+  var vertices = List<Vertex>()
+  for trim in trims {
+    rest = remainder(outline.edge(trim.edge), trim.from_start, trim.from_end)
+    add(edit vertices, vertex(rest.start, rest.sweep))
+    add(edit vertices, vertex(rest.end, trim.sweep))
+  }
+
+  finished(outline, vertices)
+}
+
+// Adds a trim for each edge of a run, from where one cut stops to where the other does.
+fn add_trims(edit trims: List<Trim>, outline: Outline, run: Run, from_start: F64, from_end: F64) {
+  require outline.edge_count() > 0
+
+  (first, start) = stopping_point(outline, run, :after, from_start)
+  (last, end) = stopping_point(outline, run, :before, from_end)
+
+  // As on one edge, a sliver is closed up, and the smaller cut stays put.
+  if first > last or not (run.length - from_start - from_end > sliver * run.length) {
+    trims.push(if from_start <= from_end { start } else { end })
+    return
+  }
+
+  for step in first..=last {
+    trims.push(Trim {
+      edge: run.edge(outline, :after, step),
+      from_start: if step == first { start.from_start } else { 0.0 },
+      from_end: if step == last { end.from_end } else { 0.0 },
+    })
+  }
+}
+
+// Returns the trim that leaves only the point where a cut stops, and its edge's place in the run. A
+// joint counts as the end of the edge that arrives there.
+fn stopping_point(outline: Outline, run: Run, side: Side, used: F64) -> (Int, Trim) {
+  require outline.edge_count() > 0
+
+  stop = run.stop(outline, side, used)
+  step = match side {
+    :after => stop.passed
+    :before => run.count - stop.passed - if stop.is_at_a_joint { 2 } else { 1 }
+  }
+
+  edge = run.edge(outline, :after, step)
+  whole = outline.edge(edge).length()
+  (from_start, from_end) = match side {
+    _ if stop.is_at_a_joint => (whole, 0.0)
+    :after => (stop.distance, whole)
+    :before => (whole, stop.distance)
+  }
+
+  (step, Trim { edge, from_start, from_end })
+}
+
+// Makes an outline of the vertices that each edge gave.
+fn finished(outline: Outline, take vertices: List<Vertex>) -> Outline {
+  require vertices.size > 0, outline.vertices.size > 0
+
   if outline.is_closed {
     close(edit vertices)
   } else {
@@ -63,7 +149,10 @@ pub fn trimmed(outline: Outline, requests: [Request], reports: [Report]) -> Outl
   // If everything was cut away, there's no edge left to have a sweep.
   if vertices.size == 1 { vertices[0].sweep = 0.0 }
   made = Outline { vertices, is_closed: outline.is_closed }
-  prove if outline.is_closed or made.vertices.size > 2 { are_tidy(made.vertices) }
+  prove if are_tidy(old vertices) and (outline.is_closed or made.vertices.size > 2) {
+    are_tidy(made.vertices)
+  }
+
   proof has_no_short_edge(made)
   made
 }
