@@ -74,6 +74,51 @@ pub fn saved(vertex: Vertex) -> Vertex {
   Vertex { ..vertex, x: vertex.x.round_to(6), y: vertex.y.round_to(6), sweep: 4.0 * bulge.atan() }
 }
 
+// Returns an outline whose sides have several lines and arcs, some of them flattened into short
+// lines. Its joints turn by up to `kink`, either way, and a few of its corners are cusps.
+pub fn flowing(edit rng: Rng, kink: F64) -> Outline {
+  var vertices = List<Vertex>(), at = Point { x: 5.0, y: 5.0 }, heading = rng.float() * 2.0 * pi
+  for _ in 0..4 + rng.below(8) {
+    is_flattened = kink > 0.0 and rng.below(4) == 0
+    (length, bend) = (0.2 + rng.float() * 3.0, F64(rng.below(3) - 1) * (0.1 + rng.float() * 1.5))
+    (parts, turn) = (if is_flattened { 6 } else { 1 }, kink * (rng.float() * 2.0 - 1.0))
+    for _ in 0..parts {
+      sweep = if is_flattened { 0.0 } else { bend }
+      vertices.push(Vertex { x: at.x, y: at.y, sweep, priority: random_priority(edit rng) })
+      ahead = Point { x: (heading + sweep / 2.0).cos(), y: (heading + sweep / 2.0).sin() }
+      at += ahead * (length / F64(parts))
+      heading += sweep + turn
+    }
+
+    heading += match rng.below(20) {
+      0 => pi - turn
+      1..=5 => rng.float() * 2.0 * pi
+      else => 0.0
+    }
+  }
+
+  var outline = Outline { vertices, is_closed: rng.below(2) == 0 }
+  for index in 0..vertices.size {
+    if outline.is_corner(index) { outline.vertices[index].cut = random_cut(edit rng, :curved) }
+  }
+
+  outline
+}
+
+// Returns outlines of every kind that has smooth joints, each with a tolerance that suits it.
+pub fn with_joints(seed: u64, rounds: Int) -> List<(Outline, Tolerance)> {
+  var rng = random.new(seed), found = List<(Outline, Tolerance)>()
+  for _ in 0..rounds {
+    exact = flowing(edit rng, 0.0)
+    found.push((exact, rng.choice([finest, usual, coarsest]) else never))
+    found.push((Outline { ..exact, vertices: exact.vertices.map(it => saved(it)) }, usual))
+    found.push((flowing(edit rng, rng.choice([1e-3, 0.099]) else never), coarsest))
+    for kind in [Kind.on_a_grid, :from_a_file] { found.push((sample(edit rng, kind), usual)) }
+  }
+
+  found
+}
+
 fn random_priority(edit rng: Rng) -> Int { rng.below(4) / 3 + rng.below(4) / 3 }
 
 fn random_vertex(edit rng: Rng, kind: Kind) -> Vertex {

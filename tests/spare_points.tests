@@ -1,0 +1,100 @@
+// Checks that with `past_smooth_joints`, it doesn't matter how lines and arcs are divided.
+
+import corners { Outline, Point, Report, Tolerance, Vertex, soften }
+import math { pi }
+import random { Rng }
+import ./samples { Kind, sample, some_tolerances, with_joints }
+import ./textbook { Piece, is_smooth, pieces }
+
+const precision = 1e-6
+
+// Puts a point on an edge, at this fraction of its length.
+fn with_spare_point(outline: Outline, edge: Int, fraction: F64) -> Outline {
+  (piece, sweep) = (pieces(outline)[edge], outline.vertices[edge].sweep)
+  Point { x, y } = piece.point(fraction * piece.length())
+  var divided = copy outline
+  divided.vertices[edge].sweep = sweep * fraction
+  divided.vertices.insert(edge + 1, Vertex { x, y, sweep: sweep * (1.0 - fraction) })
+  divided
+}
+
+fn is_near(a: Point, b: Point) -> Bool { (a - b).length() <= precision }
+
+// Says whether two outlines pass through the same points, at the same distances from their starts.
+fn are_same_shape(first: Outline, second: Outline) -> Bool {
+  (a, b) = (pieces(first), pieces(second))
+  length = a.sum(piece => piece.length())
+  length.is_near(b.sum(piece => piece.length()), precision)
+    and (a.is_empty()
+      or b.is_empty()
+      or List
+        .filled_by(41, step => length * F64(step) / 40.0)
+        .all(distance => is_near(point_along(a, distance), point_along(b, distance))))
+}
+
+fn point_along(path: [Piece], distance: F64) -> Point {
+  var left = distance
+  for piece in path {
+    if left < piece.length() { return piece.point(left) }
+    left -= piece.length()
+  }
+
+  path[path.size - 1].end
+}
+
+fn expect_no_difference(outline: Outline, tolerance: Tolerance, edge: Int, fraction: F64) {
+  whole = soften(outline, tolerance, past_smooth_joints: true)
+  divided = soften(with_spare_point(outline, edge, fraction), tolerance, past_smooth_joints: true)
+  for index, report in divided.reports.filter(it => it.vertex != edge + 1) {
+    expect is_same_cut(report, whole.reports[index])
+  }
+
+  expect are_same_shape(whole.outline, divided.outline)
+}
+
+fn is_same_cut(a: Report, b: Report) -> Bool {
+  a.received.is_near(b.received, precision * (1.0 + b.received))
+    and a.used_before.is_near(b.used_before, precision)
+    and a.used_after.is_near(b.used_after, precision)
+}
+
+// Much nearer to an end than this, rounding the point would make a real corner of it.
+fn some_fraction(edit rng: Rng, tolerance: Tolerance) -> F64 {
+  least = 1e-12 / tolerance.radians
+  near_an_end = least.pow(rng.float()) / 2.0
+  rng.choice([0.5, near_an_end, 1.0 - near_an_end]) else never
+}
+
+test "a spare point changes neither what any corner receives nor the new shape" (seed: u64) {
+  var rng = random.new(seed)
+  for (outline, tolerance) in with_joints(seed, 5) {
+    edge = rng.below(outline.edge_count())
+    expect_no_difference(outline, tolerance, edge, some_fraction(edit rng, tolerance))
+  }
+}
+
+test "a spare point makes no difference between a tip and where its sides cross" {
+  tip = Outline.open([
+    Vertex { x: 10.0, y: 0.0 },
+    Vertex { x: 0.0, y: 0.0, sweep: each(pi / 2.0, 1.575), cut: :round(1.0) },
+    Vertex { x: 10.0, y: 10.0 },
+  ])
+
+  fraction = each(1e-9, 1e-3, 0.999, 1.0 - 1e-9)
+  expect_no_difference(tip, Tolerance(1e-4), each(0, 1), fraction)
+}
+
+test "an outline with no smooth joint gets exactly the same answer either way" (seed: u64) {
+  var rng = random.new(seed)
+  for kind in Kind.all {
+    for _ in 0..10 {
+      outline = sample(edit rng, kind)
+      for tolerance in some_tolerances(edit rng) {
+        without = soften(outline, tolerance)
+        if not without.reports.any(report => is_smooth(outline, report.vertex, tolerance)) {
+          expect soften(outline, tolerance, past_smooth_joints: true) == without
+        }
+      }
+    }
+  }
+}
