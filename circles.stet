@@ -53,15 +53,15 @@ pub fn Circle.at_tip(wedge: Wedge, before: [Stretch], after: [Stretch]) -> Circl
     radius: 0.0,
     direction: wedge.direction,
     half: Point { x: wedge.half_cosine, y: wedge.half_sine },
-    before: entering(before, 0, wedge.direction, 0.0).advanced(wedge.start_before),
-    after: entering(after, 0, wedge.direction, 0.0).advanced(wedge.start_after),
+    before: entering(before, 0, wedge.direction).advanced(wedge.start_before),
+    after: entering(after, 0, wedge.direction).advanced(wedge.start_after),
   }
 }
 
-fn entering(stretches: [Stretch], stretch: Size, direction: F64, distance: F64) -> Touch {
+fn entering(stretches: [Stretch], stretch: Size, direction: F64) -> Touch {
   require stretch < stretches.size
 
-  Stretch { whole, passed } = stretches[stretch]
+  Stretch { whole, passed, distance } = stretches[stretch]
 
   // The last stretch runs on forever, since it's the sharing that says when a side is too short.
   left = if stretch + 1 < stretches.size { whole.length() } else { F64.infinity() }
@@ -145,13 +145,13 @@ fn Touch.advanced(self, distance: F64) -> Touch {
 
 // Returns the same circle, with its touch on this side handed on to the next stretch.
 pub fn Circle.past_joint(self, side: Side, stretches: [Stretch]) -> Circle {
-  Touch { stretch, distance, .. } = @touch(side)
+  stretch = @touch(side).stretch
   if stretch + 1 >= stretches.size { return self }
   (near, far) = (stretches[stretch].whole, stretches[stretch + 1].whole)
   (first, second) = if side is :before { (far, near) } else { (near, far) }
   (arriving, leaving) = (first.direction_at(first.length()), second.direction_at(0.0))
   turn = @direction * arriving.cross(leaving).atan2(arriving.dot(leaving))
-  touch = Touch { ..entering(stretches, stretch + 1, @direction, distance), turn }
+  touch = Touch { ..entering(stretches, stretch + 1, @direction), turn }
   if side is :before { Circle { ..self, before: touch } } else { Circle { ..self, after: touch } }
 }
 

@@ -9,8 +9,8 @@ import ./runs { Run }
 import ./wedges { Side }
 
 // Edges in a row that are parts of one line or one arc. `whole` runs the same way as the outline,
-// and `passed` edges lie between it and the corner.
-pub type Stretch { pub readonly whole: Edge, pub readonly passed: Size }
+// and `passed` edges lie between it and the corner, which is `distance` away.
+pub type Stretch { pub readonly whole: Edge, pub readonly passed: Size, pub readonly distance: F64 }
   claim is_workable(@whole)
 
 // Returns the stretches of the run that's on a corner's `side`, starting from that corner.
@@ -19,8 +19,12 @@ pub fn stretches_of(outline: Outline, run: Run, side: Side) -> List<Stretch> {
 
   claim result.size > 0
 
-  var stretches = List<Stretch>()
-  var latest = Stretch { whole: outline.edge(run.edge(outline, side, 0)), passed: 0 }
+  // The roundings at a run's two ends may both grow while they pivot on one joint. They have to fit
+  // however the sums were rounded, so each distance errs on the short side.
+  shortening = 1.0 - F64(run.count) * F64.epsilon()
+  first = outline.edge(run.edge(outline, side, 0))
+  var stretches = List<Stretch>(), distance = first.length()
+  var latest = Stretch { whole: first, passed: 0, distance: 0.0 }
   for passed in 1..run.count {
     edge = outline.edge(run.edge(outline, side, passed))
     longer = if side is :before { joined(edge, latest.whole) } else { joined(latest.whole, edge) }
@@ -28,8 +32,10 @@ pub fn stretches_of(outline: Outline, run: Run, side: Side) -> List<Stretch> {
       latest = Stretch { ..latest, whole }
     } else {
       stretches.push(latest)
-      latest = Stretch { whole: edge, passed }
+      latest = Stretch { whole: edge, passed, distance: distance * shortening }
     }
+
+    distance += edge.length()
   }
 
   stretches.push(latest)

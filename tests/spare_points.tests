@@ -98,3 +98,44 @@ test "an outline with no smooth joint gets exactly the same answer either way" (
     }
   }
 }
+
+test "two roundings that both pivot on one joint keep growing" {
+  ridge = Outline.open([
+    Vertex { x: -3.0, y: 30.0 },
+    Vertex { x: -3.0, y: -0.1, cut: :round(9.0) },
+    Vertex { x: 0.0, y: 0.0 },
+    Vertex { x: 3.0, y: -0.1, cut: :round(9.0) },
+    Vertex { x: 3.0, y: 30.0 },
+  ])
+
+  fraction = F64(each(1..20)) / 20.0
+  divided = with_spare_point(with_spare_point(ridge, 2, fraction), 1, fraction)
+  for report in soften(divided, Tolerance(0.1), true).reports.filter(it => it.asked > 0.0) {
+    expect report.received.is_near(3.0 / (1.0 - 0.1 / (3.0).hypot(0.1)), precision)
+  }
+}
+
+test "they do so even if their distances to the joint add up to more than the side, in floats" {
+  expect_no_difference(
+    Outline.closed([
+      Vertex { x: 5.0, y: 5.0, cut: :round(12.5), priority: 1 },
+      Vertex { x: 6.34358656176781, y: 2.915839029291292, sweep: 0.44115860952219377 },
+      Vertex {
+        x: 6.995474157154139,
+        y: 2.2736332222110867,
+        cut: :round(8.341886884132041),
+        priority: 2,
+      },
+      Vertex {
+        x: 6.004579697120987,
+        y: 0.3819265740295945,
+        sweep: -1.281164842429543,
+        cut: :round(19.658176457055188),
+      },
+      Vertex { x: 5.221527316185163, y: 0.005716155984575311, cut: :round(6.166171601504399) },
+    ]),
+    Tolerance(0.1),
+    3,
+    0.5,
+  )
+}
