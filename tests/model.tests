@@ -109,6 +109,14 @@ fn raised(fractions: [F64], growing: [Int], level: F64) -> List<F64> {
 // Returns the fraction of its request that each vertex gets. The corners of each priority in turn
 // grow at the same rate, and each one stops just before it would be in trouble.
 pub fn grown_fractions(asked: Outline, tolerance: Tolerance) -> List<F64> {
+  grown_until(asked, tolerance, troubles)
+}
+
+pub fn grown_until(
+  asked: Outline,
+  tolerance: Tolerance,
+  in_trouble: fn(Outline, [F64]) -> List<Bool>,
+) -> List<F64> {
   count = asked.vertices.size
 
   // A smooth joint is granted all of its request, as if it had asked for nothing.
@@ -121,18 +129,18 @@ pub fn grown_fractions(asked: Outline, tolerance: Tolerance) -> List<F64> {
   for priority in [2, 1, 0] {
     var growing = List.filled_by(count, vertex => vertex)
     growing.retain(it => outline.vertices[it].priority == priority and fractions[it] == 0.0)
-    while troubles(outline, raised(fractions, growing, 1.0)).has(true) {
+    while in_trouble(outline, raised(fractions, growing, 1.0)).has(true) {
       var low = 0.0, high = 1.0
       for _ in 0..64 {
         middle = (low + high) / 2.0
-        if troubles(outline, raised(fractions, growing, middle)).has(true) {
+        if in_trouble(outline, raised(fractions, growing, middle)).has(true) {
           high = middle
         } else {
           low = middle
         }
       }
 
-      stopping = troubles(outline, raised(fractions, growing, high))
+      stopping = in_trouble(outline, raised(fractions, growing, high))
       fractions = raised(fractions, growing, low)
       growing.retain(vertex => not stopping[vertex])
     }

@@ -48,3 +48,16 @@ pub fn is_smooth(outline: Outline, vertex: Int, tolerance: Tolerance) -> Bool {
   (arriving, leaving) = (before.heading(before.length()), after.heading(0.0))
   arriving.cross(leaving).abs().atan2(arriving.dot(leaving)) <= tolerance.radians
 }
+
+// Returns the edges of a corner's side, from the corner outward. `way` is 1 for the side that
+// leaves it, and -1 for the one that arrives.
+pub fn side_edges(outline: Outline, vertex: Int, way: Int, tolerance: Tolerance) -> List<Int> {
+  count = outline.vertices.size
+  var edges = List<Int>(), at = vertex
+  while edges.is_empty() or is_smooth(outline, at, tolerance) {
+    edges.push(if way > 0 { at } else { (at + count - 1) % count })
+    at = (at + count + way) % count
+  }
+
+  edges
+}
