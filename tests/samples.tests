@@ -3,6 +3,7 @@
 import corners { Cut, Outline, Point, Tolerance, Vertex }
 import math { pi }
 import random { Rng }
+import ./textbook { turned }
 
 // At this tolerance, a joint that only just misses being smooth is a corner.
 pub const finest = Tolerance(1e-9)
@@ -105,6 +106,27 @@ pub fn flowing(edit rng: Rng, kink: F64) -> Outline {
   outline
 }
 
+// Returns an open outline of lines and quarter circles with whole-number sizes, which may be
+// tilted. It's full of ties, such as parallel sides, and arcs that are exactly as tight as a
+// rounding.
+fn machined(edit rng: Rng) -> Outline {
+  tilt = if rng.below(2) == 0 { 0.0 } else { rng.float() }
+  var vertices = List<Vertex>(), at = Point { x: 0.0, y: 0.0 }, ahead = Point { x: 1.0, y: 0.0 }
+  for _ in 0..5 + rng.below(8) {
+    (size, way) = (F64(1 + rng.below(3)), F64(rng.below(3) - 1))
+    Point { x, y } = turned(at, tilt)
+    (cut, priority) = (random_cut(edit rng, :on_a_grid), random_priority(edit rng))
+    vertices.push(Vertex { x, y, sweep: way * pi / 2.0, cut, priority })
+    left = Point { x: -ahead.y, y: ahead.x }
+    at += (ahead + left * way) * size
+    if way != 0.0 { ahead = left * way }
+    for _ in 0..max(rng.below(10) - 6, 0) { ahead = Point { x: -ahead.y, y: ahead.x } }
+  }
+
+  (vertices[0].cut, vertices[vertices.size - 1].cut) = (:sharp, :sharp)
+  Outline.open(vertices)
+}
+
 // Returns outlines of every kind that has smooth joints, each with a tolerance that suits it.
 pub fn with_joints(seed: u64, rounds: Int) -> List<(Outline, Tolerance)> {
   var rng = random.new(seed), found = List<(Outline, Tolerance)>()
@@ -113,6 +135,7 @@ pub fn with_joints(seed: u64, rounds: Int) -> List<(Outline, Tolerance)> {
     found.push((exact, rng.choice([finest, usual, coarsest]) else never))
     found.push((Outline { ..exact, vertices: exact.vertices.map(it => saved(it)) }, usual))
     found.push((flowing(edit rng, rng.choice([1e-3, 0.099]) else never), coarsest))
+    found.push((machined(edit rng), usual))
     for kind in [Kind.on_a_grid, :from_a_file] { found.push((sample(edit rng, kind), usual)) }
   }
 
