@@ -4,7 +4,7 @@
 import corners { Cut, Limit, Outline, Report, Tolerance, Vertex, soften }
 import math { pi, tau }
 import random { Rng }
-import ./samples { Kind, sample, scaled, some_tolerances }
+import ./samples { Kind, sample, scaled, some_tolerances, with_joints }
 
 const magnitudes = [0.0, 5e-324, 1e-160, 1e-60, 3e-17, 1e-9, 1.0, 1.000000001, 2.0, 1e17, 1e60]
 const sweeps = [0.0, 0.0, 5e-324, 1e-170, 1e-17, 1e-9, 1.0, pi, tau - 1e-9, tau - 1e-15]
@@ -60,6 +60,12 @@ test "the rules hold for a shape that's hardly larger than the shortest edge" (s
   }
 }
 
+test "the rules hold for sides of many edges, at the smallest and largest scales" (seed: u64) {
+  for (outline, tolerance) in with_joints(seed, 1) {
+    for scale in [3e-60, 1e-58, 1e57] { expect_exact_rules(scaled(outline, scale), tolerance) }
+  }
+}
+
 test "an edge of a polygon is only too short if it's full, at the limits of the input" (seed: u64) {
   var rng = random.new(seed)
   for _ in 0..30 {
@@ -87,9 +93,19 @@ fn expect_exact_rules(outline: Outline, tolerance: Tolerance) {
     return
   }
 
-  expect_reports_fit(outline, softened.reports)
+  expect_reports_fit(outline, softened.reports, [])
+  expect_sound(outline, softened.outline)
 
-  made = softened.outline
+  // The textbook's geometry is no use at these sizes, so a bevel finds the smooth joints.
+  joints = soften(outline.with_every_corner(:bevel(1.0)), tolerance).reports
+    .filter(report => report.limit is none and report.used_after == 0.0)
+    .map(report => report.vertex)
+  along_sides = soften(outline, tolerance, past_smooth_joints: true)
+  expect_reports_fit(outline, along_sides.reports, joints)
+  expect_sound(outline, along_sides.outline)
+}
+
+fn expect_sound(outline: Outline, made: Outline) {
   expect made.is_closed == outline.is_closed
   expect made.vertices.all(vertex => vertex.point().is_finite() and vertex.sweep.abs() < tau)
   if not outline.is_closed {
@@ -103,7 +119,8 @@ fn expect_exact_rules(outline: Outline, tolerance: Tolerance) {
   }
 }
 
-fn expect_reports_fit(outline: Outline, reports: [Report]) {
+// A cut may run past the vertices in `joints`.
+fn expect_reports_fit(outline: Outline, reports: [Report], joints: [Int]) {
   count = outline.vertices.size
   expect reports.size == if outline.is_closed { count } else { count - 2 }
 
@@ -116,5 +133,14 @@ fn expect_reports_fit(outline: Outline, reports: [Report]) {
     used[report.vertex] += report.used_after
   }
 
-  for index, edge in outline.edges() { expect used[index] <= edge.length() }
+  for start, edge in outline.edges() {
+    if joints.has(start) { continue }
+    var total = used[start], length = edge.length(), next = (start + 1) % count
+    while joints.has(next) {
+      (total, length) = (total + used[next], length + outline.edge(next).length())
+      next = (next + 1) % count
+    }
+
+    expect total <= length
+  }
 }

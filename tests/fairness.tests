@@ -3,7 +3,7 @@
 import corners { Outline, Problem, Report, Tolerance, Vertex, soften }
 import random
 import ./model { grown_fractions }
-import ./samples { Kind, finest, sample, scaled, some_tolerances }
+import ./samples { Kind, backward, finest, sample, scaled, some_tolerances }
 import ./textbook { is_smooth }
 
 // Runs a check on a few random outlines of each kind, at more than one tolerance.
@@ -187,17 +187,6 @@ test "a corner gets exactly what it would if no lower priority had asked for any
       }
     }
   })
-}
-
-// Returns the same shape, traveled the other way.
-fn backward(outline: Outline) -> Outline {
-  count = outline.vertices.size
-  vertices = List.filled_by(count, index => {
-    sweep = -outline.vertices[(2 * count - 2 - index) % count].sweep
-    Vertex { ..outline.vertices[count - 1 - index], sweep }
-  })
-
-  Outline { vertices, is_closed: outline.is_closed }
 }
 
 test "neither the direction of travel nor the scale favors any corner" (seed: u64) {

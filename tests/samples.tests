@@ -187,3 +187,14 @@ pub fn moved(outline: Outline, by: Point) -> Outline {
 
   Outline { vertices, is_closed: outline.is_closed }
 }
+
+// Returns the same shape, traveled the other way.
+pub fn backward(outline: Outline) -> Outline {
+  count = outline.vertices.size
+  vertices = List.filled_by(count, index => {
+    sweep = -outline.vertices[(2 * count - 2 - index) % count].sweep
+    Vertex { ..outline.vertices[count - 1 - index], sweep }
+  })
+
+  Outline { vertices, is_closed: outline.is_closed }
+}
