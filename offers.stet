@@ -89,8 +89,9 @@ fn Site.crowded_edge(self, size: F64) -> Int? {
 }
 
 fn Site.narrow_edge(self) -> Limit? {
-  (side, _) = try @request.narrowing()
-  room = if side is :before { @before } else { @after }
+  :round(rounding) = @request.shape else return none
+  if not (rounding.max_radius() < @request.asked) { return none }
+  room = if rounding.tightest().0 is :before { @before } else { @after }
   Limit { edge: room.edge, reason: :too_narrow }
 }
 
@@ -190,14 +191,12 @@ pub spec fn answers(
     and match request.shape {
       :untouched => limit is none
       :bevel => limit?.reason != :too_narrow
-      :round(wedge) => match limit {
-        none => received <= wedge.max_radius
-        some(Limit { reason: :too_short, .. }) => received < wedge.max_radius
-        some(Limit { reason: :too_narrow, edge }) => received == wedge.max_radius
-          and edge == if wedge.tighter_side() is :before { before } else { after }
+      :round(rounding) => match limit {
+        none => received <= rounding.max_radius()
+        some(Limit { reason: :too_short, .. }) => received < rounding.max_radius()
+        some(Limit { reason: :too_narrow, edge }) => received == rounding.max_radius()
+          and edge == if rounding.tightest().0 is :before { before } else { after }
       }
-      :grown(growth) => received <= growth.max_radius()
-        and if limit?.reason == :too_narrow { received == growth.max_radius() }
     }
 }
 

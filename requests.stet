@@ -3,14 +3,14 @@
 import ./edges { Distance }
 import ./growth { Flank, Growth }
 import ./outlines { Outline, is_valid, previous }
+import ./roundings { Rounding }
 import ./runs { Run }
 import ./stretches { stretches_of }
 import ./tolerances { Tolerance }
 import ./wedges { Side, Wedge }
 
-// A vertex is untouched if it asks for nothing, or if its edges already meet smoothly. A rounding
-// is grown if it may come to a joint, and otherwise one wedge describes all of it.
-pub type Shape = untouched | bevel | round(Wedge) | grown(Frozen<Growth>)
+// A vertex is untouched if it asks for nothing, or if its edges already meet smoothly.
+pub type Shape = untouched | bevel | round(Rounding)
 
 pub data Request { asked: Distance, priority: Int, shape: Shape }
 
@@ -38,7 +38,7 @@ fn shape_at(outline: Outline, index: Int, tolerance: Tolerance) -> Shape {
   if cut.size() == 0.0 { return :untouched }
   before = outline.edge(previous(index, outline.vertices.size))
   wedge = Wedge.between(before, outline.edge(index), tolerance) else return :untouched
-  if cut is :bevel(_) { :bevel } else { :round(wedge) }
+  if cut is :bevel(_) { :bevel } else { :round(:plain(wedge)) }
 }
 
 // Returns the request of the vertex where one run ends and the next starts.
@@ -60,47 +60,29 @@ pub fn Request.between(outline: Outline, before: Run, after: Run, tolerance: Tol
     request.asked,
   )
 
-  Request { ..request, shape: :grown(Frozen.of(growth)) }
+  Request { ..request, shape: :round(:grown(Frozen.of(growth))) }
 }
 
 // Returns the most that the corner could receive if its edges were long enough.
 pub fn Request.ceiling(self) -> F64 {
-  largest = match @shape {
-    :untouched | :bevel => return @asked
-    :round(wedge) => wedge.max_radius
-    :grown(growth) => growth.max_radius()
-  }
-
-  if largest < @asked { largest } else { @asked }
-}
-
-// Returns the side that keeps the ceiling below what was asked, if it is, and how many of that
-// side's edges are nearer the corner than the line or arc that's responsible.
-pub fn Request.narrowing(self) -> (Side, Size)? {
-  if not (@ceiling() < @asked) { return none }
-  match @shape {
-    :untouched | :bevel => none
-    :round(wedge) => (wedge.tighter_side(), 0)
-    :grown(growth) => growth.tightest()
+  if @shape is :round(rounding) and rounding.max_radius() < @asked {
+    rounding.max_radius()
+  } else {
+    @asked
   }
 }
 
 // Returns how much of an edge the corner uses at a size that's no more than its ceiling.
-pub fn Request.usage(self, side: Side, size: F64) -> F64 {
+pub inline fn Request.usage(self, side: Side, size: F64) -> F64 {
   if size == 0.0 { return 0.0 }
   match @shape {
     :untouched => 0.0
     :bevel => size
-    :round(wedge) => wedge.setback(side, size)
-    :grown(growth) => growth.setback(side, size)
+    :round(rounding) => rounding.setback(side, size)
   }
 }
 
 // Returns the angle swept by the edge that replaces the corner, given its size and what it cut off.
 pub fn Request.sweep(self, size: F64, used_before: F64, used_after: F64) -> F64 {
-  match @shape {
-    :untouched | :bevel => 0.0
-    :round(wedge) => wedge.sweep(used_before, used_after)
-    :grown(growth) => growth.sweep(size)
-  }
+  if @shape is :round(rounding) { rounding.sweep(size, used_before, used_after) } else { 0.0 }
 }

@@ -211,8 +211,8 @@ spec fn are_in_proportion(
 // A bevel at a smooth joint is untouched.
 spec fn are_equal_bevels(first: Request, second: Request) -> Bool {
   first.priority == second.priority
-    and first.shape is :bevel | :untouched
-    and second.shape is :bevel | :untouched
+    and first.shape is not :round(_)
+    and second.shape is not :round(_)
 }
 
 // If this edge cut a corner short, the corner has at least the part of it that's in proportion to

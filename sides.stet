@@ -51,8 +51,8 @@ fn renumbered(
   require outline.edge_count() > 0
 
   Limit { edge, reason } = report.limit else return Report { ..report, vertex: after.start }
-  (side, least_passed) = match (reason, request.narrowing()) {
-    (:too_narrow, some(narrowing)) => narrowing
+  (side, least_passed) = match request.shape {
+    :round(rounding) if reason is :too_narrow => rounding.tightest()
     else => (if edge == report.vertex { Side.after } else { Side.before }, 0)
   }
 

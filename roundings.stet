@@ -1,0 +1,46 @@
+// The circles that a corner can be rounded with.
+
+import hint
+import ./edges { Distance }
+import ./growth { Growth }
+import ./wedges { Side, Wedge }
+
+// A rounding is grown if it may come to a joint, and otherwise one wedge describes all of it.
+pub type Rounding = plain(Wedge) | grown(Frozen<Growth>)
+
+// Returns a radius that no circle can exceed, however long the sides are.
+pub fn Rounding.max_radius(self) -> Distance {
+  match self {
+    :plain(wedge) => wedge.max_radius
+    :grown(growth) => growth.max_radius()
+  }
+}
+
+// Returns the side that does the most to limit the radius, and how many of that side's edges are
+// nearer the corner than the line or arc that's responsible.
+pub fn Rounding.tightest(self) -> (Side, Size) {
+  match self {
+    :plain(wedge) => (wedge.tighter_side(), 0)
+    :grown(growth) => growth.tightest()
+  }
+}
+
+// Returns how far along a side the circle touches it.
+pub inline fn Rounding.setback(self, side: Side, radius: F64) -> F64 {
+  match self {
+    :plain(wedge) => wedge.setback(side, radius)
+    :grown(growth) => {
+      // The sharing's inner loop is here. This and `inline` keep it as fast without the option.
+      hint.cold_path()
+      growth.setback(side, radius)
+    }
+  }
+}
+
+// Returns the angle that a circle sweeps, given its radius and its two setbacks.
+pub fn Rounding.sweep(self, radius: F64, before: F64, after: F64) -> F64 {
+  match self {
+    :plain(wedge) => wedge.sweep(before, after)
+    :grown(growth) => growth.sweep(radius)
+  }
+}
