@@ -12,6 +12,7 @@ import ./edges
 import ./offers { next_up }
 import ./outlines { next, previous }
 import ./requests { Request }
+import ./runs { Run, runs_of }
 import ./sharing { End, has_its_part }
 import ./sides
 import ./tolerances { default_tolerance }
@@ -94,6 +95,11 @@ pub fn soften(
       (start, end) = reports_beside(outline, result.reports, edge)
       (start?.used_after else 0.0) + (end?.used_before else 0.0) <= outline.edge(edge).length()
     }
+  }
+
+  // With the option, they never use more than the side between them.
+  claim if succeeds and past_smooth_joints and outline.edge_count() > 0 {
+    sides.are_within(runs_of(outline, tolerance), result.reports, first_corner(outline))
   }
 
   // If an edge is too short for a corner, then a neighbor with a lower priority has none of it.
@@ -192,7 +198,9 @@ pub fn soften(
   outlines.check(outline)
   if past_smooth_joints and outline.edge_count() > 0 {
     (trimmed, reports) = sides.soften(outline, tolerance)
-    return Softened { outline: trimmed, reports: of_corners(outline, reports) }
+    corners = of_corners(outline, reports)
+    proof sides_are_settled(outline, runs_of(outline, tolerance), reports, corners)
+    return Softened { outline: trimmed, reports: corners }
   }
 
   // An open outline is shared out as a ring too, since its two ends ask nothing of the gap.

@@ -159,9 +159,16 @@ pub fn fit_together(first: F64, second: F64, length: F64) -> Bool {
 // size up.
 pub spec fn is_best_offer(report: Report, site: Site) -> Bool {
   answers(report, site.request, site.vertex, site.before.edge, site.after.edge)
+    and has_room(report, site.request, :after, site.after)
     and (site.before.edge == site.after.edge
       or suits(report, site.request, :before, site.before)
         and suits(report, site.request, :after, site.after))
+}
+
+pub spec fn has_room(report: Report, request: Request, side: Side, room: Room) -> Bool {
+  report.received == 0.0
+    or request.shape is :untouched
+    or room.holds(request, side, report.received)
 }
 
 pub spec fn suits(report: Report, request: Request, side: Side, room: Room) -> Bool {

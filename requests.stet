@@ -46,6 +46,9 @@ pub fn Request.between(outline: Outline, before: Run, after: Run, tolerance: Tol
   require after.start < outline.vertices.size
   proved require is_valid(outline), outline.edge_count() > 0
 
+  claim result.asked == outline.vertices[after.start].cut.size()
+  claim result.priority == outline.vertices[after.start].priority
+
   request = Request.at(outline, after.start, tolerance)
   if request.shape is not :round(_) or before.count == 1 and after.count == 1 { return request }
   (first, second) = (stretches_of(outline, before, :before), stretches_of(outline, after, :after))

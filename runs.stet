@@ -17,18 +17,43 @@ pub data Run { start: Size, count: Size, length: Distance }
 pub fn runs_of(outline: Outline, tolerance: Tolerance) -> List<Run> {
   proved require is_valid(outline), outline.edge_count() > 0
 
-  var starts = List<Size>()
-  for vertex in 0..outline.vertices.size {
-    if not is_smooth(outline, vertex, tolerance) { starts.push(vertex) }
+  claim is_ring(outline, result)
+
+  // Each run has all the edges up to the next one's start, and is as long as they are together.
+  claim every index, run in result {
+    end = if index + 1 < result.size {
+      result[index + 1].start
+    } else {
+      result[0].start + outline.edge_count()
+    }
+
+    run.start + run.count == end and identical(run.length, length_of(outline, run.start, run.count))
   }
 
-  if starts.is_empty() { starts.push(0) }
+  starts = starts_of(outline, tolerance)
   last_end = starts[0] + outline.edge_count()
   List.filled_by(starts.size, index => {
     start = starts[index]
     count = (starts.get(index + 1) else last_end) - start
     Run { start, count, length: length_of(outline, start, count) }
   })
+}
+
+fn starts_of(outline: Outline, tolerance: Tolerance) -> List<Size> {
+  proved require is_valid(outline), outline.edge_count() > 0
+
+  claim result.size > 0 and (outline.is_closed or result[0] == 0)
+  claim are_in_order(result, outline.vertices.size)
+
+  var starts = List<Size>()
+  for vertex in 0..outline.vertices.size {
+    invariant are_in_order(starts, vertex)
+    invariant if vertex > 0 and not outline.is_closed { starts.first() == 0 }
+
+    if not is_smooth(outline, vertex, tolerance) { starts.push(vertex) }
+  }
+
+  if starts.is_empty() { [0] } else { starts }
 }
 
 pub fn is_smooth(outline: Outline, vertex: Int, tolerance: Tolerance) -> Bool {
@@ -52,7 +77,7 @@ fn length_of(outline: Outline, start: Size, count: Size) -> Distance {
 
 // Returns the number of the edge that's `passed` edges from a corner. The run is on that corner's
 // `side`, so the edges of one that's before it are counted backward.
-pub fn Run.edge(self, outline: Outline, side: Side, passed: Int) -> Size {
+pub fn Run.edge(self, outline: Outline, side: Side, passed: Size) -> Size {
   require outline.edge_count() > 0
 
   claim result < outline.edge_count()
@@ -68,6 +93,9 @@ pub data Stop { passed: Size, distance: F64, is_at_a_joint: Bool = false }
 // Finds where a cut stops, if it uses this much of the run that's on its corner's `side`.
 pub fn Run.stop(self, outline: Outline, side: Side, used: F64) -> Stop {
   require outline.edge_count() > 0
+
+  // A joint always has an edge beyond it.
+  claim result.passed + (if result.is_at_a_joint { 1 } else { 0 }) < max(@count, 1)
 
   var passed: Size = 0, distance = used
   while passed + 1 < @count {
@@ -85,4 +113,22 @@ pub fn Run.stop(self, outline: Outline, side: Side, used: F64) -> Stop {
   }
 
   Stop { passed, distance }
+}
+
+// The claims are written in terms of these definitions.
+
+spec fn are_in_order(starts: [Size], limit: Int) -> Bool {
+  every later, start in starts {
+    start < limit and every earlier in 0..later { starts[earlier] < start }
+  }
+}
+
+// The runs start at different vertices, in order, and the first has at least one edge.
+pub spec fn is_ring(outline: Outline, runs: [Run]) -> Bool {
+  runs.size > 0
+    and runs[0].count > 0
+    and (every run in runs { run.start < outline.vertices.size })
+    and every later in 0..runs.size {
+      every earlier in 0..later { runs[earlier].start < runs[later].start }
+    }
 }

@@ -49,6 +49,8 @@ pub fn share(requests: [Request], lengths: [Distance]) -> List<Report> {
       or are_in_proportion(edge, length, requests[edge], result[edge], requests[end], result[end])
   }
 
+  // A lone corner shares its one edge with itself.
+  claim if requests.size == 1 { fits_alone(requests[0], lengths[0], result[0]) }
   claim terminates
 
   var served = List<Report?>.filled(requests.size, none), queue = Heap<Turn>()
@@ -75,6 +77,10 @@ pub fn share(requests: [Request], lengths: [Distance]) -> List<Report> {
 
     // Every edge keeps its rules for the corners that have been served so far.
     invariant is_sound(requests, lengths, served)
+    invariant if served.size == 1 and served[0] is some(only) {
+      fits_alone(requests[0], lengths[0], only)
+    }
+
     decreases queue.items().sum(queued => (1 << 64) - queued.fraction)
 
     corner = site(requests, lengths, served, turn.vertex)
@@ -87,6 +93,7 @@ pub fn share(requests: [Request], lengths: [Distance]) -> List<Report> {
       queue.push(Turn { ..turn, fraction }, goes_first)
     } else {
       proof serving_keeps_the_rules(requests, lengths, served, turn.vertex, offer)
+      proof lone_corner_fits(requests, lengths, served, turn.vertex, offer)
       served[turn.vertex] = offer
     }
   }
@@ -160,6 +167,10 @@ pub spec fn is_shared(edge: Int, length: F64, start: End, end: End) -> Bool {
   used(start, :after) + used(end, :before) <= length
     and is_justified(edge, length, :after, start, end)
     and is_justified(edge, length, :before, end, start)
+}
+
+pub spec fn fits_alone(request: Request, length: F64, report: Report) -> Bool {
+  if request.asked.is_finite() { report.used_after + report.used_before <= length }
 }
 
 // If a corner says that this edge was too short, then the next size up really wouldn't fit beside

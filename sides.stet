@@ -8,12 +8,20 @@ import ./requests { Request }
 import ./runs { Run, runs_of }
 import ./sharing
 import ./tolerances { Tolerance }
+import ./trigonometry
 import ./trimming
 import ./wedges { Side }
 
 // Returns the new outline, and a report for every vertex, including the ends of an open outline.
 pub fn soften(outline: Outline, tolerance: Tolerance) -> (Outline, List<Report>) {
   proved require is_valid(outline), outline.edge_count() > 0
+
+  claim terminates
+  claim never panics except [trigonometry.std_is_wrong]
+  claim trimming.keeps_its_ends(outline, result.0) and trimming.is_tidy(result.0)
+  claim result.1.size == outline.vertices.size
+  claim every vertex, report in result.1 { is_honest(outline, vertex, report) }
+  claim are_within(runs_of(outline, tolerance), result.1, 0)
 
   runs = runs_of(outline, tolerance)
   requests = List.filled_by(runs.size, index => {
@@ -25,6 +33,10 @@ pub fn soften(outline: Outline, tolerance: Tolerance) -> (Outline, List<Report>)
 
   var reports = List.filled_by(outline.vertices.size, vertex => left_alone(outline, vertex))
   for index, run in runs {
+    invariant reports.size == outline.vertices.size
+    invariant every vertex, report in reports { is_honest(outline, vertex, report) }
+    invariant every done in 0..index { use_the_same(reports[runs[done].start], ring[done]) }
+
     before = runs[previous(index, runs.size)]
     reports[run.start] = renumbered(outline, before, run, requests[index], ring[index])
   }
@@ -68,4 +80,29 @@ fn renumbered(
     vertex: after.start,
     limit: Limit { edge: run.edge(outline, side, passed), reason },
   }
+}
+
+// The claims are written in terms of these definitions.
+
+// The corner gets no more than it asked for, and names an edge exactly if it got less.
+pub spec fn is_honest(outline: Outline, vertex: Int, report: Report) -> Bool {
+  report.vertex == vertex
+    and report.asked == outline.vertices.get(vertex)?.cut.size()
+    and 0.0 <= report.received <= report.asked
+    and (report.limit is none) == (report.received == report.asked)
+}
+
+// The corners at the two ends of a run never use more than its length, even if they're one corner.
+// The reports start at vertex `first`, and an end of an open outline may have none.
+pub spec fn are_within(runs: [Run], reports: [Report], first: Int) -> Bool {
+  every index, run in runs {
+    following = runs[if index + 1 == runs.size { 0 } else { index + 1 }]
+    (start, end) = (reports.get(run.start - first), reports.get(following.start - first))
+    (start?.used_after else 0.0) + (end?.used_before else 0.0) <= run.length
+  }
+}
+
+spec fn use_the_same(first: Report, second: Report) -> Bool {
+  identical(first.used_before, second.used_before)
+    and identical(first.used_after, second.used_after)
 }

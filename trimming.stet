@@ -69,11 +69,17 @@ pub fn trimmed_runs(
   requests: [Request],
   reports: [Report],
 ) -> Outline {
-  require runs.size > 0, requests.size == runs.size, reports.size == runs.size
+  require runs.size > 0, runs[0].count > 0, requests.size == runs.size, reports.size == runs.size
   proved require is_valid(outline), outline.edge_count() > 0
+
+  claim keeps_its_ends(outline, result)
+  claim is_tidy(result)
 
   var trims = List<Trim>()
   for index, run in runs {
+    invariant index == 0 or trims.size > 0
+    invariant every trim in trims { trim.edge < outline.edge_count() }
+
     if run.count == 0 { continue }
     end = next(index, runs.size)
     add_trims(edit trims, outline, run, reports[index].used_after, reports[end].used_before)
@@ -83,7 +89,13 @@ pub fn trimmed_runs(
   // The last run may carry on past vertex 0, which is where the result has to start.
   trims.sort_by_int(trim => trim.edge)
   var vertices = List<Vertex>()
-  for trim in trims {
+  if not outline.is_closed { vertices.push(vertex(outline.vertices[0].point(), 0.0)) }
+  for index, trim in trims {
+    invariant (index == 0 or vertices.size > 0) and are_tidy(vertices)
+    invariant if not outline.is_closed {
+      vertices.size > 0 and vertices[0].point() == outline.vertices[0].point()
+    }
+
     rest = remainder(outline.edge(trim.edge), trim.from_start, trim.from_end)
     add(edit vertices, vertex(rest.start, rest.sweep))
     add(edit vertices, vertex(rest.end, trim.sweep))
@@ -94,7 +106,12 @@ pub fn trimmed_runs(
 
 // Adds a trim for each edge of a run, from where one cut stops to where the other does.
 fn add_trims(edit trims: List<Trim>, outline: Outline, run: Run, from_start: F64, from_end: F64) {
-  require outline.edge_count() > 0
+  require outline.edge_count() > 0, run.count > 0
+
+  claim trims.size > (old trims).size
+  claim every trim in trims {
+    trim.edge < outline.edge_count() or any earlier in old trims { earlier.edge == trim.edge }
+  }
 
   (first, start) = stopping_point(outline, run, :after, from_start)
   (last, end) = stopping_point(outline, run, :before, from_end)
@@ -116,8 +133,10 @@ fn add_trims(edit trims: List<Trim>, outline: Outline, run: Run, from_start: F64
 
 // Returns the trim that leaves only the point where a cut stops, and its edge's place in the run. A
 // joint counts as the end of the edge that arrives there.
-fn stopping_point(outline: Outline, run: Run, side: Side, used: F64) -> (Int, Trim) {
-  require outline.edge_count() > 0
+fn stopping_point(outline: Outline, run: Run, side: Side, used: F64) -> (Size, Trim) {
+  require outline.edge_count() > 0, run.count > 0
+
+  claim result.1.edge < outline.edge_count()
 
   stop = run.stop(outline, side, used)
   step = match side {

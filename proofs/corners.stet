@@ -77,3 +77,13 @@ proof fn edge_is_settled(
   prove is_justified_alone(edge, lengths[edge], :after, start, requests[far])
   prove is_justified_alone(edge, lengths[edge], :before, end, requests[edge])
 }
+
+// Leaving out the ends of an open outline can only make a side's total smaller.
+proof fn sides_are_settled(outline: Outline, ring: [Run], all: [Report], corners: [Report]) {
+  spec first = first_corner(outline)
+
+  require sides.are_within(ring, all, 0), corners.size + first <= all.size
+  require every index, report in corners { identical(report, all[index + first]) }
+
+  claim sides.are_within(ring, corners, first)
+}

@@ -76,6 +76,35 @@ proof fn serving_keeps_the_rules(
   }
 }
 
+// A lone corner is its own rival, so it's owed just what it gets.
+proof fn lone_corner_fits(
+  requests: [Request],
+  lengths: [Distance],
+  served: [Report?],
+  vertex: Int,
+  offer: Report,
+) {
+  require 0 <= vertex < requests.size, lengths.size == requests.size, served.size == requests.size
+  require requests.size <= 1 << 48, served[vertex] is none
+  require is_best_offer(offer, site(requests, lengths, served, vertex))
+
+  claim if requests.size == 1 { fits_alone(requests[0], lengths[0], offer) }
+
+  request = requests[vertex]
+  if requests.size == 1 and request.asked.is_finite() and offer.received > 0.0 {
+    matches_itself(request, offer.received)
+  }
+}
+
+proof fn matches_itself(request: Request, size: F64) {
+  require request.asked.is_finite(), 0.0 < size <= request.ceiling()
+
+  claim identical(matching_size(request, request, size), size)
+
+  prove request.asked / request.asked == 1.0
+  prove size * (request.asked / request.asked) == size
+}
+
 proof fn serving_keeps_an_edge(
   edge: Int,
   length: Distance,
