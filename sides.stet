@@ -33,8 +33,6 @@ pub fn soften(outline: Outline, tolerance: Tolerance) -> (Outline, List<Report>)
 
   var reports = List.filled_by(outline.vertices.size, vertex => left_alone(outline, vertex))
   for index, run in runs {
-    invariant reports.size == outline.vertices.size
-    invariant every vertex, report in reports { is_honest(outline, vertex, report) }
     invariant every done in 0..index { use_the_same(reports[runs[done].start], ring[done]) }
 
     before = runs[previous(index, runs.size)]

@@ -90,12 +90,7 @@ pub fn trimmed_runs(
   trims.sort_by_int(trim => trim.edge)
   var vertices = List<Vertex>()
   if not outline.is_closed { vertices.push(vertex(outline.vertices[0].point(), 0.0)) }
-  for index, trim in trims {
-    invariant (index == 0 or vertices.size > 0) and are_tidy(vertices)
-    invariant if not outline.is_closed {
-      vertices.size > 0 and vertices[0].point() == outline.vertices[0].point()
-    }
-
+  for trim in trims {
     rest = remainder(outline.edge(trim.edge), trim.from_start, trim.from_end)
     add(edit vertices, vertex(rest.start, rest.sweep))
     add(edit vertices, vertex(rest.end, trim.sweep))

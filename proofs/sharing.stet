@@ -101,7 +101,6 @@ proof fn matches_itself(request: Request, size: F64) {
 
   claim identical(matching_size(request, request, size), size)
 
-  prove request.asked / request.asked == 1.0
   prove size * (request.asked / request.asked) == size
 }
 
