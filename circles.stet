@@ -26,6 +26,9 @@ pub data Touch {
   // How far it is from the corner, and from the next joint, which is infinite if there's none.
   distance: F64,
   left: F64,
+  // How far that joint is from the corner. Rounding mustn't take the touch any further, since the
+  // cut from the side's other end may have come to the same joint.
+  end: F64,
   // How far the circle still has to pivot, at the joint where the stretch starts.
   turn: F64 = 0.0,
 }
@@ -64,8 +67,9 @@ fn entering(stretches: [Stretch], stretch: Size, direction: F64) -> Touch {
   Stretch { whole, passed, distance } = stretches[stretch]
 
   // The last stretch runs on forever, since it's the sharing that says when a side is too short.
-  left = if stretch + 1 < stretches.size { whole.length() } else { F64.infinity() }
-  Touch { stretch, passed, bend: direction * whole.curvature(), distance, left }
+  end = stretches.get(stretch + 1)?.distance else F64.infinity()
+  left = if end.is_finite() { whole.length() } else { end }
+  Touch { stretch, passed, bend: direction * whole.curvature(), distance, left, end }
 }
 
 pub fn Circle.touch(self, side: Side) -> Touch {
@@ -140,7 +144,7 @@ fn Touch.moved(self, course: Course, amount: F64) -> Touch {
 }
 
 fn Touch.advanced(self, distance: F64) -> Touch {
-  Touch { ..self, distance: @distance + distance, left: @left - distance }
+  Touch { ..self, distance: min(@distance + distance, @end), left: @left - distance }
 }
 
 // Returns the same circle, with its touch on this side handed on to the next stretch.

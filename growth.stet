@@ -9,6 +9,11 @@ import ./edges { Distance }
 import ./stretches { Stretch }
 import ./wedges { Side, Wedge, tip }
 
+// Two roundings that are mirror images come to their joints at the same radius, and there may only
+// be room for one to jump. Rounding error mustn't decide which, so neighbors have different lags,
+// and each unit of lag makes a rounding pass every joint at a radius that's this fraction larger.
+const lag_step = 1e-11
+
 // One side of a corner.
 pub data Flank { stretches: [Stretch], length: F64 }
 
@@ -19,22 +24,23 @@ pub type Growth {
   largest: Circle,
   // Where it turned out that there's no larger one. That's further on, if it had to shrink.
   last: Circle,
+  lag: Size = 0,
 }
 
 // The circles that grow from one of radius `from` without passing a joint.
 data Stage { from: F64, up_to: F64, wedge: Wedge, before: Track, after: Track }
 
 // A touch is `start` from the corner, plus `rate` for each unit of its setback in the stage's
-// wedge.
-data Track { start: F64, rate: F64 }
+// wedge, but no further than `end`.
+data Track { start: F64, rate: F64, end: F64 }
 
 // `wedge` is the one between the first stretches of the two sides.
-pub fn Growth.new(wedge: Wedge, before: Flank, after: Flank, asked: F64) -> Growth {
+pub fn Growth.new(wedge: Wedge, before: Flank, after: Flank, asked: F64, lag: Size) -> Growth {
   require before.stretches.size > 0, after.stretches.size > 0
 
   nearest = grow(Circle.at_tip(wedge, before.stretches, after.stretches), before, after, asked)
   if not nearest.largest.radius.is_finite() or not is_near_tip(nearest.last, before, after) {
-    return nearest
+    return Growth { ..nearest, lag }
   }
 
   // As with two edges, if the sides cross just past the corner, the rounding goes beyond that.
@@ -42,7 +48,7 @@ pub fn Growth.new(wedge: Wedge, before: Flank, after: Flank, asked: F64) -> Grow
   is_crossed = beyond.max_radius() > 0.0
     and before.is_near_tip(beyond.setback(:before, 0.0))
     and after.is_near_tip(beyond.setback(:after, 0.0))
-  if is_crossed { beyond } else { nearest }
+  if is_crossed { Growth { ..beyond, lag } } else { Growth { ..nearest, lag } }
 }
 
 fn is_near_tip(circle: Circle, before: Flank, after: Flank) -> Bool {
@@ -90,13 +96,13 @@ fn grow(start: Circle, before: Flank, after: Flank, asked: F64) -> Growth {
 }
 
 fn stage(circle: Circle, wedge: Wedge, up_to: F64) -> Stage {
-  Stage {
-    from: circle.radius,
-    up_to,
-    wedge,
-    before: Track { start: circle.before.distance, rate: circle.course(:before).rate },
-    after: Track { start: circle.after.distance, rate: circle.course(:after).rate },
-  }
+  (before, after) = (track(circle, :before), track(circle, :after))
+  Stage { from: circle.radius, up_to, wedge, before, after }
+}
+
+fn track(circle: Circle, side: Side) -> Track {
+  touch = circle.touch(side)
+  Track { start: touch.distance, rate: circle.course(side).rate, end: touch.end }
 }
 
 // Returns the radius at which the circle can grow no further, however long the last edges are. It
@@ -109,8 +115,8 @@ pub fn Growth.max_radius(self) -> Distance {
 // `max_radius`, or than was asked for.
 pub fn Growth.setback(self, side: Side, radius: F64) -> F64 {
   found = @stage_of(radius) else return @largest.touch(side).distance
-  Track { start, rate } = if side is :before { found.before } else { found.after }
-  start + rate * found.setback(side, radius)
+  Track { start, rate, end } = if side is :before { found.before } else { found.after }
+  min(start + rate * found.setback(side, radius), end)
 }
 
 // Returns the angle that the rounding of this radius sweeps.
@@ -122,7 +128,8 @@ pub fn Growth.sweep(self, radius: F64) -> F64 {
 // Returns none for the largest circle, whose radius may say little about where it is.
 fn Growth.stage_of(self, radius: F64) -> read Stage? {
   if radius >= @largest.radius { return none }
-  @stages.get(@stages.partition_point(it => it.up_to < radius))
+  delay = 1.0 + F64(@lag) * lag_step
+  @stages.get(@stages.partition_point(it => it.up_to * delay < radius))
 }
 
 fn Stage.setback(self, side: Side, radius: F64) -> F64 {

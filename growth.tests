@@ -16,6 +16,7 @@ fn growth_in(vertices: [(F64, F64, F64)], asked: F64 = 1e9) -> Growth {
     Flank { stretches: before, length: first.length },
     Flank { stretches: after, length: second.length },
     asked,
+    lag: 0,
   )
 }
 
@@ -106,4 +107,10 @@ test "sides may cross right at a joint" {
   growth = growth_in([(100.0, 0.0, 0.0), (0.0, 0.0, 0.0)] + rest)
   setback = 1.0 / ((rest[2].1 / 100.0).atan() / 2.0).tan()
   expect growth.setback(:before, 1.0).is_near(0.5 + setback, 1e-9)
+}
+
+test "a rounding that lags waits at a joint, and uses no more than the distance to it" {
+  sloped = Growth { ..square_then([(3.0, 0.0, 0.0), (103.0, 1.0, 0.0)]), lag: 1 }
+  expect 2.999999 < sloped.setback(:after, 3.0 + 2e-11) < 3.0
+  expect sloped.setback(:after, 3.0 + 4e-11) > 3.02
 }

@@ -41,14 +41,20 @@ fn shape_at(outline: Outline, index: Int, tolerance: Tolerance) -> Shape {
   if cut is :bevel(_) { :bevel } else { :round(:plain(wedge)) }
 }
 
-// Returns the request of the vertex where one run ends and the next starts.
-pub fn Request.between(outline: Outline, before: Run, after: Run, tolerance: Tolerance) -> Request {
-  require after.start < outline.vertices.size
+// Returns the request of the vertex where one of a ring of runs starts.
+pub fn Request.starting(
+  outline: Outline,
+  runs: [Run],
+  index: Int,
+  tolerance: Tolerance,
+) -> Request {
+  require 0 <= index < runs.size, runs[index].start < outline.vertices.size
   proved require is_valid(outline), outline.edge_count() > 0
 
-  claim result.asked == outline.vertices[after.start].cut.size()
-  claim result.priority == outline.vertices[after.start].priority
+  claim result.asked == outline.vertices[runs[index].start].cut.size()
+  claim result.priority == outline.vertices[runs[index].start].priority
 
+  (before, after) = (runs[previous(index, runs.size)], runs[index])
   request = Request.at(outline, after.start, tolerance)
   if request.shape is not :round(_) or before.count == 1 and after.count == 1 { return request }
   (first, second) = (stretches_of(outline, before, :before), stretches_of(outline, after, :after))
@@ -61,6 +67,7 @@ pub fn Request.between(outline: Outline, before: Run, after: Run, tolerance: Tol
     Flank { stretches: first, length: before.length },
     Flank { stretches: second, length: after.length },
     request.asked,
+    lag: if index + 1 == runs.size { 2 } else { index % 2 },
   )
 
   Request { ..request, shape: :round(:grown(Frozen.of(growth))) }

@@ -36,7 +36,7 @@ test "between two runs, a rounding is limited by an arc that's past a joint" {
   ])
 
   runs = runs_of(hook, default_tolerance)
-  request = Request.between(hook, runs[0], runs[1], default_tolerance)
+  request = Request.starting(hook, runs, 1, default_tolerance)
   expect request.ceiling().is_near(11.0, 1e-12)
   expect request.shape is :round(rounding) and rounding.tightest() == (Side.after, 1)
   expect request.usage(:after, 5.0).round_to(6) == 6.027158

@@ -24,10 +24,7 @@ pub fn soften(outline: Outline, tolerance: Tolerance) -> (Outline, List<Report>)
   claim are_within(runs_of(outline, tolerance), result.1, 0)
 
   runs = runs_of(outline, tolerance)
-  requests = List.filled_by(runs.size, index => {
-    Request.between(outline, runs[previous(index, runs.size)], runs[index], tolerance)
-  })
-
+  requests = List.filled_by(runs.size, index => Request.starting(outline, runs, index, tolerance))
   ring = sharing.share(requests, List<Distance>.filled_by(runs.size, index => runs[index].length))
   trimmed = trimming.trimmed_runs(outline, runs, requests, ring)
 

@@ -139,3 +139,19 @@ test "they do so even if their distances to the joint add up to more than the si
     0.5,
   )
 }
+
+// The two corners are mirror images, so they come to the first joints of the floor together. At
+// some widths there's only room for one of them to jump its joint.
+test "a spare point doesn't decide which of two tied roundings gets to jump a joint" {
+  (half_width, sweep) = (each(0.1, 0.3), 0.07 * F64(each(1..8)))
+  bowl = Outline.open([
+    Vertex { x: -6.0, y: 30.0, sweep },
+    Vertex { x: -5.0, y: 0.4, cut: :round(9.0) },
+    Vertex { x: -half_width, y: 0.0 },
+    Vertex { x: half_width, y: 0.0 },
+    Vertex { x: 5.0, y: 0.4, sweep, cut: :round(9.0) },
+    Vertex { x: 6.0, y: 30.0 },
+  ])
+
+  expect_no_difference(bowl, Tolerance(0.1), each(0, 4), F64(each(1..20)) / 20.0)
+}
