@@ -1,7 +1,12 @@
 # Notes
 
 ## Open questions about the spec
-None.
+- **Do sides from a file stop opening where they're parallel to within the tolerance?** Here they only
+  stop within 1e-9 radians, since the tolerance has no bearing on what's a cusp either. So with the
+  option, if six decimals leave a slot's walls opening by 1e-7, a radius that's too large runs along
+  the whole slot, and cuts it away. If they're parallel or closing, it stops where the slot starts.
+  The alternative is to stop at any joint beyond which the sides open by less than the tolerance, which
+  would also stop a rounding in a real needle that's drawn with several edges.
 
 ## What must always hold
 "The option" is `past_smooth_joints`. With it, read "side" for "edge" in every rule here about an
@@ -65,8 +70,17 @@ With the option:
   opening, or at an arc that bends inward at least as tightly as it does, whatever lies beyond.
 - If a joint leaves no tangent circle of some radius, the rounding keeps that radius and ends at the
   joint. If it leaves more than one, the rounding is the one nearest the corner.
+- Past a joint that turns toward it, a rounding jumps. If there's no room for that, it's treated like
+  one with no exact radius, above. If two equals tie for the only jump, their order decides.
+- The sides count as having stopped opening if a joint leaves them closing, however briefly.
+- An arc is as tight as a rounding if their radii are within a billionth. Short lines are never a tight
+  arc, so a rounding can jump a flattened one if the sides still open beyond it.
+- Sides that cross within a hundredth of each are only rounded beyond that if they close in steadily
+  from where they first stop opening.
+- A cut that stops within a billionth of its length from a joint stops at that joint.
 - A side that's too short is named by the edge on which the cut stops, or at a joint by the one nearer
   the corner. A corner that used none of it names its own edge.
 - A corner that's too narrow names the tight arc that it reached, or else chooses as above between the
-  two edges that its circle touches.
+  two edges that its circle touches. At a joint, either edge there may count as touched. An arc
+  that it would have had to jump onto counts too, if that curves inward more than those.
 - Joints inside a cut are gone, and all others stay.

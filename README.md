@@ -55,7 +55,7 @@ edges, each with a `start`, an `end`, a `sweep`, `length()`, `center()`, `radius
 arithmetic inside an F64.
 
 ## Smooth joints
-A joint is smooth if its direction changes by no more than a tolerance, either way. It's never cut,
+A joint is smooth if its direction changes by no more than a tolerance, either way. It gets no cut,
 whatever it asks for, so it takes no room from a real corner. Its report says that it received all
 that it asked for, and used no edge.
 
@@ -75,6 +75,41 @@ A joint that only just misses the tolerance is a corner like any other. A large 
 a whole arc from a real corner, or call an arc `:too_short` while much of it is free, because the next
 float up would need more than there is.
 
+## Cutting past smooth joints
+By default a cut stays on its own two edges, so a spare point 1 from a right angle holds its radius
+to 1. To let cuts run past smooth joints, for the whole outline and with any tolerance, write:
+
+```stet
+softened = soften(outline, past_smooth_joints: true)
+flattened = soften(outline, Tolerance(0.02), past_smooth_joints: true)
+```
+
+A cut then stays on its own two *sides*. A side is a run of lines and arcs with only smooth joints
+between them, and any other vertex ends one, even if it asks for nothing. Every rule about an edge's
+length or room, including priority and proportion, then applies to the side. A closed outline with
+one real corner has one side, which both ends of that cut share.
+
+- **A bevel** starts its size from the corner, measured along each side.
+- **A rounding** is the circle that you get by growing one out of the corner, touching both sides.
+  It's `:too_narrow` where they stop opening, or at an arc that bends inward at least as tightly as
+  it does. It stops there even if there's more room beyond.
+- **A joint that turns a little, away from the circle,** leaves no tangent circle for some radii. The
+  rounding keeps its radius and ends at that joint, off tangent by no more than the tolerance.
+- **One that turns toward the circle** leaves two for some radii. The rounding is always the one
+  that's nearest the corner, so it stays on an edge until it touches that edge's far end. The next
+  radius up then jumps some way past the joint. If there's no room for that, the side is `:too_short`
+  though a little of it is free, and a neighbor of equal priority may have that.
+- **The reports** are for the same vertices, with the same numbers. What a corner used is measured
+  along its sides. A smooth joint's report is unchanged, even if a cut removes that joint.
+- **The edge named** for a side that's too short is the one on which the cut stops, or at a joint
+  the one nearer the corner. For `:too_narrow` it's the tight arc that was reached, or else whichever
+  of the edges that the circle touches curves inward more.
+- **The new outline** loses the joints that are inside a cut, and keeps the rest. If a cut removes
+  vertex 0 of a closed outline, the result starts where that cut starts.
+
+A spare point on a line or an arc then makes no difference, apart from rounding error, provided that
+it's smooth. One that's very near another vertex may not be, since rounding it turns the short edge.
+
 ## Reading a report
 There's one for each corner, in order. The ends of an open outline aren't corners. Vertex and edge
 numbers are those of the outline that you passed in.
@@ -89,12 +124,14 @@ numbers are those of the outline that you passed in.
 The reason is `:too_short` if the edge has no more room. It's `:too_narrow` if no larger circle fits
 between the two sides, because the edge curves back to meet the other one or lies on top of it.
 
-A cut never reaches past its own two edges, and nothing checks whether it crosses a distant part of
-the outline. A million corners that all compete take about 12 seconds and 250 MB.
+Nothing checks whether a cut crosses a distant part of the outline. A million corners that all compete
+take about 12 seconds and 250 MB, or 330 MB with `past_smooth_joints`. Cuts that pass a million joints
+take about a second, and up to 650 MB if every one of those turns.
 
 ## What's proved
 These hold for any outline and any tolerance, in the floats that you get, with no allowance for
-rounding unless one is given. "The next size up" is the next float.
+rounding unless one is given. "The next size up" is the next float. The first four lists are for calls
+without `past_smooth_joints`.
 
 The call:
 - An outline is refused exactly when it has one of the problems above. No call runs forever.
@@ -129,6 +166,16 @@ The new outline:
   from one end that the reports give.
 - No edge is under 1e-60 from end to end, unless an open outline has only its two ends left.
 
+With `past_smooth_joints`:
+- All that's said of the call still holds.
+- There's exactly one report for each corner. No corner receives more than it asked for, and a report
+  names an edge exactly when the corner got less.
+- The sides that are found cover the outline once, in order. What the corners at a side's two ends
+  use adds up to no more than the sum of its edges' `length()`, even if they're the same corner. That
+  the sides end at just the real corners, and that a cut uses what its size needs, are only tested.
+- The new outline is closed exactly when the original is, and an open one keeps both of its ends. Each
+  vertex is sharp, and no edge is under 1e-60, with the same exception as above.
+
 ### Where the proofs stop
 - They take the geometry's numbers as given: an edge's length and the points along it, whether a
   joint is smooth, how much edge a radius uses, and the largest circle. It's proved that a length is
@@ -156,6 +203,10 @@ tells you about, and the one loop that it mentions is proved to end.
 - That a corner gets exactly what it would if no lower priority had asked for anything.
 - Which of two arcs is named as `:too_narrow`, which vertex and fault a `Problem` names, and the SVG
   path.
+- With `past_smooth_joints`, everything that isn't listed as proved for it. That includes which circle
+  a rounding is, priority and proportion, which edge is named, where the new vertices are, and the
+  time. It also includes that a spare point makes no difference, and that an outline with no smooth
+  joint gets the same answer either way.
 
 Random outlines are checked at tolerances from 1e-9 to 0.1, against separately written geometry, and
 against slow models of the sharing for polygons and for arcs. The models leave out cusps and nearly
@@ -164,7 +215,13 @@ to 1e8 from the origin, and on joints and cusps from files with six decimals. At
 input, open and closed outlines are tested for the exact rules and for finite results, and polygons
 for blaming only full edges, but none for their geometry.
 
-Two scripts run with `stet test --scripts`, and take under a minute each. test/install.sh adds the
-package to a new project and runs the example above. test/quick_proofs.sh checks that no claim needs
+With `past_smooth_joints`, the random outlines have long sides of lines, arcs and flattened curves,
+whose joints are exact, are saved with six decimals, or turn by up to 0.1. They're checked against
+separately written geometry, and against a slow model that grows each circle. That model leaves out
+cusps, and only shares out sides whose joints are exact.
+
+Four scripts run with `stet test --scripts`, and take about a minute each at most. test/large.stet and
+test/long_sides.stet soften large outlines. test/install.sh adds the package to a new project and runs
+the first example above. test/quick_proofs.sh checks that no claim needs
 a long search by the prover, which would make `stet add` slow or fail. Run them after any edit to the
 code, a claim or a proof, since `stet prove` alone can pass on proofs that a new user doesn't get.
