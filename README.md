@@ -126,7 +126,7 @@ between the two sides, because the edge curves back to meet the other one or lie
 
 Nothing checks whether a cut crosses a distant part of the outline. A million corners that all compete
 take about 12 seconds and 250 MB, or 330 MB with `past_smooth_joints`. Cuts that pass a million joints
-take about a second, and up to 650 MB if every one of those turns.
+take about a second, and about 600 MB if every one of those turns.
 
 ## What's proved
 These hold for any outline and any tolerance, in the floats that you get, with no allowance for

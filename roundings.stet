@@ -1,6 +1,5 @@
 // The circles that a corner can be rounded with.
 
-import hint
 import ./edges { Distance }
 import ./growth { Growth }
 import ./wedges { Side, Wedge }
@@ -25,15 +24,12 @@ pub fn Rounding.tightest(self) -> (Side, Size) {
   }
 }
 
-// Returns how far along a side the circle touches it.
+// Returns how far along a side the circle touches it. This and `Request.usage` are `inline` because
+// the sharing's inner loop is slower otherwise.
 pub inline fn Rounding.setback(self, side: Side, radius: F64) -> F64 {
   match self {
     :plain(wedge) => wedge.setback(side, radius)
-    :grown(growth) => {
-      // The sharing's inner loop is here. This and `inline` keep it as fast without the option.
-      hint.cold_path()
-      growth.setback(side, radius)
-    }
+    :grown(growth) => growth.setback(side, radius)
   }
 }
 
