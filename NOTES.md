@@ -1,12 +1,14 @@
 # Notes
 
 ## Open questions about the spec
-- **Do sides from a file stop opening where they're parallel to within the tolerance?** Here they only
-  stop within 1e-9 radians, since the tolerance has no bearing on what's a cusp either. So with the
-  option, if six decimals leave a slot's walls opening by 1e-7, a radius that's too large runs along
-  the whole slot, and cuts it away. If they're parallel or closing, it stops where the slot starts.
-  The alternative is to stop at any joint beyond which the sides open by less than the tolerance, which
-  would also stop a rounding in a real needle that's drawn with several edges.
+- **If two equals that asked for the same radius can't both reach the smallest, should one of them be
+  rounded?** Here both stay sharp, which keeps rule 4's same fraction and keeps a symmetrical part
+  symmetrical. So a tab that's 4 wide, with radius 5 at both corners and a smallest radius of 3, stays
+  square, though one corner could have had 4. The alternative is to let their order decide. A caller
+  can already choose one, with a priority.
+- **Should a request that's under the smallest radius get the allowance of one part in a million too?**
+  Here it doesn't, since it gets all or nothing, and rules 1 and 14 are exact. So if it fits its edge
+  exactly, the last digit decides, and a file's rounding or a spare point may leave it sharp.
 
 ## What must always hold
 "The option" is `past_smooth_joints`. With it, read "side" for "edge" in every rule here about an
@@ -15,7 +17,8 @@ edge's length or room. A side is a run of edges with only smooth joints between 
 1. Two neighboring corners never use more than the edge between them.
 2. No corner gets more than it asked for.
 3. A corner never loses anything to one of lower priority.
-4. Corners of equal priority shrink by the same fraction, and no further than they have to.
+4. Corners of equal priority shrink by the same fraction, and no further than they have to. A rounding
+   that stays sharp drops out, and the others get what they would if it had asked for nothing.
 5. Each corner has exactly one report, and if it got less, the report names the edge responsible.
 6. The new outline is what the reports say: each rounding has the reported radius and is tangent to
    both sides, and the rest of the outline stays where it was. It's closed exactly if the original
@@ -33,6 +36,10 @@ edge's length or room. A side is a run of edges with only smooth joints between 
 12. Without the option, every answer is what it was before there was one, and no slower. An outline
     with no smooth joint gets the same answer either way.
 13. Time grows about in step with the number of edges, however many a cut passes.
+14. No rounding is reduced to a radius above 0 that's short of the smallest radius by more than one
+    part in a million. It stays sharp instead, and uses nothing.
+15. A smallest radius changes nothing, unless some rounding would be reduced to less. Calls without
+    one are no slower for it.
 
 ## Other rules
 - A cut isn't reduced for crossing a distant part of the outline. A radius of 5 on the outside of an
@@ -63,6 +70,18 @@ edge's length or room. A side is a run of edges with only smooth joints between 
   a cut. A bevel that cuts everything away leaves one vertex.
 - The sweep of an open outline's last vertex is ignored, since it has no edge.
 
+With a smallest radius:
+- Roundings are left sharp in the order that they're served: by priority, and then the smallest fraction
+  of its request first. Fractions within one part in 10,000 tie. Among those, any that couldn't reach
+  it even if its equals asked for nothing goes first, and then the smallest request.
+- One that's been left sharp stays so, even if the equal that crowded it is left sharp later.
+- The room that one frees lets its neighbor grow. That may leave the next corner along with less than
+  it would have had without a smallest radius, or leave it sharp.
+- A request within one part in a million of the smallest radius counts as reaching it, so it may be
+  reduced within that allowance.
+- With the option, one that's left sharp by a side that's too short has used none of it, so it names
+  its own edge. One that's too narrow names the edge that it would have named if it had been rounded.
+
 With the option:
 - Any vertex that isn't smooth ends a side, even one that asks for nothing. A closed outline with one
   real corner has one side, which both ends of that cut share.
@@ -73,10 +92,14 @@ With the option:
 - Past a joint that turns toward it, a rounding jumps. If there's no room for that, it's treated like
   one with no exact radius, above. If two equals tie for the only jump, their order decides.
 - The sides count as having stopped opening if a joint leaves them closing, however briefly.
+- So do sides that have been opening by more than 1e-4 radians, anywhere nearer the corner, if a joint
+  leaves them within 1e-4 of parallel. The rounding is then the first circle that touches that joint.
+  A point is spare, and isn't such a joint, if it turns by at most 1e-9 radians and the curvature
+  changes by at most one part in a million.
 - An arc is as tight as a rounding if their radii are within a billionth. Short lines are never a tight
   arc, so a rounding can jump a flattened one if the sides still open beyond it.
 - Sides that cross within a hundredth of each are only rounded beyond that if they close in steadily
-  from where they first stop opening.
+  from where they first stop opening. Being within 1e-4 of parallel doesn't count as stopping there.
 - A cut that stops within a billionth of its length from a joint stops at that joint.
 - A side that's too short is named by the edge on which the cut stops, or at a joint by the one nearer
   the corner. A corner that used none of it names its own edge.
