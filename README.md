@@ -93,6 +93,10 @@ one real corner has one side, which both ends of that cut share.
 - **A rounding** is the circle that you get by growing one out of the corner, touching both sides.
   It's `:too_narrow` where they stop opening, or at an arc that bends inward at least as tightly as
   it does. It stops there even if there's more room beyond.
+- **Sides that become nearly parallel** have stopped opening, so that a file's last decimal doesn't
+  send a rounding along a whole bar. If they've been opening by more than 1e-4 radians, they stop at a
+  joint that leaves them within 1e-4 of parallel, whatever the tolerance. A spare point isn't such a
+  joint, and a needle that has never opened by that much doesn't stop.
 - **A joint that turns a little, away from the circle,** leaves no tangent circle for some radii. The
   rounding keeps its radius and ends at that joint, off tangent by no more than the tolerance.
 - **One that turns toward the circle** leaves two for some radii. The rounding is always the one

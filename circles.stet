@@ -17,6 +17,12 @@ import ./wedges { Side, Wedge, angle_tolerance }
 // An arc is as tight as a circle if their radii differ by no more than this fraction.
 const same_radius = 1e-9
 
+// Sides that open by no more than this many radians may be parallel ones from a file.
+const nearly_parallel = 1e-4
+
+// Two stretches are parts of one arc if their curvatures differ by no more than this fraction.
+const same_bend = 1e-6
+
 // Where the circle touches one side. Its angles are positive toward the circle.
 pub data Touch {
   // Which stretch it's on, and how many edges lie between that and the corner.
@@ -31,6 +37,8 @@ pub data Touch {
   end: F64,
   // How far the circle still has to pivot, at the joint where the stretch starts.
   turn: F64 = 0.0,
+  // That joint is only a spare point, though it was placed too roughly for the stretches to join.
+  is_spare: Bool = false,
 }
 
 pub data Circle {
@@ -155,7 +163,10 @@ pub fn Circle.past_joint(self, side: Side, stretches: [Stretch]) -> Circle {
   (first, second) = if side is :before { (far, near) } else { (near, far) }
   (arriving, leaving) = (first.direction_at(first.length()), second.direction_at(0.0))
   turn = @direction * arriving.cross(leaving).atan2(arriving.dot(leaving))
-  touch = Touch { ..entering(stretches, stretch + 1, @direction), turn }
+  entered = entering(stretches, stretch + 1, @direction)
+  is_spare = turn.abs() <= angle_tolerance
+    and (entered.bend - @touch(side).bend).abs() <= same_bend * entered.bend.abs()
+  touch = Touch { ..entered, turn, is_spare }
   if side is :before { Circle { ..self, before: touch } } else { Circle { ..self, after: touch } }
 }
 
@@ -178,6 +189,24 @@ pub fn Circle.is_stuck(self, largest_radius: F64) -> Bool {
     touch.turn == 0.0
       and max(touch.bend * @radius, touch.bend * largest_radius) >= 1.0 - same_radius
   })
+}
+
+// Says whether the sides were ever clearly opening, as this circle grew in its wedge to a later
+// one.
+pub fn Circle.opens_on_the_way(self, wedge: Wedge, later: Circle) -> Bool {
+  gain = (later.radius - @radius) / unit_of(@radius)
+  later.radius > 0.0
+    and (2.0 * max(@half.x, later.half.x) > nearly_parallel
+      or wedge.peak_opening(gain) is some(half_sine) and 2.0 * half_sine > nearly_parallel)
+}
+
+// Says whether the joint that the circle touches on this side leaves the sides nearly parallel. If
+// it turns toward the circle, that isn't known until the circle has pivoted.
+pub fn Circle.is_left_parallel(self, side: Side) -> Bool {
+  touch = @touch(side)
+  2.0 * @half.x - @before.turn - @after.turn <= nearly_parallel
+    and touch.turn <= 0.0
+    and not touch.is_spare
 }
 
 // Returns the side that curves inward more, or on a tie the one that arrives.

@@ -38,17 +38,23 @@ data Track { start: F64, rate: F64, end: F64 }
 pub fn Growth.new(wedge: Wedge, before: Flank, after: Flank, asked: F64, lag: Size) -> Growth {
   require before.stretches.size > 0, after.stretches.size > 0
 
-  nearest = grow(Circle.at_tip(wedge, before.stretches, after.stretches), before, after, asked)
-  if not nearest.largest.radius.is_finite() or not is_near_tip(nearest.last, before, after) {
-    return Growth { ..nearest, lag }
-  }
+  start = Circle.at_tip(wedge, before.stretches, after.stretches)
+  nearest = grow(start, before, after, asked)
+  if not nearest.ends_near_tip(before, after) { return Growth { ..nearest, lag } }
 
-  // As with two edges, if the sides cross just past the corner, the rounding goes beyond that.
-  beyond = grow(nearest.last.inside_out(), before, after, asked)
+  // As with two edges, if the sides cross just past the corner, the rounding goes beyond that. They
+  // may well be nearly parallel on the way there.
+  widest = grow(start, before, after, asked, stops_if_parallel: false)
+  if not widest.ends_near_tip(before, after) { return Growth { ..nearest, lag } }
+  beyond = grow(widest.last.inside_out(), before, after, asked)
   is_crossed = beyond.max_radius() > 0.0
     and before.is_near_tip(beyond.setback(:before, 0.0))
     and after.is_near_tip(beyond.setback(:after, 0.0))
   if is_crossed { Growth { ..beyond, lag } } else { Growth { ..nearest, lag } }
+}
+
+fn Growth.ends_near_tip(self, before: Flank, after: Flank) -> Bool {
+  @largest.radius.is_finite() and is_near_tip(@last, before, after)
 }
 
 fn is_near_tip(circle: Circle, before: Flank, after: Flank) -> Bool {
@@ -57,8 +63,14 @@ fn is_near_tip(circle: Circle, before: Flank, after: Flank) -> Bool {
 
 fn Flank.is_near_tip(self, distance: F64) -> Bool { distance <= tip * @length }
 
-fn grow(start: Circle, before: Flank, after: Flank, asked: F64) -> Growth {
-  var stages = List<Stage>(), largest = start, circle = start
+fn grow(
+  start: Circle,
+  before: Flank,
+  after: Flank,
+  asked: F64,
+  stops_if_parallel: Bool = true,
+) -> Growth {
+  var stages = List<Stage>(), largest = start, circle = start, has_opened = false
 
   // Each pass leaves a stretch or a joint behind, so one of the `break`s always ends the loop.
   for _ in 0..2 * (before.stretches.size + after.stretches.size) {
@@ -76,6 +88,7 @@ fn grow(start: Circle, before: Flank, after: Flank, asked: F64) -> Growth {
       largest = reached
     }
 
+    has_opened = has_opened or circle.opens_on_the_way(wedge, reached)
     is_pivoting = leaving is some(side) and circle.touch(side).turn != 0.0
     circle = reached
     side = leaving else break
@@ -84,6 +97,9 @@ fn grow(start: Circle, before: Flank, after: Flank, asked: F64) -> Growth {
     }
 
     if circle.is_stuck(largest.radius) { break }
+
+    // A needle's sides are nearly parallel from its tip, and a rounding has to run along those.
+    if stops_if_parallel and has_opened and circle.is_left_parallel(side) { break }
 
     // Near the tip, the sides may yet cross, whatever was asked for.
     if largest.radius > asked and not is_near_tip(circle, before, after) {

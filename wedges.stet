@@ -231,6 +231,15 @@ pub fn Wedge.sweep(self, setback_before: F64, setback_after: F64) -> F64 {
   @direction * (turn + @bend_before * before + @bend_after * after)
 }
 
+// The sides open by less and less, or by more and more, unless they bend opposite ways as a horn's
+// do. Returns the sine of half the angle at which that peaks, if it does so below this radius.
+pub fn Wedge.peak_opening(self, radius: F64) -> F64? {
+  product = @bend_before * @bend_after
+  peak = (@bend_before + @bend_after) / (2.0 * product)
+  if not (product < 0.0 and 0.0 < peak < radius) { return none }
+  @clearance(peak) / ((1.0 - @bend_before * peak) * (1.0 - @bend_after * peak)).sqrt()
+}
+
 // Returns sqrt(u₁ u₂ - S²).
 fn Wedge.clearance(self, radius: F64) -> F64 {
   // The root would magnify the rounding in `max_radius`, where the circle should be a half circle.

@@ -46,13 +46,15 @@ fn timed(name: Str, outline: Outline, past_smooth_joints: Bool) -> (List<Report>
 
 fn main() -> u8 {
   (_, tenth) = timed("saw", saw(), false)
-  is_right = [("square", square(), 4), ("half disc", half_disc(), 2)].all(
-    ((name, outline, corners)) => {
+
+  // The half disc's roundings stop 1e-4 radians short of its top, where its sides are parallel.
+  is_right = [("square", square(), 4, 500.0), ("half disc", half_disc(), 2, 499.99999875)].all(
+    ((name, outline, corners, radius)) => {
       (reports, time) = timed(name, outline, true)
       cut = reports.filter(report => report.used_after > 0.0)
       reports.size == count
         and cut.size == corners
-        and cut.all(report => report.received.is_near(500.0, 1e-6))
+        and cut.all(report => report.received.is_near(radius, 1e-6))
         and time <= tenth * 10
     }
   )

@@ -1,7 +1,7 @@
 // A slow model of cuts that run past smooth joints. It finds each circle by intersecting offset
 // curves, and each radius at which a touch changes edges by bisection. It doesn't handle cusps.
 
-import corners { Outline, Point, Tolerance, soften }
+import corners { Outline, Point, Tolerance, Vertex, soften }
 import math { pi }
 import random
 import ./model { grown_until }
@@ -125,16 +125,31 @@ fn phases(before: [Part], after: [Part]) -> List<Phase> {
     if is_first { i += 1 } else { j += 1 }
     if i == before.size or j == after.size { break }
     if before[i].is_tight(largest) or after[j].is_tight(largest) { break }
-    radius = (if is_first { entering(before[i], after[j]) } else { entering(after[j], before[i]) })
-      else break
+    (left, entered, other) = if is_first {
+      (first, before[i], second)
+    } else {
+      (second, after[j], first)
+    }
+
+    radius = entering(entered, other, least_opening(left, entered)) else break
   }
 
   found
 }
 
+// Returns the angle at which the sides stop opening, where a touch moves from one part to the next.
+// It's 1e-4 beyond a joint that isn't a spare point, since a plain corner opens by more at its tip.
+fn least_opening(left: Part, entered: Part) -> F64 {
+  turn = turned(left.ahead, left.ahead.cross(left.inward) * (left.angle + entered.angle) / 2.0)
+    .cross(entered.ahead)
+  is_spare =
+    turn.abs() < 1e-11 and (left.angle / left.length).is_near(entered.angle / entered.length, 1e-11)
+  if is_spare or entered.length == 0.0 { 1e-9 } else { 1e-4 }
+}
+
 // Returns the radius of the circle that touches one part at its start, and the other anywhere, or
 // none if the sides aren't opening there.
-fn entering(entered: Part, other: Part) -> F64? {
+fn entering(entered: Part, other: Part, least: F64) -> F64? {
   hand = entered.ahead.cross(entered.inward)
   normal = turned(entered.inward, -hand * entered.angle / 2.0)
   radius = if other.angle == 0.0 {
@@ -145,7 +160,7 @@ fn entering(entered: Part, other: Part) -> F64? {
   }
 
   opening = hand * other.normal(entered.start + normal * radius, radius).cross(normal)
-  if opening > 1e-9 { radius } else { none }
+  if opening > least { radius } else { none }
 }
 
 // Returns two radii that are as close as floats allow, where a test stops holding.
@@ -243,6 +258,20 @@ test "a rounding that has its sides to itself is the circle that a slow model gr
       }
     }
   }
+}
+
+test "a rounding stops in a nearly parallel bar, or runs along it, as in a slow model" (seed: u64) {
+  var rng = random.new(seed)
+  (opening, kink) = (4e-4 * rng.float() - 1e-4, 0.02 * rng.float() - 0.01)
+  bar = Outline.open([
+    Vertex { x: 100.0, y: 20.0 + 80.0 * opening },
+    Vertex { x: 20.0, y: 20.0, sweep: pi / 2.0 + kink },
+    Vertex { x: 0.0, y: 0.0 },
+    Vertex { x: 100.0, y: 0.0 },
+  ])
+
+  corner = corner_at(bar, 2, Tolerance(0.1)) else panic("it's a corner")
+  expect_grown_alike(bar, Tolerance(0.1), 2, corner)
 }
 
 fn expect_grown_alike(outline: Outline, tolerance: Tolerance, vertex: Int, corner: Corner) {
