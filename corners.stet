@@ -8,6 +8,7 @@ part proofs/corners
 must only panic explicitly
 
 import ./drawing
+import ./dropouts
 import ./edges
 import ./offers { next_up }
 import ./outlines { next, previous }
@@ -15,6 +16,7 @@ import ./requests { Request }
 import ./runs { Run, runs_of }
 import ./sharing { End, has_its_part }
 import ./sides
+import ./smallest { no_smallest_radius }
 import ./tolerances { default_tolerance }
 import ./trigonometry
 import ./trimming
@@ -30,6 +32,8 @@ pub type Problem = outlines.Problem
 pub type Fault = outlines.Fault
 pub type Tolerance = tolerances.Tolerance
 pub type BadTolerance = tolerances.BadTolerance
+pub type SmallestRadius = smallest.SmallestRadius
+pub type BadSmallestRadius = smallest.BadSmallestRadius
 pub type Report = offers.Report
 pub type Limit = offers.Limit
 pub type Reason = offers.Reason
@@ -41,12 +45,16 @@ pub data Softened { outline: Outline, reports: List<Report> }
 // Makes the cut that each corner asks for, or as much of it as there's room for. A joint that
 // turns by no more than the tolerance, which is 1e-4 radians by default, is smooth and is left
 // alone. A cut stays on its own two edges, unless `past_smooth_joints` lets it use its two sides. A
-// side is a run of edges with only smooth joints between them.
+// side is a run of edges with only smooth joints between them. A rounding that would be reduced to
+// less than `smallest_radius` stays sharp instead.
 pub fn soften(
   outline: Outline,
   tolerance: Tolerance = default_tolerance,
   past_smooth_joints: Bool = false,
+  smallest_radius: SmallestRadius = no_smallest_radius,
 ) -> Softened fails Problem {
+  spec is_plain = not past_smooth_joints and smallest_radius.radius == 0.0
+
   claim succeeds == outlines.is_valid(outline)
   claim terminates
 
@@ -79,7 +87,7 @@ pub fn soften(
 
   // No rounding is larger than the largest circle that touches both sides, and only one that got
   // that circle is too narrow. The edge that it names is an arc, unless the two double back.
-  claim if succeeds and not past_smooth_joints {
+  claim if succeeds and is_plain {
     every report in result.reports {
       match (outline.vertices[report.vertex].cut, wedge_at(outline, report.vertex, tolerance)) {
         (_, none) => report.limit is none
@@ -103,7 +111,7 @@ pub fn soften(
   }
 
   // If an edge is too short for a corner, then a neighbor with a lower priority has none of it.
-  claim if succeeds and not past_smooth_joints {
+  claim if succeeds and is_plain {
     every edge in 0..outline.edge_count() {
       if reports_beside(outline, result.reports, edge) is (some(start), some(end)) {
         short = Limit { edge, reason: :too_short }
@@ -117,7 +125,7 @@ pub fn soften(
 
   // If an edge's far end asks for nothing, as the ends of an open outline do, then it's only too
   // short if the next size up needs more than all of it.
-  claim if succeeds and not past_smooth_joints {
+  claim if succeeds and is_plain {
     every report in result.reports {
       if report.limit is some(Limit { edge, reason: :too_short }) {
         side = side_of(report, edge)
@@ -133,7 +141,7 @@ pub fn soften(
   }
 
   // The claims on too-short edges take a need that's negative or NaN for one that doesn't fit.
-  tested claim if succeeds and not past_smooth_joints {
+  tested claim if succeeds and is_plain {
     every report in result.reports {
       if report.limit is some(Limit { edge, reason: :too_short }) {
         (cut, wedge) =
@@ -145,7 +153,7 @@ pub fn soften(
 
   // An edge between two corners is only blamed if the next size up wouldn't fit beside what the
   // other has a right to. For an equal, that's the same fraction of its request.
-  claim if succeeds and not past_smooth_joints {
+  claim if succeeds and is_plain {
     every edge in 0..outline.edge_count() {
       if reports_beside(outline, result.reports, edge) is (some(start), some(end)) {
         sharing.is_shared(
@@ -159,7 +167,7 @@ pub fn soften(
   }
 
   // A bevel of equal priority never squeezes another below its part of the edge.
-  claim if succeeds and not past_smooth_joints {
+  claim if succeeds and is_plain {
     every edge in 0..outline.edge_count() {
       if reports_beside(outline, result.reports, edge) is (some(start), some(end)) {
         (first, second) = (outline.vertices[start.vertex], outline.vertices[end.vertex])
@@ -197,7 +205,7 @@ pub fn soften(
 
   outlines.check(outline)
   if past_smooth_joints and outline.edge_count() > 0 {
-    (trimmed, reports) = sides.soften(outline, tolerance)
+    (trimmed, reports) = sides.soften(outline, tolerance, smallest_radius)
     corners = of_corners(outline, reports)
     proof sides_are_settled(outline, runs_of(outline, tolerance), reports, corners)
     return Softened { outline: trimmed, reports: corners }
@@ -210,7 +218,7 @@ pub fn soften(
     if edge < outline.edge_count() { outline.edge(edge).length() } else { 0.0 }
   })
 
-  reports = sharing.share(requests, lengths)
+  reports = dropouts.share(requests, lengths, smallest_radius)
 
   // These steps keep the proof short. Without them, `stet add` takes minutes or fails.
   prove every vertex, report in reports { is_idle_if_unasked(requests[vertex], report) } by {
@@ -234,15 +242,14 @@ pub fn soften(
   // Each edge's rules carry over from the ring to the reports that are returned.
   prove every edge in 0..outline.edge_count() {
     (first, second) = (requests[edge], requests[next(edge, count)])
-    is_settled(
-      edge,
-      outline.edge(edge).length(),
-      first,
-      second,
-      reports_beside(outline, corners, edge),
-    )
+    beside = reports_beside(outline, corners, edge)
+    if is_plain {
+      is_settled(edge, outline.edge(edge).length(), first, second, beside)
+    }
   } by {
-    edge_is_settled(outline, requests, lengths, reports, corners, edge)
+    if is_plain {
+      edge_is_settled(outline, requests, lengths, reports, corners, edge)
+    }
   }
 
   Softened { outline: trimmed, reports: corners }

@@ -1,19 +1,24 @@
 // Softens an outline with cuts that may run past smooth joints. The sides are shared out as if each
 // were one edge, and then the answer is put back in terms of the original vertices and edges.
 
+import ./dropouts
 import ./edges { Distance }
 import ./offers { Limit, Report }
 import ./outlines { Outline, is_valid, previous }
 import ./requests { Request }
 import ./runs { Run, runs_of }
-import ./sharing
+import ./smallest { SmallestRadius }
 import ./tolerances { Tolerance }
 import ./trigonometry
 import ./trimming
 import ./wedges { Side }
 
 // Returns the new outline, and a report for every vertex, including the ends of an open outline.
-pub fn soften(outline: Outline, tolerance: Tolerance) -> (Outline, List<Report>) {
+pub fn soften(
+  outline: Outline,
+  tolerance: Tolerance,
+  smallest: SmallestRadius,
+) -> (Outline, List<Report>) {
   proved require is_valid(outline), outline.edge_count() > 0
 
   claim terminates
@@ -25,7 +30,8 @@ pub fn soften(outline: Outline, tolerance: Tolerance) -> (Outline, List<Report>)
 
   runs = runs_of(outline, tolerance)
   requests = List.filled_by(runs.size, index => Request.starting(outline, runs, index, tolerance))
-  ring = sharing.share(requests, List<Distance>.filled_by(runs.size, index => runs[index].length))
+  lengths = List<Distance>.filled_by(runs.size, index => runs[index].length)
+  ring = dropouts.share(requests, lengths, smallest)
   trimmed = trimming.trimmed_runs(outline, runs, requests, ring)
 
   var reports = List.filled_by(outline.vertices.size, vertex => left_alone(outline, vertex))
@@ -63,13 +69,10 @@ fn renumbered(
     else => (if edge == report.vertex { Side.after } else { Side.before }, 0)
   }
 
-  (run, used) = if side is :before {
-    (before, report.used_before)
-  } else {
-    (after, report.used_after)
-  }
-
-  passed = max(run.stop(outline, side, used).passed, least_passed)
+  // A rounding that's too narrow names an edge at its largest circle, even if it was left sharp.
+  size = if reason is :too_narrow { request.ceiling() } else { report.received }
+  run = if side is :before { before } else { after }
+  passed = max(run.stop(outline, side, request.usage(side, size)).passed, least_passed)
   Report {
     ..report,
     vertex: after.start,

@@ -1,0 +1,122 @@
+// Worked examples of roundings that stay sharp, because they'd be too small.
+
+import corners {
+  BadSmallestRadius, Cut, Limit, Outline, Report, SmallestRadius, Softened, Vertex, soften,
+}
+import math { pi }
+
+fn at_least(radius: F64, outline: Outline, past_smooth_joints: Bool = false) -> Softened {
+  soften(outline, past_smooth_joints: past_smooth_joints, smallest_radius: SmallestRadius(radius))
+}
+
+fn corners_at(points: [(F64, F64)]) -> List<Vertex> { points.map(((x, y)) => Vertex { x, y }) }
+
+// Adding 0 turns -0 into 0.
+fn rounded(number: F64) -> F64 { number.round_to(8) + 0.0 }
+
+fn too_short(edge: Int) -> Limit { Limit { edge, reason: :too_short } }
+
+fn too_narrow(edge: Int) -> Limit { Limit { edge, reason: :too_narrow } }
+
+fn is_left_sharp(report: Report, limit: Limit) -> Bool {
+  report == Report { ..report, received: 0.0, used_before: 0.0, used_after: 0.0, limit }
+}
+
+// Vertex 3 is beside an edge that's 1 long.
+fn step(cut: Cut = :round(5.0)) -> Outline {
+  var vertices =
+    corners_at([(0.0, 0.0), (100.0, 0.0), (100.0, 60.0), (50.0, 60.0), (50.0, 59.0), (0.0, 59.0)])
+  (vertices[0].cut, vertices[3].cut) = (:round(5.0), cut)
+  Outline.closed(vertices)
+}
+
+test "a corner beside a short edge stays sharp, and names that edge" {
+  softened = at_least(3.0, step(), each(false, true))
+  expect softened.reports[0].received == 5.0 and softened.reports[0].limit is none
+  expect softened.reports[3].asked == 5.0 and is_left_sharp(softened.reports[3], too_short(3))
+
+  [start, end, ..] = softened.outline.vertices else panic("it has a rounding")
+  expect [start.x, start.y, start.sweep.to_degrees(), end.x, end.y, end.sweep].map(rounded)
+    == [0.0, 5.0, 90.0, 5.0, 0.0, 0.0]
+  expect softened.outline.vertices[2..] == step(:sharp).vertices[1..]
+}
+
+test "falling short by at most one part in a million counts as reaching the smallest radius" {
+  expect at_least(each(1.0, 1.0000005, 1.000001), step()) == soften(step())
+  expect rounded(soften(step()).reports[3].received) == 1.0
+  expect is_left_sharp(at_least(each(1.0000011, 1.00001), step()).reports[3], too_short(3))
+}
+
+test "a rounding that asks for less than the smallest radius gets all of it or nothing" {
+  small = at_least(3.0, step(:round(0.5))).reports[3]
+  expect small.received == 0.5 and small.limit is none
+  expect is_left_sharp(at_least(3.0, step(:round(each(2.0, 1.0000001)))).reports[3], too_short(3))
+}
+
+test "a bevel may shrink to any size" {
+  report = at_least(3.0, step(:bevel(5.0)), each(false, true)).reports[3]
+  expect report.received == 1.0 and report.limit == too_short(3)
+}
+
+test "a spare point leaves a plate's corner sharp, unless cuts run past it" {
+  var vertices =
+    corners_at([(0.0, 0.0), (1.0, 0.0), (50.0, 0.0), (100.0, 0.0), (100.0, 60.0), (0.0, 60.0)])
+  (vertices[0].cut, vertices[2].cut) = (:round(10.0), :round(10.0))
+  plate = Outline.closed(vertices)
+  (within, past) = (at_least(3.0, plate), at_least(3.0, plate, true))
+  expect is_left_sharp(within.reports[0], too_short(0))
+  expect within.outline == plate.with_every_corner(:sharp)
+  expect past.reports[0].received == 10.0
+
+  smooth = each(within, past).reports[2]
+  expect smooth
+    == Report { ..smooth, received: 10.0, used_before: 0.0, used_after: 0.0, limit: none }
+}
+
+test "a corner that's left sharp has used none of its side, so it names its own edge" {
+  var vertices = corners_at([(0.0, 30.0), (0.0, 0.0), (1.0, 0.0), (2.0, 0.0)])
+  vertices[1].cut = :round(10.0)
+  expect at_least(2.0, Outline.open(vertices), true).reports[0].limit == too_short(2)
+  expect is_left_sharp(at_least(3.0, Outline.open(vertices), true).reports[0], too_short(1))
+}
+
+fn hook() -> Outline {
+  var vertices = corners_at([(0.0, 30.0), (0.0, 0.0), (2.0, 0.0), (2.0, 40.0)])
+  (vertices[1].cut, vertices[2].sweep) = (:round(15.0), pi)
+  Outline.open(vertices)
+}
+
+test "a hook that's too narrow stays sharp, and still names its arc" {
+  report = at_least(10.0, hook(), true).reports[0]
+  expect rounded(report.received) == 11.0 and report.limit == too_narrow(2)
+
+  softened = at_least(12.0, hook(), true)
+  expect is_left_sharp(softened.reports[0], too_narrow(2))
+  expect softened.outline == hook().with_every_corner(:sharp)
+}
+
+test "if the hook's arc is divided, the part that's named is the one where the circle would stop" {
+  var divided = hook()
+  divided.vertices[2].sweep = pi / 3.0
+  point = hook().edge(2).point_at(20.0 * pi / 3.0)
+  divided.vertices.insert(3, Vertex { x: point.x, y: point.y, sweep: 2.0 * pi / 3.0 })
+  expect at_least(each(10.0, 12.0), divided, true).reports[0].limit == too_narrow(3)
+}
+
+test "a slot from a file keeps its round ends, though they fall just short" {
+  points = [(0.0, 0.0), (34.641016, 20.0), (29.641016, 28.660254), (-5.0, 8.660254)]
+  slot = Outline.closed(corners_at(points)).with_every_corner(:round(5.0))
+  expect at_least(5.0, slot) == soften(slot)
+  expect at_least(5.0, slot).reports.all(report => rounded(report.received) == 4.99999998)
+}
+
+test "a smallest radius from 0 to 1e60 is accepted, and any other is refused" {
+  expect at_least(each(0.0, -0.0), step()) == soften(step())
+  expect at_least(1e60, step()) == at_least(3.0, step())
+
+  bad = each(-1.0, -5e-324, F64.nan(), 2e60, F64.infinity())
+  expect at_least(bad, each(step(), Outline.open([]))) fails BadSmallestRadius { .. }
+}
+
+expect "{BadSmallestRadius { radius: -1.0 }}"
+  == "the smallest radius has to be from 0 to 1e60, but it's -1"
