@@ -3,6 +3,7 @@
 
 import ./edges { Distance }
 import ./offers { Limit, Report }
+import ./rehearsals { rehearse }
 import ./requests { Request }
 import ./sharing
 import ./smallest { SmallestRadius }
@@ -16,11 +17,13 @@ pub fn share(requests: [Request], lengths: [Distance], smallest: SmallestRadius)
   // For each corner that has dropped out, this is what held it back.
   var limits = List<Limit?>.filled(requests.size, none)
   loop {
+    limits = rehearse(requests, lengths, smallest, limits)
     var reports = sharing.share(remaining(requests, limits), lengths), is_settled = true
     for vertex in 0..requests.size {
       if limits[vertex] is some(limit) {
         reports[vertex] = Report { ..reports[vertex], received: 0.0, limit }
       } else if smallest.rules_out(requests[vertex], reports[vertex]) {
+        // This is rare. In the rehearsal, it was served just before a neighbor was given more room.
         limits[vertex] = reports[vertex].limit
         is_settled = false
       }

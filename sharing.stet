@@ -21,7 +21,7 @@ pub const sliver = 1e-9
 
 // A corner's place in the queue. `fraction` holds the ordered bits of the fraction of its request
 // that it was last offered.
-data Turn { priority: Int, fraction: u64, vertex: Int }
+pub data Turn { priority: Int, fraction: u64, vertex: Int }
 
 // Edge i runs from corner i to the next. Returns a report for each corner, in the same order.
 pub fn share(requests: [Request], lengths: [Distance]) -> List<Report> {
@@ -110,11 +110,11 @@ pub fn share(requests: [Request], lengths: [Distance]) -> List<Report> {
   reports
 }
 
-fn goes_first(a: Turn, b: Turn) -> Bool {
+pub fn goes_first(a: Turn, b: Turn) -> Bool {
   if a.priority != b.priority { a.priority > b.priority } else { a.fraction < b.fraction }
 }
 
-fn fraction_of(corner: Site, offer: Report) -> u64 {
+pub fn fraction_of(corner: Site, offer: Report) -> u64 {
   // Two equals that fill an edge tie, to within rounding. But the last digit of one's radius may
   // move its cut a long way, and that one has to go first, or what it can't use would go to nobody.
   // The other waits until just after its next size up, which is a long step for a tiny request.
@@ -126,7 +126,7 @@ fn fraction_of(corner: Site, offer: Report) -> u64 {
   (if offer.limit is none { 1.0 } else { offer.received / offer.asked }).ordered_bits()
 }
 
-fn site(requests: [Request], lengths: [Distance], served: [Report?], vertex: Int) -> Site {
+pub fn site(requests: [Request], lengths: [Distance], served: [Report?], vertex: Int) -> Site {
   require 0 <= vertex < requests.size, lengths.size == requests.size, served.size == requests.size
 
   (before, after) = (previous(vertex, requests.size), next(vertex, requests.size))

@@ -1,0 +1,147 @@
+// Finds the roundings that have to drop out, because they'd be too small.
+//
+// The room that one frees may save its neighbor, which may then crowd out the next corner, and so
+// on around the ring. Sharing all over again for each would take too long. So a rehearsal serves
+// the corners just as `sharing` does, until one gets too little, and any that tie with it have been
+// served too. Those then drop out one at a time, and only their neighbors are served again.
+
+import ./edges { Distance }
+import ./offers { Limit, Report, Room, Site }
+import ./outlines { next, previous }
+import ./requests { Request }
+import ./sharing { Turn, fraction_of, goes_first, site }
+import ./smallest { SmallestRadius }
+
+// Corners tie if the fractions that they get of their requests differ by no more than this part.
+// Otherwise a spare point, or a file's last decimal, would choose among several like corners.
+const tie = 1e-4
+
+// A rounding that was served too little. Of those that tie, the least `standing` drops out first.
+data Shortfall { standing: F64, vertex: Size }
+
+type Rehearsal {
+  requests: [Request],
+  lengths: [Distance],
+  smallest: SmallestRadius,
+  limits: List<Limit?>,
+  served: List<Report?>,
+  // A corner may have several turns, and one shortfall for each time that it was served.
+  queue: Heap<Turn> = Heap(),
+  shortfalls: Heap<Shortfall> = Heap(),
+  // This has the standing of each corner that's about to drop out.
+  standings: List<F64?>,
+  // While there are shortfalls, this is the last turn that ties with the first of them.
+  last_of_tie: Turn = Turn { priority: 0, fraction: 0, vertex: 0 },
+}
+
+// `limits` says what held back each corner that has dropped out. Returns it with the rest added.
+pub fn rehearse(
+  requests: [Request],
+  lengths: [Distance],
+  smallest: SmallestRadius,
+  take limits: List<Limit?>,
+) -> List<Limit?> {
+  require lengths.size == requests.size, limits.size == requests.size
+
+  served = List<Report?>.filled_by(limits.size, vertex => limits[vertex].map(_ => idle(vertex)))
+  standings = List<F64?>.filled(limits.size, none)
+  var rehearsal = Rehearsal { requests, lengths, smallest, limits, served, standings }
+  for vertex in 0..requests.size { rehearsal.call(vertex) }
+  loop {
+    if rehearsal.next_turn() is some(turn) {
+      rehearsal.serve(turn)
+    } else if rehearsal.shortfalls.pop(drops_first) is some(shortfall) {
+      rehearsal.drop_out(shortfall.vertex)
+    } else {
+      return rehearsal.limits
+    }
+  }
+}
+
+fn drops_first(a: Shortfall, b: Shortfall) -> Bool { a.standing < b.standing }
+
+// What a corner that has dropped out looks like to its neighbors.
+fn idle(vertex: Int) -> Report {
+  Report { vertex, asked: 0.0, received: 0.0, used_before: 0.0, used_after: 0.0, limit: none }
+}
+
+// Gives a corner a turn that can't be too late.
+fn Rehearsal.call(edit self, vertex: Int) {
+  require 0 <= vertex < @requests.size
+
+  @queue.push(Turn { priority: @requests[vertex].priority, fraction: 0, vertex }, goes_first)
+}
+
+// Returns none if everyone has been served, or if some have to drop out first.
+fn Rehearsal.next_turn(edit self) -> Turn? {
+  if not @shortfalls.is_empty() and goes_first(@last_of_tie, try @queue.peek()) { return none }
+  @queue.pop(goes_first)
+}
+
+fn Rehearsal.serve(edit self, turn: Turn) {
+  require 0 <= turn.vertex < @requests.size
+
+  if @served[turn.vertex] is not none { return }
+  corner = site(@requests, @lengths, @served, turn.vertex)
+  offer = corner.offer()
+  fraction = fraction_of(corner, offer)
+  if fraction > turn.fraction {
+    @queue.push(Turn { ..turn, fraction }, goes_first)
+    return
+  }
+
+  @served[turn.vertex] = offer
+  if not @smallest.rules_out(corner.request, offer) { return }
+  if @shortfalls.is_empty() {
+    last_fraction = offer.received / offer.asked * (1.0 + tie)
+    @last_of_tie = Turn { ..turn, fraction: last_fraction.ordered_bits() }
+  }
+
+  standing = standing_of(@requests, corner, @smallest)
+  @standings[turn.vertex] = standing
+  @shortfalls.push(Shortfall { standing, vertex: turn.vertex }, drops_first)
+}
+
+fn Rehearsal.drop_out(edit self, vertex: Size) {
+  require vertex < @requests.size
+
+  standing = @standings[vertex] else return
+  @limits[vertex] = @served[vertex]?.limit
+  (@served[vertex], @standings[vertex]) = (idle(vertex), none)
+  @serve_again(previous(vertex, @requests.size), @requests[vertex].priority, standing)
+  @serve_again(next(vertex, @requests.size), @requests[vertex].priority, standing)
+}
+
+// Offers a corner the room that its neighbor has freed, given that one's priority and standing.
+fn Rehearsal.serve_again(edit self, vertex: Int, priority: Int, standing: F64) {
+  require 0 <= vertex < @requests.size
+
+  if @limits[vertex] is not none or @requests[vertex].priority != priority { return }
+
+  // There's nothing to choose between the two, so this one drops out as well.
+  if @standings[vertex] == standing { return }
+  (@served[vertex], @standings[vertex]) = (none, none)
+  @call(vertex)
+
+  // The corner beyond may have been counting on room that this one now takes.
+  @call(previous(vertex, @requests.size))
+  @call(next(vertex, @requests.size))
+}
+
+// Returns what a rounding asked for, or 0 if it would be too small even with no equal beside it.
+fn standing_of(requests: [Request], corner: Site, smallest: SmallestRadius) -> F64 {
+  require 0 <= corner.vertex < requests.size
+
+  Site { vertex, request, before, after } = corner
+  alone = Site {
+    ..corner,
+    before: without_equal(before, request, requests[previous(vertex, requests.size)]),
+    after: without_equal(after, request, requests[next(vertex, requests.size)]),
+  }
+
+  if smallest.rules_out(request, alone.offer()) { 0.0 } else { request.asked }
+}
+
+fn without_equal(room: Room, own: Request, other: Request) -> Room {
+  if other.priority == own.priority { Room { ..room, rival: :yields } } else { room }
+}
