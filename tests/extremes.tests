@@ -1,7 +1,7 @@
 // Mixes the largest and smallest numbers that are allowed, where only the exact rules can be
 // tested.
 
-import corners { Cut, Limit, Outline, Report, Tolerance, Vertex, soften }
+import corners { Cut, Limit, Outline, Report, SmallestRadius, Tolerance, Vertex, soften }
 import math { pi, tau }
 import random { Rng }
 import ./samples { Kind, sample, scaled, some_tolerances, with_joints }
@@ -50,6 +50,16 @@ test "the rules hold, and every number is finite, at the limits of the input" (s
   }
 }
 
+test "they hold with a smallest radius too, and no rounding is reduced to less" (seed: u64) {
+  var rng = random.new(seed)
+  for _ in 0..30 {
+    (outline, radius) = (extreme_outline(edit rng, rng.below(2) == 0), pick(edit rng, magnitudes))
+    for tolerance in some_tolerances(edit rng) {
+      expect_exact_rules(outline, tolerance, SmallestRadius(radius))
+    }
+  }
+}
+
 test "the rules hold for a shape that's hardly larger than the shortest edge" (seed: u64) {
   var rng = random.new(seed)
   for kind in Kind.all {
@@ -87,8 +97,12 @@ fn expect_blamed_edges_are_full(polygon: Outline, tolerance: Tolerance) {
   }
 }
 
-fn expect_exact_rules(outline: Outline, tolerance: Tolerance) {
-  softened = soften(outline, tolerance) catch problem {
+fn expect_exact_rules(
+  outline: Outline,
+  tolerance: Tolerance,
+  smallest: SmallestRadius = SmallestRadius(0.0),
+) {
+  softened = soften(outline, tolerance, smallest_radius: smallest) catch problem {
     expect problem.fault == :repeated_point
     return
   }
@@ -100,9 +114,14 @@ fn expect_exact_rules(outline: Outline, tolerance: Tolerance) {
   joints = soften(outline.with_every_corner(:bevel(1.0)), tolerance).reports
     .filter(report => report.limit is none and report.used_after == 0.0)
     .map(report => report.vertex)
-  along_sides = soften(outline, tolerance, past_smooth_joints: true)
+  along_sides = soften(outline, tolerance, true, smallest)
   expect_reports_fit(outline, along_sides.reports, joints)
   expect_sound(outline, along_sides.outline)
+  for report in softened.reports + along_sides.reports {
+    if outline.vertices[report.vertex].cut is :round(_) and 0.0 < report.received < report.asked {
+      expect report.received / smallest.radius >= 0.999999 - 1e-15
+    }
+  }
 }
 
 fn expect_sound(outline: Outline, made: Outline) {

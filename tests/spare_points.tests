@@ -1,6 +1,6 @@
 // Checks that with `past_smooth_joints`, it doesn't matter how lines and arcs are divided.
 
-import corners { Outline, Point, Report, Tolerance, Vertex, soften }
+import corners { Outline, Point, Report, SmallestRadius, Tolerance, Vertex, soften }
 import math { pi }
 import random { Rng }
 import ./samples { Kind, sample, some_tolerances, with_joints }
@@ -42,9 +42,15 @@ fn point_along(path: [Piece], distance: F64) -> Point {
   path[path.size - 1].end
 }
 
-fn expect_no_difference(outline: Outline, tolerance: Tolerance, edge: Int, fraction: F64) {
-  whole = soften(outline, tolerance, past_smooth_joints: true)
-  divided = soften(with_spare_point(outline, edge, fraction), tolerance, past_smooth_joints: true)
+fn expect_no_difference(
+  outline: Outline,
+  tolerance: Tolerance,
+  edge: Int,
+  fraction: F64,
+  smallest: SmallestRadius = SmallestRadius(0.0),
+) {
+  whole = soften(outline, tolerance, true, smallest)
+  divided = soften(with_spare_point(outline, edge, fraction), tolerance, true, smallest)
   for index, report in divided.reports.filter(it => it.vertex != edge + 1) {
     expect is_same_cut(report, whole.reports[index])
   }
@@ -71,6 +77,29 @@ test "a spare point changes neither what any corner receives nor the new shape" 
     edge = rng.below(outline.edge_count())
     expect_no_difference(outline, tolerance, edge, some_fraction(edit rng, tolerance))
   }
+}
+
+// Every request is over the smallest radius, since one that's under it and fits exactly is all or
+// nothing by its last digit. NOTES.md asks about that.
+test "a spare point doesn't decide which roundings stay sharp" (seed: u64) {
+  var rng = random.new(seed)
+  for (outline, tolerance) in with_joints(seed, 2) {
+    alike = outline.with_every_corner(:round(4.0))
+    (edge, smallest) = (rng.below(outline.edge_count()), SmallestRadius(F64(1 + rng.below(3))))
+    expect_no_difference(alike, tolerance, edge, some_fraction(edit rng, tolerance), smallest)
+  }
+}
+
+test "nor does it choose among the corners of a regular polygon" {
+  count = each(3..=8)
+  polygon = Outline.closed(List.filled_by(count, index => {
+    angle = 2.0 * pi * F64(index) / F64(count)
+    Vertex { x: 3.0 * angle.cos(), y: 3.0 * angle.sin(), cut: :round(5.0) }
+  }))
+
+  divided = with_spare_point(polygon, each(0..count), each(0.1, 0.5, 0.7))
+  expect soften(divided, Tolerance(1e-4), true, SmallestRadius(2.9)).outline
+    == divided.with_every_corner(:sharp)
 }
 
 test "a spare point makes no difference between a tip and where its sides cross" {

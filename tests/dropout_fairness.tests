@@ -1,0 +1,141 @@
+// Checks which roundings a smallest radius leaves sharp, and what the others get. The yardstick is
+// the answer without one, which the other tests in this folder check against their own models.
+
+import corners { Outline, Problem, Report, SmallestRadius, Softened, Tolerance, soften }
+import random { Rng }
+import ./samples { Kind, backward, sample, some_tolerances, with_joints }
+
+data Call { outline: Outline, tolerance: Tolerance, past_smooth_joints: Bool, smallest: F64 }
+
+fn Call.softened(self) -> Softened {
+  soften(@outline, @tolerance, @past_smooth_joints, SmallestRadius(@smallest)) catch _ {
+    panic("the samples are valid")
+  }
+}
+
+// Returns the answer without a smallest radius, if these vertices ask for nothing.
+fn Call.without(self, vertices: [Int]) -> Softened {
+  var plain = Call { ..self, smallest: 0.0 }
+  for vertex in vertices { plain.outline.vertices[vertex].cut = :sharp }
+  plain.softened()
+}
+
+fn Call.is_too_small(self, report: Report) -> Bool {
+  @outline.vertices[report.vertex].cut is :round(_)
+    and report.received < report.asked
+    and report.received < 0.999999 * @smallest
+}
+
+fn Call.left_sharp(self) -> List<Int> {
+  @softened().reports.filter(it => @is_too_small(it)).map(it => it.vertex)
+}
+
+fn some_calls(seed: u64) -> List<Call> {
+  var rng = random.new(seed), calls = List<Call>()
+  for kind in Kind.all {
+    outline = sample(edit rng, kind)
+    for tolerance in some_tolerances(edit rng) {
+      calls.push(some_call(edit rng, outline, tolerance, false))
+    }
+  }
+
+  calls + with_joints(seed, 1).map(((it, tolerance)) => some_call(edit rng, it, tolerance, true))
+}
+
+// Real outlines often ask for one radius everywhere, so half of these do.
+fn some_call(edit rng: Rng, take outline: Outline, tolerance: Tolerance, is_past: Bool) -> Call {
+  if rng.below(2) == 0 {
+    outline = outline.with_every_corner(:round(4.0))
+    for edit vertex in outline.vertices { vertex.priority /= 2 }
+  }
+
+  smallest = if rng.below(2) == 0 { F64(1 + rng.below(4)) } else { 3.0 * rng.float() }
+  Call { outline, tolerance, past_smooth_joints: is_past, smallest }
+}
+
+test "what's too small is sharp, and the rest is as if those had asked for nothing" (seed: u64) {
+  for call in some_calls(seed) {
+    (softened, sharp) = (call.softened(), call.left_sharp())
+    expected = call.without(sharp)
+    expect softened.outline == expected.outline
+    for index, report in softened.reports {
+      other = expected.reports[index]
+      expect report
+        == if sharp.has(report.vertex) {
+          Report {
+            ..other,
+            asked: report.asked,
+            limit: report.limit else panic("it names an edge"),
+          }
+        } else {
+          other
+        }
+    }
+  }
+}
+
+test "a smallest radius that every rounding reaches changes nothing" (seed: u64) {
+  for call in some_calls(seed) {
+    plain = call.without([])
+    reduced = plain.reports.filter(it => Call { ..call, smallest: 1e60 }.is_too_small(it))
+    smallest = reduced.map(it => it.received).min() else 1e60
+    expect Call { ..call, smallest }.softened() == plain
+  }
+}
+
+test "a corner gets exactly what it would if no lower priority had asked for anything" (seed: u64) {
+  for call in some_calls(seed) {
+    var fewer = copy call
+    for edit vertex in fewer.outline.vertices {
+      if vertex.priority == 0 { vertex.cut = :sharp }
+    }
+
+    reports = call.softened().reports
+    for index, report in fewer.softened().reports {
+      if call.outline.vertices[report.vertex].priority > 0 {
+        expect report.received == reports[index].received
+      }
+    }
+  }
+}
+
+// Shares the whole outline again for each rounding, or set of like ones, that it leaves sharp.
+fn Call.model_left_sharp(self) -> List<Int> {
+  var sharp = List<Int>()
+  loop {
+    small = @without(sharp).reports.filter(it => @is_too_small(it))
+    first =
+      small.min_by(it => (-@priority_of(it), it.received / it.asked)) else return sharp.sorted()
+    tied = small.filter(it => {
+      @priority_of(it) == @priority_of(first)
+        and it.received / it.asked <= 1.0001 * first.received / first.asked
+    })
+
+    standings = tied.map(it => if @is_hopeless(it, sharp) { 0.0 } else { it.asked })
+    for index, report in tied {
+      if standings[index] == standings.min() { sharp.push(report.vertex) }
+    }
+  }
+}
+
+fn Call.priority_of(self, report: Report) -> Int { @outline.vertices[report.vertex].priority }
+
+// Says whether a rounding would be too small even if its equals asked for nothing.
+fn Call.is_hopeless(self, report: Report, sharp: [Int]) -> Bool {
+  equals = @without([]).reports
+    .filter(it => it.vertex != report.vertex and @priority_of(it) == @priority_of(report))
+  @without(sharp + equals.map(it => it.vertex)).reports
+    .any(it => it.vertex == report.vertex and @is_too_small(it))
+}
+
+test "the roundings that stay sharp are those that a slow model leaves" (seed: u64) {
+  for call in some_calls(seed) { expect call.left_sharp() == call.model_left_sharp() }
+}
+
+test "the direction of travel doesn't decide which roundings stay sharp" (seed: u64) {
+  for call in some_calls(seed) {
+    last = call.outline.vertices.size - 1
+    reversed = Call { ..call, outline: backward(call.outline) }
+    expect reversed.left_sharp().map(it => last - it).reversed() == call.left_sharp()
+  }
+}
