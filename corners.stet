@@ -16,7 +16,7 @@ import ./requests { Request }
 import ./runs { Run, runs_of }
 import ./sharing { End, has_its_part }
 import ./sides
-import ./smallest { no_smallest_radius }
+import ./smallest { is_large_enough, no_smallest_radius }
 import ./tolerances { default_tolerance }
 import ./trigonometry
 import ./trimming
@@ -72,6 +72,13 @@ pub fn soften(
       report.vertex == index + first_corner(outline)
         and is_honest(outline, report)
         and (past_smooth_joints or names_its_own_edge(outline, report))
+    }
+  }
+
+  // No rounding is reduced to a radius above 0 that doesn't reach the smallest.
+  claim if succeeds {
+    every report in result.reports {
+      is_large_enough(outline.vertices[report.vertex].cut, report, smallest_radius.radius)
     }
   }
 
@@ -222,7 +229,20 @@ pub fn soften(
 
   // These steps keep the proof short. Without them, `stet add` takes minutes or fails.
   prove every vertex, report in reports { is_idle_if_unasked(requests[vertex], report) } by {
-    unasked_is_idle(requests[vertex], report, vertex, previous(vertex, count))
+    unasked_is_idle(requests[vertex], report, vertex, count, smallest_radius)
+  }
+
+  prove every vertex, report in reports {
+    is_large_enough(outline.vertices[vertex].cut, report, smallest_radius.radius)
+  } by {
+    dropouts.none_is_too_small(
+      outline.vertices[vertex].cut,
+      requests[vertex],
+      report,
+      vertex,
+      count,
+      smallest_radius,
+    )
   }
 
   // An open outline's ends ask for nothing.
@@ -240,6 +260,12 @@ pub fn soften(
   corners = of_corners(outline, reports)
 
   // Each edge's rules carry over from the ring to the reports that are returned.
+  prove every edge in 0..outline.edge_count() {
+    fit_on(outline.edge(edge).length(), reports_beside(outline, corners, edge))
+  } by {
+    edge_has_room(outline, lengths, reports, corners, edge)
+  }
+
   prove every edge in 0..outline.edge_count() {
     (first, second) = (requests[edge], requests[next(edge, count)])
     beside = reports_beside(outline, corners, edge)

@@ -2,34 +2,47 @@
 // stays sharp, and the ring is shared as if it had asked for nothing.
 
 import ./edges { Distance }
-import ./offers { Limit, Report }
-import ./rehearsals { rehearse }
+import ./offers { Limit, Report, answers }
+import ./outlines { Cut, next, previous }
+import ./rehearsals { are_dropouts, may_drop_out, rehearse, remaining_count }
 import ./requests { Request }
 import ./sharing
-import ./smallest { SmallestRadius }
+import ./smallest { SmallestRadius, is_large_enough }
 
 // Edge i runs from corner i to the next. Returns a report for each corner, in the same order.
 pub fn share(requests: [Request], lengths: [Distance], smallest: SmallestRadius) -> List<Report> {
   require lengths.size == requests.size
+
+  claim if smallest.radius == 0.0 { identical(result, sharing.share(requests, lengths)) }
+  claim result.size == requests.size
+  claim every vertex, report in result {
+    is_kept_or_sharp(report, requests[vertex], vertex, requests.size, smallest)
+  }
+
+  claim every edge, length in lengths {
+    if requests.size > 1 or requests[0].asked.is_finite() {
+      result[edge].used_after + result[next(edge, requests.size)].used_before <= length
+    }
+  }
+
+  claim terminates
 
   if smallest.radius == 0.0 { return sharing.share(requests, lengths) }
 
   // For each corner that has dropped out, this is what held it back.
   var limits = List<Limit?>.filled(requests.size, none)
   loop {
-    limits = rehearse(requests, lengths, smallest, limits)
-    var reports = sharing.share(remaining(requests, limits), lengths), is_settled = true
-    for vertex in 0..requests.size {
-      if limits[vertex] is some(limit) {
-        reports[vertex] = Report { ..reports[vertex], received: 0.0, limit }
-      } else if smallest.rules_out(requests[vertex], reports[vertex]) {
-        // This is rare. In the rehearsal, it was served just before a neighbor was given more room.
-        limits[vertex] = reports[vertex].limit
-        is_settled = false
-      }
-    }
+    invariant are_dropouts(requests, limits)
+    decreases remaining_count(limits)
 
-    if is_settled { return reports }
+    limits = rehearse(requests, lengths, smallest, limits)
+    ring = remaining(requests, limits)
+    reports = sharing.share(ring, lengths)
+
+    // A rehearsal may miss one that it served just before a neighbor was given more room.
+    if not drop_too_small(edit limits, ring, reports, smallest) {
+      return List.filled_by(reports.size, vertex => with_limit(reports[vertex], limits[vertex]))
+    }
   }
 }
 
@@ -40,4 +53,77 @@ fn remaining(requests: [Request], limits: [Limit?]) -> List<Request> {
     request = requests[vertex]
     if limits[vertex] is none { request } else { Request { ..request, shape: :untouched } }
   })
+}
+
+// Returns whether any rounding was too small.
+fn drop_too_small(
+  edit limits: List<Limit?>,
+  ring: [Request],
+  reports: [Report],
+  smallest: SmallestRadius,
+) -> Bool {
+  require limits.size == ring.size, reports.size == ring.size
+
+  claim limits.size == ring.size
+  claim every vertex, limit in limits {
+    is_too_small = smallest.rules_out(ring[vertex], reports[vertex])
+    limit == if is_too_small { reports[vertex].limit } else { (old limits)[vertex] }
+  }
+
+  claim result or every vertex, report in reports { not smallest.rules_out(ring[vertex], report) }
+  claim if result
+      and every vertex, limit in old limits { limit is none or ring[vertex].shape is :untouched } {
+    remaining_count(limits) < remaining_count(old limits)
+  }
+
+  var has_dropped = false
+  for vertex, report in reports {
+    if smallest.rules_out(ring[vertex], report) {
+      limits[vertex] = report.limit
+      has_dropped = true
+    }
+  }
+
+  has_dropped
+}
+
+// A dropout was shared as a corner that uses nothing, and so was reported as getting everything.
+fn with_limit(report: Report, limit: Limit?) -> Report {
+  if limit is none { report } else { Report { ..report, received: 0.0, limit } }
+}
+
+// The claims are written in terms of these definitions.
+
+// The corner either has an ordinary report that isn't too small, or has dropped out.
+pub spec fn is_kept_or_sharp(
+  report: Report,
+  request: Request,
+  vertex: Int,
+  count: Int,
+  smallest: SmallestRadius,
+) -> Bool {
+  0 <= vertex < count
+    and (answers(report, request, vertex, previous(vertex, count), vertex)
+        and not smallest.rules_out(request, report)
+      or report.limit is some(limit)
+        and may_drop_out(request, limit, vertex, count)
+        and report.vertex == vertex
+        and report.asked == request.asked
+        and report.received == 0.0
+        and identical(report.used_before, 0.0)
+        and identical(report.used_after, 0.0))
+}
+
+pub proof fn none_is_too_small(
+  cut: Cut,
+  request: Request,
+  report: Report,
+  vertex: Int,
+  count: Int,
+  smallest: SmallestRadius,
+) {
+  require is_kept_or_sharp(report, request, vertex, count, smallest)
+  require if request.shape is :bevel { cut is :bevel(_) }
+
+  claim is_large_enough(cut, report, smallest.radius)
 }

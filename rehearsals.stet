@@ -33,6 +33,23 @@ type Rehearsal {
   // While there are shortfalls, this is the last turn that ties with the first of them.
   last_of_tie: Turn = Turn { priority: 0, fraction: 0, vertex: 0 },
 }
+  claim @lengths.size == @requests.size and @served.size == @requests.size
+  claim @limits.size == @requests.size and @standings.size == @requests.size
+  claim every turn in @queue.items() { 0 <= turn.vertex < @requests.size }
+  claim every shortfall in @shortfalls.items() { shortfall.vertex < @requests.size }
+  claim are_dropouts(@requests, @limits)
+
+  // Only a rounding that was served too little is about to drop out.
+  claim every vertex, standing in @standings {
+    if standing is not none {
+      @limits.get(vertex) is some(none)
+        and @served.get(vertex) is some(some(Report { limit: some(limit), .. }))
+        and @requests.get(vertex) is some(request)
+        and may_drop_out(request, limit, vertex, @requests.size)
+    }
+  }
+
+  claim every vertex, limit in @limits { limit is none or @served.get(vertex) is some(some(_)) }
 
 // `limits` says what held back each corner that has dropped out. Returns it with the rest added.
 pub fn rehearse(
@@ -42,12 +59,20 @@ pub fn rehearse(
   take limits: List<Limit?>,
 ) -> List<Limit?> {
   require lengths.size == requests.size, limits.size == requests.size
+  proved require are_dropouts(requests, limits)
+
+  claim result.size == requests.size and are_dropouts(requests, result)
+  claim remaining_count(result) <= remaining_count(old limits)
+  claim terminates
 
   served = List<Report?>.filled_by(limits.size, vertex => limits[vertex].map(_ => idle(vertex)))
   standings = List<F64?>.filled(limits.size, none)
   var rehearsal = Rehearsal { requests, lengths, smallest, limits, served, standings }
   for vertex in 0..requests.size { rehearsal.call(vertex) }
   loop {
+    invariant remaining_count(rehearsal.limits) <= remaining_count(old limits)
+    decreases (remaining_count(rehearsal.limits), rehearsal.turns_left(), rehearsal.shortfalls.size)
+
     if rehearsal.next_turn() is some(turn) {
       rehearsal.serve(turn)
     } else if rehearsal.shortfalls.pop(drops_first) is some(shortfall) {
@@ -74,12 +99,17 @@ fn Rehearsal.call(edit self, vertex: Int) {
 
 // Returns none if everyone has been served, or if some have to drop out first.
 fn Rehearsal.next_turn(edit self) -> Turn? {
+  claim @turns_left()
+    == (old self).turns_left() - if result is some(turn) { times_left(turn) } else { 0 }
+
   if not @shortfalls.is_empty() and goes_first(@last_of_tie, try @queue.peek()) { return none }
   @queue.pop(goes_first)
 }
 
 fn Rehearsal.serve(edit self, turn: Turn) {
   require 0 <= turn.vertex < @requests.size
+
+  claim @turns_left() < (old self).turns_left() + times_left(turn)
 
   if @served[turn.vertex] is not none { return }
   corner = site(@requests, @lengths, @served, turn.vertex)
@@ -104,6 +134,8 @@ fn Rehearsal.serve(edit self, turn: Turn) {
 
 fn Rehearsal.drop_out(edit self, vertex: Size) {
   require vertex < @requests.size
+
+  claim remaining_count(@limits) < remaining_count(old @limits) or identical(self, old self)
 
   standing = @standings[vertex] else return
   @limits[vertex] = @served[vertex]?.limit
@@ -145,3 +177,25 @@ fn standing_of(requests: [Request], corner: Site, smallest: SmallestRadius) -> F
 fn without_equal(room: Room, own: Request, other: Request) -> Room {
   if other.priority == own.priority { Room { ..room, rival: :yields } } else { room }
 }
+
+// The claims are written in terms of these definitions.
+
+// Each corner that has a limit is a rounding that asked for something, and names one of its edges.
+pub spec fn are_dropouts(requests: [Request], limits: [Limit?]) -> Bool {
+  limits.size == requests.size and every vertex, slot in limits {
+    if slot is some(limit) { may_drop_out(requests[vertex], limit, vertex, requests.size) }
+  }
+}
+
+pub spec fn may_drop_out(request: Request, limit: Limit, vertex: Int, count: Int) -> Bool {
+  request.shape is :round(_)
+    and request.asked > 0.0
+    and (limit.edge == vertex or limit.edge == (if vertex == 0 { count } else { vertex }) - 1)
+}
+
+pub spec fn remaining_count(limits: [Limit?]) -> Int { limits.count(limit => limit is none) }
+
+spec fn Rehearsal.turns_left(self) -> Int { @queue.items().sum(turn => times_left(turn)) }
+
+// A turn is only ever put back with a larger fraction, so this is the most times that it can come.
+spec fn times_left(turn: Turn) -> Int { (1 << 64) - turn.fraction }

@@ -20,6 +20,7 @@ pub fn Request.at(outline: Outline, index: Int, tolerance: Tolerance) -> Request
 
   claim result.asked == outline.vertices[index].cut.size()
   claim result.priority == outline.vertices[index].priority
+  claim if result.shape is :bevel { outline.vertices[index].cut is :bevel(_) }
   claim if result.asked == 0.0 { result.shape is :untouched }
 
   vertex = outline.vertices[index]
@@ -53,6 +54,7 @@ pub fn Request.starting(
 
   claim result.asked == outline.vertices[runs[index].start].cut.size()
   claim result.priority == outline.vertices[runs[index].start].priority
+  claim if result.shape is :bevel { outline.vertices[runs[index].start].cut is :bevel(_) }
 
   (before, after) = (runs[previous(index, runs.size)], runs[index])
   request = Request.at(outline, after.start, tolerance)

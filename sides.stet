@@ -7,7 +7,7 @@ import ./offers { Limit, Report }
 import ./outlines { Outline, is_valid, previous }
 import ./requests { Request }
 import ./runs { Run, runs_of }
-import ./smallest { SmallestRadius }
+import ./smallest { SmallestRadius, is_large_enough }
 import ./tolerances { Tolerance }
 import ./trigonometry
 import ./trimming
@@ -27,6 +27,9 @@ pub fn soften(
   claim result.1.size == outline.vertices.size
   claim every vertex, report in result.1 { is_honest(outline, vertex, report) }
   claim are_within(runs_of(outline, tolerance), result.1, 0)
+  claim every vertex, report in result.1 {
+    is_large_enough(outline.vertices[vertex].cut, report, smallest.radius)
+  }
 
   runs = runs_of(outline, tolerance)
   requests = List.filled_by(runs.size, index => Request.starting(outline, runs, index, tolerance))
@@ -39,6 +42,14 @@ pub fn soften(
     invariant every done in 0..index { use_the_same(reports[runs[done].start], ring[done]) }
 
     before = runs[previous(index, runs.size)]
+    proof dropouts.none_is_too_small(
+      outline.vertices[run.start].cut,
+      requests[index],
+      ring[index],
+      index,
+      runs.size,
+      smallest,
+    )
     reports[run.start] = renumbered(outline, before, run, requests[index], ring[index])
   }
 

@@ -1,6 +1,7 @@
 // The smallest radius that a rounding may be reduced to.
 
 import ./offers { Report }
+import ./outlines { Cut }
 import ./requests { Request }
 
 // Only `SmallestRadius.new` can make one, so `soften` is never given one that's out of range.
@@ -31,4 +32,13 @@ internal fn SmallestRadius.least(self) -> F64 { @radius - @radius / 1e6 }
 // Says whether a report reduces a rounding so far that it has to stay sharp instead.
 internal fn SmallestRadius.rules_out(self, request: Request, report: Report) -> Bool {
   request.shape is :round(_) and report.limit is not none and report.received < @least()
+}
+
+// A rounding gets all that it asked for, or the smallest radius to within one part in a million, or
+// else stays sharp and uses nothing.
+pub spec fn is_large_enough(cut: Cut, report: Report, radius: F64) -> Bool {
+  if cut is :round(_) and report.received != report.asked {
+    report.received >= radius - radius / 1e6
+      or report.received == 0.0 and report.used_before == 0.0 and report.used_after == 0.0
+  }
 }

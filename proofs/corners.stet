@@ -2,7 +2,12 @@
 
 part of corners
 
-// What soften's claims need to know about an edge, given the requests and reports at its ends.
+spec fn fit_on(length: F64, beside: (Report?, Report?)) -> Bool {
+  (beside.0?.used_after else 0.0) + (beside.1?.used_before else 0.0) <= length
+}
+
+// What soften's claims need to know about an edge that's blamed, given the requests and reports at
+// its ends.
 spec fn is_settled(
   edge: Int,
   length: F64,
@@ -12,8 +17,7 @@ spec fn is_settled(
 ) -> Bool {
   (start, end) =
     (End { request: first, report: beside.0 }, End { request: second, report: beside.1 })
-  (start.report?.used_after else 0.0) + (end.report?.used_before else 0.0) <= length
-    and is_justified_alone(edge, length, :after, start, second)
+  is_justified_alone(edge, length, :after, start, second)
     and is_justified_alone(edge, length, :before, end, first)
     and if start.report is not none and end.report is not none {
       sharing.is_shared(edge, length, start, end)
@@ -38,14 +42,41 @@ spec fn is_idle_if_unasked(request: Request, report: Report) -> Bool {
   }
 }
 
-proof fn unasked_is_idle(request: Request, report: Report, vertex: Int, before: Int) {
-  require offers.answers(report, request, vertex, before, vertex)
+proof fn unasked_is_idle(
+  request: Request,
+  report: Report,
+  vertex: Int,
+  count: Int,
+  least: SmallestRadius,
+) {
+  require dropouts.is_kept_or_sharp(report, request, vertex, count, least)
   require if request.asked == 0.0 { request.shape is :untouched }
 
   claim is_idle_if_unasked(request, report)
 }
 
 // `ring` has a report for every vertex, and `corners` leaves out the ends of an open outline.
+proof fn edge_has_room(
+  outline: Outline,
+  lengths: [Distance],
+  ring: [Report],
+  corners: [Report],
+  edge: Int,
+) {
+  spec count = outline.vertices.size
+
+  require lengths.size == count, ring.size == count, 0 <= edge < outline.edge_count()
+
+  spec far = next(edge, count)
+  spec beside = reports_beside(outline, corners, edge)
+
+  require ring[edge].used_after + ring[far].used_before <= lengths[edge]
+  require identical(beside.0?.used_after else 0.0, ring[edge].used_after)
+  require identical(beside.1?.used_before else 0.0, ring[far].used_before)
+
+  claim fit_on(lengths[edge], beside)
+}
+
 proof fn edge_is_settled(
   outline: Outline,
   requests: [Request],
