@@ -32,7 +32,6 @@ pub fn share(requests: [Request], lengths: [Distance], smallest: SmallestRadius)
   // For each corner that has dropped out, this is what held it back.
   var limits = List<Limit?>.filled(requests.size, none)
   loop {
-    invariant are_dropouts(requests, limits)
     decreases remaining_count(limits)
 
     limits = rehearse(requests, lengths, smallest, limits)

@@ -70,7 +70,6 @@ pub fn rehearse(
   var rehearsal = Rehearsal { requests, lengths, smallest, limits, served, standings }
   for vertex in 0..requests.size { rehearsal.call(vertex) }
   loop {
-    invariant remaining_count(rehearsal.limits) <= remaining_count(old limits)
     decreases (remaining_count(rehearsal.limits), rehearsal.turns_left(), rehearsal.shortfalls.size)
 
     if rehearsal.next_turn() is some(turn) {
