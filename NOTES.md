@@ -73,7 +73,8 @@ edge's length or room. A side is a run of edges with only smooth joints between 
 With a smallest radius:
 - Roundings are left sharp in the order that they're served: by priority, and then the smallest fraction
   of its request first. Fractions within one part in 10,000 tie. Among those, any that couldn't reach
-  it even if its equals asked for nothing goes first, and then the smallest request.
+  it even if its equals asked for nothing goes first, and then the smallest request. If that crowds out
+  one more that tied, it's left sharp last, and only fractions within a billionth tie from then on.
 - One that's been left sharp stays so, even if the equal that crowded it is left sharp later.
 - The room that one frees lets its neighbor grow. That may leave the next corner along with less than
   it would have had without a smallest radius, or leave it sharp.

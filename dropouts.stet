@@ -9,6 +9,13 @@ import ./requests { Request }
 import ./sharing
 import ./smallest { SmallestRadius, is_large_enough }
 
+// Like corners have to tie, or a file's last decimal would choose which of them stay sharp.
+const file_tie = 1e-4
+
+// A rehearsal may miss a corner that only falls short because of a dropout that it ties with. So
+// any later one only allows for rounding error, or a chain of those would need a rehearsal each.
+const rounding_tie = 1e-9
+
 // Edge i runs from corner i to the next. Returns a report for each corner, in the same order.
 pub fn share(requests: [Request], lengths: [Distance], smallest: SmallestRadius) -> List<Report> {
   require lengths.size == requests.size
@@ -30,18 +37,18 @@ pub fn share(requests: [Request], lengths: [Distance], smallest: SmallestRadius)
   if smallest.radius == 0.0 { return sharing.share(requests, lengths) }
 
   // For each corner that has dropped out, this is what held it back.
-  var limits = List<Limit?>.filled(requests.size, none)
+  var limits = List<Limit?>.filled(requests.size, none), tie = file_tie
   loop {
     decreases remaining_count(limits)
 
-    limits = rehearse(requests, lengths, smallest, limits)
+    limits = rehearse(requests, lengths, smallest, tie, limits)
     ring = remaining(requests, limits)
     reports = sharing.share(ring, lengths)
-
-    // A rehearsal may miss one that it served just before a neighbor was given more room.
     if not drop_too_small(edit limits, ring, reports, smallest) {
       return List.filled_by(reports.size, vertex => with_limit(reports[vertex], limits[vertex]))
     }
+
+    tie = rounding_tie
   }
 }
 

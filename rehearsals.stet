@@ -12,10 +12,6 @@ import ./requests { Request }
 import ./sharing { Turn, fraction_of, goes_first, site }
 import ./smallest { SmallestRadius }
 
-// Corners tie if the fractions that they get of their requests differ by no more than this part.
-// Otherwise a spare point, or a file's last decimal, would choose among several like corners.
-const tie = 1e-4
-
 // A rounding that was served too little. Of those that tie, the least `standing` drops out first.
 data Shortfall { standing: F64, vertex: Size }
 
@@ -23,6 +19,7 @@ type Rehearsal {
   requests: [Request],
   lengths: [Distance],
   smallest: SmallestRadius,
+  tie: F64,
   limits: List<Limit?>,
   served: List<Report?>,
   // A corner may have several turns, and one shortfall for each time that it was served.
@@ -52,10 +49,12 @@ type Rehearsal {
   claim every vertex, limit in @limits { limit is none or @served.get(vertex) is some(some(_)) }
 
 // `limits` says what held back each corner that has dropped out. Returns it with the rest added.
+// Corners tie if the fractions that they get of their requests are within a factor of 1 + `tie`.
 pub fn rehearse(
   requests: [Request],
   lengths: [Distance],
   smallest: SmallestRadius,
+  tie: F64,
   take limits: List<Limit?>,
 ) -> List<Limit?> {
   require lengths.size == requests.size, limits.size == requests.size
@@ -67,7 +66,7 @@ pub fn rehearse(
 
   served = List<Report?>.filled_by(limits.size, vertex => limits[vertex].map(_ => idle(vertex)))
   standings = List<F64?>.filled(limits.size, none)
-  var rehearsal = Rehearsal { requests, lengths, smallest, limits, served, standings }
+  var rehearsal = Rehearsal { requests, lengths, smallest, tie, limits, served, standings }
   for vertex in 0..requests.size { rehearsal.call(vertex) }
   loop {
     decreases (remaining_count(rehearsal.limits), rehearsal.turns_left(), rehearsal.shortfalls.size)
@@ -122,7 +121,7 @@ fn Rehearsal.serve(edit self, turn: Turn) {
   @served[turn.vertex] = offer
   if not @smallest.rules_out(corner.request, offer) { return }
   if @shortfalls.is_empty() {
-    last_fraction = offer.received / offer.asked * (1.0 + tie)
+    last_fraction = offer.received / offer.asked * (1.0 + @tie)
     @last_of_tie = Turn { ..turn, fraction: last_fraction.ordered_bits() }
   }
 
