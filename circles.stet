@@ -9,7 +9,7 @@
 // is then an arc about the joint. The circle grows as it pivots if the joint turns away from it,
 // and otherwise it shrinks, and backs along the other side.
 
-import ./edges { Point }
+import ./edges { Edge, Point }
 import ./stretches { Stretch }
 import ./trigonometry { cosine, sine }
 import ./wedges { Side, Wedge, angle_tolerance }
@@ -37,8 +37,6 @@ pub data Touch {
   end: F64,
   // How far the circle still has to pivot, at the joint where the stretch starts.
   turn: F64 = 0.0,
-  // That joint is only a spare point, though it was placed too roughly for the stretches to join.
-  is_spare: Bool = false,
 }
 
 pub data Circle {
@@ -159,15 +157,16 @@ fn Touch.advanced(self, distance: F64) -> Touch {
 pub fn Circle.past_joint(self, side: Side, stretches: [Stretch]) -> Circle {
   stretch = @touch(side).stretch
   if stretch + 1 >= stretches.size { return self }
-  (near, far) = (stretches[stretch].whole, stretches[stretch + 1].whole)
+  turn = @direction * turn_between(stretches[stretch].whole, stretches[stretch + 1].whole, side)
+  touch = Touch { ..entering(stretches, stretch + 1, @direction), turn }
+  if side is :before { Circle { ..self, before: touch } } else { Circle { ..self, after: touch } }
+}
+
+// Returns the angle that the outline turns through, between two stretches of a corner's side.
+inline fn turn_between(near: Edge, far: Edge, side: Side) -> F64 {
   (first, second) = if side is :before { (far, near) } else { (near, far) }
   (arriving, leaving) = (first.direction_at(first.length()), second.direction_at(0.0))
-  turn = @direction * arriving.cross(leaving).atan2(arriving.dot(leaving))
-  entered = entering(stretches, stretch + 1, @direction)
-  is_spare = turn.abs() <= angle_tolerance
-    and (entered.bend - @touch(side).bend).abs() <= same_bend * entered.bend.abs()
-  touch = Touch { ..entered, turn, is_spare }
-  if side is :before { Circle { ..self, before: touch } } else { Circle { ..self, after: touch } }
+  arriving.cross(leaving).atan2(arriving.dot(leaving))
 }
 
 // Returns the same circle, as if the corner turned the other way. If the sides are closing in, it
@@ -202,11 +201,18 @@ pub fn Circle.opens_on_the_way(self, wedge: Wedge, later: Circle) -> Bool {
 
 // Says whether the joint that the circle touches on this side leaves the sides nearly parallel. If
 // it turns toward the circle, that isn't known until the circle has pivoted.
-pub fn Circle.is_left_parallel(self, side: Side) -> Bool {
-  touch = @touch(side)
+pub fn Circle.is_left_parallel(self, side: Side, stretches: [Stretch]) -> Bool {
+  Touch { stretch, turn, .. } = @touch(side)
   2.0 * @half.x - @before.turn - @after.turn <= nearly_parallel
-    and touch.turn <= 0.0
-    and not touch.is_spare
+    and turn <= 0.0
+    and 0 < stretch < stretches.size
+    and not is_spare_point(stretches[stretch - 1].whole, stretches[stretch].whole, side)
+}
+
+// A spare point may have been placed too roughly for its two edges to be joined into one stretch.
+fn is_spare_point(near: Edge, far: Edge, side: Side) -> Bool {
+  turn_between(near, far, side).abs() <= angle_tolerance
+    and (far.curvature() - near.curvature()).abs() <= same_bend * far.curvature().abs()
 }
 
 // Returns the side that curves inward more, or on a tie the one that arrives.

@@ -92,14 +92,12 @@ fn grow(
     is_pivoting = leaving is some(side) and circle.touch(side).turn != 0.0
     circle = reached
     side = leaving else break
-    if not is_pivoting {
-      circle = circle.past_joint(side, (if side is :before { before } else { after }).stretches)
-    }
-
+    stretches = (if side is :before { before } else { after }).stretches
+    if not is_pivoting { circle = circle.past_joint(side, stretches) }
     if circle.is_stuck(largest.radius) { break }
 
     // A needle's sides are nearly parallel from its tip, and a rounding has to run along those.
-    if stops_if_parallel and has_opened and circle.is_left_parallel(side) { break }
+    if stops_if_parallel and has_opened and circle.is_left_parallel(side, stretches) { break }
 
     // Near the tip, the sides may yet cross, whatever was asked for.
     if largest.radius > asked and not is_near_tip(circle, before, after) {
