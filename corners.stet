@@ -93,12 +93,14 @@ pub fn soften(
   }
 
   // No rounding is larger than the largest circle that touches both sides, and only one that got
-  // that circle is too narrow. The edge that it names is an arc, unless the two double back.
-  claim if succeeds and is_plain {
+  // that circle, or was left sharp, is too narrow. The edge that it names is an arc, unless the two
+  // double back. A smooth joint is never reduced.
+  claim if succeeds and not past_smooth_joints {
     every report in result.reports {
       match (outline.vertices[report.vertex].cut, wedge_at(outline, report.vertex, tolerance)) {
         (_, none) => report.limit is none
         (:round(_), some(wedge)) => is_within_wedge(outline, report, wedge)
+          or smallest_radius.radius > 0.0 and report.received == 0.0
         else => report.limit?.reason != :too_narrow
       }
     }

@@ -4,6 +4,7 @@
 import corners { Outline, Problem, Report, SmallestRadius, Softened, Tolerance, soften }
 import random { Rng }
 import ./samples { Kind, backward, sample, some_tolerances, with_joints }
+import ./textbook { is_smooth }
 
 data Call { outline: Outline, tolerance: Tolerance, past_smooth_joints: Bool, smallest: F64 }
 
@@ -96,6 +97,22 @@ test "a corner gets exactly what it would if no lower priority had asked for any
         expect report.received == reports[index].received
       }
     }
+  }
+}
+
+test "a smooth joint is never reduced, and what it asks for changes nothing else" (seed: u64) {
+  for call in some_calls(seed) {
+    softened = call.softened()
+    var idle = copy call
+    for report in softened.reports.filter(
+      it => is_smooth(call.outline, it.vertex, call.tolerance)
+    ) {
+      expect report.limit is none and report.used_before == 0.0 and report.used_after == 0.0
+      edit joint = idle.outline.vertices[report.vertex]
+      (joint.cut, joint.priority) = (:sharp, 9)
+    }
+
+    expect idle.left_sharp() == call.left_sharp()
   }
 }
 
