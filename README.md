@@ -114,6 +114,32 @@ one real corner has one side, which both ends of that cut share.
 A spare point on a line or an arc then makes no difference, apart from rounding error, provided that
 it's smooth. One that's very near another vertex may not be, since rounding it turns the short edge.
 
+## A smallest radius
+A corner beside a short edge may shrink to a radius that no cutter can make. To leave such corners
+sharp, for the whole outline, import `SmallestRadius` and write:
+
+```stet
+softened = soften(outline, smallest_radius: SmallestRadius(3.0))
+```
+
+It works with any tolerance, and with or without `past_smooth_joints`. The default is 0.
+`SmallestRadius(radius)` accepts from 0 to 1e60. For any other number, or NaN, it fails with a
+`BadSmallestRadius`.
+
+- **A rounding that would be reduced to less** stays sharp. It receives 0 and uses nothing, and its
+  report names the edge that held it back, and the reason.
+- **Falling short by at most one part in a million** counts as reaching it, since exact fits from
+  files do that.
+- **One that asks for less** gets all that it asked for, or nothing. It has no such allowance, so if
+  it fits exactly, rounding error decides which.
+- **Bevels and smooth joints** are exempt, so a bevel may still shrink to any size.
+- **The room that it leaves** goes to its neighbors, as if it had asked for nothing. If radii of 8 and
+  12 share an edge of 10, they get 4 and 6, but with a smallest radius of 5 they get 0 and 10.
+- **If two equals would both be too small** on the edge between them, the one that asked for less stays
+  sharp, and the other tries again with the whole edge. If they asked for the same, both stay sharp,
+  so give one a priority if you want it rounded. One that would be too small even on its own gives way
+  first, whatever it asked for.
+
 ## Reading a report
 There's one for each corner, in order. The ends of an open outline aren't corners. Vertex and edge
 numbers are those of the outline that you passed in.
@@ -130,12 +156,13 @@ between the two sides, because the edge curves back to meet the other one or lie
 
 Nothing checks whether a cut crosses a distant part of the outline. A million corners that all compete
 take about 12 seconds and 250 MB, or 330 MB with `past_smooth_joints`. Cuts that pass a million joints
-take about a second, and about 600 MB if every one of those turns.
+take about a second, and about 600 MB if every one of those turns. With a smallest radius, competing
+corners take about twice as long, and up to 100 MB more.
 
 ## What's proved
 These hold for any outline and any tolerance, in the floats that you get, with no allowance for
 rounding unless one is given. "The next size up" is the next float. The first four lists are for calls
-without `past_smooth_joints`.
+without `past_smooth_joints` or a smallest radius.
 
 The call:
 - An outline is refused exactly when it has one of the problems above. No call runs forever.
@@ -180,6 +207,13 @@ With `past_smooth_joints`:
 - The new outline is closed exactly when the original is, and an open one keeps both of its ends. Each
   vertex is sharp, and no edge is under 1e-60, with the same exception as above.
 
+With a smallest radius:
+- It's accepted exactly when it's from 0 to 1e60.
+- With or without `past_smooth_joints`, a rounding gets all that it asked for, or at least the smallest
+  radius less one part in a million, or else receives 0 and uses nothing.
+- All the lists above still hold, apart from "Why a corner got less". So the proofs alone would let any
+  rounding stay sharp, and that only the right ones do is only tested.
+
 ### Where the proofs stop
 - They take the geometry's numbers as given: an edge's length and the points along it, whether a
   joint is smooth, how much edge a radius uses, and the largest circle. It's proved that a length is
@@ -194,7 +228,7 @@ With `past_smooth_joints`:
 The prover can't see inside std's `sin` and `cos`, so their results are checked on every call. Up to
 a full turn they have to be from -1 to 1, and under half a turn sin(x) / x has to be from
 1e-17 to 1. No input can fail that unless std is wrong. It's the one call of `panic` that `stet add`
-tells you about, and the one loop that it mentions is proved to end.
+tells you about, and the three loops that it mentions are proved to end.
 
 ## What's only tested
 - That the smooth joints are exactly those within the tolerance, and that what one asks for makes no
@@ -209,8 +243,11 @@ tells you about, and the one loop that it mentions is proved to end.
   path.
 - With `past_smooth_joints`, everything that isn't listed as proved for it. That includes which circle
   a rounding is, priority and proportion, which edge is named, where the new vertices are, and the
-  time. It also includes that a spare point makes no difference, and that an outline with no smooth
-  joint gets the same answer either way.
+  time. It also includes where nearly parallel sides stop a rounding, that a spare point makes no
+  difference, and that an outline with no smooth joint gets the same answer either way.
+- With a smallest radius, which roundings stay sharp and which edge they name, that a bevel is exempt,
+  and the time. So is that the other corners get what they would if those had asked for nothing, with
+  the same priority and proportion, and that nothing changes if every rounding reaches it.
 
 Random outlines are checked at tolerances from 1e-9 to 0.1, against separately written geometry, and
 against slow models of the sharing for polygons and for arcs. The models leave out cusps and nearly
@@ -224,8 +261,11 @@ whose joints are exact, are saved with six decimals, or turn by up to 0.1. They'
 separately written geometry, and against a slow model that grows each circle. That model leaves out
 cusps, and only shares out sides whose joints are exact.
 
-Four scripts run with `stet test --scripts`, and take about a minute each at most. test/large.stet and
-test/long_sides.stet soften large outlines. test/install.sh adds the package to a new project and runs
-the first example above. test/quick_proofs.sh checks that no claim needs
+With a smallest radius, outlines of all those kinds are checked against a slow model, which shares the
+whole outline again each time that it leaves a rounding sharp.
+
+Five scripts run with `stet test --scripts`, and take about a minute each at most. test/large.stet,
+test/long_sides.stet and test/dropouts.stet soften large outlines. test/install.sh adds the package to
+a new project and runs the first example above. test/quick_proofs.sh checks that no claim needs
 a long search by the prover, which would make `stet add` slow or fail. Run them after any edit to the
 code, a claim or a proof, since `stet prove` alone can pass on proofs that a new user doesn't get.
