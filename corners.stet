@@ -85,10 +85,8 @@ pub fn soften(
   // What a corner used follows from what it received, and is all of that for a bevel.
   claim if succeeds and not past_smooth_joints {
     every report in result.reports {
-      (cut, wedge) =
-        (outline.vertices[report.vertex].cut, wedge_at(outline, report.vertex, tolerance))
-      report.used_before == needed(cut, wedge, :before, report.received)
-        and report.used_after == needed(cut, wedge, :after, report.received)
+      wedge = wedge_at(outline, report.vertex, tolerance)
+      uses_what_it_needs(outline.vertices[report.vertex].cut, wedge, report)
     }
   }
 
@@ -97,12 +95,8 @@ pub fn soften(
   // double back. A smooth joint is never reduced.
   claim if succeeds and not past_smooth_joints {
     every report in result.reports {
-      match (outline.vertices[report.vertex].cut, wedge_at(outline, report.vertex, tolerance)) {
-        (_, none) => report.limit is none
-        (:round(_), some(wedge)) => is_within_wedge(outline, report, wedge)
-          or smallest_radius.radius > 0.0 and report.received == 0.0
-        else => report.limit?.reason != :too_narrow
-      }
+      wedge = wedge_at(outline, report.vertex, tolerance)
+      suits_its_wedge(outline, outline.vertices[report.vertex].cut, wedge, report, smallest_radius)
     }
   }
 
@@ -247,6 +241,19 @@ pub fn soften(
     )
   }
 
+  // Each report agrees with its corner's shape.
+  prove every vertex, report in reports {
+    if outline.is_corner(vertex) {
+      (cut, wedge) = (outline.vertices[vertex].cut, wedge_at(outline, vertex, tolerance))
+      uses_what_it_needs(cut, wedge, report)
+        and suits_its_wedge(outline, cut, wedge, report, smallest_radius)
+    }
+  } by {
+    if outline.is_corner(vertex) {
+      corner_follows_its_wedge(outline, vertex, tolerance, report, smallest_radius)
+    }
+  }
+
   // An open outline's ends ask for nothing.
   prove if not outline.is_closed and count > 0 {
     requests[0].asked == 0.0 and requests[count - 1].asked == 0.0
@@ -336,6 +343,26 @@ fn wedge_at(outline: Outline, vertex: Int, tolerance: Tolerance) -> Wedge? {
 spec fn needed(cut: Cut, wedge: Wedge?, side: Side, size: F64) -> F64 {
   corner = wedge else return 0.0
   if size > 0.0 and cut is :round(_) { corner.setback(side, size) } else { size }
+}
+
+spec fn uses_what_it_needs(cut: Cut, wedge: Wedge?, report: Report) -> Bool {
+  report.used_before == needed(cut, wedge, :before, report.received)
+    and report.used_after == needed(cut, wedge, :after, report.received)
+}
+
+spec fn suits_its_wedge(
+  outline: Outline,
+  cut: Cut,
+  wedge: Wedge?,
+  report: Report,
+  least: SmallestRadius,
+) -> Bool {
+  match (cut, wedge) {
+    (_, none) => report.limit is none
+    (:round(_), some(corner)) =>
+      is_within_wedge(outline, report, corner) or least.radius > 0.0 and report.received == 0.0
+    else => report.limit?.reason != :too_narrow
+  }
 }
 
 spec fn is_within_wedge(outline: Outline, report: Report, wedge: Wedge) -> Bool {

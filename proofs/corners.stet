@@ -55,6 +55,27 @@ proof fn unasked_is_idle(
   claim is_idle_if_unasked(request, report)
 }
 
+proof fn corner_follows_its_wedge(
+  outline: Outline,
+  vertex: Int,
+  tolerance: Tolerance,
+  report: Report,
+  least: SmallestRadius,
+) {
+  require outlines.is_valid(outline), outline.is_corner(vertex)
+
+  spec request = Request.at(outline, vertex, tolerance)
+  spec cut = outline.vertices[vertex].cut
+  spec wedge = wedge_at(outline, vertex, tolerance)
+
+  require dropouts.is_kept_or_sharp(report, request, vertex, outline.vertices.size, least)
+  require least.radius > 0.0
+    or offers.answers(report, request, vertex, previous(vertex, outline.vertices.size), vertex)
+
+  claim uses_what_it_needs(cut, wedge, report)
+    and suits_its_wedge(outline, cut, wedge, report, least)
+}
+
 // `ring` has a report for every vertex, and `corners` leaves out the ends of an open outline.
 proof fn edge_has_room(
   outline: Outline,
