@@ -162,7 +162,7 @@ corners take about twice as long, and up to 100 MB more.
 ## What's proved
 These hold for any outline and any tolerance, in the floats that you get, with no allowance for
 rounding unless one is given. "The next size up" is the next float. The first four lists are for calls
-without `past_smooth_joints` or a smallest radius.
+without `past_smooth_joints` or a smallest radius. Less is proved with either, as the last two say.
 
 The call:
 - An outline is refused exactly when it has one of the problems above. No call runs forever.
@@ -185,9 +185,9 @@ Why a corner got less:
   priority then uses none of it.
 - Beside a higher priority, it's only `:too_short` if the next size up doesn't fit in what's left,
   or at most a billionth is left, or the edge was too short for that neighbor as well.
-- Equals shrink in proportion. The edge is only `:too_short` if the two couldn't both grow to the
-  next fraction of their requests, or if the neighbor stopped at a fraction that left room for this
-  corner to have the same, and the next size up doesn't fit beside it.
+- Beside an equal, it's only `:too_short` if the corner has its share, in proportion to their requests.
+  Either the two couldn't both have a larger fraction of what they asked for, or the neighbor took no
+  more than its own share, and the next size up doesn't fit beside it.
 - So if two bevels of equal priority ask for a and b, and their edge is too short for the first, its
   next size up is at least a / (a + b) of the edge, to within one part in 1e12.
 
@@ -201,9 +201,9 @@ With `past_smooth_joints`:
 - All that's said of the call still holds.
 - There's exactly one report for each corner. No corner receives more than it asked for, and a report
   names an edge exactly when the corner got less.
-- The sides that are found cover the outline once, in order. What the corners at a side's two ends
-  use adds up to no more than the sum of its edges' `length()`, even if they're the same corner. That
-  the sides end at just the real corners, and that a cut uses what its size needs, are only tested.
+- What the corners at a side's two ends use adds up to no more than that side's length, even if they're
+  the same corner. The sides cover the outline once, in order. It's only tested that they end at just
+  the real corners, that each is as long as its edges together, and that a cut uses what its size needs.
 - The new outline is closed exactly when the original is, and an open one keeps both of its ends. Each
   vertex is sharp, and no edge is under 1e-60, with the same exception as above.
 
@@ -211,10 +211,13 @@ With a smallest radius:
 - It's accepted exactly when it's from 0 to 1e60.
 - With or without `past_smooth_joints`, a rounding gets all that it asked for, or at least the smallest
   radius less one part in a million, or else receives 0 and uses nothing.
-- All the lists above still hold, apart from "Why a corner got less". So the proofs alone would let any
-  rounding stay sharp, and that only the right ones do is only tested.
+- With `past_smooth_joints`, the list for that option still holds. Without it, so do "The call",
+  "The reports" and "The new outline".
 
 ### Where the proofs stop
+- With `past_smooth_joints` or a smallest radius, nothing is proved about why a corner got less. The
+  proofs alone would let any corner be reduced or left sharp, whatever its priority and however much
+  room it had.
 - They take the geometry's numbers as given: an edge's length and the points along it, whether a
   joint is smooth, how much edge a radius uses, and the largest circle. It's proved that a length is
   positive and finite, and that no largest radius or amount used is negative or NaN.
