@@ -66,3 +66,57 @@ arcs. Most had round lengths and angles, so that ties were common. None panicked
   I found no rounding left sharp against README.md's rules.
 - Over 5,000 straight and curved blades, turned and saved with six decimals, all kept their bars.
 - Five kinds of outline with 200,000 vertices took under 3 s each, with and without each option.
+
+## 2027-01-07, a second review, at 4c2ed95
+One more bug was found. The program wasn't changed, so the bug above is still open too.
+
+### Bug: a bent taper is called too narrow, though its sides never stop opening
+The open outline is (160, 39), (60, 11), (0, 0), (61, 0), (161, 10). Vertex 2 is the tip, and asks for
+radius 8. Vertices 1 and 3 are smooth joints, where both sides bend the same way. The call is
+
+    soften(outline, Tolerance(0.1), past_smooth_joints: true)
+
+- **The right answer:** it receives 8, and uses 89.0345 before and 90.0937 after. README.md says that
+  a rounding is `:too_narrow` where the sides stop opening, or at a tight arc. There's no arc here. From
+  the tip, one side heads at 0.181 and then 0.273 radians, and the other at 0 and then 0.100, so any
+  two of their edges open by at least 0.08. NOTES.md's "closing, however briefly" doesn't apply.
+- **What the program did:** it receives 5.5455, and names edge 1 as too narrow. With a smallest radius
+  of 6, it stays sharp. If the same vertices are listed backward, it receives 8, and it does with
+  (59, 11) or (61, 11) for vertex 1.
+- **It isn't only at a tie.** On (200, 40), (98.7, 14.805), (0, 0), (100, 0), (200, 10), radius 10 fits
+  at the tip, which receives 7.4596.
+- **How often:** I drew 1,000 curved tapers that open by 0.03 radians, flattened in steps of just under
+  0.02, with a tolerance of 0.02. The request fitted in each, but 124 were called too narrow, at edges
+  that open by at least 0.01. Those typically got 71% of it, and the worst got 1.5%. It happened to none
+  of 1,000 that open by 0.05.
+
+### For the owner to decide
+NOTES.md permits each of these, but they could hurt a user. I saw each of them.
+
+1. **A corner can be left sharp for a neighbor that's then left sharp too.** On the open (0, 30), (0, 0),
+   (5, 0), (5, 5.8), (40, 5.8), the corners ask for 4, 5 and 5, with a smallest radius of 3. None is
+   rounded. Vertex 1 calls edge 1 too short, though it needs 4 of the 5 and nothing uses any. README.md
+   says that a sharp corner's room goes to its neighbors, and doesn't give this exception.
+2. **A lower priority can get nothing from a side that's half free.** On the open (-100, 12), (0, 0),
+   (10, 0), (20, 0.9), (20, -30), with the call above, vertex 1 asks for 500 at priority 1, and vertex 3
+   for 2. Vertex 1 has no room to jump the joint, so it receives 167.26 and uses 10 of the side's 20.04.
+   Vertex 3 receives 0, but gets its 2 if vertex 1 asks for 167. README.md says that "a little" is free.
+3. **The tip of a flattened crescent can't be rounded.** Half circles of radius 50 and 45 that are tangent
+   at a tip take a radius of 2. Flattened into 200 lines each, with the call above, the tip receives 0.
+   With 180 or 220 for the inner one, it receives under 0.001. It's reported as too narrow.
+
+### What else was tried
+I kept to what the first review doesn't list, through a built caller. Nothing panicked.
+
+- About 47,000 corners with joints that turn, against a separate search of the sides' offset curves. Most
+  were cusps, needles or nearly smooth, which the tests' slow model leaves out. 89 differed. The ones
+  that I looked into were sides that cross at the tip, two circles of one radius, or my search's precision.
+- About 250,000 more corners, for a `:too_narrow` where the sides still open. That found the bug.
+- 40,000 pairs that share a side whose joints turn. No corner could have had more beside what the other
+  took, apart from gap 2.
+- `svg_path`, read back by SVG's rules, and each edge's length, center, radius, points and directions,
+  on 30,000 results. They included nearly full and nearly flat arcs, and the extreme priorities.
+- Listing each of 30,000 closed outlines from another vertex changed no size and no total length.
+- Airfoils of 400 to 10,000 points, exact and with six decimals, got the same tip radius to 0.01%.
+- With a smallest radius, time grew in step on ellipses, spirals, graded and random staircases, and
+  scallops. None took over 0.4 s for 32,000 vertices.
