@@ -40,6 +40,7 @@ edge's length or room. A side is a run of edges with only smooth joints between 
     part in a million. It stays sharp instead, and uses nothing.
 15. A smallest radius changes nothing, unless some rounding would be reduced to less. Calls without
     one are no slower for it.
+16. A rounding is only too narrow where its sides stop opening, or at a tight arc.
 
 ## Other rules
 - A cut isn't reduced for crossing a distant part of the outline. A radius of 5 on the outside of an
@@ -92,7 +93,9 @@ With the option:
   joint. If it leaves more than one, the rounding is the one nearest the corner.
 - Past a joint that turns toward it, a rounding jumps. If there's no room for that, it's treated like
   one with no exact radius, above. If two equals tie for the only jump, their order decides.
-- The sides count as having stopped opening if a joint leaves them closing, however briefly.
+- The sides count as having stopped opening if a joint leaves them closing, however briefly. That's
+  judged against the edge that the circle touches on the other side, or the one before a joint that
+  it touches. A line counts as running straight back, and so does an arc that bends away, from its start.
 - So do sides that have been opening by more than 1e-4 radians, anywhere nearer the corner, if a joint
   leaves them within 1e-4 of parallel. The rounding is then the first circle that touches that joint.
   A point is spare, and isn't such a joint, if it turns by at most 1e-9 radians and the curvature

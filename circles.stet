@@ -7,7 +7,8 @@
 //
 // At a joint that turns, the circle pivots until it's tangent to the next stretch. The offset curve
 // is then an arc about the joint. The circle grows as it pivots if the joint turns away from it,
-// and otherwise it shrinks, and backs along the other side.
+// and otherwise it shrinks, and backs along the other side. No rounding is made of those circles,
+// so they may back along an extension of that side, so long as it doesn't close in on them.
 
 import ./edges { Edge, Point }
 import ./stretches { Stretch }
@@ -37,6 +38,8 @@ pub data Touch {
   end: F64,
   // How far the circle still has to pivot, at the joint where the stretch starts.
   turn: F64 = 0.0,
+  // If the circle has backed off a stretch, it returns as far as that one without pivoting again.
+  furthest: Size = 0,
 }
 
 pub data Circle {
@@ -115,10 +118,49 @@ pub fn Circle.next_to_leave(self, wedge: Wedge) -> Side? {
 
 // Returns the circle whose touch on this side is at the end of its course.
 pub fn Circle.at_end(self, wedge: Wedge, side: Side) -> Circle {
-  room = @course(side).room
-  nearness = wedge.nearness(side, room)
+  @moved(wedge, side, @course(side).room)
+}
+
+// Returns the circle whose touch on this side is so much further along its course.
+fn Circle.moved(self, wedge: Wedge, side: Side, amount: F64) -> Circle {
+  nearness = wedge.nearness(side, amount)
   (gain, across) = (wedge.radius_at(nearness), wedge.reach_at(side.opposite(), nearness))
-  if side is :before { @grown(gain, room, across) } else { @grown(gain, across, room) }
+  if side is :before { @grown(gain, amount, across) } else { @grown(gain, across, amount) }
+}
+
+// A course that bends away would close in on the circle if it were extended backward, where the
+// real side may not. So if the circle is about to back off such a course on this side, this returns
+// the one at its start, with the touch handed back to the stretch before.
+pub fn Circle.back_at_joint(
+  self,
+  wedge: Wedge,
+  side: Side,
+  stretches: [Stretch],
+  largest_radius: F64,
+) -> Circle? {
+  (touch, course) = (@touch(side), @course(side))
+  if not (course.bend < 0.0 and 0 < touch.stretch < stretches.size) { return none }
+  (near, far) = (stretches[touch.stretch - 1], stretches[touch.stretch])
+  to_start = if touch.turn == 0.0 {
+    -((touch.distance - far.distance) / course.rate).abs()
+  } else {
+    -(@direction * turn_between(near.whole, far.whole, side) - touch.turn).abs()
+  }
+
+  pivot_end = wedge.nearness(side.opposite(), @course(side.opposite()).room)
+  if not (wedge.nearness(side, to_start) < pivot_end) { return none }
+  at_start = @moved(wedge, side, to_start)
+  if at_start.is_stuck(largest_radius) { return none }
+
+  // The circle doesn't pivot back around a joint that it has left, or one that goes to and fro
+  // could take quadratic time. The side counts as straight behind that, and so does an outgrown
+  // arc.
+  earlier = entering(stretches, touch.stretch - 1, @direction)
+  is_followed = touch.turn != 0.0
+    or touch.stretch >= touch.furthest and is_spare_point(near.whole, far.whole, side)
+  bend = if is_followed and not is_tight(earlier.bend, largest_radius) { earlier.bend } else { 0.0 }
+  furthest = if touch.turn == 0.0 { max(touch.furthest, touch.stretch) } else { 0 }
+  at_start.with_touch(side, Touch { ..earlier, bend, distance: earlier.end, left: 0.0, furthest })
 }
 
 // Returns the largest circle of a wedge that has one.
@@ -155,10 +197,15 @@ fn Touch.advanced(self, distance: F64) -> Touch {
 
 // Returns the same circle, with its touch on this side handed on to the next stretch.
 pub fn Circle.past_joint(self, side: Side, stretches: [Stretch]) -> Circle {
-  stretch = @touch(side).stretch
+  Touch { stretch, furthest, .. } = @touch(side)
   if stretch + 1 >= stretches.size { return self }
+  touch = entering(stretches, stretch + 1, @direction)
+  if stretch < furthest { return @with_touch(side, Touch { ..touch, furthest }) }
   turn = @direction * turn_between(stretches[stretch].whole, stretches[stretch + 1].whole, side)
-  touch = Touch { ..entering(stretches, stretch + 1, @direction), turn }
+  @with_touch(side, Touch { ..touch, turn })
+}
+
+fn Circle.with_touch(self, side: Side, touch: Touch) -> Circle {
   if side is :before { Circle { ..self, before: touch } } else { Circle { ..self, after: touch } }
 }
 
@@ -185,10 +232,11 @@ pub fn Circle.inside_out(self) -> Circle {
 // circle or as the largest that came before it.
 pub fn Circle.is_stuck(self, largest_radius: F64) -> Bool {
   @half.x < angle_tolerance / 2.0 or [@before, @after].any(touch => {
-    touch.turn == 0.0
-      and max(touch.bend * @radius, touch.bend * largest_radius) >= 1.0 - same_radius
+    touch.turn == 0.0 and (is_tight(touch.bend, @radius) or is_tight(touch.bend, largest_radius))
   })
 }
+
+fn is_tight(bend: F64, radius: F64) -> Bool { bend * radius >= 1.0 - same_radius }
 
 // Says whether the sides were ever clearly opening, as this circle grew in its wedge to a later
 // one.

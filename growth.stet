@@ -4,7 +4,7 @@
 // A joint that turns toward the circle makes it shrink for a while, so some radii come up more than
 // once. Only the first counts, which is the circle that's nearest the corner.
 
-import ./circles { Circle, unit_of }
+import ./circles { Circle, Touch, unit_of }
 import ./edges { Distance }
 import ./stretches { Stretch }
 import ./wedges { Side, Wedge, tip }
@@ -72,17 +72,26 @@ fn grow(
 ) -> Growth {
   var stages = List<Stage>(), largest = start, circle = start, has_opened = false
 
-  // Each pass leaves a stretch or a joint behind, so one of the `break`s always ends the loop.
-  for _ in 0..2 * (before.stretches.size + after.stretches.size) {
+  // Each joint takes a pass to reach and one to pivot on, and up to six if the circle has to back
+  // over others and return. So one of the `break`s always ends the loop.
+  for _ in 0..8 * (before.stretches.size + after.stretches.size) {
     wedge = circle.wedge() else break
     leaving = circle.next_to_leave(wedge)
+    is_backing = leaving is some(side) and circle.course(side).room < 0.0
+    if is_backing {
+      (side, flank) = if leaving == :before { (Side.after, after) } else { (Side.before, before) }
+      if circle.back_at_joint(wedge, side, flank.stretches, largest.radius) is some(earlier) {
+        circle = earlier
+        continue
+      }
+    }
+
     reached = match leaving {
       some(side) => circle.at_end(wedge, side)
       none if wedge.max_radius.is_finite() => circle.at_widest(wedge)
       none => Circle { ..circle, radius: F64.infinity() }
     }
 
-    is_backing = leaving is some(side) and circle.course(side).room < 0.0
     if reached.radius > largest.radius and not is_backing {
       stages.push(stage(circle, wedge, reached.radius))
       largest = reached
@@ -153,10 +162,17 @@ fn Stage.setback(self, side: Side, radius: F64) -> F64 {
 // Returns the side that does the most to limit the radius, and how many of its edges lie between
 // the corner and the stretch that does.
 pub fn Growth.tightest(self) -> (Side, Size) {
-  (touched, ahead) = (@largest.touch(@largest.tighter_side()), @last.touch(@last.tighter_side()))
+  side: Side = if @ahead(:after).bend > @ahead(:before).bend { :after } else { :before }
+  (touched, ahead) = (@largest.touch(@largest.tighter_side()), @ahead(side))
   if ahead.bend > max(touched.bend, 0.0) {
-    (@last.tighter_side(), ahead.passed)
+    (side, ahead.passed)
   } else {
     (@largest.tighter_side(), touched.passed)
   }
+}
+
+// Returns the last touch on a side, unless that has backed onto an earlier stretch.
+fn Growth.ahead(self, side: Side) -> Touch {
+  (largest, last) = (@largest.touch(side), @last.touch(side))
+  if last.stretch < largest.stretch { largest } else { last }
 }

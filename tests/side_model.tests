@@ -125,16 +125,33 @@ fn phases(before: [Part], after: [Part]) -> List<Phase> {
     if is_first { i += 1 } else { j += 1 }
     if i == before.size or j == after.size { break }
     if before[i].is_tight(largest) or after[j].is_tight(largest) { break }
-    (left, entered, other) = if is_first {
-      (first, before[i], second)
+    (left, entered, others) = if is_first {
+      (first, before[i], after[..j + 1])
     } else {
-      (second, after[j], first)
+      (second, after[j], before[..i + 1])
     }
 
-    radius = entering(entered, other, least_opening(left, entered)) else break
+    (across, smaller) = facing(entered, others, least_opening(left, entered)) else break
+    radius = smaller
+    if is_first { j = across } else { i = across }
   }
 
   found
+}
+
+// Returns which of the other side's parts so far faces the start of this one, and the radius of the
+// circle between them. It's the last, unless that one bends away and only its extension closes in.
+fn facing(entered: Part, others: [Part], least: F64) -> (Int, F64)? {
+  for index, other in reverse others {
+    if entering(entered, other, least) is some(radius) {
+      is_on_it = touches(entered, other, radius) is some((_, progress)) and progress <= 1.0
+      return if is_on_it or index + 1 == others.size { (index, radius) } else { none }
+    }
+
+    if other.angle >= 0.0 { break }
+  }
+
+  none
 }
 
 // Returns the angle at which the sides stop opening, where a touch moves from one part to the next.
@@ -272,6 +289,17 @@ test "a rounding stops in a nearly parallel bar, or runs along it, as in a slow 
 
   corner = corner_at(bar, 2, Tolerance(0.1)) else panic("it's a corner")
   expect_grown_alike(bar, Tolerance(0.1), 2, corner)
+}
+
+test "a rounding passes two joints that face each other, or stops, as in a slow model" (seed: u64) {
+  var rng = random.new(seed)
+  (opening, distance) = (0.05 + 0.13 * rng.float(), 49.5 + rng.float())
+  joint = turned(Point { x: distance, y: 0.0 }, opening)
+  end = joint + turned(Point { x: 50.0, y: 0.0 }, opening + 0.099 * rng.float())
+  points = [(end.x, end.y), (joint.x, joint.y), (0.0, 0.0), (50.0, 0.0), (100.0, 4.5)]
+  taper = Outline.open(points.map(((x, y)) => Vertex { x, y }))
+  corner = corner_at(taper, 2, Tolerance(0.1)) else panic("it's a corner")
+  expect_grown_alike(taper, Tolerance(0.1), 2, corner)
 }
 
 fn expect_grown_alike(outline: Outline, tolerance: Tolerance, vertex: Int, corner: Corner) {

@@ -89,7 +89,10 @@ fn bent_side(edit rng: Rng, heading: F64) -> List<Piece> {
   for joint in 1..=joints {
     length = if joint == joints { 50.0 } else { 0.01 + 0.09 * rng.float() }
     turn = F64(min(rng.below(4), 1)) * (0.11 * rng.float() - 0.011) / F64(joints)
-    steps.push(Step { turn, length, sweep: F64(rng.below(2)) * (0.001 + 0.02 * rng.float()) })
+
+    // No arc is as tight as a circle that fits between the sides.
+    sweep = F64(rng.below(2)) * min(0.001 + 0.02 * rng.float(), length / 10.0)
+    steps.push(Step { turn, length, sweep })
   }
 
   side_from_origin(steps)
