@@ -47,10 +47,16 @@ test "falling short by at most one part in a million counts as reaching the smal
   expect is_left_sharp(at_least(each(1.0000011, 1.00001), step()).reports[3], too_short(3))
 }
 
-test "a rounding that asks for less than the smallest radius gets all of it or nothing" {
+test "a rounding that asks for less than the smallest radius stays sharp unless it fits" {
   small = at_least(3.0, step(:round(0.5))).reports[3]
   expect small.received == 0.5 and small.limit is none
-  expect is_left_sharp(at_least(3.0, step(:round(each(2.0, 1.0000001)))).reports[3], too_short(3))
+  expect is_left_sharp(at_least(3.0, step(:round(each(2.0, 1.000002)))).reports[3], too_short(3))
+}
+
+test "it fits if it falls short by at most one part in a million, and is reported as reduced" {
+  report = at_least(3.0, step(:round(each(1.0000001, 1.0000005, 1.000001)))).reports[3]
+  expect rounded(report.received) == 1.0 and report.limit == too_short(3)
+  expect is_left_sharp(at_least(3.0, step(:round(1.0000011))).reports[3], too_short(3))
 }
 
 test "a bevel may shrink to any size" {
@@ -106,7 +112,7 @@ test "if the hook's arc is divided, the part that's named is the one where the c
 test "a slot from a file keeps its round ends, though they fall just short" {
   points = [(0.0, 0.0), (34.641016, 20.0), (29.641016, 28.660254), (-5.0, 8.660254)]
   slot = Outline.closed(corners_at(points)).with_every_corner(:round(5.0))
-  expect at_least(5.0, slot) == soften(slot)
+  expect at_least(each(5.0, 6.0), slot) == soften(slot)
   expect at_least(5.0, slot).reports.all(report => rounded(report.received) == 4.99999998)
 }
 
