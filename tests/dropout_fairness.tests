@@ -1,9 +1,10 @@
 // Checks which roundings a smallest radius leaves sharp, and what the others get. The yardstick is
 // the answer without one, which the other tests in this folder check against their own models.
 
-import corners { Outline, Problem, Report, SmallestRadius, Softened, Tolerance, soften }
+import corners { Outline, Problem, Report, SmallestRadius, Softened, Tolerance, Vertex, soften }
+import math { tau }
 import random { Rng }
-import ./samples { Kind, backward, sample, some_tolerances, with_joints }
+import ./samples { Kind, backward, sample, saved, some_tolerances, with_joints }
 import ./textbook { is_smooth }
 
 data Call { outline: Outline, tolerance: Tolerance, past_smooth_joints: Bool, smallest: F64 }
@@ -82,6 +83,28 @@ test "a smallest radius that every rounding reaches changes nothing" (seed: u64)
     smallest = reduced.map(it => it.received).min() else 1e60
     expect Call { ..call, smallest }.softened() == plain
   }
+}
+
+test "nor does any smallest radius change an exact fit from a file" (seed: u64) {
+  var rng = random.new(seed)
+  (count, radius, tilt) = (3 + rng.below(4), 5.0 + 20.0 * rng.float(), tau * rng.float())
+
+  // A regular polygon is rounded into the circle that's inside it.
+  reach = radius / (tau / F64(2 * count)).cos()
+  outline = Outline.closed(List.filled_by(count, index => {
+    angle = tilt + tau * F64(index) / F64(count)
+    saved(Vertex { x: reach * angle.cos(), y: reach * angle.sin(), cut: :round(radius) })
+  }))
+
+  smallest = radius * each(0.5, 1.0, 1.000001, 1.2, 1e9)
+  call = Call {
+    outline,
+    tolerance: Tolerance(1e-4),
+    past_smooth_joints: each(false, true),
+    smallest,
+  }
+
+  expect call.softened() == call.without([])
 }
 
 test "a corner gets exactly what it would if no lower priority had asked for anything" (seed: u64) {

@@ -79,14 +79,15 @@ test "a spare point changes neither what any corner receives nor the new shape" 
   }
 }
 
-// Every request is over the smallest radius, since one that's under it and fits exactly is all or
-// nothing by its last digit. NOTES.md asks about that.
 test "a spare point doesn't decide which roundings stay sharp" (seed: u64) {
   var rng = random.new(seed)
   for (outline, tolerance) in with_joints(seed, 2) {
     alike = outline.with_every_corner(:round(4.0))
     (edge, smallest) = (rng.below(outline.edge_count()), SmallestRadius(F64(1 + rng.below(3))))
-    expect_no_difference(alike, tolerance, edge, some_fraction(edit rng, tolerance), smallest)
+    fraction = some_fraction(edit rng, tolerance)
+    for asked in [outline, alike] {
+      expect_no_difference(asked, tolerance, edge, fraction, smallest)
+    }
   }
 }
 
