@@ -6,9 +6,6 @@
   symmetrical. So a tab that's 4 wide, with radius 5 at both corners and a smallest radius of 3, stays
   square, though one corner could have had 4. The alternative is to let their order decide. A caller
   can already choose one, with a priority.
-- **Should a request that's under the smallest radius get the allowance of one part in a million too?**
-  Here it doesn't, since it gets all or nothing, and rules 1 and 14 are exact. So if it fits its edge
-  exactly, the last digit decides, and a file's rounding or a spare point may leave it sharp.
 
 ## What must always hold
 "The option" is `past_smooth_joints`. With it, read "side" for "edge" in every rule here about an
@@ -36,8 +33,8 @@ edge's length or room. A side is a run of edges with only smooth joints between 
 12. Without the option, every answer is what it was before there was one, and no slower. An outline
     with no smooth joint gets the same answer either way.
 13. Time grows about in step with the number of edges, however many a cut passes.
-14. No rounding is reduced to a radius above 0 that's short of the smallest radius by more than one
-    part in a million. It stays sharp instead, and uses nothing.
+14. No rounding is reduced to a radius above 0 that's short of both its request and the smallest
+    radius by more than one part in a million. It stays sharp instead, and uses nothing.
 15. A smallest radius changes nothing, unless some rounding would be reduced to less. Calls without
     one are no slower for it.
 16. A rounding is only too narrow where its sides stop opening, or at a tight arc.
@@ -79,8 +76,6 @@ With a smallest radius:
 - One that's been left sharp stays so, even if the equal that crowded it is left sharp later.
 - The room that one frees lets its neighbor grow. That may leave the next corner along with less than
   it would have had without a smallest radius, or leave it sharp.
-- A request within one part in a million of the smallest radius counts as reaching it, so it may be
-  reduced within that allowance.
 - With the option, one that's left sharp by a side that's too short has used none of it, so it names
   its own edge. One that's too narrow names the edge that it would have named if it had been rounded.
 

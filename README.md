@@ -129,9 +129,11 @@ It works with any tolerance, and with or without `past_smooth_joints`. The defau
 - **A rounding that would be reduced to less** stays sharp. It receives 0 and uses nothing, and its
   report names the edge that held it back, and the reason.
 - **Falling short by at most one part in a million** counts as reaching it, since exact fits from
-  files do that.
-- **One that asks for less** gets all that it asked for, or nothing. It has no such allowance, so if
-  it fits exactly, rounding error decides which.
+  files do that. That may not cover a file's error on a very small feature, so give a slightly lower
+  smallest radius there.
+- **One that asks for less** stays sharp unless it fits, to within one part in a million of what it
+  asked for. If it falls short by that little, it receives what there's room for, and is reported as
+  reduced.
 - **Bevels and smooth joints** are exempt, so a bevel may still shrink to any size.
 - **The room that it leaves** goes to its neighbors, as if it had asked for nothing. If radii of 8 and
   12 share an edge of 10, they get 4 and 6, but with a smallest radius of 5 they get 0 and 10.
@@ -209,8 +211,8 @@ With `past_smooth_joints`:
 
 With a smallest radius:
 - It's accepted exactly when it's from 0 to 1e60.
-- With or without `past_smooth_joints`, a rounding gets all that it asked for, or at least the smallest
-  radius less one part in a million, or else receives 0 and uses nothing.
+- With or without `past_smooth_joints`, a rounding gets at least its request or the smallest radius,
+  less one part in a million, or else receives 0 and uses nothing.
 - With `past_smooth_joints`, the list for that option still holds. Without it, so do "The call",
   "The reports" and "The new outline".
 

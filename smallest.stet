@@ -26,19 +26,23 @@ pub fn SmallestRadius.new(radius: F64) -> SmallestRadius fails BadSmallestRadius
   SmallestRadius { radius }
 }
 
-// Returns the least that counts as reaching it. An exact fit from a file may fall this far short.
-internal fn SmallestRadius.least(self) -> F64 { @radius - @radius / 1e6 }
+// Says whether a radius misses its goal by more than an exact fit from a file may.
+fn falls_short(radius: F64, goal: F64) -> Bool { radius < goal - goal / 1e6 }
 
 // Says whether a report reduces a rounding so far that it has to stay sharp instead.
 internal fn SmallestRadius.rules_out(self, request: Request, report: Report) -> Bool {
-  request.shape is :round(_) and report.limit is not none and report.received < @least()
+  request.shape is :round(_)
+    and report.limit is not none
+    and falls_short(report.received, @radius)
+    and falls_short(report.received, report.asked)
 }
 
-// A rounding gets all that it asked for, or the smallest radius to within one part in a million, or
+// A rounding gets what it asked for or the smallest radius, to within one part in a million, or
 // else stays sharp and uses nothing.
 pub spec fn is_large_enough(cut: Cut, report: Report, radius: F64) -> Bool {
   if cut is :round(_) and report.received != report.asked {
     report.received >= radius - radius / 1e6
+      or report.received >= report.asked - report.asked / 1e6
       or report.received == 0.0 and report.used_before == 0.0 and report.used_after == 0.0
   }
 }

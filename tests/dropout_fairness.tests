@@ -25,7 +25,7 @@ fn Call.without(self, vertices: [Int]) -> Softened {
 fn Call.is_too_small(self, report: Report) -> Bool {
   @outline.vertices[report.vertex].cut is :round(_)
     and report.received < report.asked
-    and report.received < 0.999999 * @smallest
+    and report.received < 0.999999 * min(@smallest, report.asked)
 }
 
 fn Call.left_sharp(self) -> List<Int> {

@@ -119,7 +119,7 @@ fn expect_exact_rules(
   expect_sound(outline, along_sides.outline)
   for report in softened.reports + along_sides.reports {
     if outline.vertices[report.vertex].cut is :round(_) and 0.0 < report.received < report.asked {
-      expect report.received / smallest.radius >= 0.999999 - 1e-15
+      expect report.received / min(smallest.radius, report.asked) >= 0.999999 - 1e-15
     }
   }
 }
