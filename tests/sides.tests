@@ -165,6 +165,24 @@ test "a rounding that can't be tangent keeps its radius, and ends at the joint" 
   expect sketch(softened.outline) == "0,30 0,3.009983(89.8) 3,0 103,-1"
 }
 
+// Vertex 1 comes to the joint at vertex 2, and has no room to jump it.
+fn beside_a_jump(cut: Cut) -> List<Report> {
+  var vertices = corners_at([(-100.0, 12.0), (0.0, 0.0), (10.0, 0.0), (20.0, 0.9), (20.0, -30.0)])
+  (vertices[1].cut, vertices[1].priority, vertices[3].cut) = (:round(500.0), 1, cut)
+  soften(Outline.open(vertices), Tolerance(0.1), past_smooth_joints: true).reports
+}
+
+test "a lower priority has the rest of a side on which a higher one has no room to jump" {
+  (round, bevel) = (beside_a_jump(:round(2.0)), beside_a_jump(:bevel(15.0)))
+  higher = each(round, bevel)[0]
+  expect higher.received.round_to(4) == 167.2645 and higher.limit == too_short(1)
+  expect rounded(higher.used_before) == 10.0 and rounded(higher.used_after) == 10.0
+
+  expect round[2].received == 2.0 and round[2].limit is none
+  expect round[2].used_before.round_to(4) == 2.1881 and round[2].used_after.round_to(4) == 2.1881
+  expect bevel[2].received.round_to(4) == 10.0404 and bevel[2].limit == too_short(2)
+}
+
 test "a half disc that was flattened into lines is rounded at its two real corners" {
   half_disc = Outline.closed(List.filled_by(181, degrees => {
     angle = F64(degrees).to_radians()
