@@ -127,6 +127,27 @@ fn machined(edit rng: Rng) -> Outline {
   Outline.open(vertices)
 }
 
+// Returns an open outline of corners that are close together, and all ask for a radius of 5. Each
+// side is a curve that's flattened into at most `parts` lines, whose joints turn by less than 0.1.
+pub fn scalloped(edit rng: Rng, corners: Int, parts: Int) -> Outline {
+  var vertices = List<Vertex>(), at = Point { x: 0.0, y: 0.0 }, heading = 0.0
+  for side in 0..=corners {
+    (count, length) = (1 + rng.below(parts), 2.0 + 7.0 * rng.float())
+    turn = 0.099 * (2.0 * rng.float() - 1.0)
+    for part in 0..count {
+      cut: Cut = if side > 0 and part == 0 { :round(5.0) } else { :sharp }
+      vertices.push(Vertex { x: at.x, y: at.y, cut })
+      at += turned(Point { x: length / F64(count) * (0.05 + 1.9 * rng.float()), y: 0.0 }, heading)
+      heading += turn
+    }
+
+    heading += (pi / 2.0).copysign(if rng.below(4) == 0 { -turn } else { turn })
+  }
+
+  vertices.push(Vertex { x: at.x, y: at.y })
+  Outline.open(vertices)
+}
+
 // Returns outlines of every kind that has smooth joints, each with a tolerance that suits it.
 pub fn with_joints(seed: u64, rounds: Int) -> List<(Outline, Tolerance)> {
   var rng = random.new(seed), found = List<(Outline, Tolerance)>()

@@ -2,7 +2,7 @@
 
 import corners { Outline, Report, Tolerance, Vertex, soften }
 import random
-import ./samples { backward, flowing, scaled, with_joints }
+import ./samples { backward, flowing, scaled, scalloped, with_joints }
 import ./textbook { is_smooth, pieces, side_edges }
 
 fn reports_of(outline: Outline, tolerance: Tolerance) -> List<Report> {
@@ -48,6 +48,32 @@ test "a corner only shrinks for a full side, whose other corner had as good a ri
     for report in reports.filter(it => it.limit?.reason == :too_short) {
       expect [-1, 1].any(way => {
         is_to_blame(outline, report, shared_side(outline, tolerance, reports, report, way))
+      })
+    }
+  }
+}
+
+// A bevel can use any amount of a side, so this holds however the joints turn.
+test "a bevel gets what a rounding leaves of their side, unless that's a speck" (seed: u64) {
+  var rng = random.new(seed)
+  scallops = List.filled_by(10, _ => (scalloped(edit rng, 6, 12), Tolerance(0.1)))
+  for (drawn, tolerance) in with_joints(seed, 2) + scallops {
+    var outline = copy drawn
+    for edit vertex in outline.vertices {
+      if vertex.cut is :sharp { continue }
+      is_round = rng.below(2) == 0
+      vertex.cut = if is_round { :round(500.0) } else { :bevel(500.0) }
+      vertex.priority = if is_round { 1 } else { rng.below(2) }
+    }
+
+    reports = reports_of(outline, tolerance)
+    for report in reports {
+      if outline.vertices[report.vertex].cut is not :bevel(_) { continue }
+      limit = report.limit else continue
+      expect report.received == 0.0 or report.received > 1e-10
+      expect [-1, 1].any(way => {
+        side = shared_side(outline, tolerance, reports, report, way)
+        side.edges.has(limit.edge) and side.spare < 1e-5
       })
     }
   }
