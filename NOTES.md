@@ -86,8 +86,9 @@ With the option:
   opening, or at an arc that bends inward at least as tightly as it does, whatever lies beyond.
 - If a joint leaves no tangent circle of some radius, the rounding keeps that radius and ends at the
   joint. If it leaves more than one, the rounding is the one nearest the corner.
-- Past a joint that turns toward it, a rounding jumps. If there's no room for that, it's treated like
-  one with no exact radius, above. If two equals tie for the only jump, their order decides.
+- Past a joint that turns toward it, a rounding jumps. That takes more of both sides. If either has
+  no room for it, the rounding stops at the joint, and leaves the rest of both to its neighbors. If two
+  equals tie for the only jump, their order decides.
 - The sides count as having stopped opening if a joint leaves them closing, however briefly. That's
   judged against the edge that the circle touches on the other side, or the one before a joint that
   it touches. A line counts as running straight back, and so does an arc that bends away, from its start.

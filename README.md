@@ -102,7 +102,7 @@ one real corner has one side, which both ends of that cut share.
 - **One that turns toward the circle** leaves two for some radii. The rounding is always the one
   that's nearest the corner, so it stays on an edge until it touches that edge's far end. The next
   radius up then jumps some way past the joint. If there's no room for that, the side is `:too_short`
-  though a little of it is free, and a neighbor of equal priority may have that.
+  though some of it is free, and the neighbor may have the rest, even if its priority is lower.
 - **The reports** are for the same vertices, with the same numbers. What a corner used is measured
   along its sides. A smooth joint's report is unchanged, even if a cut removes that joint.
 - **The edge named** for a side that's too short is the one on which the cut stops, or at a joint

@@ -151,8 +151,19 @@ pub fn Growth.sweep(self, radius: F64) -> F64 {
 // Returns none for the largest circle, whose radius may say little about where it is.
 fn Growth.stage_of(self, radius: F64) -> read Stage? {
   if radius >= @largest.radius { return none }
+  @stages.get(@stages_below(radius))
+}
+
+fn Growth.stages_below(self, radius: F64) -> Size {
   delay = 1.0 + F64(@lag) * lag_step
-  @stages.get(@stages.partition_point(it => it.up_to * delay < radius))
+  @stages.partition_point(it => it.up_to * delay < radius)
+}
+
+// Says whether the circle is at a joint that the next radius up has to jump. The stage after such
+// a joint starts from a smaller circle.
+pub fn Growth.jumps_after(self, radius: F64) -> Bool {
+  (own, next) = (@stages_below(radius), @stages_below(radius.nextafter(F64.infinity())))
+  own < next < @stages.size and @stages[next].from < @stages[own].up_to
 }
 
 fn Stage.setback(self, side: Side, radius: F64) -> F64 {

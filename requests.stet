@@ -94,6 +94,11 @@ pub inline fn Request.usage(self, side: Side, size: F64) -> F64 {
   }
 }
 
+// Says whether the next size up would jump a joint, and so need more of each side all at once.
+pub fn Request.jumps_after(self, size: F64) -> Bool {
+  @shape is :round(:grown(growth)) and growth.jumps_after(size)
+}
+
 // Returns the angle swept by the edge that replaces the corner, given its size and what it cut off.
 pub fn Request.sweep(self, size: F64, used_before: F64, used_after: F64) -> F64 {
   if @shape is :round(rounding) { rounding.sweep(size, used_before, used_after) } else { 0.0 }

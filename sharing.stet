@@ -146,6 +146,7 @@ fn room(edge: Int, length: F64, side: Side, own: Request, other: Request, served
 
     // All that such a neighbor leaves is rounding error, which would make a speck of a corner.
     is_used_up = report.limit == Limit { edge, reason: :too_short }
+        and not other.jumps_after(report.received)
       or taken > 0.0 and length - taken <= sliver * length
     if other.priority > own.priority and is_used_up { :took_all } else { :took(taken) }
   } else if other.priority == own.priority {
@@ -182,7 +183,7 @@ pub spec fn is_justified(edge: Int, length: F64, side: Side, own: End, other: En
   size = next_up(report.received)
   (more, taken) = (own.request.usage(side, size), used(other, side.opposite()))
   if other.request.priority < own.request.priority {
-    taken == 0.0 and not fit_together(more, 0.0, length)
+    (taken == 0.0 or is_at_a_jump(own)) and not fit_together(more, 0.0, length)
   } else if other.request.priority == own.request.priority {
     owed = other.request.usage(side.opposite(), matching_size(other.request, own.request, size))
 
@@ -193,7 +194,8 @@ pub spec fn is_justified(edge: Int, length: F64, side: Side, own: End, other: En
         and leaves_room(length, side.opposite(), other, own.request)
         and not fit_together(more, taken, length)
   } else {
-    is_used_up = blames(other, edge) or taken > 0.0 and length - taken <= 1e-9 * length
+    is_used_up = blames(other, edge) and not is_at_a_jump(other)
+      or taken > 0.0 and length - taken <= 1e-9 * length
     other.report is not none and (is_used_up or not fit_together(more, taken, length))
   }
 }
@@ -240,6 +242,10 @@ pub spec fn has_its_part(edge: Int, length: F64, report: Report, rival_asked: F6
 
 pub spec fn blames(end: End, edge: Int) -> Bool {
   end.report is some(report) and report.limit == Limit { edge, reason: :too_short }
+}
+
+spec fn is_at_a_jump(end: End) -> Bool {
+  end.report is some(report) and end.request.jumps_after(report.received)
 }
 
 pub spec fn used(end: End, side: Side) -> F64 {
