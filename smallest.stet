@@ -26,15 +26,15 @@ pub fn SmallestRadius.new(radius: F64) -> SmallestRadius fails BadSmallestRadius
   SmallestRadius { radius }
 }
 
-// Says whether a radius misses its goal by more than an exact fit from a file may.
-fn falls_short(radius: F64, goal: F64) -> Bool { radius < goal - goal / 1e6 }
+// Says whether a radius counts as reaching its goal. An exact fit from a file may fall just short.
+fn reaches(radius: F64, goal: F64) -> Bool { radius >= goal - goal / 1e6 }
 
 // Says whether a report reduces a rounding so far that it has to stay sharp instead.
 internal fn SmallestRadius.rules_out(self, request: Request, report: Report) -> Bool {
   request.shape is :round(_)
     and report.limit is not none
-    and falls_short(report.received, @radius)
-    and falls_short(report.received, report.asked)
+    and not reaches(report.received, @radius)
+    and not reaches(report.received, report.asked)
 }
 
 // A rounding gets what it asked for or the smallest radius, to within one part in a million, or
