@@ -1,7 +1,8 @@
 // Worked examples of roundings that stay sharp, because they'd be too small.
 
 import corners {
-  BadSmallestRadius, Cut, Limit, Outline, Report, SmallestRadius, Softened, Vertex, soften,
+  BadSmallestRadius, Cut, Limit, Outline, Report, SmallestRadius, Softened, Tolerance, Vertex,
+  soften,
 }
 import math { pi }
 
@@ -114,6 +115,31 @@ test "a slot from a file keeps its round ends, though they fall just short" {
   slot = Outline.closed(corners_at(points)).with_every_corner(:round(5.0))
   expect at_least(each(5.0, 6.0), slot) == soften(slot)
   expect at_least(5.0, slot).reports.all(report => rounded(report.received) == 4.99999998)
+}
+
+// Returns the reports of two roundings whose side has a joint that turns. The first asks for 5.
+fn across_a_joint(x: F64, last_y: F64, second_radius: F64) -> (Report, Report) {
+  var vertices = corners_at([(0.0, 30.0), (0.0, 0.0), (2.0, 0.0), (x, 0.03), (x, last_y)])
+  (vertices[1].cut, vertices[3].cut) = (:round(5.0), :round(second_radius))
+  reports = soften(Outline.open(vertices), Tolerance(0.02), true, SmallestRadius(3.0)).reports
+  (reports[0], reports[2])
+}
+
+test "across a joint that turns, one that's too small on its own gives way first" {
+  (first, second) = across_a_joint(3.98, 2.5, 5.0)
+  expect [first.received, first.used_before, first.used_after].map(it => it.round_to(4))
+    == [3.9206, 3.9502, 3.9802]
+  expect first.limit == too_short(2) and second.received == 0.0
+}
+
+test "across a joint that turns, the smaller request gives way" {
+  (first, second) = across_a_joint(3.59, 30.0, 4.0)
+  expect first.received.round_to(4) == 3.5235 and second.received == 0.0
+}
+
+test "across a joint that turns, two that asked for the same both stay sharp" {
+  (first, second) = across_a_joint(3.98, 30.0, 5.0)
+  expect first.received == 0.0 and second.received == 0.0
 }
 
 test "a smallest radius from 0 to 1e60 is accepted, and any other is refused" {
