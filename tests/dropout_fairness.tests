@@ -4,7 +4,7 @@
 import corners { Outline, Problem, Report, SmallestRadius, Softened, Tolerance, Vertex, soften }
 import math { tau }
 import random { Rng }
-import ./samples { Kind, backward, sample, saved, some_tolerances, with_joints }
+import ./samples { Kind, backward, sample, saved, scalloped, some_tolerances, with_joints }
 import ./textbook { is_smooth }
 
 data Call { outline: Outline, tolerance: Tolerance, past_smooth_joints: Bool, smallest: F64 }
@@ -53,6 +53,16 @@ fn some_call(edit rng: Rng, take outline: Outline, tolerance: Tolerance, is_past
 
   smallest = if rng.below(2) == 0 { F64(1 + rng.below(4)) } else { 3.0 * rng.float() }
   Call { outline, tolerance, past_smooth_joints: is_past, smallest }
+}
+
+// Most of these corners are near the smallest radius, on sides whose joints turn.
+fn scalloped_call(edit rng: Rng, corners: Int) -> Call {
+  var outline = scalloped(edit rng, corners, 1 + rng.below(6))
+  for edit vertex in outline.vertices {
+    if vertex.cut is :round(_) { vertex.cut = :round(F64(min(2 + rng.below(6), 6))) }
+  }
+
+  Call { outline, tolerance: Tolerance(0.1), past_smooth_joints: true, smallest: 3.5 }
 }
 
 test "what's too small is sharp, and the rest is as if those had asked for nothing" (seed: u64) {
@@ -136,6 +146,25 @@ test "a smooth joint is never reduced, and what it asks for changes nothing else
     }
 
     expect idle.left_sharp() == call.left_sharp()
+  }
+}
+
+test "README.md's rules choose between two equals that are too small, on any side" (seed: u64) {
+  var rng = random.new(seed)
+  for _ in 0..20 {
+    call = scalloped_call(edit rng, 2)
+    [first, second] = call.without([]).reports.filter(it => call.is_too_small(it)) else continue
+    (a, b) = (first.vertex, second.vertex)
+    hopeless = [first, second].filter(it => call.is_hopeless(it, [])).map(it => it.vertex)
+    expected: List<Int> = if not hopeless.is_empty() {
+      hopeless
+    } else if first.asked == second.asked {
+      [a, b]
+    } else {
+      [if first.asked < second.asked { a } else { b }]
+    }
+
+    expect call.left_sharp() == expected
   }
 }
 
