@@ -73,6 +73,8 @@ With a smallest radius:
   of its request first. Fractions within one part in 10,000 tie. Among those, any that couldn't reach
   it even if its equals asked for nothing goes first, and then the smallest request. If that crowds out
   one more that tied, it's left sharp last, and only fractions within a billionth tie from then on.
+- Two equals that fill the side between them and are both too small always tie, even if one stopped at
+  a joint and the other had the rest. If the rest is enough for the other, it keeps its rounding.
 - One that's been left sharp stays so, even if the equal that crowded it is left sharp later.
 - The room that one frees lets its neighbor grow. That may leave the next corner along with less than
   it would have had without a smallest radius, or leave it sharp.

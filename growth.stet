@@ -159,6 +159,11 @@ fn Growth.stages_below(self, radius: F64) -> Size {
   @stages.partition_point(it => it.up_to * delay < radius)
 }
 
+// Says whether the circle comes to a joint, or leaves one, as it grows from one radius to another.
+pub fn Growth.passes_a_joint(self, from: F64, to: F64) -> Bool {
+  @stages_below(from) < @stages_below(to)
+}
+
 // Says whether the circle is at a joint that the next radius up has to jump. The stage after such
 // a joint starts from a smaller circle.
 pub fn Growth.jumps_after(self, radius: F64) -> Bool {

@@ -4,13 +4,17 @@
 // on around the ring. Sharing all over again for each would take too long. So a rehearsal serves
 // the corners just as `sharing` does, until one gets too little, and any that tie with it have been
 // served too. Those then drop out one at a time, and only their neighbors are served again.
+//
+// Two equals that fill the side between them always tie. Their fractions may not show it, since if
+// one stops at a joint, the other has the rest.
 
 import ./edges { Distance }
-import ./offers { Limit, Report, Room, Site }
+import ./offers { Limit, Report, Room, Site, answers, fit_together, matching_size }
 import ./outlines { next, previous }
 import ./requests { Request }
 import ./sharing { Turn, fraction_of, goes_first, site }
 import ./smallest { SmallestRadius }
+import ./wedges { Side }
 
 // A rounding that was served too little. Of those that tie, the least `standing` drops out first.
 data Shortfall { standing: F64, vertex: Size }
@@ -25,15 +29,19 @@ type Rehearsal {
   // A corner may have several turns, and one shortfall for each time that it was served.
   queue: Heap<Turn> = Heap(),
   shortfalls: Heap<Shortfall> = Heap(),
+  // These were waiting beside a shortfall, so they may tie with it, whatever their fractions.
+  rivals: List<Size> = [],
   // This has the standing of each corner that's about to drop out.
   standings: List<F64?>,
-  // While there are shortfalls, this is the last turn that ties with the first of them.
-  last_of_tie: Turn = Turn { priority: 0, fraction: 0, vertex: 0 },
+  // While there are shortfalls, these are their priority, and the last fraction that ties.
+  tied_priority: Int = 0,
+  last_of_tie: F64 = 0.0,
 }
   claim @lengths.size == @requests.size and @served.size == @requests.size
   claim @limits.size == @requests.size and @standings.size == @requests.size
   claim every turn in @queue.items() { 0 <= turn.vertex < @requests.size }
   claim every shortfall in @shortfalls.items() { shortfall.vertex < @requests.size }
+  claim every vertex in @rivals { vertex < @requests.size }
   claim are_dropouts(@requests, @limits)
 
   // Only a rounding that was served too little is about to drop out.
@@ -69,10 +77,17 @@ pub fn rehearse(
   var rehearsal = Rehearsal { requests, lengths, smallest, tie, limits, served, standings }
   for vertex in 0..requests.size { rehearsal.call(vertex) }
   loop {
-    decreases (remaining_count(rehearsal.limits), rehearsal.turns_left(), rehearsal.shortfalls.size)
+    decreases (
+      remaining_count(rehearsal.limits),
+      rehearsal.turns_left(),
+      rehearsal.rivals.size,
+      rehearsal.shortfalls.size,
+    )
 
     if rehearsal.next_turn() is some(turn) {
       rehearsal.serve(turn)
+    } else if rehearsal.rivals.pop() is some(vertex) {
+      rehearsal.serve_if_tied(vertex)
     } else if rehearsal.shortfalls.pop(drops_first) is some(shortfall) {
       rehearsal.drop_out(shortfall.vertex)
     } else {
@@ -100,7 +115,8 @@ fn Rehearsal.next_turn(edit self) -> Turn? {
   claim @turns_left()
     == (old self).turns_left() - if result is some(turn) { times_left(turn) } else { 0 }
 
-  if not @shortfalls.is_empty() and goes_first(@last_of_tie, try @queue.peek()) { return none }
+  last = Turn { priority: @tied_priority, fraction: @last_of_tie.ordered_bits(), vertex: 0 }
+  if not @shortfalls.is_empty() and goes_first(last, try @queue.peek()) { return none }
   @queue.pop(goes_first)
 }
 
@@ -118,16 +134,69 @@ fn Rehearsal.serve(edit self, turn: Turn) {
     return
   }
 
-  @served[turn.vertex] = offer
-  if not @smallest.rules_out(corner.request, offer) { return }
-  if @shortfalls.is_empty() {
-    last_fraction = offer.received / offer.asked * (1.0 + @tie)
-    @last_of_tie = Turn { ..turn, fraction: last_fraction.ordered_bits() }
+  if @smallest.rules_out(corner.request, offer) {
+    if @shortfalls.is_empty() {
+      (@tied_priority, @last_of_tie) = (turn.priority, offer.received / offer.asked * (1.0 + @tie))
+    }
+
+    @rivals.push(previous(turn.vertex, @requests.size))
+    @rivals.push(next(turn.vertex, @requests.size))
   }
 
+  @give(corner, offer)
+}
+
+// Serves a corner, and lines it up to drop out if its offer is too little.
+fn Rehearsal.give(edit self, corner: Site, offer: Report) {
+  require 0 <= corner.vertex < @requests.size
+  proved require @served[corner.vertex] is none, identical(corner.request, @requests[corner.vertex])
+  proved require answers(
+    offer,
+    corner.request,
+    corner.vertex,
+    previous(corner.vertex, @requests.size),
+    corner.vertex,
+  )
+
+  @served[corner.vertex] = offer
+  if not @smallest.rules_out(corner.request, offer) { return }
   standing = standing_of(@requests, corner, @smallest)
-  @standings[turn.vertex] = standing
-  @shortfalls.push(Shortfall { standing, vertex: turn.vertex }, drops_first)
+  @standings[corner.vertex] = standing
+  @shortfalls.push(Shortfall { standing, vertex: corner.vertex }, drops_first)
+}
+
+// Serves a corner ahead of its turn, if it has crowded out an equal and is still too small itself.
+fn Rehearsal.serve_if_tied(edit self, vertex: Size) {
+  require vertex < @requests.size
+
+  if @served[vertex] is not none { return }
+  corner = site(@requests, @lengths, @served, vertex)
+  (before, after) = (previous(vertex, @requests.size), next(vertex, @requests.size))
+  alone = without_equals(@requests, corner)
+  if @is_crowded_out(before, :after, corner.request)
+        and is_too_small(Site { ..alone, before: corner.before }, @smallest)
+      or @is_crowded_out(after, :before, corner.request)
+        and is_too_small(Site { ..alone, after: corner.after }, @smallest) {
+    @give(corner, corner.offer())
+  }
+}
+
+// Says whether a rounding is about to drop out, and fills this side with its rival within the tie.
+fn Rehearsal.is_crowded_out(self, vertex: Int, side: Side, rival: Request) -> Bool {
+  require 0 <= vertex < @requests.size
+
+  request = @requests[vertex]
+  Report { asked, received, limit, .. } = @served[vertex] else return false
+  if @standings[vertex] is none or request.priority != rival.priority { return false }
+  if received / asked > @last_of_tie { return false }
+  edge = if side is :before { previous(vertex, @requests.size) } else { vertex }
+  if limit == Limit { edge, reason: :too_short } { return true }
+
+  // A report only names one side, but a symmetrical corner comes to a joint on both at once.
+  size = min(asked * @last_of_tie, request.ceiling())
+  owed = rival.usage(side.opposite(), matching_size(rival, request, size))
+  request.passes_a_joint(received * (1.0 - @tie), size)
+    and not fit_together(request.usage(side, size), owed, @lengths[edge])
 }
 
 fn Rehearsal.drop_out(edit self, vertex: Size) {
@@ -152,6 +221,7 @@ fn Rehearsal.serve_again(edit self, vertex: Int, priority: Int, standing: F64) {
   if @standings[vertex] == standing { return }
   (@served[vertex], @standings[vertex]) = (none, none)
   @call(vertex)
+  @rivals.push(vertex)
 
   // The corner beyond may have been counting on room that this one now takes.
   @call(previous(vertex, @requests.size))
@@ -162,14 +232,22 @@ fn Rehearsal.serve_again(edit self, vertex: Int, priority: Int, standing: F64) {
 fn standing_of(requests: [Request], corner: Site, smallest: SmallestRadius) -> F64 {
   require 0 <= corner.vertex < requests.size
 
+  if is_too_small(without_equals(requests, corner), smallest) { 0.0 } else { corner.request.asked }
+}
+
+fn is_too_small(corner: Site, smallest: SmallestRadius) -> Bool {
+  smallest.rules_out(corner.request, corner.offer())
+}
+
+fn without_equals(requests: [Request], corner: Site) -> Site {
+  require 0 <= corner.vertex < requests.size
+
   Site { vertex, request, before, after } = corner
-  alone = Site {
+  Site {
     ..corner,
     before: without_equal(before, request, requests[previous(vertex, requests.size)]),
     after: without_equal(after, request, requests[next(vertex, requests.size)]),
   }
-
-  if smallest.rules_out(request, alone.offer()) { 0.0 } else { request.asked }
 }
 
 fn without_equal(room: Room, own: Request, other: Request) -> Room {

@@ -94,6 +94,11 @@ pub inline fn Request.usage(self, side: Side, size: F64) -> F64 {
   }
 }
 
+// Says whether a rounding comes to a joint, or leaves one, between two sizes.
+pub fn Request.passes_a_joint(self, from: F64, to: F64) -> Bool {
+  @shape is :round(:grown(growth)) and growth.passes_a_joint(from, to)
+}
+
 // Says whether the next size up would jump a joint, and so need more of each side all at once.
 pub fn Request.jumps_after(self, size: F64) -> Bool {
   @shape is :round(:grown(growth)) and growth.jumps_after(size)

@@ -1,11 +1,13 @@
 // Checks which roundings a smallest radius leaves sharp, and what the others get. The yardstick is
 // the answer without one, which the other tests in this folder check against their own models.
 
-import corners { Outline, Problem, Report, SmallestRadius, Softened, Tolerance, Vertex, soften }
+import corners {
+  Limit, Outline, Problem, Report, SmallestRadius, Softened, Tolerance, Vertex, soften,
+}
 import math { tau }
 import random { Rng }
 import ./samples { Kind, backward, sample, saved, scalloped, some_tolerances, with_joints }
-import ./textbook { is_smooth }
+import ./textbook { is_smooth, side_edges }
 
 data Call { outline: Outline, tolerance: Tolerance, past_smooth_joints: Bool, smallest: F64 }
 
@@ -41,6 +43,7 @@ fn some_calls(seed: u64) -> List<Call> {
     }
   }
 
+  for _ in 0..3 { calls.push(scalloped_call(edit rng, 7)) }
   calls + with_joints(seed, 1).map(((it, tolerance)) => some_call(edit rng, it, tolerance, true))
 }
 
@@ -175,16 +178,47 @@ fn Call.model_left_sharp(self) -> List<Int> {
     small = @without(sharp).reports.filter(it => @is_too_small(it))
     first =
       small.min_by(it => (-@priority_of(it), it.received / it.asked)) else return sharp.sorted()
-    tied = small.filter(it => {
-      @priority_of(it) == @priority_of(first)
-        and it.received / it.asked <= 1.0001 * first.received / first.asked
-    })
-
+    equals = small.filter(it => @priority_of(it) == @priority_of(first))
+    near = equals.filter(it => it.received / it.asked <= 1.0001 * first.received / first.asked)
+    tied =
+      equals.filter(it => near.has(it) or near.any(other => @fills_a_side_with(it, other, sharp)))
     standings = tied.map(it => if @is_hopeless(it, sharp) { 0.0 } else { it.asked })
     for index, report in tied {
       if standings[index] == standings.min() { sharp.push(report.vertex) }
     }
   }
+}
+
+// Says whether the other blames the side between the two, on which this one is too small as well.
+fn Call.fills_a_side_with(self, own: Report, other: Report, sharp: [Int]) -> Bool {
+  [-1, 1].any(way => {
+    beyond = @neighbor(own.vertex, -way)
+    is_third_equal =
+      beyond != other.vertex and @outline.vertices[beyond].priority == @priority_of(own)
+    @neighbor(own.vertex, way) == other.vertex
+      and @blames(other, -way)
+      and (@blames(own, way)
+        or @is_hopeless(own, sharp)
+        or is_third_equal and @is_too_small_without(own.vertex, sharp + [beyond]))
+  })
+}
+
+// Returns the vertex at the far end of a corner's side.
+fn Call.neighbor(self, vertex: Int, way: Int) -> Int {
+  (vertex + way * @side(vertex, way).size).floor_mod(@outline.vertices.size)
+}
+
+fn Call.side(self, vertex: Int, way: Int) -> List<Int> {
+  edges = side_edges(@outline, vertex, way, @tolerance)
+  if @past_smooth_joints { edges } else { [edges[0]] }
+}
+
+fn Call.blames(self, report: Report, way: Int) -> Bool {
+  @side(report.vertex, way).any(edge => report.limit == Limit { edge, reason: :too_short })
+}
+
+fn Call.is_too_small_without(self, vertex: Int, idle: [Int]) -> Bool {
+  @without(idle).reports.any(it => it.vertex == vertex and @is_too_small(it))
 }
 
 fn Call.priority_of(self, report: Report) -> Int { @outline.vertices[report.vertex].priority }
@@ -193,8 +227,7 @@ fn Call.priority_of(self, report: Report) -> Int { @outline.vertices[report.vert
 fn Call.is_hopeless(self, report: Report, sharp: [Int]) -> Bool {
   equals = @without([]).reports
     .filter(it => it.vertex != report.vertex and @priority_of(it) == @priority_of(report))
-  @without(sharp + equals.map(it => it.vertex)).reports
-    .any(it => it.vertex == report.vertex and @is_too_small(it))
+  @is_too_small_without(report.vertex, sharp + equals.map(it => it.vertex))
 }
 
 test "the roundings that stay sharp are those that a slow model leaves" (seed: u64) {

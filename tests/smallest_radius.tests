@@ -142,6 +142,15 @@ test "across a joint that turns, two that asked for the same both stay sharp" {
   expect first.received == 0.0 and second.received == 0.0
 }
 
+test "a corner that comes to a joint on both sides at once ties with both of its neighbors" {
+  (joint, rise) = (1.8 + 0.01 * F64(each(0..40)), each(0.1, -0.1))
+  half = [(joint, 0.0), (4.0, rise), (4.0, each(3.9, -30.0))]
+  vertices = corners_at(half.reversed().map(((x, y)) => (y, x)) + [(0.0, 0.0)] + half)
+  outline = Outline.open(vertices).with_every_corner(:round(5.0))
+  expect soften(outline, Tolerance(0.1), true, SmallestRadius(3.0)).outline
+    == Outline.open(vertices)
+}
+
 test "a smallest radius from 0 to 1e60 is accepted, and any other is refused" {
   expect at_least(each(0.0, -0.0), step()) == soften(step())
   expect at_least(1e60, step()) == at_least(3.0, step())
