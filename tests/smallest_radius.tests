@@ -117,6 +117,35 @@ test "a slot from a file keeps its round ends, though they fall just short" {
   expect at_least(5.0, slot).reports.all(report => rounded(report.received) == 4.99999998)
 }
 
+// Each vertex between the two ends asks for its radius.
+fn stairs(points: [(F64, F64)], radii: [F64]) -> Outline {
+  var vertices = corners_at(points)
+  for index, radius in radii { vertices[index + 1].cut = :round(radius) }
+  Outline.open(vertices)
+}
+
+fn received(softened: Softened) -> List<F64> { softened.reports.map(it => rounded(it.received)) }
+
+test "a rounding doesn't stay sharp for a neighbor that stays sharp too" {
+  points = [(0.0, 30.0), (0.0, 0.0), (5.0, 0.0), (5.0, 5.8), (40.0, 5.8)]
+  softened = at_least(3.0, stairs(points, [4.0, 5.0, 5.0]))
+  expect received(softened) == [4.0, 0.0, 0.0] and softened.reports[0].limit is none
+}
+
+test "nor does one that asks for less than the smallest radius" {
+  points = [(0.0, 100.0), (0.0, 0.0), (5.0, 0.0), (5.0, -13.0), (105.0, -13.0)]
+  softened = at_least(4.0, stairs(points, [3.0, 4.0, 10.0]))
+  expect received(softened) == [3.0, 0.0, 10.0] and softened.reports[0].limit is none
+}
+
+test "a lower priority gives way to a rounding that fits after all" {
+  points = [(-50.0, 4.0), (0.0, 4.0), (0.0, 0.0), (5.0, 0.0), (5.0, -7.0), (105.0, -7.0)]
+  var outline = stairs(points, [0.0, 3.0, 5.0, 5.0])
+  (outline.vertices[1].cut, outline.vertices[1].priority) = (:bevel(4.0), -1)
+  softened = at_least(4.0, outline)
+  expect received(softened) == [1.0, 3.0, 0.0, 0.0] and softened.reports[0].limit == too_short(1)
+}
+
 // Returns the reports of two roundings whose side has a joint that turns. The first asks for 5.
 fn across_a_joint(x: F64, last_y: F64, second_radius: F64) -> (Report, Report) {
   var vertices = corners_at([(0.0, 30.0), (0.0, 0.0), (2.0, 0.0), (x, 0.03), (x, last_y)])
