@@ -2,7 +2,7 @@
 // the answer without one, which the other tests in this folder check against their own models.
 
 import corners {
-  Limit, Outline, Problem, Report, SmallestRadius, Softened, Tolerance, Vertex, soften,
+  Cut, Limit, Outline, Problem, Report, SmallestRadius, Softened, Tolerance, Vertex, soften,
 }
 import math { tau }
 import random { Rng }
@@ -43,7 +43,10 @@ fn some_calls(seed: u64) -> List<Call> {
     }
   }
 
-  for _ in 0..3 { calls.push(scalloped_call(edit rng, 7)) }
+  for _ in 0..3 {
+    calls += [scalloped_call(edit rng, 7), staircase_call(edit rng)]
+  }
+
   calls + with_joints(seed, 1).map(((it, tolerance)) => some_call(edit rng, it, tolerance, true))
 }
 
@@ -66,6 +69,22 @@ fn scalloped_call(edit rng: Rng, corners: Int) -> Call {
   }
 
   Call { outline, tolerance: Tolerance(0.1), past_smooth_joints: true, smallest: 3.5 }
+}
+
+// Round numbers make ties common, and nearly every corner would be large enough on its own.
+fn staircase_call(edit rng: Rng) -> Call {
+  var vertices = List<Vertex>(), x = 0.0, y = 0.0
+  for index in 0..12 {
+    size = F64(2 + rng.below(6))
+    cut: Cut = if rng.below(8) == 0 { :bevel(size) } else { :round(size) }
+    vertices.push(Vertex { x, y, cut, priority: min(rng.below(8), 1) })
+    length = F64(8 + rng.below(10)) / 2.0
+    if index % 2 == 0 { x += length } else { y += length }
+  }
+
+  (vertices[0].cut, vertices[11].cut) = (:sharp, :sharp)
+  (outline, smallest) = (Outline.open(vertices), F64(3 + rng.below(2)))
+  Call { outline, tolerance: Tolerance(1e-4), past_smooth_joints: false, smallest }
 }
 
 test "what's too small is sharp, and the rest is as if those had asked for nothing" (seed: u64) {
@@ -169,6 +188,42 @@ test "README.md's rules choose between two equals that are too small, on any sid
 
     expect call.left_sharp() == expected
   }
+}
+
+test "no rounding stays sharp if it could have enough at no cost, unless it has a twin" (
+  seed: u64,
+) {
+  for call in some_calls(seed) {
+    sharp = call.left_sharp()
+    expect sharp.filter(it => call.fits_at_no_cost(it, sharp) and not call.has_twin(it, sharp))
+      == []
+  }
+}
+
+fn Call.fits_at_no_cost(self, vertex: Int, sharp: [Int]) -> Bool {
+  (before, after) = (@without(sharp).reports, @without(sharp.filter(it => it != vertex)).reports)
+  for index, report in after {
+    if report.vertex == vertex and @is_too_small(report) { return false }
+    has_lost = report.received < before[index].received * (1.0 - 1e-9)
+    if has_lost and @priority_of(report) >= @outline.vertices[vertex].priority { return false }
+  }
+
+  true
+}
+
+// Twins are sharp equals that asked for the same, and are each large enough alone but not together.
+fn Call.has_twin(self, vertex: Int, sharp: [Int]) -> Bool {
+  own = @outline.vertices[vertex]
+  equals = @without([]).reports.filter(it => @priority_of(it) == own.priority).map(it => it.vertex)
+  [-1, 1].map(way => @neighbor(vertex, way)).any(twin => {
+    others = (sharp + equals).filter(it => it != vertex and it != twin)
+    sharp.has(twin)
+      and equals.has(twin)
+      and @outline.vertices[twin].cut == own.cut
+      and [(vertex, twin), (twin, vertex)].all(((one, other)) => {
+        @is_too_small_without(one, others) and not @is_too_small_without(one, others + [other])
+      })
+  })
 }
 
 // Shares the whole outline again for each rounding, or set of like ones, that it leaves sharp.
