@@ -9,13 +9,6 @@ import ./requests { Request }
 import ./sharing
 import ./smallest { SmallestRadius, is_large_enough }
 
-// Like corners have to tie, or a file's last decimal would choose which of them stay sharp.
-const file_tie = 1e-4
-
-// A rehearsal may miss a corner that only falls short because of a dropout that it ties with. So
-// any later one only allows for rounding error, or a chain of those would need a rehearsal each.
-const rounding_tie = 1e-9
-
 // Edge i runs from corner i to the next. Returns a report for each corner, in the same order.
 pub fn share(requests: [Request], lengths: [Distance], smallest: SmallestRadius) -> List<Report> {
   require lengths.size == requests.size
@@ -36,19 +29,19 @@ pub fn share(requests: [Request], lengths: [Distance], smallest: SmallestRadius)
 
   if smallest.radius == 0.0 { return sharing.share(requests, lengths) }
 
-  // For each corner that has dropped out, this is what held it back.
-  var limits = List<Limit?>.filled(requests.size, none), tie = file_tie
+  // Rounding error may leave a corner too small that was just large enough in the rehearsal. It's
+  // then left out of the next one, and this is what held it back.
+  var missed = List<Limit?>.filled(requests.size, none)
   loop {
-    decreases remaining_count(limits)
+    decreases remaining_count(missed)
 
-    limits = rehearse(requests, lengths, smallest, tie, limits)
+    found = rehearse(remaining(requests, missed), lengths, smallest)
+    limits = List<Limit?>.filled_by(requests.size, vertex => missed[vertex] else found[vertex])
     ring = remaining(requests, limits)
     reports = sharing.share(ring, lengths)
-    if not drop_too_small(edit limits, ring, reports, smallest) {
+    if not drop_too_small(edit missed, ring, reports, smallest) {
       return List.filled_by(reports.size, vertex => with_limit(reports[vertex], limits[vertex]))
     }
-
-    tie = rounding_tie
   }
 }
 

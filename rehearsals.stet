@@ -16,6 +16,13 @@ import ./sharing { Turn, fraction_of, goes_first, site }
 import ./smallest { SmallestRadius }
 import ./wedges { Side }
 
+// Like corners have to tie, or a file's last decimal would choose which of them stay sharp.
+const file_tie = 1e-4
+
+// A pass may miss a corner that only falls short because of a dropout that it ties with. So any
+// later one only allows for rounding error, or a chain of those would need a pass each.
+const rounding_tie = 1e-9
+
 // A rounding that was served too little. Of those that tie, the least `standing` drops out first.
 data Shortfall { standing: F64, vertex: Size }
 
@@ -23,7 +30,10 @@ type Rehearsal {
   requests: [Request],
   lengths: [Distance],
   smallest: SmallestRadius,
-  tie: F64,
+  // This is the priority that's being served. The lower ones wait until it's settled.
+  priority: Int = 0,
+  // Corners tie if the fractions that they get of their requests are within a factor of 1 + `tie`.
+  tie: F64 = file_tie,
   limits: List<Limit?>,
   served: List<Report?>,
   // A corner may have several turns, and one shortfall for each time that it was served.
@@ -33,8 +43,7 @@ type Rehearsal {
   rivals: List<Size> = [],
   // This has the standing of each corner that's about to drop out.
   standings: List<F64?>,
-  // While there are shortfalls, these are their priority, and the last fraction that ties.
-  tied_priority: Int = 0,
+  // While there are shortfalls, this is the last fraction that ties with the first of them.
   last_of_tie: F64 = 0.0,
 }
   claim @lengths.size == @requests.size and @served.size == @requests.size
@@ -56,42 +65,83 @@ type Rehearsal {
 
   claim every vertex, limit in @limits { limit is none or @served.get(vertex) is some(some(_)) }
 
-// `limits` says what held back each corner that has dropped out. Returns it with the rest added.
-// Corners tie if the fractions that they get of their requests are within a factor of 1 + `tie`.
+// Returns what held back each corner that has to drop out.
 pub fn rehearse(
   requests: [Request],
   lengths: [Distance],
   smallest: SmallestRadius,
-  tie: F64,
-  take limits: List<Limit?>,
 ) -> List<Limit?> {
-  require lengths.size == requests.size, limits.size == requests.size
-  proved require are_dropouts(requests, limits)
+  require lengths.size == requests.size
 
   claim result.size == requests.size and are_dropouts(requests, result)
-  claim remaining_count(result) <= remaining_count(old limits)
   claim terminates
 
-  served = List<Report?>.filled_by(limits.size, vertex => limits[vertex].map(_ => idle(vertex)))
-  standings = List<F64?>.filled(limits.size, none)
-  var rehearsal = Rehearsal { requests, lengths, smallest, tie, limits, served, standings }
+  limits = List<Limit?>.filled(requests.size, none)
+  served = List<Report?>.filled(requests.size, none)
+  standings = List<F64?>.filled(requests.size, none)
+  var rehearsal = Rehearsal { requests, lengths, smallest, limits, served, standings }
   for vertex in 0..requests.size { rehearsal.call(vertex) }
-  loop {
-    decreases (
-      remaining_count(rehearsal.limits),
-      rehearsal.turns_left(),
-      rehearsal.rivals.size,
-      rehearsal.shortfalls.size,
-    )
 
-    if rehearsal.next_turn() is some(turn) {
-      rehearsal.serve(turn)
-    } else if rehearsal.rivals.pop() is some(vertex) {
-      rehearsal.serve_if_tied(vertex)
-    } else if rehearsal.shortfalls.pop(drops_first) is some(shortfall) {
-      rehearsal.drop_out(shortfall.vertex)
+  var vertices = List<Size>.filled_by(requests.size, vertex => vertex)
+  vertices.sort_by_int(vertex => requests[vertex].priority)
+  for equals in reverse vertices.chunks_by(vertex => requests[vertex].priority) {
+    rehearsal.priority = requests[equals[0]].priority
+    rehearsal.settle(equals)
+  }
+
+  rehearsal.limits
+}
+
+// Serves the corners of one priority, until each has either dropped out or has its fair share.
+fn Rehearsal.settle(edit self, equals: [Size]) {
+  proved require every vertex in equals { vertex < @requests.size }
+
+  @tie = file_tie
+
+  // There's only another pass if a corner drops out, so the `break` always ends the loop.
+  for _ in 0..=equals.size {
+    kept = equals.count(vertex => @limits[vertex] is none)
+    @serve_all()
+    has_dropped = equals.count(vertex => @limits[vertex] is none) < kept
+    if not (has_dropped and equals.any(vertex => @is_short_of_its_share(vertex))) { break }
+    @tie = rounding_tie
+    for vertex in equals {
+      if @limits[vertex] is none { @recall(vertex) }
+    }
+  }
+}
+
+// Says whether a corner was served again too late, after an equal had taken more than its share.
+fn Rehearsal.is_short_of_its_share(self, vertex: Size) -> Bool {
+  require vertex < @requests.size
+
+  own = @served[vertex] else return false
+  some(Limit { edge, reason: :too_short }) = own.limit else return false
+  other = if edge == vertex {
+    next(vertex, @requests.size)
+  } else {
+    previous(vertex, @requests.size)
+  }
+
+  theirs = @served[other] else return false
+  @requests[other].priority == @priority
+    and (if edge == vertex { theirs.used_before } else { theirs.used_after }) > 0.0
+    and theirs.received / theirs.asked > own.received / own.asked * (1.0 + rounding_tie)
+}
+
+// Serves each corner of this priority that's waiting, or else drops it.
+fn Rehearsal.serve_all(edit self) {
+  loop {
+    decreases (remaining_count(@limits), @turns_left(), @rivals.size, @shortfalls.size)
+
+    if @next_turn() is some(turn) {
+      @serve(turn)
+    } else if @rivals.pop() is some(vertex) {
+      @serve_if_tied(vertex)
+    } else if @shortfalls.pop(drops_first) is some(shortfall) {
+      @drop_out(shortfall.vertex)
     } else {
-      return rehearsal.limits
+      return
     }
   }
 }
@@ -110,13 +160,22 @@ fn Rehearsal.call(edit self, vertex: Int) {
   @queue.push(Turn { priority: @requests[vertex].priority, fraction: 0, vertex }, goes_first)
 }
 
-// Returns none if everyone has been served, or if some have to drop out first.
+// Puts a corner back among those that are waiting.
+fn Rehearsal.recall(edit self, vertex: Int) {
+  require 0 <= vertex < @requests.size
+
+  (@limits[vertex], @served[vertex], @standings[vertex]) = (none, none, none)
+  @call(vertex)
+}
+
+// Returns none if this priority has been served, or if some have to drop out first.
 fn Rehearsal.next_turn(edit self) -> Turn? {
   claim @turns_left()
     == (old self).turns_left() - if result is some(turn) { times_left(turn) } else { 0 }
 
-  last = Turn { priority: @tied_priority, fraction: @last_of_tie.ordered_bits(), vertex: 0 }
-  if not @shortfalls.is_empty() and goes_first(last, try @queue.peek()) { return none }
+  Turn { priority, fraction, .. } = try @queue.peek()
+  if priority < @priority { return none }
+  if not @shortfalls.is_empty() and fraction > @last_of_tie.ordered_bits() { return none }
   @queue.pop(goes_first)
 }
 
@@ -135,10 +194,7 @@ fn Rehearsal.serve(edit self, turn: Turn) {
   }
 
   if @smallest.rules_out(corner.request, offer) {
-    if @shortfalls.is_empty() {
-      (@tied_priority, @last_of_tie) = (turn.priority, offer.received / offer.asked * (1.0 + @tie))
-    }
-
+    if @shortfalls.is_empty() { @last_of_tie = offer.received / offer.asked * (1.0 + @tie) }
     @rivals.push(previous(turn.vertex, @requests.size))
     @rivals.push(next(turn.vertex, @requests.size))
   }
@@ -219,8 +275,7 @@ fn Rehearsal.serve_again(edit self, vertex: Int, priority: Int, standing: F64) {
 
   // There's nothing to choose between the two, so this one drops out as well.
   if @standings[vertex] == standing { return }
-  (@served[vertex], @standings[vertex]) = (none, none)
-  @call(vertex)
+  @recall(vertex)
   @rivals.push(vertex)
 
   // The corner beyond may have been counting on room that this one now takes.
