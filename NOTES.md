@@ -1,11 +1,13 @@
 # Notes
 
 ## Open questions about the spec
-- **If two equals that asked for the same radius can't both reach the smallest, should one of them be
-  rounded?** Here both stay sharp, which keeps rule 4's same fraction and keeps a symmetrical part
-  symmetrical. So a tab that's 4 wide, with radius 5 at both corners and a smallest radius of 3, stays
-  square, though one corner could have had 4. The alternative is to let their order decide. A caller
-  can already choose one, with a priority.
+- **Should a sharp rounding take free room that's enough, if its full share would cost an equal?** Say
+  that it asks for 10, with a smallest radius of 3, and its equal has all the 5 that it asked for, of an
+  edge of 10. Sharing again would give them 6.67 and 3.33. Here, if it dropped out for its other neighbor,
+  it stays sharp, since giving it the free 5 would break rule 4's same fraction.
+- **Which edge should that rounding name?** Here it names the one that held it back when it dropped out,
+  though nobody may be using that edge by the end. The alternative is the edge that it shares with
+  the equal.
 
 ## What must always hold
 "The option" is `past_smooth_joints`. With it, read "side" for "edge" in every rule here about an
@@ -38,6 +40,10 @@ edge's length or room. A side is a run of edges with only smooth joints between 
 15. A smallest radius changes nothing, unless some rounding would be reduced to less. Calls without
     one are no slower for it.
 16. A rounding is only too narrow where its sides stop opening, or at a tight arc.
+17. No corner goes without while there's enough free room for it. For a sharp rounding, that means that
+    with the other sharp ones asking for nothing, it would get enough at no cost to any corner of its
+    priority or higher. The exception is twins: two sharp equals that asked for the same, and would each
+    be large enough alone, but would both be too small on the edge between them.
 
 ## Other rules
 - A cut isn't reduced for crossing a distant part of the outline. A radius of 5 on the outside of an
@@ -72,10 +78,15 @@ With a smallest radius:
 - Roundings are left sharp in the order that they're served: by priority, and then the smallest fraction
   of its request first. Fractions within one part in 10,000 tie. Among those, any that couldn't reach
   it even if its equals asked for nothing goes first, and then the smallest request. If that crowds out
-  one more that tied, it's left sharp last, and only fractions within a billionth tie from then on.
+  one more that tied, it's left sharp last, and only fractions within a billionth tie for the rest of
+  that priority.
 - Two equals that fill the side between them and are both too small always tie, even if one stopped at
   a joint and the other had the rest. If the rest is enough for the other, it keeps its rounding.
-- One that's been left sharp stays so, even if the equal that crowded it is left sharp later.
+- Once a priority is settled, any that rule 17 covers are rounded after all, before a lower priority is
+  served. Costing an equal at most a billionth of its size counts as no cost.
+- If two such neighbors are both large enough when they share their edge, both are rounded. Otherwise
+  one that no such neighbor crowds out goes first, then the larger request, and then the earlier vertex.
+- Twins are judged with no other equal asking for anything, and stay sharp whatever first made them so.
 - The room that one frees lets its neighbor grow. That may leave the next corner along with less than
   it would have had without a smallest radius, or leave it sharp.
 - With the option, one that's left sharp by a side that's too short has used none of it, so it names

@@ -140,7 +140,11 @@ It works with any tolerance, and with or without `past_smooth_joints`. The defau
 - **If two equals would both be too small** on the edge between them, the one that asked for less stays
   sharp, and the other tries again with the whole edge. If they asked for the same, both stay sharp,
   so give one a priority if you want it rounded. One that would be too small even on its own gives way
-  first, whatever it asked for.
+  first, whatever it asked for. These rules hold on any side, including a flattened arc.
+- **One that fits after all** is rounded, as when the neighbor that crowded it stays sharp too. None
+  ends up sharp if, with the other sharp ones asking for nothing, it would get enough at no cost to a
+  corner of its priority or higher. If two can't both have that, the rules above choose. The exception
+  is two equals that asked for the same, as above, which may both stay sharp.
 
 ## Reading a report
 There's one for each corner, in order. The ends of an open outline aren't corners. Vertex and edge

@@ -69,6 +69,27 @@ test "that holds even if the corner beyond had already been served" {
   expect received(3.0, corners, [5.9998, 5.9999, 99.0]) == [0.0, 5.0, 0.0]
 }
 
+// The middle two each drop out for a larger request, which then drops out for a larger one still.
+fn coming_back(first: F64, second: F64, between: Distance) -> List<F64> {
+  corners = [20.0, 6.0, first, second, 6.0, 20.0].map(radius => round(radius))
+  sizes = received(4.9, corners, [21.0, 5.0, between, 5.0, 21.0, 99.0])
+  expect sizes[..2] == [20.0, 0.0] and sizes[4..] == [0.0, 20.0]
+  copy sizes[2..4]
+}
+
+test "two neighbors that fit after all share the edge between them, or the usual rules choose" {
+  expect coming_back(5.0, 5.0, 9.9) == [4.95, 4.95]
+  expect coming_back(4.0, 5.0, 8.0) == [0.0, 5.0] and coming_back(5.0, 4.0, 8.0) == [5.0, 0.0]
+  expect coming_back(5.0, 5.0, 8.0) == [0.0, 0.0]
+}
+
+test "a dropout doesn't come back at an equal's cost, but does at a lower priority's" {
+  (priority, between, expected) =
+    each((0, 7.0, [3.0, 4.0]), (0, 6.9, [3.0, 0.0]), (-1, 6.9, [2.9, 4.0]), (1, 6.9, [3.0, 3.9]))
+  corners = [bevel(3.0, priority), round(4.0), round(5.0), round(5.0)]
+  expect received(3.0, corners, [between, 5.0, 5.8, 99.0])[..2] == expected
+}
+
 test "a lone corner that's too small beside its own other end drops out" {
   expect received(2.0, [round(5.0)], [4.0]) == [2.0] and received(3.0, [round(5.0)], [4.0]) == [0.0]
 }

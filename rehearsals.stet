@@ -7,13 +7,18 @@
 //
 // Two equals that fill the side between them always tie. Their fractions may not show it, since if
 // one stops at a joint, the other has the rest.
+//
+// Once a priority is settled, any of its dropouts that fit after all come back, before a lower one
+// can take their room.
 
+import ./comebacks { Ring }
 import ./edges { Distance }
-import ./offers { Limit, Report, Room, Site, answers, fit_together, matching_size }
+import ./offers { Limit, Report, Site, answers, fit_together, matching_size }
 import ./outlines { next, previous }
 import ./requests { Request }
 import ./sharing { Turn, fraction_of, goes_first, site }
 import ./smallest { SmallestRadius }
+import ./standings { is_too_small, standing_of, without_equals }
 import ./wedges { Side }
 
 // Like corners have to tie, or a file's last decimal would choose which of them stay sharp.
@@ -43,6 +48,8 @@ type Rehearsal {
   rivals: List<Size> = [],
   // This has the standing of each corner that's about to drop out.
   standings: List<F64?>,
+  // These dropouts would be large enough with no equal beside them, so they may yet come back.
+  hopeful: Set<Size> = Set(),
   // While there are shortfalls, this is the last fraction that ties with the first of them.
   last_of_tie: F64 = 0.0,
 }
@@ -87,6 +94,7 @@ pub fn rehearse(
   for equals in reverse vertices.chunks_by(vertex => requests[vertex].priority) {
     rehearsal.priority = requests[equals[0]].priority
     rehearsal.settle(equals)
+    rehearsal.bring_back(equals)
   }
 
   rehearsal.limits
@@ -127,6 +135,37 @@ fn Rehearsal.is_short_of_its_share(self, vertex: Size) -> Bool {
   @requests[other].priority == @priority
     and (if edge == vertex { theirs.used_before } else { theirs.used_after }) > 0.0
     and theirs.received / theirs.asked > own.received / own.asked * (1.0 + rounding_tie)
+}
+
+// Serves again each of this priority's dropouts that turns out to fit.
+fn Rehearsal.bring_back(edit self, equals: [Size]) {
+  proved require every vertex in equals { vertex < @requests.size }
+
+  var untried = equals.filter(vertex => @hopeful.has(vertex))
+  var eligible = Set.of(untried).difference(@ring().twins_among(untried))
+
+  // No corner comes back twice, so the `break` always ends the loop.
+  for _ in 0..=equals.size {
+    chosen = @ring().comebacks_among(untried.filter(vertex => eligible.has(vertex)))
+    if chosen.is_empty() { break }
+
+    // Only a neighbor of one that came back can fit now, if it didn't before.
+    untried.clear()
+    for vertex in chosen {
+      eligible.swap_remove(vertex)
+      @recall(vertex)
+      untried.push(previous(vertex, @requests.size))
+      untried.push(next(vertex, @requests.size))
+    }
+
+    untried.sort()
+    untried.dedup()
+    @serve_all()
+  }
+}
+
+fn Rehearsal.ring(self) -> Ring {
+  Ring { requests: @requests, lengths: @lengths, served: @served, smallest: @smallest }
 }
 
 // Serves each corner of this priority that's waiting, or else drops it.
@@ -263,6 +302,7 @@ fn Rehearsal.drop_out(edit self, vertex: Size) {
   standing = @standings[vertex] else return
   @limits[vertex] = @served[vertex]?.limit
   (@served[vertex], @standings[vertex]) = (idle(vertex), none)
+  if standing > 0.0 { @hopeful.add(vertex) }
   @serve_again(previous(vertex, @requests.size), @requests[vertex].priority, standing)
   @serve_again(next(vertex, @requests.size), @requests[vertex].priority, standing)
 }
@@ -281,32 +321,6 @@ fn Rehearsal.serve_again(edit self, vertex: Int, priority: Int, standing: F64) {
   // The corner beyond may have been counting on room that this one now takes.
   @call(previous(vertex, @requests.size))
   @call(next(vertex, @requests.size))
-}
-
-// Returns what a rounding asked for, or 0 if it would be too small even with no equal beside it.
-fn standing_of(requests: [Request], corner: Site, smallest: SmallestRadius) -> F64 {
-  require 0 <= corner.vertex < requests.size
-
-  if is_too_small(without_equals(requests, corner), smallest) { 0.0 } else { corner.request.asked }
-}
-
-fn is_too_small(corner: Site, smallest: SmallestRadius) -> Bool {
-  smallest.rules_out(corner.request, corner.offer())
-}
-
-fn without_equals(requests: [Request], corner: Site) -> Site {
-  require 0 <= corner.vertex < requests.size
-
-  Site { vertex, request, before, after } = corner
-  Site {
-    ..corner,
-    before: without_equal(before, request, requests[previous(vertex, requests.size)]),
-    after: without_equal(after, request, requests[next(vertex, requests.size)]),
-  }
-}
-
-fn without_equal(room: Room, own: Request, other: Request) -> Room {
-  if other.priority == own.priority { Room { ..room, rival: :yields } } else { room }
 }
 
 // The claims are written in terms of these definitions.

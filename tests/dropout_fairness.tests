@@ -226,14 +226,48 @@ fn Call.has_twin(self, vertex: Int, sharp: [Int]) -> Bool {
   })
 }
 
-// Shares the whole outline again for each rounding, or set of like ones, that it leaves sharp.
 fn Call.model_left_sharp(self) -> List<Int> {
   var sharp = List<Int>()
+  for priority in [2, 1, 0] {
+    sharp = @model_comebacks(priority, @model_dropouts(priority, sharp))
+  }
+
+  sharp.sorted()
+}
+
+// Rounds each sharp corner of this priority that fits after all, unless it loses to a neighbor.
+fn Call.model_comebacks(self, priority: Int, take sharp: List<Int>) -> List<Int> {
+  hopeful =
+    sharp.filter(it => @outline.vertices[it].priority == priority and not @has_twin(it, sharp))
   loop {
-    small = @without(sharp).reports.filter(it => @is_too_small(it))
-    first =
-      small.min_by(it => (-@priority_of(it), it.received / it.asked)) else return sharp.sorted()
-    equals = small.filter(it => @priority_of(it) == @priority_of(first))
+    fitting = hopeful.filter(it => sharp.has(it) and @fits_at_no_cost(it, sharp))
+    if fitting.is_empty() { return sharp }
+    ranks = fitting.map(vertex => {
+      is_crowded = fitting.any(it => @crowds(it, vertex, sharp))
+      (is_crowded, -@outline.vertices[vertex].cut.size(), vertex)
+    })
+
+    var chosen = List<Int>()
+    for (_, _, vertex) in ranks.sorted_by(rank => rank) {
+      if not chosen.any(it => @crowds(it, vertex, sharp) or @crowds(vertex, it, sharp)) {
+        chosen.push(vertex)
+      }
+    }
+
+    sharp.retain(it => not chosen.has(it))
+  }
+}
+
+fn Call.crowds(self, other: Int, vertex: Int, sharp: [Int]) -> Bool {
+  @is_too_small_without(vertex, sharp.filter(it => it != vertex and it != other))
+}
+
+// Shares the whole outline again for each rounding, or set of like ones, that it leaves sharp.
+fn Call.model_dropouts(self, priority: Int, take sharp: List<Int>) -> List<Int> {
+  loop {
+    equals =
+      @without(sharp).reports.filter(it => @is_too_small(it) and @priority_of(it) == priority)
+    first = equals.min_by(it => it.received / it.asked) else return sharp
     near = equals.filter(it => it.received / it.asked <= 1.0001 * first.received / first.asked)
     tied =
       equals.filter(it => near.has(it) or near.any(other => @fills_a_side_with(it, other, sharp)))
