@@ -23,52 +23,50 @@ pub data Ring {
   smallest: SmallestRadius,
 } where lengths.size == requests.size and served.size == requests.size
 
-// Two dropouts are twins if they asked for the same, and are both too small on the edge between
-// them. Those stay sharp. Each of `dropouts` has to be large enough with no equal beside it.
-pub fn Ring.twins_among(self, dropouts: [Size]) -> Set<Size> {
-  proved require every vertex in dropouts { vertex < @requests.size }
+// Says whether a dropout and the next asked for the same, and would both be too small on the edge
+// between them. Each has to be large enough with no equal beside it.
+pub fn Ring.is_twin_of_next(self, first: Size) -> Bool {
+  require first < @requests.size
 
-  sharp = Set.of(dropouts)
-  var twins = Set<Size>()
-  for first in dropouts {
-    second = next(first, @requests.size)
-    if not sharp.has(second) or @requests[first].asked != @requests[second].asked { continue }
-    (start, end) =
-      (without_equals(@requests, @site(first)), without_equals(@requests, @site(second)))
-    if too_small_together(start, end, @smallest) == (true, true) { twins.extend([first, second]) }
-  }
-
-  twins
+  second = next(first, @requests.size)
+  if @requests[first].asked != @requests[second].asked { return false }
+  (start, end) = (without_equals(@requests, @site(first)), without_equals(@requests, @site(second)))
+  too_small_together(start, end, @smallest) == (true, true)
 }
 
-// Returns some of these dropouts that can all come back at once, unless none can.
+// Given dropouts in the ring's order, returns some that can all come back at once, unless none can.
 pub fn Ring.comebacks_among(self, dropouts: [Size]) -> List<Size> {
   proved require every vertex in dropouts { vertex < @requests.size }
 
   claim every vertex in result { vertex < @requests.size }
 
-  var fitting = dropouts.filter(vertex => @fits_at_no_cost(vertex))
-  contenders = Set.of(fitting)
+  fitting = dropouts.filter(vertex => @fits_at_no_cost(vertex))
+  count = fitting.size
 
-  // Two neighbors may each fit, but not together.
-  var contested_edges = Set<Size>(), crowded = Set<Size>()
-  for first in fitting {
-    second = next(first, @requests.size)
-    if not contenders.has(second) { continue }
-    (is_first_short, is_second_short) = too_small_together(@site(first), @site(second), @smallest)
-    if is_first_short { crowded.add(first) }
-    if is_second_short { crowded.add(second) }
-    if is_first_short or is_second_short { contested_edges.add(first) }
-  }
+  // Two neighbors may each fit, but not together. This says which are too small, of each and the
+  // next.
+  contests = List<(Bool, Bool)>.filled_by(count, index => {
+    (first, second) = (fitting[index], fitting[next(index, count)])
+    if second != next(first, @requests.size) { return (false, false) }
+    too_small_together(@site(first), @site(second), @smallest)
+  })
 
   // As usual, the one that's too small gives way, and if both are, the one that asked for less.
-  fitting.sort_by(vertex => (crowded.has(vertex), -@requests[vertex].asked, vertex))
-  var chosen = List<Size>(), taken_edges = Set<Size>()
-  for vertex in fitting {
-    edges: [Size; 2] = [previous(vertex, @requests.size), vertex]
-    if edges.any(edge => contested_edges.has(edge) and taken_edges.has(edge)) { continue }
-    taken_edges.extend(edges)
-    chosen.push(vertex)
+  var ranks = List<(Bool, F64, Size)>.filled_by(count, index => {
+    is_crowded = contests[index].0 or contests[previous(index, count)].1
+    (is_crowded, -@requests[fitting[index]].asked, index)
+  })
+
+  ranks.sort()
+  var chosen = List<Size>(), has_lost = List.filled(count, false)
+  for (_, _, index) in ranks {
+    if has_lost[index] { continue }
+    chosen.push(fitting[index])
+    if contests[previous(index, count)] != (false, false) {
+      has_lost[previous(index, count)] = true
+    }
+
+    if contests[index] != (false, false) { has_lost[next(index, count)] = true }
   }
 
   chosen

@@ -33,16 +33,33 @@ pub fn share(requests: [Request], lengths: [Distance], smallest: SmallestRadius)
   // then left out of the next one, and this is what held it back.
   var missed = List<Limit?>.filled(requests.size, none)
   loop {
+    invariant are_dropouts(requests, missed)
     decreases remaining_count(missed)
 
-    found = rehearse(remaining(requests, missed), lengths, smallest)
-    limits = List<Limit?>.filled_by(requests.size, vertex => missed[vertex] else found[vertex])
+    limits = rehearse_without(missed, requests, lengths, smallest)
     ring = remaining(requests, limits)
     reports = sharing.share(ring, lengths)
     if not drop_too_small(edit missed, ring, reports, smallest) {
       return List.filled_by(reports.size, vertex => with_limit(reports[vertex], limits[vertex]))
     }
   }
+}
+
+// Returns what held back each corner that drops out, including those that were missed.
+fn rehearse_without(
+  missed: [Limit?],
+  requests: [Request],
+  lengths: [Distance],
+  smallest: SmallestRadius,
+) -> List<Limit?> {
+  require lengths.size == requests.size, missed.size == requests.size
+  proved require are_dropouts(requests, missed)
+
+  claim are_dropouts(requests, result)
+  claim every vertex, limit in missed { limit is none or result[vertex] is not none }
+
+  found = rehearse(remaining(requests, missed), lengths, smallest)
+  List<Limit?>.filled_by(requests.size, vertex => missed[vertex] else found[vertex])
 }
 
 fn remaining(requests: [Request], limits: [Limit?]) -> List<Request> {

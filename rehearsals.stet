@@ -48,13 +48,14 @@ type Rehearsal {
   rivals: List<Size> = [],
   // This has the standing of each corner that's about to drop out.
   standings: List<F64?>,
-  // These dropouts would be large enough with no equal beside them, so they may yet come back.
-  hopeful: Set<Size> = Set(),
+  // This marks each dropout of this priority that may yet come back.
+  is_hopeful: List<Bool>,
   // While there are shortfalls, this is the last fraction that ties with the first of them.
   last_of_tie: F64 = 0.0,
 }
   claim @lengths.size == @requests.size and @served.size == @requests.size
   claim @limits.size == @requests.size and @standings.size == @requests.size
+  claim @is_hopeful.size == @requests.size
   claim every turn in @queue.items() { 0 <= turn.vertex < @requests.size }
   claim every shortfall in @shortfalls.items() { shortfall.vertex < @requests.size }
   claim every vertex in @rivals { vertex < @requests.size }
@@ -86,13 +87,17 @@ pub fn rehearse(
   limits = List<Limit?>.filled(requests.size, none)
   served = List<Report?>.filled(requests.size, none)
   standings = List<F64?>.filled(requests.size, none)
-  var rehearsal = Rehearsal { requests, lengths, smallest, limits, served, standings }
+  is_hopeful = List.filled(requests.size, false)
+  var rehearsal = Rehearsal { requests, lengths, smallest, limits, served, standings, is_hopeful }
   for vertex in 0..requests.size { rehearsal.call(vertex) }
 
-  var vertices = List<Size>.filled_by(requests.size, vertex => vertex)
-  vertices.sort_by_int(vertex => requests[vertex].priority)
-  for equals in reverse vertices.chunks_by(vertex => requests[vertex].priority) {
-    rehearsal.priority = requests[equals[0]].priority
+  var corners = List<(Int, Size)>.filled_by(requests.size, it => (requests[it].priority, it))
+  corners.sort_by_int(corner => corner.0)
+  for group in reverse corners.chunks_by(corner => corner.0) {
+    invariant identical(rehearsal.requests, requests)
+
+    equals = group.map(corner => corner.1)
+    rehearsal.priority = group[0].0
     rehearsal.settle(equals)
     rehearsal.bring_back(equals)
   }
@@ -103,6 +108,8 @@ pub fn rehearse(
 // Serves the corners of one priority, until each has either dropped out or has its fair share.
 fn Rehearsal.settle(edit self, equals: [Size]) {
   proved require every vertex in equals { vertex < @requests.size }
+
+  claim identical(@requests, old @requests)
 
   @tie = file_tie
 
@@ -141,27 +148,63 @@ fn Rehearsal.is_short_of_its_share(self, vertex: Size) -> Bool {
 fn Rehearsal.bring_back(edit self, equals: [Size]) {
   proved require every vertex in equals { vertex < @requests.size }
 
-  var untried = equals.filter(vertex => @hopeful.has(vertex))
-  var eligible = Set.of(untried).difference(@ring().twins_among(untried))
+  claim identical(@requests, old @requests)
+
+  var untried = equals.filter(vertex => @is_hopeful[vertex])
+  @give_up_on_twins(untried)
 
   // No corner comes back twice, so the `break` always ends the loop.
   for _ in 0..=equals.size {
-    chosen = @ring().comebacks_among(untried.filter(vertex => eligible.has(vertex)))
+    chosen = @ring().comebacks_among(untried.filter(vertex => @is_hopeful[vertex]))
     if chosen.is_empty() { break }
+    @serve_together(chosen)
 
     // Only a neighbor of one that came back can fit now, if it didn't before.
-    untried.clear()
-    for vertex in chosen {
-      eligible.swap_remove(vertex)
-      @recall(vertex)
-      untried.push(previous(vertex, @requests.size))
-      untried.push(next(vertex, @requests.size))
-    }
-
-    untried.sort()
-    untried.dedup()
-    @serve_all()
+    untried = neighbors_of(chosen, @requests.size)
   }
+
+  for vertex in equals { @is_hopeful[vertex] = false }
+}
+
+// There's nothing to choose between twins, so both stay sharp.
+fn Rehearsal.give_up_on_twins(edit self, dropouts: [Size]) {
+  proved require every vertex in dropouts { vertex < @requests.size }
+
+  claim identical(@requests, old @requests)
+
+  firsts =
+    dropouts.filter(it => @is_hopeful[next(it, @requests.size)] and @ring().is_twin_of_next(it))
+  for first in firsts {
+    @is_hopeful[first] = false
+    @is_hopeful[next(first, @requests.size)] = false
+  }
+}
+
+fn Rehearsal.serve_together(edit self, dropouts: [Size]) {
+  proved require every vertex in dropouts { vertex < @requests.size }
+
+  claim identical(@requests, old @requests)
+
+  for vertex in dropouts { @recall(vertex) }
+  @serve_all()
+  for vertex in dropouts { @is_hopeful[vertex] = false }
+}
+
+// Returns them in the ring's order.
+fn neighbors_of(vertices: [Size], count: Size) -> List<Size> {
+  proved require every vertex in vertices { vertex < count }
+
+  claim every vertex in result { vertex < count }
+
+  var neighbors = List<Size>()
+  for vertex in vertices {
+    neighbors.push(previous(vertex, count))
+    neighbors.push(next(vertex, count))
+  }
+
+  neighbors.sort()
+  neighbors.dedup()
+  neighbors
 }
 
 fn Rehearsal.ring(self) -> Ring {
@@ -170,6 +213,8 @@ fn Rehearsal.ring(self) -> Ring {
 
 // Serves each corner of this priority that's waiting, or else drops it.
 fn Rehearsal.serve_all(edit self) {
+  claim identical(@requests, old @requests)
+
   loop {
     decreases (remaining_count(@limits), @turns_left(), @rivals.size, @shortfalls.size)
 
@@ -302,7 +347,7 @@ fn Rehearsal.drop_out(edit self, vertex: Size) {
   standing = @standings[vertex] else return
   @limits[vertex] = @served[vertex]?.limit
   (@served[vertex], @standings[vertex]) = (idle(vertex), none)
-  if standing > 0.0 { @hopeful.add(vertex) }
+  @is_hopeful[vertex] = standing > 0.0
   @serve_again(previous(vertex, @requests.size), @requests[vertex].priority, standing)
   @serve_again(next(vertex, @requests.size), @requests[vertex].priority, standing)
 }

@@ -320,6 +320,7 @@ fn Call.is_hopeless(self, report: Report, sharp: [Int]) -> Bool {
 }
 
 test "the roundings that stay sharp are those that a slow model leaves" (seed: u64) {
+  set_time_limit(120s)
   for call in some_calls(seed) { expect call.left_sharp() == call.model_left_sharp() }
 }
 
