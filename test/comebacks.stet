@@ -35,6 +35,16 @@ fn ranked(index: Int) -> Step {
   Step { cut: :round(radius), priority: -(index / 3), turn: pi / 2.0, length }
 }
 
+// Each dropout lets its neighbor jump the joint between them, and that crowds out the next.
+fn jumping(index: Int) -> Step {
+  radius = 5.0 * (1.002).powi(index / 3)
+  match index % 3 {
+    0 => Step { cut: :round(radius), turn: -pi / 2.0, length: 3.03 }
+    1 => Step { cut: :sharp, turn: 0.02, length: 3.2 }
+    else => Step { cut: :round(radius * 1.0699), turn: pi / 2.0, length: 6.2005 }
+  }
+}
+
 fn is_quick(name: Str, outline: Outline, is_rounded: fn(Int) -> Bool) -> Bool {
   started = Clock.monotonic()
   _ = soften(outline, Tolerance(0.1), true)
@@ -49,5 +59,6 @@ fn is_quick(name: Str, outline: Outline, is_rounded: fn(Int) -> Bool) -> Bool {
 fn main() -> u8 {
   is_right = is_quick("rising", chain(4.0, rising), index => index % 2 == 1)
     and is_quick("ranked", chain(4.0, ranked), index => index % 3 == 0)
+    and is_quick("jumping", chain(2.9, jumping), index => index % 3 == 2)
   if is_right { 0 } else { 1 }
 }
