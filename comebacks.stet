@@ -102,9 +102,15 @@ data Neighbor { side: Side, request: Request, received: F64 }
 fn Ring.neighbor(self, vertex: Size, side: Side) -> Neighbor {
   require vertex < @requests.size
 
-  count = @requests.size
-  other = if side is :before { previous(vertex, count) } else { next(vertex, count) }
+  other = beside(vertex, side, @requests.size)
   Neighbor { side, request: @requests[other], received: @served[other]?.received else 0.0 }
+}
+
+// Returns the corner that's on one side of this one, in a ring of `count`.
+pub fn beside(vertex: Size, side: Side, count: Size) -> Size {
+  require vertex < count
+
+  if side is :before { previous(vertex, count) } else { next(vertex, count) }
 }
 
 fn Neighbor.can_spare(self, amount: F64, length: F64) -> Bool {

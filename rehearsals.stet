@@ -11,7 +11,7 @@
 // Once a priority is settled, any of its dropouts that fit after all come back, before a lower one
 // can take their room.
 
-import ./comebacks { Ring }
+import ./comebacks { Ring, beside }
 import ./edges { Distance }
 import ./offers { Limit, Report, Site, answers, fit_together, matching_size }
 import ./outlines { next, previous }
@@ -118,7 +118,8 @@ fn Rehearsal.settle(edit self, equals: [Size]) {
     kept = equals.count(vertex => @limits[vertex] is none)
     @serve_all()
     has_dropped = equals.count(vertex => @limits[vertex] is none) < kept
-    if not (has_dropped and equals.any(vertex => @is_short_of_its_share(vertex))) { break }
+    if not has_dropped { break }
+    if not (@is_repeating() or equals.any(vertex => @is_short_of_its_share(vertex))) { break }
     @tie = rounding_tie
     for vertex in equals {
       if @limits[vertex] is none { @recall(vertex) }
@@ -132,12 +133,7 @@ fn Rehearsal.is_short_of_its_share(self, vertex: Size) -> Bool {
 
   own = @served[vertex] else return false
   some(Limit { edge, reason: :too_short }) = own.limit else return false
-  other = if edge == vertex {
-    next(vertex, @requests.size)
-  } else {
-    previous(vertex, @requests.size)
-  }
-
+  other = beside(vertex, if edge == vertex { :after } else { :before }, @requests.size)
   theirs = @served[other] else return false
   @requests[other].priority == @priority
     and (if edge == vertex { theirs.used_before } else { theirs.used_after }) > 0.0
@@ -348,18 +344,23 @@ fn Rehearsal.drop_out(edit self, vertex: Size) {
   @limits[vertex] = @served[vertex]?.limit
   (@served[vertex], @standings[vertex]) = (idle(vertex), none)
   @is_hopeful[vertex] = standing > 0.0
-  @serve_again(previous(vertex, @requests.size), @requests[vertex].priority, standing)
-  @serve_again(next(vertex, @requests.size), @requests[vertex].priority, standing)
+  @serve_again(vertex, :before, standing)
+  @serve_again(vertex, :after, standing)
 }
 
-// Offers a corner the room that its neighbor has freed, given that one's priority and standing.
-fn Rehearsal.serve_again(edit self, vertex: Int, priority: Int, standing: F64) {
-  require 0 <= vertex < @requests.size
+// Offers the room that a dropout has freed to its neighbor on one side, given the dropout's
+// standing.
+fn Rehearsal.serve_again(edit self, dropout: Size, side: Side, standing: F64) {
+  require dropout < @requests.size
 
-  if @limits[vertex] is not none or @requests[vertex].priority != priority { return }
+  claim identical(@requests, old @requests) and identical(@limits, old @limits)
+
+  vertex = beside(dropout, side, @requests.size)
+  if @limits[vertex] is not none or @requests[vertex].priority != @priority { return }
 
   // There's nothing to choose between the two, so this one drops out as well.
   if @standings[vertex] == standing { return }
+  if @is_repeating() { @recall_beyond(vertex, side) }
   @recall(vertex)
   @rivals.push(vertex)
 
@@ -367,6 +368,33 @@ fn Rehearsal.serve_again(edit self, vertex: Int, priority: Int, standing: F64) {
   @call(previous(vertex, @requests.size))
   @call(next(vertex, @requests.size))
 }
+
+// A corner that stopped at a joint may have been served long ago, and a run of equals beyond it may
+// each have had what the last one left. They're served again too, or each might need a pass.
+fn Rehearsal.recall_beyond(edit self, start: Size, side: Side) {
+  require start < @requests.size
+
+  claim identical(@requests, old @requests) and identical(@limits, old @limits)
+
+  first = @served[start] else return
+  var vertex = beside(start, side, @requests.size)
+  var least = first.received / first.asked * (1.0 + @tie)
+  for _ in 0..@requests.size {
+    Report { asked, received, .. } = @served[vertex] else break
+    is_kept = @limits[vertex] is none and @standings[vertex] is none
+    if not (is_kept and @requests[vertex].priority == @priority and received / asked > least) {
+      break
+    }
+
+    @recall(vertex)
+    least = max(least, received / asked * (1.0 - @tie))
+    vertex = beside(vertex, side, @requests.size)
+  }
+
+  @call(vertex)
+}
+
+fn Rehearsal.is_repeating(self) -> Bool { @tie == rounding_tie }
 
 // The claims are written in terms of these definitions.
 
