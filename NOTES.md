@@ -34,7 +34,8 @@ edge's length or room. A side is a run of edges with only smooth joints between 
     receives nor the new shape, apart from rounding error.
 12. Without the option, every answer is what it was before there was one, and no slower. An outline
     with no smooth joint gets the same answer either way.
-13. Time grows about in step with the number of edges, however many a cut passes.
+13. Time grows about in step with the number of edges, however many a cut passes. The exception is a
+    long chain of fractions that are within a billionth of each other, with a smallest radius.
 14. No rounding is reduced to a radius above 0 that's short of both its request and the smallest
     radius by more than one part in a million. It stays sharp instead, and uses nothing.
 15. A smallest radius changes nothing, unless some rounding would be reduced to less. Calls without

@@ -114,6 +114,13 @@ one real corner has one side, which both ends of that cut share.
 A spare point on a line or an arc then makes no difference, apart from rounding error, provided that
 it's smooth. One that's very near another vertex may not be, since rounding it turns the short edge.
 
+An outline that's been saved or flattened can still get a different answer from the exact one:
+- A file's last decimal can decide whether an arc is as tight as a rounding, and so whether it's cut
+  away.
+- A slit with no width may come from a file as a needle, which a rounding runs along, with or without
+  this option. A smallest radius prevents that.
+- A flattened crescent's tip may be too narrow, though its true arcs aren't.
+
 ## A smallest radius
 A corner beside a short edge may shrink to a radius that no cutter can make. To leave such corners
 sharp, for the whole outline, import `SmallestRadius` and write:
@@ -163,7 +170,9 @@ between the two sides, because the edge curves back to meet the other one or lie
 Nothing checks whether a cut crosses a distant part of the outline. A million corners that all compete
 take about 12 seconds and 250 MB, or 330 MB with `past_smooth_joints`. Cuts that pass a million joints
 take about a second, and about 600 MB if every one of those turns. With a smallest radius, competing
-corners take about twice as long, and up to 100 MB more.
+corners take two or three times as long, and up to 150 MB more. Time grows about in step with the
+edges, except that with a smallest radius, a long chain of corners whose fractions of their requests
+are within a billionth of each other can take quadratic time.
 
 ## What's proved
 These hold for any outline and any tolerance, in the floats that you get, with no allowance for
@@ -253,10 +262,12 @@ tells you about, and the three loops that it mentions are proved to end.
 - With `past_smooth_joints`, everything that isn't listed as proved for it. That includes which circle
   a rounding is, priority and proportion, which edge is named, where the new vertices are, and the
   time. It also includes where nearly parallel sides stop a rounding, that a spare point makes no
-  difference, and that an outline with no smooth joint gets the same answer either way.
+  difference, and that an outline with no smooth joint gets the same answer either way. So it's only
+  tested that sides that keep opening aren't too narrow, and that a lower priority gets what's left.
 - With a smallest radius, which roundings stay sharp and which edge they name, that a bevel is exempt,
   and the time. So is that the other corners get what they would if those had asked for nothing, with
-  the same priority and proportion, and that nothing changes if every rounding reaches it.
+  the same priority and proportion, that none stays sharp if it would fit at no cost, and that nothing
+  changes if every rounding reaches it.
 
 Random outlines are checked at tolerances from 1e-9 to 0.1, against separately written geometry, and
 against slow models of the sharing for polygons and for arcs. The models leave out cusps and nearly
@@ -268,13 +279,16 @@ for blaming only full edges, but none for their geometry.
 With `past_smooth_joints`, the random outlines have long sides of lines, arcs and flattened curves,
 whose joints are exact, are saved with six decimals, or turn by up to 0.1. They're checked against
 separately written geometry, and against a slow model that grows each circle. That model leaves out
-cusps, and only shares out sides whose joints are exact.
+cusps, and only shares out sides whose joints are exact. Bent tapers are drawn so that they keep opening,
+and have to be rounded right to the end.
 
 With a smallest radius, outlines of all those kinds are checked against a slow model, which shares the
-whole outline again each time that it leaves a rounding sharp.
+whole outline again each time that it leaves a rounding sharp or brings one back. Each sharp rounding
+in the answer is also tried again, to see that it couldn't have had enough.
 
-Five scripts run with `stet test --scripts`, and take about a minute each at most. test/large.stet,
-test/long_sides.stet and test/dropouts.stet soften large outlines. test/install.sh adds the package to
-a new project and runs the first example above. test/quick_proofs.sh checks that no claim needs
-a long search by the prover, which would make `stet add` slow or fail. Run them after any edit to the
-code, a claim or a proof, since `stet prove` alone can pass on proofs that a new user doesn't get.
+Six scripts run with `stet test --scripts`, and take about a minute each at most. test/large.stet,
+test/long_sides.stet, test/dropouts.stet and test/comebacks.stet soften large outlines.
+test/install.sh adds the package to a new project and runs the first example above.
+test/quick_proofs.sh checks that no claim needs a long search by the prover, which would make `stet
+add` slow or fail. Run them after any edit to the code, a claim or a proof, since `stet prove` alone
+can pass on proofs that a new user doesn't get.
