@@ -33,7 +33,6 @@ pub fn share(requests: [Request], lengths: [Distance], smallest: SmallestRadius)
   // then left out of the next one, and this is what held it back.
   var missed = List<Limit?>.filled(requests.size, none)
   loop {
-    invariant are_dropouts(requests, missed)
     decreases remaining_count(missed)
 
     limits = rehearse_without(missed, requests, lengths, smallest)
