@@ -3,8 +3,8 @@
 ## Open questions about the spec
 - **Should a sharp rounding take free room that's enough, if its full share would cost an equal?** Say
   that it asks for 10, with a smallest radius of 3, and its equal has all the 5 that it asked for, of an
-  edge of 10. Sharing again would give them 6.67 and 3.33. Here, if it dropped out for its other neighbor,
-  it stays sharp, since giving it the free 5 would break rule 4's same fraction.
+  edge of 10. Sharing again would give them 6.67 and 3.33. Here, if it dropped out for its other
+  neighbor, it stays sharp, since giving it the free 5 would break rule 4's same fraction.
 - **Which edge should that rounding name?** Here it names the one that held it back when it dropped out,
   though nobody may be using that edge by the end. The alternative is the edge that it shares with
   the equal.
@@ -105,7 +105,8 @@ With the option:
   equals tie for the only jump, their order decides.
 - The sides count as having stopped opening if a joint leaves them closing, however briefly. That's
   judged against the edge that the circle touches on the other side, or the one before a joint that
-  it touches. A line counts as running straight back, and so does an arc that bends away, from its start.
+  it touches. A line counts as running straight back, and so does an arc that bends away, from its
+  start.
 - So do sides that have been opening by more than 1e-4 radians, anywhere nearer the corner, if a joint
   leaves them within 1e-4 of parallel. The rounding is then the first circle that touches that joint.
   A point is spare, and isn't such a joint, if it turns by at most 1e-9 radians and the curvature

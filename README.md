@@ -161,8 +161,9 @@ numbers are those of the outline that you passed in.
 |-|-|
 | `vertex` | Which corner it is. |
 | `asked`, `received` | The radius, or the bevel's size. |
-| `used_before`, `used_after` | How much was cut from the edge that arrives, and from the one that leaves. |
-| `limit` | None if it got all that it asked for. Otherwise the `edge` responsible, and a `reason`. |
+| `used_before`, `used_after` | How much was cut from the edge that arrives, and from the one that
+leaves. | | `limit` | None if it got all that it asked for. Otherwise the `edge` responsible, and a
+`reason`. |
 
 The reason is `:too_short` if the edge has no more room. It's `:too_narrow` if no larger circle fits
 between the two sides, because the edge curves back to meet the other one or lies on top of it.
@@ -279,8 +280,8 @@ for blaming only full edges, but none for their geometry.
 With `past_smooth_joints`, the random outlines have long sides of lines, arcs and flattened curves,
 whose joints are exact, are saved with six decimals, or turn by up to 0.1. They're checked against
 separately written geometry, and against a slow model that grows each circle. That model leaves out
-cusps, and only shares out sides whose joints are exact. Bent tapers are drawn so that they keep opening,
-and have to be rounded right to the end.
+cusps, and only shares out sides whose joints are exact. Bent tapers are drawn so that they keep
+opening, and have to be rounded right to the end.
 
 With a smallest radius, outlines of all those kinds are checked against a slow model, which shares the
 whole outline again each time that it leaves a rounding sharp or brings one back. Each sharp rounding
