@@ -1,28 +1,10 @@
 import math { pi }
+import ./tests/helpers { corners_at, received, rounded, sketch }
 
-fn polygon(points: [(F64, F64)]) -> Outline {
-  Outline.closed(points.map(((x, y)) => Vertex { x, y }))
-}
+fn polygon(points: [(F64, F64)]) -> Outline { Outline.closed(corners_at(points)) }
 
 fn rectangle(width: F64, height: F64) -> Outline {
   polygon([(0.0, 0.0), (width, 0.0), (width, height), (0.0, height)])
-}
-
-// Writes each vertex as "x,y", and then its edge's sweep in degrees if that's an arc.
-fn sketch(outline: Outline) -> Text {
-  outline.vertices
-    .map(vertex => {
-      point = "{rounded(vertex.x)},{rounded(vertex.y)}"
-      if vertex.sweep == 0.0 { point } else { "{point}({rounded(vertex.sweep.to_degrees())})" }
-    })
-    .join(" ")
-}
-
-// Adding 0 turns -0 into 0.
-fn rounded(number: F64) -> F64 { number.round_to(3) + 0.0 }
-
-fn received(softened: Softened) -> List<F64> {
-  softened.reports.map(report => rounded(report.received))
 }
 
 test "a rectangle gets four quarter circles" {
@@ -62,7 +44,7 @@ test "a bevel and a rounding share an edge in proportion" {
 }
 
 test "an open outline keeps its ends, and has no reports for them" {
-  step = Outline.open(polygon([(0.0, 0.0), (2.0, 0.0), (2.0, 10.0), (9.0, 10.0)]).vertices)
+  step = Outline.open(corners_at([(0.0, 0.0), (2.0, 0.0), (2.0, 10.0), (9.0, 10.0)]))
   softened = soften(step.with_every_corner(:round(4.0)))
   expect sketch(softened.outline) == "0,0(90) 2,2 2,6(-90) 6,10 9,10"
   expect softened.reports.map(report => report.vertex) == [1, 2]
@@ -70,14 +52,14 @@ test "an open outline keeps its ends, and has no reports for them" {
 }
 
 test "an open outline's ends stay put, even if a cut stops less than 1e-60 from them" {
-  bend = Outline.open(polygon([(2e-60, 0.0), (0.0, 0.0), (0.0, 2e-60)]).vertices)
+  bend = Outline.open(corners_at([(2e-60, 0.0), (0.0, 0.0), (0.0, 2e-60)]))
   softened = soften(bend.with_every_corner(:bevel(1.5e-60)))
   expect softened.outline.vertices == [bend.vertices[0], bend.vertices[2]]
 }
 
 test "an open outline that's cut away keeps both of its ends, unless they're the same point" {
   gap = each(0.0, 1e-70)
-  spike = Outline.open(polygon([(0.0, 0.0), (1.0, 0.0), (0.0, gap)]).vertices)
+  spike = Outline.open(corners_at([(0.0, 0.0), (1.0, 0.0), (0.0, gap)]))
   left = soften(spike.with_every_corner(:bevel(5.0))).outline.vertices
   expect left.map(vertex => vertex.y) == if gap == 0.0 { [0.0] } else { [0.0, gap] }
 }
@@ -85,11 +67,12 @@ test "an open outline that's cut away keeps both of its ends, unless they're the
 test "a half disc is rounded up to the largest circle that it holds" {
   half_disc = Outline.closed([Vertex { x: -10.0, y: 0.0 }, Vertex { x: 10.0, y: 0.0, sweep: pi }])
   small = soften(half_disc.with_every_corner(:round(3.2)))
-  expect sketch(small.outline) == "-8.824,4.706(118.072) -6,0 6,0(118.072) 8.824,4.706(123.855)"
+  expect sketch(small.outline)
+    == "-8.823529,4.705882(118.072) -6,0 6,0(118.072) 8.823529,4.705882(123.855)"
 
   large = soften(half_disc.with_every_corner(:round(50.0)))
   expect received(large) == [5.0, 5.0]
-  expect large.outline.edges().map(edge => rounded(edge.length())).filter(it => it > 0.0)
+  expect large.outline.edges().map(edge => rounded(edge.length(), 3)).filter(it => it > 0.0)
     == [15.708, 15.708]
 }
 
@@ -101,7 +84,7 @@ test "a lens that's too narrow names the arc that curves more" {
 }
 
 test "a spike with no width can't be rounded, but can be beveled" {
-  spike = Outline.open(polygon([(0.0, 0.0), (10.0, 0.0), (4.0, 0.0)]).vertices)
+  spike = Outline.open(corners_at([(0.0, 0.0), (10.0, 0.0), (4.0, 0.0)]))
   softened = soften(spike.with_every_corner(:round(1.0)))
   expect softened.outline == spike and softened.reports[0].received == 0.0
   expect softened.reports[0].limit == Limit { edge: 0, reason: :too_narrow }
@@ -114,8 +97,8 @@ test "a star's cusps are rounded, whichever way a file rounded its bulges" {
   star = Outline.closed(tips.map(((x, y)) => Vertex { x, y, sweep, cut: :round(2.0) }))
   softened = soften(star)
   expect received(softened) == [2.0, 2.0, 2.0, 2.0]
-  expect softened.reports.all(report => rounded(report.used_after) == 13.912)
-  expect rounded(softened.outline.vertices[0].sweep.to_degrees()) == 148.115
+  expect softened.reports.all(report => rounded(report.used_after, 3) == 13.912)
+  expect rounded(softened.outline.vertices[0].sweep.to_degrees(), 3) == 148.115
 }
 
 // A line of length 10 runs to the origin. A quarter circle of radius 10 turns back from there, and
@@ -134,7 +117,7 @@ fn crossed_tip(crossing: F64) -> Outline {
 test "sides that cross within a hundredth of each edge are rounded beyond that, and others before" {
   // The circle's center is 1 from the line and 11 from the arc's center, which is above x = 0.0495.
   beyond = soften(crossed_tip(0.099)).reports[1]
-  expect beyond.received == 1.0 and rounded(beyond.used_before) == 6.374
+  expect beyond.received == 1.0 and rounded(beyond.used_before, 3) == 6.374
 
   inside = soften(crossed_tip(0.101)).reports[1]
   expect inside.limit?.reason == :too_narrow and inside.used_before.is_near(0.0505, 1e-12)
@@ -145,7 +128,7 @@ test "a tip stays sharp if a higher priority leaves too little edge to get past 
   outline.vertices[1] = Vertex { x: 10.0, y: 0.0, cut: :bevel(9.96), priority: 1 }
   softened = soften(outline)
   expect softened.reports[1].limit == Limit { edge: 1, reason: :too_short }
-  expect sketch(softened.outline) == "10,-10 10,-9.96 0.04,0 0,0(90) 10.025,9.975"
+  expect sketch(softened.outline) == "10,-10 10,-9.96 0.04,0 0,0(90) 10.024969,9.974969"
 }
 
 test "an outline that asks for nothing comes back exactly as it was" {

@@ -3,12 +3,9 @@
 import corners { Outline, Point, Report, Tolerance, Vertex, soften }
 import math { pi }
 import random { Rng }
+import ./helpers { is_near, precision }
 import ./samples { Kind, finest, moved, sample, saved, scaled, some_tolerances }
 import ./textbook { Piece, is_smooth, pieces, turned }
-
-const precision = 1e-6
-
-fn is_near(a: Point, b: Point) -> Bool { (a - b).length() <= precision }
 
 // Takes the next piece, which has to run between two points. A piece may be too small to see, and
 // then it needn't be there.

@@ -3,12 +3,9 @@
 
 import corners { Outline, Point, Report, Tolerance, soften }
 import math { pi }
+import ./helpers { is_near, precision }
 import ./samples { with_joints }
 import ./textbook { Piece, is_smooth, pieces, side_edges }
-
-const precision = 1e-6
-
-fn is_near(a: Point, b: Point) -> Bool { (a - b).length() <= precision }
 
 // The original outline, with the distance to each vertex from vertex 0, and then the whole length.
 data Path { edges: List<Piece>, marks: List<F64>, is_closed: Bool }

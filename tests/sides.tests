@@ -2,32 +2,9 @@
 
 import corners { Cut, Limit, Outline, Report, Softened, Tolerance, Vertex, soften }
 import math { pi }
+import ./helpers { corners_at, hook, rounded, sizes, sketch, too_narrow, too_short }
 
 fn along_sides(outline: Outline) -> Softened { soften(outline, past_smooth_joints: true) }
-
-fn corners_at(points: [(F64, F64)]) -> List<Vertex> { points.map(((x, y)) => Vertex { x, y }) }
-
-// Adding 0 turns -0 into 0.
-fn rounded(number: F64) -> F64 { number.round_to(6) + 0.0 }
-
-// Writes each vertex as "x,y", and then its edge's sweep in degrees if that's an arc.
-fn sketch(outline: Outline) -> Text {
-  outline.vertices
-    .map(vertex => {
-      point = "{rounded(vertex.x)},{rounded(vertex.y)}"
-      if vertex.sweep == 0.0 { point } else { "{point}({vertex.sweep.to_degrees().round_to(1)})" }
-    })
-    .join(" ")
-}
-
-// What a corner received, and what it used before and after.
-fn sizes(report: Report) -> (F64, F64, F64) {
-  (rounded(report.received), rounded(report.used_before), rounded(report.used_after))
-}
-
-fn too_short(edge: Int) -> Limit { Limit { edge, reason: :too_short } }
-
-fn too_narrow(edge: Int) -> Limit { Limit { edge, reason: :too_narrow } }
 
 // The plate is listed from the vertex that's `shift` after its rounded corner.
 fn plate(radius: F64, shift: Int = 0) -> Outline {
@@ -44,7 +21,7 @@ test "a plate's corner is rounded past a spare point, even one that the plate is
   expect sizes(softened.reports[corner]) == (10.0, 10.0, 10.0)
   expect softened.reports.all(report => report.limit is none)
   expect sketch(softened.outline) == "0,10(90) 10,0 50,0 100,0 100,60 0,60"
-  expect rounded(soften(plate(10.0, shift)).reports[corner].received) == 1.0
+  expect rounded(soften(plate(10.0, shift)).reports[corner].received, 6) == 1.0
 }
 
 test "a smooth vertex 0 still starts the result if no cut removes it, even if one ends there" {
@@ -69,7 +46,9 @@ fn tab(left_priority: Int, right_priority: Int) -> Outline {
 }
 
 fn shares(softened: Softened) -> List<(F64, Limit?)> {
-  [0, 3].map(vertex => (rounded(softened.reports[vertex].received), softened.reports[vertex].limit))
+  [0, 3].map(
+    vertex => (rounded(softened.reports[vertex].received, 6), softened.reports[vertex].limit)
+  )
 }
 
 test "a tab's corners share the side between them, and name the edges on which they stop" {
@@ -94,26 +73,18 @@ test "a real corner ends a side, even if it asks for nothing" {
   expect sketch(along_sides(plate(80.0)).outline) == "0,60(90) 60,0 100,0 100,60"
 }
 
-fn hook(cut: Cut, way: F64 = 1.0) -> Outline {
-  Outline.open([
-    Vertex { x: 0.0, y: 30.0 },
-    Vertex { x: 0.0, y: 0.0, cut },
-    Vertex { x: 2.0, y: 0.0, sweep: way * pi },
-    Vertex { x: 2.0, y: way * 40.0 },
-  ])
-}
-
 test "a hook is cut from its line into its arc" {
   softened = along_sides(hook(:round(5.0)))
   expect sizes(softened.reports[0]) == (5.0, 5.303062, 6.027158)
-  expect sketch(softened.outline) == "0,30 0,5.303062(101.5) 6,0.404082(168.5) 2,40"
+  expect sketch(softened.outline) == "0,30 0,5.303062(101.537) 6,0.404082(168.463) 2,40"
 
   largest = along_sides(hook(:round(15.0))).reports[0]
   expect sizes(largest) == (11.0, 20.0, 33.415927) and largest.limit == too_narrow(2)
 
-  expect sketch(along_sides(hook(:bevel(5.0))).outline) == "0,30 0,5 4.988763,0.224578(171.4) 2,40"
+  expect sketch(along_sides(hook(:bevel(5.0))).outline)
+    == "0,30 0,5 4.988763,0.224578(171.406) 2,40"
   expect sizes(along_sides(hook(:round(5.0), -1.0)).reports[0]) == (5.0, 4.819347, 4.405798)
-  expect rounded(soften(hook(:round(5.0))).reports[0].received) == 2.0
+  expect rounded(soften(hook(:round(5.0))).reports[0].received, 6) == 2.0
 }
 
 fn teardrop(cut: Cut) -> Outline {
@@ -128,15 +99,15 @@ test "a teardrop is rounded into a circle" {
   softened = along_sides(teardrop(:round(20.0)))
   expect sizes(softened.reports[0]) == (15.0, 20.0, 20.0)
   expect softened.reports[0].limit == too_narrow(1)
-  expect sketch(softened.outline) == "16,12(106.3) 16,-12(253.7)"
+  expect sketch(softened.outline) == "16,12(106.26) 16,-12(253.74)"
 }
 
 test "both ends of a teardrop's bevel share its one side" {
   expect sketch(along_sides(teardrop(:bevel(25.0))).outline)
-    == "20.421724,14.284236 20.421724,-14.284236(215.5)"
+    == "20.421724,14.284236 20.421724,-14.284236(215.543)"
 
   softened = along_sides(teardrop(:bevel(100.0)))
-  expect rounded(softened.reports[0].received) == 53.214462
+  expect rounded(softened.reports[0].received, 6) == 53.214462
   expect softened.reports[0].limit == too_short(1) and sketch(softened.outline) == "40,0"
 }
 
@@ -155,14 +126,14 @@ fn sloped(radius: F64) -> Outline {
 
 test "a joint that turns a little is only passed if the tolerance covers it" {
   report = along_sides(sloped(10.0)).reports[0]
-  expect rounded(report.received) == 3.0 and report.limit == too_short(2)
+  expect rounded(report.received, 6) == 3.0 and report.limit == too_short(2)
   expect sizes(soften(sloped(10.0), Tolerance(0.02), true).reports[0]) == (10.0, 9.9305, 9.90035)
 }
 
 test "a rounding that can't be tangent keeps its radius, and ends at the joint" {
   softened = soften(sloped(3.01), Tolerance(0.02), past_smooth_joints: true)
   expect softened.reports[0].received == 3.01 and softened.reports[0].limit is none
-  expect sketch(softened.outline) == "0,30 0,3.009983(89.8) 3,0 103,-1"
+  expect sketch(softened.outline) == "0,30 0,3.009983(89.81) 3,0 103,-1"
 }
 
 // Vertex 1 comes to the joint at vertex 2, and has no room to jump it.
@@ -176,7 +147,7 @@ test "a lower priority has the rest of a side on which a higher one has no room 
   (round, bevel) = (beside_a_jump(:round(2.0)), beside_a_jump(:bevel(15.0)))
   higher = each(round, bevel)[0]
   expect higher.received.round_to(4) == 167.2645 and higher.limit == too_short(1)
-  expect rounded(higher.used_before) == 10.0 and rounded(higher.used_after) == 10.0
+  expect rounded(higher.used_before, 6) == 10.0 and rounded(higher.used_after, 6) == 10.0
 
   expect round[2].received == 2.0 and round[2].limit is none
   expect round[2].used_before.round_to(4) == 2.1881 and round[2].used_after.round_to(4) == 2.1881
@@ -196,7 +167,8 @@ test "a half disc that was flattened into lines is rounded at its two real corne
   expect reports[1..180].all(report => report.used_before == 0.0 and report.used_after == 0.0)
 
   without = soften(half_disc, Tolerance(0.02)).reports
-  expect rounded(without[0].received) == 0.865071 and rounded(without[180].received) == 0.865071
+  expect rounded(without[0].received, 6) == 0.865071
+    and rounded(without[180].received, 6) == 0.865071
 }
 
 test "an outline with no real corner comes back as it was" {

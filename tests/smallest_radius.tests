@@ -5,19 +5,11 @@ import corners {
   soften,
 }
 import math { pi }
+import ./helpers { corners_at, hook, received, rounded, stairs, too_narrow, too_short }
 
 fn at_least(radius: F64, outline: Outline, past_smooth_joints: Bool = false) -> Softened {
   soften(outline, past_smooth_joints: past_smooth_joints, smallest_radius: SmallestRadius(radius))
 }
-
-fn corners_at(points: [(F64, F64)]) -> List<Vertex> { points.map(((x, y)) => Vertex { x, y }) }
-
-// Adding 0 turns -0 into 0.
-fn rounded(number: F64) -> F64 { number.round_to(8) + 0.0 }
-
-fn too_short(edge: Int) -> Limit { Limit { edge, reason: :too_short } }
-
-fn too_narrow(edge: Int) -> Limit { Limit { edge, reason: :too_narrow } }
 
 fn is_left_sharp(report: Report, limit: Limit) -> Bool {
   report == Report { ..report, received: 0.0, used_before: 0.0, used_after: 0.0, limit }
@@ -37,14 +29,15 @@ test "a corner beside a short edge stays sharp, and names that edge" {
   expect softened.reports[3].asked == 5.0 and is_left_sharp(softened.reports[3], too_short(3))
 
   [start, end, ..] = softened.outline.vertices else panic("it has a rounding")
-  expect [start.x, start.y, start.sweep.to_degrees(), end.x, end.y, end.sweep].map(rounded)
-    == [0.0, 5.0, 90.0, 5.0, 0.0, 0.0]
+  expect [start.x, start.y, start.sweep.to_degrees(), end.x, end.y, end.sweep].map(
+    it => rounded(it, 8)
+  ) == [0.0, 5.0, 90.0, 5.0, 0.0, 0.0]
   expect softened.outline.vertices[2..] == step(:sharp).vertices[1..]
 }
 
 test "falling short by at most one part in a million counts as reaching the smallest radius" {
   expect at_least(each(1.0, 1.0000005, 1.000001), step()) == soften(step())
-  expect rounded(soften(step()).reports[3].received) == 1.0
+  expect rounded(soften(step()).reports[3].received, 8) == 1.0
   expect is_left_sharp(at_least(each(1.0000011, 1.00001), step()).reports[3], too_short(3))
 }
 
@@ -56,7 +49,7 @@ test "a rounding that asks for less than the smallest radius stays sharp unless 
 
 test "it fits if it falls short by at most one part in a million, and is reported as reduced" {
   report = at_least(3.0, step(:round(each(1.0000001, 1.0000005, 1.000001)))).reports[3]
-  expect rounded(report.received) == 1.0 and report.limit == too_short(3)
+  expect rounded(report.received, 8) == 1.0 and report.limit == too_short(3)
   expect is_left_sharp(at_least(3.0, step(:round(1.0000011))).reports[3], too_short(3))
 }
 
@@ -87,25 +80,20 @@ test "a corner that's left sharp has used none of its side, so it names its own 
   expect is_left_sharp(at_least(3.0, Outline.open(vertices), true).reports[0], too_short(1))
 }
 
-fn hook() -> Outline {
-  var vertices = corners_at([(0.0, 30.0), (0.0, 0.0), (2.0, 0.0), (2.0, 40.0)])
-  (vertices[1].cut, vertices[2].sweep) = (:round(15.0), pi)
-  Outline.open(vertices)
-}
-
 test "a hook that's too narrow stays sharp, and still names its arc" {
-  report = at_least(10.0, hook(), true).reports[0]
-  expect rounded(report.received) == 11.0 and report.limit == too_narrow(2)
+  outline = hook(:round(15.0))
+  report = at_least(10.0, outline, true).reports[0]
+  expect rounded(report.received, 8) == 11.0 and report.limit == too_narrow(2)
 
-  softened = at_least(12.0, hook(), true)
+  softened = at_least(12.0, outline, true)
   expect is_left_sharp(softened.reports[0], too_narrow(2))
-  expect softened.outline == hook().with_every_corner(:sharp)
+  expect softened.outline == outline.with_every_corner(:sharp)
 }
 
 test "if the hook's arc is divided, the part that's named is the one where the circle would stop" {
-  var divided = hook()
+  var divided = hook(:round(15.0))
+  point = divided.edge(2).point_at(20.0 * pi / 3.0)
   divided.vertices[2].sweep = pi / 3.0
-  point = hook().edge(2).point_at(20.0 * pi / 3.0)
   divided.vertices.insert(3, Vertex { x: point.x, y: point.y, sweep: 2.0 * pi / 3.0 })
   expect at_least(each(10.0, 12.0), divided, true).reports[0].limit == too_narrow(3)
 }
@@ -114,17 +102,8 @@ test "a slot from a file keeps its round ends, though they fall just short" {
   points = [(0.0, 0.0), (34.641016, 20.0), (29.641016, 28.660254), (-5.0, 8.660254)]
   slot = Outline.closed(corners_at(points)).with_every_corner(:round(5.0))
   expect at_least(each(5.0, 6.0), slot) == soften(slot)
-  expect at_least(5.0, slot).reports.all(report => rounded(report.received) == 4.99999998)
+  expect at_least(5.0, slot).reports.all(report => rounded(report.received, 8) == 4.99999998)
 }
-
-// Each vertex between the two ends asks for its radius.
-fn stairs(points: [(F64, F64)], radii: [F64]) -> Outline {
-  var vertices = corners_at(points)
-  for index, radius in radii { vertices[index + 1].cut = :round(radius) }
-  Outline.open(vertices)
-}
-
-fn received(softened: Softened) -> List<F64> { softened.reports.map(it => rounded(it.received)) }
 
 test "a rounding doesn't stay sharp for a neighbor that stays sharp too" {
   points = [(0.0, 30.0), (0.0, 0.0), (5.0, 0.0), (5.0, 5.8), (40.0, 5.8)]

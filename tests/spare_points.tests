@@ -3,10 +3,9 @@
 import corners { Outline, Point, Report, SmallestRadius, Tolerance, Vertex, soften }
 import math { pi }
 import random { Rng }
+import ./helpers { is_near, precision }
 import ./samples { Kind, sample, some_tolerances, with_joints }
 import ./textbook { Piece, is_smooth, pieces }
-
-const precision = 1e-6
 
 // Puts a point on an edge, at this fraction of its length.
 fn with_spare_point(outline: Outline, edge: Int, fraction: F64) -> Outline {
@@ -17,8 +16,6 @@ fn with_spare_point(outline: Outline, edge: Int, fraction: F64) -> Outline {
   divided.vertices.insert(edge + 1, Vertex { x, y, sweep: sweep * (1.0 - fraction) })
   divided
 }
-
-fn is_near(a: Point, b: Point) -> Bool { (a - b).length() <= precision }
 
 // Says whether two outlines pass through the same points, at the same distances from their starts.
 fn are_same_shape(first: Outline, second: Outline) -> Bool {

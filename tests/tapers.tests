@@ -2,15 +2,11 @@
 
 import corners { Outline, Point, Report, SmallestRadius, Tolerance, Vertex, soften }
 import random { Rng }
+import ./helpers { only_cut }
 import ./samples { backward }
 import ./textbook { Piece, pieces, turned }
 
-// Returns the report of the one corner that asks for anything.
-fn tip_of(taper: Outline, smallest: F64 = 0.0) -> Report {
-  soften(taper, Tolerance(0.1), true, SmallestRadius(smallest)).reports
-      .first_where(it => it.asked > 0.0)
-    else panic("one corner asks")
-}
+const tolerance = Tolerance(0.1)
 
 // The vertex at the origin asks for the radius.
 fn taper_through(points: [(F64, F64)], radius: F64) -> Outline {
@@ -20,7 +16,8 @@ fn taper_through(points: [(F64, F64)], radius: F64) -> Outline {
 }
 
 fn expect_granted(taper: Outline, before: F64, after: F64, smallest: F64 = 0.0) {
-  (report, reversed) = (tip_of(taper, smallest), tip_of(backward(taper), smallest))
+  (report, reversed) =
+    (only_cut(taper, tolerance, smallest), only_cut(backward(taper), tolerance, smallest))
   expect report.limit is none and reversed.limit is none
   expect (report.used_before.round_to(4), report.used_after.round_to(4)) == (before, after)
   expect (reversed.used_before.round_to(4), reversed.used_after.round_to(4)) == (after, before)
@@ -62,10 +59,10 @@ fn taper_between(upper: [Piece], lower: [Piece], radius: F64) -> Outline {
 // However much it asks for, the rounding has to get to the end of a side, and be a true circle.
 fn expect_never_narrow(upper: [Piece], lower: [Piece]) {
   taper = taper_between(upper, lower, 1000.0)
-  (report, reversed) = (tip_of(taper), tip_of(backward(taper)))
+  (report, reversed) = (only_cut(taper, tolerance), only_cut(backward(taper), tolerance))
   expect report.limit?.reason == :too_short and reversed.limit?.reason == :too_short
   expect report.received.is_near(reversed.received, 1e-6)
-  expect pieces(soften(taper, Tolerance(0.1), true).outline)
+  expect pieces(soften(taper, tolerance, true).outline)
     .any(it => it.sweep.abs() > 2.0 and it.radius().is_near(report.received, 1e-6))
 }
 
@@ -116,6 +113,6 @@ test "a bent taper is still too narrow if its sides close between their two join
   upper = side_from_origin([Step { turn: 0.08, length: 49.95 }, Step { turn: 0.09, length: 50.0 }])
   lower = side_from_origin([Step { turn: 0.0, length: 50.0 }, Step { turn: 0.09, length: 50.0 }])
   taper = taper_between(upper, lower, 3.0)
-  report = tip_of(each(taper, backward(taper)))
+  report = only_cut(each(taper, backward(taper)), tolerance)
   expect report.limit?.reason == :too_narrow and report.received.round_to(2) == 2.0
 }
