@@ -4,7 +4,7 @@
 import corners { Cut, Limit, Outline, Report, SmallestRadius, Tolerance, Vertex, soften }
 import math { pi, tau }
 import random { Rng }
-import ./samples { Kind, sample, scaled, some_tolerances, with_joints }
+import ./samples { Kind, assorted, scaled, some_tolerances, with_joints }
 
 const magnitudes = [0.0, 5e-324, 1e-160, 1e-60, 3e-17, 1e-9, 1.0, 1.000000001, 2.0, 1e17, 1e60]
 const sweeps = [0.0, 0.0, 5e-324, 1e-170, 1e-17, 1e-9, 1.0, pi, tau - 1e-9, tau - 1e-15]
@@ -61,12 +61,8 @@ test "they hold with a smallest radius too, and no rounding is reduced to less" 
 }
 
 test "the rules hold for a shape that's hardly larger than the shortest edge" (seed: u64) {
-  var rng = random.new(seed)
-  for kind in Kind.all {
-    for _ in 0..10 {
-      outline = scaled(sample(edit rng, kind), 5e-61)
-      for tolerance in some_tolerances(edit rng) { expect_exact_rules(outline, tolerance) }
-    }
+  for (outline, tolerance) in assorted(seed, Kind.all) {
+    expect_exact_rules(scaled(outline, 5e-61), tolerance)
   }
 }
 

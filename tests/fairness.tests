@@ -1,29 +1,18 @@
 // Checks that the edges are shared as the rules say, from the reports alone.
 
-import corners { Outline, Problem, Report, Tolerance, Vertex, soften }
-import random
+import corners { Outline, Report, Tolerance, Vertex, soften }
 import ./model { grown_fractions }
-import ./samples { Kind, backward, finest, sample, scaled, some_tolerances }
+import ./samples { Kind, assorted, backward, finest, scaled }
 import ./textbook { is_smooth }
-
-// Runs a check on a few random outlines of each kind, at more than one tolerance.
-fn for_samples(seed: u64, kinds: [Kind], check: fn(Outline, Tolerance) fails Problem)
-    fails Problem {
-  var rng = random.new(seed)
-  for kind in kinds {
-    for _ in 0..10 {
-      outline = sample(edit rng, kind)
-      for tolerance in some_tolerances(edit rng) { check(outline, tolerance) }
-    }
-  }
-}
 
 fn fraction(report: Report) -> F64 {
   if report.asked == 0.0 { 1.0 } else { report.received / report.asked }
 }
 
 test "a corner only shrinks for a full edge, whose other corner had as good a right" (seed: u64) {
-  for_samples(seed, Kind.all, expect_reductions_are_fair)
+  for (outline, tolerance) in assorted(seed, Kind.all) {
+    expect_reductions_are_fair(outline, tolerance)
+  }
 }
 
 test "a nearly smooth corner that's almost as round as its arc is served as well as floats allow" {
@@ -174,7 +163,7 @@ fn alone(outline: Outline, vertex: Int, radius: F64, tolerance: Tolerance) -> Re
 }
 
 test "a corner gets exactly what it would if no lower priority had asked for anything" (seed: u64) {
-  for_samples(seed, Kind.all, (outline, tolerance) => {
+  for (outline, tolerance) in assorted(seed, Kind.all) {
     reports = soften(outline, tolerance).reports
     for lowest in 1..=2 {
       var fewer = copy outline
@@ -186,19 +175,19 @@ test "a corner gets exactly what it would if no lower priority had asked for any
         if outline.vertices[report.vertex].priority >= lowest { expect report == reports[index] }
       }
     }
-  })
+  }
 }
 
 test "neither the direction of travel nor the scale favors any corner" (seed: u64) {
   set_time_limit(120s)
-  for_samples(seed, Kind.all, (outline, tolerance) => {
+  for (outline, tolerance) in assorted(seed, Kind.all) {
     reports = soften(outline, tolerance).reports.reversed()
 
     // What such a corner leaves for its neighbors depends on how its radius happens to round.
     if reports.any(
       report => report.limit?.reason == :too_short and is_steep(outline, report, tolerance)
     ) {
-      return
+      continue
     }
 
     for scale in [1.0, 1e-50, 1e50] {
@@ -207,11 +196,11 @@ test "neither the direction of travel nor the scale favors any corner" (seed: u6
         expect fraction(report).is_near(fraction(reports[index]), slack)
       }
     }
-  })
+  }
 }
 
 test "a polygon's corners get what a slow model gives them" (seed: u64) {
-  for_samples(seed, [:polygon], (outline, tolerance) => {
+  for (outline, tolerance) in assorted(seed, [:polygon]) {
     expected = model_fractions(outline, tolerance)
     for report in soften(outline, tolerance).reports {
       // A polygon of two vertices has no inside to round.
@@ -219,18 +208,18 @@ test "a polygon's corners get what a slow model gives them" (seed: u64) {
         expect fraction(report).is_near(expected[report.vertex], 1e-7)
       }
     }
-  })
+  }
 }
 
 test "corners between lines and arcs get what a slow model gives them" (seed: u64) {
-  for_samples(seed, [:curved], (outline, tolerance) => {
+  for (outline, tolerance) in assorted(seed, [:curved]) {
     // Two lines that lie on each other make a cusp, which the model doesn't handle.
-    if outline.vertices.size == 2 and outline.vertices.all(it => it.sweep == 0.0) { return }
+    if outline.vertices.size == 2 and outline.vertices.all(it => it.sweep == 0.0) { continue }
     (reports, expected) = (soften(outline, tolerance).reports, grown_fractions(outline, tolerance))
     for report in reports {
       expect fraction(report).is_near(expected[report.vertex], 1e-6)
     }
-  })
+  }
 }
 
 // Returns how much of each of its edges a polygon's corner would use if it got all it asked for.

@@ -4,7 +4,7 @@ import corners { Outline, Point, Report, Tolerance, Vertex, soften }
 import math { pi }
 import random { Rng }
 import ./helpers { is_near, precision }
-import ./samples { Kind, finest, moved, sample, saved, scaled, some_tolerances }
+import ./samples { Kind, assorted, finest, moved, sample, saved, scaled, some_tolerances }
 import ./textbook { Piece, is_smooth, pieces, turned }
 
 // Takes the next piece, which has to run between two points. A piece may be too small to see, and
@@ -106,14 +106,8 @@ fn expect_outline_matches_reports(outline: Outline, tolerance: Tolerance = fines
 }
 
 test "the new outline is the old one, with the cuts that were reported" (seed: u64) {
-  var rng = random.new(seed)
-  for kind in Kind.all {
-    for _ in 0..10 {
-      outline = sample(edit rng, kind)
-      for tolerance in some_tolerances(edit rng) {
-        expect_outline_matches_reports(outline, tolerance)
-      }
-    }
+  for (outline, tolerance) in assorted(seed, Kind.all) {
+    expect_outline_matches_reports(outline, tolerance)
   }
 }
 

@@ -39,6 +39,19 @@ pub fn sample(edit rng: Rng, kind: Kind) -> Outline {
   outline
 }
 
+// Returns ten outlines of each of these kinds, and each one at more than one tolerance.
+pub fn assorted(seed: u64, kinds: [Kind]) -> List<(Outline, Tolerance)> {
+  var rng = random.new(seed), found = List<(Outline, Tolerance)>()
+  for kind in kinds {
+    for _ in 0..10 {
+      outline = sample(edit rng, kind)
+      for tolerance in some_tolerances(edit rng) { found.push((outline, tolerance)) }
+    }
+  }
+
+  found
+}
+
 fn scattered(edit rng: Rng, kind: Kind, count: Int) -> List<Vertex> {
   var vertices = List<Vertex>()
   while vertices.size < count {

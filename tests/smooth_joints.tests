@@ -2,7 +2,7 @@
 
 import corners { BadTolerance, Cut, Outline, Point, Report, Tolerance, Vertex, soften }
 import random { Rng }
-import ./samples { Kind, sample, some_tolerances }
+import ./samples { Kind, assorted }
 import ./textbook { is_smooth }
 
 // A step from a file with six decimals. Vertex 1 is meant to be smooth, and vertex 2 is a corner.
@@ -127,28 +127,17 @@ expect "{BadTolerance { radians: 0.11 }}"
   == "the tolerance has to be from 1e-9 to 0.1 radians, but it's 0.11"
 
 test "a joint is left alone exactly if it turns by no more than the tolerance" (seed: u64) {
-  var rng = random.new(seed)
-  for kind in Kind.all {
-    for _ in 0..10 {
-      outline = sample(edit rng, kind)
-      for tolerance in some_tolerances(edit rng) {
-        for report in soften(outline, tolerance).reports.filter(it => it.asked > 0.0) {
-          expect is_left_alone(report) == is_smooth(outline, report.vertex, tolerance)
-        }
-      }
+  for (outline, tolerance) in assorted(seed, Kind.all) {
+    for report in soften(outline, tolerance).reports.filter(it => it.asked > 0.0) {
+      expect is_left_alone(report) == is_smooth(outline, report.vertex, tolerance)
     }
   }
 }
 
 test "what a smooth joint asks for makes no difference to any other corner" (seed: u64) {
-  var rng = random.new(seed)
-  for kind in Kind.all {
-    for _ in 0..10 {
-      outline = sample(edit rng, kind)
-      for tolerance in some_tolerances(edit rng) {
-        expect_joints_are_harmless(edit rng, outline, tolerance)
-      }
-    }
+  var rng = random.new(~seed)
+  for (outline, tolerance) in assorted(seed, Kind.all) {
+    expect_joints_are_harmless(edit rng, outline, tolerance)
   }
 }
 

@@ -4,7 +4,7 @@ import corners { Outline, Point, Report, SmallestRadius, Tolerance, Vertex, soft
 import math { pi }
 import random { Rng }
 import ./helpers { is_near, precision }
-import ./samples { Kind, sample, some_tolerances, with_joints }
+import ./samples { Kind, assorted, with_joints }
 import ./textbook { Piece, is_smooth, pieces }
 
 // Puts a point on an edge, at this fraction of its length.
@@ -112,16 +112,10 @@ test "a spare point makes no difference between a tip and where its sides cross"
 }
 
 test "an outline with no smooth joint gets exactly the same answer either way" (seed: u64) {
-  var rng = random.new(seed)
-  for kind in Kind.all {
-    for _ in 0..10 {
-      outline = sample(edit rng, kind)
-      for tolerance in some_tolerances(edit rng) {
-        without = soften(outline, tolerance)
-        if not without.reports.any(report => is_smooth(outline, report.vertex, tolerance)) {
-          expect soften(outline, tolerance, past_smooth_joints: true) == without
-        }
-      }
+  for (outline, tolerance) in assorted(seed, Kind.all) {
+    without = soften(outline, tolerance)
+    if not without.reports.any(report => is_smooth(outline, report.vertex, tolerance)) {
+      expect soften(outline, tolerance, past_smooth_joints: true) == without
     }
   }
 }
