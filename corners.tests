@@ -76,6 +76,13 @@ test "a half disc is rounded up to the largest circle that it holds" {
     == [15.708, 15.708]
 }
 
+test "a bevel on a half disc is measured along its arc" {
+  right = Vertex { x: 10.0, y: 0.0, sweep: pi, cut: :bevel(5.0) }
+  vertices = soften(Outline.closed([Vertex { x: -10.0, y: 0.0 }, right])).outline.vertices
+  expect vertices.map(it => (rounded(it.x, 4), rounded(it.y, 4), rounded(it.sweep, 4)))
+    == [(-10.0, 0.0, 0.0), (5.0, 0.0, 0.0), (8.7758, 4.7943, 2.6416)]
+}
+
 test "a lens that's too narrow names the arc that curves more" {
   (first, second, tighter) = each((2.0, 1.0, 0), (1.0, 2.0, 1))
   tip = Vertex { x: 10.0, y: 0.0, sweep: second, cut: :round(50.0) }
@@ -179,4 +186,11 @@ test "dropping an edge that's shorter than 1e-60 doesn't leave another" {
 
 test "a bad outline is refused" {
   expect soften(rectangle(0.0, 1.0)) fails Problem { vertex: 0, fault: :repeated_point }
+}
+
+test "the last vertex's sweep is ignored if the outline is open, and checked if it's closed" {
+  var vertices = corners_at([(0.0, 0.0), (10.0, 0.0), (10.0, 10.0)])
+  (vertices[1].cut, vertices[2].sweep) = (:round(2.0), 100.0)
+  expect sketch(soften(Outline.open(vertices)).outline) == "0,0 8,0(90) 10,2 10,10"
+  expect soften(Outline.closed(vertices)) fails Problem { vertex: 2, fault: :bad_sweep }
 }
