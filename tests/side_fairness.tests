@@ -2,6 +2,7 @@
 
 import corners { Outline, Report, Tolerance, Vertex, soften }
 import random
+import ./models/sides { side_fractions }
 import ./samples { backward, flowing, scaled, scalloped, with_joints }
 import ./textbook { is_smooth, pieces, side_edges }
 
@@ -134,5 +135,14 @@ test "neither the direction of travel nor the scale favors any corner" (seed: u6
         )
       }
     }
+  }
+}
+
+test "corners share their sides as they do in a slow model" (seed: u64) {
+  var rng = random.new(seed)
+  (outline, tolerance) = (flowing(edit rng, 0.0), Tolerance(1e-4))
+  expected = side_fractions(outline, tolerance) else return
+  for report in reports_of(outline, tolerance) {
+    expect report.received.is_near(expected[report.vertex] * report.asked, 1e-6 * report.asked)
   }
 }

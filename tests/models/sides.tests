@@ -1,16 +1,14 @@
 // A slow model of cuts that run past smooth joints. It finds each circle by intersecting offset
 // curves, and each radius at which a touch changes edges by bisection. It doesn't handle cusps.
 
-import corners { Outline, Point, Tolerance, Vertex, soften }
+import corners { Outline, Point, Tolerance }
 import math { pi }
-import random
-import ./model { grown_until }
-import ./samples { flowing, with_joints }
-import ./textbook { Piece, is_smooth, pieces, side_edges, turned }
+import ./growing { grown_until }
+import ../textbook { Piece, is_smooth, pieces, side_edges, turned }
 
 // An edge of a side, or a joint that turns away from the circle, which is like an arc of radius 0.
 // `inward` is the normal at its middle, and `angle` is how far it bends inward from end to end.
-data Part {
+pub data Part {
   from: F64,
   length: F64,
   start: Point,
@@ -103,7 +101,7 @@ fn touches(first: Part, second: Part, radius: F64) -> (F64, F64)? {
 }
 
 // The circles up to this radius touch these two parts.
-data Phase { up_to: F64, first: Part, second: Part }
+pub data Phase { up_to: F64, first: Part, second: Part }
 
 // Follows the circle until it can grow no further, comes to the end of a side or has radius 1000.
 fn phases(before: [Part], after: [Part]) -> List<Phase> {
@@ -192,9 +190,9 @@ fn boundary(from: F64, to: F64, holds: fn(F64) -> Bool) -> (F64, F64) {
 }
 
 // A real corner's two sides, and the circles that it can have.
-data Corner { before: List<Int>, after: List<Int>, phases: List<Phase>, is_plain: Bool }
+pub data Corner { before: List<Int>, after: List<Int>, phases: List<Phase>, is_plain: Bool }
 
-fn corner_at(outline: Outline, vertex: Int, tolerance: Tolerance) -> Corner? {
+pub fn corner_at(outline: Outline, vertex: Int, tolerance: Tolerance) -> Corner? {
   if not outline.is_corner(vertex) or is_smooth(outline, vertex, tolerance) { return none }
   edges = pieces(outline)
   (before, after) =
@@ -214,7 +212,7 @@ fn corner_at(outline: Outline, vertex: Int, tolerance: Tolerance) -> Corner? {
 }
 
 // Returns what a corner uses of each side, or none if it has no circle of that size.
-fn Corner.usage(self, is_round: Bool, size: F64) -> (F64, F64)? {
+pub fn Corner.usage(self, is_round: Bool, size: F64) -> (F64, F64)? {
   if size <= 1e-7 or not is_round { return (size, size) }
   Phase { first, second, .. } = try @phases.first_where(phase => size <= phase.up_to)
   var (a, b) = try touches(first, second, size)
@@ -229,7 +227,7 @@ fn Corner.usage(self, is_round: Bool, size: F64) -> (F64, F64)? {
   (first.from + a * first.length, second.from + b * second.length)
 }
 
-fn corners_of(outline: Outline, tolerance: Tolerance) -> List<Corner?> {
+pub fn corners_of(outline: Outline, tolerance: Tolerance) -> List<Corner?> {
   List.filled_by(outline.vertices.size, vertex => corner_at(outline, vertex, tolerance))
 }
 
@@ -254,68 +252,11 @@ fn troubles(outline: Outline, corners: [Corner?], lengths: [F64], fractions: [F6
   in_trouble
 }
 
-test "corners share their sides as they do in a slow model" (seed: u64) {
-  var rng = random.new(seed)
-  (outline, tolerance) = (flowing(edit rng, 0.0), Tolerance(1e-4))
+// Returns the fraction of its request that each vertex gets, or none if the model leaves out one of
+// the outline's corners.
+pub fn side_fractions(outline: Outline, tolerance: Tolerance) -> List<F64>? {
   corners = corners_of(outline, tolerance)
-  if corners.any(corner => corner?.is_plain == false) { return }
+  if corners.any(corner => corner?.is_plain == false) { return none }
   lengths = pieces(outline).map(piece => piece.length())
-  expected =
-    grown_until(outline, tolerance, (it, fractions) => troubles(it, corners, lengths, fractions))
-  for report in soften(outline, tolerance, past_smooth_joints: true).reports {
-    expect report.received.is_near(expected[report.vertex] * report.asked, 1e-6 * report.asked)
-  }
-}
-
-test "a rounding that has its sides to itself is the circle that a slow model grows" (seed: u64) {
-  for (outline, tolerance) in with_joints(seed, 1)[..3] {
-    for vertex, found in corners_of(outline, tolerance) {
-      if found is some(corner) and corner.is_plain {
-        expect_grown_alike(outline, tolerance, vertex, corner)
-      }
-    }
-  }
-}
-
-test "a rounding stops in a nearly parallel bar, or runs along it, as in a slow model" (seed: u64) {
-  var rng = random.new(seed)
-  (opening, kink) = (4e-4 * rng.float() - 1e-4, 0.02 * rng.float() - 0.01)
-  bar = Outline.open([
-    Vertex { x: 100.0, y: 20.0 + 80.0 * opening },
-    Vertex { x: 20.0, y: 20.0, sweep: pi / 2.0 + kink },
-    Vertex { x: 0.0, y: 0.0 },
-    Vertex { x: 100.0, y: 0.0 },
-  ])
-
-  corner = corner_at(bar, 2, Tolerance(0.1)) else panic("it's a corner")
-  expect_grown_alike(bar, Tolerance(0.1), 2, corner)
-}
-
-test "a rounding passes two joints that face each other, or stops, as in a slow model" (seed: u64) {
-  var rng = random.new(seed)
-  (opening, distance) = (0.05 + 0.13 * rng.float(), 49.5 + rng.float())
-  joint = turned(Point { x: distance, y: 0.0 }, opening)
-  end = joint + turned(Point { x: 50.0, y: 0.0 }, opening + 0.099 * rng.float())
-  points = [(end.x, end.y), (joint.x, joint.y), (0.0, 0.0), (50.0, 0.0), (100.0, 4.5)]
-  taper = Outline.open(points.map(((x, y)) => Vertex { x, y }))
-  corner = corner_at(taper, 2, Tolerance(0.1)) else panic("it's a corner")
-  expect_grown_alike(taper, Tolerance(0.1), 2, corner)
-}
-
-fn expect_grown_alike(outline: Outline, tolerance: Tolerance, vertex: Int, corner: Corner) {
-  largest = min(corner.phases[corner.phases.size - 1].up_to, 100.0)
-  for asked in [0.1 * largest, 0.4 * largest, 0.7 * largest, 0.99 * largest, 100.0] {
-    var alone = outline.with_every_corner(:sharp)
-    alone.vertices[vertex].cut = :round(asked)
-    report = soften(alone, tolerance, true).reports.first_where(it => it.vertex == vertex)
-      else panic("it's a corner")
-
-    // The two ends of one cut may meet, which is for the sharing to settle.
-    if corner.before.size == outline.vertices.size and report.limit?.reason == :too_short { break }
-    expect report.received.is_near(min(asked, largest), 1e-6 * largest)
-    if asked < largest {
-      (before, after) = corner.usage(true, asked) else panic("it's less than the largest")
-      expect report.used_before.is_near(before, 1e-6) and report.used_after.is_near(after, 1e-6)
-    }
-  }
+  grown_until(outline, tolerance, (it, fractions) => troubles(it, corners, lengths, fractions))
 }
