@@ -1,38 +1,12 @@
-// Checks which roundings a smallest radius leaves sharp, and what the others get. The yardstick is
-// the answer without one, which the other tests in this folder check against their own models.
+// Checks which roundings a smallest radius leaves sharp, and what the others get.
 
-import corners {
-  Cut, Limit, Outline, Problem, Report, SmallestRadius, Softened, Tolerance, Vertex, soften,
-}
+import corners { Cut, Outline, Report, Tolerance, Vertex }
 import math { tau }
 import random { Rng }
+import ./calls { Call }
+import ./models/dropouts { sharp_roundings }
 import ./samples { Kind, backward, sample, saved, scalloped, some_tolerances, with_joints }
-import ./textbook { is_smooth, side_edges }
-
-data Call { outline: Outline, tolerance: Tolerance, past_smooth_joints: Bool, smallest: F64 }
-
-fn Call.softened(self) -> Softened {
-  soften(@outline, @tolerance, @past_smooth_joints, SmallestRadius(@smallest)) catch _ {
-    panic("the samples are valid")
-  }
-}
-
-// Returns the answer without a smallest radius, if these vertices ask for nothing.
-fn Call.without(self, vertices: [Int]) -> Softened {
-  var plain = Call { ..self, smallest: 0.0 }
-  for vertex in vertices { plain.outline.vertices[vertex].cut = :sharp }
-  plain.softened()
-}
-
-fn Call.is_too_small(self, report: Report) -> Bool {
-  @outline.vertices[report.vertex].cut is :round(_)
-    and report.received < report.asked
-    and report.received < 0.999999 * min(@smallest, report.asked)
-}
-
-fn Call.left_sharp(self) -> List<Int> {
-  @softened().reports.filter(it => @is_too_small(it)).map(it => it.vertex)
-}
+import ./textbook { is_smooth }
 
 fn some_calls(seed: u64) -> List<Call> {
   var rng = random.new(seed), calls = List<Call>()
@@ -200,128 +174,9 @@ test "no rounding stays sharp if it could have enough at no cost, unless it has 
   }
 }
 
-fn Call.fits_at_no_cost(self, vertex: Int, sharp: [Int]) -> Bool {
-  (before, after) = (@without(sharp).reports, @without(sharp.filter(it => it != vertex)).reports)
-  for index, report in after {
-    if report.vertex == vertex and @is_too_small(report) { return false }
-    has_lost = report.received < before[index].received * (1.0 - 1e-9)
-    if has_lost and @priority_of(report) >= @outline.vertices[vertex].priority { return false }
-  }
-
-  true
-}
-
-// Twins are sharp equals that asked for the same, and are each large enough alone but not together.
-fn Call.has_twin(self, vertex: Int, sharp: [Int]) -> Bool {
-  own = @outline.vertices[vertex]
-  equals = @without([]).reports.filter(it => @priority_of(it) == own.priority).map(it => it.vertex)
-  [-1, 1].map(way => @neighbor(vertex, way)).any(twin => {
-    others = (sharp + equals).filter(it => it != vertex and it != twin)
-    sharp.has(twin)
-      and equals.has(twin)
-      and @outline.vertices[twin].cut == own.cut
-      and [(vertex, twin), (twin, vertex)].all(((one, other)) => {
-        @is_too_small_without(one, others) and not @is_too_small_without(one, others + [other])
-      })
-  })
-}
-
-fn Call.model_left_sharp(self) -> List<Int> {
-  var sharp = List<Int>()
-  for priority in [2, 1, 0] {
-    sharp = @model_comebacks(priority, @model_dropouts(priority, sharp))
-  }
-
-  sharp.sorted()
-}
-
-// Rounds each sharp corner of this priority that fits after all, unless it loses to a neighbor.
-fn Call.model_comebacks(self, priority: Int, take sharp: List<Int>) -> List<Int> {
-  hopeful =
-    sharp.filter(it => @outline.vertices[it].priority == priority and not @has_twin(it, sharp))
-  loop {
-    fitting = hopeful.filter(it => sharp.has(it) and @fits_at_no_cost(it, sharp))
-    if fitting.is_empty() { return sharp }
-    ranks = fitting.map(vertex => {
-      is_crowded = fitting.any(it => @crowds(it, vertex, sharp))
-      (is_crowded, -@outline.vertices[vertex].cut.size(), vertex)
-    })
-
-    var chosen = List<Int>()
-    for (_, _, vertex) in ranks.sorted_by(rank => rank) {
-      if not chosen.any(it => @crowds(it, vertex, sharp) or @crowds(vertex, it, sharp)) {
-        chosen.push(vertex)
-      }
-    }
-
-    sharp.retain(it => not chosen.has(it))
-  }
-}
-
-fn Call.crowds(self, other: Int, vertex: Int, sharp: [Int]) -> Bool {
-  @is_too_small_without(vertex, sharp.filter(it => it != vertex and it != other))
-}
-
-// Shares the whole outline again for each rounding, or set of like ones, that it leaves sharp.
-fn Call.model_dropouts(self, priority: Int, take sharp: List<Int>) -> List<Int> {
-  loop {
-    equals =
-      @without(sharp).reports.filter(it => @is_too_small(it) and @priority_of(it) == priority)
-    first = equals.min_by(it => it.received / it.asked) else return sharp
-    near = equals.filter(it => it.received / it.asked <= 1.0001 * first.received / first.asked)
-    tied =
-      equals.filter(it => near.has(it) or near.any(other => @fills_a_side_with(it, other, sharp)))
-    standings = tied.map(it => if @is_hopeless(it, sharp) { 0.0 } else { it.asked })
-    for index, report in tied {
-      if standings[index] == standings.min() { sharp.push(report.vertex) }
-    }
-  }
-}
-
-// Says whether the other blames the side between the two, on which this one is too small as well.
-fn Call.fills_a_side_with(self, own: Report, other: Report, sharp: [Int]) -> Bool {
-  [-1, 1].any(way => {
-    beyond = @neighbor(own.vertex, -way)
-    is_third_equal =
-      beyond != other.vertex and @outline.vertices[beyond].priority == @priority_of(own)
-    @neighbor(own.vertex, way) == other.vertex
-      and @blames(other, -way)
-      and (@blames(own, way)
-        or @is_hopeless(own, sharp)
-        or is_third_equal and @is_too_small_without(own.vertex, sharp + [beyond]))
-  })
-}
-
-// Returns the vertex at the far end of a corner's side.
-fn Call.neighbor(self, vertex: Int, way: Int) -> Int {
-  (vertex + way * @side(vertex, way).size).floor_mod(@outline.vertices.size)
-}
-
-fn Call.side(self, vertex: Int, way: Int) -> List<Int> {
-  edges = side_edges(@outline, vertex, way, @tolerance)
-  if @past_smooth_joints { edges } else { [edges[0]] }
-}
-
-fn Call.blames(self, report: Report, way: Int) -> Bool {
-  @side(report.vertex, way).any(edge => report.limit == Limit { edge, reason: :too_short })
-}
-
-fn Call.is_too_small_without(self, vertex: Int, idle: [Int]) -> Bool {
-  @without(idle).reports.any(it => it.vertex == vertex and @is_too_small(it))
-}
-
-fn Call.priority_of(self, report: Report) -> Int { @outline.vertices[report.vertex].priority }
-
-// Says whether a rounding would be too small even if its equals asked for nothing.
-fn Call.is_hopeless(self, report: Report, sharp: [Int]) -> Bool {
-  equals = @without([]).reports
-    .filter(it => it.vertex != report.vertex and @priority_of(it) == @priority_of(report))
-  @is_too_small_without(report.vertex, sharp + equals.map(it => it.vertex))
-}
-
 test "the roundings that stay sharp are those that a slow model leaves" (seed: u64) {
   set_time_limit(120s)
-  for call in some_calls(seed) { expect call.left_sharp() == call.model_left_sharp() }
+  for call in some_calls(seed) { expect call.left_sharp() == sharp_roundings(call) }
 }
 
 test "the direction of travel doesn't decide which roundings stay sharp" (seed: u64) {
