@@ -22,7 +22,7 @@ test "the room that a dropout frees goes to its equal" {
   expect received(5.0, [bevel(8.0), round(8.0)], [9.0, 99.0]) == [8.0, 0.0]
 }
 
-test "it goes to a lower priority too, even on the edge that was too short" {
+test "a dropout's room goes to a lower priority, even on the edge that was too short" {
   expect received(3.0, [round(5.0, 1), bevel(5.0)], [2.0, 99.0]) == [0.0, 2.0]
   expect received(3.0, [round(5.0, 1), round(5.0)], [4.0, 99.0]) == [4.0, 0.0]
   expect received(3.0, [round(5.0, 1), round(5.0), bevel(0.0)], [4.0, 99.0, 2.0]) == [0.0, 4.0, 0.0]
@@ -34,7 +34,7 @@ test "of two equals that would both be too small, the one that asked for more is
   expect received(3.0, [round(2.0), round(1.5)], [3.0, 99.0]) == [2.0, 0.0]
 }
 
-test "if they asked for the same, both stay sharp" {
+test "two equals that asked for the same, and would both be too small, both stay sharp" {
   expect received(3.0, [round(5.0), round(5.0)], [4.0, 99.0]) == [0.0, 0.0]
 }
 
@@ -63,7 +63,7 @@ test "a neighbor that grows takes its share from the corner beyond, which may dr
   expect received(3.0, corners, [2.0, 4.5, 7.0, 99.0]) == [0.0, 2.0, 0.0, 5.0]
 }
 
-test "that holds even if the corner beyond had already been served" {
+test "a neighbor that grows can crowd out a corner that had already been served" {
   // The bevel first stops at 2.9999, which leaves 3 for the next corner.
   corners = [round(5.0), bevel(5.0), round(5.0)]
   expect received(3.0, corners, [5.9998, 5.9999, 99.0]) == [0.0, 5.0, 0.0]

@@ -91,7 +91,7 @@ test "a smallest radius that every rounding reaches changes nothing" (seed: u64)
   }
 }
 
-test "nor does any smallest radius change an exact fit from a file" (seed: u64) {
+test "no smallest radius changes an exact fit from a file" (seed: u64) {
   var rng = random.new(seed)
   (count, radius, tilt) = (3 + rng.below(4), 5.0 + 20.0 * rng.float(), tau * rng.float())
 

@@ -50,7 +50,7 @@ test "the rules hold, and every number is finite, at the limits of the input" (s
   }
 }
 
-test "they hold with a smallest radius too, and no rounding is reduced to less" (seed: u64) {
+test "at the limits of the input, a smallest radius is met and the rules still hold" (seed: u64) {
   var rng = random.new(seed)
   for _ in 0..30 {
     (outline, radius) = (extreme_outline(edit rng, rng.below(2) == 0), pick(edit rng, magnitudes))

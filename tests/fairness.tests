@@ -34,7 +34,7 @@ test "a nearly smooth corner that's almost as round as its arc is served as well
   ]))
 }
 
-test "what such a corner can't use goes to its equal, whichever of them rounding puts first" {
+test "what a nearly smooth corner can't use goes to its equal, whichever float error puts first" {
   outline = Outline.open([
     Vertex { x: 4.430366, y: 5.821899, sweep: 3.5839608341210645 },
     Vertex { x: 1.7887, y: 2.949352, sweep: 2.149290359297286, cut: :round(9.233419128957287) },

@@ -47,7 +47,7 @@ test "a rounding that asks for less than the smallest radius stays sharp unless 
   expect is_left_sharp(at_least(3.0, step(:round(each(2.0, 1.000002)))).reports[3], too_short(3))
 }
 
-test "it fits if it falls short by at most one part in a million, and is reported as reduced" {
+test "a request under the smallest radius may fall short by a millionth, and counts as reduced" {
   report = at_least(3.0, step(:round(each(1.0000001, 1.0000005, 1.000001)))).reports[3]
   expect rounded(report.received, 8) == 1.0 and report.limit == too_short(3)
   expect is_left_sharp(at_least(3.0, step(:round(1.0000011))).reports[3], too_short(3))
@@ -111,7 +111,7 @@ test "a rounding doesn't stay sharp for a neighbor that stays sharp too" {
   expect received(softened) == [4.0, 0.0, 0.0] and softened.reports[0].limit is none
 }
 
-test "nor does one that asks for less than the smallest radius" {
+test "a request under the smallest radius doesn't stay sharp for a neighbor that stays sharp too" {
   points = [(0.0, 100.0), (0.0, 0.0), (5.0, 0.0), (5.0, -13.0), (105.0, -13.0)]
   softened = at_least(4.0, stairs(points, [3.0, 4.0, 10.0]))
   expect received(softened) == [3.0, 0.0, 10.0] and softened.reports[0].limit is none

@@ -88,7 +88,7 @@ test "a spare point doesn't decide which roundings stay sharp" (seed: u64) {
   }
 }
 
-test "nor does it choose among the corners of a regular polygon" {
+test "a spare point doesn't decide which corners of a regular polygon stay sharp" {
   count = each(3..=8)
   polygon = Outline.closed(List.filled_by(count, index => {
     angle = 2.0 * pi * F64(index) / F64(count)
@@ -136,7 +136,7 @@ test "two roundings that both pivot on one joint keep growing" {
   }
 }
 
-test "they do so even if their distances to the joint add up to more than the side, in floats" {
+test "two roundings pivot on one joint even if their distances to it overfill the side, in floats" {
   expect_no_difference(
     Outline.closed([
       Vertex { x: 5.0, y: 5.0, cut: :round(12.5), priority: 1 },

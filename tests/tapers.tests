@@ -1,6 +1,6 @@
 // With `past_smooth_joints`, a rounding runs along a bent taper for as long as its sides open.
 
-import corners { Outline, Point, Report, SmallestRadius, Tolerance, Vertex, soften }
+import corners { Outline, Point, Tolerance, Vertex, soften }
 import random { Rng }
 import ./helpers { only_cut }
 import ./samples { backward }
@@ -28,7 +28,7 @@ test "a taper whose sides bend at the same distance from its tip gets its radius
   expect_granted(taper_through(points, 8.0), 89.0345, 90.0937, each(0.0, 6.0))
 }
 
-test "so does one whose inner side bends a little sooner" {
+test "a taper whose inner side bends a little sooner gets its radius, either way" {
   points = [(200.0, 40.0), (98.7, 14.805), (0.0, 0.0), (100.0, 0.0), (200.0, 10.0)]
   expect_granted(taper_through(points, 10.0), 134.8693, 136.3173)
 }
