@@ -13,7 +13,7 @@
 import ./edges { Edge, Point }
 import ./stretches { Stretch }
 import ./trigonometry { cosine, sine }
-import ./wedges { Side, Wedge, angle_tolerance }
+import ./wedges { Side, Wedge, negligible_angle }
 
 // An arc is as tight as a circle if their radii differ by no more than this fraction.
 const same_radius = 1e-9
@@ -33,8 +33,8 @@ pub data Touch {
   // How far it is from the corner, and from the next joint, which is infinite if there's none.
   distance: F64,
   left: F64,
-  // How far that joint is from the corner. Rounding mustn't take the touch any further, since the
-  // cut from the side's other end may have come to the same joint.
+  // How far that joint is from the corner. Float error mustn't take the touch any further, since
+  // the cut from the side's other end may have come to the same joint.
   end: F64,
   // How far the circle still has to pivot, at the joint where the stretch starts.
   turn: F64 = 0.0,
@@ -102,7 +102,7 @@ pub fn Circle.course(self, side: Side) -> Course {
 
 // Returns the wedge that the offset curves make, or none if they're closing.
 pub fn Circle.wedge(self) -> Wedge? {
-  half_cosine = if @half.x.abs() < angle_tolerance / 2.0 { 0.0 } else { @half.x }
+  half_cosine = if @half.x.abs() < negligible_angle / 2.0 { 0.0 } else { @half.x }
   Wedge.measuring(@direction, @half.y, half_cosine, @course(:before).bend, @course(:after).bend)
 }
 
@@ -231,7 +231,7 @@ pub fn Circle.inside_out(self) -> Circle {
 // Says whether the sides have stopped opening here, or one bends inward at least as tightly as this
 // circle or as the largest that came before it.
 pub fn Circle.is_stuck(self, largest_radius: F64) -> Bool {
-  @half.x < angle_tolerance / 2.0 or [@before, @after].any(touch => {
+  @half.x < negligible_angle / 2.0 or [@before, @after].any(touch => {
     touch.turn == 0.0 and (is_tight(touch.bend, @radius) or is_tight(touch.bend, largest_radius))
   })
 }
@@ -259,7 +259,7 @@ pub fn Circle.is_left_parallel(self, side: Side, stretches: [Stretch]) -> Bool {
 
 // A spare point may have been placed too roughly for its two edges to be joined into one stretch.
 fn is_spare_point(near: Edge, far: Edge, side: Side) -> Bool {
-  turn_between(near, far, side).abs() <= angle_tolerance
+  turn_between(near, far, side).abs() <= negligible_angle
     and (far.curvature() - near.curvature()).abs() <= same_bend * far.curvature().abs()
 }
 

@@ -13,7 +13,7 @@ import ./standings { without_equals }
 import ./wedges { Side }
 
 // It's no cost to a corner to lose this fraction of its size, since an exact fit may do that.
-const rounding_error = 1e-9
+const negligible_loss = 1e-9
 
 // A ring in which one priority has just been settled, and the lower ones are still waiting.
 pub data Ring {
@@ -114,7 +114,11 @@ pub fn beside(vertex: Size, side: Side, count: Size) -> Size {
 }
 
 fn Neighbor.can_spare(self, amount: F64, length: F64) -> Bool {
-  fit_together(amount, @request.usage(@side.opposite(), @received * (1.0 - rounding_error)), length)
+  fit_together(
+    amount,
+    @request.usage(@side.opposite(), @received * (1.0 - negligible_loss)),
+    length,
+  )
 }
 
 // Returns the room that a dropout would have if the ring were shared again. An equal only keeps

@@ -75,7 +75,8 @@ pub fn soften(
     }
   }
 
-  // No rounding is reduced to a radius above 0 that doesn't reach the smallest.
+  // A rounding gets at least the smallest radius, or its request if that's less, to within one part
+  // in a million. Otherwise it stays sharp, and uses nothing.
   claim if succeeds {
     every report in result.reports {
       is_large_enough(outline.vertices[report.vertex].cut, report, smallest_radius.radius)
@@ -355,12 +356,12 @@ spec fn suits_its_wedge(
   cut: Cut,
   wedge: Wedge?,
   report: Report,
-  least: SmallestRadius,
+  smallest: SmallestRadius,
 ) -> Bool {
   match (cut, wedge) {
     (_, none) => report.limit is none
     (:round(_), some(corner)) =>
-      is_within_wedge(outline, report, corner) or least.radius > 0.0 and report.received == 0.0
+      is_within_wedge(outline, report, corner) or smallest.radius > 0.0 and report.received == 0.0
     else => report.limit?.reason != :too_narrow
   }
 }

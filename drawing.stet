@@ -3,7 +3,7 @@
 import math { pi }
 import ./edges { Edge }
 import ./outlines { Outline }
-import ./wedges { angle_tolerance }
+import ./wedges { negligible_angle }
 
 // SVG's y axis points down, so a positive sweep is clockwise.
 pub fn svg_path(outline: Outline) -> Text {
@@ -16,7 +16,7 @@ pub fn svg_path(outline: Outline) -> Text {
 
 fn command(edge: Edge) -> Text {
   // A flatter arc than this looks the same as a line, and its radius could overflow in a viewer.
-  if edge.sweep.abs() >= angle_tolerance and edge.radius() is some(radius) {
+  if edge.sweep.abs() >= negligible_angle and edge.radius() is some(radius) {
     "A {radius} {radius} 0 {flag(edge.sweep.abs() > pi)} {flag(edge.sweep > 0.0)}"
   } else {
     "L"

@@ -29,7 +29,7 @@ pub fn share(requests: [Request], lengths: [Distance], smallest: SmallestRadius)
 
   if smallest.radius == 0.0 { return sharing.share(requests, lengths) }
 
-  // Rounding error may leave a corner too small that was just large enough in the rehearsal. It's
+  // Float error may leave a corner too small that was just large enough in the rehearsal. It's
   // then left out of the next one, and this is what held it back.
   var missed = List<Limit?>.filled(requests.size, none)
   loop {

@@ -7,10 +7,10 @@
 import ./circles { Circle, Touch, unit_of }
 import ./edges { Distance }
 import ./stretches { Stretch }
-import ./wedges { Side, Wedge, tip }
+import ./wedges { Side, Wedge, tip_fraction }
 
 // Two roundings that are mirror images come to their joints at the same radius, and there may only
-// be room for one to jump. Rounding error mustn't decide which, so neighbors have different lags,
+// be room for one to jump. Float error mustn't decide which, so neighbors have different lags,
 // and each unit of lag makes a rounding pass every joint at a radius that's this fraction larger.
 const lag_step = 1e-11
 
@@ -61,7 +61,7 @@ fn is_near_tip(circle: Circle, before: Flank, after: Flank) -> Bool {
   before.is_near_tip(circle.before.distance) and after.is_near_tip(circle.after.distance)
 }
 
-fn Flank.is_near_tip(self, distance: F64) -> Bool { distance <= tip * @length }
+fn Flank.is_near_tip(self, distance: F64) -> Bool { distance <= tip_fraction * @length }
 
 fn grow(
   start: Circle,

@@ -121,7 +121,7 @@ fn Room.holds(self, request: Request, side: Side, size: F64) -> Bool {
 
 // Returns the size that gives `peer` the same fraction of its request as `size` is of `request`'s.
 pub fn matching_size(peer: Request, request: Request, size: F64) -> F64 {
-  // It's the same fraction to within rounding, unless the peer has no circle that large.
+  // It's the same fraction to within float error, unless the peer has no circle that large.
   claim if is_everyday(peer.asked) and is_everyday(request.asked) and 0.0 <= size <= request.asked {
     (fraction, peers) = (size / request.asked, result / peer.asked)
     slack = 1e-14 * fraction + 1e-40
@@ -207,7 +207,7 @@ pub spec fn answers(
     }
 }
 
-// The range in which the claims that follow rounding errors are proved.
+// The range in which the claims that follow float errors are proved.
 pub spec fn is_everyday(size: F64) -> Bool { 1e-9 <= size <= 1e9 }
 
 // The float that comes after one that isn't negative.

@@ -25,8 +25,8 @@ import ./wedges { Side }
 const file_tie = 1e-4
 
 // A pass may miss a corner that only falls short because of a dropout that it ties with. So any
-// later one only allows for rounding error, or a chain of those would need a pass each.
-const rounding_tie = 1e-9
+// later one only allows for float error, or a chain of those would need a pass each.
+const float_tie = 1e-9
 
 // A rounding that was served too little. Of those that tie, the least `standing` drops out first.
 data Shortfall { standing: F64, vertex: Size }
@@ -120,7 +120,7 @@ fn Rehearsal.settle(edit self, equals: [Size]) {
     has_dropped = equals.count(vertex => @limits[vertex] is none) < kept
     if not has_dropped { break }
     if not (@is_repeating() or equals.any(vertex => @is_short_of_its_share(vertex))) { break }
-    @tie = rounding_tie
+    @tie = float_tie
     for vertex in equals {
       if @limits[vertex] is none { @recall(vertex) }
     }
@@ -137,7 +137,7 @@ fn Rehearsal.is_short_of_its_share(self, vertex: Size) -> Bool {
   theirs = @served[other] else return false
   @requests[other].priority == @priority
     and (if edge == vertex { theirs.used_before } else { theirs.used_after }) > 0.0
-    and theirs.received / theirs.asked > own.received / own.asked * (1.0 + rounding_tie)
+    and theirs.received / theirs.asked > own.received / own.asked * (1.0 + float_tie)
 }
 
 // Serves again each of this priority's dropouts that turns out to fit.
@@ -394,7 +394,7 @@ fn Rehearsal.recall_beyond(edit self, start: Size, side: Side) {
   @call(vertex)
 }
 
-fn Rehearsal.is_repeating(self) -> Bool { @tie == rounding_tie }
+fn Rehearsal.is_repeating(self) -> Bool { @tie == float_tie }
 
 // The claims are written in terms of these definitions.
 

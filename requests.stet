@@ -61,7 +61,7 @@ pub fn Request.starting(
   if request.shape is not :round(_) or before.count == 1 and after.count == 1 { return request }
   (first, second) = (stretches_of(outline, before, :before), stretches_of(outline, after, :after))
 
-  // A turn that's within rounding of the tolerance may be smooth when it's measured this way.
+  // A turn that's within float error of the tolerance may be smooth when it's measured this way.
   wedge = Wedge.between(first[0].whole, second[0].whole, tolerance)
     else return Request { ..request, shape: :untouched }
   growth = Growth(

@@ -43,7 +43,7 @@ test "a cut is measured from its own corner" {
   expect stop_of(:after, 10.0) == (1, 3.0, false)
 }
 
-test "a cut that's within rounding of a joint stops there, on the edge nearer its corner" {
+test "a cut that's within float error of a joint stops there, on the edge nearer its corner" {
   error = each(0.0, 1e-12, -1e-12)
   expect stop_of(:after, 7.0 + error) == (0, 6.0, true)
   expect stop_of(:before, 3.0 + error) == (1, 3.0, true)

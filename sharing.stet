@@ -115,7 +115,7 @@ pub fn goes_first(a: Turn, b: Turn) -> Bool {
 }
 
 pub fn fraction_of(corner: Site, offer: Report) -> u64 {
-  // Two equals that fill an edge tie, to within rounding. But the last digit of one's radius may
+  // Two equals that fill an edge tie, to within float error. But the last digit of one's radius may
   // move its cut a long way, and that one has to go first, or what it can't use would go to nobody.
   // The other waits until just after its next size up, which is a long step for a tiny request.
   if corner.is_held_back_by_rival(offer) {
@@ -144,7 +144,7 @@ fn room(edge: Int, length: F64, side: Side, own: Request, other: Request, served
   rival: Rival = if served is some(report) {
     taken = if side is :before { report.used_after } else { report.used_before }
 
-    // All that such a neighbor leaves is rounding error, which would make a speck of a corner.
+    // All that such a neighbor leaves is float error, which would make a speck of a corner.
     is_used_up = report.limit == Limit { edge, reason: :too_short }
         and not other.jumps_after(report.received)
       or taken > 0.0 and length - taken <= sliver * length

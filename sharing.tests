@@ -37,7 +37,7 @@ test "freed room passes along a chain, wherever in the ring the chain starts" {
   expect sizes == expected[shift..] + expected[..shift]
 }
 
-test "a lower priority isn't given the rounding error that a higher one leaves" {
+test "a lower priority isn't given the float error that a higher one leaves" {
   reports = share_bevels([(0.3, 1), (5.0, 0)], [0.1 + 0.2, 99.0])
   expect reports[1].received == 0.0 and reports[1].limit == Limit { edge: 0, reason: :too_short }
 }

@@ -1,5 +1,5 @@
 // Sees through the spare points on a side. A short edge's direction and curvature are mostly
-// rounding error, which at a cusp is enough to change the answer. So a rounding is fitted to whole
+// float error, which at a cusp is enough to change the answer. So a rounding is fitted to whole
 // lines and arcs, however they were divided.
 
 import math { tau }
@@ -42,7 +42,7 @@ pub fn stretches_of(outline: Outline, run: Run, side: Side) -> List<Stretch> {
   stretches
 }
 
-// Returns the one edge that these two are the parts of, to within rounding, if there is one.
+// Returns the one edge that these two are the parts of, to within float error, if there is one.
 fn joined(first: Edge, second: Edge) -> Edge? {
   proved require is_workable(first), is_workable(second)
 
@@ -55,6 +55,6 @@ fn joined(first: Edge, second: Edge) -> Edge? {
   (part, length) = (first.length(), whole.length())
   astray = (whole.point_at(part) - first.end).length()
   bulge = (whole.sweep * (part / length) - first.sweep).abs() * length / 8.0
-  rounding = F64.epsilon() * (4.0 * first.end.length() + 64.0 * length)
-  if astray <= rounding and bulge <= rounding { whole } else { none }
+  float_error = F64.epsilon() * (4.0 * first.end.length() + 64.0 * length)
+  if astray <= float_error and bulge <= float_error { whole } else { none }
 }

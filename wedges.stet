@@ -22,13 +22,16 @@ import ./bounds
 import ./edges { Distance, Edge, Point, is_bounded, is_workable }
 import ./tolerances { Tolerance }
 
-// Directions that are closer than this many radians differ only by rounding. This decides what's a
-// cusp, and the caller's Tolerance only decides what's smooth.
-pub const angle_tolerance = 1e-9
+// Directions that are closer than this many radians differ only by float error. This decides what's
+// a cusp, and the caller's Tolerance only decides what's smooth.
+pub const negligible_angle = 1e-9
+
+// Two curvatures or nearnesses that are closer than this fraction differ only by float error.
+const negligible_fraction = 1e-9
 
 // The sides of a cusp from a file may cross just past its tip. If they cross within this fraction
 // of each edge, the rounding goes beyond that, and not inside the speck of a loop that they make.
-pub const tip = 0.01
+pub const tip_fraction = 0.01
 
 // One of a corner's two edges, in the order that the outline runs.
 pub type Side = before | after
@@ -67,7 +70,7 @@ pub fn Wedge.between(before: Edge, after: Edge, tolerance: Tolerance) -> Wedge? 
 
   // At a cusp the outline turns right around, and only the curvatures say which way it opens.
   opening = (leaving + arriving).length()
-  is_cusp = opening < angle_tolerance
+  is_cusp = opening < negligible_angle
   half_cosine = if is_cusp { 0.0 } else { opening / 2.0 }
   lean = if is_cusp { -(before.curvature() + after.curvature()) } else { arriving.cross(leaving) }
   direction = if lean < 0.0 { -1.0 } else { 1.0 }
@@ -75,7 +78,8 @@ pub fn Wedge.between(before: Edge, after: Edge, tolerance: Tolerance) -> Wedge? 
   proof halves_are_finite((leaving - arriving).length(), opening)
   nearest = wedge_toward(direction, half_sine, half_cosine, before, after)
   (start_before, start_after) = (nearest.crossing(:before), nearest.crossing(:after))
-  if not (start_before <= tip * before.length() and start_after <= tip * after.length()) {
+  if not (start_before <= tip_fraction * before.length()
+      and start_after <= tip_fraction * after.length()) {
     return nearest
   }
 
@@ -135,7 +139,7 @@ fn largest_radius(half_sine: F64, half_cosine: F64, first: F64, second: F64) -> 
   (sum, product) = (first + second, first * second)
 
   // These sides lie on top of each other, so there's no room between them.
-  if half_cosine == 0.0 and sum.abs() <= angle_tolerance * first.abs() { return 0.0 }
+  if half_cosine == 0.0 and sum.abs() <= negligible_fraction * first.abs() { return 0.0 }
   if first <= 0.0 and second <= 0.0 { return F64.infinity() }
 
   // Each branch from here on avoids a cancellation.
@@ -155,7 +159,7 @@ fn largest_radius(half_sine: F64, half_cosine: F64, first: F64, second: F64) -> 
   }
 }
 
-// Says whether the outline turns right around here, to within `angle_tolerance`.
+// Says whether the outline turns right around here, to within `negligible_angle`.
 pub spec fn Wedge.is_cusp(self) -> Bool { @half_cosine == 0.0 }
 
 // A line never closes a wedge, except by lying on the other side.
@@ -182,7 +186,7 @@ fn Wedge.reach(self, side: Side, radius: F64) -> F64 {
   run = @half_cosine * (1.0 - bend * radius) + @clearance(radius)
   rise = bend * radius * @half_sine
 
-  // The side is straight to within rounding, and its curvature may be too small to divide by.
+  // The side is straight to within float error, and its curvature may be too small to divide by.
   if rise.abs() <= 1e-8 * run { return radius * (2.0 * @half_sine / run) }
   2.0 * rise.atan2(run) / bend
 }
@@ -206,7 +210,7 @@ pub fn Wedge.nearness(self, side: Side, distance: F64) -> F64 {
 // just misses, because it's as large as it can be, counts as getting there.
 pub fn Wedge.grows_to(self, nearness: F64) -> Bool {
   if not @max_radius.is_finite() { return nearness > (@bend_before * @bend_after).abs().sqrt() }
-  nearness >= @half_cosine / @max_radius * (1.0 - angle_tolerance)
+  nearness >= @half_cosine / @max_radius * (1.0 - negligible_fraction)
 }
 
 // Returns the radius of the circle that has this nearness.
@@ -242,7 +246,8 @@ pub fn Wedge.peak_opening(self, radius: F64) -> F64? {
 
 // Returns sqrt(u₁ u₂ - S²).
 fn Wedge.clearance(self, radius: F64) -> F64 {
-  // The root would magnify the rounding in `max_radius`, where the circle should be a half circle.
+  // The root would magnify the float error in `max_radius`, where the circle should be a half
+  // circle.
   if radius == @max_radius { return 0.0 }
   (first, second) = (@bend_before * radius, @bend_after * radius)
 
@@ -253,8 +258,8 @@ fn Wedge.clearance(self, radius: F64) -> F64 {
     squared(@half_cosine) - (@bend_before + @bend_after) * radius + first * second
   }
 
-  // Just short of `max_radius`, rounding may leave the square below 0. At a cusp a tiny radius may
-  // make it underflow, and a clearance of 0 would then put the circle infinitely far away.
+  // Just short of `max_radius`, float error may leave the square below 0. At a cusp a tiny radius
+  // may make it underflow, and a clearance of 0 would then put the circle infinitely far away.
   max(square, F64.smallest_normal()).sqrt()
 }
 

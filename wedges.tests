@@ -41,7 +41,7 @@ test "a half disc holds a circle of half its radius, and the arc is what limits 
   expect wedge.setback(:after, 0.25).is_near((1.0 / 3.0).asin(), 1e-12)
 }
 
-test "a cusp is rounded on the side where it opens, whichever way rounding tipped it" {
+test "a cusp is rounded on the side where it opens, whichever way float error tipped it" {
   direction = each(1.0, -1.0)
   wedge = wedge_of(0.0, pi + each(-1e-12, 0.0, 1e-12), -direction)
 

@@ -47,9 +47,9 @@ proof fn unasked_is_idle(
   report: Report,
   vertex: Int,
   count: Int,
-  least: SmallestRadius,
+  smallest: SmallestRadius,
 ) {
-  require dropouts.is_kept_or_sharp(report, request, vertex, count, least)
+  require dropouts.is_kept_or_sharp(report, request, vertex, count, smallest)
   require if request.asked == 0.0 { request.shape is :untouched }
 
   claim is_idle_if_unasked(request, report)
@@ -60,7 +60,7 @@ proof fn corner_follows_its_wedge(
   vertex: Int,
   tolerance: Tolerance,
   report: Report,
-  least: SmallestRadius,
+  smallest: SmallestRadius,
 ) {
   require outlines.is_valid(outline), outline.is_corner(vertex)
 
@@ -68,12 +68,12 @@ proof fn corner_follows_its_wedge(
   spec cut = outline.vertices[vertex].cut
   spec wedge = wedge_at(outline, vertex, tolerance)
 
-  require dropouts.is_kept_or_sharp(report, request, vertex, outline.vertices.size, least)
-  require least.radius > 0.0
+  require dropouts.is_kept_or_sharp(report, request, vertex, outline.vertices.size, smallest)
+  require smallest.radius > 0.0
     or offers.answers(report, request, vertex, previous(vertex, outline.vertices.size), vertex)
 
   claim uses_what_it_needs(cut, wedge, report)
-    and suits_its_wedge(outline, cut, wedge, report, least)
+    and suits_its_wedge(outline, cut, wedge, report, smallest)
 }
 
 // `ring` has a report for every vertex, and `corners` leaves out the ends of an open outline.

@@ -31,7 +31,7 @@ proof fn turn_is_finite(arriving: Point, leaving: Point) {
 proof fn halves_are_finite(apart: F64, opening: F64) {
   require 0.0 <= apart <= 1e122, 0.0 <= opening <= 1e122
 
-  claim are_halves(apart / 2.0, if opening < angle_tolerance { 0.0 } else { opening / 2.0 })
+  claim are_halves(apart / 2.0, if opening < negligible_angle { 0.0 } else { opening / 2.0 })
 }
 
 proof fn bends_are_finite(direction: F64, before: F64, after: F64) {

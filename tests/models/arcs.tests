@@ -30,7 +30,7 @@ fn Flank.distance_to(self, center: Point) -> F64 {
   (along, across) = (center.dot(@outward), center.dot(@inward))
   if @bend == 0.0 { return along }
 
-  // Rounding may put a tiny circle just behind the corner, which isn't a full turn ahead of it.
+  // Float error may put a tiny circle just behind the corner, which isn't a full turn ahead of it.
   angle = (@bend.abs() * along).atan2(1.0 - @bend * across)
   (if angle < -1e-9 { angle + tau } else { angle }) / @bend.abs()
 }
