@@ -13,7 +13,7 @@
 import ./edges { Edge, Point }
 import ./stretches { Stretch }
 import ./trigonometry { cosine, sine }
-import ./wedges { Side, Wedge, negligible_angle }
+import ./wedges { Arm, Wedge, negligible_angle }
 
 // An arc is as tight as a circle if their radii differ by no more than this fraction.
 const same_radius = 1e-9
@@ -81,16 +81,16 @@ fn entering(stretches: [Stretch], stretch: Size, direction: F64) -> Touch {
   Touch { stretch, passed, bend: direction * whole.curvature(), distance, left, end }
 }
 
-pub fn Circle.touch(self, side: Side) -> Touch {
-  if side is :before { @before } else { @after }
+pub fn Circle.touch(self, arm: Arm) -> Touch {
+  if arm is :before { @before } else { @after }
 }
 
 pub fn unit_of(radius: F64) -> F64 {
   if radius == 0.0 { 1.0 } else { radius.abs() }
 }
 
-pub fn Circle.course(self, side: Side) -> Course {
-  (touch, unit) = (@touch(side), unit_of(@radius))
+pub fn Circle.course(self, arm: Arm) -> Course {
+  (touch, unit) = (@touch(arm), unit_of(@radius))
   if touch.turn != 0.0 {
     bend = (1.0).copysign(-@radius)
     return Course { bend, rate: 0.0, room: touch.turn * bend }
@@ -106,8 +106,8 @@ pub fn Circle.wedge(self) -> Wedge? {
   Wedge.measuring(@direction, @half.y, half_cosine, @course(:before).bend, @course(:after).bend)
 }
 
-// Returns the side whose touch is the next to leave its stretch or its joint, if either ever does.
-pub fn Circle.next_to_leave(self, wedge: Wedge) -> Side? {
+// Returns the arm whose touch is the next to leave its stretch or its joint, if either ever does.
+pub fn Circle.next_to_leave(self, wedge: Wedge) -> Arm? {
   (before, after) = (@course(:before).room, @course(:after).room)
   if before < 0.0 { return :before }
   if after < 0.0 { return :after }
@@ -116,40 +116,40 @@ pub fn Circle.next_to_leave(self, wedge: Wedge) -> Side? {
   if second > first { :after } else { :before }
 }
 
-// Returns the circle whose touch on this side is at the end of its course.
-pub fn Circle.at_end(self, wedge: Wedge, side: Side) -> Circle {
-  @moved(wedge, side, @course(side).room)
+// Returns the circle whose touch on this arm is at the end of its course.
+pub fn Circle.at_end(self, wedge: Wedge, arm: Arm) -> Circle {
+  @moved(wedge, arm, @course(arm).room)
 }
 
-// Returns the circle whose touch on this side is so much further along its course.
-fn Circle.moved(self, wedge: Wedge, side: Side, amount: F64) -> Circle {
-  nearness = wedge.nearness(side, amount)
-  (gain, across) = (wedge.radius_at(nearness), wedge.reach_at(side.opposite(), nearness))
-  if side is :before { @grown(gain, amount, across) } else { @grown(gain, across, amount) }
+// Returns the circle whose touch on this arm is so much further along its course.
+fn Circle.moved(self, wedge: Wedge, arm: Arm, amount: F64) -> Circle {
+  nearness = wedge.nearness(arm, amount)
+  (gain, across) = (wedge.radius_at(nearness), wedge.reach_at(arm.opposite(), nearness))
+  if arm is :before { @grown(gain, amount, across) } else { @grown(gain, across, amount) }
 }
 
 // A course that bends away would close in on the circle if it were extended backward, where the
-// real side may not. So if the circle is about to back off such a course on this side, this returns
+// real side may not. So if the circle is about to back off such a course on this arm, this returns
 // the one at its start, with the touch handed back to the stretch before.
 pub fn Circle.back_at_joint(
   self,
   wedge: Wedge,
-  side: Side,
+  arm: Arm,
   stretches: [Stretch],
   largest_radius: F64,
 ) -> Circle? {
-  (touch, course) = (@touch(side), @course(side))
+  (touch, course) = (@touch(arm), @course(arm))
   if not (course.bend < 0.0 and 0 < touch.stretch < stretches.size) { return none }
   (near, far) = (stretches[touch.stretch - 1], stretches[touch.stretch])
   to_start = if touch.turn == 0.0 {
     -((touch.distance - far.distance) / course.rate).abs()
   } else {
-    -(@direction * turn_between(near.whole, far.whole, side) - touch.turn).abs()
+    -(@direction * turn_between(near.whole, far.whole, arm) - touch.turn).abs()
   }
 
-  pivot_end = wedge.nearness(side.opposite(), @course(side.opposite()).room)
-  if not (wedge.nearness(side, to_start) < pivot_end) { return none }
-  at_start = @moved(wedge, side, to_start)
+  pivot_end = wedge.nearness(arm.opposite(), @course(arm.opposite()).room)
+  if not (wedge.nearness(arm, to_start) < pivot_end) { return none }
+  at_start = @moved(wedge, arm, to_start)
   if at_start.is_stuck(largest_radius) { return none }
 
   // The circle doesn't pivot back around a joint that it has left, or one that goes to and fro
@@ -157,10 +157,10 @@ pub fn Circle.back_at_joint(
   // arc.
   earlier = entering(stretches, touch.stretch - 1, @direction)
   is_followed = touch.turn != 0.0
-    or touch.stretch >= touch.furthest and is_spare_point(near.whole, far.whole, side)
+    or touch.stretch >= touch.furthest and is_spare_point(near.whole, far.whole, arm)
   bend = if is_followed and not is_tight(earlier.bend, largest_radius) { earlier.bend } else { 0.0 }
   furthest = if touch.turn == 0.0 { max(touch.furthest, touch.stretch) } else { 0 }
-  at_start.with_touch(side, Touch { ..earlier, bend, distance: earlier.end, left: 0.0, furthest })
+  at_start.with_touch(arm, Touch { ..earlier, bend, distance: earlier.end, left: 0.0, furthest })
 }
 
 // Returns the largest circle of a wedge that has one.
@@ -195,23 +195,23 @@ fn Touch.advanced(self, distance: F64) -> Touch {
   Touch { ..self, distance: min(@distance + distance, @end), left: @left - distance }
 }
 
-// Returns the same circle, with its touch on this side handed on to the next stretch.
-pub fn Circle.past_joint(self, side: Side, stretches: [Stretch]) -> Circle {
-  Touch { stretch, furthest, .. } = @touch(side)
+// Returns the same circle, with its touch on this arm handed on to the next stretch.
+pub fn Circle.past_joint(self, arm: Arm, stretches: [Stretch]) -> Circle {
+  Touch { stretch, furthest, .. } = @touch(arm)
   if stretch + 1 >= stretches.size { return self }
   touch = entering(stretches, stretch + 1, @direction)
-  if stretch < furthest { return @with_touch(side, Touch { ..touch, furthest }) }
-  turn = @direction * turn_between(stretches[stretch].whole, stretches[stretch + 1].whole, side)
-  @with_touch(side, Touch { ..touch, turn })
+  if stretch < furthest { return @with_touch(arm, Touch { ..touch, furthest }) }
+  turn = @direction * turn_between(stretches[stretch].whole, stretches[stretch + 1].whole, arm)
+  @with_touch(arm, Touch { ..touch, turn })
 }
 
-fn Circle.with_touch(self, side: Side, touch: Touch) -> Circle {
-  if side is :before { Circle { ..self, before: touch } } else { Circle { ..self, after: touch } }
+fn Circle.with_touch(self, arm: Arm, touch: Touch) -> Circle {
+  if arm is :before { Circle { ..self, before: touch } } else { Circle { ..self, after: touch } }
 }
 
 // Returns the angle that the outline turns through, between two stretches of a corner's side.
-inline fn turn_between(near: Edge, far: Edge, side: Side) -> F64 {
-  (first, second) = if side is :before { (far, near) } else { (near, far) }
+inline fn turn_between(near: Edge, far: Edge, arm: Arm) -> F64 {
+  (first, second) = if arm is :before { (far, near) } else { (near, far) }
   (arriving, leaving) = (first.direction_at(first.length()), second.direction_at(0.0))
   arriving.cross(leaving).atan2(arriving.dot(leaving))
 }
@@ -247,24 +247,24 @@ pub fn Circle.opens_on_the_way(self, wedge: Wedge, later: Circle) -> Bool {
       or wedge.peak_opening(gain) is some(half_sine) and 2.0 * half_sine > nearly_parallel)
 }
 
-// Says whether the joint that the circle touches on this side leaves the sides nearly parallel. If
+// Says whether the joint that the circle touches on this arm leaves the sides nearly parallel. If
 // it turns toward the circle, that isn't known until the circle has pivoted.
-pub fn Circle.is_left_parallel(self, side: Side, stretches: [Stretch]) -> Bool {
-  Touch { stretch, turn, .. } = @touch(side)
+pub fn Circle.is_left_parallel(self, arm: Arm, stretches: [Stretch]) -> Bool {
+  Touch { stretch, turn, .. } = @touch(arm)
   2.0 * @half.x - @before.turn - @after.turn <= nearly_parallel
     and turn <= 0.0
     and 0 < stretch < stretches.size
-    and not is_spare_point(stretches[stretch - 1].whole, stretches[stretch].whole, side)
+    and not is_spare_point(stretches[stretch - 1].whole, stretches[stretch].whole, arm)
 }
 
 // A spare point may have been placed too roughly for its two edges to be joined into one stretch.
-fn is_spare_point(near: Edge, far: Edge, side: Side) -> Bool {
-  turn_between(near, far, side).abs() <= negligible_angle
+fn is_spare_point(near: Edge, far: Edge, arm: Arm) -> Bool {
+  turn_between(near, far, arm).abs() <= negligible_angle
     and (far.curvature() - near.curvature()).abs() <= same_bend * far.curvature().abs()
 }
 
-// Returns the side that curves inward more, or on a tie the one that arrives.
-pub fn Circle.tighter_side(self) -> Side {
+// Returns the arm that curves inward more, or on a tie the one that arrives.
+pub fn Circle.tighter_arm(self) -> Arm {
   if @after.bend > @before.bend { :after } else { :before }
 }
 

@@ -10,7 +10,7 @@ import ./requests { Request }
 import ./sharing { fraction_of, site }
 import ./smallest { SmallestRadius }
 import ./standings { without_equals }
-import ./wedges { Side }
+import ./wedges { Arm }
 
 // It's no cost to a corner to lose this fraction of its size, since an exact fit may do that.
 const negligible_loss = 1e-9
@@ -96,36 +96,32 @@ fn Ring.fits_at_no_cost(self, vertex: Size) -> Bool {
     and after.can_spare(offer.used_after, corner.after.length)
 }
 
-// The corner that's on a dropout's `side`, and what it has received so far.
-data Neighbor { side: Side, request: Request, received: F64 }
+// The corner that's on a dropout's `arm`, and what it has received so far.
+data Neighbor { arm: Arm, request: Request, received: F64 }
 
-fn Ring.neighbor(self, vertex: Size, side: Side) -> Neighbor {
+fn Ring.neighbor(self, vertex: Size, arm: Arm) -> Neighbor {
   require vertex < @requests.size
 
-  other = beside(vertex, side, @requests.size)
-  Neighbor { side, request: @requests[other], received: @served[other]?.received else 0.0 }
+  other = beside(vertex, arm, @requests.size)
+  Neighbor { arm, request: @requests[other], received: @served[other]?.received else 0.0 }
 }
 
 // Returns the corner that's on one side of this one, in a ring of `count`.
-pub fn beside(vertex: Size, side: Side, count: Size) -> Size {
+pub fn beside(vertex: Size, arm: Arm, count: Size) -> Size {
   require vertex < count
 
-  if side is :before { previous(vertex, count) } else { next(vertex, count) }
+  if arm is :before { previous(vertex, count) } else { next(vertex, count) }
 }
 
 fn Neighbor.can_spare(self, amount: F64, length: F64) -> Bool {
-  fit_together(
-    amount,
-    @request.usage(@side.opposite(), @received * (1.0 - negligible_loss)),
-    length,
-  )
+  fit_together(amount, @request.usage(@arm.opposite(), @received * (1.0 - negligible_loss)), length)
 }
 
 // Returns the room that a dropout would have if the ring were shared again. An equal only keeps
 // what it has if there's room for the dropout to have the same fraction.
 fn Neighbor.fair_room(self, room: Room, dropout: Request) -> Room {
   if @request.priority != dropout.priority or @received == 0.0 { return room }
-  owed = dropout.usage(@side, matching_size(dropout, @request, @received))
+  owed = dropout.usage(@arm, matching_size(dropout, @request, @received))
   if @can_spare(owed, room.length) { room } else { Room { ..room, rival: :waits(@request) } }
 }
 

@@ -20,7 +20,7 @@ import ./smallest { is_large_enough, no_smallest_radius }
 import ./tolerances { default_tolerance }
 import ./trigonometry
 import ./trimming
-import ./wedges { Side, Wedge }
+import ./wedges { Arm, Wedge }
 
 pub type Point = edges.Point
 pub type Distance = edges.Distance
@@ -132,11 +132,11 @@ pub fn soften(
   claim if succeeds and is_plain {
     every report in result.reports {
       if report.limit is some(Limit { edge, reason: :too_short }) {
-        side = side_of(report, edge)
-        far_end = if side is :before { edge } else { next(edge, outline.vertices.size) }
+        arm = arm_of(report, edge)
+        far_end = if arm is :before { edge } else { next(edge, outline.vertices.size) }
         (cut, wedge) =
           (outline.vertices[report.vertex].cut, wedge_at(outline, report.vertex, tolerance))
-        more = needed(cut, wedge, side, next_up(report.received))
+        more = needed(cut, wedge, arm, next_up(report.received))
         if outline.vertices[far_end].cut.size() == 0.0 {
           not (0.0 <= more <= outline.edge(edge).length())
         }
@@ -150,7 +150,7 @@ pub fn soften(
       if report.limit is some(Limit { edge, reason: :too_short }) {
         (cut, wedge) =
           (outline.vertices[report.vertex].cut, wedge_at(outline, report.vertex, tolerance))
-        needed(cut, wedge, side_of(report, edge), next_up(report.received)) >= 0.0
+        needed(cut, wedge, arm_of(report, edge), next_up(report.received)) >= 0.0
       }
     }
   }
@@ -341,9 +341,9 @@ fn wedge_at(outline: Outline, vertex: Int, tolerance: Tolerance) -> Wedge? {
 }
 
 // How much of one edge a cut of this size takes.
-spec fn needed(cut: Cut, wedge: Wedge?, side: Side, size: F64) -> F64 {
+spec fn needed(cut: Cut, wedge: Wedge?, arm: Arm, size: F64) -> F64 {
   corner = wedge else return 0.0
-  if size > 0.0 and cut is :round(_) { corner.setback(side, size) } else { size }
+  if size > 0.0 and cut is :round(_) { corner.setback(arm, size) } else { size }
 }
 
 spec fn uses_what_it_needs(cut: Cut, wedge: Wedge?, report: Report) -> Bool {
@@ -376,7 +376,7 @@ spec fn is_within_wedge(outline: Outline, report: Report, wedge: Wedge) -> Bool 
 }
 
 // Which of a corner's two edges this is.
-spec fn side_of(report: Report, edge: Int) -> Side {
+spec fn arm_of(report: Report, edge: Int) -> Arm {
   if edge == report.vertex { :after } else { :before }
 }
 

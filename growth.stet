@@ -7,7 +7,7 @@
 import ./circles { Circle, Touch, unit_of }
 import ./edges { Distance }
 import ./stretches { Stretch }
-import ./wedges { Side, Wedge, tip_fraction }
+import ./wedges { Arm, Wedge, tip_fraction }
 
 // Two roundings that are mirror images come to their joints at the same radius, and there may only
 // be room for one to jump. Float error mustn't decide which, so neighbors have different lags,
@@ -77,17 +77,17 @@ fn grow(
   for _ in 0..8 * (before.stretches.size + after.stretches.size) {
     wedge = circle.wedge() else break
     leaving = circle.next_to_leave(wedge)
-    is_backing = leaving is some(side) and circle.course(side).room < 0.0
+    is_backing = leaving is some(arm) and circle.course(arm).room < 0.0
     if is_backing {
-      (side, flank) = if leaving == :before { (Side.after, after) } else { (Side.before, before) }
-      if circle.back_at_joint(wedge, side, flank.stretches, largest.radius) is some(earlier) {
+      (arm, flank) = if leaving == :before { (Arm.after, after) } else { (Arm.before, before) }
+      if circle.back_at_joint(wedge, arm, flank.stretches, largest.radius) is some(earlier) {
         circle = earlier
         continue
       }
     }
 
     reached = match leaving {
-      some(side) => circle.at_end(wedge, side)
+      some(arm) => circle.at_end(wedge, arm)
       none if wedge.max_radius.is_finite() => circle.at_widest(wedge)
       none => Circle { ..circle, radius: F64.infinity() }
     }
@@ -98,15 +98,15 @@ fn grow(
     }
 
     has_opened = has_opened or circle.opens_on_the_way(wedge, reached)
-    is_pivoting = leaving is some(side) and circle.touch(side).turn != 0.0
+    is_pivoting = leaving is some(arm) and circle.touch(arm).turn != 0.0
     circle = reached
-    side = leaving else break
-    stretches = (if side is :before { before } else { after }).stretches
-    if not is_pivoting { circle = circle.past_joint(side, stretches) }
+    arm = leaving else break
+    stretches = (if arm is :before { before } else { after }).stretches
+    if not is_pivoting { circle = circle.past_joint(arm, stretches) }
     if circle.is_stuck(largest.radius) { break }
 
     // A needle's sides are nearly parallel from its tip, and a rounding has to run along those.
-    if stops_if_parallel and has_opened and circle.is_left_parallel(side, stretches) { break }
+    if stops_if_parallel and has_opened and circle.is_left_parallel(arm, stretches) { break }
 
     // Near the tip, the sides may yet cross, whatever was asked for.
     if largest.radius > asked and not is_near_tip(circle, before, after) {
@@ -123,9 +123,9 @@ fn stage(circle: Circle, wedge: Wedge, up_to: F64) -> Stage {
   Stage { from: circle.radius, up_to, wedge, before, after }
 }
 
-fn track(circle: Circle, side: Side) -> Track {
-  touch = circle.touch(side)
-  Track { start: touch.distance, rate: circle.course(side).rate, end: touch.end }
+fn track(circle: Circle, arm: Arm) -> Track {
+  touch = circle.touch(arm)
+  Track { start: touch.distance, rate: circle.course(arm).rate, end: touch.end }
 }
 
 // Returns the radius at which the circle can grow no further, however long the last edges are. It
@@ -136,10 +136,10 @@ pub fn Growth.max_radius(self) -> Distance {
 
 // Returns how far along a side the circle touches it. The radius has to be no more than
 // `max_radius`, or than was asked for.
-pub fn Growth.setback(self, side: Side, radius: F64) -> F64 {
-  found = @stage_of(radius) else return @largest.touch(side).distance
-  Track { start, rate, end } = if side is :before { found.before } else { found.after }
-  min(start + rate * found.setback(side, radius), end)
+pub fn Growth.setback(self, arm: Arm, radius: F64) -> F64 {
+  found = @stage_of(radius) else return @largest.touch(arm).distance
+  Track { start, rate, end } = if arm is :before { found.before } else { found.after }
+  min(start + rate * found.setback(arm, radius), end)
 }
 
 // Returns the angle that the rounding of this radius sweeps.
@@ -171,24 +171,24 @@ pub fn Growth.jumps_after(self, radius: F64) -> Bool {
   own < next < @stages.size and @stages[next].from < @stages[own].up_to
 }
 
-fn Stage.setback(self, side: Side, radius: F64) -> F64 {
-  @wedge.setback(side, min((radius - @from) / unit_of(@from), @wedge.max_radius))
+fn Stage.setback(self, arm: Arm, radius: F64) -> F64 {
+  @wedge.setback(arm, min((radius - @from) / unit_of(@from), @wedge.max_radius))
 }
 
-// Returns the side that does the most to limit the radius, and how many of its edges lie between
+// Returns the arm that does the most to limit the radius, and how many of its edges lie between
 // the corner and the stretch that does.
-pub fn Growth.tightest(self) -> (Side, Size) {
-  side: Side = if @ahead(:after).bend > @ahead(:before).bend { :after } else { :before }
-  (touched, ahead) = (@largest.touch(@largest.tighter_side()), @ahead(side))
+pub fn Growth.tightest(self) -> (Arm, Size) {
+  arm: Arm = if @ahead(:after).bend > @ahead(:before).bend { :after } else { :before }
+  (touched, ahead) = (@largest.touch(@largest.tighter_arm()), @ahead(arm))
   if ahead.bend > max(touched.bend, 0.0) {
-    (side, ahead.passed)
+    (arm, ahead.passed)
   } else {
-    (@largest.tighter_side(), touched.passed)
+    (@largest.tighter_arm(), touched.passed)
   }
 }
 
 // Returns the last touch on a side, unless that has backed onto an earlier stretch.
-fn Growth.ahead(self, side: Side) -> Touch {
-  (largest, last) = (@largest.touch(side), @last.touch(side))
+fn Growth.ahead(self, arm: Arm) -> Touch {
+  (largest, last) = (@largest.touch(arm), @last.touch(arm))
   if last.stretch < largest.stretch { largest } else { last }
 }

@@ -2,7 +2,7 @@
 
 import ./edges { Distance }
 import ./requests { Request }
-import ./wedges { Side }
+import ./wedges { Arm }
 
 pub type Reason =
   // The edge has no room for more, beside whatever the corner at its other end received.
@@ -74,10 +74,10 @@ pub fn Site.offer(self) -> Report {
 // grown with it. The edge then isn't full until that rival has been served.
 pub fn Site.is_held_back_by_rival(self, offer: Report) -> Bool {
   some(Limit { edge, reason: :too_short }) = offer.limit else return false
-  (side, room) = if edge == @before.edge { (Side.before, @before) } else { (Side.after, @after) }
+  (arm, room) = if edge == @before.edge { (Arm.before, @before) } else { (Arm.after, @after) }
   :waits(peer) = room.rival else return false
-  share = peer.usage(side.opposite(), matching_size(peer, @request, offer.received))
-  fit_together(@request.usage(side, offer.received.nextafter(F64.infinity())), share, room.length)
+  share = peer.usage(arm.opposite(), matching_size(peer, @request, offer.received))
+  fit_together(@request.usage(arm, offer.received.nextafter(F64.infinity())), share, room.length)
 }
 
 // Returns an edge that has no room for the corner at this size, if there is one.
@@ -108,15 +108,15 @@ fn Site.report(self, received: F64, limit: Limit?) -> Report {
   }
 }
 
-fn Room.holds(self, request: Request, side: Side, size: F64) -> Bool {
+fn Room.holds(self, request: Request, arm: Arm, size: F64) -> Bool {
   reserved = match @rival {
     :yields => 0.0
-    :waits(peer) => peer.usage(side.opposite(), matching_size(peer, request, size))
+    :waits(peer) => peer.usage(arm.opposite(), matching_size(peer, request, size))
     :took(used) => used
     :took_all => return false
   }
 
-  fit_together(request.usage(side, size), reserved, @length)
+  fit_together(request.usage(arm, size), reserved, @length)
 }
 
 // Returns the size that gives `peer` the same fraction of its request as `size` is of `request`'s.
@@ -165,16 +165,14 @@ pub spec fn is_best_offer(report: Report, site: Site) -> Bool {
         and suits(report, site.request, :after, site.after))
 }
 
-pub spec fn has_room(report: Report, request: Request, side: Side, room: Room) -> Bool {
-  report.received == 0.0
-    or request.shape is :untouched
-    or room.holds(request, side, report.received)
+pub spec fn has_room(report: Report, request: Request, arm: Arm, room: Room) -> Bool {
+  report.received == 0.0 or request.shape is :untouched or room.holds(request, arm, report.received)
 }
 
-pub spec fn suits(report: Report, request: Request, side: Side, room: Room) -> Bool {
-  (request.usage(side, report.received) == 0.0 or room.holds(request, side, report.received))
+pub spec fn suits(report: Report, request: Request, arm: Arm, room: Room) -> Bool {
+  (request.usage(arm, report.received) == 0.0 or room.holds(request, arm, report.received))
     and if report.limit == Limit { edge: room.edge, reason: :too_short } {
-      not room.holds(request, side, next_up(report.received))
+      not room.holds(request, arm, next_up(report.received))
     }
 }
 

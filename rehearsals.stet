@@ -19,7 +19,7 @@ import ./requests { Request }
 import ./sharing { Turn, fraction_of, goes_first, site }
 import ./smallest { SmallestRadius }
 import ./standings { is_too_small, standing_of, without_equals }
-import ./wedges { Side }
+import ./wedges { Arm }
 
 // Like corners have to tie, or a file's last decimal would choose which of them stay sharp.
 const file_tie = 1e-4
@@ -318,21 +318,21 @@ fn Rehearsal.serve_if_tied(edit self, vertex: Size) {
 }
 
 // Says whether a rounding is about to drop out, and fills this side with its rival within the tie.
-fn Rehearsal.is_crowded_out(self, vertex: Int, side: Side, rival: Request) -> Bool {
+fn Rehearsal.is_crowded_out(self, vertex: Int, arm: Arm, rival: Request) -> Bool {
   require 0 <= vertex < @requests.size
 
   request = @requests[vertex]
   Report { asked, received, limit, .. } = @served[vertex] else return false
   if @standings[vertex] is none or request.priority != rival.priority { return false }
   if received / asked > @last_of_tie { return false }
-  edge = if side is :before { previous(vertex, @requests.size) } else { vertex }
+  edge = if arm is :before { previous(vertex, @requests.size) } else { vertex }
   if limit == Limit { edge, reason: :too_short } { return true }
 
   // A report only names one side, but a symmetrical corner comes to a joint on both at once.
   size = min(asked * @last_of_tie, request.ceiling())
-  owed = rival.usage(side.opposite(), matching_size(rival, request, size))
+  owed = rival.usage(arm.opposite(), matching_size(rival, request, size))
   request.passes_a_joint(received * (1.0 - @tie), size)
-    and not fit_together(request.usage(side, size), owed, @lengths[edge])
+    and not fit_together(request.usage(arm, size), owed, @lengths[edge])
 }
 
 fn Rehearsal.drop_out(edit self, vertex: Size) {
@@ -350,17 +350,17 @@ fn Rehearsal.drop_out(edit self, vertex: Size) {
 
 // Offers the room that a dropout has freed to its neighbor on one side, given the dropout's
 // standing.
-fn Rehearsal.serve_again(edit self, dropout: Size, side: Side, standing: F64) {
+fn Rehearsal.serve_again(edit self, dropout: Size, arm: Arm, standing: F64) {
   require dropout < @requests.size
 
   claim identical(@requests, old @requests) and identical(@limits, old @limits)
 
-  vertex = beside(dropout, side, @requests.size)
+  vertex = beside(dropout, arm, @requests.size)
   if @limits[vertex] is not none or @requests[vertex].priority != @priority { return }
 
   // There's nothing to choose between the two, so this one drops out as well.
   if @standings[vertex] == standing { return }
-  if @is_repeating() { @recall_beyond(vertex, side) }
+  if @is_repeating() { @recall_beyond(vertex, arm) }
   @recall(vertex)
   @rivals.push(vertex)
 
@@ -371,13 +371,13 @@ fn Rehearsal.serve_again(edit self, dropout: Size, side: Side, standing: F64) {
 
 // A corner that stopped at a joint may have been served long ago, and a run of equals beyond it may
 // each have had what the last one left. They're served again too, or each might need a pass.
-fn Rehearsal.recall_beyond(edit self, start: Size, side: Side) {
+fn Rehearsal.recall_beyond(edit self, start: Size, arm: Arm) {
   require start < @requests.size
 
   claim identical(@requests, old @requests) and identical(@limits, old @limits)
 
   first = @served[start] else return
-  var vertex = beside(start, side, @requests.size)
+  var vertex = beside(start, arm, @requests.size)
   var least = first.received / first.asked * (1.0 + @tie)
   for _ in 0..@requests.size {
     Report { asked, received, .. } = @served[vertex] else break
@@ -388,7 +388,7 @@ fn Rehearsal.recall_beyond(edit self, start: Size, side: Side) {
 
     @recall(vertex)
     least = max(least, received / asked * (1.0 - @tie))
-    vertex = beside(vertex, side, @requests.size)
+    vertex = beside(vertex, arm, @requests.size)
   }
 
   @call(vertex)

@@ -7,7 +7,7 @@ import ./roundings { Rounding }
 import ./runs { Run }
 import ./stretches { stretches_of }
 import ./tolerances { Tolerance }
-import ./wedges { Side, Wedge }
+import ./wedges { Arm, Wedge }
 
 // A vertex is untouched if it asks for nothing, or if its edges already meet smoothly.
 pub type Shape = untouched | bevel | round(Rounding)
@@ -85,12 +85,12 @@ pub fn Request.ceiling(self) -> F64 {
 }
 
 // Returns how much of an edge the corner uses at a size that's no more than its ceiling.
-pub inline fn Request.usage(self, side: Side, size: F64) -> F64 {
+pub inline fn Request.usage(self, arm: Arm, size: F64) -> F64 {
   if size == 0.0 { return 0.0 }
   match @shape {
     :untouched => 0.0
     :bevel => size
-    :round(rounding) => rounding.setback(side, size)
+    :round(rounding) => rounding.setback(arm, size)
   }
 }
 

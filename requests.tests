@@ -17,14 +17,14 @@ test "a rounding is limited by the circles that exist, and a bevel isn't" {
 
 test "a bevel uses its size along each edge, and is straight" {
   request = on_half_disc(:bevel(8.0))
-  expect request.usage(each(Side.all), 3.0) == 3.0 and request.sweep(3.0, 3.0, 3.0) == 0.0
+  expect request.usage(each(Arm.all), 3.0) == 3.0 and request.sweep(3.0, 3.0, 3.0) == 0.0
 }
 
 test "a vertex in the middle of a straight run uses nothing" {
   run = Outline.open(List.filled_by(3, i => Vertex { x: F64(i), y: 0.0 }))
   request =
     Request.at(run.with_every_corner(each(Cut.round(2.0), Cut.bevel(2.0))), 1, default_tolerance)
-  expect request.ceiling() == 2.0 and request.usage(each(Side.all), 2.0) == 0.0
+  expect request.ceiling() == 2.0 and request.usage(each(Arm.all), 2.0) == 0.0
 }
 
 test "between two runs, a rounding is limited by an arc that's past a joint" {
@@ -38,7 +38,7 @@ test "between two runs, a rounding is limited by an arc that's past a joint" {
   runs = runs_of(hook, default_tolerance)
   request = Request.starting(hook, runs, 1, default_tolerance)
   expect request.ceiling().is_near(11.0, 1e-12)
-  expect request.shape is :round(rounding) and rounding.tightest() == (Side.after, 1)
+  expect request.shape is :round(rounding) and rounding.tightest() == (Arm.after, 1)
   expect request.usage(:after, 5.0).round_to(6) == 6.027158
   expect Request.at(hook, 1, default_tolerance).ceiling() == 15.0
 }

@@ -2,7 +2,7 @@
 
 import ./edges { Distance }
 import ./growth { Growth }
-import ./wedges { Side, Wedge }
+import ./wedges { Arm, Wedge }
 
 // A rounding is grown if it may come to a joint, and otherwise one wedge describes all of it.
 pub type Rounding = plain(Wedge) | grown(Frozen<Growth>)
@@ -15,21 +15,21 @@ pub fn Rounding.max_radius(self) -> Distance {
   }
 }
 
-// Returns the side that does the most to limit the radius, and how many of that side's edges are
+// Returns the arm that does the most to limit the radius, and how many of its edges are
 // nearer the corner than the line or arc that's responsible.
-pub fn Rounding.tightest(self) -> (Side, Size) {
+pub fn Rounding.tightest(self) -> (Arm, Size) {
   match self {
-    :plain(wedge) => (wedge.tighter_side(), 0)
+    :plain(wedge) => (wedge.tighter_arm(), 0)
     :grown(growth) => growth.tightest()
   }
 }
 
 // Returns how far along a side the circle touches it. This and `Request.usage` are `inline` because
 // the sharing's inner loop is slower otherwise.
-pub inline fn Rounding.setback(self, side: Side, radius: F64) -> F64 {
+pub inline fn Rounding.setback(self, arm: Arm, radius: F64) -> F64 {
   match self {
-    :plain(wedge) => wedge.setback(side, radius)
-    :grown(growth) => growth.setback(side, radius)
+    :plain(wedge) => wedge.setback(arm, radius)
+    :grown(growth) => growth.setback(arm, radius)
   }
 }
 

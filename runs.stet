@@ -1,10 +1,9 @@
-// Divides an outline into its sides, and finds where a cut stops along one. The code calls a side a
-// run, since `Side` says which of a corner's two is meant.
+// Divides an outline into its sides, and finds where a cut stops along one.
 
 import ./edges { Distance }
 import ./outlines { Outline, is_valid, previous }
 import ./tolerances { Tolerance }
-import ./wedges { Side, Wedge }
+import ./wedges { Arm, Wedge }
 
 // What's within this fraction of a cut's length from a joint counts as being at the joint.
 const at_a_joint = 1e-9
@@ -76,13 +75,13 @@ fn length_of(outline: Outline, start: Size, count: Size) -> Distance {
 }
 
 // Returns the number of the edge that's `passed` edges from a corner. The run is on that corner's
-// `side`, so the edges of one that's before it are counted backward.
-pub fn Run.edge(self, outline: Outline, side: Side, passed: Size) -> Size {
+// `arm`, so the edges of one that's before it are counted backward.
+pub fn Run.edge(self, outline: Outline, arm: Arm, passed: Size) -> Size {
   require outline.edge_count() > 0
 
   claim result < outline.edge_count()
 
-  step = if side is :before { @count - 1 - passed } else { passed }
+  step = if arm is :before { @count - 1 - passed } else { passed }
   (@start + step).floor_mod(outline.edge_count())
 }
 
@@ -90,8 +89,8 @@ pub fn Run.edge(self, outline: Outline, side: Side, passed: Size) -> Size {
 // joint, the distance is all of the edge that's nearer the corner.
 pub data Stop { passed: Size, distance: F64, is_at_a_joint: Bool = false }
 
-// Finds where a cut stops, if it uses this much of the run that's on its corner's `side`.
-pub fn Run.stop(self, outline: Outline, side: Side, used: F64) -> Stop {
+// Finds where a cut stops, if it uses this much of the run that's on its corner's `arm`.
+pub fn Run.stop(self, outline: Outline, arm: Arm, used: F64) -> Stop {
   require outline.edge_count() > 0
 
   // A joint always has an edge beyond it.
@@ -99,12 +98,12 @@ pub fn Run.stop(self, outline: Outline, side: Side, used: F64) -> Stop {
 
   var passed: Size = 0, distance = used
   while passed + 1 < @count {
-    length = outline.edge(@edge(outline, side, passed)).length()
+    length = outline.edge(@edge(outline, arm, passed)).length()
     beyond = distance - length
 
     // If an edge is so short that the cut is at both of its ends, the nearer end counts.
     if beyond.abs() <= at_a_joint * used
-        and beyond <= outline.edge(@edge(outline, side, passed + 1)).length() / 2.0 {
+        and beyond <= outline.edge(@edge(outline, arm, passed + 1)).length() / 2.0 {
       return Stop { passed, distance: length, is_at_a_joint: true }
     }
 

@@ -31,10 +31,10 @@ test "a closed outline with one real corner, or none, is one run" {
 }
 
 // Returns the edge of the tab's bottom side on which a cut stops, and how far along it that is.
-fn stop_of(side: Side, used: F64) -> (Int, F64, Bool) {
+fn stop_of(arm: Arm, used: F64) -> (Int, F64, Bool) {
   bottom = runs_of(tab(true), default_tolerance)[3]
-  stop = bottom.stop(tab(true), side, used)
-  (bottom.edge(tab(true), side, stop.passed), stop.distance, stop.is_at_a_joint)
+  stop = bottom.stop(tab(true), arm, used)
+  (bottom.edge(tab(true), arm, stop.passed), stop.distance, stop.is_at_a_joint)
 }
 
 test "a cut is measured from its own corner" {

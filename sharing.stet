@@ -14,7 +14,7 @@ import ./offers {
 }
 import ./outlines { next, previous }
 import ./requests { Request }
-import ./wedges { Side }
+import ./wedges { Arm }
 
 // What's left of an edge counts as nothing if it's no more than this fraction of the edge.
 pub const sliver = 1e-9
@@ -140,9 +140,9 @@ pub fn site(requests: [Request], lengths: [Distance], served: [Report?], vertex:
 }
 
 // Describes the edge on one side of a corner. `other` is the request at the edge's far end.
-fn room(edge: Int, length: F64, side: Side, own: Request, other: Request, served: Report?) -> Room {
+fn room(edge: Int, length: F64, arm: Arm, own: Request, other: Request, served: Report?) -> Room {
   rival: Rival = if served is some(report) {
-    taken = if side is :before { report.used_after } else { report.used_before }
+    taken = if arm is :before { report.used_after } else { report.used_before }
 
     // All that such a neighbor leaves is float error, which would make a speck of a corner.
     is_used_up = report.limit == Limit { edge, reason: :too_short }
@@ -176,22 +176,22 @@ pub spec fn fits_alone(request: Request, length: F64, report: Report) -> Bool {
 
 // If a corner says that this edge was too short, then the next size up really wouldn't fit beside
 // what the other corner has a right to.
-pub spec fn is_justified(edge: Int, length: F64, side: Side, own: End, other: End) -> Bool {
+pub spec fn is_justified(edge: Int, length: F64, arm: Arm, own: End, other: End) -> Bool {
   report = own.report else return true
   if not blames(own, edge) { return true }
 
   size = next_up(report.received)
-  (more, taken) = (own.request.usage(side, size), used(other, side.opposite()))
+  (more, taken) = (own.request.usage(arm, size), used(other, arm.opposite()))
   if other.request.priority < own.request.priority {
     (taken == 0.0 or is_at_a_jump(own)) and not fit_together(more, 0.0, length)
   } else if other.request.priority == own.request.priority {
-    owed = other.request.usage(side.opposite(), matching_size(other.request, own.request, size))
+    owed = other.request.usage(arm.opposite(), matching_size(other.request, own.request, size))
 
     // Either the two can't both grow to the next fraction, or the other has stopped at a fraction
     // that left room for this one to have the same, and this one has taken all that's left.
     not fit_together(more, owed, length)
       or other.report is not none
-        and leaves_room(length, side.opposite(), other, own.request)
+        and leaves_room(length, arm.opposite(), other, own.request)
         and not fit_together(more, taken, length)
   } else {
     is_used_up = blames(other, edge) and not is_at_a_jump(other)
@@ -201,10 +201,10 @@ pub spec fn is_justified(edge: Int, length: F64, side: Side, own: End, other: En
 }
 
 // What a corner used of an edge fits beside what its peer would use at the same fraction.
-pub spec fn leaves_room(length: F64, side: Side, own: End, peer: Request) -> Bool {
+pub spec fn leaves_room(length: F64, arm: Arm, own: End, peer: Request) -> Bool {
   report = own.report else return true
-  share = peer.usage(side.opposite(), matching_size(peer, own.request, report.received))
-  used(own, side) == 0.0 or fit_together(used(own, side), share, length)
+  share = peer.usage(arm.opposite(), matching_size(peer, own.request, report.received))
+  used(own, arm) == 0.0 or fit_together(used(own, arm), share, length)
 }
 
 spec fn are_in_proportion(
@@ -248,7 +248,7 @@ spec fn is_at_a_jump(end: End) -> Bool {
   end.report is some(report) and end.request.jumps_after(report.received)
 }
 
-pub spec fn used(end: End, side: Side) -> F64 {
+pub spec fn used(end: End, arm: Arm) -> F64 {
   report = end.report else return 0.0
-  if side is :before { report.used_before } else { report.used_after }
+  if arm is :before { report.used_before } else { report.used_after }
 }

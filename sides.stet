@@ -11,7 +11,7 @@ import ./smallest { SmallestRadius, is_large_enough }
 import ./tolerances { Tolerance }
 import ./trigonometry
 import ./trimming
-import ./wedges { Side }
+import ./wedges { Arm }
 
 // Returns the new outline, and a report for every vertex, including the ends of an open outline.
 pub fn soften(
@@ -75,19 +75,19 @@ fn renumbered(
   require outline.edge_count() > 0
 
   Limit { edge, reason } = report.limit else return Report { ..report, vertex: after.start }
-  (side, least_passed) = match request.shape {
+  (arm, least_passed) = match request.shape {
     :round(rounding) if reason is :too_narrow => rounding.tightest()
-    else => (if edge == report.vertex { Side.after } else { Side.before }, 0)
+    else => (if edge == report.vertex { Arm.after } else { Arm.before }, 0)
   }
 
   // A rounding that's too narrow names an edge at its largest circle, even if it was left sharp.
   size = if reason is :too_narrow { request.ceiling() } else { report.received }
-  run = if side is :before { before } else { after }
-  passed = max(run.stop(outline, side, request.usage(side, size)).passed, least_passed)
+  run = if arm is :before { before } else { after }
+  passed = max(run.stop(outline, arm, request.usage(arm, size)).passed, least_passed)
   Report {
     ..report,
     vertex: after.start,
-    limit: Limit { edge: run.edge(outline, side, passed), reason },
+    limit: Limit { edge: run.edge(outline, arm, passed), reason },
   }
 }
 

@@ -3,9 +3,9 @@ import ./edges { Point }
 import ./outlines { Vertex }
 
 // Returns how many edges come before each stretch of an open outline that's all one run.
-fn starts(vertices: [Vertex], side: Side = :after) -> List<Int> {
+fn starts(vertices: [Vertex], arm: Arm = :after) -> List<Int> {
   run = Run { start: 0, count: vertices.size - 1, length: 0.0 }
-  stretches_of(Outline.open(copy vertices), run, side).map(stretch => stretch.passed)
+  stretches_of(Outline.open(copy vertices), run, arm).map(stretch => stretch.passed)
 }
 
 // Divides an edge at these fractions of its length, of which the first is 0 and the last is 1.
@@ -19,7 +19,7 @@ fn divided(edge: Edge, fractions: [F64]) -> List<Vertex> {
 test "a line or an arc is one stretch, wherever it's divided" {
   start = Point { x: each(0.3, 1e6), y: -0.7 }
   edge = Edge { start, end: start + Point { x: 3.1, y: 4.3 }, sweep: each(0.0, 1e-7, 1.0, -5.0) }
-  expect starts(divided(edge, [0.0, 1e-9, 0.3, 0.31, 1.0 - 1e-9, 1.0]), each(Side.all)) == [0]
+  expect starts(divided(edge, [0.0, 1e-9, 0.3, 0.31, 1.0 - 1e-9, 1.0]), each(Arm.all)) == [0]
 }
 
 test "a joint that turns at all, or changes the curvature, starts a stretch" {

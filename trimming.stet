@@ -8,7 +8,7 @@ import ./outlines { Outline, Vertex, is_valid, min_edge, next }
 import ./requests { Request }
 import ./runs { Run }
 import ./sharing { sliver }
-import ./wedges { Side }
+import ./wedges { Arm }
 
 // There's a request and a report for every vertex, including the ends of an open outline.
 pub fn trimmed(outline: Outline, requests: [Request], reports: [Report]) -> Outline {
@@ -128,20 +128,20 @@ fn add_trims(edit trims: List<Trim>, outline: Outline, run: Run, from_start: F64
 
 // Returns the trim that leaves only the point where a cut stops, and its edge's place in the run. A
 // joint counts as the end of the edge that arrives there.
-fn stopping_point(outline: Outline, run: Run, side: Side, used: F64) -> (Size, Trim) {
+fn stopping_point(outline: Outline, run: Run, arm: Arm, used: F64) -> (Size, Trim) {
   require outline.edge_count() > 0, run.count > 0
 
   claim result.1.edge < outline.edge_count()
 
-  stop = run.stop(outline, side, used)
-  step = match side {
+  stop = run.stop(outline, arm, used)
+  step = match arm {
     :after => stop.passed
     :before => run.count - stop.passed - if stop.is_at_a_joint { 2 } else { 1 }
   }
 
   edge = run.edge(outline, :after, step)
   whole = outline.edge(edge).length()
-  (from_start, from_end) = match side {
+  (from_start, from_end) = match arm {
     _ if stop.is_at_a_joint => (whole, 0.0)
     :after => (stop.distance, whole)
     :before => (whole, stop.distance)

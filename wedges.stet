@@ -33,10 +33,11 @@ const negligible_fraction = 1e-9
 // of each edge, the rounding goes beyond that, and not inside the speck of a loop that they make.
 pub const tip_fraction = 0.01
 
-// One of a corner's two edges, in the order that the outline runs.
-pub type Side = before | after
+// Says which of a corner's two edges or sides is meant: the one that arrives, or the one that
+// leaves.
+pub type Arm = before | after
 
-pub fn Side.opposite(self) -> Side {
+pub fn Arm.opposite(self) -> Arm {
   if self is :before { :after } else { :before }
 }
 
@@ -124,8 +125,8 @@ fn wedge_toward(
 }
 
 // Returns how far along a side the two meet again. The largest circle is halfway there.
-fn Wedge.crossing(self, side: Side) -> F64 {
-  if 0.0 < @max_radius < F64.infinity() { 2.0 * @reach(side, @max_radius) } else { F64.infinity() }
+fn Wedge.crossing(self, arm: Arm) -> F64 {
+  if 0.0 < @max_radius < F64.infinity() { 2.0 * @reach(arm, @max_radius) } else { F64.infinity() }
 }
 
 // Returns the first positive root of u₁ u₂ = S², for sides that have these two bends.
@@ -165,24 +166,24 @@ pub spec fn Wedge.is_cusp(self) -> Bool { @half_cosine == 0.0 }
 // A line never closes a wedge, except by lying on the other side.
 spec fn is_closed_by_an_arc(wedge: Wedge, before: Edge, after: Edge) -> Bool {
   if wedge.max_radius.is_finite() and not wedge.is_cusp() {
-    (if wedge.tighter_side() is :before { before.sweep } else { after.sweep }) != 0.0
+    (if wedge.tighter_arm() is :before { before.sweep } else { after.sweep }) != 0.0
   }
 }
 
-// Returns the side that does the most to close the wedge, and so to limit its radius.
-pub fn Wedge.tighter_side(self) -> Side {
+// Returns the arm that does the most to close the wedge, and so to limit its radius.
+pub fn Wedge.tighter_arm(self) -> Arm {
   if @bend_after > @bend_before { :after } else { :before }
 }
 
 // Returns how far along a side the circle touches it. The radius has to be positive, and at most
 // `max_radius`.
-pub fn Wedge.setback(self, side: Side, radius: F64) -> F64 {
-  (if side is :before { @start_before } else { @start_after }) + @reach(side, radius)
+pub fn Wedge.setback(self, arm: Arm, radius: F64) -> F64 {
+  (if arm is :before { @start_before } else { @start_after }) + @reach(arm, radius)
 }
 
 // Returns the same distance, from where the wedge begins.
-fn Wedge.reach(self, side: Side, radius: F64) -> F64 {
-  bend = @bend(side)
+fn Wedge.reach(self, arm: Arm, radius: F64) -> F64 {
+  bend = @bend(arm)
   run = @half_cosine * (1.0 - bend * radius) + @clearance(radius)
   rise = bend * radius * @half_sine
 
@@ -191,15 +192,15 @@ fn Wedge.reach(self, side: Side, radius: F64) -> F64 {
   2.0 * rise.atan2(run) / bend
 }
 
-fn Wedge.bend(self, side: Side) -> F64 {
-  if side is :before { @bend_before } else { @bend_after }
+fn Wedge.bend(self, arm: Arm) -> F64 {
+  if arm is :before { @bend_before } else { @bend_after }
 }
 
 // Returns the nearness of the circle that touches a side at this distance from where the wedge
 // begins. A distance behind that gives a circle with a negative radius, between the sides'
 // extensions.
-pub fn Wedge.nearness(self, side: Side, distance: F64) -> F64 {
-  bend = @bend(side)
+pub fn Wedge.nearness(self, arm: Arm, distance: F64) -> F64 {
+  bend = @bend(arm)
   angle = bend * distance
   if distance == F64.infinity() or angle.abs() >= tau { return -F64.infinity() }
   cotangent = if angle.abs() <= 1e-8 { 2.0 / distance } else { bend / (angle / 2.0).tan() }
@@ -222,8 +223,8 @@ pub fn Wedge.radius_at(self, nearness: F64) -> F64 {
 
 // Returns where that circle touches a side. Near the largest circle, this is far more precise than
 // going by way of the radius.
-pub fn Wedge.reach_at(self, side: Side, nearness: F64) -> F64 {
-  (bend, way) = (@bend(side), (1.0).copysign(nearness))
+pub fn Wedge.reach_at(self, arm: Arm, nearness: F64) -> F64 {
+  (bend, way) = (@bend(arm), (1.0).copysign(nearness))
   (rise, run) = (bend * @half_sine, way * (nearness - @half_cosine * bend))
   way * if rise.abs() <= 1e-8 * run { 2.0 * @half_sine / run } else { 2.0 * rise.atan2(run) / bend }
 }

@@ -25,7 +25,7 @@ fn beside(edge: Edge, distance: F64, offset: F64) -> Point {
 test "between two lines, the setback is the radius times the tangent of half the turn" {
   turn = each(0.001, 1.0, pi / 2.0, 3.0) * each(1.0, -1.0)
   wedge = wedge_of(0.0, turn, 0.0)
-  setback = wedge.setback(each(Side.all), 2.0)
+  setback = wedge.setback(each(Arm.all), 2.0)
   expect setback.is_near(2.0 * (turn / 2.0).tan().abs(), 1e-12)
   expect wedge.sweep(setback, setback).is_near(turn, 1e-12)
   expect wedge.max_radius == F64.infinity()
@@ -33,8 +33,8 @@ test "between two lines, the setback is the radius times the tangent of half the
 
 test "a half disc holds a circle of half its radius, and the arc is what limits it" {
   wedge = wedge_of(0.0, pi / 2.0, 1.0)
-  expect wedge.max_radius.is_near(0.5, 1e-12) and wedge.tighter_side() == :after
-  expect wedge_of(1.0, pi / 2.0, 0.0).tighter_side() == :before
+  expect wedge.max_radius.is_near(0.5, 1e-12) and wedge.tighter_arm() == :after
+  expect wedge_of(1.0, pi / 2.0, 0.0).tighter_arm() == :before
 
   // With a radius of 1/4, the center is 3/4 from the disc's center and 1/4 above the diameter.
   expect wedge.setback(:before, 0.25).is_near(1.0 - (0.5).sqrt(), 1e-12)
@@ -52,7 +52,7 @@ test "a cusp is rounded on the side where it opens, whichever way float error ti
 }
 
 test "the smallest radius there is uses next to nothing of a cusp" {
-  expect 0.0 <= wedge_of(0.0, pi, 0.3).setback(each(Side.all), 5e-324) < 1e-100
+  expect 0.0 <= wedge_of(0.0, pi, 0.3).setback(each(Arm.all), 5e-324) < 1e-100
 }
 
 test "no circle fits where an edge goes back along the one before" {
@@ -111,11 +111,11 @@ fn expect_nearness_agrees(wedge: Wedge) {
   for fraction in [1e-9, 0.1, 0.9] {
     radius = min(wedge.max_radius, 5.0) * fraction
     if radius == 0.0 { continue }
-    for side in Side.all {
-      nearness = wedge.nearness(side, wedge.reach(side, radius))
-      across = wedge.reach(side.opposite(), radius)
+    for arm in Arm.all {
+      nearness = wedge.nearness(arm, wedge.reach(arm, radius))
+      across = wedge.reach(arm.opposite(), radius)
       expect wedge.grows_to(nearness) and wedge.radius_at(nearness).is_near(radius, 1e-9 * radius)
-      expect wedge.reach_at(side.opposite(), nearness).is_near(across, 1e-9 * across)
+      expect wedge.reach_at(arm.opposite(), nearness).is_near(across, 1e-9 * across)
     }
   }
 }

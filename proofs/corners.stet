@@ -26,10 +26,10 @@ spec fn is_settled(
 
 // A corner that has the edge to itself only blames it if the next size up needs more than all of
 // it.
-spec fn is_justified_alone(edge: Int, length: F64, side: Side, own: End, other: Request) -> Bool {
+spec fn is_justified_alone(edge: Int, length: F64, arm: Arm, own: End, other: Request) -> Bool {
   report = own.report else return true
   if other.asked == 0.0 and report.limit == Limit { edge, reason: :too_short } {
-    not (0.0 <= own.request.usage(side, next_up(report.received)) <= length)
+    not (0.0 <= own.request.usage(arm, next_up(report.received)) <= length)
   }
 }
 

@@ -107,28 +107,25 @@ proof fn matches_itself(request: Request, size: F64) {
 proof fn serving_keeps_an_edge(
   edge: Int,
   length: Distance,
-  side: Side,
+  arm: Arm,
   own: Request,
   offer: Report,
   other: End,
 ) {
-  require is_kept_from(side, edge, length, End { request: own, report: none }, other)
+  require is_kept_from(arm, edge, length, End { request: own, report: none }, other)
   require if other.report is none {
     other.request.priority <= own.priority
   } else {
     other.request.priority >= own.priority
   }
 
-  require identical(
-    used(End { request: own, report: offer }, side),
-    own.usage(side, offer.received),
-  )
-  require suits(offer, own, side, room(edge, length, side, own, other.request, other.report))
+  require identical(used(End { request: own, report: offer }, arm), own.usage(arm, offer.received))
+  require suits(offer, own, arm, room(edge, length, arm, own, other.request, other.report))
 
-  claim is_kept_from(side, edge, length, End { request: own, report: offer }, other)
+  claim is_kept_from(arm, edge, length, End { request: own, report: offer }, other)
 
   served = End { request: own, report: offer }
-  (mine, theirs) = (used(served, side), used(other, side.opposite()))
+  (mine, theirs) = (used(served, arm), used(other, arm.opposite()))
 
   // The sum fits whether this corner uses nothing, is the first on the edge or is the second.
   if mine == 0.0 {
@@ -144,14 +141,14 @@ proof fn serving_keeps_an_edge(
   prove theirs + mine <= length by { sum_commutes(mine, theirs) }
 
   // This corner's blame depends on whether the other has been served.
-  prove is_justified(edge, length, side, served, other) by { cases other.report is none }
+  prove is_justified(edge, length, arm, served, other) by { cases other.report is none }
 
   // The other's blame depends on whether this corner used any of the edge.
-  prove is_justified(edge, length, side.opposite(), other, served) by { cases mine == 0.0 }
+  prove is_justified(edge, length, arm.opposite(), other, served) by { cases mine == 0.0 }
 }
 
-spec fn is_kept_from(side: Side, edge: Int, length: F64, own: End, other: End) -> Bool {
-  if side is :after { is_kept(edge, length, own, other) } else { is_kept(edge, length, other, own) }
+spec fn is_kept_from(arm: Arm, edge: Int, length: F64, own: End, other: End) -> Bool {
+  if arm is :after { is_kept(edge, length, own, other) } else { is_kept(edge, length, other, own) }
 }
 
 proof fn bevels_have_their_parts(
@@ -181,7 +178,7 @@ proof fn bevels_have_their_parts(
 proof fn bevel_has_its_part(
   edge: Int,
   length: F64,
-  side: Side,
+  arm: Arm,
   own: Request,
   report: Report,
   peer: Request,
@@ -194,13 +191,13 @@ proof fn bevel_has_its_part(
 
   require 0.0 <= theirs.received <= peer.asked
   require identical(
-    used(End { request: peer, report: theirs }, side.opposite()),
-    peer.usage(side.opposite(), theirs.received),
+    used(End { request: peer, report: theirs }, arm.opposite()),
+    peer.usage(arm.opposite(), theirs.received),
   )
   require is_justified(
     edge,
     length,
-    side,
+    arm,
     End { request: own, report },
     End { request: peer, report: theirs },
   )
@@ -212,8 +209,8 @@ proof fn bevel_has_its_part(
       and is_everyday(own.asked)
       and is_everyday(peer.asked) {
     more = next_up(report.received)
-    owed = peer.usage(side.opposite(), matching_size(peer, own, more))
-    taken = peer.usage(side.opposite(), theirs.received)
+    owed = peer.usage(arm.opposite(), matching_size(peer, own, more))
+    taken = peer.usage(arm.opposite(), theirs.received)
     if not fit_together(more, owed, length) {
       prove 0.0 <= owed <= peer.asked
       prove owed / peer.asked - more / own.asked <= 1e-14 * (more / own.asked) + 1e-40
@@ -222,7 +219,7 @@ proof fn bevel_has_its_part(
       if taken != 0.0 {
         share = matching_size(own, peer, taken)
         prove taken == theirs.received
-        prove own.usage(side, share) == share or share.is_nan()
+        prove own.usage(arm, share) == share or share.is_nan()
         prove fit_together(taken, share, length)
         outgrows_the_rival(own.asked, peer.asked, more, share, taken, length)
       }
