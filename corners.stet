@@ -15,7 +15,7 @@ import ./outlines { next, previous }
 import ./requests { Request }
 import ./runs { Run, runs_of }
 import ./sharing { End, has_its_part }
-import ./sides
+import ./along_sides
 import ./smallest { is_large_enough, no_smallest_radius }
 import ./tolerances { default_tolerance }
 import ./trigonometry
@@ -111,7 +111,7 @@ pub fn soften(
 
   // With the option, they never use more than the side between them.
   claim if succeeds and past_smooth_joints and outline.edge_count() > 0 {
-    sides.are_within(runs_of(outline, tolerance), result.reports, first_corner(outline))
+    along_sides.are_within(runs_of(outline, tolerance), result.reports, first_corner(outline))
   }
 
   // If an edge is too short for a corner, then a neighbor with a lower priority has none of it.
@@ -209,7 +209,7 @@ pub fn soften(
 
   outlines.check(outline)
   if past_smooth_joints and outline.edge_count() > 0 {
-    (trimmed, reports) = sides.soften(outline, tolerance, smallest_radius)
+    (trimmed, reports) = along_sides.soften(outline, tolerance, smallest_radius)
     corners = of_corners(outline, reports)
     proof sides_are_settled(outline, runs_of(outline, tolerance), reports, corners)
     return Softened { outline: trimmed, reports: corners }

@@ -134,8 +134,8 @@ proof fn edge_is_settled(
 proof fn sides_are_settled(outline: Outline, ring: [Run], all: [Report], corners: [Report]) {
   spec first = first_corner(outline)
 
-  require sides.are_within(ring, all, 0), corners.size + first <= all.size
+  require along_sides.are_within(ring, all, 0), corners.size + first <= all.size
   require every index, report in corners { identical(report, all[index + first]) }
 
-  claim sides.are_within(ring, corners, first)
+  claim along_sides.are_within(ring, corners, first)
 }
