@@ -6,7 +6,7 @@ import ./edges { Distance }
 import ./offers { Limit, Report }
 import ./outlines { Outline, is_valid, previous }
 import ./requests { Request }
-import ./runs { Run, runs_of }
+import ./sides { Side, sides_of }
 import ./smallest { SmallestRadius, is_large_enough }
 import ./tolerances { Tolerance }
 import ./trigonometry
@@ -26,31 +26,31 @@ pub fn soften(
   claim trimming.keeps_its_ends(outline, result.0) and trimming.is_tidy(result.0)
   claim result.1.size == outline.vertices.size
   claim every vertex, report in result.1 { is_honest(outline, vertex, report) }
-  claim are_within(runs_of(outline, tolerance), result.1, 0)
+  claim are_within(sides_of(outline, tolerance), result.1, 0)
   claim every vertex, report in result.1 {
     is_large_enough(outline.vertices[vertex].cut, report, smallest.radius)
   }
 
-  runs = runs_of(outline, tolerance)
-  requests = List.filled_by(runs.size, index => Request.starting(outline, runs, index, tolerance))
-  lengths = List<Distance>.filled_by(runs.size, index => runs[index].length)
+  sides = sides_of(outline, tolerance)
+  requests = List.filled_by(sides.size, index => Request.starting(outline, sides, index, tolerance))
+  lengths = List<Distance>.filled_by(sides.size, index => sides[index].length)
   ring = dropouts.share(requests, lengths, smallest)
-  trimmed = trimming.trimmed_runs(outline, runs, requests, ring)
+  trimmed = trimming.trimmed_sides(outline, sides, requests, ring)
 
   var reports = List.filled_by(outline.vertices.size, vertex => left_alone(outline, vertex))
-  for index, run in runs {
-    invariant every done in 0..index { use_the_same(reports[runs[done].start], ring[done]) }
+  for index, side in sides {
+    invariant every done in 0..index { use_the_same(reports[sides[done].start], ring[done]) }
 
-    before = runs[previous(index, runs.size)]
+    before = sides[previous(index, sides.size)]
     proof dropouts.none_is_too_small(
-      outline.vertices[run.start].cut,
+      outline.vertices[side.start].cut,
       requests[index],
       ring[index],
       index,
-      runs.size,
+      sides.size,
       smallest,
     )
-    reports[run.start] = renumbered(outline, before, run, requests[index], ring[index])
+    reports[side.start] = renumbered(outline, before, side, requests[index], ring[index])
   }
 
   (trimmed, reports)
@@ -64,11 +64,11 @@ fn left_alone(outline: Outline, vertex: Int) -> Report {
   Report { vertex, asked, received: asked, used_before: 0.0, used_after: 0.0, limit: none }
 }
 
-// Turns a report that counts runs into one that counts the outline's vertices and edges.
+// Turns a report that counts sides into one that counts the outline's vertices and edges.
 fn renumbered(
   outline: Outline,
-  before: Run,
-  after: Run,
+  before: Side,
+  after: Side,
   request: Request,
   report: Report,
 ) -> Report {
@@ -82,12 +82,12 @@ fn renumbered(
 
   // A rounding that's too narrow names an edge at its largest circle, even if it was left sharp.
   size = if reason is :too_narrow { request.ceiling() } else { report.received }
-  run = if arm is :before { before } else { after }
-  passed = max(run.stop(outline, arm, request.usage(arm, size)).passed, least_passed)
+  side = if arm is :before { before } else { after }
+  passed = max(side.stop(outline, arm, request.usage(arm, size)).passed, least_passed)
   Report {
     ..report,
     vertex: after.start,
-    limit: Limit { edge: run.edge(outline, arm, passed), reason },
+    limit: Limit { edge: side.edge(outline, arm, passed), reason },
   }
 }
 
@@ -101,13 +101,13 @@ pub spec fn is_honest(outline: Outline, vertex: Int, report: Report) -> Bool {
     and (report.limit is none) == (report.received == report.asked)
 }
 
-// The corners at the two ends of a run never use more than its length, even if they're one corner.
+// The corners at the two ends of a side never use more than its length, even if they're one corner.
 // The reports start at vertex `first`, and an end of an open outline may have none.
-pub spec fn are_within(runs: [Run], reports: [Report], first: Int) -> Bool {
-  every index, run in runs {
-    following = runs[if index + 1 == runs.size { 0 } else { index + 1 }]
-    (start, end) = (reports.get(run.start - first), reports.get(following.start - first))
-    (start?.used_after else 0.0) + (end?.used_before else 0.0) <= run.length
+pub spec fn are_within(sides: [Side], reports: [Report], first: Int) -> Bool {
+  every index, side in sides {
+    following = sides[if index + 1 == sides.size { 0 } else { index + 1 }]
+    (start, end) = (reports.get(side.start - first), reports.get(following.start - first))
+    (start?.used_after else 0.0) + (end?.used_before else 0.0) <= side.length
   }
 }
 

@@ -13,7 +13,7 @@ import ./edges
 import ./offers { next_up }
 import ./outlines { next, previous }
 import ./requests { Request }
-import ./runs { Run, runs_of }
+import ./sides { Side, sides_of }
 import ./sharing { End, has_its_part }
 import ./along_sides
 import ./smallest { is_large_enough, no_smallest_radius }
@@ -111,7 +111,7 @@ pub fn soften(
 
   // With the option, they never use more than the side between them.
   claim if succeeds and past_smooth_joints and outline.edge_count() > 0 {
-    along_sides.are_within(runs_of(outline, tolerance), result.reports, first_corner(outline))
+    along_sides.are_within(sides_of(outline, tolerance), result.reports, first_corner(outline))
   }
 
   // If an edge is too short for a corner, then a neighbor with a lower priority has none of it.
@@ -211,7 +211,7 @@ pub fn soften(
   if past_smooth_joints and outline.edge_count() > 0 {
     (trimmed, reports) = along_sides.soften(outline, tolerance, smallest_radius)
     corners = of_corners(outline, reports)
-    proof sides_are_settled(outline, runs_of(outline, tolerance), reports, corners)
+    proof sides_are_settled(outline, sides_of(outline, tolerance), reports, corners)
     return Softened { outline: trimmed, reports: corners }
   }
 

@@ -1,6 +1,6 @@
 import math { pi }
 import ./outlines { Outline, Vertex }
-import ./runs { runs_of }
+import ./sides { sides_of }
 import ./stretches { stretches_of }
 import ./tolerances { Tolerance }
 
@@ -8,7 +8,7 @@ import ./tolerances { Tolerance }
 fn growth_in(vertices: [(F64, F64, F64)], asked: F64 = 1e9) -> Growth {
   outline = Outline.open(vertices.map(((x, y, sweep)) => Vertex { x, y, sweep }))
   tolerance = Tolerance(0.1)
-  [first, second, _] = runs_of(outline, tolerance) else panic("it has one real corner")
+  [first, second, _] = sides_of(outline, tolerance) else panic("it has one real corner")
   (before, after) = (stretches_of(outline, first, :before), stretches_of(outline, second, :after))
   wedge = Wedge.between(before[0].whole, after[0].whole, tolerance) else panic("it's a corner")
   Growth(

@@ -4,7 +4,7 @@ import ./edges { Distance }
 import ./growth { Flank, Growth }
 import ./outlines { Outline, is_valid, previous }
 import ./roundings { Rounding }
-import ./runs { Run }
+import ./sides { Side }
 import ./stretches { stretches_of }
 import ./tolerances { Tolerance }
 import ./wedges { Arm, Wedge }
@@ -42,21 +42,21 @@ fn shape_at(outline: Outline, index: Int, tolerance: Tolerance) -> Shape {
   if cut is :bevel(_) { :bevel } else { :round(:plain(wedge)) }
 }
 
-// Returns the request of the vertex where one of a ring of runs starts.
+// Returns the request of the vertex where one of a ring of sides starts.
 pub fn Request.starting(
   outline: Outline,
-  runs: [Run],
+  sides: [Side],
   index: Int,
   tolerance: Tolerance,
 ) -> Request {
-  require 0 <= index < runs.size, runs[index].start < outline.vertices.size
+  require 0 <= index < sides.size, sides[index].start < outline.vertices.size
   proved require is_valid(outline), outline.edge_count() > 0
 
-  claim result.asked == outline.vertices[runs[index].start].cut.size()
-  claim result.priority == outline.vertices[runs[index].start].priority
-  claim if result.shape is :bevel { outline.vertices[runs[index].start].cut is :bevel(_) }
+  claim result.asked == outline.vertices[sides[index].start].cut.size()
+  claim result.priority == outline.vertices[sides[index].start].priority
+  claim if result.shape is :bevel { outline.vertices[sides[index].start].cut is :bevel(_) }
 
-  (before, after) = (runs[previous(index, runs.size)], runs[index])
+  (before, after) = (sides[previous(index, sides.size)], sides[index])
   request = Request.at(outline, after.start, tolerance)
   if request.shape is not :round(_) or before.count == 1 and after.count == 1 { return request }
   (first, second) = (stretches_of(outline, before, :before), stretches_of(outline, after, :after))
@@ -69,7 +69,7 @@ pub fn Request.starting(
     Flank { stretches: first, length: before.length },
     Flank { stretches: second, length: after.length },
     request.asked,
-    lag: if index + 1 == runs.size { 2 } else { index % 2 },
+    lag: if index + 1 == sides.size { 2 } else { index % 2 },
   )
 
   Request { ..request, shape: :round(:grown(Frozen.of(growth))) }

@@ -1,6 +1,6 @@
 import math { pi }
 import ./outlines { Cut, Vertex }
-import ./runs { runs_of }
+import ./sides { sides_of }
 import ./tolerances { default_tolerance }
 
 // Returns the request at the right-hand corner of a half disc of radius 10.
@@ -20,14 +20,14 @@ test "a bevel uses its size along each edge, and is straight" {
   expect request.usage(each(Arm.all), 3.0) == 3.0 and request.sweep(3.0, 3.0, 3.0) == 0.0
 }
 
-test "a vertex in the middle of a straight run uses nothing" {
-  run = Outline.open(List.filled_by(3, i => Vertex { x: F64(i), y: 0.0 }))
+test "a vertex in the middle of a straight side uses nothing" {
+  side = Outline.open(List.filled_by(3, i => Vertex { x: F64(i), y: 0.0 }))
   request =
-    Request.at(run.with_every_corner(each(Cut.round(2.0), Cut.bevel(2.0))), 1, default_tolerance)
+    Request.at(side.with_every_corner(each(Cut.round(2.0), Cut.bevel(2.0))), 1, default_tolerance)
   expect request.ceiling() == 2.0 and request.usage(each(Arm.all), 2.0) == 0.0
 }
 
-test "between two runs, a rounding is limited by an arc that's past a joint" {
+test "between two sides, a rounding is limited by an arc that's past a joint" {
   hook = Outline.open([
     Vertex { x: 0.0, y: 30.0 },
     Vertex { x: 0.0, y: 0.0, cut: :round(15.0) },
@@ -35,8 +35,8 @@ test "between two runs, a rounding is limited by an arc that's past a joint" {
     Vertex { x: 2.0, y: 40.0 },
   ])
 
-  runs = runs_of(hook, default_tolerance)
-  request = Request.starting(hook, runs, 1, default_tolerance)
+  sides = sides_of(hook, default_tolerance)
+  request = Request.starting(hook, sides, 1, default_tolerance)
   expect request.ceiling().is_near(11.0, 1e-12)
   expect request.shape is :round(rounding) and rounding.tightest() == (Arm.after, 1)
   expect request.usage(:after, 5.0).round_to(6) == 6.027158

@@ -5,7 +5,7 @@
 import math { tau }
 import ./edges { Edge, is_workable }
 import ./outlines { Outline, is_valid, min_edge }
-import ./runs { Run }
+import ./sides { Side }
 import ./wedges { Arm }
 
 // Edges in a row that are parts of one line or one arc. `whole` runs the same way as the outline,
@@ -13,20 +13,20 @@ import ./wedges { Arm }
 pub type Stretch { pub readonly whole: Edge, pub readonly passed: Size, pub readonly distance: F64 }
   claim is_workable(@whole)
 
-// Returns the stretches of the run that's on a corner's `arm`, starting from that corner.
-pub fn stretches_of(outline: Outline, run: Run, arm: Arm) -> List<Stretch> {
+// Returns the stretches of the side that's on a corner's `arm`, starting from that corner.
+pub fn stretches_of(outline: Outline, side: Side, arm: Arm) -> List<Stretch> {
   proved require is_valid(outline), outline.edge_count() > 0
 
   claim result.size > 0
 
-  // The roundings at a run's two ends may both grow while they pivot on one joint. They have to fit
-  // however the sums were rounded, so each distance errs on the short side.
-  shortening = 1.0 - F64(run.count) * F64.epsilon()
-  first = outline.edge(run.edge(outline, arm, 0))
+  // The roundings at a side's two ends may both grow while they pivot on one joint. They have to
+  // fit however the sums were rounded, so each distance errs on the short side.
+  shortening = 1.0 - F64(side.count) * F64.epsilon()
+  first = outline.edge(side.edge(outline, arm, 0))
   var stretches = List<Stretch>(), distance = first.length()
   var latest = Stretch { whole: first, passed: 0, distance: 0.0 }
-  for passed in 1..run.count {
-    edge = outline.edge(run.edge(outline, arm, passed))
+  for passed in 1..side.count {
+    edge = outline.edge(side.edge(outline, arm, passed))
     longer = if arm is :before { joined(edge, latest.whole) } else { joined(latest.whole, edge) }
     if longer is some(whole) {
       latest = Stretch { ..latest, whole }

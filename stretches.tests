@@ -2,10 +2,10 @@ import math { pi }
 import ./edges { Point }
 import ./outlines { Vertex }
 
-// Returns how many edges come before each stretch of an open outline that's all one run.
+// Returns how many edges come before each stretch of an open outline that's all one side.
 fn starts(vertices: [Vertex], arm: Arm = :after) -> List<Int> {
-  run = Run { start: 0, count: vertices.size - 1, length: 0.0 }
-  stretches_of(Outline.open(copy vertices), run, arm).map(stretch => stretch.passed)
+  side = Side { start: 0, count: vertices.size - 1, length: 0.0 }
+  stretches_of(Outline.open(copy vertices), side, arm).map(stretch => stretch.passed)
 }
 
 // Divides an edge at these fractions of its length, of which the first is 0 and the last is 1.

@@ -6,7 +6,7 @@ import ./edges { Edge, Point }
 import ./offers { Report }
 import ./outlines { Outline, Vertex, is_valid, min_edge, next }
 import ./requests { Request }
-import ./runs { Run }
+import ./sides { Side }
 import ./sharing { sliver }
 import ./wedges { Arm }
 
@@ -62,31 +62,35 @@ pub fn trimmed(outline: Outline, requests: [Request], reports: [Report]) -> Outl
 // What's cut from the two ends of an edge, and the sweep of any cut that follows it.
 data Trim { edge: Size, from_start: F64, from_end: F64, sweep: F64 = 0.0 }
 
-// Does the same for cuts that may pass joints. There's a request and a report for each run's start.
-pub fn trimmed_runs(
+// Does the same for cuts that may pass joints. There's a request and a report for each side's
+// start.
+pub fn trimmed_sides(
   outline: Outline,
-  runs: [Run],
+  sides: [Side],
   requests: [Request],
   reports: [Report],
 ) -> Outline {
-  require runs.size > 0, runs[0].count > 0, requests.size == runs.size, reports.size == runs.size
+  require sides.size > 0,
+    sides[0].count > 0,
+    requests.size == sides.size,
+    reports.size == sides.size
   proved require is_valid(outline), outline.edge_count() > 0
 
   claim keeps_its_ends(outline, result)
   claim is_tidy(result)
 
   var trims = List<Trim>()
-  for index, run in runs {
+  for index, side in sides {
     invariant index == 0 or trims.size > 0
     invariant every trim in trims { trim.edge < outline.edge_count() }
 
-    if run.count == 0 { continue }
-    end = next(index, runs.size)
-    add_trims(edit trims, outline, run, reports[index].used_after, reports[end].used_before)
+    if side.count == 0 { continue }
+    end = next(index, sides.size)
+    add_trims(edit trims, outline, side, reports[index].used_after, reports[end].used_before)
     trims[trims.size - 1].sweep = sweep_of(requests[end], reports[end])
   }
 
-  // The last run may carry on past vertex 0, which is where the result has to start.
+  // The last side may carry on past vertex 0, which is where the result has to start.
   trims.sort_by_int(trim => trim.edge)
   var vertices = List<Vertex>()
   if not outline.is_closed { vertices.push(vertex(outline.vertices[0].point(), 0.0)) }
@@ -99,47 +103,47 @@ pub fn trimmed_runs(
   finished(outline, vertices)
 }
 
-// Adds a trim for each edge of a run, from where one cut stops to where the other does.
-fn add_trims(edit trims: List<Trim>, outline: Outline, run: Run, from_start: F64, from_end: F64) {
-  require outline.edge_count() > 0, run.count > 0
+// Adds a trim for each edge of a side, from where one cut stops to where the other does.
+fn add_trims(edit trims: List<Trim>, outline: Outline, side: Side, from_start: F64, from_end: F64) {
+  require outline.edge_count() > 0, side.count > 0
 
   claim trims.size > (old trims).size
   claim every trim in trims {
     trim.edge < outline.edge_count() or any earlier in old trims { earlier.edge == trim.edge }
   }
 
-  (first, start) = stopping_point(outline, run, :after, from_start)
-  (last, end) = stopping_point(outline, run, :before, from_end)
+  (first, start) = stopping_point(outline, side, :after, from_start)
+  (last, end) = stopping_point(outline, side, :before, from_end)
 
   // As on one edge, a sliver is closed up, and the smaller cut stays put.
-  if first > last or not (run.length - from_start - from_end > sliver * run.length) {
+  if first > last or not (side.length - from_start - from_end > sliver * side.length) {
     trims.push(if from_start <= from_end { start } else { end })
     return
   }
 
   for step in first..=last {
     trims.push(Trim {
-      edge: run.edge(outline, :after, step),
+      edge: side.edge(outline, :after, step),
       from_start: if step == first { start.from_start } else { 0.0 },
       from_end: if step == last { end.from_end } else { 0.0 },
     })
   }
 }
 
-// Returns the trim that leaves only the point where a cut stops, and its edge's place in the run. A
-// joint counts as the end of the edge that arrives there.
-fn stopping_point(outline: Outline, run: Run, arm: Arm, used: F64) -> (Size, Trim) {
-  require outline.edge_count() > 0, run.count > 0
+// Returns the trim that leaves only the point where a cut stops, and its edge's place in the side.
+// A joint counts as the end of the edge that arrives there.
+fn stopping_point(outline: Outline, side: Side, arm: Arm, used: F64) -> (Size, Trim) {
+  require outline.edge_count() > 0, side.count > 0
 
   claim result.1.edge < outline.edge_count()
 
-  stop = run.stop(outline, arm, used)
+  stop = side.stop(outline, arm, used)
   step = match arm {
     :after => stop.passed
-    :before => run.count - stop.passed - if stop.is_at_a_joint { 2 } else { 1 }
+    :before => side.count - stop.passed - if stop.is_at_a_joint { 2 } else { 1 }
   }
 
-  edge = run.edge(outline, :after, step)
+  edge = side.edge(outline, :after, step)
   whole = outline.edge(edge).length()
   (from_start, from_end) = match arm {
     _ if stop.is_at_a_joint => (whole, 0.0)

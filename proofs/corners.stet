@@ -131,7 +131,7 @@ proof fn edge_is_settled(
 }
 
 // Leaving out the ends of an open outline can only make a side's total smaller.
-proof fn sides_are_settled(outline: Outline, ring: [Run], all: [Report], corners: [Report]) {
+proof fn sides_are_settled(outline: Outline, ring: [Side], all: [Report], corners: [Report]) {
   spec first = first_corner(outline)
 
   require along_sides.are_within(ring, all, 0), corners.size + first <= all.size

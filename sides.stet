@@ -9,24 +9,26 @@ import ./wedges { Arm, Wedge }
 const at_a_joint = 1e-9
 
 // `count` edges in a row, from the vertex `start`, with only smooth joints between them.
-pub data Run { start: Size, count: Size, length: Distance }
+pub data Side { start: Size, count: Size, length: Distance }
 
-// Returns the runs as a ring, in which each one ends where the next starts. An open outline's ring
-// is closed by a run with no edges. A closed outline with no real corner is one run from vertex 0.
-pub fn runs_of(outline: Outline, tolerance: Tolerance) -> List<Run> {
+// Returns the sides as a ring, in which each one ends where the next starts. An open outline's ring
+// is closed by a side with no edges. A closed outline with no real corner is one side from
+// vertex 0.
+pub fn sides_of(outline: Outline, tolerance: Tolerance) -> List<Side> {
   proved require is_valid(outline), outline.edge_count() > 0
 
   claim is_ring(outline, result)
 
-  // Each run has all the edges up to the next one's start, and is as long as they are together.
-  claim every index, run in result {
+  // Each side has all the edges up to the next one's start, and is as long as they are together.
+  claim every index, side in result {
     end = if index + 1 < result.size {
       result[index + 1].start
     } else {
       result[0].start + outline.edge_count()
     }
 
-    run.start + run.count == end and identical(run.length, length_of(outline, run.start, run.count))
+    side.start + side.count == end
+      and identical(side.length, length_of(outline, side.start, side.count))
   }
 
   starts = starts_of(outline, tolerance)
@@ -34,7 +36,7 @@ pub fn runs_of(outline: Outline, tolerance: Tolerance) -> List<Run> {
   List.filled_by(starts.size, index => {
     start = starts[index]
     count = (starts.get(index + 1) else last_end) - start
-    Run { start, count, length: length_of(outline, start, count) }
+    Side { start, count, length: length_of(outline, start, count) }
   })
 }
 
@@ -74,9 +76,9 @@ fn length_of(outline: Outline, start: Size, count: Size) -> Distance {
   length
 }
 
-// Returns the number of the edge that's `passed` edges from a corner. The run is on that corner's
+// Returns the number of the edge that's `passed` edges from a corner. The side is on that corner's
 // `arm`, so the edges of one that's before it are counted backward.
-pub fn Run.edge(self, outline: Outline, arm: Arm, passed: Size) -> Size {
+pub fn Side.edge(self, outline: Outline, arm: Arm, passed: Size) -> Size {
   require outline.edge_count() > 0
 
   claim result < outline.edge_count()
@@ -89,8 +91,8 @@ pub fn Run.edge(self, outline: Outline, arm: Arm, passed: Size) -> Size {
 // joint, the distance is all of the edge that's nearer the corner.
 pub data Stop { passed: Size, distance: F64, is_at_a_joint: Bool = false }
 
-// Finds where a cut stops, if it uses this much of the run that's on its corner's `arm`.
-pub fn Run.stop(self, outline: Outline, arm: Arm, used: F64) -> Stop {
+// Finds where a cut stops, if it uses this much of the side that's on its corner's `arm`.
+pub fn Side.stop(self, outline: Outline, arm: Arm, used: F64) -> Stop {
   require outline.edge_count() > 0
 
   // A joint always has an edge beyond it.
@@ -122,12 +124,12 @@ spec fn are_in_order(starts: [Size], limit: Int) -> Bool {
   }
 }
 
-// The runs start at different vertices, in order, and the first has at least one edge.
-pub spec fn is_ring(outline: Outline, runs: [Run]) -> Bool {
-  runs.size > 0
-    and runs[0].count > 0
-    and (every run in runs { run.start < outline.vertices.size })
-    and every later in 0..runs.size {
-      every earlier in 0..later { runs[earlier].start < runs[later].start }
+// The sides start at different vertices, in order, and the first has at least one edge.
+pub spec fn is_ring(outline: Outline, sides: [Side]) -> Bool {
+  sides.size > 0
+    and sides[0].count > 0
+    and (every side in sides { side.start < outline.vertices.size })
+    and every later in 0..sides.size {
+      every earlier in 0..later { sides[earlier].start < sides[later].start }
     }
 }

@@ -9,19 +9,20 @@ fn tab(is_closed: Bool) -> Outline {
 }
 
 fn described(outline: Outline) -> List<(Int, Int, F64)> {
-  runs_of(outline, default_tolerance).map(run => (run.start, run.count, run.length.round_to(6)))
+  sides_of(outline, default_tolerance)
+    .map(side => (side.start, side.count, side.length.round_to(6)))
 }
 
-test "every real corner ends a run, and a run may pass vertex 0" {
+test "every real corner ends a side, and a side may pass vertex 0" {
   expect described(tab(true)) == [(2, 1, 30.0), (3, 1, 10.0), (4, 1, 30.0), (5, 3, 10.0)]
 }
 
-test "an open outline's ends end runs too, and an empty run joins them" {
+test "an open outline's ends end sides too, and an empty side joins them" {
   expect described(tab(false))
     == [(0, 2, 9.0), (2, 1, 30.0), (3, 1, 10.0), (4, 1, 30.0), (5, 0, 0.0)]
 }
 
-test "a closed outline with one real corner, or none, is one run" {
+test "a closed outline with one real corner, or none, is one side" {
   arc = Vertex { x: 16.0, y: -12.0, sweep: 4.0 * (2.0).atan() }
   teardrop = Outline.closed([arc, Vertex { x: 16.0, y: 12.0 }, Vertex { x: 0.0, y: 0.0 }])
   expect described(teardrop) == [(2, 3, 106.428923)]
@@ -32,7 +33,7 @@ test "a closed outline with one real corner, or none, is one run" {
 
 // Returns the edge of the tab's bottom side on which a cut stops, and how far along it that is.
 fn stop_of(arm: Arm, used: F64) -> (Int, F64, Bool) {
-  bottom = runs_of(tab(true), default_tolerance)[3]
+  bottom = sides_of(tab(true), default_tolerance)[3]
   stop = bottom.stop(tab(true), arm, used)
   (bottom.edge(tab(true), arm, stop.passed), stop.distance, stop.is_at_a_joint)
 }
