@@ -5,7 +5,9 @@ import ./dropouts
 import ./edges { Distance }
 import ./offers { Limit, Report }
 import ./outlines { Outline, is_valid, previous }
+import ./promises { are_within, has_a_report_per_corner, is_honest }
 import ./requests { Request }
+import ./results { Softened, first_corner, of_corners }
 import ./sides { Side, sides_of }
 import ./smallest { SmallestRadius, is_large_enough }
 import ./tolerances { Tolerance }
@@ -13,23 +15,23 @@ import ./trigonometry
 import ./trimming
 import ./wedges { Arm }
 
-// Returns the new outline, and a report for every vertex, including the ends of an open outline.
-pub fn soften(
-  outline: Outline,
-  tolerance: Tolerance,
-  smallest: SmallestRadius,
-) -> (Outline, List<Report>) {
+// The claims are those that corners.stet makes for this case, and they're explained there.
+pub fn soften(outline: Outline, tolerance: Tolerance, smallest: SmallestRadius) -> Softened {
   proved require is_valid(outline), outline.edge_count() > 0
 
   claim terminates
   claim never panics except [trigonometry.std_is_wrong]
-  claim trimming.keeps_its_ends(outline, result.0) and trimming.is_tidy(result.0)
-  claim result.1.size == outline.vertices.size
-  claim every vertex, report in result.1 { is_honest(outline, vertex, report) }
-  claim are_within(sides_of(outline, tolerance), result.1, 0)
-  claim every vertex, report in result.1 {
-    is_large_enough(outline.vertices[vertex].cut, report, smallest.radius)
+  claim has_a_report_per_corner(outline, result.reports)
+  claim every index, report in result.reports {
+    report.vertex == index + first_corner(outline) and is_honest(outline, report)
   }
+
+  claim every report in result.reports {
+    is_large_enough(outline.vertices[report.vertex].cut, report, smallest.radius)
+  }
+
+  claim are_within(sides_of(outline, tolerance), result.reports, first_corner(outline))
+  claim trimming.keeps_its_ends(outline, result.outline) and trimming.is_tidy(result.outline)
 
   sides = sides_of(outline, tolerance)
   requests = List.filled_by(sides.size, index => Request.starting(outline, sides, index, tolerance))
@@ -40,6 +42,10 @@ pub fn soften(
   var reports = List.filled_by(outline.vertices.size, vertex => left_alone(outline, vertex))
   for index, side in sides {
     invariant every done in 0..index { use_the_same(reports[sides[done].start], ring[done]) }
+    invariant every vertex, report in reports { is_report_of(outline, vertex, report) }
+    invariant every vertex, report in reports {
+      is_large_enough(outline.vertices[vertex].cut, report, smallest.radius)
+    }
 
     before = sides[previous(index, sides.size)]
     proof dropouts.none_is_too_small(
@@ -53,7 +59,9 @@ pub fn soften(
     reports[side.start] = renumbered(outline, before, side, requests[index], ring[index])
   }
 
-  (trimmed, reports)
+  corners = of_corners(outline, reports)
+  proof sides_are_settled(outline, sides, reports, corners)
+  Softened { outline: trimmed, reports: corners }
 }
 
 // Returns the report of a smooth joint.
@@ -91,27 +99,27 @@ fn renumbered(
   }
 }
 
-// The claims are written in terms of these definitions.
+// The rest is only for the proof.
 
 // The corner gets no more than it asked for, and names an edge exactly if it got less.
-pub spec fn is_honest(outline: Outline, vertex: Int, report: Report) -> Bool {
+spec fn is_report_of(outline: Outline, vertex: Int, report: Report) -> Bool {
   report.vertex == vertex
     and report.asked == outline.vertices.get(vertex)?.cut.size()
     and 0.0 <= report.received <= report.asked
     and (report.limit is none) == (report.received == report.asked)
 }
 
-// The corners at the two ends of a side never use more than its length, even if they're one corner.
-// The reports start at vertex `first`, and an end of an open outline may have none.
-pub spec fn are_within(sides: [Side], reports: [Report], first: Int) -> Bool {
-  every index, side in sides {
-    following = sides[if index + 1 == sides.size { 0 } else { index + 1 }]
-    (start, end) = (reports.get(side.start - first), reports.get(following.start - first))
-    (start?.used_after else 0.0) + (end?.used_before else 0.0) <= side.length
-  }
-}
-
 spec fn use_the_same(first: Report, second: Report) -> Bool {
   identical(first.used_before, second.used_before)
     and identical(first.used_after, second.used_after)
+}
+
+// Leaving out the ends of an open outline can only make a side's total smaller.
+proof fn sides_are_settled(outline: Outline, ring: [Side], all: [Report], corners: [Report]) {
+  spec first = first_corner(outline)
+
+  require are_within(ring, all, 0), corners.size + first <= all.size
+  require every index, report in corners { identical(report, all[index + first]) }
+
+  claim are_within(ring, corners, first)
 }
