@@ -100,6 +100,9 @@ pub fn Circle.course(self, arm: Arm) -> Course {
   Course { bend: touch.bend * rate, rate, room: touch.left / rate }
 }
 
+// Says whether the circle is shrinking as it pivots on this arm, and so backing along the other.
+pub fn Circle.is_backing(self, arm: Arm) -> Bool { @course(arm).room < 0.0 }
+
 // Returns the wedge that the offset curves make, or none if they're closing.
 pub fn Circle.wedge(self) -> Wedge? {
   half_cosine = if @half.x.abs() < negligible_angle / 2.0 { 0.0 } else { @half.x }

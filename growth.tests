@@ -34,18 +34,20 @@ test "a circle rolls from a line onto an arc, and stops where the sides stop ope
   expect touches(hook, 1.0) == (1.0, 1.0) and touches(hook, 5.0) == (5.303062, 6.027158)
   expect hook.sweep(5.0).is_near(pi / 2.0 + (0.2).asin(), 1e-12)
   expect hook.max_radius().is_near(11.0, 1e-12) and hook.tightest() == (:after, 1)
-  expect touches(hook, hook.max_radius()) == (20.0, 33.415927)
+  expect touches(hook, hook.max_radius()) == (20.0, 33.415927) and hook.ending == :too_narrow
   expect hook.sweep(hook.max_radius()).is_near(pi, 1e-12)
 }
 
 test "nothing stops a circle that rolls onto an arc that bends away" {
   hook = square_then([(2.0, 0.0, -pi), (2.0, -40.0, 0.0)])
   expect touches(hook, 5.0) == (4.819347, 4.405798) and hook.max_radius() == F64.infinity()
+  expect hook.ending == :unlimited
 }
 
 test "a circle isn't grown much further than was asked" {
   hook = square_then([(2.0, 0.0, pi), (2.0, 40.0, 0.0)], asked: 1.0)
   expect touches(hook, 1.0) == (1.0, 1.0) and hook.stages.size == 1
+  expect hook.ending == :large_enough and hook.max_radius().is_near(2.0, 1e-12)
 }
 
 test "a circle stops at an arc that's at least as tight, even if there's more room beyond" {

@@ -7,7 +7,8 @@ import ./wedges { Arm, Wedge }
 // A rounding is grown if it may come to a joint, and otherwise one wedge describes all of it.
 pub type Rounding = plain(Wedge) | grown(Frozen<Growth>)
 
-// Returns a radius that no circle can exceed, however long the sides are.
+// Returns the largest radius that's known to have a circle, however long the sides are. If that's
+// less than was asked for, there's no larger one.
 pub fn Rounding.max_radius(self) -> Distance {
   match self {
     :plain(wedge) => wedge.max_radius
