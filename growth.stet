@@ -14,6 +14,12 @@ import ./wedges { Arm, Wedge, tip_fraction }
 // and each unit of lag makes a rounding pass every joint at a radius that's this fraction larger.
 const lag_step = 1e-11
 
+// Returns the lag of one of a ring of `count` corners. They alternate between 0 and 1. But the last
+// is next to the first, and in an odd ring both would have 0, so it has a lag of its own.
+pub fn lag_of(index: Size, count: Size) -> Size {
+  if index + 1 == count { 2 } else { index % 2 }
+}
+
 // One side of a corner.
 pub data Flank { stretches: [Stretch], length: F64 }
 

@@ -116,3 +116,10 @@ test "a rounding that lags waits at a joint, and uses no more than the distance 
   expect 2.999999 < sloped.setback(:after, 3.0 + 2e-11) < 3.0
   expect sloped.setback(:after, 3.0 + 4e-11) > 3.02
 }
+
+test "neighbors have different lags, whether their ring is odd or even" {
+  count = each(2..=7)
+  for index in 0..count {
+    expect lag_of(index, count) != lag_of((index + 1) % count, count)
+  }
+}

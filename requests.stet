@@ -1,7 +1,7 @@
 // What one corner asks for, and how much edge it uses at each size up to that.
 
 import ./edges { Distance }
-import ./growth { Flank, Growth }
+import ./growth { Flank, Growth, lag_of }
 import ./outlines { Outline, is_valid, previous }
 import ./roundings { Rounding }
 import ./sides { Side }
@@ -69,7 +69,7 @@ pub fn Request.starting(
     Flank { stretches: first, length: before.length },
     Flank { stretches: second, length: after.length },
     request.asked,
-    lag: if index + 1 == sides.size { 2 } else { index % 2 },
+    lag_of(index, sides.size),
   )
 
   Request { ..request, shape: :round(:grown(Frozen.of(growth))) }
