@@ -18,18 +18,21 @@ import ./outlines { next, previous }
 import ./requests { Request }
 import ./sharing { Turn, fraction_of, goes_first, site }
 import ./smallest { SmallestRadius }
-import ./standings { is_too_small, standing_of, without_equals }
+import ./standings { Standing, is_too_small, standing_of, without_equals }
 import ./wedges { Arm }
 
-// Like corners have to tie, or a file's last decimal would choose which of them stay sharp.
-const file_tie = 1e-4
-
-// A pass may miss a corner that only falls short because of a dropout that it ties with. So any
-// later one only allows for float error, or a chain of those would need a pass each.
-const float_tie = 1e-9
+// A priority is served in one or more passes. In each, corners tie if the fractions that they get
+// of their requests are within a factor of 1 + `tie`.
+table Pass | tie: F64 {
+  // Like corners have to tie, or a file's last decimal would choose which of them stay sharp.
+  first    | 1e-4
+  // A pass may miss a corner that only falls short because of a dropout that it ties with. So any
+  // later one only allows for float error, or a chain of those would need a pass each.
+  later    | 1e-9
+}
 
 // A rounding that was served too little. Of those that tie, the least `standing` drops out first.
-data Shortfall { standing: F64, vertex: Size }
+data Shortfall { standing: Standing, vertex: Size }
 
 type Rehearsal {
   requests: [Request],
@@ -37,8 +40,7 @@ type Rehearsal {
   smallest: SmallestRadius,
   // This is the priority that's being served. The lower ones wait until it's settled.
   priority: Int = 0,
-  // Corners tie if the fractions that they get of their requests are within a factor of 1 + `tie`.
-  tie: F64 = file_tie,
+  pass: Pass = :first,
   limits: List<Limit?>,
   served: List<Report?>,
   // A corner may have several turns, and one shortfall for each time that it was served.
@@ -47,7 +49,7 @@ type Rehearsal {
   // These were waiting beside a shortfall, so they may tie with it, whatever their fractions.
   rivals: List<Size> = [],
   // This has the standing of each corner that's about to drop out.
-  standings: List<F64?>,
+  standings: List<Standing?>,
   // This marks each dropout of this priority that may yet come back.
   is_hopeful: List<Bool>,
   // While there are shortfalls, this is the last fraction that ties with the first of them.
@@ -86,10 +88,10 @@ pub fn rehearse(
 
   limits = List<Limit?>.filled(requests.size, none)
   served = List<Report?>.filled(requests.size, none)
-  standings = List<F64?>.filled(requests.size, none)
+  standings = List<Standing?>.filled(requests.size, none)
   is_hopeful = List.filled(requests.size, false)
   var rehearsal = Rehearsal { requests, lengths, smallest, limits, served, standings, is_hopeful }
-  for vertex in 0..requests.size { rehearsal.call(vertex) }
+  for vertex in 0..requests.size { rehearsal.queue_turn(vertex) }
 
   var corners = List<(Int, Size)>.filled_by(requests.size, it => (requests[it].priority, it))
   corners.sort_by_int(corner => corner.0)
@@ -111,7 +113,7 @@ fn Rehearsal.settle(edit self, equals: [Size]) {
 
   claim identical(@requests, old @requests)
 
-  @tie = file_tie
+  @pass = :first
 
   // There's only another pass if a corner drops out, so the `break` always ends the loop.
   for _ in 0..=equals.size {
@@ -119,10 +121,10 @@ fn Rehearsal.settle(edit self, equals: [Size]) {
     @serve_all()
     has_dropped = equals.count(vertex => @limits[vertex] is none) < kept
     if not has_dropped { break }
-    if not (@is_repeating() or equals.any(vertex => @is_short_of_its_share(vertex))) { break }
-    @tie = float_tie
+    if @pass is :first and not equals.any(vertex => @is_short_of_its_share(vertex)) { break }
+    @pass = :later
     for vertex in equals {
-      if @limits[vertex] is none { @recall(vertex) }
+      if @limits[vertex] is none { @return_to_queue(vertex) }
     }
   }
 }
@@ -137,7 +139,7 @@ fn Rehearsal.is_short_of_its_share(self, vertex: Size) -> Bool {
   theirs = @served[other] else return false
   @requests[other].priority == @priority
     and (if edge == vertex { theirs.used_before } else { theirs.used_after }) > 0.0
-    and theirs.received / theirs.asked > own.received / own.asked * (1.0 + float_tie)
+    and theirs.received / theirs.asked > own.received / own.asked * (1.0 + Pass.later.tie)
 }
 
 // Serves again each of this priority's dropouts that turns out to fit.
@@ -181,7 +183,7 @@ fn Rehearsal.serve_together(edit self, dropouts: [Size]) {
 
   claim identical(@requests, old @requests)
 
-  for vertex in dropouts { @recall(vertex) }
+  for vertex in dropouts { @return_to_queue(vertex) }
   @serve_all()
   for vertex in dropouts { @is_hopeful[vertex] = false }
 }
@@ -215,9 +217,9 @@ fn Rehearsal.serve_all(edit self) {
     decreases (remaining_count(@limits), @turns_left(), @rivals.size, @shortfalls.size)
 
     if @next_turn() is some(turn) {
-      @serve(turn)
+      @take_turn(turn)
     } else if @rivals.pop() is some(vertex) {
-      @serve_if_tied(vertex)
+      @serve_early_if_tied(vertex)
     } else if @shortfalls.pop(drops_first) is some(shortfall) {
       @drop_out(shortfall.vertex)
     } else {
@@ -226,7 +228,7 @@ fn Rehearsal.serve_all(edit self) {
   }
 }
 
-fn drops_first(a: Shortfall, b: Shortfall) -> Bool { a.standing < b.standing }
+fn drops_first(a: Shortfall, b: Shortfall) -> Bool { a.standing.gives_way_before(b.standing) }
 
 // What a corner that has dropped out looks like to its neighbors.
 fn idle(vertex: Int) -> Report {
@@ -234,18 +236,18 @@ fn idle(vertex: Int) -> Report {
 }
 
 // Gives a corner a turn that can't be too late.
-fn Rehearsal.call(edit self, vertex: Int) {
+fn Rehearsal.queue_turn(edit self, vertex: Int) {
   require 0 <= vertex < @requests.size
 
   @queue.push(Turn { priority: @requests[vertex].priority, fraction: 0, vertex }, goes_first)
 }
 
 // Puts a corner back among those that are waiting.
-fn Rehearsal.recall(edit self, vertex: Int) {
+fn Rehearsal.return_to_queue(edit self, vertex: Int) {
   require 0 <= vertex < @requests.size
 
   (@limits[vertex], @served[vertex], @standings[vertex]) = (none, none, none)
-  @call(vertex)
+  @queue_turn(vertex)
 }
 
 // Returns none if this priority has been served, or if some have to drop out first.
@@ -259,7 +261,8 @@ fn Rehearsal.next_turn(edit self) -> Turn? {
   @queue.pop(goes_first)
 }
 
-fn Rehearsal.serve(edit self, turn: Turn) {
+// Serves the corner whose turn it is, or puts the turn off if its offer has improved.
+fn Rehearsal.take_turn(edit self, turn: Turn) {
   require 0 <= turn.vertex < @requests.size
 
   claim @turns_left() < (old self).turns_left() + times_left(turn)
@@ -274,16 +277,19 @@ fn Rehearsal.serve(edit self, turn: Turn) {
   }
 
   if @smallest.rules_out(corner.request, offer) {
-    if @shortfalls.is_empty() { @last_of_tie = offer.received / offer.asked * (1.0 + @tie) }
+    if @shortfalls.is_empty() {
+      @last_of_tie = offer.received / offer.asked * (1.0 + @pass.tie)
+    }
+
     @rivals.push(previous(turn.vertex, @requests.size))
     @rivals.push(next(turn.vertex, @requests.size))
   }
 
-  @give(corner, offer)
+  @accept_offer(corner, offer)
 }
 
 // Serves a corner, and lines it up to drop out if its offer is too little.
-fn Rehearsal.give(edit self, corner: Site, offer: Report) {
+fn Rehearsal.accept_offer(edit self, corner: Site, offer: Report) {
   require 0 <= corner.vertex < @requests.size
   proved require @served[corner.vertex] is none, identical(corner.request, @requests[corner.vertex])
   proved require answers(
@@ -302,7 +308,7 @@ fn Rehearsal.give(edit self, corner: Site, offer: Report) {
 }
 
 // Serves a corner ahead of its turn, if it has crowded out an equal and is still too small itself.
-fn Rehearsal.serve_if_tied(edit self, vertex: Size) {
+fn Rehearsal.serve_early_if_tied(edit self, vertex: Size) {
   require vertex < @requests.size
 
   if @served[vertex] is not none { return }
@@ -313,7 +319,7 @@ fn Rehearsal.serve_if_tied(edit self, vertex: Size) {
         and is_too_small(Site { ..alone, before: corner.before }, @smallest)
       or @is_crowded_out(after, :before, corner.request)
         and is_too_small(Site { ..alone, after: corner.after }, @smallest) {
-    @give(corner, corner.offer())
+    @accept_offer(corner, corner.offer())
   }
 }
 
@@ -331,7 +337,7 @@ fn Rehearsal.is_crowded_out(self, vertex: Int, arm: Arm, rival: Request) -> Bool
   // A report only names one side, but a symmetrical corner comes to a joint on both at once.
   size = min(asked * @last_of_tie, request.ceiling())
   owed = rival.usage(arm.opposite(), matching_size(rival, request, size))
-  request.passes_a_joint(received * (1.0 - @tie), size)
+  request.passes_a_joint(received * (1.0 - @pass.tie), size)
     and not fit_together(request.usage(arm, size), owed, @lengths[edge])
 }
 
@@ -343,14 +349,14 @@ fn Rehearsal.drop_out(edit self, vertex: Size) {
   standing = @standings[vertex] else return
   @limits[vertex] = @served[vertex]?.limit
   (@served[vertex], @standings[vertex]) = (idle(vertex), none)
-  @is_hopeful[vertex] = standing > 0.0
-  @serve_again(vertex, :before, standing)
-  @serve_again(vertex, :after, standing)
+  @is_hopeful[vertex] = standing is not :hopeless
+  @offer_freed_room(vertex, :before, standing)
+  @offer_freed_room(vertex, :after, standing)
 }
 
 // Offers the room that a dropout has freed to its neighbor on one side, given the dropout's
 // standing.
-fn Rehearsal.serve_again(edit self, dropout: Size, arm: Arm, standing: F64) {
+fn Rehearsal.offer_freed_room(edit self, dropout: Size, arm: Arm, standing: Standing) {
   require dropout < @requests.size
 
   claim identical(@requests, old @requests) and identical(@limits, old @limits)
@@ -360,25 +366,25 @@ fn Rehearsal.serve_again(edit self, dropout: Size, arm: Arm, standing: F64) {
 
   // There's nothing to choose between the two, so this one drops out as well.
   if @standings[vertex] == standing { return }
-  if @is_repeating() { @recall_beyond(vertex, arm) }
-  @recall(vertex)
+  if @pass is :later { @return_equals_beyond(vertex, arm) }
+  @return_to_queue(vertex)
   @rivals.push(vertex)
 
   // The corner beyond may have been counting on room that this one now takes.
-  @call(previous(vertex, @requests.size))
-  @call(next(vertex, @requests.size))
+  @queue_turn(previous(vertex, @requests.size))
+  @queue_turn(next(vertex, @requests.size))
 }
 
 // A corner that stopped at a joint may have been served long ago, and a run of equals beyond it may
 // each have had what the last one left. They're served again too, or each might need a pass.
-fn Rehearsal.recall_beyond(edit self, start: Size, arm: Arm) {
+fn Rehearsal.return_equals_beyond(edit self, start: Size, arm: Arm) {
   require start < @requests.size
 
   claim identical(@requests, old @requests) and identical(@limits, old @limits)
 
   first = @served[start] else return
   var vertex = beside(start, arm, @requests.size)
-  var least = first.received / first.asked * (1.0 + @tie)
+  var least = first.received / first.asked * (1.0 + @pass.tie)
   for _ in 0..@requests.size {
     Report { asked, received, .. } = @served[vertex] else break
     is_kept = @limits[vertex] is none and @standings[vertex] is none
@@ -386,15 +392,13 @@ fn Rehearsal.recall_beyond(edit self, start: Size, arm: Arm) {
       break
     }
 
-    @recall(vertex)
-    least = max(least, received / asked * (1.0 - @tie))
+    @return_to_queue(vertex)
+    least = max(least, received / asked * (1.0 - @pass.tie))
     vertex = beside(vertex, arm, @requests.size)
   }
 
-  @call(vertex)
+  @queue_turn(vertex)
 }
-
-fn Rehearsal.is_repeating(self) -> Bool { @tie == float_tie }
 
 // The claims are written in terms of these definitions.
 

@@ -5,11 +5,26 @@ import ./outlines { next, previous }
 import ./requests { Request }
 import ./smallest { SmallestRadius }
 
-// Returns what a rounding asked for, or 0 if it would be too small even with no equal beside it.
-pub fn standing_of(requests: [Request], corner: Site, smallest: SmallestRadius) -> F64 {
+// How good a right to its room a rounding has, when it's been offered too little.
+pub type Standing =
+  // It would be too small even with no equal beside it.
+  | hopeless
+  // It would be large enough on its own, and this is the radius that it asked for.
+  | crowded(F64)
+
+pub fn Standing.gives_way_before(self, other: Standing) -> Bool {
+  match (self, other) {
+    (_, :hopeless) => false
+    (:hopeless, :crowded(_)) => true
+    (:crowded(own), :crowded(theirs)) => own < theirs
+  }
+}
+
+pub fn standing_of(requests: [Request], corner: Site, smallest: SmallestRadius) -> Standing {
   require 0 <= corner.vertex < requests.size
 
-  if is_too_small(without_equals(requests, corner), smallest) { 0.0 } else { corner.request.asked }
+  is_hopeless = is_too_small(without_equals(requests, corner), smallest)
+  if is_hopeless { :hopeless } else { :crowded(corner.request.asked) }
 }
 
 pub fn is_too_small(corner: Site, smallest: SmallestRadius) -> Bool {
