@@ -5,7 +5,7 @@ part proofs/along_edges
 import ./dropouts
 import ./edges { Distance }
 import ./offers { Limit, Report, next_up }
-import ./outlines { Outline, is_valid, next, previous }
+import ./outlines { Arm, Outline, is_valid, next, previous }
 import ./promises {
   bevels_are_in_proportion, cuts_fit_on_edge, fills_an_unshared_edge, has_a_report_per_corner,
   is_honest, is_where_a_cut_stops, lower_priority_gives_way, names_its_own_edge, reports_beside,
@@ -18,7 +18,6 @@ import ./smallest { SmallestRadius, is_large_enough }
 import ./tolerances { Tolerance }
 import ./trigonometry
 import ./trimming
-import ./wedges { Arm }
 
 // The claims are those that corners.stet makes for this case, and they're explained there.
 pub fn soften(outline: Outline, tolerance: Tolerance, smallest: SmallestRadius) -> Softened {

@@ -4,7 +4,7 @@
 import ./dropouts
 import ./edges { Distance }
 import ./offers { Limit, Report }
-import ./outlines { Outline, is_valid, previous }
+import ./outlines { Arm, Outline, is_valid, previous }
 import ./promises { are_within, has_a_report_per_corner, is_honest }
 import ./requests { Request }
 import ./results { Softened, first_corner, of_corners }
@@ -13,7 +13,6 @@ import ./smallest { SmallestRadius, is_large_enough }
 import ./tolerances { Tolerance }
 import ./trigonometry
 import ./trimming
-import ./wedges { Arm }
 
 // The claims are those that corners.stet makes for this case, and they're explained there.
 pub fn soften(outline: Outline, tolerance: Tolerance, smallest: SmallestRadius) -> Softened {

@@ -11,9 +11,10 @@
 // so they may back along an extension of that side, so long as it doesn't close in on them.
 
 import ./edges { Edge, Point }
+import ./outlines { Arm }
 import ./stretches { Stretch }
 import ./trigonometry { cosine, sine }
-import ./wedges { Arm, Wedge, negligible_angle }
+import ./wedges { Wedge, negligible_angle }
 
 // An arc is as tight as a circle if their radii differ by no more than this fraction.
 const same_radius = 1e-9

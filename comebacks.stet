@@ -5,12 +5,11 @@
 
 import ./edges { Distance }
 import ./offers { Report, Room, Site, fit_together, matching_size }
-import ./outlines { next, previous }
+import ./outlines { Arm, neighbor_of, next, previous }
 import ./requests { Request }
 import ./sharing { fraction_of, site }
 import ./smallest { SmallestRadius }
 import ./standings { without_equals }
-import ./wedges { Arm }
 
 // It's no cost to a corner to lose this fraction of its size, since an exact fit may do that.
 const negligible_loss = 1e-9
@@ -102,15 +101,8 @@ data Neighbor { arm: Arm, request: Request, received: F64 }
 fn Ring.neighbor(self, vertex: Size, arm: Arm) -> Neighbor {
   require vertex < @requests.size
 
-  other = beside(vertex, arm, @requests.size)
+  other = neighbor_of(vertex, arm, @requests.size)
   Neighbor { arm, request: @requests[other], received: @served[other]?.received else 0.0 }
-}
-
-// Returns the corner that's on one side of this one, in a ring of `count`.
-pub fn beside(vertex: Size, arm: Arm, count: Size) -> Size {
-  require vertex < count
-
-  if arm is :before { previous(vertex, count) } else { next(vertex, count) }
 }
 
 fn Neighbor.can_spare(self, amount: F64, length: F64) -> Bool {

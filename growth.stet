@@ -6,8 +6,9 @@
 
 import ./circles { Circle, Touch, unit_of }
 import ./edges { Distance }
+import ./outlines { Arm }
 import ./stretches { Stretch }
-import ./wedges { Arm, Wedge, tip_fraction }
+import ./wedges { Wedge, tip_fraction }
 
 // Two roundings that are mirror images come to their joints at the same radius, and there may only
 // be room for one to jump. Float error mustn't decide which, so neighbors have different lags,

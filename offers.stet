@@ -1,8 +1,8 @@
 // Finds the most that one corner can have, given what's at the far end of each of its edges.
 
 import ./edges { Distance }
+import ./outlines { Arm }
 import ./requests { Request }
-import ./wedges { Arm }
 
 pub type Reason =
   // The edge has no room for more, beside whatever the corner at its other end received.

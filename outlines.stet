@@ -119,6 +119,14 @@ pub spec fn is_valid(outline: Outline) -> Bool {
   }
 }
 
+// Says which of a corner's two edges or sides is meant: the one that arrives, or the one that
+// leaves.
+pub type Arm = before | after
+
+pub fn Arm.opposite(self) -> Arm {
+  if self is :before { :after } else { :before }
+}
+
 // These step around a ring of `count` vertices or edges.
 pub fn next(index: Int, count: Int) -> Int {
   require 0 <= index < count
@@ -130,4 +138,11 @@ pub fn previous(index: Int, count: Int) -> Int {
   require 0 <= index < count
 
   if index == 0 { count - 1 } else { index - 1 }
+}
+
+// Returns the vertex at the far end of a corner's arm, in a ring of `count`.
+pub fn neighbor_of(vertex: Size, arm: Arm, count: Size) -> Size {
+  require vertex < count
+
+  if arm is :before { previous(vertex, count) } else { next(vertex, count) }
 }

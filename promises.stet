@@ -3,14 +3,14 @@
 
 import ./edges { Point }
 import ./offers { Limit, Report, next_up }
-import ./outlines { Cut, Outline, is_valid, next, previous }
+import ./outlines { Arm, Cut, Outline, is_valid, next, previous }
 import ./results { first_corner }
 import ./sharing { has_its_part }
 import ./sides { Side }
 import ./smallest { SmallestRadius }
 import ./tolerances { Tolerance }
 import ./trimming
-import ./wedges { Arm, Wedge }
+import ./wedges { Wedge }
 
 pub spec fn has_a_report_per_corner(outline: Outline, reports: [Report]) -> Bool {
   size = outline.vertices.size

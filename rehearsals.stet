@@ -11,15 +11,14 @@
 // Once a priority is settled, any of its dropouts that fit after all come back, before a lower one
 // can take their room.
 
-import ./comebacks { Ring, beside }
+import ./comebacks { Ring }
 import ./edges { Distance }
 import ./offers { Limit, Report, Site, answers, fit_together, matching_size }
-import ./outlines { next, previous }
+import ./outlines { Arm, neighbor_of, next, previous }
 import ./requests { Request }
 import ./sharing { Turn, fraction_of, goes_first, site }
 import ./smallest { SmallestRadius }
 import ./standings { Standing, is_too_small, standing_of, without_equals }
-import ./wedges { Arm }
 
 // A priority is served in one or more passes. In each, corners tie if the fractions that they get
 // of their requests are within a factor of 1 + `tie`.
@@ -135,7 +134,7 @@ fn Rehearsal.is_short_of_its_share(self, vertex: Size) -> Bool {
 
   own = @served[vertex] else return false
   some(Limit { edge, reason: :too_short }) = own.limit else return false
-  other = beside(vertex, if edge == vertex { :after } else { :before }, @requests.size)
+  other = neighbor_of(vertex, if edge == vertex { :after } else { :before }, @requests.size)
   theirs = @served[other] else return false
   @requests[other].priority == @priority
     and (if edge == vertex { theirs.used_before } else { theirs.used_after }) > 0.0
@@ -361,7 +360,7 @@ fn Rehearsal.offer_freed_room(edit self, dropout: Size, arm: Arm, standing: Stan
 
   claim identical(@requests, old @requests) and identical(@limits, old @limits)
 
-  vertex = beside(dropout, arm, @requests.size)
+  vertex = neighbor_of(dropout, arm, @requests.size)
   if @limits[vertex] is not none or @requests[vertex].priority != @priority { return }
 
   // There's nothing to choose between the two, so this one drops out as well.
@@ -383,7 +382,7 @@ fn Rehearsal.return_equals_beyond(edit self, start: Size, arm: Arm) {
   claim identical(@requests, old @requests) and identical(@limits, old @limits)
 
   first = @served[start] else return
-  var vertex = beside(start, arm, @requests.size)
+  var vertex = neighbor_of(start, arm, @requests.size)
   var least = first.received / first.asked * (1.0 + @pass.tie)
   for _ in 0..@requests.size {
     Report { asked, received, .. } = @served[vertex] else break
@@ -394,7 +393,7 @@ fn Rehearsal.return_equals_beyond(edit self, start: Size, arm: Arm) {
 
     @return_to_queue(vertex)
     least = max(least, received / asked * (1.0 - @pass.tie))
-    vertex = beside(vertex, arm, @requests.size)
+    vertex = neighbor_of(vertex, arm, @requests.size)
   }
 
   @queue_turn(vertex)

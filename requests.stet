@@ -2,12 +2,12 @@
 
 import ./edges { Distance }
 import ./growth { Flank, Growth, lag_of }
-import ./outlines { Outline, is_valid, previous }
+import ./outlines { Arm, Outline, is_valid, previous }
 import ./roundings { Rounding }
 import ./sides { Side }
 import ./stretches { stretches_of }
 import ./tolerances { Tolerance }
-import ./wedges { Arm, Wedge }
+import ./wedges { Wedge }
 
 // A vertex is untouched if it asks for nothing, or if its edges already meet smoothly.
 pub type Shape = untouched | bevel | round(Rounding)

@@ -2,7 +2,8 @@
 
 import ./edges { Distance }
 import ./growth { Growth }
-import ./wedges { Arm, Wedge }
+import ./outlines { Arm }
+import ./wedges { Wedge }
 
 // A rounding is grown if it may come to a joint, and otherwise one wedge describes all of it.
 pub type Rounding = plain(Wedge) | grown(Frozen<Growth>)

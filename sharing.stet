@@ -12,9 +12,8 @@ import ./offers {
   Limit, Report, Rival, Room, Site, answers, is_best_offer, suits, fit_together, matching_size,
   next_up, is_everyday,
 }
-import ./outlines { next, previous }
+import ./outlines { Arm, next, previous }
 import ./requests { Request }
-import ./wedges { Arm }
 
 // What's left of an edge counts as nothing if it's no more than this fraction of the edge.
 pub const sliver = 1e-9

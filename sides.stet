@@ -1,9 +1,9 @@
 // Divides an outline into its sides, and finds where a cut stops along one.
 
 import ./edges { Distance }
-import ./outlines { Outline, is_valid, previous }
+import ./outlines { Arm, Outline, is_valid, previous }
 import ./tolerances { Tolerance }
-import ./wedges { Arm, Wedge }
+import ./wedges { Wedge }
 
 // What's within this fraction of a cut's length from a joint counts as being at the joint.
 const at_a_joint = 1e-9

@@ -4,9 +4,8 @@
 
 import math { tau }
 import ./edges { Edge, is_workable }
-import ./outlines { Outline, is_valid, min_edge }
+import ./outlines { Arm, Outline, is_valid, min_edge }
 import ./sides { Side }
-import ./wedges { Arm }
 
 // Edges in a row that are parts of one line or one arc. `whole` runs the same way as the outline,
 // and `passed` edges lie between it and the corner, which is `distance` away.

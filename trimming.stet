@@ -4,11 +4,10 @@ part proofs/trimming
 
 import ./edges { Edge, Point }
 import ./offers { Report }
-import ./outlines { Outline, Vertex, is_valid, min_edge, next }
+import ./outlines { Arm, Outline, Vertex, is_valid, min_edge, next }
 import ./requests { Request }
 import ./sides { Side }
 import ./sharing { sliver }
-import ./wedges { Arm }
 
 // There's a request and a report for every vertex, including the ends of an open outline.
 pub fn trimmed(outline: Outline, requests: [Request], reports: [Report]) -> Outline {

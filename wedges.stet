@@ -20,6 +20,7 @@ part proofs/wedges
 import math { tau }
 import ./bounds
 import ./edges { Distance, Edge, Point, is_bounded, is_workable }
+import ./outlines { Arm }
 import ./tolerances { Tolerance }
 
 // Directions that are closer than this many radians differ only by float error. This decides what's
@@ -32,14 +33,6 @@ const negligible_fraction = 1e-9
 // The sides of a cusp from a file may cross just past its tip. If they cross within this fraction
 // of each edge, the rounding goes beyond that, and not inside the speck of a loop that they make.
 pub const tip_fraction = 0.01
-
-// Says which of a corner's two edges or sides is meant: the one that arrives, or the one that
-// leaves.
-pub type Arm = before | after
-
-pub fn Arm.opposite(self) -> Arm {
-  if self is :before { :after } else { :before }
-}
 
 // The shape of the gap between a corner's two sides.
 pub type Wedge {
