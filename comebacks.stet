@@ -3,57 +3,52 @@
 // One comes back if the sharing would give it enough at no cost to any equal. So no equal's share
 // changes, and that can be told from its two neighbors alone.
 
-import ./edges { Distance }
-import ./offers { Report, Room, Site, fit_together, matching_size }
+import ./offers { Room, Site, fit_together, matching_size }
 import ./outlines { Arm, neighbor_of, next, previous }
 import ./requests { Request }
-import ./sharing { fraction_of, site }
+import ./rings { Ring }
+import ./sharing { fraction_of }
 import ./smallest { SmallestRadius }
 import ./standings { without_equals }
 
 // It's no cost to a corner to lose this fraction of its size, since an exact fit may do that.
 const negligible_loss = 1e-9
 
-// A ring in which one priority has just been settled, and the lower ones are still waiting.
-pub data Ring {
-  requests: [Request],
-  lengths: [Distance],
-  served: [Report?],
-  smallest: SmallestRadius,
-} where lengths.size == requests.size and served.size == requests.size
-
 // Says whether a dropout and the next asked for the same, and would both be too small on the edge
 // between them. Each has to be large enough with no equal beside it.
-pub fn Ring.is_twin_of_next(self, first: Size) -> Bool {
-  require first < @requests.size
+pub fn is_twin_of_next(ring: Ring, first: Size) -> Bool {
+  require first < ring.size()
 
-  second = next(first, @requests.size)
-  if @requests[first].asked != @requests[second].asked { return false }
-  (start, end) = (without_equals(@requests, @site(first)), without_equals(@requests, @site(second)))
-  too_small_together(start, end, @smallest) == (true, true)
+  second = next(first, ring.size())
+  if ring.requests[first].asked != ring.requests[second].asked { return false }
+  (start, end) = (
+    without_equals(ring.requests, ring.site(first)),
+    without_equals(ring.requests, ring.site(second)),
+  )
+  too_small_together(start, end, ring.smallest) == (true, true)
 }
 
 // Given dropouts in the ring's order, returns some that can all come back at once, unless none can.
-pub fn Ring.comebacks_among(self, dropouts: [Size]) -> List<Size> {
-  proved require every vertex in dropouts { vertex < @requests.size }
+pub fn comebacks_among(ring: Ring, dropouts: [Size]) -> List<Size> {
+  proved require every vertex in dropouts { vertex < ring.size() }
 
-  claim every vertex in result { vertex < @requests.size }
+  claim every vertex in result { vertex < ring.size() }
 
-  fitting = dropouts.filter(vertex => @fits_at_no_cost(vertex))
+  fitting = dropouts.filter(vertex => fits_at_no_cost(ring, vertex))
   count = fitting.size
 
   // Two neighbors may each fit, but not together. This says which are too small, of each and the
   // next.
   contests = List<(Bool, Bool)>.filled_by(count, index => {
     (first, second) = (fitting[index], fitting[next(index, count)])
-    if second != next(first, @requests.size) { return (false, false) }
-    too_small_together(@site(first), @site(second), @smallest)
+    if second != next(first, ring.size()) { return (false, false) }
+    too_small_together(ring.site(first), ring.site(second), ring.smallest)
   })
 
   // As usual, the one that's too small gives way, and if both are, the one that asked for less.
   var ranks = List<(Bool, F64, Size)>.filled_by(count, index => {
     is_crowded = contests[index].0 or contests[previous(index, count)].1
-    (is_crowded, -@requests[fitting[index]].asked, index)
+    (is_crowded, -ring.requests[fitting[index]].asked, index)
   })
 
   ranks.sort()
@@ -71,26 +66,20 @@ pub fn Ring.comebacks_among(self, dropouts: [Size]) -> List<Size> {
   chosen
 }
 
-fn Ring.site(self, vertex: Int) -> Site {
-  require 0 <= vertex < @requests.size
-
-  site(@requests, @lengths, @served, vertex)
-}
-
-fn Ring.fits_at_no_cost(self, vertex: Size) -> Bool {
-  require vertex < @requests.size
+fn fits_at_no_cost(ring: Ring, vertex: Size) -> Bool {
+  require vertex < ring.size()
 
   // A lone corner was only crowded by its own other end.
-  if @requests.size == 1 { return false }
-  corner = @site(vertex)
-  (before, after) = (@neighbor(vertex, :before), @neighbor(vertex, :after))
+  if ring.size() == 1 { return false }
+  corner = ring.site(vertex)
+  (before, after) = (neighbor(ring, vertex, :before), neighbor(ring, vertex, :after))
   offer = Site {
     ..corner,
     before: before.fair_room(corner.before, corner.request),
     after: after.fair_room(corner.after, corner.request),
   }.offer()
 
-  not @smallest.rules_out(corner.request, offer)
+  not ring.smallest.rules_out(corner.request, offer)
     and before.can_spare(offer.used_before, corner.before.length)
     and after.can_spare(offer.used_after, corner.after.length)
 }
@@ -98,11 +87,11 @@ fn Ring.fits_at_no_cost(self, vertex: Size) -> Bool {
 // The corner that's on a dropout's `arm`, and what it has received so far.
 data Neighbor { arm: Arm, request: Request, received: F64 }
 
-fn Ring.neighbor(self, vertex: Size, arm: Arm) -> Neighbor {
-  require vertex < @requests.size
+fn neighbor(ring: Ring, vertex: Size, arm: Arm) -> Neighbor {
+  require vertex < ring.size()
 
-  other = neighbor_of(vertex, arm, @requests.size)
-  Neighbor { arm, request: @requests[other], received: @served[other]?.received else 0.0 }
+  other = neighbor_of(vertex, arm, ring.size())
+  Neighbor { arm, request: ring.requests[other], received: ring.report(other)?.received else 0.0 }
 }
 
 fn Neighbor.can_spare(self, amount: F64, length: F64) -> Bool {

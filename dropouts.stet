@@ -4,8 +4,9 @@
 import ./edges { Distance }
 import ./offers { Limit, Report, answers }
 import ./outlines { Cut, next, previous }
-import ./rehearsals { are_dropouts, may_drop_out, rehearse, remaining_count }
+import ./rehearsals { rehearse }
 import ./requests { Request }
+import ./rings { are_dropouts, may_drop_out }
 import ./sharing
 import ./smallest { SmallestRadius, is_large_enough }
 
@@ -108,6 +109,8 @@ fn with_limit(report: Report, limit: Limit?) -> Report {
 }
 
 // The claims are written in terms of these definitions.
+
+spec fn remaining_count(limits: [Limit?]) -> Int { limits.count(limit => limit is none) }
 
 // The corner either has an ordinary report that isn't too small, or has dropped out.
 pub spec fn is_kept_or_sharp(

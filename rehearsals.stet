@@ -11,14 +11,15 @@
 // Once a priority is settled, any of its dropouts that fit after all come back, before a lower one
 // can take their room.
 
-import ./comebacks { Ring }
+import ./comebacks { comebacks_among, is_twin_of_next }
 import ./edges { Distance }
 import ./offers { Limit, Report, Site, answers, fit_together, matching_size }
 import ./outlines { Arm, neighbor_of, next, previous }
 import ./requests { Request }
-import ./sharing { Turn, fraction_of, goes_first, site }
+import ./rings { Ring, are_dropouts }
+import ./sharing { Turn, fraction_of, goes_first }
 import ./smallest { SmallestRadius }
-import ./standings { Standing, is_too_small, standing_of, without_equals }
+import ./standings { Standing, is_too_small, without_equals }
 
 // A priority is served in one or more passes. In each, corners tie if the fractions that they get
 // of their requests are within a factor of 1 + `tie`.
@@ -30,49 +31,25 @@ table Pass | tie: F64 {
   later    | 1e-9
 }
 
-// A rounding that was served too little. Of those that tie, the least `standing` drops out first.
-data Shortfall { standing: Standing, vertex: Size }
+// A rounding's place among those that are about to drop out.
+data Leaver { standing: Standing, vertex: Size }
 
 type Rehearsal {
-  requests: [Request],
-  lengths: [Distance],
-  smallest: SmallestRadius,
+  ring: Ring,
   // This is the priority that's being served. The lower ones wait until it's settled.
   priority: Int = 0,
   pass: Pass = :first,
-  limits: List<Limit?>,
-  served: List<Report?>,
-  // A corner may have several turns, and one shortfall for each time that it was served.
+  // A corner may have several turns, and be a leaver once for each time that it was served.
   queue: Heap<Turn> = Heap(),
-  shortfalls: Heap<Shortfall> = Heap(),
-  // These were waiting beside a shortfall, so they may tie with it, whatever their fractions.
+  leavers: Heap<Leaver> = Heap(),
+  // These were waiting beside a leaver, so they may tie with it, whatever their fractions.
   rivals: List<Size> = [],
-  // This has the standing of each corner that's about to drop out.
-  standings: List<Standing?>,
-  // This marks each dropout of this priority that may yet come back.
-  is_hopeful: List<Bool>,
-  // While there are shortfalls, this is the last fraction that ties with the first of them.
+  // While there are leavers, this is the last fraction that ties with the first of them.
   last_of_tie: F64 = 0.0,
 }
-  claim @lengths.size == @requests.size and @served.size == @requests.size
-  claim @limits.size == @requests.size and @standings.size == @requests.size
-  claim @is_hopeful.size == @requests.size
-  claim every turn in @queue.items() { 0 <= turn.vertex < @requests.size }
-  claim every shortfall in @shortfalls.items() { shortfall.vertex < @requests.size }
-  claim every vertex in @rivals { vertex < @requests.size }
-  claim are_dropouts(@requests, @limits)
-
-  // Only a rounding that was served too little is about to drop out.
-  claim every vertex, standing in @standings {
-    if standing is not none {
-      @limits.get(vertex) is some(none)
-        and @served.get(vertex) is some(some(Report { limit: some(limit), .. }))
-        and @requests.get(vertex) is some(request)
-        and may_drop_out(request, limit, vertex, @requests.size)
-    }
-  }
-
-  claim every vertex, limit in @limits { limit is none or @served.get(vertex) is some(some(_)) }
+  claim every turn in @queue.items() { 0 <= turn.vertex < @ring.size() }
+  claim every leaver in @leavers.items() { leaver.vertex < @ring.size() }
+  claim every vertex in @rivals { vertex < @ring.size() }
 
 // Returns what held back each corner that has to drop out.
 pub fn rehearse(
@@ -85,17 +62,13 @@ pub fn rehearse(
   claim result.size == requests.size and are_dropouts(requests, result)
   claim terminates
 
-  limits = List<Limit?>.filled(requests.size, none)
-  served = List<Report?>.filled(requests.size, none)
-  standings = List<Standing?>.filled(requests.size, none)
-  is_hopeful = List.filled(requests.size, false)
-  var rehearsal = Rehearsal { requests, lengths, smallest, limits, served, standings, is_hopeful }
+  var rehearsal = Rehearsal { ring: Ring(requests, lengths, smallest) }
   for vertex in 0..requests.size { rehearsal.queue_turn(vertex) }
 
   var corners = List<(Int, Size)>.filled_by(requests.size, it => (requests[it].priority, it))
   corners.sort_by_int(corner => corner.0)
   for group in reverse corners.chunks_by(corner => corner.0) {
-    invariant identical(rehearsal.requests, requests)
+    invariant identical(rehearsal.ring.requests, requests)
 
     equals = group.map(corner => corner.1)
     rehearsal.priority = group[0].0
@@ -103,88 +76,89 @@ pub fn rehearse(
     rehearsal.bring_back(equals)
   }
 
-  rehearsal.limits
+  rehearsal.ring.limits()
 }
 
 // Serves the corners of one priority, until each has either dropped out or has its fair share.
 fn Rehearsal.settle(edit self, equals: [Size]) {
-  proved require every vertex in equals { vertex < @requests.size }
+  proved require every vertex in equals { vertex < @ring.size() }
 
-  claim identical(@requests, old @requests)
+  claim identical(@ring.requests, old @ring.requests)
 
   @pass = :first
 
   // There's only another pass if a corner drops out, so the `break` always ends the loop.
   for _ in 0..=equals.size {
-    kept = equals.count(vertex => @limits[vertex] is none)
+    kept = equals.count(vertex => not @ring.has_dropped_out(vertex))
     @serve_all()
-    has_dropped = equals.count(vertex => @limits[vertex] is none) < kept
+    has_dropped = equals.count(vertex => not @ring.has_dropped_out(vertex)) < kept
     if not has_dropped { break }
     if @pass is :first and not equals.any(vertex => @is_short_of_its_share(vertex)) { break }
     @pass = :later
     for vertex in equals {
-      if @limits[vertex] is none { @return_to_queue(vertex) }
+      if not @ring.has_dropped_out(vertex) { @return_to_queue(vertex) }
     }
   }
 }
 
 // Says whether a corner was served again too late, after an equal had taken more than its share.
 fn Rehearsal.is_short_of_its_share(self, vertex: Size) -> Bool {
-  require vertex < @requests.size
+  require vertex < @ring.size()
 
-  own = @served[vertex] else return false
+  own = @ring.report(vertex) else return false
   some(Limit { edge, reason: :too_short }) = own.limit else return false
-  other = neighbor_of(vertex, if edge == vertex { :after } else { :before }, @requests.size)
-  theirs = @served[other] else return false
-  @requests[other].priority == @priority
+  other = neighbor_of(vertex, if edge == vertex { :after } else { :before }, @ring.size())
+  theirs = @ring.report(other) else return false
+  @ring.requests[other].priority == @priority
     and (if edge == vertex { theirs.used_before } else { theirs.used_after }) > 0.0
     and theirs.received / theirs.asked > own.received / own.asked * (1.0 + Pass.later.tie)
 }
 
 // Serves again each of this priority's dropouts that turns out to fit.
 fn Rehearsal.bring_back(edit self, equals: [Size]) {
-  proved require every vertex in equals { vertex < @requests.size }
+  proved require every vertex in equals { vertex < @ring.size() }
 
-  claim identical(@requests, old @requests)
+  claim identical(@ring.requests, old @ring.requests)
 
-  var untried = equals.filter(vertex => @is_hopeful[vertex])
+  var untried = equals.filter(vertex => @ring.may_come_back(vertex))
   @give_up_on_twins(untried)
 
   // No corner comes back twice, so the `break` always ends the loop.
   for _ in 0..=equals.size {
-    chosen = @ring().comebacks_among(untried.filter(vertex => @is_hopeful[vertex]))
+    chosen = comebacks_among(@ring, untried.filter(vertex => @ring.may_come_back(vertex)))
     if chosen.is_empty() { break }
     @serve_together(chosen)
 
     // Only a neighbor of one that came back can fit now, if it didn't before.
-    untried = neighbors_of(chosen, @requests.size)
+    untried = neighbors_of(chosen, @ring.size())
   }
 
-  for vertex in equals { @is_hopeful[vertex] = false }
+  for vertex in equals { @ring.rule_out_comeback(vertex) }
 }
 
 // There's nothing to choose between twins, so both stay sharp.
 fn Rehearsal.give_up_on_twins(edit self, dropouts: [Size]) {
-  proved require every vertex in dropouts { vertex < @requests.size }
+  proved require every vertex in dropouts { vertex < @ring.size() }
 
-  claim identical(@requests, old @requests)
+  claim identical(@ring.requests, old @ring.requests)
 
-  firsts =
-    dropouts.filter(it => @is_hopeful[next(it, @requests.size)] and @ring().is_twin_of_next(it))
+  firsts = dropouts.filter(
+    it => @ring.may_come_back(next(it, @ring.size())) and is_twin_of_next(@ring, it)
+  )
   for first in firsts {
-    @is_hopeful[first] = false
-    @is_hopeful[next(first, @requests.size)] = false
+    @ring.rule_out_comeback(first)
+    @ring.rule_out_comeback(next(first, @ring.size()))
   }
 }
 
 fn Rehearsal.serve_together(edit self, dropouts: [Size]) {
-  proved require every vertex in dropouts { vertex < @requests.size }
+  proved require every vertex in dropouts { vertex < @ring.size() }
 
-  claim identical(@requests, old @requests)
+  claim identical(@ring.requests, old @ring.requests)
 
   for vertex in dropouts { @return_to_queue(vertex) }
   @serve_all()
-  for vertex in dropouts { @is_hopeful[vertex] = false }
+  for vertex in dropouts { @ring.rule_out_comeback(vertex) }
 }
 
 // Returns them in the ring's order.
@@ -204,48 +178,39 @@ fn neighbors_of(vertices: [Size], count: Size) -> List<Size> {
   neighbors
 }
 
-fn Rehearsal.ring(self) -> Ring {
-  Ring { requests: @requests, lengths: @lengths, served: @served, smallest: @smallest }
-}
-
 // Serves each corner of this priority that's waiting, or else drops it.
 fn Rehearsal.serve_all(edit self) {
-  claim identical(@requests, old @requests)
+  claim identical(@ring.requests, old @ring.requests)
 
   loop {
-    decreases (remaining_count(@limits), @turns_left(), @rivals.size, @shortfalls.size)
+    decreases (@ring.kept_count(), @turns_left(), @rivals.size, @leavers.size)
 
     if @next_turn() is some(turn) {
       @take_turn(turn)
     } else if @rivals.pop() is some(vertex) {
       @serve_early_if_tied(vertex)
-    } else if @shortfalls.pop(drops_first) is some(shortfall) {
-      @drop_out(shortfall.vertex)
+    } else if @leavers.pop(drops_first) is some(leaver) {
+      @drop_out(leaver.vertex)
     } else {
       return
     }
   }
 }
 
-fn drops_first(a: Shortfall, b: Shortfall) -> Bool { a.standing.gives_way_before(b.standing) }
-
-// What a corner that has dropped out looks like to its neighbors.
-fn idle(vertex: Int) -> Report {
-  Report { vertex, asked: 0.0, received: 0.0, used_before: 0.0, used_after: 0.0, limit: none }
-}
+fn drops_first(a: Leaver, b: Leaver) -> Bool { a.standing.gives_way_before(b.standing) }
 
 // Gives a corner a turn that can't be too late.
 fn Rehearsal.queue_turn(edit self, vertex: Int) {
-  require 0 <= vertex < @requests.size
+  require 0 <= vertex < @ring.size()
 
-  @queue.push(Turn { priority: @requests[vertex].priority, fraction: 0, vertex }, goes_first)
+  @queue.push(Turn { priority: @ring.requests[vertex].priority, fraction: 0, vertex }, goes_first)
 }
 
 // Puts a corner back among those that are waiting.
 fn Rehearsal.return_to_queue(edit self, vertex: Int) {
-  require 0 <= vertex < @requests.size
+  require 0 <= vertex < @ring.size()
 
-  (@limits[vertex], @served[vertex], @standings[vertex]) = (none, none, none)
+  @ring.set_waiting(vertex)
   @queue_turn(vertex)
 }
 
@@ -256,18 +221,18 @@ fn Rehearsal.next_turn(edit self) -> Turn? {
 
   Turn { priority, fraction, .. } = try @queue.peek()
   if priority < @priority { return none }
-  if not @shortfalls.is_empty() and fraction > @last_of_tie.ordered_bits() { return none }
+  if not @leavers.is_empty() and fraction > @last_of_tie.ordered_bits() { return none }
   @queue.pop(goes_first)
 }
 
 // Serves the corner whose turn it is, or puts the turn off if its offer has improved.
 fn Rehearsal.take_turn(edit self, turn: Turn) {
-  require 0 <= turn.vertex < @requests.size
+  require 0 <= turn.vertex < @ring.size()
 
   claim @turns_left() < (old self).turns_left() + times_left(turn)
 
-  if @served[turn.vertex] is not none { return }
-  corner = site(@requests, @lengths, @served, turn.vertex)
+  if @ring.statuses[turn.vertex] is not :waiting { return }
+  corner = @ring.site(turn.vertex)
   offer = corner.offer()
   fraction = fraction_of(corner, offer)
   if fraction > turn.fraction {
@@ -275,13 +240,13 @@ fn Rehearsal.take_turn(edit self, turn: Turn) {
     return
   }
 
-  if @smallest.rules_out(corner.request, offer) {
-    if @shortfalls.is_empty() {
+  if @ring.smallest.rules_out(corner.request, offer) {
+    if @leavers.is_empty() {
       @last_of_tie = offer.received / offer.asked * (1.0 + @pass.tie)
     }
 
-    @rivals.push(previous(turn.vertex, @requests.size))
-    @rivals.push(next(turn.vertex, @requests.size))
+    @rivals.push(previous(turn.vertex, @ring.size()))
+    @rivals.push(next(turn.vertex, @ring.size()))
   }
 
   @accept_offer(corner, offer)
@@ -289,66 +254,62 @@ fn Rehearsal.take_turn(edit self, turn: Turn) {
 
 // Serves a corner, and lines it up to drop out if its offer is too little.
 fn Rehearsal.accept_offer(edit self, corner: Site, offer: Report) {
-  require 0 <= corner.vertex < @requests.size
-  proved require @served[corner.vertex] is none, identical(corner.request, @requests[corner.vertex])
+  require 0 <= corner.vertex < @ring.size()
+  proved require @ring.statuses[corner.vertex] is :waiting,
+    identical(corner.request, @ring.requests[corner.vertex])
   proved require answers(
     offer,
     corner.request,
     corner.vertex,
-    previous(corner.vertex, @requests.size),
+    previous(corner.vertex, @ring.size()),
     corner.vertex,
   )
 
-  @served[corner.vertex] = offer
-  if not @smallest.rules_out(corner.request, offer) { return }
-  standing = standing_of(@requests, corner, @smallest)
-  @standings[corner.vertex] = standing
-  @shortfalls.push(Shortfall { standing, vertex: corner.vertex }, drops_first)
+  standing = @ring.record_offer(corner, offer) else return
+  @leavers.push(Leaver { standing, vertex: corner.vertex }, drops_first)
 }
 
 // Serves a corner ahead of its turn, if it has crowded out an equal and is still too small itself.
 fn Rehearsal.serve_early_if_tied(edit self, vertex: Size) {
-  require vertex < @requests.size
+  require vertex < @ring.size()
 
-  if @served[vertex] is not none { return }
-  corner = site(@requests, @lengths, @served, vertex)
-  (before, after) = (previous(vertex, @requests.size), next(vertex, @requests.size))
-  alone = without_equals(@requests, corner)
+  if @ring.statuses[vertex] is not :waiting { return }
+  corner = @ring.site(vertex)
+  (before, after) = (previous(vertex, @ring.size()), next(vertex, @ring.size()))
+  alone = without_equals(@ring.requests, corner)
   if @is_crowded_out(before, :after, corner.request)
-        and is_too_small(Site { ..alone, before: corner.before }, @smallest)
+        and is_too_small(Site { ..alone, before: corner.before }, @ring.smallest)
       or @is_crowded_out(after, :before, corner.request)
-        and is_too_small(Site { ..alone, after: corner.after }, @smallest) {
+        and is_too_small(Site { ..alone, after: corner.after }, @ring.smallest) {
     @accept_offer(corner, corner.offer())
   }
 }
 
 // Says whether a rounding is about to drop out, and fills this side with its rival within the tie.
 fn Rehearsal.is_crowded_out(self, vertex: Int, arm: Arm, rival: Request) -> Bool {
-  require 0 <= vertex < @requests.size
+  require 0 <= vertex < @ring.size()
 
-  request = @requests[vertex]
-  Report { asked, received, limit, .. } = @served[vertex] else return false
-  if @standings[vertex] is none or request.priority != rival.priority { return false }
+  request = @ring.requests[vertex]
+  :too_small(shortfall) = @ring.statuses[vertex] else return false
+  Report { asked, received, limit, .. } = shortfall.offer
+  if request.priority != rival.priority { return false }
   if received / asked > @last_of_tie { return false }
-  edge = if arm is :before { previous(vertex, @requests.size) } else { vertex }
+  edge = if arm is :before { previous(vertex, @ring.size()) } else { vertex }
   if limit == Limit { edge, reason: :too_short } { return true }
 
   // A report only names one side, but a symmetrical corner comes to a joint on both at once.
   size = min(asked * @last_of_tie, request.ceiling())
   owed = rival.usage(arm.opposite(), matching_size(rival, request, size))
   request.passes_a_joint(received * (1.0 - @pass.tie), size)
-    and not fit_together(request.usage(arm, size), owed, @lengths[edge])
+    and not fit_together(request.usage(arm, size), owed, @ring.lengths[edge])
 }
 
 fn Rehearsal.drop_out(edit self, vertex: Size) {
-  require vertex < @requests.size
+  require vertex < @ring.size()
 
-  claim remaining_count(@limits) < remaining_count(old @limits) or identical(self, old self)
+  claim @ring.kept_count() < (old @ring).kept_count() or identical(self, old self)
 
-  standing = @standings[vertex] else return
-  @limits[vertex] = @served[vertex]?.limit
-  (@served[vertex], @standings[vertex]) = (idle(vertex), none)
-  @is_hopeful[vertex] = standing is not :hopeless
+  standing = @ring.drop_if_too_small(vertex) else return
   @offer_freed_room(vertex, :before, standing)
   @offer_freed_room(vertex, :after, standing)
 }
@@ -356,65 +317,49 @@ fn Rehearsal.drop_out(edit self, vertex: Size) {
 // Offers the room that a dropout has freed to its neighbor on one side, given the dropout's
 // standing.
 fn Rehearsal.offer_freed_room(edit self, dropout: Size, arm: Arm, standing: Standing) {
-  require dropout < @requests.size
+  require dropout < @ring.size()
 
-  claim identical(@requests, old @requests) and identical(@limits, old @limits)
+  claim identical(@ring.requests, old @ring.requests)
+    and @ring.kept_count() == (old @ring).kept_count()
 
-  vertex = neighbor_of(dropout, arm, @requests.size)
-  if @limits[vertex] is not none or @requests[vertex].priority != @priority { return }
+  vertex = neighbor_of(dropout, arm, @ring.size())
+  if @ring.has_dropped_out(vertex) or @ring.requests[vertex].priority != @priority { return }
 
   // There's nothing to choose between the two, so this one drops out as well.
-  if @standings[vertex] == standing { return }
+  if @ring.statuses[vertex] is :too_small(shortfall) and shortfall.standing == standing { return }
   if @pass is :later { @return_equals_beyond(vertex, arm) }
   @return_to_queue(vertex)
   @rivals.push(vertex)
 
   // The corner beyond may have been counting on room that this one now takes.
-  @queue_turn(previous(vertex, @requests.size))
-  @queue_turn(next(vertex, @requests.size))
+  @queue_turn(previous(vertex, @ring.size()))
+  @queue_turn(next(vertex, @ring.size()))
 }
 
 // A corner that stopped at a joint may have been served long ago, and a run of equals beyond it may
 // each have had what the last one left. They're served again too, or each might need a pass.
 fn Rehearsal.return_equals_beyond(edit self, start: Size, arm: Arm) {
-  require start < @requests.size
+  require start < @ring.size()
 
-  claim identical(@requests, old @requests) and identical(@limits, old @limits)
+  claim identical(@ring.requests, old @ring.requests)
+    and @ring.kept_count() == (old @ring).kept_count()
 
-  first = @served[start] else return
-  var vertex = neighbor_of(start, arm, @requests.size)
+  first = @ring.report(start) else return
+  var vertex = neighbor_of(start, arm, @ring.size())
   var least = first.received / first.asked * (1.0 + @pass.tie)
-  for _ in 0..@requests.size {
-    Report { asked, received, .. } = @served[vertex] else break
-    is_kept = @limits[vertex] is none and @standings[vertex] is none
-    if not (is_kept and @requests[vertex].priority == @priority and received / asked > least) {
-      break
-    }
+  for _ in 0..@ring.size() {
+    :served(Report { asked, received, .. }) = @ring.statuses[vertex] else break
+    if not (@ring.requests[vertex].priority == @priority and received / asked > least) { break }
 
     @return_to_queue(vertex)
     least = max(least, received / asked * (1.0 - @pass.tie))
-    vertex = neighbor_of(vertex, arm, @requests.size)
+    vertex = neighbor_of(vertex, arm, @ring.size())
   }
 
   @queue_turn(vertex)
 }
 
 // The claims are written in terms of these definitions.
-
-// Each corner that has a limit is a rounding that asked for something, and names one of its edges.
-pub spec fn are_dropouts(requests: [Request], limits: [Limit?]) -> Bool {
-  limits.size == requests.size and every vertex, slot in limits {
-    if slot is some(limit) { may_drop_out(requests[vertex], limit, vertex, requests.size) }
-  }
-}
-
-pub spec fn may_drop_out(request: Request, limit: Limit, vertex: Int, count: Int) -> Bool {
-  request.shape is :round(_)
-    and request.asked > 0.0
-    and (limit.edge == vertex or limit.edge == (if vertex == 0 { count } else { vertex }) - 1)
-}
-
-pub spec fn remaining_count(limits: [Limit?]) -> Int { limits.count(limit => limit is none) }
 
 spec fn Rehearsal.turns_left(self) -> Int { @queue.items().sum(turn => times_left(turn)) }
 

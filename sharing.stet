@@ -129,12 +129,26 @@ pub fn site(requests: [Request], lengths: [Distance], served: [Report?], vertex:
   require 0 <= vertex < requests.size, lengths.size == requests.size, served.size == requests.size
 
   (before, after) = (previous(vertex, requests.size), next(vertex, requests.size))
+  site_between(requests, lengths, vertex, served[before], served[after])
+}
+
+// Does the same, given only what the corner's two neighbors have been served.
+pub fn site_between(
+  requests: [Request],
+  lengths: [Distance],
+  vertex: Int,
+  served_before: Report?,
+  served_after: Report?,
+) -> Site {
+  require 0 <= vertex < requests.size, lengths.size == requests.size
+
+  (before, after) = (previous(vertex, requests.size), next(vertex, requests.size))
   request = requests[vertex]
   Site {
     vertex,
     request,
-    before: room(before, lengths[before], :before, request, requests[before], served[before]),
-    after: room(vertex, lengths[vertex], :after, request, requests[after], served[after]),
+    before: room(before, lengths[before], :before, request, requests[before], served_before),
+    after: room(vertex, lengths[vertex], :after, request, requests[after], served_after),
   }
 }
 
