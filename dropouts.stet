@@ -1,10 +1,11 @@
 // Shares a ring of edges as `sharing` does, but a rounding that would be too small drops out. It
 // stays sharp, and the ring is shared as if it had asked for nothing.
 
+import ./comebacks { bring_back }
 import ./edges { Distance }
 import ./offers { Limit, Report, answers }
 import ./outlines { Cut, next, previous }
-import ./rehearsals { rehearse }
+import ./rehearsals { Rehearsal }
 import ./requests { Request }
 import ./rings { are_dropouts, may_drop_out }
 import ./sharing
@@ -60,6 +61,28 @@ fn rehearse_without(
 
   found = rehearse(remaining(requests, missed), lengths, smallest)
   List<Limit?>.filled_by(requests.size, vertex => missed[vertex] else found[vertex])
+}
+
+// Returns what held back each corner that has to drop out. Once a priority is settled, any of its
+// dropouts that fit after all come back, before a lower one can take their room.
+fn rehearse(requests: [Request], lengths: [Distance], smallest: SmallestRadius) -> List<Limit?> {
+  require lengths.size == requests.size
+
+  claim result.size == requests.size and are_dropouts(requests, result)
+  claim terminates
+
+  var rehearsal = Rehearsal(requests, lengths, smallest)
+  var corners = List<(Int, Size)>.filled_by(requests.size, it => (requests[it].priority, it))
+  corners.sort_by_int(corner => corner.0)
+  for group in reverse corners.chunks_by(corner => corner.0) {
+    invariant identical(rehearsal.ring.requests, requests)
+
+    equals = group.map(corner => corner.1)
+    rehearsal.settle(group[0].0, equals)
+    bring_back(edit rehearsal, equals)
+  }
+
+  rehearsal.ring.limits()
 }
 
 fn remaining(requests: [Request], limits: [Limit?]) -> List<Request> {

@@ -7,16 +7,12 @@
 //
 // Two equals that fill the side between them always tie. Their fractions may not show it, since if
 // one stops at a joint, the other has the rest.
-//
-// Once a priority is settled, any of its dropouts that fit after all come back, before a lower one
-// can take their room.
 
-import ./comebacks { comebacks_among, is_twin_of_next }
 import ./edges { Distance }
 import ./offers { Limit, Report, Site, answers, fit_together, matching_size }
 import ./outlines { Arm, neighbor_of, next, previous }
 import ./requests { Request }
-import ./rings { Ring, are_dropouts }
+import ./rings { Ring }
 import ./sharing { Turn, fraction_of, goes_first }
 import ./smallest { SmallestRadius }
 import ./standings { Standing, is_too_small, without_equals }
@@ -34,8 +30,8 @@ table Pass | tie: F64 {
 // A rounding's place among those that are about to drop out.
 data Leaver { standing: Standing, vertex: Size }
 
-type Rehearsal {
-  ring: Ring,
+pub type Rehearsal {
+  pub readonly ring: Ring,
   // This is the priority that's being served. The lower ones wait until it's settled.
   priority: Int = 0,
   pass: Pass = :first,
@@ -51,41 +47,27 @@ type Rehearsal {
   claim every leaver in @leavers.items() { leaver.vertex < @ring.size() }
   claim every vertex in @rivals { vertex < @ring.size() }
 
-// Returns what held back each corner that has to drop out.
-pub fn rehearse(
+pub fn Rehearsal.new(
   requests: [Request],
   lengths: [Distance],
   smallest: SmallestRadius,
-) -> List<Limit?> {
+) -> Rehearsal {
   require lengths.size == requests.size
 
-  claim result.size == requests.size and are_dropouts(requests, result)
-  claim terminates
+  claim identical(result.ring.requests, requests)
 
   var rehearsal = Rehearsal { ring: Ring(requests, lengths, smallest) }
   for vertex in 0..requests.size { rehearsal.queue_turn(vertex) }
-
-  var corners = List<(Int, Size)>.filled_by(requests.size, it => (requests[it].priority, it))
-  corners.sort_by_int(corner => corner.0)
-  for group in reverse corners.chunks_by(corner => corner.0) {
-    invariant identical(rehearsal.ring.requests, requests)
-
-    equals = group.map(corner => corner.1)
-    rehearsal.priority = group[0].0
-    rehearsal.settle(equals)
-    rehearsal.bring_back(equals)
-  }
-
-  rehearsal.ring.limits()
+  rehearsal
 }
 
 // Serves the corners of one priority, until each has either dropped out or has its fair share.
-fn Rehearsal.settle(edit self, equals: [Size]) {
+pub fn Rehearsal.settle(edit self, priority: Int, equals: [Size]) {
   proved require every vertex in equals { vertex < @ring.size() }
 
   claim identical(@ring.requests, old @ring.requests)
 
-  @pass = :first
+  (@priority, @pass) = (priority, :first)
 
   // There's only another pass if a corner drops out, so the `break` always ends the loop.
   for _ in 0..=equals.size {
@@ -114,68 +96,22 @@ fn Rehearsal.is_short_of_its_share(self, vertex: Size) -> Bool {
     and theirs.received / theirs.asked > own.received / own.asked * (1.0 + Pass.later.tie)
 }
 
-// Serves again each of this priority's dropouts that turns out to fit.
-fn Rehearsal.bring_back(edit self, equals: [Size]) {
-  proved require every vertex in equals { vertex < @ring.size() }
-
-  claim identical(@ring.requests, old @ring.requests)
-
-  var untried = equals.filter(vertex => @ring.may_come_back(vertex))
-  @give_up_on_twins(untried)
-
-  // No corner comes back twice, so the `break` always ends the loop.
-  for _ in 0..=equals.size {
-    chosen = comebacks_among(@ring, untried.filter(vertex => @ring.may_come_back(vertex)))
-    if chosen.is_empty() { break }
-    @serve_together(chosen)
-
-    // Only a neighbor of one that came back can fit now, if it didn't before.
-    untried = neighbors_of(chosen, @ring.size())
-  }
-
-  for vertex in equals { @ring.rule_out_comeback(vertex) }
-}
-
-// There's nothing to choose between twins, so both stay sharp.
-fn Rehearsal.give_up_on_twins(edit self, dropouts: [Size]) {
-  proved require every vertex in dropouts { vertex < @ring.size() }
-
-  claim identical(@ring.requests, old @ring.requests)
-
-  firsts = dropouts.filter(
-    it => @ring.may_come_back(next(it, @ring.size())) and is_twin_of_next(@ring, it)
-  )
-  for first in firsts {
-    @ring.rule_out_comeback(first)
-    @ring.rule_out_comeback(next(first, @ring.size()))
-  }
-}
-
-fn Rehearsal.serve_together(edit self, dropouts: [Size]) {
+// Serves these dropouts of the priority that was just settled once more.
+pub fn Rehearsal.readmit(edit self, dropouts: [Size]) {
   proved require every vertex in dropouts { vertex < @ring.size() }
 
   claim identical(@ring.requests, old @ring.requests)
 
   for vertex in dropouts { @return_to_queue(vertex) }
   @serve_all()
-  for vertex in dropouts { @ring.rule_out_comeback(vertex) }
 }
 
-// Returns them in the ring's order.
-fn neighbors_of(vertices: [Size], count: Size) -> List<Size> {
-  proved require every vertex in vertices { vertex < count }
+pub fn Rehearsal.rule_out_comebacks(edit self, vertices: [Size]) {
+  proved require every vertex in vertices { vertex < @ring.size() }
 
-  claim every vertex in result { vertex < count }
+  claim identical(@ring.requests, old @ring.requests)
 
-  var neighbors = List<Size>()
-  for vertex in vertices {
-    neighbors.push(previous(vertex, count))
-    neighbors.push(next(vertex, count))
-  }
-
-  neighbors.sort()
-  neighbors.dedup()
-  neighbors
+  for vertex in vertices { @ring.rule_out_comeback(vertex) }
 }
 
 // Serves each corner of this priority that's waiting, or else drops it.
