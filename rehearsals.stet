@@ -4,28 +4,16 @@
 // on around the ring. Sharing all over again for each would take too long. So a rehearsal serves
 // the corners just as `sharing` does, until one gets too little, and any that tie with it have been
 // served too. Those then drop out one at a time, and only their neighbors are served again.
-//
-// Two equals that fill the side between them always tie. Their fractions may not show it, since if
-// one stops at a joint, the other has the rest.
 
 import ./edges { Distance }
-import ./offers { Limit, Report, Site, answers, fit_together, matching_size }
+import ./offers { Limit, Report, Site, answers }
 import ./outlines { Arm, neighbor_of, next, previous }
 import ./requests { Request }
 import ./rings { Ring }
 import ./sharing { Turn, fraction_of, goes_first }
 import ./smallest { SmallestRadius }
-import ./standings { Standing, is_too_small, without_equals }
-
-// A priority is served in one or more passes. In each, corners tie if the fractions that they get
-// of their requests are within a factor of 1 + `tie`.
-table Pass | tie: F64 {
-  // Like corners have to tie, or a file's last decimal would choose which of them stay sharp.
-  first    | 1e-4
-  // A pass may miss a corner that only falls short because of a dropout that it ties with. So any
-  // later one only allows for float error, or a chain of those would need a pass each.
-  later    | 1e-9
-}
+import ./standings { Standing }
+import ./ties { Pass, Tie }
 
 // A rounding's place among those that are about to drop out.
 data Leaver { standing: Standing, vertex: Size }
@@ -34,14 +22,13 @@ pub type Rehearsal {
   pub readonly ring: Ring,
   // This is the priority that's being served. The lower ones wait until it's settled.
   priority: Int = 0,
-  pass: Pass = :first,
+  // While there are leavers, this is what ties with the first of them.
+  tie: Tie = Tie {},
   // A corner may have several turns, and be a leaver once for each time that it was served.
   queue: Heap<Turn> = Heap(),
   leavers: Heap<Leaver> = Heap(),
   // These were waiting beside a leaver, so they may tie with it, whatever their fractions.
   rivals: List<Size> = [],
-  // While there are leavers, this is the last fraction that ties with the first of them.
-  last_of_tie: F64 = 0.0,
 }
   claim every turn in @queue.items() { 0 <= turn.vertex < @ring.size() }
   claim every leaver in @leavers.items() { leaver.vertex < @ring.size() }
@@ -67,7 +54,7 @@ pub fn Rehearsal.settle(edit self, priority: Int, equals: [Size]) {
 
   claim identical(@ring.requests, old @ring.requests)
 
-  (@priority, @pass) = (priority, :first)
+  (@priority, @tie.pass) = (priority, :first)
 
   // There's only another pass if a corner drops out, so the `break` always ends the loop.
   for _ in 0..=equals.size {
@@ -75,8 +62,8 @@ pub fn Rehearsal.settle(edit self, priority: Int, equals: [Size]) {
     @serve_all()
     has_dropped = equals.count(vertex => not @ring.has_dropped_out(vertex)) < kept
     if not has_dropped { break }
-    if @pass is :first and not equals.any(vertex => @is_short_of_its_share(vertex)) { break }
-    @pass = :later
+    if @tie.pass is :first and not equals.any(vertex => @is_short_of_its_share(vertex)) { break }
+    @tie.pass = :later
     for vertex in equals {
       if not @ring.has_dropped_out(vertex) { @return_to_queue(vertex) }
     }
@@ -93,7 +80,7 @@ fn Rehearsal.is_short_of_its_share(self, vertex: Size) -> Bool {
   theirs = @ring.report(other) else return false
   @ring.requests[other].priority == @priority
     and (if edge == vertex { theirs.used_before } else { theirs.used_after }) > 0.0
-    and theirs.received / theirs.asked > own.received / own.asked * (1.0 + Pass.later.tie)
+    and theirs.received / theirs.asked > own.received / own.asked * (1.0 + Pass.later.width)
 }
 
 // Serves these dropouts of the priority that was just settled once more.
@@ -157,7 +144,7 @@ fn Rehearsal.next_turn(edit self) -> Turn? {
 
   Turn { priority, fraction, .. } = try @queue.peek()
   if priority < @priority { return none }
-  if not @leavers.is_empty() and fraction > @last_of_tie.ordered_bits() { return none }
+  if not @leavers.is_empty() and fraction > @tie.last_fraction.ordered_bits() { return none }
   @queue.pop(goes_first)
 }
 
@@ -177,9 +164,7 @@ fn Rehearsal.take_turn(edit self, turn: Turn) {
   }
 
   if @ring.smallest.rules_out(corner.request, offer) {
-    if @leavers.is_empty() {
-      @last_of_tie = offer.received / offer.asked * (1.0 + @pass.tie)
-    }
+    if @leavers.is_empty() { @tie.start_at(offer) }
 
     @rivals.push(previous(turn.vertex, @ring.size()))
     @rivals.push(next(turn.vertex, @ring.size()))
@@ -211,33 +196,7 @@ fn Rehearsal.serve_early_if_tied(edit self, vertex: Size) {
 
   if @ring.statuses[vertex] is not :waiting { return }
   corner = @ring.site(vertex)
-  (before, after) = (previous(vertex, @ring.size()), next(vertex, @ring.size()))
-  alone = without_equals(@ring.requests, corner)
-  if @is_crowded_out(before, :after, corner.request)
-        and is_too_small(Site { ..alone, before: corner.before }, @ring.smallest)
-      or @is_crowded_out(after, :before, corner.request)
-        and is_too_small(Site { ..alone, after: corner.after }, @ring.smallest) {
-    @accept_offer(corner, corner.offer())
-  }
-}
-
-// Says whether a rounding is about to drop out, and fills this side with its rival within the tie.
-fn Rehearsal.is_crowded_out(self, vertex: Int, arm: Arm, rival: Request) -> Bool {
-  require 0 <= vertex < @ring.size()
-
-  request = @ring.requests[vertex]
-  :too_small(shortfall) = @ring.statuses[vertex] else return false
-  Report { asked, received, limit, .. } = shortfall.offer
-  if request.priority != rival.priority { return false }
-  if received / asked > @last_of_tie { return false }
-  edge = if arm is :before { previous(vertex, @ring.size()) } else { vertex }
-  if limit == Limit { edge, reason: :too_short } { return true }
-
-  // A report only names one side, but a symmetrical corner comes to a joint on both at once.
-  size = min(asked * @last_of_tie, request.ceiling())
-  owed = rival.usage(arm.opposite(), matching_size(rival, request, size))
-  request.passes_a_joint(received * (1.0 - @pass.tie), size)
-    and not fit_together(request.usage(arm, size), owed, @ring.lengths[edge])
+  if @tie.includes_rival(@ring, corner) { @accept_offer(corner, corner.offer()) }
 }
 
 fn Rehearsal.drop_out(edit self, vertex: Size) {
@@ -263,7 +222,7 @@ fn Rehearsal.offer_freed_room(edit self, dropout: Size, arm: Arm, standing: Stan
 
   // There's nothing to choose between the two, so this one drops out as well.
   if @ring.statuses[vertex] is :too_small(shortfall) and shortfall.standing == standing { return }
-  if @pass is :later { @return_equals_beyond(vertex, arm) }
+  if @tie.pass is :later { @return_equals_beyond(vertex, arm) }
   @return_to_queue(vertex)
   @rivals.push(vertex)
 
@@ -282,13 +241,13 @@ fn Rehearsal.return_equals_beyond(edit self, start: Size, arm: Arm) {
 
   first = @ring.report(start) else return
   var vertex = neighbor_of(start, arm, @ring.size())
-  var least = first.received / first.asked * (1.0 + @pass.tie)
+  var least = first.received / first.asked * (1.0 + @tie.pass.width)
   for _ in 0..@ring.size() {
     :served(Report { asked, received, .. }) = @ring.statuses[vertex] else break
     if not (@ring.requests[vertex].priority == @priority and received / asked > least) { break }
 
     @return_to_queue(vertex)
-    least = max(least, received / asked * (1.0 - @pass.tie))
+    least = max(least, received / asked * (1.0 - @tie.pass.width))
     vertex = neighbor_of(vertex, arm, @ring.size())
   }
 
