@@ -52,7 +52,9 @@ pub fn soften(outline: Outline, tolerance: Tolerance, smallest: SmallestRadius) 
 
   claim if is_plain {
     every edge in 0..outline.edge_count() {
-      lower_priority_gives_way(outline, result.reports, edge)
+      if reports_beside(outline, result.reports, edge) is (some(start), some(end)) {
+        lower_priority_gives_way(outline, edge, start, end)
+      }
     }
   }
 
@@ -75,7 +77,9 @@ pub fn soften(outline: Outline, tolerance: Tolerance, smallest: SmallestRadius) 
 
   claim if is_plain {
     every edge in 0..outline.edge_count() {
-      bevels_are_in_proportion(outline, result.reports, edge)
+      if reports_beside(outline, result.reports, edge) is (some(start), some(end)) {
+        bevels_are_in_proportion(outline, edge, start, end)
+      }
     }
   }
 
@@ -103,14 +107,8 @@ pub fn soften(outline: Outline, tolerance: Tolerance, smallest: SmallestRadius) 
   prove every vertex, report in reports {
     is_large_enough(outline.vertices[vertex].cut, report, smallest.radius)
   } by {
-    dropouts.none_is_too_small(
-      outline.vertices[vertex].cut,
-      requests[vertex],
-      report,
-      vertex,
-      count,
-      smallest,
-    )
+    cut = outline.vertices[vertex].cut
+    dropouts.none_is_too_small(cut, requests[vertex], report, vertex, count, smallest)
   }
 
   // Each report agrees with its corner's shape.
@@ -126,27 +124,11 @@ pub fn soften(outline: Outline, tolerance: Tolerance, smallest: SmallestRadius) 
     }
   }
 
-  // A corner only blames an edge that it has to itself if it fills that edge.
+  // The sharing's rule for an edge that's blamed gives the promises about one.
   prove every edge in 0..outline.edge_count() {
-    if is_plain {
-      (far, length) = (next(edge, count), outline.edge(edge).length())
-      start = End { request: requests[edge], report: reports[edge] }
-      end = End { request: requests[far], report: reports[far] }
-      is_justified_alone(edge, length, :after, start, requests[far].asked)
-        and is_justified_alone(edge, length, :before, end, requests[edge].asked)
-    }
+    if is_plain { is_settled(outline, requests, reports, edge) }
   } by {
-    far = next(edge, count)
-    if is_plain {
-      blames_a_full_edge(
-        edge,
-        lengths[edge],
-        requests[edge],
-        reports[edge],
-        requests[far],
-        reports[far],
-      )
-    }
+    if is_plain { edge_is_settled(outline, requests, reports, edge) }
   }
 
   prove every vertex, report in reports {

@@ -116,7 +116,9 @@ pub fn soften(
   // If an edge is too short for a corner, then a neighbor with a lower priority has none of it.
   claim if succeeds and is_plain {
     every edge in 0..outline.edge_count() {
-      lower_priority_gives_way(outline, result.reports, edge)
+      if reports_beside(outline, result.reports, edge) is (some(start), some(end)) {
+        lower_priority_gives_way(outline, edge, start, end)
+      }
     }
   }
 
@@ -149,7 +151,9 @@ pub fn soften(
   // A bevel of equal priority never squeezes another below its part of the edge.
   claim if succeeds and is_plain {
     every edge in 0..outline.edge_count() {
-      bevels_are_in_proportion(outline, result.reports, edge)
+      if reports_beside(outline, result.reports, edge) is (some(start), some(end)) {
+        bevels_are_in_proportion(outline, edge, start, end)
+      }
     }
   }
 

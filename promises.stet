@@ -123,28 +123,34 @@ pub spec fn cuts_fit_on_edge(outline: Outline, reports: [Report], edge: Int) -> 
   (start?.used_after else 0.0) + (end?.used_before else 0.0) <= outline.edge(edge).length()
 }
 
-pub spec fn lower_priority_gives_way(outline: Outline, reports: [Report], edge: Int) -> Bool {
-  require every report in reports { outline.is_corner(report.vertex) }
+// `start` and `end` are the reports of the corners at the edge's two ends.
+pub spec fn lower_priority_gives_way(
+  outline: Outline,
+  edge: Int,
+  start: Report,
+  end: Report,
+) -> Bool {
+  require 0 <= start.vertex < outline.vertices.size, 0 <= end.vertex < outline.vertices.size
 
-  if reports_beside(outline, reports, edge) is (some(start), some(end)) {
-    short = Limit { edge, reason: :too_short }
-    (first, second) =
-      (outline.vertices[start.vertex].priority, outline.vertices[end.vertex].priority)
-    (if first > second and start.limit == short { end.used_before == 0.0 })
-      and (if second > first and end.limit == short { start.used_after == 0.0 })
-  }
+  short = Limit { edge, reason: :too_short }
+  (first, second) = (outline.vertices[start.vertex].priority, outline.vertices[end.vertex].priority)
+  (if first > second and start.limit == short { end.used_before == 0.0 })
+    and (if second > first and end.limit == short { start.used_after == 0.0 })
 }
 
-pub spec fn bevels_are_in_proportion(outline: Outline, reports: [Report], edge: Int) -> Bool {
+pub spec fn bevels_are_in_proportion(
+  outline: Outline,
+  edge: Int,
+  start: Report,
+  end: Report,
+) -> Bool {
+  require 0 <= start.vertex < outline.vertices.size, 0 <= end.vertex < outline.vertices.size
   require 0 <= edge < outline.edge_count()
-  require every report in reports { outline.is_corner(report.vertex) }
 
-  if reports_beside(outline, reports, edge) is (some(start), some(end)) {
-    (first, second) = (outline.vertices[start.vertex], outline.vertices[end.vertex])
-    if first.priority == second.priority and first.cut is :bevel(_) and second.cut is :bevel(_) {
-      length = outline.edge(edge).length()
-      has_its_part(edge, length, start, end.asked) and has_its_part(edge, length, end, start.asked)
-    }
+  (first, second) = (outline.vertices[start.vertex], outline.vertices[end.vertex])
+  if first.priority == second.priority and first.cut is :bevel(_) and second.cut is :bevel(_) {
+    length = outline.edge(edge).length()
+    has_its_part(edge, length, start, end.asked) and has_its_part(edge, length, end, start.asked)
   }
 }
 

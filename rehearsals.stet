@@ -133,6 +133,8 @@ fn Rehearsal.queue_turn(edit self, vertex: Int) {
 fn Rehearsal.return_to_queue(edit self, vertex: Int) {
   require 0 <= vertex < @ring.size()
 
+  claim (old @ring).has_dropped_out(vertex) or @ring.kept_count() == (old @ring).kept_count()
+
   @ring.set_waiting(vertex)
   @queue_turn(vertex)
 }
@@ -165,7 +167,6 @@ fn Rehearsal.take_turn(edit self, turn: Turn) {
 
   if @ring.smallest.rules_out(corner.request, offer) {
     if @leavers.is_empty() { @tie.start_at(offer) }
-
     @rivals.push(previous(turn.vertex, @ring.size()))
     @rivals.push(next(turn.vertex, @ring.size()))
   }
@@ -235,7 +236,9 @@ fn Rehearsal.offer_freed_room(edit self, dropout: Size, arm: Arm, standing: Stan
 // each have had what the last one left. They're served again too, or each might need a pass.
 fn Rehearsal.return_equals_beyond(edit self, start: Size, arm: Arm) {
   require start < @ring.size()
+  proved require not @ring.has_dropped_out(start)
 
+  claim not @ring.has_dropped_out(start)
   claim identical(@ring.requests, old @ring.requests)
     and @ring.kept_count() == (old @ring).kept_count()
 
@@ -243,9 +246,11 @@ fn Rehearsal.return_equals_beyond(edit self, start: Size, arm: Arm) {
   var vertex = neighbor_of(start, arm, @ring.size())
   var least = first.received / first.asked * (1.0 + @tie.pass.width)
   for _ in 0..@ring.size() {
+    invariant @ring.kept_count() == (old @ring).kept_count()
+    invariant not @ring.has_dropped_out(start)
+
     :served(Report { asked, received, .. }) = @ring.statuses[vertex] else break
     if not (@ring.requests[vertex].priority == @priority and received / asked > least) { break }
-
     @return_to_queue(vertex)
     least = max(least, received / asked * (1.0 - @tie.pass.width))
     vertex = neighbor_of(vertex, arm, @ring.size())

@@ -22,6 +22,7 @@ pub fn Request.at(outline: Outline, index: Int, tolerance: Tolerance) -> Request
   claim result.priority == outline.vertices[index].priority
   claim if result.shape is :bevel { outline.vertices[index].cut is :bevel(_) }
   claim if result.asked == 0.0 { result.shape is :untouched }
+  claim result.shape is not :round(:grown(_))
 
   vertex = outline.vertices[index]
   Request {

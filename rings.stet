@@ -27,7 +27,7 @@ pub type Ring {
   pub readonly smallest: SmallestRadius,
   pub readonly statuses: List<Status>,
 } where lengths.size == requests.size and statuses.size == requests.size
-  claim every vertex, status in @statuses {
+  claim @statuses.size == @requests.size and every vertex, status in @statuses {
     is_possible(status, @requests[vertex], vertex, @requests.size)
   }
 

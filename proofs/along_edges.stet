@@ -2,6 +2,22 @@
 
 part of along_edges
 
+// What soften's claims need to know about an edge that's blamed. There's a request and a report for
+// every vertex.
+spec fn is_settled(outline: Outline, requests: [Request], ring: [Report], edge: Int) -> Bool {
+  require requests.size == outline.vertices.size, ring.size == outline.vertices.size
+  require 0 <= edge < outline.edge_count()
+
+  (far, length) = (next(edge, ring.size), outline.edge(edge).length())
+  start = End { request: requests[edge], report: ring[edge] }
+  end = End { request: requests[far], report: ring[far] }
+  ring[edge].vertex == edge
+    and ring[far].vertex == far
+    and lower_priority_gives_way(outline, edge, ring[edge], ring[far])
+    and is_justified_alone(edge, length, :after, start, requests[far].asked)
+    and is_justified_alone(edge, length, :before, end, requests[edge].asked)
+}
+
 // A corner that has the edge to itself only blames it if the next size up needs more than all of
 // it.
 spec fn is_justified_alone(edge: Int, length: F64, arm: Arm, own: End, other_asked: F64) -> Bool {
@@ -76,22 +92,26 @@ proof fn edge_has_room(
   claim (beside.0?.used_after else 0.0) + (beside.1?.used_before else 0.0) <= lengths[edge]
 }
 
-proof fn blames_a_full_edge(
-  edge: Int,
-  length: F64,
-  first: Request,
-  start: Report,
-  second: Request,
-  end: Report,
-) {
-  spec leaving = End { request: first, report: start }
-  spec arriving = End { request: second, report: end }
+proof fn edge_is_settled(outline: Outline, requests: [Request], ring: [Report], edge: Int) {
+  require requests.size == outline.vertices.size, ring.size == outline.vertices.size
+  require 0 <= edge < outline.edge_count()
 
-  require length.is_finite(), sharing.is_shared(edge, length, leaving, arriving)
-  require is_idle_if_unasked(first, start), is_idle_if_unasked(second, end)
+  spec far = next(edge, ring.size)
+  spec length = outline.edge(edge).length()
+  spec start = End { request: requests[edge], report: ring[edge] }
+  spec end = End { request: requests[far], report: ring[far] }
 
-  claim is_justified_alone(edge, length, :after, leaving, second.asked)
-  claim is_justified_alone(edge, length, :before, arriving, first.asked)
+  require length.is_finite(), sharing.is_shared(edge, length, start, end)
+  require ring[edge].vertex == edge, requests[edge].priority == outline.vertices[edge].priority
+  require ring[far].vertex == far, requests[far].priority == outline.vertices[far].priority
+  require is_idle_if_unasked(requests[edge], ring[edge])
+  require is_idle_if_unasked(requests[far], ring[far])
+
+  // Only a grown rounding can stop at a jump, and leave room for a lower priority.
+  require requests[edge].shape is not :round(:grown(_))
+  require requests[far].shape is not :round(:grown(_))
+
+  claim is_settled(outline, requests, ring, edge)
 }
 
 proof fn corner_fills_its_edge(
