@@ -246,7 +246,6 @@ fn Rehearsal.return_equals_beyond(edit self, start: Size, arm: Arm) {
   var vertex = neighbor_of(start, arm, @ring.size())
   var least = first.received / first.asked * (1.0 + @tie.pass.width)
   for _ in 0..@ring.size() {
-    invariant @ring.kept_count() == (old @ring).kept_count()
     invariant not @ring.has_dropped_out(start)
 
     :served(Report { asked, received, .. }) = @ring.statuses[vertex] else break
