@@ -216,7 +216,7 @@ fn Rehearsal.offer_freed_room(edit self, dropout: Size, arm: Arm, standing: Stan
   require dropout < @ring.size()
 
   claim identical(@ring.requests, old @ring.requests)
-    and @ring.kept_count() == (old @ring).kept_count()
+  claim @ring.has_dropouts_of(old @ring) and @ring.kept_count() == (old @ring).kept_count()
 
   vertex = neighbor_of(dropout, arm, @ring.size())
   if @ring.has_dropped_out(vertex) or @ring.requests[vertex].priority != @priority { return }
@@ -236,17 +236,15 @@ fn Rehearsal.offer_freed_room(edit self, dropout: Size, arm: Arm, standing: Stan
 // each have had what the last one left. They're served again too, or each might need a pass.
 fn Rehearsal.return_equals_beyond(edit self, start: Size, arm: Arm) {
   require start < @ring.size()
-  proved require not @ring.has_dropped_out(start)
 
-  claim not @ring.has_dropped_out(start)
   claim identical(@ring.requests, old @ring.requests)
-    and @ring.kept_count() == (old @ring).kept_count()
+  claim @ring.has_dropouts_of(old @ring) and @ring.kept_count() == (old @ring).kept_count()
 
   first = @ring.report(start) else return
   var vertex = neighbor_of(start, arm, @ring.size())
   var least = first.received / first.asked * (1.0 + @tie.pass.width)
   for _ in 0..@ring.size() {
-    invariant not @ring.has_dropped_out(start)
+    invariant @ring.has_dropouts_of(old @ring)
 
     :served(Report { asked, received, .. }) = @ring.statuses[vertex] else break
     if not (@ring.requests[vertex].priority == @priority and received / asked > least) { break }

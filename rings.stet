@@ -80,9 +80,11 @@ pub fn Ring.may_come_back(self, vertex: Size) -> Bool {
 pub fn Ring.limits(self) -> List<Limit?> {
   claim are_dropouts(@requests, result)
 
-  List<Limit?>.filled_by(@size(), vertex => {
-    if @statuses[vertex] is :dropped_out(dropout) { dropout.limit } else { none }
-  })
+  List<Limit?>.filled_by(@size(), vertex => @statuses[vertex].limit())
+}
+
+fn Status.limit(self) -> Limit? {
+  if self is :dropped_out(dropout) { dropout.limit } else { none }
 }
 
 // Returns the corner's standing, if the offer is too little.
@@ -152,6 +154,12 @@ spec fn is_possible(status: Status, request: Request, vertex: Int, count: Int) -
 
 pub spec fn Ring.kept_count(self) -> Int {
   @statuses.count(status => status is not :dropped_out(_))
+}
+
+// The same corners have dropped out of both rings, for the same reasons.
+pub spec fn Ring.has_dropouts_of(self, other: Ring) -> Bool {
+  @statuses.size == other.statuses.size
+    and every vertex, status in @statuses { status.limit() == other.statuses[vertex].limit() }
 }
 
 // Each corner that has a limit is a rounding that asked for something, and names one of its edges.
