@@ -92,8 +92,9 @@ With the option:
   judged against the edge that the circle touches on the other side, or the one before a joint that
   it touches. A line counts as running straight back, and so does an arc that bends away, from its
   start.
-- Where sides are nearly parallel, a point counts as spare if it turns by at most 1e-9 radians and
-  the curvature changes by at most one part in a million.
+- If a joint leaves the sides nearly parallel, and they've opened anywhere nearer the corner, the
+  rounding is the first circle that touches that joint. A point is spare, and isn't such a joint, if
+  it turns by at most 1e-9 radians and the curvature changes by at most one part in a million.
 - An arc is as tight as a rounding if their radii are within a billionth. Short lines are never a
   tight arc, so a rounding can jump a flattened one if the sides still open beyond it.
 - A cut that stops within a billionth of its length from a joint stops at that joint.

@@ -85,7 +85,7 @@ is then the one that curves inward more.
   cuts it away. A smallest radius prevents that.
 - **A joint that only just misses being smooth is a corner like any other.** A large radius there can
   take a whole edge from a real corner. It can also call an arc `:too_short` while much of it is free,
-  because the next float up would need more than there is. A larger tolerance prevents both.
+  because the next float up would need more than there is. A larger tolerance makes it smooth.
 - **Time grows about in step with the edges.** A million corners that all compete take about 12
   seconds and 250 MB.
 
